@@ -1,0 +1,47 @@
+// Builds a program, a call at a time.
+
+import ./instruction { Array, Instruction, Label, Variable }
+import ./listing { BuildError, Listing }
+
+pub type Builder {
+  instructions: List<Instruction> = [],
+  places: List<Size?> = [],
+  variable_count: Size = 0,
+  array_count: Size = 0,
+}
+
+pub fn Builder.new() -> Builder { Builder {} }
+
+pub fn Builder.variable(edit self) -> Variable {
+  @variable_count += 1
+  Variable(@variable_count - 1)
+}
+
+// The host gives an array its items before a run. A program can change them, but not their number.
+pub fn Builder.array(edit self) -> Array {
+  @array_count += 1
+  Array(@array_count - 1)
+}
+
+// Returns a new label, which jumps can name before or after it's placed.
+pub fn Builder.label(edit self) -> Label {
+  @places.push(none)
+  Label(@places.size - 1)
+}
+
+// Puts the label before the next instruction.
+pub fn Builder.place(edit self, label: Label) fails BuildError {
+  at = @position()
+  edit place = @places.get(Int(label)) else fail BuildError { at, mistake: :unknown_label }
+  if place is not none { fail BuildError { at, mistake: :label_placed_twice } }
+  place = at
+}
+
+pub fn Builder.emit(edit self, instructions: [Instruction]) { @instructions.extend(instructions) }
+
+// The position that the next instruction will have, by which errors name it.
+pub fn Builder.position(self) -> Size { @instructions.size }
+
+pub fn Builder.finish(take self) -> Listing fails BuildError {
+  Listing(take @instructions, take @places, @variable_count, @array_count)
+}

@@ -1,0 +1,86 @@
+// Checks a program's instructions before they can run.
+
+import ./instruction { Instruction, Label }
+
+pub table Mistake    | message: Str {
+  unknown_variable   | "the variable is from another builder"
+  unknown_array      | "the array is from another builder"
+  unknown_label      | "the label is from another builder"
+  label_not_placed   | "the label was never placed"
+  label_placed_twice | "the label was already placed"
+  stack_underflow    | "the stack has too few values"
+  uneven_stack       | "two paths arrive with different numbers of values on the stack"
+}
+
+// `at` is the position of the instruction, counting from 0.
+pub data BuildError { at: Size, mistake: Mistake }
+
+pub BuildError is Shown {
+  fn text(self) -> Text { "instruction {@at}: {@mistake.message}" }
+}
+
+// Instructions that have passed every check. The last of them is a halt.
+pub type Listing {
+  pub readonly instructions: List<Instruction>,
+  pub readonly variable_count: Size,
+  pub readonly array_count: Size,
+  // The number of values on the stack before each instruction, or none if no path reaches it.
+  pub readonly heights: List<Size?>,
+  // The position of each label.
+  places: List<Size?>,
+}
+
+// Adds a final halt, so that a program can run off its end or jump there.
+pub fn Listing.new(
+  take instructions: List<Instruction>,
+  take places: List<Size?>,
+  variable_count: Size,
+  array_count: Size,
+) -> Listing fails BuildError {
+  instructions.push(:halt)
+  var listing = Listing { instructions, variable_count, array_count, heights: [], places }
+  for at, instruction in listing.instructions {
+    if listing.naming_mistake(instruction) is some(mistake) { fail BuildError { at, mistake } }
+  }
+
+  listing.heights = listing.find_heights()
+  listing
+}
+
+// Returns the position that the instruction at this one may jump to.
+pub fn Listing.target(self, at: Size) -> Size? { @places[Int(try @instructions[at].label())] }
+
+fn Listing.naming_mistake(self, instruction: Instruction) -> Mistake? {
+  if instruction is :load(variable) | :store(variable) and Int(variable) >= @variable_count {
+    return :unknown_variable
+  }
+
+  if instruction is :get(array) | :set(array) | :size(array) and Int(array) >= @array_count {
+    return :unknown_array
+  }
+
+  label = try instruction.label()
+  place = @places.get(Int(label)) else return :unknown_label
+  if place is none { :label_not_placed } else { none }
+}
+
+// Follows every path from the start, and visits each instruction once.
+fn Listing.find_heights(self) -> List<Size?> fails BuildError {
+  var heights = List<Size?>.filled(@instructions.size, none)
+  var arrivals: List<(Size, Size)> = [(0, 0)]
+  while arrivals.pop() is some((at, height)) {
+    if heights[at] is some(known) {
+      if known != height { fail BuildError { at, mistake: :uneven_stack } }
+      continue
+    }
+
+    heights[at] = height
+    instruction = @instructions[at]
+    if height < instruction.pops { fail BuildError { at, mistake: :stack_underflow } }
+    after = height - instruction.pops + instruction.pushes
+    if @target(at) is some(target) { arrivals.push((target, after)) }
+    if instruction.falls_through() { arrivals.push((at + 1, after)) }
+  }
+
+  heights
+}
