@@ -6,16 +6,21 @@ pub module
 import ./core/builder
 import ./core/instruction
 import ./core/listing
-
-pub type Role = instruction.Role
-
-pub type Listing = listing.Listing
+import ./core/machine
+import ./core/program
 
 // Building a program.
 pub type Builder = builder.Builder
 pub type Instruction = instruction.Instruction
+pub type Role = instruction.Role
 pub type Variable = instruction.Variable
 pub type Array = instruction.Array
 pub type Label = instruction.Label
 pub type BuildError = listing.BuildError
 pub type Mistake = listing.Mistake
+
+// Running it.
+pub type Program = program.Program
+pub type Memory = program.Memory
+pub type Fault = machine.Fault
+pub type Reason = machine.Reason

@@ -2,6 +2,7 @@
 
 import ./instruction { Array, Instruction, Label, Variable }
 import ./listing { BuildError, Listing }
+import ./program { Program }
 
 pub type Builder {
   instructions: List<Instruction> = [],
@@ -42,6 +43,6 @@ pub fn Builder.emit(edit self, instructions: [Instruction]) { @instructions.exte
 // The position that the next instruction will have, by which errors name it.
 pub fn Builder.position(self) -> Size { @instructions.size }
 
-pub fn Builder.finish(take self) -> Listing fails BuildError {
-  Listing(take @instructions, take @places, @variable_count, @array_count)
+pub fn Builder.finish(take self) -> Program fails BuildError {
+  program.of_listing(Listing(take @instructions, take @places, @variable_count, @array_count))
 }

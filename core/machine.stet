@@ -1,0 +1,172 @@
+// The dispatch loop.
+//
+// The stack's height at each instruction is known before a run, so the loop keeps no stack pointer.
+// Variables, constants and places on the stack are all cells of one frame, and each op names the
+// cells that it reads and writes.
+
+import hint
+
+pub table Reason     | message: Str {
+  overflow           | "the result doesn't fit in 64 bits"
+  division_by_zero   | "division by zero"
+  shift_out_of_range | "a shift has to be from 0 to 63"
+  index_out_of_range | "the index is outside the array"
+  too_many_jumps     | "the run has used up its max_jumps"
+}
+
+// `at` is the position of the original instruction that failed, counting from 0.
+pub data Fault { at: Size, reason: Reason }
+
+pub Fault is Shown {
+  fn text(self) -> Text { "instruction {@at}: {@reason.message}" }
+}
+
+pub type Cell = u32
+
+pub type Opcode =
+  | move
+  | swap
+  | skip
+  | add
+  | subtract
+  | multiply
+  | divide
+  | remainder
+  | bit_and
+  | bit_or
+  | bit_xor
+  | shift_left
+  | shift_right
+  | equal
+  | not_equal
+  | less
+  | less_or_equal
+  | greater
+  | greater_or_equal
+  | get
+  | set
+  | size
+  | jump
+  | branch_equal
+  | branch_not_equal
+  | halt
+
+// What one dispatch does. Each opcode uses only some of the fields.
+pub data Op {
+  opcode: Opcode,
+  to: Cell = 0,
+  x: Cell = 0,
+  y: Cell = 0,
+  array: u32 = 0,
+  // The op that a jump lands on.
+  target: u32 = 0,
+  // The original instruction that a fault names.
+  at: u32,
+}
+
+// This is tested once, as the code is made, so that the loop needn't test each cell and array.
+pub data Code { ops: List<Op>, cell_count: Size, array_count: Size }
+  where ops.all(op => op.to < cell_count and op.x < cell_count and op.y < cell_count),
+    ops.all(op => op.array < array_count or not op.opcode.uses_array())
+
+fn Opcode.uses_array(self) -> Bool { self is :get | :set | :size }
+
+type Cursor { next: Size = 0, jumps_left: Size }
+
+// Runs until a halt, and returns that halt's original position. It calls on_dispatch with the index
+// of each op before it runs that op.
+pub inline fn Code.execute(
+  self,
+  edit cells: [Int],
+  edit arrays: [List<Int>],
+  max_jumps: Size,
+  on_dispatch: fn(Size),
+) -> Size fails Fault {
+  require cells.size == @cell_count, arrays.size == @array_count
+
+  ops = @ops[..]
+  var cursor = Cursor { jumps_left: max_jumps }
+  loop {
+    op = ops[cursor.next]
+    on_dispatch(cursor.next)
+    cursor.next += 1
+
+    match op.opcode {
+      :move => cells[op.to] = cells[op.x]
+      :swap => cells.swap(op.x, op.y)
+      :skip => {}
+      :add => cells[op.to] = add(cells[op.x], cells[op.y], op.at)
+      :subtract => cells[op.to] = subtract(cells[op.x], cells[op.y], op.at)
+      :multiply => cells[op.to] = multiply(cells[op.x], cells[op.y], op.at)
+      :divide => cells[op.to] = divide(cells[op.x], cells[op.y], op.at)
+      :remainder => cells[op.to] = remainder(cells[op.x], cells[op.y], op.at)
+      :bit_and => cells[op.to] = cells[op.x] & cells[op.y]
+      :bit_or => cells[op.to] = cells[op.x] | cells[op.y]
+      :bit_xor => cells[op.to] = cells[op.x] ^ cells[op.y]
+      :shift_left => cells[op.to] = cells[op.x] <<% shift_count(cells[op.y], op.at)
+      :shift_right => cells[op.to] = cells[op.x] >> shift_count(cells[op.y], op.at)
+      :equal => cells[op.to] = Int(cells[op.x] == cells[op.y])
+      :not_equal => cells[op.to] = Int(cells[op.x] != cells[op.y])
+      :less => cells[op.to] = Int(cells[op.x] < cells[op.y])
+      :less_or_equal => cells[op.to] = Int(cells[op.x] <= cells[op.y])
+      :greater => cells[op.to] = Int(cells[op.x] > cells[op.y])
+      :greater_or_equal => cells[op.to] = Int(cells[op.x] >= cells[op.y])
+      :get => cells[op.to] = get(arrays[op.array], cells[op.x], op.at)
+      :set => set(edit arrays[op.array], cells[op.x], cells[op.y], op.at)
+      :size => cells[op.to] = arrays[op.array].size
+      :jump => cursor.jump(op)
+      :branch_equal => if cells[op.x] == cells[op.y] { cursor.jump(op) }
+      :branch_not_equal => if cells[op.x] != cells[op.y] { cursor.jump(op) }
+      :halt => return op.at
+    }
+  }
+}
+
+inline fn Cursor.jump(edit self, op: Op) fails Fault {
+  if @jumps_left == 0 { fail fault(op.at, :too_many_jumps) }
+  @jumps_left -= 1
+  @next = op.target
+}
+
+inline fn add(a: Int, b: Int, at: u32) -> Int fails Fault {
+  a.checked_add(b) else fail fault(at, :overflow)
+}
+
+inline fn subtract(a: Int, b: Int, at: u32) -> Int fails Fault {
+  a.checked_sub(b) else fail fault(at, :overflow)
+}
+
+inline fn multiply(a: Int, b: Int, at: u32) -> Int fails Fault {
+  a.checked_mul(b) else fail fault(at, :overflow)
+}
+
+inline fn divide(a: Int, b: Int, at: u32) -> Int fails Fault {
+  if b == 0 { fail fault(at, :division_by_zero) }
+  a.checked_div(b) else fail fault(at, :overflow)
+}
+
+inline fn remainder(a: Int, b: Int, at: u32) -> Int fails Fault {
+  if b == 0 { fail fault(at, :division_by_zero) }
+
+  // The smallest Int's quotient by -1 overflows, but its remainder is still 0.
+  if b == -1 { 0 } else { a % b }
+}
+
+inline fn shift_count(count: Int, at: u32) -> Int fails Fault {
+  if not 0 <= count < 64 { fail fault(at, :shift_out_of_range) }
+  count
+}
+
+inline fn get(items: [Int], index: Int, at: u32) -> Int fails Fault {
+  items.get(index) else fail fault(at, :index_out_of_range)
+}
+
+inline fn set(edit items: [Int], index: Int, value: Int, at: u32) fails Fault {
+  if not 0 <= index < items.size { fail fault(at, :index_out_of_range) }
+  items[index] = value
+}
+
+inline fn fault(at: u32, reason: Reason) -> Fault {
+  hint.cold_path()
+  Fault { at, reason }
+}
