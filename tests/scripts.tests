@@ -1,0 +1,134 @@
+// Makes random scripts, and runs them on the real machine.
+
+import fusevm { Array, Builder, Instruction, Label, Memory, Program, Variable }
+import random { Rng }
+import ./model { Ending, Outcome, Script, State }
+
+// With so few of each, a script's instructions often name the same one.
+const variable_count = 3
+const array_count = 2
+
+// Scripts are strung together from these, so that long common sequences come up. A letter stands
+// for any instruction of a kind, which random_instruction chooses.
+const phrases = [
+  "v", "v", "v", "vv", "s", "d", "a", "a", "c", "g", "p", "n", "b", "j", "+", "*", "as", "cb", "gb",
+  "+g", "g+", "*+", "*v+", "*+s", "gcb", "gvcb", "vv+s", "+sj", "+svvcb", "vv+svvcb",
+]
+
+// Makes a script whose jumps land anywhere that the stack's height allows, even inside a phrase.
+pub fn random_script(edit rng: Rng, phrase_count: Size) -> Script {
+  var instructions = List<Instruction>(), heights: List<Int> = [0], label_heights = List<Int>()
+  for _ in 0..phrase_count {
+    phrase = if rng.below(60) == 0 { "h" } else { pick(edit rng, phrases) }
+    for letter in phrase.bytes {
+      wanted = random_instruction(edit rng, letter, Label(label_heights.size))
+      while heights[instructions.size] < wanted.pops {
+        heights.push(heights[instructions.size] + 1)
+        instructions.push(random_source(edit rng))
+      }
+
+      height = heights[instructions.size] - wanted.pops + wanted.pushes
+      heights.push(height)
+      instructions.push(wanted)
+      if letter is 'b' | 'j' { label_heights.push(height) }
+    }
+  }
+
+  positions = List.filled_by(heights.size, at => Size(at))
+  var places = List<Size>()
+  for height in label_heights {
+    places.push(pick(edit rng, positions.filter(at => heights[at] == height)))
+  }
+
+  Script { instructions, places }
+}
+
+fn random_instruction(edit rng: Rng, letter: u8, label: Label) -> Instruction {
+  array = Array(rng.below(array_count))
+  choices: List<Instruction> = match letter {
+    'v' => [random_source(edit rng)]
+    's' => [:store(Variable(rng.below(variable_count)))]
+    'd' => [:dup, :drop, :swap]
+    'a' => [
+      :add,
+      :subtract,
+      :multiply,
+      :divide,
+      :remainder,
+      :bit_and,
+      :bit_or,
+      :bit_xor,
+      :shift_left,
+      :shift_right,
+    ]
+    '+' => [:add]
+    '*' => [:multiply]
+    'c' => [:equal, :not_equal, :less, :less_or_equal, :greater, :greater_or_equal]
+    'g' => [:get(array)]
+    'p' => [:set(array)]
+    'n' => [:size(array)]
+    'b' => [:jump_if(label), :jump_unless(label)]
+    'j' => [:jump(label)]
+    'h' => [:halt]
+    else => panic("a phrase has an unknown letter")
+  }
+
+  pick(edit rng, choices)
+}
+
+fn random_source(edit rng: Rng) -> Instruction {
+  if rng.chance(0.6) { :load(Variable(rng.below(variable_count))) } else { :push(number(edit rng)) }
+}
+
+// Most numbers are small enough to be an index, so that most runs get somewhere before they fail.
+fn number(edit rng: Rng) -> Int {
+  if rng.chance(0.9) { return rng.below(4) }
+  pick(edit rng, [-1, -2, 63, 64, 1 << 32, 1 << 62, Int.max_value(), Int.min_value()])
+}
+
+fn numbers(edit rng: Rng, count: Size) -> List<Int> { List.filled_by(count, _ => number(edit rng)) }
+
+fn pick<T: Copy>(edit rng: Rng, choices: [T]) -> T { choices[rng.below(choices.size)] }
+
+pub fn random_state(edit rng: Rng) -> State {
+  State {
+    variables: numbers(edit rng, variable_count),
+    arrays: [numbers(edit rng, 12), numbers(edit rng, rng.below(8))],
+  }
+}
+
+pub fn build(script: Script) -> Program {
+  var builder = Builder.new()
+  for _ in 0..variable_count { _ = builder.variable() }
+  for _ in 0..array_count { _ = builder.array() }
+  labels = script.places.map(_ => builder.label())
+  for at in 0..=script.instructions.size {
+    for index, place in script.places {
+      if place == at { builder.place(labels[index]) }
+    }
+
+    if at < script.instructions.size { builder.emit([script.instructions[at]]) }
+  }
+
+  builder.finish()
+}
+
+pub fn run(program: Program, state: State, max_jumps: Size) -> Outcome {
+  outcome_of(program, state, (edit memory) => program.run(edit memory, max_jumps))
+}
+
+// Puts the state in a program's memory, and sees what a way of running it does.
+pub fn outcome_of(
+  program: Program,
+  state: State,
+  run_on: fn(edit Memory) -> List<Int> fails fusevm.Fault,
+) -> Outcome {
+  var memory = program.new_memory()
+  for index, value in state.variables { memory.variable(Variable(index)) = value }
+  for index, items in state.arrays { memory.array(Array(index)) = items }
+
+  ending = Ending.halted(run_on(edit memory)) catch fault { :failed(fault) }
+  variables = List.filled_by(variable_count, index => memory.variable(Variable(index)))
+  arrays = List.filled_by(array_count, index => memory.array(Array(index)))
+  Outcome { ending, state: State { variables, arrays } }
+}
