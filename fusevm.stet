@@ -8,6 +8,7 @@ import ./core/instruction
 import ./core/listing
 import ./core/machine
 import ./core/program
+import ./core/trial
 
 // Building a program.
 pub type Builder = builder.Builder
@@ -24,3 +25,7 @@ pub type Program = program.Program
 pub type Memory = program.Memory
 pub type Fault = machine.Fault
 pub type Reason = machine.Reason
+
+// Making it faster.
+pub type Trial = trial.Trial
+pub type Sequence = trial.Sequence

@@ -50,6 +50,25 @@ pub fn Listing.new(
 // Returns the position that the instruction at this one may jump to.
 pub fn Listing.target(self, at: Size) -> Size? { @places[Int(try @instructions[at].label())] }
 
+// Says for each instruction whether a jump can land on it.
+pub fn Listing.landings(self) -> List<Bool> {
+  claim result.size == @instructions.size
+  claim every to in 0..result.size {
+    result[to] == any from in 0..@instructions.size { @target(from) == to }
+  }
+
+  var is_landing = List.filled(@instructions.size, false)
+  for from in 0..@instructions.size {
+    invariant every to in 0..is_landing.size {
+      is_landing[to] == any earlier in 0..from { @target(earlier) == to }
+    }
+
+    if @target(from) is some(to) { is_landing[to] = true }
+  }
+
+  is_landing
+}
+
 fn Listing.naming_mistake(self, instruction: Instruction) -> Mistake? {
   if instruction is :load(variable) | :store(variable) and Int(variable) >= @variable_count {
     return :unknown_variable

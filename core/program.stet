@@ -9,7 +9,7 @@ import ./machine { Code, Fault }
 // At a nanosecond for each jump, a run would take over two years to reach this.
 pub const no_jump_limit: Size = 1 << 56
 
-pub type Program { listing: Listing, frame: Frame, code: Code }
+pub type Program { internal listing: Listing, frame: Frame, code: Code }
 
 // A program's variables and arrays. They keep their values from one run to the next.
 pub type Memory { variables: List<Int>, arrays: List<List<Int>> }

@@ -1,0 +1,49 @@
+import fusevm { Builder, Fault, Program, Sequence, Trial }
+import random
+import ./model
+import ./scripts
+
+fn count_down_from_3() -> Program {
+  var builder = Builder.new()
+  top = builder.label()
+  builder.emit([:push(4), :push(1), :subtract])
+  builder.place(top)
+  builder.emit([:push(1), :subtract, :dup, :jump_if(top), :halt, :push(9)])
+  builder.finish()
+}
+
+test "a trial adds up its runs, including one that fails" {
+  program = count_down_from_3()
+  var trial = Trial.new(program), memory = program.new_memory()
+  expect trial.run(edit memory) == [0]
+  expect trial.counts == [1, 1, 1, 3, 3, 3, 3, 1, 0, 0]
+
+  expect trial.run(edit memory, max_jumps: 0) fails Fault { at: 6, reason: :too_many_jumps }
+  expect trial.counts == [2, 2, 2, 4, 4, 4, 4, 1, 0, 0]
+  expect trial.dispatches() == 23
+}
+
+test "the hottest sequences come first, and none spans the top of the loop" {
+  program = count_down_from_3()
+  var trial = Trial.new(program), memory = program.new_memory()
+  expect trial.hottest_sequences(2) == []
+
+  _ = trial.run(edit memory)
+  expect trial.hottest_sequences(2) == [
+    Sequence { words: "push subtract", runs: 4 },
+    Sequence { words: "subtract dup", runs: 3 },
+    Sequence { words: "dup jump_if", runs: 3 },
+    Sequence { words: "push push", runs: 1 },
+    Sequence { words: "jump_if halt", runs: 1 },
+  ]
+  expect trial.hottest_sequences(100) == []
+}
+
+test "a trial runs and counts what a plain stack machine does" (seed: u32) {
+  var rng = random.new(seed)
+  script = scripts.random_script(edit rng, rng.below(16))
+  (program, state) = (scripts.build(script), scripts.random_state(edit rng))
+  var trial = Trial.new(program)
+  outcome = scripts.outcome_of(program, state, (edit memory) => trial.run(edit memory, 30))
+  expect (outcome, trial.counts.map(count => Int(count))) == model.run(script, state, 30)
+}
