@@ -45,7 +45,6 @@ pub type Opcode =
   | greater_or_equal
   | get
   | set
-  | size
   | jump
   | branch_equal
   | branch_not_equal
@@ -69,7 +68,7 @@ pub data Code { ops: List<Op>, cell_count: Size, array_count: Size }
   where ops.all(op => op.to < cell_count and op.x < cell_count and op.y < cell_count),
     ops.all(op => op.array < array_count or not op.opcode.uses_array())
 
-fn Opcode.uses_array(self) -> Bool { self is :get | :set | :size }
+fn Opcode.uses_array(self) -> Bool { self is :get | :set }
 
 type Cursor { next: Size = 0, jumps_left: Size }
 
@@ -113,7 +112,6 @@ pub inline fn Code.execute(
       :greater_or_equal => cells[op.to] = Int(cells[op.x] >= cells[op.y])
       :get => cells[op.to] = get(arrays[op.array], cells[op.x], op.at)
       :set => set(edit arrays[op.array], cells[op.x], cells[op.y], op.at)
-      :size => cells[op.to] = arrays[op.array].size
       :jump => cursor.jump(op)
       :branch_equal => if cells[op.x] == cells[op.y] { cursor.jump(op) }
       :branch_not_equal => if cells[op.x] != cells[op.y] { cursor.jump(op) }

@@ -53,7 +53,7 @@ internal inline fn Program.run_watched(
   require memory.variables.size == @listing.variable_count, "the memory is for another program"
   require memory.arrays.size == @listing.array_count, "the memory is for another program"
 
-  var cells = @frame.starting_cells(memory.variables)
+  var cells = @frame.starting_cells(memory.variables, memory.arrays)
   halt = @code.execute(edit cells, edit memory.arrays, max_jumps, on_dispatch) catch fault {
     @frame.save_variables(cells, edit memory.variables)
     fail fault
