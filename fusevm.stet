@@ -4,6 +4,7 @@
 pub module
 
 import ./core/builder
+import ./core/catalog
 import ./core/instruction
 import ./core/listing
 import ./core/machine
@@ -13,7 +14,6 @@ import ./core/trial
 // Building a program.
 pub type Builder = builder.Builder
 pub type Instruction = instruction.Instruction
-pub type Role = instruction.Role
 pub type Variable = instruction.Variable
 pub type Array = instruction.Array
 pub type Label = instruction.Label
@@ -29,3 +29,6 @@ pub type Reason = machine.Reason
 // Making it faster.
 pub type Trial = trial.Trial
 pub type Sequence = trial.Sequence
+pub type Fusion = catalog.Fusion
+pub type Part = catalog.Part
+pub type Site = catalog.Site
