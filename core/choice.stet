@@ -1,0 +1,130 @@
+// Chooses among sites that overlap. This is weighted interval scheduling.
+
+import ./catalog { Site }
+
+// Returns the sites that save the most without overlapping, in order.
+pub fn choose(sites: [Site]) -> List<Site> {
+  proved require is_by_start(sites)
+  claim is_plan(result, sites)
+  claim every rival: List<Site> {
+    if is_plan(rival, sites) { total(rival) <= total(result) }
+  }
+
+  best = best_savings(sites)
+  var chosen = List<Site>(), at = 0
+  while at < sites.size {
+    invariant 0 <= at <= sites.size and is_plan(chosen, sites)
+    invariant every site in chosen {
+      every k in at..sites.size { site.end <= sites[k].start }
+    }
+
+    invariant total(chosen) + best[at] == best[0]
+
+    // On a tie, this takes the earlier site.
+    next = first_after(sites, at)
+    if best[at] == sites[at].saved + best[next] {
+      chosen.push(sites[at])
+      at = next
+    } else {
+      at += 1
+    }
+  }
+
+  prove every rival: List<Site> {
+    if is_plan(rival, sites) { total(rival) <= best[0] }
+  } by {
+    none_saves_more(rival, sites, 0)
+  }
+
+  chosen
+}
+
+// Returns, for each k, the most that can be saved with sites[k..].
+fn best_savings(sites: [Site]) -> List<Int> {
+  proved require is_by_start(sites)
+  claim result.size == sites.size + 1
+  claim every k in 0..=sites.size { result[k] == most(sites, k) }
+
+  var best = List.filled(sites.size + 1, 0)
+  for at in reverse 0..sites.size {
+    invariant every k in at..=sites.size { best[k] == most(sites, k) }
+
+    best[at] = max(best[at + 1], sites[at].saved + best[first_after(sites, at)])
+  }
+
+  best
+}
+
+// Returns the index of the first site that starts after this one is over. Sites are short, so it's
+// never far away.
+fn first_after(sites: [Site], at: Size) -> Size {
+  require at < sites.size
+  claim result == after(sites, sites[at].end, at + 1)
+
+  var next = at + 1
+  while next < sites.size and sites[next].start < sites[at].end {
+    invariant after(sites, sites[at].end, next) == after(sites, sites[at].end, at + 1)
+
+    next += 1
+  }
+
+  next
+}
+
+pub spec fn is_by_start(sites: [Site]) -> Bool {
+  every i in 0..sites.size {
+    every j in 0..i { sites[j].start <= sites[i].start }
+  }
+}
+
+// A plan has only sites that were offered, and each is over before any later one starts.
+pub spec fn is_plan(plan: [Site], offered: [Site]) -> Bool {
+  (every site in plan { offered.has(site) }) and every i in 0..plan.size {
+    every j in 0..i { plan[j].end <= plan[i].start }
+  }
+}
+
+pub spec fn total(plan: [Site]) -> Int { plan.sum(site => site.saved) }
+
+// The rest is the proof that no plan saves more.
+
+spec fn after(sites: [Site], end: Int, from: Int) -> Int {
+  decreases sites.size - from
+  claim if 0 <= from <= sites.size {
+    from <= result <= sites.size
+      and (result == sites.size or sites[result].start >= end)
+      and every k in from..result { sites[k].start < end }
+  }
+
+  if 0 <= from < sites.size and sites[from].start < end {
+    after(sites, end, from + 1)
+  } else {
+    from
+  }
+}
+
+spec fn most(sites: [Site], from: Int) -> Int {
+  decreases sites.size - from
+  claim result >= 0
+
+  site = sites.get(from) else return 0
+  max(most(sites, from + 1), site.saved + most(sites, after(sites, site.end, from + 1)))
+}
+
+// A plan that's drawn from sites[from..] either begins with the first of them or does without it.
+proof fn none_saves_more(plan: [Site], sites: [Site], from: Int) {
+  require is_by_start(sites), 0 <= from <= sites.size
+  decreases sites.size - from
+  claim if is_plan(plan, sites[from..]) { total(plan) <= most(sites, from) }
+
+  if plan.size > 0 and from < sites.size and is_plan(plan, sites[from..]) {
+    if plan[0] == sites[from] {
+      next = after(sites, sites[from].end, from + 1)
+      prove is_plan(plan[1..], sites[next..])
+      none_saves_more(plan[1..], sites, next)
+    } else {
+      prove is_plan(plan, sites[from + 1..])
+      none_saves_more(plan, sites, from + 1)
+    }
+  }
+}
