@@ -29,6 +29,7 @@ pub type Reason = machine.Reason
 // Making it faster.
 pub type Trial = trial.Trial
 pub type Sequence = trial.Sequence
+pub type Fused = trial.Fused
 pub type Fusion = catalog.Fusion
 pub type Part = catalog.Part
 pub type Site = catalog.Site

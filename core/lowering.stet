@@ -1,15 +1,39 @@
 // Turns instructions into the ops that the machine dispatches.
 
+import ./catalog { Site }
 import ./frame { Frame, variable_cell, zero_cell }
+import ./fusing { fused_op }
 import ./listing { Listing }
 import ./machine { Code, Op, Opcode }
 
-// Makes one op for each instruction.
-pub fn lower(listing: Listing, frame: Frame) -> Code {
-  ops = List.filled_by(listing.instructions.size, at => single_op(listing, frame, at))
+// Makes one op for each site, and one for each other instruction. The sites are in order, and don't
+// overlap.
+pub fn lower(listing: Listing, frame: Frame, sites: [Site]) -> Code {
+  instructions = listing.instructions
+  singles = List.filled_by(instructions.size, at => single_op(listing, frame, at))
+
+  var ops = List<Op>(), op_at = List<u32?>.filled(instructions.size, none)
+  var at = 0, next_site = 0
+  while at < instructions.size {
+    op_at[at] = u32(ops.size)
+    if sites.get(next_site) is some(site) and site.start == at {
+      ops.push(fused_op(site.fusion, instructions[at..site.end], singles[at..site.end]))
+      at = site.end
+      next_site += 1
+    } else {
+      ops.push(singles[at])
+      at += 1
+    }
+  }
+
+  for edit op in ops {
+    op.target = op_at[op.target] else panic("no site swallows a jump's target")
+  }
+
   Code { ops, cell_count: frame.cell_count(), array_count: listing.array_count }
 }
 
+// Its target is an instruction's position, until `lower` knows which op that becomes.
 fn single_op(listing: Listing, frame: Frame, position: Size) -> Op {
   at = u32(position)
 

@@ -1,5 +1,6 @@
 // A finished program, and the memory that it runs on.
 
+import ./catalog { Site }
 import ./frame { Frame }
 import ./instruction { Array, Variable }
 import ./listing { Listing }
@@ -22,9 +23,9 @@ pub fn Memory.variable(self, variable: Variable) -> edit Int { @variables[Int(va
 // Returns the array itself, which the host can read, change or assign to.
 pub fn Memory.array(self, array: Array) -> edit List<Int> { @arrays[Int(array)] }
 
-pub fn of_listing(take listing: Listing) -> Program {
+pub fn of_listing(take listing: Listing, sites: [Site] = []) -> Program {
   frame = Frame(listing)
-  code = lower(listing, frame)
+  code = lower(listing, frame, sites)
   Program { listing, frame, code }
 }
 

@@ -1,7 +1,9 @@
-// Counts what a program runs on a trial workload.
+// Counts what a program runs on a trial workload, and fuses it to suit.
 
+import ./catalog { Site, find_sites, is_sound }
+import ./choice { choose, is_plan, total }
 import ./machine { Fault }
-import ./program { Memory, Program, no_jump_limit }
+import ./program { Memory, Program, no_jump_limit, of_listing }
 
 pub type Trial {
   program: Program,
@@ -12,9 +14,14 @@ pub type Trial {
 // Instructions that ran one after another, by their words, as in "load push add".
 pub data Sequence { words: Text, runs: Int }
 
-pub fn Trial.new(take program: Program) -> Trial {
+// A faster program, and what it saves. The trial's runs took `dispatches`, and with this program
+// they would have taken `saved` fewer.
+pub data Fused { program: Program, sites: List<Site>, dispatches: Int, saved: Int }
+
+// A trial always runs the original instructions, so a fused program can be tried on new work.
+pub fn Trial.new(program: Program) -> Trial {
   counts = List<Size>.filled(program.listing.instructions.size, 0)
-  Trial { program, counts }
+  Trial { program: of_listing(program.listing), counts }
 }
 
 // Does what Program.run does, and adds the run to the counts, even if it fails.
@@ -46,4 +53,23 @@ pub fn Trial.hottest_sequences(self, size: Size) -> List<Sequence> {
   }
 
   totals.map((words, runs) => Sequence { words, runs }).sorted_by(sequence => -sequence.runs)
+}
+
+// Fuses the sites that save the most dispatches on the counts so far.
+pub fn Trial.fuse(self) -> Fused {
+  spec candidates = find_sites(@program.listing, @counts)
+
+  claim every site in result.sites { is_sound(site, @program.listing, @counts) }
+  claim is_plan(result.sites, candidates) and result.saved == total(result.sites)
+  claim every rival: List<Site> {
+    if is_plan(rival, candidates) { total(rival) <= result.saved }
+  }
+
+  sites = choose(find_sites(@program.listing, @counts))
+  Fused {
+    program: of_listing(@program.listing, sites),
+    dispatches: @dispatches(),
+    saved: sites.sum(site => site.saved),
+    sites,
+  }
 }

@@ -1,6 +1,6 @@
 // Makes random scripts, and runs them on the real machine.
 
-import fusevm { Array, Builder, Instruction, Label, Memory, Program, Variable }
+import fusevm { Array, Builder, Instruction, Label, Memory, Program, Trial, Variable }
 import random { Rng }
 import ./model { Ending, Outcome, Script, State }
 
@@ -97,6 +97,10 @@ pub fn random_state(edit rng: Rng) -> State {
   }
 }
 
+pub fn random_states(edit rng: Rng, count: Size) -> List<State> {
+  List.filled_by(count, _ => random_state(edit rng))
+}
+
 pub fn build(script: Script) -> Program {
   var builder = Builder.new()
   for _ in 0..variable_count { _ = builder.variable() }
@@ -115,6 +119,17 @@ pub fn build(script: Script) -> Program {
 
 pub fn run(program: Program, state: State, max_jumps: Size) -> Outcome {
   outcome_of(program, state, (edit memory) => program.run(edit memory, max_jumps))
+}
+
+// Returns a trial that has run the script once on each state.
+pub fn try_out(script: Script, states: [State], max_jumps: Size) -> Trial {
+  program = build(script)
+  var trial = Trial.new(program)
+  for state in states {
+    _ = outcome_of(program, state, (edit memory) => trial.run(edit memory, max_jumps))
+  }
+
+  trial
 }
 
 // Puts the state in a program's memory, and sees what a way of running it does.

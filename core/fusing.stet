@@ -1,0 +1,34 @@
+// Makes the one op that does a site's instructions.
+
+import ./catalog { Fusion, Part }
+import ./instruction { Instruction }
+import ./machine { Cell, Op }
+
+// singles has the op that each of the instructions would be by itself.
+pub fn fused_op(fusion: Fusion, instructions: [Instruction], singles: [Op]) -> Op {
+  steps = without_moves(instructions, singles)
+  match fusion {
+    :assign | :calculate | :get_item | :set_item | :test_branch => steps[0]
+  }
+}
+
+// Drops the moves to and from the stack. A source's cell is read by the op that would have popped
+// it, and a result goes straight to its variable. Reading a source late is safe because no pattern
+// has a store between a source and its use.
+fn without_moves(instructions: [Instruction], singles: [Op]) -> List<Op> {
+  var steps = List<Op>(), sources = Map<Cell, Cell>()
+  for index, instruction in instructions {
+    op = singles[index]
+    if Part.source.matches(instruction) {
+      sources[op.to] = op.x
+    } else if instruction is :store(_) and not steps.is_empty() {
+      steps[steps.size - 1].to = op.to
+    } else {
+      x = sources.swap_remove(op.x) else op.x
+      y = sources.swap_remove(op.y) else op.y
+      steps.push(Op { ..op, x, y })
+    }
+  }
+
+  steps
+}

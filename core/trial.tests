@@ -1,0 +1,70 @@
+import random
+import ../tests/model { Outcome, State }
+import ../tests/scripts
+import ./builder { Builder }
+
+// Runs a program as Program.run does, and counts the machine's real dispatches.
+fn watch(program: Program, state: State, max_jumps: Size) -> (Outcome, Int) {
+  var dispatches = 0
+  outcome = scripts.outcome_of(program, state, (edit memory) => {
+    program.run_watched(edit memory, max_jumps, _ => { dispatches += 1 })
+  })
+
+  (outcome, dispatches)
+}
+
+test "a fused program does what the original does, on work that the trial never saw" (seed: u32) {
+  var rng = random.new(seed)
+  for _ in 0..20 {
+    script = scripts.random_script(edit rng, rng.below(16))
+    fused = scripts.try_out(script, scripts.random_states(edit rng, 3), 30).fuse()
+    for state in scripts.random_states(edit rng, 6) {
+      max_jumps = rng.below(30)
+      expect scripts.run(fused.program, state, max_jumps) == model.run(script, state, max_jumps).0
+    }
+  }
+}
+
+test "the savings are the dispatches that really go away" (seed: u32) {
+  var rng = random.new(seed)
+  for _ in 0..10 {
+    script = scripts.random_script(edit rng, rng.below(16))
+    states = scripts.random_states(edit rng, 3)
+    fused = scripts.try_out(script, states, 30).fuse()
+
+    var before = 0, after = 0
+    for state in states {
+      (expected, counts) = model.run(script, state, 30)
+      (outcome, dispatches) = watch(fused.program, state, 30)
+      expect outcome == expected
+      before += counts.sum()
+      after += dispatches
+    }
+
+    expect (fused.dispatches, fused.saved) == (before, before - after)
+  }
+}
+
+test "a trial with no runs fuses nothing" {
+  var rng = random.new(1)
+  fused = scripts.try_out(scripts.random_script(edit rng, 10), [], 0).fuse()
+  expect fused.sites == [] and fused.dispatches == 0 and fused.saved == 0
+}
+
+test "a fused program can be tried again, and is then fused for the new work alone" {
+  var builder = Builder()
+  (x, other) = (builder.variable(), builder.label())
+  builder.emit([:load(x), :jump_if(other), :push(1), :store(x), :halt])
+  builder.place(other)
+  builder.emit([:push(2), :store(x)])
+
+  var program = builder.finish(), memory = program.new_memory()
+  for starts in [[0, 2], [0, 5]] {
+    var trial = Trial(program)
+    _ = trial.run(edit memory)
+    fused = trial.fuse()
+    expect fused.sites.map(site => site.start) == starts
+    expect (fused.dispatches, fused.saved) == (5, 2)
+    program = fused.program
+  }
+}
