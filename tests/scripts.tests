@@ -15,18 +15,26 @@ const phrases = [
   "+g", "g+", "*+", "*v+", "*+s", "gcb", "gvcb", "vv+s", "+sj", "+svvcb", "vv+svvcb",
 ]
 
-// Makes a script whose jumps land anywhere that the stack's height allows, even inside a phrase.
 pub fn random_script(edit rng: Rng, phrase_count: Size) -> Script {
-  var instructions = List<Instruction>(), heights: List<Int> = [0], label_heights = List<Int>()
+  var chosen = List<Str>()
   for _ in 0..phrase_count {
-    phrase = if rng.below(60) == 0 { "h" } else { pick(edit rng, phrases) }
+    chosen.push(if rng.below(60) == 0 { "h" } else { phrases[rng.below(phrases.size)] })
+  }
+
+  script_of(edit rng, chosen)
+}
+
+// Makes a script whose jumps land anywhere that the stack's height allows, even inside a phrase.
+pub fn script_of(edit rng: Rng, chosen: [Str]) -> Script {
+  var instructions = List<Instruction>(), heights: List<Int> = [0], label_heights = List<Int>()
+  for phrase in chosen {
+    while heights[instructions.size] < values_needed(phrase) {
+      heights.push(heights[instructions.size] + 1)
+      instructions.push(random_source(edit rng))
+    }
+
     for letter in phrase.bytes {
       wanted = random_instruction(edit rng, letter, Label(label_heights.size))
-      while heights[instructions.size] < wanted.pops {
-        heights.push(heights[instructions.size] + 1)
-        instructions.push(random_source(edit rng))
-      }
-
       height = heights[instructions.size] - wanted.pops + wanted.pushes
       heights.push(height)
       instructions.push(wanted)
@@ -41,6 +49,23 @@ pub fn random_script(edit rng: Rng, phrase_count: Size) -> Script {
   }
 
   Script { instructions, places }
+}
+
+// The height that the stack must have before a phrase.
+fn values_needed(phrase: Str) -> Int {
+  var needed = 0
+  for letter in reverse phrase.bytes {
+    needed = match letter {
+      'v' | 'n' => max(needed - 1, 0)
+      's' | 'b' => needed + 1
+      'a' | '+' | '*' | 'c' | 'd' => max(needed + 1, 2)
+      'g' => max(needed, 1)
+      'p' => needed + 2
+      else => needed
+    }
+  }
+
+  needed
 }
 
 fn random_instruction(edit rng: Rng, letter: u8, label: Label) -> Instruction {
@@ -77,23 +102,31 @@ fn random_instruction(edit rng: Rng, letter: u8, label: Label) -> Instruction {
 }
 
 fn random_source(edit rng: Rng) -> Instruction {
-  if rng.chance(0.6) { :load(Variable(rng.below(variable_count))) } else { :push(number(edit rng)) }
+  match rng.below(10) {
+    0 => :size(Array(rng.below(array_count)))
+    1..=3 => :push(number(edit rng, rarely))
+    else => :load(Variable(rng.below(variable_count)))
+  }
 }
 
 // Most numbers are small enough to be an index, so that most runs get somewhere before they fail.
-fn number(edit rng: Rng) -> Int {
-  if rng.chance(0.9) { return rng.below(4) }
+const rarely = 0.1
+
+fn number(edit rng: Rng, extreme: F64) -> Int {
+  if not rng.chance(extreme) { return rng.below(4) }
   pick(edit rng, [-1, -2, 63, 64, 1 << 32, 1 << 62, Int.max_value(), Int.min_value()])
 }
 
-fn numbers(edit rng: Rng, count: Size) -> List<Int> { List.filled_by(count, _ => number(edit rng)) }
+fn numbers(edit rng: Rng, count: Size, extreme: F64) -> List<Int> {
+  List.filled_by(count, _ => number(edit rng, extreme))
+}
 
 fn pick<T: Copy>(edit rng: Rng, choices: [T]) -> T { choices[rng.below(choices.size)] }
 
-pub fn random_state(edit rng: Rng) -> State {
+pub fn random_state(edit rng: Rng, extreme: F64 = rarely) -> State {
   State {
-    variables: numbers(edit rng, variable_count),
-    arrays: [numbers(edit rng, 12), numbers(edit rng, rng.below(8))],
+    variables: numbers(edit rng, variable_count, extreme),
+    arrays: [numbers(edit rng, 12, extreme), numbers(edit rng, rng.below(8), extreme)],
   }
 }
 

@@ -1,0 +1,101 @@
+// Checks the chosen sites against a search that knows nothing of how the package finds them.
+
+import fusevm { Fusion, Instruction }
+import random
+import ./model { Script }
+import ./scripts
+
+// Every sequence that the catalog should be able to fuse, in the letters of scripts.tests.
+const fusable = [
+  "vs",
+  "vva", "va", "vvas", "vas", "as",
+  "vvc", "vc", "vvcs", "vcs", "cs",
+  "vg", "vgs", "gs",
+  "vvp", "vp",
+  "vb",
+]
+
+fn letters_for(instruction: Instruction) -> Str {
+  match instruction {
+    :push(_) | :load(_) | :size(_) => "v"
+    :store(_) => "s"
+    :add => "a+"
+    :multiply => "a*"
+    :subtract | :divide | :remainder => "a"
+    :bit_and | :bit_or | :bit_xor | :shift_left | :shift_right => "a"
+    :equal | :not_equal | :less | :less_or_equal | :greater | :greater_or_equal => "c"
+    :get(_) => "g"
+    :set(_) => "p"
+    :jump_if(_) | :jump_unless(_) => "b"
+    :jump(_) => "j"
+    :dup | :drop | :swap | :halt => ""
+  }
+}
+
+// Each of a random script's labels has a jump, so its places are just where jumps can land.
+fn fits(phrase: Str, script: Script, start: Size) -> Bool {
+  end = start + phrase.size
+  end <= script.instructions.size
+    and phrase.size.all_below(i => letters_for(script.instructions[start + i]).bytes.has(phrase[i]))
+    and script.places.all(place => place <= start or place >= end)
+}
+
+fn fewest_dispatches(script: Script, counts: [Size]) -> Int {
+  var fewest_from = List.filled(counts.size + 1, 0)
+  for start in reverse 0..counts.size {
+    var rest = fewest_from[start + 1]
+    for phrase in fusable {
+      if fits(phrase, script, start) { rest = min(rest, fewest_from[start + phrase.size]) }
+    }
+
+    fewest_from[start] = counts[start] + rest
+  }
+
+  fewest_from[0]
+}
+
+test "the chosen sites are from the catalog, hide no landing and leave the fewest dispatches" (
+  seed: u32,
+) {
+  var rng = random.new(seed)
+  for _ in 0..5 {
+    script = scripts.random_script(edit rng, rng.below(16))
+    trial = scripts.try_out(script, scripts.random_states(edit rng, 5), 30)
+    fused = trial.fuse()
+    expect fused.dispatches - fused.saved == fewest_dispatches(script, trial.counts)
+    for site in fused.sites {
+      expect fusable.any(
+        phrase => phrase.size == site.end - site.start and fits(phrase, script, site.start)
+      )
+    }
+  }
+}
+
+test "each sequence fuses to one dispatch, and behaves as before on extreme numbers" {
+  phrase = each(fusable)
+  var rng = random.new(1), whole = 0
+  for _ in 0..200 {
+    script = scripts.script_of(edit rng, [phrase])
+    states = List.filled_by(8, _ => scripts.random_state(edit rng, extreme: 0.4))
+    fused = scripts.try_out(script, states, 3).fuse()
+    whole += fused.sites.count(site => site.end - site.start >= phrase.size)
+    for state in states {
+      max_jumps = rng.below(3)
+      expect scripts.run(fused.program, state, max_jumps) == model.run(script, state, max_jumps).0
+    }
+  }
+
+  // In the others, a jump lands inside it, or no run gets to its end.
+  expect whole >= 40
+}
+
+test "random scripts use every fusion" {
+  var rng = random.new(1), used = Set<Fusion>()
+  for _ in 0..500 {
+    script = scripts.random_script(edit rng, rng.below(16))
+    fused = scripts.try_out(script, scripts.random_states(edit rng, 3), 30).fuse()
+    for site in fused.sites { used.add(site.fusion) }
+  }
+
+  expect used.size == Fusion.all.size
+}
