@@ -4,16 +4,20 @@ import ./instruction { Instruction }
 import ./listing { Listing }
 
 // Stands for one instruction in a fusion's pattern.
-pub type Part = source | store | operator | comparison | get | set | branch
+pub type Part = source | store | operator | add | multiply | comparison | get | set | branch
 
 // A fusion does the instructions of its core. It can also take in up to `sources` sources just
 // before them, which supply their operands, and if it `may_store`, a store of their result.
-pub table Fusion | sources: Size | core: [Part] | may_store: Bool {
-  assign         | 1             | [:store]     | false
-  calculate      | 2             | [:operator]  | true
-  get_item       | 1             | [:get]       | true
-  set_item       | 2             | [:set]       | false
-  test_branch    | 1             | [:branch]    | false
+pub table Fusion | sources: Size | core: [Part]               | may_store: Bool {
+  assign         | 1             | [:store]                   | false
+  calculate      | 2             | [:operator]                | true
+  get_item       | 1             | [:get]                     | true
+  set_item       | 2             | [:set]                     | false
+  add_product    | 3             | [:multiply, :add]          | true
+  multiply_add   | 2             | [:multiply, :source, :add] | true
+  get_at_sum     | 2             | [:add, :get]               | true
+  add_item       | 2             | [:get, :add]               | true
+  test_branch    | 1             | [:branch]                  | false
 }
 
 // A place where a fusion stands for the instructions in start..end, and the dispatches that it
@@ -25,6 +29,8 @@ pub fn Part.matches(self, instruction: Instruction) -> Bool {
     :source => instruction is :push(_) | :load(_) | :size(_)
     :store => instruction is :store(_)
     :operator => instruction.pops == 2 and instruction.pushes == 1
+    :add => instruction is :add
+    :multiply => instruction is :multiply
     :comparison =>
       instruction is :equal | :not_equal | :less | :less_or_equal | :greater | :greater_or_equal
     :get => instruction is :get(_)

@@ -7,8 +7,15 @@ import ./machine { Cell, Op }
 // singles has the op that each of the instructions would be by itself.
 pub fn fused_op(fusion: Fusion, instructions: [Instruction], singles: [Op]) -> Op {
   steps = without_moves(instructions, singles)
+  (first, last) = (steps[0], steps[steps.size - 1])
+  both = Op { ..first, to: last.to, second_at: last.at }
+
   match fusion {
-    :assign | :calculate | :get_item | :set_item | :test_branch => steps[0]
+    :assign | :calculate | :get_item | :set_item | :test_branch => first
+    :add_product => Op { ..both, opcode: :multiply_add, z: last.x }
+    :multiply_add => Op { ..both, opcode: :multiply_add, z: last.y }
+    :get_at_sum => Op { ..both, opcode: :get_at_sum, array: last.array }
+    :add_item => Op { ..both, opcode: :add_item, z: last.x }
   }
 }
 

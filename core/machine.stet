@@ -49,6 +49,10 @@ pub type Opcode =
   | branch_equal
   | branch_not_equal
   | halt
+  // Only a fusion has these.
+  | multiply_add
+  | get_at_sum
+  | add_item
 
 // What one dispatch does. Each opcode uses only some of the fields.
 pub data Op {
@@ -56,19 +60,24 @@ pub data Op {
   to: Cell = 0,
   x: Cell = 0,
   y: Cell = 0,
+  z: Cell = 0,
   array: u32 = 0,
   // The op that a jump lands on.
   target: u32 = 0,
-  // The original instruction that a fault names.
+  // The original instruction that a fault names. No op has more than two that can fail, and a
+  // fault in the second names second_at.
   at: u32,
+  second_at: u32 = 0,
 }
 
 // This is tested once, as the code is made, so that the loop needn't test each cell and array.
 pub data Code { ops: List<Op>, cell_count: Size, array_count: Size }
-  where ops.all(op => op.to < cell_count and op.x < cell_count and op.y < cell_count),
+  where ops.all(
+    op => op.to < cell_count and op.x < cell_count and op.y < cell_count and op.z < cell_count
+  ),
     ops.all(op => op.array < array_count or not op.opcode.uses_array())
 
-fn Opcode.uses_array(self) -> Bool { self is :get | :set }
+fn Opcode.uses_array(self) -> Bool { self is :get | :set | :get_at_sum | :add_item }
 
 type Cursor { next: Size = 0, jumps_left: Size }
 
@@ -116,6 +125,18 @@ pub inline fn Code.execute(
       :branch_equal => if cells[op.x] == cells[op.y] { cursor.jump(op) }
       :branch_not_equal => if cells[op.x] != cells[op.y] { cursor.jump(op) }
       :halt => return op.at
+      :multiply_add => {
+        product = multiply(cells[op.x], cells[op.y], op.at)
+        cells[op.to] = add(product, cells[op.z], op.second_at)
+      }
+      :get_at_sum => {
+        index = add(cells[op.x], cells[op.y], op.at)
+        cells[op.to] = get(arrays[op.array], index, op.second_at)
+      }
+      :add_item => {
+        item = get(arrays[op.array], cells[op.x], op.at)
+        cells[op.to] = add(item, cells[op.z], op.second_at)
+      }
     }
   }
 }

@@ -68,3 +68,24 @@ test "a fused program can be tried again, and is then fused for the new work alo
     program = fused.program
   }
 }
+
+test "a fault in either half of a fused instruction names its own original" {
+  var builder = Builder()
+  (a, b, c) = (builder.variable(), builder.variable(), builder.variable())
+  builder.emit([:load(a), :load(b), :multiply, :load(c), :add, :store(a)])
+  program = builder.finish()
+
+  var trial = Trial(program), memory = program.new_memory()
+  _ = trial.run(edit memory)
+  fused = trial.fuse()
+  expect fused.sites == [Site { fusion: :multiply_add, start: 0, end: 6, saved: 5 }]
+
+  memory.variable(a) = Int.max_value()
+  memory.variable(b) = 2
+  memory.variable(c) = 1
+  expect fused.program.run(edit memory) fails Fault { at: 2, reason: :overflow }
+
+  memory.variable(b) = 1
+  expect fused.program.run(edit memory) fails Fault { at: 4, reason: :overflow }
+  expect memory.variable(a) == Int.max_value()
+}

@@ -12,6 +12,10 @@ const fusable = [
   "vvc", "vc", "vvcs", "vcs", "cs",
   "vg", "vgs", "gs",
   "vvp", "vp",
+  "vvv*+", "vv*+", "v*+", "*+", "vvv*+s", "vv*+s", "v*+s", "*+s",
+  "vv*v+", "v*v+", "*v+", "vv*v+s", "v*v+s", "*v+s",
+  "vv+g", "v+g", "+g", "vv+gs", "v+gs", "+gs",
+  "vvg+", "vg+", "g+", "vvg+s", "vg+s", "g+s",
   "vb",
 ]
 
