@@ -4,20 +4,26 @@ import ./instruction { Instruction }
 import ./listing { Listing }
 
 // Stands for one instruction in a fusion's pattern.
-pub type Part = source | store | operator | add | multiply | comparison | get | set | branch
+pub type Part = source | store | operator | add | multiply | comparison | get | set | jump | branch
 
 // A fusion does the instructions of its core. It can also take in up to `sources` sources just
 // before them, which supply their operands, and if it `may_store`, a store of their result.
-pub table Fusion | sources: Size | core: [Part]               | may_store: Bool {
-  assign         | 1             | [:store]                   | false
-  calculate      | 2             | [:operator]                | true
-  get_item       | 1             | [:get]                     | true
-  set_item       | 2             | [:set]                     | false
-  add_product    | 3             | [:multiply, :add]          | true
-  multiply_add   | 2             | [:multiply, :source, :add] | true
-  get_at_sum     | 2             | [:add, :get]               | true
-  add_item       | 2             | [:get, :add]               | true
-  test_branch    | 1             | [:branch]                  | false
+pub table Fusion    | sources: Size | core: [Part]                          | may_store: Bool {
+  assign            | 1             | [:store]                              | false
+  calculate         | 2             | [:operator]                           | true
+  get_item          | 1             | [:get]                                | true
+  set_item          | 2             | [:set]                                | false
+  add_product       | 3             | [:multiply, :add]                     | true
+  multiply_add      | 2             | [:multiply, :source, :add]            | true
+  get_at_sum        | 2             | [:add, :get]                          | true
+  add_item          | 2             | [:get, :add]                          | true
+  test_branch       | 1             | [:branch]                             | false
+  compare_branch    | 2             | [:comparison, :branch]                | false
+  test_item_branch  | 1             | [:get, :branch]                       | false
+  left_item_branch  | 1             | [:get, :source, :comparison, :branch] | false
+  right_item_branch | 2             | [:get, :comparison, :branch]          | false
+  step_jump         | 2             | [:add, :store, :jump]                 | false
+  step_branch       | 2             | [:add, :store, :source, :source, :comparison, :branch] | false
 }
 
 // A place where a fusion stands for the instructions in start..end, and the dispatches that it
@@ -35,6 +41,7 @@ pub fn Part.matches(self, instruction: Instruction) -> Bool {
       instruction is :equal | :not_equal | :less | :less_or_equal | :greater | :greater_or_equal
     :get => instruction is :get(_)
     :set => instruction is :set(_)
+    :jump => instruction is :jump(_)
     :branch => instruction is :jump_if(_) | :jump_unless(_)
   }
 }

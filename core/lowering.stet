@@ -73,9 +73,9 @@ fn single_op(listing: Listing, frame: Frame, position: Size) -> Op {
     :get(array) => Op { opcode: :get, to: first, x: first, array: u32(array), at }
     :set(array) => Op { opcode: :set, x: first, y: second, array: u32(array), at }
     :size(array) => Op { opcode: :move, to: first, x: frame.size_cell(array), at }
-    :jump(_) => Op { opcode: :jump, target, at }
-    :jump_if(_) => Op { opcode: :branch_not_equal, x: first, y: zero_cell, target, at }
-    :jump_unless(_) => Op { opcode: :branch_equal, x: first, y: zero_cell, target, at }
+    :jump(_) => Op { opcode: :jump, target, at, last_at: at }
+    :jump_if(_) => Op { opcode: :branch_not_equal, x: first, y: zero_cell, target, at, last_at: at }
+    :jump_unless(_) => Op { opcode: :branch_equal, x: first, y: zero_cell, target, at, last_at: at }
     :halt => Op { opcode: :halt, at }
   }
 }

@@ -53,6 +53,23 @@ pub type Opcode =
   | multiply_add
   | get_at_sum
   | add_item
+  | branch_less
+  | branch_less_or_equal
+  | branch_greater
+  | branch_greater_or_equal
+  | item_equal
+  | item_not_equal
+  | item_less
+  | item_less_or_equal
+  | item_greater
+  | item_greater_or_equal
+  | step_jump
+  | step_equal
+  | step_not_equal
+  | step_less
+  | step_less_or_equal
+  | step_greater
+  | step_greater_or_equal
 
 // What one dispatch does. Each opcode uses only some of the fields.
 pub data Op {
@@ -61,23 +78,32 @@ pub data Op {
   x: Cell = 0,
   y: Cell = 0,
   z: Cell = 0,
+  w: Cell = 0,
   array: u32 = 0,
   // The op that a jump lands on.
   target: u32 = 0,
   // The original instruction that a fault names. No op has more than two that can fail, and a
-  // fault in the second names second_at.
+  // fault in the second, or in any jump, names last_at.
   at: u32,
-  second_at: u32 = 0,
+  last_at: u32 = 0,
 }
 
 // This is tested once, as the code is made, so that the loop needn't test each cell and array.
 pub data Code { ops: List<Op>, cell_count: Size, array_count: Size }
   where ops.all(
-    op => op.to < cell_count and op.x < cell_count and op.y < cell_count and op.z < cell_count
+    op => op.to < cell_count
+      and op.x < cell_count
+      and op.y < cell_count
+      and op.z < cell_count
+      and op.w < cell_count
   ),
     ops.all(op => op.array < array_count or not op.opcode.uses_array())
 
-fn Opcode.uses_array(self) -> Bool { self is :get | :set | :get_at_sum | :add_item }
+fn Opcode.uses_array(self) -> Bool {
+  self is :get | :set | :get_at_sum | :add_item
+    or self is :item_equal | :item_not_equal | :item_less | :item_less_or_equal
+    or self is :item_greater | :item_greater_or_equal
+}
 
 type Cursor { next: Size = 0, jumps_left: Size }
 
@@ -103,7 +129,7 @@ pub inline fn Code.execute(
       :move => cells[op.to] = cells[op.x]
       :swap => cells.swap(op.x, op.y)
       :skip => {}
-      :add => cells[op.to] = add(cells[op.x], cells[op.y], op.at)
+      :add => op.store_sum(edit cells)
       :subtract => cells[op.to] = subtract(cells[op.x], cells[op.y], op.at)
       :multiply => cells[op.to] = multiply(cells[op.x], cells[op.y], op.at)
       :divide => cells[op.to] = divide(cells[op.x], cells[op.y], op.at)
@@ -119,7 +145,7 @@ pub inline fn Code.execute(
       :less_or_equal => cells[op.to] = Int(cells[op.x] <= cells[op.y])
       :greater => cells[op.to] = Int(cells[op.x] > cells[op.y])
       :greater_or_equal => cells[op.to] = Int(cells[op.x] >= cells[op.y])
-      :get => cells[op.to] = get(arrays[op.array], cells[op.x], op.at)
+      :get => cells[op.to] = op.item(cells, arrays)
       :set => set(edit arrays[op.array], cells[op.x], cells[op.y], op.at)
       :jump => cursor.jump(op)
       :branch_equal => if cells[op.x] == cells[op.y] { cursor.jump(op) }
@@ -127,22 +153,65 @@ pub inline fn Code.execute(
       :halt => return op.at
       :multiply_add => {
         product = multiply(cells[op.x], cells[op.y], op.at)
-        cells[op.to] = add(product, cells[op.z], op.second_at)
+        cells[op.to] = add(product, cells[op.z], op.last_at)
       }
       :get_at_sum => {
         index = add(cells[op.x], cells[op.y], op.at)
-        cells[op.to] = get(arrays[op.array], index, op.second_at)
+        cells[op.to] = get(arrays[op.array], index, op.last_at)
       }
-      :add_item => {
-        item = get(arrays[op.array], cells[op.x], op.at)
-        cells[op.to] = add(item, cells[op.z], op.second_at)
+      :add_item => cells[op.to] = add(op.item(cells, arrays), cells[op.z], op.last_at)
+      :branch_less => if cells[op.x] < cells[op.y] { cursor.jump(op) }
+      :branch_less_or_equal => if cells[op.x] <= cells[op.y] { cursor.jump(op) }
+      :branch_greater => if cells[op.x] > cells[op.y] { cursor.jump(op) }
+      :branch_greater_or_equal => if cells[op.x] >= cells[op.y] { cursor.jump(op) }
+      :item_equal => if op.item(cells, arrays) == cells[op.z] { cursor.jump(op) }
+      :item_not_equal => if op.item(cells, arrays) != cells[op.z] { cursor.jump(op) }
+      :item_less => if op.item(cells, arrays) < cells[op.z] { cursor.jump(op) }
+      :item_less_or_equal => if op.item(cells, arrays) <= cells[op.z] { cursor.jump(op) }
+      :item_greater => if op.item(cells, arrays) > cells[op.z] { cursor.jump(op) }
+      :item_greater_or_equal => if op.item(cells, arrays) >= cells[op.z] { cursor.jump(op) }
+      :step_jump => {
+        op.store_sum(edit cells)
+        cursor.jump(op)
+      }
+      :step_equal => {
+        op.store_sum(edit cells)
+        if cells[op.z] == cells[op.w] { cursor.jump(op) }
+      }
+      :step_not_equal => {
+        op.store_sum(edit cells)
+        if cells[op.z] != cells[op.w] { cursor.jump(op) }
+      }
+      :step_less => {
+        op.store_sum(edit cells)
+        if cells[op.z] < cells[op.w] { cursor.jump(op) }
+      }
+      :step_less_or_equal => {
+        op.store_sum(edit cells)
+        if cells[op.z] <= cells[op.w] { cursor.jump(op) }
+      }
+      :step_greater => {
+        op.store_sum(edit cells)
+        if cells[op.z] > cells[op.w] { cursor.jump(op) }
+      }
+      :step_greater_or_equal => {
+        op.store_sum(edit cells)
+        if cells[op.z] >= cells[op.w] { cursor.jump(op) }
       }
     }
   }
 }
 
+inline fn Op.store_sum(self, edit cells: [Int]) fails Fault {
+  cells[@to] = add(cells[@x], cells[@y], @at)
+}
+
+inline fn Op.item(self, cells: [Int], arrays: [List<Int>]) -> Int fails Fault {
+  get(arrays[@array], cells[@x], @at)
+}
+
 inline fn Cursor.jump(edit self, op: Op) fails Fault {
-  if @jumps_left == 0 { fail fault(op.at, :too_many_jumps) }
+  if @jumps_left == 0 { fail fault(op.last_at, :too_many_jumps) }
   @jumps_left -= 1
   @next = op.target
 }

@@ -92,3 +92,5 @@ test "a bad index fails, and memory keeps what was written before it" {
   expect program.run(edit memory) fails Fault { at: 4, reason: :index_out_of_range }
   expect memory.variable(mark) == 5 and memory.array(items) == [1, 2]
 }
+
+expect "{Fault { at: 3, reason: :division_by_zero }}" == "instruction 3: division by zero"

@@ -89,3 +89,20 @@ test "a fault in either half of a fused instruction names its own original" {
   expect fused.program.run(edit memory) fails Fault { at: 4, reason: :overflow }
   expect memory.variable(a) == Int.max_value()
 }
+
+test "a loop's step and test are one dispatch, which has stored the step if its jump fails" {
+  var builder = Builder()
+  (i, top) = (builder.variable(), builder.label())
+  builder.place(top)
+  builder.emit([:load(i), :push(1), :add, :store(i), :load(i), :push(10), :less, :jump_if(top)])
+  program = builder.finish()
+
+  var trial = Trial(program), memory = program.new_memory()
+  _ = trial.run(edit memory)
+  fused = trial.fuse()
+  expect fused.sites == [Site { fusion: :step_branch, start: 0, end: 8, saved: 70 }]
+
+  memory.variable(i) = 0
+  expect fused.program.run(edit memory, max_jumps: 4) fails Fault { at: 7, reason: :too_many_jumps }
+  expect memory.variable(i) == 5
+}

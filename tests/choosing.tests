@@ -17,6 +17,12 @@ const fusable = [
   "vv+g", "v+g", "+g", "vv+gs", "v+gs", "+gs",
   "vvg+", "vg+", "g+", "vvg+s", "vg+s", "g+s",
   "vb",
+  "vvcb", "vcb", "cb",
+  "vgb", "gb",
+  "vgvcb", "gvcb",
+  "vvgcb", "vgcb", "gcb",
+  "vv+sj", "v+sj", "+sj",
+  "vv+svvcb", "v+svvcb", "+svvcb",
 ]
 
 fn letters_for(instruction: Instruction) -> Str {
