@@ -35,3 +35,7 @@ test "a jump may land on a site's first instruction, but not inside it" {
 }
 
 expect Fusion.all.all(fusion => fusion.core[0] != :source)
+
+test "a label that no jump names doesn't split a site" {
+  expect sites_of(increment, [5, 5, 5, 5, 5], places: [2]) == sites_of(increment, [5, 5, 5, 5, 5])
+}

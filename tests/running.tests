@@ -25,3 +25,26 @@ test "random scripts end in every way, and often by halting" {
 
   expect reasons.size == Reason.all.size and halts > 400
 }
+
+// Scrambles a random script, so that its stack may run dry, grow in a loop or differ by path.
+test "a broken script is refused, or else runs and fuses as a plain stack machine would" (
+  seed: u32,
+) {
+  var rng = random.new(seed)
+  for _ in 0..20 {
+    var script = scripts.random_script(edit rng, 1 + rng.below(6))
+    size = script.instructions.size
+    script.instructions.swap(rng.below(size), rng.below(size))
+    for edit place in script.places { place = rng.below(size + 1) }
+    _ = scripts.build(script) catch error {
+      expect error.mistake is :stack_underflow | :uneven_stack
+      continue
+    }
+
+    states = scripts.random_states(edit rng, 2)
+    fused = scripts.try_out(script, states, 30).fuse()
+    for state in states {
+      expect scripts.run(fused.program, state, 30) == model.run(script, state, 30).0
+    }
+  }
+}
