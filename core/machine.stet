@@ -4,8 +4,6 @@
 // Variables, constants and places on the stack are all cells of one frame, and each op names the
 // cells that it reads and writes.
 
-import hint
-
 pub table Reason     | message: Str {
   overflow           | "the result doesn't fit in 64 bits"
   division_by_zero   | "division by zero"
@@ -211,50 +209,45 @@ inline fn Op.item(self, cells: [Int], arrays: [List<Int>]) -> Int fails Fault {
 }
 
 inline fn Cursor.jump(edit self, op: Op) fails Fault {
-  if @jumps_left == 0 { fail fault(op.last_at, :too_many_jumps) }
+  if @jumps_left == 0 { fail Fault { at: op.last_at, reason: :too_many_jumps } }
   @jumps_left -= 1
   @next = op.target
 }
 
 inline fn add(a: Int, b: Int, at: u32) -> Int fails Fault {
-  a.checked_add(b) else fail fault(at, :overflow)
+  a.checked_add(b) else fail Fault { at, reason: :overflow }
 }
 
 inline fn subtract(a: Int, b: Int, at: u32) -> Int fails Fault {
-  a.checked_sub(b) else fail fault(at, :overflow)
+  a.checked_sub(b) else fail Fault { at, reason: :overflow }
 }
 
 inline fn multiply(a: Int, b: Int, at: u32) -> Int fails Fault {
-  a.checked_mul(b) else fail fault(at, :overflow)
+  a.checked_mul(b) else fail Fault { at, reason: :overflow }
 }
 
 inline fn divide(a: Int, b: Int, at: u32) -> Int fails Fault {
-  if b == 0 { fail fault(at, :division_by_zero) }
-  a.checked_div(b) else fail fault(at, :overflow)
+  if b == 0 { fail Fault { at, reason: :division_by_zero } }
+  a.checked_div(b) else fail Fault { at, reason: :overflow }
 }
 
 inline fn remainder(a: Int, b: Int, at: u32) -> Int fails Fault {
-  if b == 0 { fail fault(at, :division_by_zero) }
+  if b == 0 { fail Fault { at, reason: :division_by_zero } }
 
   // The smallest Int's quotient by -1 overflows, but its remainder is still 0.
   if b == -1 { 0 } else { a % b }
 }
 
 inline fn shift_count(count: Int, at: u32) -> Int fails Fault {
-  if not 0 <= count < 64 { fail fault(at, :shift_out_of_range) }
+  if not 0 <= count < 64 { fail Fault { at, reason: :shift_out_of_range } }
   count
 }
 
 inline fn get(items: [Int], index: Int, at: u32) -> Int fails Fault {
-  items.get(index) else fail fault(at, :index_out_of_range)
+  items.get(index) else fail Fault { at, reason: :index_out_of_range }
 }
 
 inline fn set(edit items: [Int], index: Int, value: Int, at: u32) fails Fault {
-  if not 0 <= index < items.size { fail fault(at, :index_out_of_range) }
+  if not 0 <= index < items.size { fail Fault { at, reason: :index_out_of_range } }
   items[index] = value
-}
-
-inline fn fault(at: u32, reason: Reason) -> Fault {
-  hint.cold_path()
-  Fault { at, reason }
 }
