@@ -1,3 +1,107 @@
 # fusevm
 
-A stack machine for integer and array programs, which fuses the instruction sequences that a workload runs most.
+A stack machine for integer and array programs, to embed in a Stet program. You build a script by calls and give it a trial run. The package counts what ran, and replaces common sequences with fused instructions that each take one dispatch. You get a faster program with the same behavior, and a count of the dispatches saved.
+
+Add it with `stet add PATH/TO/fusevm vm/fusevm`, and then:
+
+```stet
+import vm/fusevm { Builder, Trial }
+
+fn main() {
+  // Build a script that adds up an array.
+  var code = Builder.new()
+  (items, i, top, done) = (code.array(), code.variable(), code.label(), code.label())
+  code.emit([:push(0)])
+  code.place(top)
+  code.emit([:load(i), :size(items), :less, :jump_unless(done)])
+  code.emit([:load(i), :get(items), :add])
+  code.emit([:load(i), :push(1), :add, :store(i), :jump(top)])
+  code.place(done)
+  program = code.finish()
+
+  // Try it on typical work, as many times as you like, and fuse it.
+  var trial = Trial.new(program), memory = program.new_memory()
+  memory.array(items) = [1, 2, 3]
+  _ = trial.run(edit memory)
+  fused = trial.fuse()
+  Console.print("saved {fused.saved} of {fused.dispatches}")  // saved 30 of 42
+
+  // Run it on real work. max_jumps stops a script that would loop forever.
+  memory = program.new_memory()
+  memory.array(items) = [10, 20, 30, 40]
+  stack = fused.program.run(edit memory, max_jumps: 1_000_000)
+  Console.print("{stack}")  // [100]
+}
+```
+
+demo/main.stet is a longer example, which counts primes: `stet build demo/main.stet -o tmp/demo && tmp/demo`.
+
+## Calls
+| Call | What it does |
+|-|-|
+| `builder.variable()`, `array()`, `label()` | Makes a name to use in this builder's instructions |
+| `builder.emit(instructions)`, `place(label)` | Adds instructions, or puts a label before the next one |
+| `builder.position()` | The next instruction's position, by which errors and sites name it |
+| `builder.finish()` | Adds a final `halt`, and returns a `Program`. Fails with `BuildError { at, mistake }` |
+| `program.new_memory()` | Variables that are 0 and arrays that are empty. Read or assign `memory.variable(v)` and `memory.array(a)` |
+| `program.run(edit memory, max_jumps)` | Returns what's left on the stack. Fails with `Fault { at, reason }`. There's no limit unless you give one |
+| `Trial.new(program)`, `trial.run(…)` | Runs in the same way, and adds to `trial.counts`, which has a count for each instruction |
+| `trial.hottest_sequences(size)` | The sequences of that size that ran, most frequent first |
+| `trial.fuse()` | Returns the fused `program`, its `sites`, and the dispatches `saved` out of the trial's `dispatches` |
+
+## Instructions
+Values are signed 64-bit integers. The top of the stack is on the right.
+
+| Instruction | Stack | Notes |
+|-|-|-|
+| `push(n)`, `load(variable)`, `size(array)` | → value | The catalog calls these *sources* |
+| `store(variable)`, `drop` | value → | |
+| `dup`, `swap` | a → a a, a b → b a | |
+| `add`, `subtract`, `multiply` | a b → result | They fail on overflow |
+| `divide`, `remainder` | a b → result | Division rounds toward 0. They fail if b is 0, or `divide` overflows |
+| `bit_and`, `bit_or`, `bit_xor` | a b → result | |
+| `shift_left`, `shift_right` | a b → result | They fail unless b is from 0 to 63. Left drops high bits, and right keeps the sign |
+| `equal`, `not_equal`, `less`, `less_or_equal`, `greater`, `greater_or_equal` | a b → 1 or 0 | |
+| `get(array)`, `set(array)` | index → item, index item → | They fail if the index is outside the array. The host sets its size |
+| `jump(label)`, `halt` | | |
+| `jump_if(label)`, `jump_unless(label)` | value → | Any value but 0 is true |
+
+`finish` refuses a script that could pop an empty stack, or reach one instruction with two different stack heights.
+
+## The catalog
+Each fusion has a core, and can take in the sources just before it, and a store of its result just after it. `Fusion.all` lists the patterns, which are in core/catalog.stet.
+
+| Fusion | The most that it does in one dispatch |
+|-|-|
+| `assign` | `v = a` |
+| `calculate` | `v = a - b`, or any other operator |
+| `get_item`, `set_item` | `v = xs[a]`, `xs[a] = b` |
+| `add_product`, `multiply_add` | `v = a + b * c`, `v = a * b + c` |
+| `get_at_sum`, `add_item` | `v = xs[a + b]`, `v = a + xs[b]` |
+| `test_branch`, `compare_branch` | Jumps on `a`, or on `a < b` or any other comparison |
+| `test_item_branch`, `left_item_branch`, `right_item_branch` | Jumps on `xs[a]`, `xs[a] < b` or `a < xs[b]` |
+| `step_jump`, `step_branch` | `v = a + b`, and then jumps, always or on `c < d` |
+
+## Speed
+`stet build bench/main.stet -o tmp/bench && tmp/bench` gave these on one x86-64 core:
+
+| Workload | Dispatches | Fused | Time | Fused |
+|-|-:|-:|-:|-:|
+| Collatz steps up to 300,000 | 634 million | 215 million | 0.86 s | 0.33 s |
+| Insertion sort of 12,000 | 724 million | 217 million | 0.83 s | 0.27 s |
+| Square of a 300 × 300 matrix | 596 million | 162 million | 0.68 s | 0.27 s |
+
+A trial run takes about 1.5 times as long as an unfused one. A script of a million instructions takes 60 ms to build and 140 ms to fuse.
+
+## What's proved, and what's tested
+These are proved of the sites that `fuse` reports:
+- No jump lands inside one, and no two overlap. Looking up where a jump goes is only tested.
+- No other nonoverlapping set of the candidates that were found saves more. That every candidate is found is only tested, against a separate search.
+- `saved` is the sum of the trial's counts for each site's instructions, apart from its first.
+
+These are only tested, against a plain stack machine (tests/model.tests), on random scripts and on every sequence in the catalog:
+- A program, fused or not, leaves the right stack, variables and arrays, or fails at the right original instruction for the right reason.
+- A trial's counts are right, and `saved` is the number of dispatches that really go away.
+- A bad script is refused or fails, and doesn't panic.
+
+As each program is made, it's also checked that every jump lands on the start of a dispatch, and that every operand is inside the program's memory.

@@ -47,7 +47,7 @@ pub type Opcode =
   | branch_equal
   | branch_not_equal
   | halt
-  // Only a fusion has these.
+  // Only a fusion has the rest.
   | multiply_add
   | get_at_sum
   | add_item
@@ -55,12 +55,14 @@ pub type Opcode =
   | branch_less_or_equal
   | branch_greater
   | branch_greater_or_equal
+  // These jump on a comparison of an array's item with z.
   | item_equal
   | item_not_equal
   | item_less
   | item_less_or_equal
   | item_greater
   | item_greater_or_equal
+  // These store x + y, and then jump, either always or on a comparison of z with w.
   | step_jump
   | step_equal
   | step_not_equal
