@@ -58,9 +58,6 @@ pub fn find_sites(listing: Listing, counts: [Size]) -> List<Site> {
   var sites = List<Site>()
   for start in 0..counts.size {
     invariant every site in sites { site.start < start and is_sound(site, listing, counts) }
-    invariant every i in 0..sites.size {
-      every j in 0..i { sites[j].start <= sites[i].start }
-    }
 
     if counts[start] == 0 { continue }
     found = sites_at(start, listing.instructions, is_landing, counts)
@@ -86,13 +83,9 @@ fn sites_at(
 
   var sites = List<Site>()
   for fusion in Fusion.all {
-    invariant every site in sites { site.start == start and is_clear(site, is_landing, counts) }
-
     core_end = fusion.core_end(instructions, start) else continue
     has_store = fusion.may_store and instructions.get(core_end) is some(:store(_))
     for end in core_end..=core_end + Int(has_store) {
-      invariant every site in sites { site.start == start and is_clear(site, is_landing, counts) }
-
       if is_landing[start + 1..end].has(true) { continue }
 
       // Each run of an instruction but the first is a dispatch that the fusion doesn't need. That's

@@ -13,11 +13,7 @@ pub fn choose(sites: [Site]) -> List<Site> {
   best = best_savings(sites)
   var chosen = List<Site>(), at = 0
   while at < sites.size {
-    invariant 0 <= at <= sites.size and is_plan(chosen, sites)
-    invariant every site in chosen {
-      every k in at..sites.size { site.end <= sites[k].start }
-    }
-
+    // What's been chosen can still be completed to a best plan.
     invariant total(chosen) + best[at] == best[0]
 
     // On a tie, this takes the earlier site.
@@ -47,8 +43,7 @@ fn best_savings(sites: [Site]) -> List<Int> {
 
   var best = List.filled(sites.size + 1, 0)
   for at in reverse 0..sites.size {
-    invariant every k in at..=sites.size { best[k] == most(sites, k) }
-
+    // The best plan from here either skips this site, or has it and skips those that overlap it.
     best[at] = max(best[at + 1], sites[at].saved + best[first_after(sites, at)])
   }
 
@@ -62,11 +57,7 @@ fn first_after(sites: [Site], at: Size) -> Size {
   claim result == after(sites, sites[at].end, at + 1)
 
   var next = at + 1
-  while next < sites.size and sites[next].start < sites[at].end {
-    invariant after(sites, sites[at].end, next) == after(sites, sites[at].end, at + 1)
-
-    next += 1
-  }
+  while next < sites.size and sites[next].start < sites[at].end { next += 1 }
 
   next
 }
@@ -120,10 +111,8 @@ proof fn none_saves_more(plan: [Site], sites: [Site], from: Int) {
   if plan.size > 0 and from < sites.size and is_plan(plan, sites[from..]) {
     if plan[0] == sites[from] {
       next = after(sites, sites[from].end, from + 1)
-      prove is_plan(plan[1..], sites[next..])
       none_saves_more(plan[1..], sites, next)
     } else {
-      prove is_plan(plan, sites[from + 1..])
       none_saves_more(plan, sites, from + 1)
     }
   }

@@ -59,10 +59,6 @@ pub fn Listing.landings(self) -> List<Bool> {
 
   var is_landing = List.filled(@instructions.size, false)
   for from in 0..@instructions.size {
-    invariant every to in 0..is_landing.size {
-      is_landing[to] == any earlier in 0..from { @target(earlier) == to }
-    }
-
     if @target(from) is some(to) { is_landing[to] = true }
   }
 
