@@ -176,7 +176,7 @@ pub fn outcome_of(
   for index, items in state.arrays { memory.array(Array(index)) = items }
 
   ending = Ending.halted(run_on(edit memory)) catch fault { :failed(fault) }
-  variables = List.filled_by(variable_count, index => memory.variable(Variable(index)))
-  arrays = List.filled_by(array_count, index => memory.array(Array(index)))
+  variables = List.filled_by(state.variables.size, index => memory.variable(Variable(index)))
+  arrays = List.filled_by(state.arrays.size, index => memory.array(Array(index)))
   Outcome { ending, state: State { variables, arrays } }
 }
