@@ -1,8 +1,9 @@
-// The dispatch loop.
-//
-// The stack's height at each instruction is known before a run, so the loop keeps no stack pointer.
-// Variables, constants and places on the stack are all cells of one frame, and each op names the
-// cells that it reads and writes.
+// What each step does. An opcode's steps are a chain of these methods (dispatch.stet), which are
+// all inlined, so that an Op's fields end up as constants and registers.
+
+part dispatch
+
+import ./step { Code, Step, max_steps }
 
 pub table Reason     | message: Str {
   overflow           | "the result doesn't fit in 64 bits"
@@ -19,237 +20,213 @@ pub Fault is Shown {
   fn text(self) -> Text { "instruction {@at}: {@reason.message}" }
 }
 
-pub type Cell = u32
+// The step at which a run ended, and why, unless it halted.
+pub data Stop { step: Size, reason: Reason? }
 
-pub type Opcode =
-  | move
-  | swap
-  | skip
-  | add
-  | subtract
-  | multiply
-  | divide
-  | remainder
-  | bit_and
-  | bit_or
-  | bit_xor
-  | shift_left
-  | shift_right
-  | equal
-  | not_equal
-  | less
-  | less_or_equal
-  | greater
-  | greater_or_equal
-  | get
-  | set
-  | jump
-  | branch_equal
-  | branch_not_equal
-  | halt
-  // Only a fusion has the rest.
-  | multiply_add
-  | get_at_sum
-  | add_item
-  | branch_less
-  | branch_less_or_equal
-  | branch_greater
-  | branch_greater_or_equal
-  // These jump on a comparison of an array's item with z.
-  | item_equal
-  | item_not_equal
-  | item_less
-  | item_less_or_equal
-  | item_greater
-  | item_greater_or_equal
-  // These store x + y, and then jump, either always or on a comparison of z with w.
-  | step_jump
-  | step_equal
-  | step_not_equal
-  | step_less
-  | step_less_or_equal
-  | step_greater
-  | step_greater_or_equal
-
-// What one dispatch does. Each opcode uses only some of the fields.
-pub data Op {
-  opcode: Opcode,
-  to: Cell = 0,
-  x: Cell = 0,
-  y: Cell = 0,
-  z: Cell = 0,
-  w: Cell = 0,
-  array: u32 = 0,
-  // The op that a jump lands on.
-  target: u32 = 0,
-  // The original instruction that a fault names. No op has more than two that can fail, and a
-  // fault in the second, or in any jump, names last_at.
-  at: u32,
-  last_at: u32 = 0,
+// The compiler keeps a record in registers only up to 64 bytes, so another field would slow the
+// loop.
+type Machine {
+  cells: List<Int>,
+  arrays: List<List<Int>>,
+  // The first step of the next dispatch, or of the one that's under way.
+  next: Size,
+  jumps_left: Size,
 }
 
-// This is tested once, as the code is made, so that the loop needn't test each cell and array.
-pub data Code { ops: List<Op>, cell_count: Size, array_count: Size }
-  where ops.all(
-    op => op.to < cell_count
-      and op.x < cell_count
-      and op.y < cell_count
-      and op.z < cell_count
-      and op.w < cell_count
-  ),
-    ops.all(op => op.array < array_count or not op.opcode.uses_array())
-
-fn Opcode.uses_array(self) -> Bool {
-  self is :get | :set | :get_at_sum | :add_item
-    or self is :item_equal | :item_not_equal | :item_less | :item_less_or_equal
-    or self is :item_greater | :item_greater_or_equal
+// A dispatch that has done some of its steps.
+type Op {
+  steps: [Step],
+  done: Size = 0,
+  // The last step's result, until it's been saved or taken as the next one's x.
+  has_result: Bool = false,
+  result: Int = 0,
 }
 
-type Cursor { next: Size = 0, jumps_left: Size }
+inline fn Op.step(self) -> read Step { @steps[@done] }
 
-// Runs until a halt, and returns that halt's original position. It calls on_dispatch with the index
-// of each op before it runs that op.
-pub inline fn Code.execute(
-  self,
-  edit cells: [Int],
-  edit arrays: [List<Int>],
-  max_jumps: Size,
-  on_dispatch: fn(Size),
-) -> Size fails Fault {
-  require cells.size == @cell_count, arrays.size == @array_count
-
-  ops = @ops[..]
-  var cursor = Cursor { jumps_left: max_jumps }
-  loop {
-    op = ops[cursor.next]
-    on_dispatch(cursor.next)
-    cursor.next += 1
-
-    match op.opcode {
-      :move => cells[op.to] = cells[op.x]
-      :swap => cells.swap(op.x, op.y)
-      :skip => {}
-      :add => op.store_sum(edit cells)
-      :subtract => cells[op.to] = subtract(cells[op.x], cells[op.y], op.at)
-      :multiply => cells[op.to] = multiply(cells[op.x], cells[op.y], op.at)
-      :divide => cells[op.to] = divide(cells[op.x], cells[op.y], op.at)
-      :remainder => cells[op.to] = remainder(cells[op.x], cells[op.y], op.at)
-      :bit_and => cells[op.to] = cells[op.x] & cells[op.y]
-      :bit_or => cells[op.to] = cells[op.x] | cells[op.y]
-      :bit_xor => cells[op.to] = cells[op.x] ^ cells[op.y]
-      :shift_left => cells[op.to] = cells[op.x] <<% shift_count(cells[op.y], op.at)
-      :shift_right => cells[op.to] = cells[op.x] >> shift_count(cells[op.y], op.at)
-      :equal => cells[op.to] = Int(cells[op.x] == cells[op.y])
-      :not_equal => cells[op.to] = Int(cells[op.x] != cells[op.y])
-      :less => cells[op.to] = Int(cells[op.x] < cells[op.y])
-      :less_or_equal => cells[op.to] = Int(cells[op.x] <= cells[op.y])
-      :greater => cells[op.to] = Int(cells[op.x] > cells[op.y])
-      :greater_or_equal => cells[op.to] = Int(cells[op.x] >= cells[op.y])
-      :get => cells[op.to] = op.item(cells, arrays)
-      :set => set(edit arrays[op.array], cells[op.x], cells[op.y], op.at)
-      :jump => cursor.jump(op)
-      :branch_equal => if cells[op.x] == cells[op.y] { cursor.jump(op) }
-      :branch_not_equal => if cells[op.x] != cells[op.y] { cursor.jump(op) }
-      :halt => return op.at
-      :multiply_add => {
-        product = multiply(cells[op.x], cells[op.y], op.at)
-        cells[op.to] = add(product, cells[op.z], op.last_at)
-      }
-      :get_at_sum => {
-        index = add(cells[op.x], cells[op.y], op.at)
-        cells[op.to] = get(arrays[op.array], index, op.last_at)
-      }
-      :add_item => cells[op.to] = add(op.item(cells, arrays), cells[op.z], op.last_at)
-      :branch_less => if cells[op.x] < cells[op.y] { cursor.jump(op) }
-      :branch_less_or_equal => if cells[op.x] <= cells[op.y] { cursor.jump(op) }
-      :branch_greater => if cells[op.x] > cells[op.y] { cursor.jump(op) }
-      :branch_greater_or_equal => if cells[op.x] >= cells[op.y] { cursor.jump(op) }
-      :item_equal => if op.item(cells, arrays) == cells[op.z] { cursor.jump(op) }
-      :item_not_equal => if op.item(cells, arrays) != cells[op.z] { cursor.jump(op) }
-      :item_less => if op.item(cells, arrays) < cells[op.z] { cursor.jump(op) }
-      :item_less_or_equal => if op.item(cells, arrays) <= cells[op.z] { cursor.jump(op) }
-      :item_greater => if op.item(cells, arrays) > cells[op.z] { cursor.jump(op) }
-      :item_greater_or_equal => if op.item(cells, arrays) >= cells[op.z] { cursor.jump(op) }
-      :step_jump => {
-        op.store_sum(edit cells)
-        cursor.jump(op)
-      }
-      :step_equal => {
-        op.store_sum(edit cells)
-        if cells[op.z] == cells[op.w] { cursor.jump(op) }
-      }
-      :step_not_equal => {
-        op.store_sum(edit cells)
-        if cells[op.z] != cells[op.w] { cursor.jump(op) }
-      }
-      :step_less => {
-        op.store_sum(edit cells)
-        if cells[op.z] < cells[op.w] { cursor.jump(op) }
-      }
-      :step_less_or_equal => {
-        op.store_sum(edit cells)
-        if cells[op.z] <= cells[op.w] { cursor.jump(op) }
-      }
-      :step_greater => {
-        op.store_sum(edit cells)
-        if cells[op.z] > cells[op.w] { cursor.jump(op) }
-      }
-      :step_greater_or_equal => {
-        op.store_sum(edit cells)
-        if cells[op.z] >= cells[op.w] { cursor.jump(op) }
-      }
-    }
-  }
+inline fn Op.x(self, m: Machine) -> Int {
+  if @has_result { @result } else { m.cells[@step().x] }
 }
 
-inline fn Op.store_sum(self, edit cells: [Int]) fails Fault {
-  cells[@to] = add(cells[@x], cells[@y], @at)
+inline fn Op.y(self, m: Machine) -> Int { m.cells[@step().y] }
+
+inline fn Op.stop(self, m: Machine, reason: Reason?) -> Stop {
+  Stop { step: m.next + @done, reason }
 }
 
-inline fn Op.item(self, cells: [Int], arrays: [List<Int>]) -> Int fails Fault {
-  get(arrays[@array], cells[@x], @at)
+// Finishes a step that has a result.
+inline fn Op.give(self, result: Int) -> Op {
+  Op { ..self, done: @done + 1, has_result: true, result }
 }
 
-inline fn Cursor.jump(edit self, op: Op) fails Fault {
-  if @jumps_left == 0 { fail Fault { at: op.last_at, reason: :too_many_jumps } }
-  @jumps_left -= 1
-  @next = op.target
+inline fn Op.give_checked(self, m: Machine, result: Int?, reason: Reason) -> Op fails Stop {
+  from self
+
+  @give(result else fail @stop(m, reason))
 }
 
-inline fn add(a: Int, b: Int, at: u32) -> Int fails Fault {
-  a.checked_add(b) else fail Fault { at, reason: :overflow }
+// Saves the last step's result, so that the next step starts afresh.
+inline fn Op.then(self, edit m: Machine) -> Op {
+  from self
+
+  if @has_result { m.cells[@steps[@done - 1].to] = @result }
+  Op { ..self, has_result: false }
 }
 
-inline fn subtract(a: Int, b: Int, at: u32) -> Int fails Fault {
-  a.checked_sub(b) else fail Fault { at, reason: :overflow }
+// Ends a dispatch that has no jump.
+inline fn Op.end(self, edit m: Machine) { m.next += @then(edit m).done }
+
+inline fn Op.skip(self) -> Op { Op { ..self, done: @done + 1, has_result: false } }
+
+inline fn Op.push(self) -> Op { @give(@step().constant) }
+
+inline fn Op.move(self, m: Machine) -> Op {
+  from self
+
+  @give(@x(m))
 }
 
-inline fn multiply(a: Int, b: Int, at: u32) -> Int fails Fault {
-  a.checked_mul(b) else fail Fault { at, reason: :overflow }
+inline fn Op.swap(self, edit m: Machine) -> Op {
+  from self
+
+  (m.cells[@step().x], m.cells[@step().y]) = (@y(m), @x(m))
+  @skip()
 }
 
-inline fn divide(a: Int, b: Int, at: u32) -> Int fails Fault {
-  if b == 0 { fail Fault { at, reason: :division_by_zero } }
-  a.checked_div(b) else fail Fault { at, reason: :overflow }
+inline fn Op.add(self, m: Machine) -> Op fails Stop {
+  from self
+
+  @give_checked(m, @x(m).checked_add(@y(m)), :overflow)
 }
 
-inline fn remainder(a: Int, b: Int, at: u32) -> Int fails Fault {
-  if b == 0 { fail Fault { at, reason: :division_by_zero } }
+inline fn Op.sub(self, m: Machine) -> Op fails Stop {
+  from self
+
+  @give_checked(m, @x(m).checked_sub(@y(m)), :overflow)
+}
+
+inline fn Op.rsub(self, m: Machine) -> Op fails Stop {
+  from self
+
+  @give_checked(m, @y(m).checked_sub(@x(m)), :overflow)
+}
+
+inline fn Op.mul(self, m: Machine) -> Op fails Stop {
+  from self
+
+  @give_checked(m, @x(m).checked_mul(@y(m)), :overflow)
+}
+
+inline fn Op.div(self, m: Machine) -> Op fails Stop {
+  from self
+
+  if @y(m) == 0 { fail @stop(m, :division_by_zero) }
+  @give_checked(m, @x(m).checked_div(@y(m)), :overflow)
+}
+
+inline fn Op.rem(self, m: Machine) -> Op {
+  from self
+
+  if @y(m) == 0 { fail @stop(m, :division_by_zero) }
 
   // The smallest Int's quotient by -1 overflows, but its remainder is still 0.
-  if b == -1 { 0 } else { a % b }
+  @give(if @y(m) == -1 { 0 } else { @x(m) % @y(m) })
 }
 
-inline fn shift_count(count: Int, at: u32) -> Int fails Fault {
-  if not 0 <= count < 64 { fail Fault { at, reason: :shift_out_of_range } }
+inline fn Op.band(self, m: Machine) -> Op {
+  from self
+
+  @give(@x(m) & @y(m))
+}
+
+inline fn Op.bor(self, m: Machine) -> Op {
+  from self
+
+  @give(@x(m) | @y(m))
+}
+
+inline fn Op.bxor(self, m: Machine) -> Op {
+  from self
+
+  @give(@x(m) ^ @y(m))
+}
+
+inline fn Op.shl(self, m: Machine) -> Op {
+  from self
+
+  @give(@x(m) <<% @shift_count(m))
+}
+
+inline fn Op.shr(self, m: Machine) -> Op {
+  from self
+
+  @give(@x(m) >> @shift_count(m))
+}
+
+inline fn Op.cmp(self, m: Machine) -> Op {
+  from self
+
+  @give(Int(@compares(m)))
+}
+
+inline fn Op.cmpk(self, m: Machine) -> Op {
+  from self
+
+  @give(Int(@step().admits(@x(m))))
+}
+
+inline fn Op.get(self, m: Machine) -> Op fails Stop {
+  from self
+
+  @give_checked(m, m.arrays[@step().array].get(@x(m)), :index_out_of_range)
+}
+
+inline fn Op.shift_count(self, m: Machine) -> Int fails Stop {
+  count = @y(m)
+  if not 0 <= count < 64 { fail @stop(m, :shift_out_of_range) }
   count
 }
 
-inline fn get(items: [Int], index: Int, at: u32) -> Int fails Fault {
-  items.get(index) else fail Fault { at, reason: :index_out_of_range }
+// Makes any of the six comparisons, without a branch.
+inline fn Op.compares(self, m: Machine) -> Bool {
+  @step().admits(Int(@x(m) > @y(m)) - Int(@x(m) < @y(m)))
 }
 
-inline fn set(edit items: [Int], index: Int, value: Int, at: u32) fails Fault {
-  if not 0 <= index < items.size { fail Fault { at, reason: :index_out_of_range } }
-  items[index] = value
+inline fn Op.set(self, edit m: Machine) -> Op fails Stop {
+  from self
+
+  @write(edit m, @y(m), @x(m))
 }
+
+inline fn Op.setat(self, edit m: Machine) -> Op fails Stop {
+  from self
+
+  @write(edit m, @x(m), @y(m))
+}
+
+inline fn Op.write(self, edit m: Machine, index: Int, value: Int) -> Op fails Stop {
+  from self
+
+  edit item = m.arrays[@step().array].get(index) else fail @stop(m, :index_out_of_range)
+  item = value
+  @skip()
+}
+
+// A jump is always a dispatch's last step.
+inline fn Op.jump(self, edit m: Machine) fails Stop {
+  if m.jumps_left == 0 { fail @stop(m, :too_many_jumps) }
+  m.jumps_left -= 1
+  m.next = @step().target
+}
+
+inline fn Op.jump_if(self, edit m: Machine, is_taken: Bool) fails Stop {
+  if is_taken { @jump(edit m) } else { @skip().end(edit m) }
+}
+
+inline fn Op.jeq(self, edit m: Machine) fails Stop { @jump_if(edit m, @x(m) == @y(m)) }
+inline fn Op.jne(self, edit m: Machine) fails Stop { @jump_if(edit m, @x(m) != @y(m)) }
+inline fn Op.jlt(self, edit m: Machine) fails Stop { @jump_if(edit m, @x(m) < @y(m)) }
+inline fn Op.jle(self, edit m: Machine) fails Stop { @jump_if(edit m, @x(m) <= @y(m)) }
+inline fn Op.jgt(self, edit m: Machine) fails Stop { @jump_if(edit m, @x(m) > @y(m)) }
+inline fn Op.jge(self, edit m: Machine) fails Stop { @jump_if(edit m, @x(m) >= @y(m)) }
+inline fn Op.jk(self, edit m: Machine) fails Stop { @jump_if(edit m, @step().admits(@x(m))) }

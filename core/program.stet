@@ -5,7 +5,9 @@ import ./frame { Frame }
 import ./instruction { Array, Variable }
 import ./listing { Listing }
 import ./lowering { lower }
-import ./machine { Code, Fault }
+import ./machine { Fault }
+import ./step { Code }
+import ./translation { translate }
 
 // At a nanosecond for each jump, a run would take over two years to reach this.
 pub const no_jump_limit: Size = 1 << 56
@@ -24,9 +26,11 @@ pub fn Memory.variable(self, variable: Variable) -> edit Int { @variables[Int(va
 pub fn Memory.array(self, array: Array) -> edit List<Int> { @arrays[Int(array)] }
 
 pub fn of_listing(take listing: Listing, sites: [Site] = []) -> Program {
-  frame = Frame(listing)
-  code = lower(listing, frame, sites)
-  Program { listing, frame, code }
+  translation = translate(listing)
+
+  // There's always an array, for a step's unused field to name.
+  code = lower(translation, max(listing.array_count, 1), sites)
+  Program { listing, frame: take translation.frame, code }
 }
 
 // Returns memory in which each variable is 0 and each array is empty.
@@ -44,7 +48,7 @@ pub fn Program.run(self, edit memory: Memory, max_jumps: Size = no_jump_limit) -
   @run_watched(edit memory, max_jumps, _ => {})
 }
 
-// Runs the program, and calls on_dispatch with the index of each op that's dispatched.
+// Runs the program, and calls on_dispatch with the first step of each dispatch.
 internal inline fn Program.run_watched(
   self,
   edit memory: Memory,
@@ -55,11 +59,10 @@ internal inline fn Program.run_watched(
   require memory.arrays.size == @listing.array_count, "the memory is for another program"
 
   var cells = @frame.starting_cells(memory.variables, memory.arrays)
-  halt = @code.execute(edit cells, edit memory.arrays, max_jumps, on_dispatch) catch fault {
-    @frame.save_variables(cells, edit memory.variables)
-    fail fault
-  }
-
+  memory.arrays.grow_to(@code.array_count, [])
+  stop = machine.execute(@code, edit cells, edit memory.arrays, max_jumps, on_dispatch)
+  memory.arrays.truncate(@listing.array_count)
   @frame.save_variables(cells, edit memory.variables)
-  @frame.stack(cells, @listing.heights[halt] else panic("a halt that ran has a height"))
+  if stop.reason is some(reason) { fail Fault { at: @code.positions[stop.step], reason } }
+  @frame.stack(cells, @code.steps[stop.step].constant)
 }

@@ -1,0 +1,94 @@
+// Finds the opcodes whose patterns fit a run of steps. It tries them all at once, a bit for each.
+
+import ./opcode { Opcode }
+import ./step { Step, max_steps }
+
+// Stands for one step in an opcode's pattern.
+pub data Word { opcode: Opcode, needs_link: Bool }
+
+pub fn pattern(opcode: Opcode) -> List<Word> {
+  var words = List<Word>(), needs_link = false
+  for name in opcode.name.split('_') {
+    if name != "then" {
+      single = Opcode.from_name(name) else panic("each word of a pattern is a single step")
+      words.push(Word { opcode: single, needs_link })
+    }
+
+    needs_link = name != "then"
+  }
+
+  words
+}
+
+const set_size = (Opcode.all.size + 63) / 64
+
+type Opcodes = [u64; set_size]
+
+fn Word.fits(self, opcode: Opcode, is_linked: Bool) -> Bool {
+  opcode == @opcode and (is_linked or not @needs_link)
+}
+
+const single_count = Opcode.all.count(opcode => pattern(opcode).size == 1)
+
+fn index_of(depth: Size, single: Opcode, is_linked: Bool) -> Size {
+  (depth * single_count + Int(single)) * 2 + Int(is_linked)
+}
+
+data Tables {
+  // By index_of, the opcodes that can have such a step at that depth.
+  fitting: List<Opcodes>,
+  // For each depth, the opcodes whose last step is there.
+  ending: List<Opcodes>,
+}
+
+const tables = make_tables()
+
+fn make_tables() -> Tables {
+  var fitting = List<Opcodes>.filled((max_steps + 1) * single_count * 2, [0; set_size])
+  var ending = List<Opcodes>.filled(max_steps, [0; set_size])
+  for index, opcode in Opcode.all {
+    words = pattern(opcode)
+    bit = u64(1) << (index % 64)
+    ending[words.size - 1][index / 64] |= bit
+    for depth, word in words {
+      for single in Opcode.all[..single_count] {
+        for is_linked in [false, true] {
+          if word.fits(single, is_linked) {
+            fitting[index_of(depth, single, is_linked)][index / 64] |= bit
+          }
+        }
+      }
+    }
+  }
+
+  Tables { fitting, ending }
+}
+
+// The opcodes whose patterns begin with the steps that it's been given.
+pub type Matcher { depth: Size = 0, alive: Opcodes = [u64.max_value(); set_size] }
+
+pub fn Matcher.new() -> Matcher { Matcher {} }
+
+// Returns false if no pattern goes on with this step.
+pub inline fn Matcher.advance(edit self, step: Step) -> Bool {
+  fitting = tables.fitting[index_of(@depth, step.opcode, step.is_linked)]
+  var any_alive = u64(0)
+  for k in 0..set_size {
+    @alive[k] &= fitting[k]
+    any_alive |= @alive[k]
+  }
+
+  @depth += 1
+  any_alive != 0
+}
+
+// Returns the opcode that does just the steps so far.
+pub inline fn Matcher.opcode(self) -> Opcode? {
+  ending = tables.ending[@depth - 1]
+  for k in 0..set_size {
+    bits = @alive[k] & ending[k]
+    if bits != 0 { return Opcode.all[k * 64 + bits.trailing_zeros()] }
+  }
+
+  none
+}

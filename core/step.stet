@@ -1,0 +1,47 @@
+// The form in which the machine runs a program.
+//
+// The stack's height at each instruction is known before a run, so there's no stack pointer.
+// Variables, constants and places on the stack are all cells of one frame, and each step names the
+// cells that it reads and writes.
+
+import ./opcode { Opcode }
+
+pub type Cell = u32
+
+// One operation. A dispatch does the steps of one opcode, which is written in the first of them.
+// Each step uses only some of the fields.
+pub data Step {
+  opcode: Opcode,
+  // Whether x is the result of the step before, and no other step reads that.
+  is_linked: Bool = false,
+  to: Cell = 0,
+  x: Cell = 0,
+  y: Cell = 0,
+  array: u32 = 0,
+  // The step that a jump lands on.
+  target: u32 = 0,
+  // A test's range starts at `constant`, and has `span` more numbers. It may wrap around.
+  constant: Int = 0,
+  span: u64 = 0,
+}
+
+pub inline fn Step.admits(self, value: Int) -> Bool { u64.wrap(value -% @constant) <= @span }
+
+// No opcode has more steps than this.
+pub const max_steps = 10
+
+pub data Code {
+  // There are max_steps spare ones at the end, so that a dispatch needs only one test of its index.
+  steps: List<Step>,
+  // The original instruction that each step's fault names.
+  positions: List<u32>,
+  cell_count: Size,
+  array_count: Size,
+}
+  // This is tested once, as the code is made, so that the loop needn't test each cell and array.
+  where steps.all(
+    step => step.to < cell_count
+      and step.x < cell_count
+      and step.y < cell_count
+      and step.array < array_count
+  )

@@ -1,0 +1,191 @@
+// Gives each instruction the step that it would be by itself.
+//
+// A step reads a source from the source's own cell, writes its result straight to the variable that
+// stores it, and jumps on the comparison before it. Those instructions are left as skips.
+
+import ./comparison { Comparison, comparison_of }
+import ./frame { Frame, variable_cell }
+import ./instruction { Instruction }
+import ./listing { Listing }
+import ./opcode { Opcode }
+import ./step { Cell, Step, max_steps }
+
+// There's a step for each instruction, so a jump's target is still a position.
+pub data Translation { steps: List<Step>, frame: Frame }
+
+pub fn translate(listing: Listing) -> Translation {
+  frame = Frame(listing)
+  var translator = Translator { makers: List.filled(frame.stack_size, 0), frame }
+  translator.steps.reserve_exact(listing.instructions.size + max_steps)
+  is_landing = listing.landings()
+  while translator.steps.size < listing.instructions.size {
+    translator.translate_next(listing, is_landing)
+  }
+
+  Translation { steps: take translator.steps, frame: take translator.frame }
+}
+
+type Translator {
+  frame: Frame,
+  steps: List<Step> = [],
+  // For each value on the stack, the position of the instruction that pushed it.
+  makers: List<Size>,
+  // A value that was pushed before this position is only read from the stack. Since then, paths may
+  // have parted or met, its variable may have changed, or it may have been moved.
+  fence: Size = 0,
+}
+
+// A value that a step pops. A link is the result of the step just before.
+type Operand = constant(Int) | cell(Cell) | link(Cell)
+
+fn Translator.translate_next(edit self, listing: Listing, is_landing: [Bool]) {
+  at = @steps.size
+  if is_landing[at] { @fence = at }
+
+  // Code that no path reaches has no height, and never runs.
+  height = listing.heights[at] else return @steps.push(Step { opcode: :drop })
+  instruction = listing.instructions[at]
+
+  // The result replaces the operands, so it goes where the first of them was.
+  depth = height - instruction.pops
+  to = @frame.stack_cell(depth)
+  step = match instruction {
+    :push(constant) => Step { opcode: :push, to, constant }
+    :load(variable) => Step { opcode: :move, to, x: variable_cell(variable) }
+    :size(array) => Step { opcode: :move, to, x: @frame.size_cell(array) }
+    :store(variable) => @store(@operand(depth, at - 1), variable_cell(variable))
+    :dup => Step { opcode: :move, to: to + 1, x: to }
+    :drop => Step { opcode: :drop }
+    :swap => Step { opcode: :swap, x: to, y: to + 1 }
+    :get(array) => Step { ..@step(:get, @operand(depth, at - 1), :cell(0)), to, array: u32(array) }
+    :set(array) => Step { ..@operation(instruction, depth), array: u32(array) }
+    :jump(_) => Step { opcode: :jump, target: target_of(listing, at) }
+    :jump_if(_) | :jump_unless(_) => {
+      @branch(listing, at, @operand(depth, at - 1), :not_equal, :constant(0))
+    }
+    :halt => Step { opcode: :halt, constant: height }
+    else => if comparison_of(instruction) is some(comparison) {
+      (left, right) = @operands(depth)
+      if listing.instructions[at + 1] is :jump_if(_) | :jump_unless(_) and not is_landing[at + 1] {
+        @steps.push(Step { opcode: :skip })
+        @branch(listing, at + 1, left, comparison, right)
+      } else {
+        Step { ..@test(left, comparison, right, is_jump: false), to }
+      }
+    } else {
+      Step { ..@operation(instruction, depth), to }
+    }
+  }
+
+  @steps.push(step)
+  if instruction.pushes == 1 { @makers[depth] = at }
+  if instruction is :store(_) | :dup | :swap or step.opcode.is_jump() { @fence = @steps.size }
+}
+
+fn target_of(listing: Listing, at: Size) -> u32 {
+  u32(listing.target(at) else panic("each jump's label has been placed"))
+}
+
+// Pops the value that has this many below it. It's a link if the step at link_at worked it out.
+fn Translator.operand(edit self, depth: Size, link_at: Int) -> Operand {
+  (maker, cell) = (@makers[depth], @frame.stack_cell(depth))
+  if maker < @fence { return :cell(cell) }
+
+  edit step = @steps[maker]
+  operand: Operand = match step.opcode {
+    :push => :constant(step.constant)
+    :move => :cell(step.x)
+    else => return if maker == link_at { :link(cell) } else { :cell(cell) }
+  }
+
+  step = Step { opcode: :skip }
+  operand
+}
+
+fn Translator.operands(edit self, depth: Size) -> (Operand, Operand) {
+  at = @steps.size
+  right = @operand(depth + 1, at - 1)
+  (@operand(depth, if @steps[at - 1].opcode == :skip { at - 2 } else { at - 1 }), right)
+}
+
+fn Translator.cell(edit self, operand: Operand) -> Cell {
+  match operand {
+    :constant(value) => @frame.constant_cell(value)
+    :cell(cell) | :link(cell) => cell
+  }
+}
+
+fn Translator.step(edit self, opcode: Opcode, x: Operand, y: Operand) -> Step {
+  Step { opcode, is_linked: x is :link(_), x: @cell(x), y: @cell(y) }
+}
+
+fn Translator.store(edit self, value: Operand, to: Cell) -> Step {
+  if value is not :link(_) { return Step { opcode: :move, to, x: @cell(value) } }
+  @steps[@steps.size - 1].to = to
+  Step { opcode: :skip }
+}
+
+// Returns an instruction's opcode, and the one that does the same with its operands exchanged.
+table opcodes_of(instruction: Instruction) -> (Opcode, Opcode?) {
+  :add         => (:add, :add)
+  :subtract    => (:sub, :rsub)
+  :multiply    => (:mul, :mul)
+  :divide      => (:div, none)
+  :remainder   => (:rem, none)
+  :bit_and     => (:band, :band)
+  :bit_or      => (:bor, :bor)
+  :bit_xor     => (:bxor, :bxor)
+  :shift_left  => (:shl, none)
+  :shift_right => (:shr, none)
+  :set(_)      => (:setat, :set)
+  else         => panic("the other instructions have their own steps")
+}
+
+// Only x can be a link, so this exchanges the operands if the right one is.
+fn Translator.operation(edit self, instruction: Instruction, depth: Size) -> Step {
+  (opcode, exchanged) = opcodes_of(instruction)
+  (left, right) = @operands(depth)
+  if right is :link(_) and exchanged is some(other) { return @step(other, right, left) }
+
+  // With only one way to step by a constant, fewer patterns are needed.
+  if opcode == :sub and right is :constant(value) and value != Int.min_value() {
+    return @step(:add, left, :constant(-value))
+  }
+
+  @step(opcode, left, right)
+}
+
+fn Translator.branch(
+  edit self,
+  listing: Listing,
+  at: Size,
+  left: Operand,
+  comparison: Comparison,
+  right: Operand,
+) -> Step {
+  taken = if listing.instructions[at] is :jump_if(_) { comparison } else { comparison.negated() }
+  Step { ..@test(left, taken, right, is_jump: true), target: target_of(listing, at) }
+}
+
+// A test against a constant is a test of a range. Any other has a range too, for the sign of x - y.
+fn Translator.test(
+  edit self,
+  left: Operand,
+  written: Comparison,
+  right: Operand,
+  is_jump: Bool,
+) -> Step {
+  is_exchanged = right is :link(_) or left is :constant(_)
+  (x, comparison, y) = if is_exchanged {
+    (right, written.mirrored(), left)
+  } else {
+    (left, written, right)
+  }
+
+  if y is :constant(value) and comparison.range(value) is some((constant, span)) {
+    return Step { ..@step(if is_jump { :jk } else { :cmpk }, x, :cell(0)), constant, span }
+  }
+
+  (constant, span) = comparison.range(0) else panic("there are numbers on both sides of 0")
+  Step { ..@step(if is_jump { comparison.jump } else { :cmp }, x, y), constant, span }
+}
