@@ -2,6 +2,7 @@
 
 ## Open questions
 - SPEC.md says that programs are "built by calls". That is read as the host's calls on a builder, so there is no text format, and the machine has no subroutines.
+- SPEC.md doesn't say what's in the catalog, so it's taken as free to grow. Tuning did grow it, and so `fuse` reports longer `sites` and a larger `saved` for the same trial than it once did. Both are still exact. `Fusion` kept its 15 cases, so that a host's `match` still compiles.
 
 ## Rules that must always hold
 1. A fused program gives the same results as the original: the same stack, variables and arrays.

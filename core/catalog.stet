@@ -1,13 +1,12 @@
-// The catalog of fused instructions, and the search for the places where they fit.
+// The names by which a host is told what was fused. What can be fused is listed in opcode.stet.
 
 import ./instruction { Instruction }
-import ./listing { Listing }
 
 // Stands for one instruction in a fusion's pattern.
 pub type Part = source | store | operator | add | multiply | comparison | get | set | jump | branch
 
-// A fusion does the instructions of its core. It can also take in up to `sources` sources just
-// before them, which supply their operands, and if it `may_store`, a store of their result.
+// A kind of fused instruction. In its simplest form, it does the instructions of its core, with up
+// to `sources` sources just before them, and if it `may_store`, a store of their result.
 pub table Fusion    | sources: Size | core: [Part]                          | may_store: Bool {
   assign            | 1             | [:store]                              | false
   calculate         | 2             | [:operator]                           | true
@@ -26,8 +25,8 @@ pub table Fusion    | sources: Size | core: [Part]                          | ma
   step_branch       | 2             | [:add, :store, :source, :source, :comparison, :branch] | false
 }
 
-// A place where a fusion stands for the instructions in start..end, and the dispatches that it
-// saves on a trial's counts.
+// A place where one dispatch stands for the instructions in start..end, and the dispatches that it
+// saves on a trial's counts. If it has the cores of several fusions, it's named after the last.
 pub data Site { fusion: Fusion, start: Size, end: Size, saved: Int } where start < end
 
 pub fn Part.matches(self, instruction: Instruction) -> Bool {
@@ -46,83 +45,21 @@ pub fn Part.matches(self, instruction: Instruction) -> Bool {
   }
 }
 
-// Returns each site that would save a dispatch, in order of their starts. They may overlap.
-pub fn find_sites(listing: Listing, counts: [Size]) -> List<Site> {
-  require counts.size == listing.instructions.size
-  claim every site in result { is_sound(site, listing, counts) }
-  claim every i in 0..result.size {
-    every j in 0..i { result[j].start <= result[i].start }
-  }
+const longest_first =
+  Fusion.all.filter(fusion => fusion != :assign).sorted_by(fusion => -fusion.core.size)
 
-  is_landing = listing.landings()
-  var sites = List<Site>()
-  for start in 0..counts.size {
-    invariant every site in sites { site.start < start and is_sound(site, listing, counts) }
-
-    if counts[start] == 0 { continue }
-    found = sites_at(start, listing.instructions, is_landing, counts)
-    prove every site in found { is_sound(site, listing, counts) } by {
-      prove every from in 0..listing.instructions.size {
-        if listing.target(from) is some(to) and to < is_landing.size { is_landing[to] }
-      }
-    }
-
-    sites.append(found)
-  }
-
-  sites
-}
-
-fn sites_at(
-  start: Size,
-  instructions: [Instruction],
-  is_landing: [Bool],
-  counts: [Size],
-) -> List<Site> {
-  claim every site in result { site.start == start and is_clear(site, is_landing, counts) }
-
-  var sites = List<Site>()
-  for fusion in Fusion.all {
-    core_end = fusion.core_end(instructions, start) else continue
-    has_store = fusion.may_store and instructions.get(core_end) is some(:store(_))
-    for end in core_end..=core_end + Int(has_store) {
-      if is_landing[start + 1..end].has(true) { continue }
-
-      // Each run of an instruction but the first is a dispatch that the fusion doesn't need. That's
-      // exact even if a run failed partway through.
-      saved = counts[start + 1..end].sum(count => Int(count))
-      if saved > 0 { sites.push(Site { fusion, start, end, saved }) }
+// Names a site by its instructions. One that has no other core only moves values.
+pub fn fusion_of(instructions: [Instruction]) -> Fusion {
+  for end in reverse 1..=instructions.size {
+    for fusion in longest_first {
+      if fusion.core_ends(instructions[..end]) { return fusion }
     }
   }
 
-  sites
+  :assign
 }
 
-// Returns where the core ends, if the instructions from start on are some sources and then the
-// core. No core begins with a source, so there's only one way to read them.
-fn Fusion.core_end(self, instructions: [Instruction], start: Size) -> Size? {
-  var at = start
-  while at < start + @sources and Part.source.matches(try instructions.get(at)) { at += 1 }
-  for part in @core {
-    if not part.matches(try instructions.get(at)) { return none }
-    at += 1
-  }
-
-  at
-}
-
-// No jump lands inside the site, and it saves each run of its instructions but the first.
-pub spec fn is_sound(site: Site, listing: Listing, counts: [Size]) -> Bool {
-  site.end <= counts.size
-    and site.saved == counts[site.start + 1..site.end].sum(count => Int(count))
-    and every from in 0..listing.instructions.size {
-      if listing.target(from) is some(to) { to <= site.start or to >= site.end }
-    }
-}
-
-spec fn is_clear(site: Site, is_landing: [Bool], counts: [Size]) -> Bool {
-  site.end <= counts.size
-    and site.end <= is_landing.size
-    and site.saved == counts[site.start + 1..site.end].sum(count => Int(count))
-    and every at in site.start + 1..site.end { not is_landing[at] }
+fn Fusion.core_ends(self, instructions: [Instruction]) -> Bool {
+  start = instructions.size - @core.size
+  start >= 0 and @core.size.all_below(index => @core[index].matches(instructions[start + index]))
 }

@@ -1,17 +1,17 @@
 // Chooses among sites that overlap. This is weighted interval scheduling.
 
-import ./catalog { Site }
+import ./candidates { Candidate }
 
 // Returns the sites that save the most without overlapping, in order.
-pub fn choose(sites: [Site]) -> List<Site> {
+pub fn choose(sites: [Candidate]) -> List<Candidate> {
   proved require is_by_start(sites)
   claim is_plan(result, sites)
-  claim every rival: List<Site> {
+  claim every rival: List<Candidate> {
     if is_plan(rival, sites) { total(rival) <= total(result) }
   }
 
   best = best_savings(sites)
-  var chosen = List<Site>(), at = 0
+  var chosen = List<Candidate>(), at = 0
   while at < sites.size {
     // What's been chosen can still be completed to a best plan.
     invariant total(chosen) + best[at] == best[0]
@@ -26,7 +26,7 @@ pub fn choose(sites: [Site]) -> List<Site> {
     }
   }
 
-  prove every rival: List<Site> {
+  prove every rival: List<Candidate> {
     if is_plan(rival, sites) { total(rival) <= best[0] }
   } by {
     none_saves_more(rival, sites, 0)
@@ -36,7 +36,7 @@ pub fn choose(sites: [Site]) -> List<Site> {
 }
 
 // Returns, for each k, the most that can be saved with sites[k..].
-fn best_savings(sites: [Site]) -> List<Int> {
+fn best_savings(sites: [Candidate]) -> List<Int> {
   proved require is_by_start(sites)
   claim result.size == sites.size + 1
   claim every k in 0..=sites.size { result[k] == most(sites, k) }
@@ -52,7 +52,7 @@ fn best_savings(sites: [Site]) -> List<Int> {
 
 // Returns the index of the first site that starts after this one is over. Sites are short, so it's
 // never far away.
-fn first_after(sites: [Site], at: Size) -> Size {
+fn first_after(sites: [Candidate], at: Size) -> Size {
   require at < sites.size
   claim result == after(sites, sites[at].end, at + 1)
 
@@ -62,24 +62,24 @@ fn first_after(sites: [Site], at: Size) -> Size {
   next
 }
 
-pub spec fn is_by_start(sites: [Site]) -> Bool {
+pub spec fn is_by_start(sites: [Candidate]) -> Bool {
   every i in 0..sites.size {
     every j in 0..i { sites[j].start <= sites[i].start }
   }
 }
 
 // A plan has only sites that were offered, and each is over before any later one starts.
-pub spec fn is_plan(plan: [Site], offered: [Site]) -> Bool {
+pub spec fn is_plan(plan: [Candidate], offered: [Candidate]) -> Bool {
   (every site in plan { offered.has(site) }) and every i in 0..plan.size {
     every j in 0..i { plan[j].end <= plan[i].start }
   }
 }
 
-pub spec fn total(plan: [Site]) -> Int { plan.sum(site => site.saved) }
+pub spec fn total(plan: [Candidate]) -> Int { plan.sum(site => site.saved) }
 
 // The rest is the proof that no plan saves more.
 
-spec fn after(sites: [Site], end: Int, from: Int) -> Int {
+spec fn after(sites: [Candidate], end: Int, from: Int) -> Int {
   decreases sites.size - from
   claim if 0 <= from <= sites.size {
     from <= result <= sites.size
@@ -94,7 +94,7 @@ spec fn after(sites: [Site], end: Int, from: Int) -> Int {
   }
 }
 
-spec fn most(sites: [Site], from: Int) -> Int {
+spec fn most(sites: [Candidate], from: Int) -> Int {
   decreases sites.size - from
   claim result >= 0
 
@@ -103,7 +103,7 @@ spec fn most(sites: [Site], from: Int) -> Int {
 }
 
 // A plan that's drawn from sites[from..] either begins with the first of them or does without it.
-proof fn none_saves_more(plan: [Site], sites: [Site], from: Int) {
+proof fn none_saves_more(plan: [Candidate], sites: [Candidate], from: Int) {
   require is_by_start(sites), 0 <= from <= sites.size
   decreases sites.size - from
   claim if is_plan(plan, sites[from..]) { total(plan) <= most(sites, from) }

@@ -1,5 +1,5 @@
-fn site(start: Size, end: Size, saved: Int) -> Site {
-  Site { fusion: :calculate, start, end, saved }
+fn site(start: Size, end: Size, saved: Int) -> Candidate {
+  Candidate { opcode: :add, start, end, saved }
 }
 
 expect choose([]) == []

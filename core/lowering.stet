@@ -1,13 +1,12 @@
 // Turns the instructions' steps into the code that the machine dispatches.
 
-import ./catalog { Site }
-import ./matching { Matcher }
+import ./candidates { Candidate }
 import ./step { Code, Step, max_steps }
 import ./translation { Translation }
 
 // Makes one dispatch of each site, and one of each other instruction. The sites are in order, and
 // don't overlap.
-pub fn lower(translation: Translation, array_count: Size, sites: [Site]) -> Code {
+pub fn lower(translation: Translation, array_count: Size, sites: [Candidate]) -> Code {
   singles = translation.steps
   var steps = List<Step>(), positions = List<u32>(), step_at = List<u32?>.filled(singles.size, none)
   var at = 0, next_site = 0
@@ -15,15 +14,13 @@ pub fn lower(translation: Translation, array_count: Size, sites: [Site]) -> Code
     first = steps.size
     step_at[at] = u32(first)
     if sites.get(next_site) is some(site) and site.start == at {
-      var matcher = Matcher()
       for position in at..site.end {
         if singles[position].opcode == :skip { continue }
-        _ = matcher.advance(singles[position])
         steps.push(singles[position])
         positions.push(u32(position))
       }
 
-      steps[first].opcode = matcher.opcode() else panic("each site has an opcode")
+      steps[first].opcode = site.opcode
       at = site.end
       next_site += 1
     } else {

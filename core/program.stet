@@ -1,6 +1,6 @@
 // A finished program, and the memory that it runs on.
 
-import ./catalog { Site }
+import ./candidates { Candidate }
 import ./frame { Frame }
 import ./instruction { Array, Variable }
 import ./listing { Listing }
@@ -12,7 +12,7 @@ import ./translation { translate }
 // At a nanosecond for each jump, a run would take over two years to reach this.
 pub const no_jump_limit: Size = 1 << 56
 
-pub type Program { internal listing: Listing, frame: Frame, code: Code }
+pub type Program { internal listing: Listing, frame: Frame, internal code: Code }
 
 // A program's variables and arrays. They keep their values from one run to the next.
 pub type Memory { variables: List<Int>, arrays: List<List<Int>> }
@@ -25,7 +25,7 @@ pub fn Memory.variable(self, variable: Variable) -> edit Int { @variables[Int(va
 // Returns the array itself, which the host can read, change or assign to.
 pub fn Memory.array(self, array: Array) -> edit List<Int> { @arrays[Int(array)] }
 
-pub fn of_listing(take listing: Listing, sites: [Site] = []) -> Program {
+pub fn of_listing(take listing: Listing, sites: [Candidate] = []) -> Program {
   translation = translate(listing)
 
   // There's always an array, for a step's unused field to name.

@@ -1,9 +1,11 @@
 // Counts what a program runs on a trial workload, and fuses it to suit.
 
-import ./catalog { Site, find_sites, is_sound }
+import ./candidates { Candidate, find_candidates, is_sound }
+import ./catalog { Site, fusion_of }
 import ./choice { choose, is_plan, total }
 import ./machine { Fault }
 import ./program { Memory, Program, no_jump_limit, of_listing }
+import ./translation { translate }
 
 pub type Trial {
   program: Program,
@@ -57,19 +59,32 @@ pub fn Trial.hottest_sequences(self, size: Size) -> List<Sequence> {
 
 // Fuses the sites that save the most dispatches on the counts so far.
 pub fn Trial.fuse(self) -> Fused {
-  spec candidates = find_sites(@program.listing, @counts)
+  spec candidates = find_candidates(@program.listing, translate(@program.listing).steps, @counts)
 
-  claim every site in result.sites { is_sound(site, @program.listing, @counts) }
-  claim is_plan(result.sites, candidates) and result.saved == total(result.sites)
-  claim every rival: List<Site> {
+  tested claim every site in result.sites {
+    is_sound(site.start, site.end, site.saved, @program.listing, @counts)
+  }
+
+  tested claim every i in 0..result.sites.size {
+    every j in 0..i { result.sites[j].end <= result.sites[i].start }
+  }
+
+  tested claim result.saved == result.sites.sum(site => site.saved)
+  tested claim every rival: List<Candidate> {
     if is_plan(rival, candidates) { total(rival) <= result.saved }
   }
 
-  sites = choose(find_sites(@program.listing, @counts))
+  listing = @program.listing
+  chosen = choose(find_candidates(listing, translate(listing).steps, @counts))
   Fused {
-    program: of_listing(@program.listing, sites),
+    program: of_listing(listing, chosen),
+    sites: chosen.map(site => Site {
+      fusion: fusion_of(listing.instructions[site.start..site.end]),
+      start: site.start,
+      end: site.end,
+      saved: site.saved,
+    }),
     dispatches: @dispatches(),
-    saved: sites.sum(site => site.saved),
-    sites,
+    saved: chosen.sum(site => site.saved),
   }
 }

@@ -5,7 +5,7 @@ import random
 import ./model { Script }
 import ./scripts
 
-// Every sequence that the catalog should be able to fuse, in the letters of scripts.tests.
+// Every sequence that a Fusion does in its simplest form, in the letters of scripts.tests.
 const fusable = [
   "vs",
   "vva", "va", "vvas", "vas", "as",
@@ -64,7 +64,7 @@ fn fewest_dispatches(script: Script, counts: [Size]) -> Int {
   fewest_from[0]
 }
 
-test "the chosen sites are from the catalog, hide no landing and leave the fewest dispatches" (
+test "the chosen sites hide no landing, and save at least what the simplest forms could" (
   seed: u32,
 ) {
   var rng = random.new(seed)
@@ -72,11 +72,9 @@ test "the chosen sites are from the catalog, hide no landing and leave the fewes
     script = scripts.random_script(edit rng, rng.below(16))
     trial = scripts.try_out(script, scripts.random_states(edit rng, 5), 30)
     fused = trial.fuse()
-    expect fused.dispatches - fused.saved == fewest_dispatches(script, trial.counts)
+    expect fused.dispatches - fused.saved <= fewest_dispatches(script, trial.counts)
     for site in fused.sites {
-      expect fusable.any(
-        phrase => phrase.size == site.end - site.start and fits(phrase, script, site.start)
-      )
+      expect script.places.all(place => place <= site.start or place >= site.end)
     }
   }
 }

@@ -68,7 +68,7 @@ fn values_needed(phrase: Str) -> Int {
   needed
 }
 
-fn random_instruction(edit rng: Rng, letter: u8, label: Label) -> Instruction {
+pub fn random_instruction(edit rng: Rng, letter: u8, label: Label) -> Instruction {
   array = Array(rng.below(array_count))
   choices: List<Instruction> = match letter {
     'v' => [random_source(edit rng)]
@@ -101,7 +101,7 @@ fn random_instruction(edit rng: Rng, letter: u8, label: Label) -> Instruction {
   pick(edit rng, choices)
 }
 
-fn random_source(edit rng: Rng) -> Instruction {
+pub fn random_source(edit rng: Rng) -> Instruction {
   match rng.below(10) {
     0 => :size(Array(rng.below(array_count)))
     1..=3 => :push(number(edit rng, rarely))
@@ -112,7 +112,7 @@ fn random_source(edit rng: Rng) -> Instruction {
 // Most numbers are small enough to be an index, so that most runs get somewhere before they fail.
 const rarely = 0.1
 
-fn number(edit rng: Rng, extreme: F64) -> Int {
+pub fn number(edit rng: Rng, extreme: F64) -> Int {
   if not rng.chance(extreme) { return rng.below(4) }
   pick(edit rng, [-1, -2, 63, 64, 1 << 32, 1 << 62, Int.max_value(), Int.min_value()])
 }

@@ -1,0 +1,84 @@
+// The search for the places where an opcode fits.
+
+import ./listing { Listing }
+import ./matching { Matcher }
+import ./opcode { Opcode }
+import ./step { Step }
+
+// An opcode that could stand for the instructions in start..end, and the dispatches that it would
+// save on a trial's counts.
+pub data Candidate { opcode: Opcode, start: Size, end: Size, saved: Int } where start < end
+
+// Returns each candidate that would save a dispatch, in order of their starts. They may overlap.
+//
+// A step goes with the skips before it, and with the store of its result. A candidate never parts
+// them, since a skip could save nothing more in another site.
+pub fn find_candidates(listing: Listing, steps: [Step], counts: [Size]) -> List<Candidate> {
+  require counts.size == listing.instructions.size, steps.size == counts.size
+  tested claim every found in result {
+    is_sound(found.start, found.end, found.saved, listing, counts)
+  }
+
+  tested claim every i in 0..result.size {
+    every j in 0..i { result[j].start <= result[i].start }
+  }
+
+  is_landing = listing.landings()
+  var found = List<Candidate>(), start = 0
+  while start < steps.size {
+    if counts[start] > 0 {
+      add_candidates(start, listing, steps, is_landing, counts, edit found)
+    }
+
+    start = end_of_step(start, listing, steps)
+  }
+
+  found
+}
+
+fn add_candidates(
+  start: Size,
+  listing: Listing,
+  steps: [Step],
+  is_landing: [Bool],
+  counts: [Size],
+  edit found: List<Candidate>,
+) {
+  var matcher = Matcher(), end = start, saved = 0
+  while end < steps.size {
+    next_end = end_of_step(end, listing, steps)
+    for at in end..next_end {
+      if steps[at].opcode != :skip and not matcher.advance(steps[at]) { return }
+      if at == start { continue }
+      if is_landing[at] { return }
+
+      // Each run of an instruction but the first is a dispatch that the fusion doesn't need. That's
+      // exact even if a run failed partway through.
+      saved += counts[at]
+    }
+
+    end = next_end
+    if saved > 0 and matcher.opcode() is some(opcode) {
+      found.push(Candidate { opcode, start, end, saved })
+    }
+  }
+}
+
+// Returns the position after the next step that isn't a skip, and after its store if it has one.
+fn end_of_step(from: Size, listing: Listing, steps: [Step]) -> Size {
+  var end = from + 1
+  while steps[end - 1].opcode == :skip { end += 1 }
+
+  has_store =
+    end < steps.size and steps[end].opcode == :skip and listing.instructions[end] is :store(_)
+  end + Int(has_store)
+}
+
+// No jump lands inside start..end, and it saves each run of its instructions but the first.
+pub spec fn is_sound(start: Size, end: Size, saved: Int, listing: Listing, counts: [Size]) -> Bool {
+  start < end <= counts.size
+    and saved == counts[start + 1..end].sum(count => Int(count))
+    and every from in 0..listing.instructions.size {
+      if listing.target(from) is some(to) { to <= start or to >= end }
+    }
+}

@@ -1,0 +1,99 @@
+// Builds scripts from each opcode's pattern, and runs them beside the plain machine.
+
+import random { Rng }
+import ../tests/model { Script }
+import ../tests/scripts
+import ./instruction { Array, Instruction, Label, Variable }
+import ./matching { Word, pattern }
+import ./opcode { Opcode }
+
+const end = Label(0)
+
+fn variable(edit rng: Rng) -> Variable { Variable(rng.below(3)) }
+
+// Returns what follows a step's x, which is its y, if that comes second, and then its instructions.
+fn rest_of_step(edit rng: Rng, single: Opcode) -> List<Instruction> {
+  (source, loaded) = (scripts.random_source(edit rng), Instruction.load(variable(edit rng)))
+  constant = Instruction.push(scripts.number(edit rng, 0.3))
+  comparison = scripts.random_instruction(edit rng, 'c', end)
+  branch = scripts.random_instruction(edit rng, 'b', end)
+  array = Array(rng.below(2))
+  match single {
+    :move => []
+    :add => [source, :add]
+    :sub => [loaded, :subtract]
+    :rsub => [:subtract]
+    :mul => [source, :multiply]
+    :div => [source, :divide]
+    :rem => [source, :remainder]
+    :band => [source, :bit_and]
+    :bor => [source, :bit_or]
+    :bxor => [source, :bit_xor]
+    :shl => [source, :shift_left]
+    :shr => [source, :shift_right]
+    :cmp => [loaded, comparison]
+    :cmpk => [constant, comparison]
+    :get => [:get(array)]
+    :set => [:set(array)]
+    :setat => [source, :set(array)]
+    :jump => [:jump(end)]
+    :jeq => [loaded, :equal, :jump_if(end)]
+    :jne => [loaded, :equal, :jump_unless(end)]
+    :jlt => [loaded, :less, :jump_if(end)]
+    :jle => [loaded, :greater, :jump_unless(end)]
+    :jgt => [loaded, :greater, :jump_if(end)]
+    :jge => [loaded, :less, :jump_unless(end)]
+    :jk => [constant, comparison, branch]
+    else => panic("{single.name} is in no longer pattern")
+  }
+}
+
+// Each chain of linked steps is a statement, which stores any result that it has.
+fn script_for(edit rng: Rng, words: [Word]) -> Script {
+  var instructions = List<Instruction>(), start = 0
+  for index, word in words {
+    if not word.needs_link {
+      start = instructions.size
+      if word.opcode != :jump { instructions.push(:load(variable(edit rng))) }
+
+      // These only come after a step that gives them their x.
+      if word.opcode is :rsub | :set { instructions.extend([:push(0), :shift_left]) }
+    }
+
+    if word.opcode is :rsub | :set { instructions.insert(start, scripts.random_source(edit rng)) }
+    instructions.append(rest_of_step(edit rng, word.opcode))
+    is_linked = words.get(index + 1)?.needs_link else false
+    if not is_linked and instructions[instructions.size - 1].pushes == 1 {
+      instructions.push(:store(variable(edit rng)))
+    }
+  }
+
+  // This shows whether the last step jumped.
+  instructions.extend([:push(7), :store(Variable(0))])
+  Script { places: [instructions.size], instructions }
+}
+
+const lone_opcodes: List<Opcode> = [:skip, :drop, :push, :swap, :halt, :jump]
+
+test "each opcode is chosen for its pattern, and does what the plain machine does" {
+  set_time_limit(120s)
+  var rng = random.new(1)
+  for opcode in Opcode.all.filter(opcode => not lone_opcodes.has(opcode)) {
+    var uses = 0
+    for _ in 0..100 {
+      script = script_for(edit rng, pattern(opcode))
+      states = List.filled_by(12, index => scripts.random_state(edit rng, F64(index % 3) * 0.2))
+      program = scripts.try_out(script, states, 3).fuse().program
+      if not program.code.steps.any(step => step.opcode == opcode) { continue }
+      for state in states {
+        max_jumps = rng.below(4)
+        expect scripts.run(program, state, max_jumps) == model.run(script, state, max_jumps).0
+      }
+
+      uses += 1
+      if uses == 10 { break }
+    }
+
+    expect (opcode, uses) == (opcode, 10)
+  }
+}
