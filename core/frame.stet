@@ -6,12 +6,11 @@ import ./listing { Listing }
 import ./step { Cell }
 
 pub type Frame {
-  sizes_start: Size,
-  stack_start: Size,
+  pub readonly variable_count: Size,
+  pub readonly array_count: Size,
   pub readonly stack_size: Size,
-  // What each cell holds when a run starts, apart from the variables and the sizes.
-  cells: List<Int>,
-  constants: Map<Int, Cell> = Map(),
+  // What the cells after the variables hold when a run starts, apart from the sizes.
+  rest: List<Int>,
 }
 
 pub fn Frame.new(listing: Listing) -> Frame {
@@ -21,39 +20,34 @@ pub fn Frame.new(listing: Listing) -> Frame {
     if height is some(reached) { stack_size = max(stack_size, reached) }
   }
 
-  sizes_start = listing.variable_count
-  stack_start = sizes_start + listing.array_count
-  Frame { sizes_start, stack_start, stack_size, cells: List.filled(stack_start + stack_size, 0) }
+  rest = List.filled(listing.array_count + stack_size, 0)
+  Frame {
+    variable_count: listing.variable_count,
+    array_count: listing.array_count,
+    stack_size,
+    rest,
+  }
 }
 
-pub fn Frame.cell_count(self) -> Size { @cells.size }
+pub fn Frame.cell_count(self) -> Size { @variable_count + @rest.size }
 
 pub fn variable_cell(variable: Variable) -> Cell { Cell(variable) }
 
 // A run can't change an array's size, so it reads that from a cell, as it would a constant.
-pub fn Frame.size_cell(self, array: Array) -> Cell { Cell(@sizes_start + Int(array)) }
+pub fn Frame.size_cell(self, array: Array) -> Cell { Cell(@variable_count + Int(array)) }
 
 // Returns the cell of the value that has this many below it on the stack.
-pub fn Frame.stack_cell(self, depth: Size) -> Cell { Cell(@stack_start + depth) }
+pub fn Frame.stack_cell(self, depth: Size) -> Cell { Cell(@variable_count + @array_count + depth) }
 
-// Adds a cell for the constant, unless it has one.
-pub fn Frame.constant_cell(edit self, value: Int) -> Cell {
-  cell = @constants.get_or_insert(value, Cell(@cells.size))
-  if cell == @cells.size { @cells.push(value) }
-  cell
+pub fn Frame.add_constant(edit self, value: Int) { @rest.push(value) }
+
+// Makes the variables into a whole frame, by adding the other cells after them.
+pub inline fn Frame.set_up(self, edit variables: List<Int>, arrays: [List<Int>]) {
+  variables.extend(@rest)
+  for index, items in arrays { variables[@variable_count + index] = items.size }
 }
 
-pub fn Frame.starting_cells(self, variables: [Int], arrays: [List<Int>]) -> List<Int> {
-  var cells = copy @cells
-  cells[..@sizes_start].copy_from(variables)
-  for index in 0..@stack_start - @sizes_start { cells[@sizes_start + index] = arrays[index].size }
-  cells
-}
-
-pub fn Frame.save_variables(self, cells: [Int], edit variables: [Int]) {
-  variables.copy_from(cells[..@sizes_start])
-}
-
-pub fn Frame.stack(self, cells: [Int], height: Size) -> List<Int> {
-  copy cells[@stack_start..@stack_start + height]
+pub inline fn Frame.stack(self, cells: [Int], height: Size) -> List<Int> {
+  start = @stack_cell(0)
+  copy cells[start..start + height]
 }

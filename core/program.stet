@@ -35,10 +35,10 @@ pub fn of_listing(take listing: Listing, sites: [Candidate] = []) -> Program {
 
 // Returns memory in which each variable is 0 and each array is empty.
 pub fn Program.new_memory(self) -> Memory {
-  Memory {
-    variables: List.filled(@listing.variable_count, 0),
-    arrays: List.filled(@listing.array_count, List<Int>()),
-  }
+  var variables = List<Int>()
+  variables.reserve_exact(@frame.cell_count())
+  variables.grow_by(@frame.variable_count, 0)
+  Memory { variables, arrays: List.filled(@frame.array_count, List<Int>()) }
 }
 
 // Runs the program, and returns what it left on the stack, with the top last. If it fails, memory
@@ -55,14 +55,19 @@ internal inline fn Program.run_watched(
   max_jumps: Size,
   on_dispatch: fn(Size),
 ) -> List<Int> fails Fault {
-  require memory.variables.size == @listing.variable_count, "the memory is for another program"
-  require memory.arrays.size == @listing.array_count, "the memory is for another program"
+  require memory.variables.size == @frame.variable_count, "the memory is for another program"
+  require memory.arrays.size == @frame.array_count, "the memory is for another program"
 
-  var cells = @frame.starting_cells(memory.variables, memory.arrays)
-  memory.arrays.grow_to(@code.array_count, [])
-  stop = machine.execute(@code, edit cells, edit memory.arrays, max_jumps, on_dispatch)
-  memory.arrays.truncate(@listing.array_count)
-  @frame.save_variables(cells, edit memory.variables)
+  // The run works in the memory's own lists. They keep the room, so a later run allocates nothing
+  // but its result.
+  @frame.set_up(edit memory.variables, memory.arrays)
+  if @frame.array_count == 0 { memory.arrays.push([]) }
+  stop = machine.execute(@code, edit memory.variables, edit memory.arrays, max_jumps, on_dispatch)
+
+  height = if stop.reason is none { @code.steps[stop.step].constant } else { 0 }
+  stack = @frame.stack(memory.variables, height)
+  memory.variables.truncate(@frame.variable_count)
+  if @frame.array_count == 0 { memory.arrays.clear() }
   if stop.reason is some(reason) { fail Fault { at: @code.positions[stop.step], reason } }
-  @frame.stack(cells, @code.steps[stop.step].constant)
+  stack
 }

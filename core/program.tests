@@ -94,3 +94,16 @@ test "a bad index fails, and memory keeps what was written before it" {
 }
 
 expect "{Fault { at: 3, reason: :division_by_zero }}" == "instruction 3: division by zero"
+
+test "a run leaves nothing in memory but what the script wrote, even if it fails" {
+  var builder = Builder()
+  x = builder.variable()
+  builder.emit([:push(7), :push(12), :load(x), :divide])
+  program = builder.finish()
+
+  var memory = program.new_memory()
+  memory.variable(x) = each(0, 3)
+  before = copy memory
+  _ = program.run(edit memory) catch _ { [] }
+  expect memory == before
+}

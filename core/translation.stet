@@ -27,6 +27,7 @@ pub fn translate(listing: Listing) -> Translation {
 
 type Translator {
   frame: Frame,
+  constants: Map<Int, Cell> = Map(),
   steps: List<Step> = [],
   // For each value on the stack, the position of the instruction that pushed it.
   makers: List<Size>,
@@ -110,7 +111,11 @@ fn Translator.operands(edit self, depth: Size) -> (Operand, Operand) {
 
 fn Translator.cell(edit self, operand: Operand) -> Cell {
   match operand {
-    :constant(value) => @frame.constant_cell(value)
+    :constant(value) => {
+      cell = @constants.get_or_insert(value, Cell(@frame.cell_count()))
+      if cell == @frame.cell_count() { @frame.add_constant(value) }
+      cell
+    }
     :cell(cell) | :link(cell) => cell
   }
 }
