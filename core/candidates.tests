@@ -32,7 +32,7 @@ test "a run that fails partway saves only what it reached" {
 }
 
 test "a jump may land on a candidate's first instruction, but not inside it" {
-  looping = triple + [Instruction.load(x), :jump(Label(0))]
+  looping = triple + [Instruction.push(0), :jump(Label(0))]
   expect candidates_of(looping, [1, 1, 1, 9, 9, 9, 9, 9, 0], places: [3]) == [(0, 3, 2), (3, 6, 18)]
 }
 

@@ -68,8 +68,8 @@ fn script_for(edit rng: Rng, words: [Word]) -> Script {
     }
   }
 
-  // This shows whether the last step jumped.
-  instructions.extend([:push(7), :store(Variable(0))])
+  // This shows whether the last step jumped. The dup keeps it out of the pattern's site.
+  instructions.extend([:push(7), :dup, :drop, :store(Variable(0))])
   Script { places: [instructions.size], instructions }
 }
 
@@ -77,7 +77,7 @@ const lone_opcodes: List<Opcode> = [:skip, :drop, :push, :swap, :halt, :jump]
 
 test "each opcode is chosen for its pattern, and does what the plain machine does" {
   set_time_limit(120s)
-  var rng = random.new(1)
+  var rng = random.new(1), seldom_chosen = List<Opcode>()
   for opcode in Opcode.all.filter(opcode => not lone_opcodes.has(opcode)) {
     var uses = 0
     for _ in 0..100 {
@@ -94,6 +94,8 @@ test "each opcode is chosen for its pattern, and does what the plain machine doe
       if uses == 10 { break }
     }
 
-    expect (opcode, uses) == (opcode, 10)
+    if uses < 10 { seldom_chosen.push(opcode) }
   }
+
+  expect seldom_chosen == []
 }

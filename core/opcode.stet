@@ -37,11 +37,113 @@ pub type Opcode =
   | jgt
   | jge
   | jk
-  // Parts of expressions.
-  | mul_add
-  | add_get
+  // Two steps of an expression.
   | get_add
-  // Jumps on an array's item.
+  | get_sub
+  | get_rsub
+  | get_mul
+  | get_div
+  | get_rem
+  | get_band
+  | get_bor
+  | get_bxor
+  | get_shr
+  | get_cmp
+  | get_cmpk
+  | get_get
+  | get_set
+  | add_add
+  | add_sub
+  | add_mul
+  | add_div
+  | add_rem
+  | add_band
+  | add_shr
+  | add_get
+  | add_set
+  | add_setat
+  | sub_add
+  | sub_mul
+  | sub_div
+  | sub_rem
+  | sub_band
+  | sub_get
+  | sub_set
+  | mul_add
+  | mul_sub
+  | mul_rsub
+  | mul_div
+  | mul_rem
+  | mul_band
+  | mul_shr
+  | mul_set
+  | div_add
+  | rem_add
+  | rem_get
+  | rem_set
+  | band_get
+  | band_set
+  | bor_band
+  | bxor_add
+  | bxor_mul
+  | bxor_rem
+  | bxor_band
+  | bxor_set
+  | shl_add
+  | shl_bor
+  | shl_bxor
+  | shr_band
+  | shr_bxor
+  // Longer expressions.
+  | get_add_add
+  | get_add_div
+  | get_add_rem
+  | get_add_band
+  | get_add_set
+  | get_mul_add
+  | get_mul_add_rem
+  | get_bxor_band
+  | get_cmpk_band
+  | get_cmpk_bor
+  | add_add_rem
+  | add_rem_set
+  | add_get_add
+  | add_get_mul
+  | add_get_set
+  | sub_div_add
+  | mul_add_rem
+  | mul_add_band
+  | mul_add_get
+  | mul_add_set
+  | mul_add_setat
+  | mul_add_get_mul_add
+  // Two expressions, which are often the two sides of an operator.
+  | move_then_move
+  | move_then_add
+  | move_then_get
+  | add_then_move
+  | add_then_add
+  | add_then_get
+  | add_then_get_set
+  | add_then_add_get_set
+  | get_then_move
+  | get_then_get
+  | get_then_get_add
+  | get_then_get_sub
+  | get_then_get_mul
+  | get_then_get_mul_add
+  | get_then_get_set
+  | get_then_add_get
+  | get_then_get_cmpk
+  | get_cmpk_then_get_cmpk_band
+  | mul_then_get_add
+  | mul_then_get_add_rem
+  | mul_add_then_get_set
+  | shl_then_shr_bxor
+  | shl_then_shr_bor
+  | setat_then_setat
+  | get_set_then_setat
+  // Jumps on an expression.
   | get_jeq
   | get_jne
   | get_jlt
@@ -49,7 +151,38 @@ pub type Opcode =
   | get_jgt
   | get_jge
   | get_jk
-  // The ends of loops.
+  | add_get_jeq
+  | add_get_jne
+  | add_get_jlt
+  | add_get_jle
+  | add_get_jgt
+  | add_get_jge
+  | add_get_jk
+  | add_jeq
+  | add_jne
+  | add_jlt
+  | add_jle
+  | add_jgt
+  | add_jge
+  | add_jk
+  | sub_jk
+  | rem_jk
+  | band_jk
+  | get_add_jk
+  // Jumps on two items.
+  | get_then_get_jeq
+  | get_then_get_jne
+  | get_then_get_jlt
+  | get_then_get_jle
+  | get_then_get_jgt
+  | get_then_get_jge
+  | get_then_add_get_jeq
+  | get_then_add_get_jne
+  | get_then_add_get_jlt
+  | get_then_add_get_jle
+  | get_then_add_get_jgt
+  | get_then_add_get_jge
+  // Statements, and a jump after them.
   | add_then_jump
   | add_then_jeq
   | add_then_jne
@@ -58,6 +191,12 @@ pub type Opcode =
   | add_then_jgt
   | add_then_jge
   | add_then_jk
+  | move_then_jump
+  | setat_then_jump
+  | rem_then_jump
+  | band_then_jump
+  | add_rem_then_jump
+  | add_div_then_jump
 
 pub fn Opcode.is_jump(self) -> Bool {
   self is :jump | :jeq | :jne | :jlt | :jle | :jgt | :jge | :jk
