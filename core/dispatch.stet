@@ -47,6 +47,7 @@ inline fn dispatch_all(steps: [Step], edit m: Machine, on_dispatch: fn(Size)) ->
       :setat => op.setat(edit m).end(edit m)
       :halt => return op.stop(m, none)
       :jump => op.jump(edit m)
+      :again => op.again(edit m, steps, on_dispatch)
       :jeq => op.jeq(edit m)
       :jne => op.jne(edit m)
       :jlt => op.jlt(edit m)
@@ -209,6 +210,67 @@ inline fn dispatch_all(steps: [Step], edit m: Machine, on_dispatch: fn(Size)) ->
       :band_then_jump => op.band(m).then(edit m).jump(edit m)
       :add_rem_then_jump => op.add(m).rem(m).then(edit m).jump(edit m)
       :add_div_then_jump => op.add(m).div(m).then(edit m).jump(edit m)
+      :move_then_again => op.move(m).then(edit m).again(edit m, steps, on_dispatch)
+      :add_then_again => op.add(m).then(edit m).again(edit m, steps, on_dispatch)
+      :mul_add_then_again => op.mul(m).add(m).then(edit m).again(edit m, steps, on_dispatch)
+      :move_then_add_then_again =>
+        op.move(m).then(edit m).add(m).then(edit m).again(edit m, steps, on_dispatch)
+      :add_then_add_then_again =>
+        op.add(m).then(edit m).add(m).then(edit m).again(edit m, steps, on_dispatch)
+      :band_then_add_then_again =>
+        op.band(m).then(edit m).add(m).then(edit m).again(edit m, steps, on_dispatch)
+      :setat_then_add_then_again =>
+        op.setat(edit m).then(edit m).add(m).then(edit m).again(edit m, steps, on_dispatch)
+      :get_add_then_add_then_again =>
+        op.get(m).add(m).then(edit m).add(m).then(edit m).again(edit m, steps, on_dispatch)
+      :get_set_then_add_then_again =>
+        op.get(m).set(edit m).then(edit m).add(m).then(edit m).again(edit m, steps, on_dispatch)
+      :add_rem_then_add_then_again =>
+        op.add(m).rem(m).then(edit m).add(m).then(edit m).again(edit m, steps, on_dispatch)
+      :add_set_then_add_then_again =>
+        op.add(m).set(edit m).then(edit m).add(m).then(edit m).again(edit m, steps, on_dispatch)
+      :add_setat_then_add_then_again =>
+        op.add(m).setat(edit m).then(edit m).add(m).then(edit m).again(edit m, steps, on_dispatch)
+      :mul_add_then_add_then_again =>
+        op.mul(m).add(m).then(edit m).add(m).then(edit m).again(edit m, steps, on_dispatch)
+      :get_add_rem_then_add_then_again =>
+        op.get(m).add(m).rem(m).then(edit m).add(m).then(edit m).again(edit m, steps, on_dispatch)
+      :get_add_set_then_add_then_again => op.get(m)
+        .add(m)
+        .set(edit m)
+        .then(edit m)
+        .add(m)
+        .then(edit m)
+        .again(edit m, steps, on_dispatch)
+      :get_mul_add_then_add_then_again =>
+        op.get(m).mul(m).add(m).then(edit m).add(m).then(edit m).again(edit m, steps, on_dispatch)
+      :get_bxor_band_then_add_then_again =>
+        op.get(m).bxor(m).band(m).then(edit m).add(m).then(edit m).again(edit m, steps, on_dispatch)
+      :get_mul_add_rem_then_add_then_again => op.get(m)
+        .mul(m)
+        .add(m)
+        .rem(m)
+        .then(edit m)
+        .add(m)
+        .then(edit m)
+        .again(edit m, steps, on_dispatch)
+      :add_then_get_set_then_add_then_again => op.add(m)
+        .then(edit m)
+        .get(m)
+        .set(edit m)
+        .then(edit m)
+        .add(m)
+        .then(edit m)
+        .again(edit m, steps, on_dispatch)
+      :mul_add_get_mul_add_then_add_then_again => op.mul(m)
+        .add(m)
+        .get(m)
+        .mul(m)
+        .add(m)
+        .then(edit m)
+        .add(m)
+        .then(edit m)
+        .again(edit m, steps, on_dispatch)
     }
   }
 }

@@ -219,6 +219,23 @@ inline fn Op.jump(self, edit m: Machine) fails Stop {
   m.next = @step().target
 }
 
+// Jumps, and then makes the next dispatch itself if it's one of the tests that loops usually have.
+// Comparing the opcode costs much less than the dispatch loop's jump through a table.
+inline fn Op.again(self, edit m: Machine, steps: [Step], on_dispatch: fn(Size)) fails Stop {
+  @jump(edit m)
+  test = Op { steps: steps[m.next..m.next + max_steps] }
+  if test.step().opcode == :jge {
+    on_dispatch(m.next)
+    test.jge(edit m)
+  } else if test.step().opcode == :jk {
+    on_dispatch(m.next)
+    test.jk(edit m)
+  } else if test.step().opcode == :jgt {
+    on_dispatch(m.next)
+    test.jgt(edit m)
+  }
+}
+
 inline fn Op.jump_if(self, edit m: Machine, is_taken: Bool) fails Stop {
   if is_taken { @jump(edit m) } else { @skip().end(edit m) }
 }

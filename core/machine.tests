@@ -8,6 +8,7 @@ import ./matching { Word, pattern }
 import ./opcode { Opcode }
 
 const end = Label(0)
+const top = Label(1)
 
 fn variable(edit rng: Rng) -> Variable { Variable(rng.below(3)) }
 
@@ -37,6 +38,7 @@ fn rest_of_step(edit rng: Rng, single: Opcode) -> List<Instruction> {
     :set => [:set(array)]
     :setat => [source, :set(array)]
     :jump => [:jump(end)]
+    :again => [:jump(top)]
     :jeq => [loaded, :equal, :jump_if(end)]
     :jne => [loaded, :equal, :jump_unless(end)]
     :jlt => [loaded, :less, :jump_if(end)]
@@ -48,13 +50,19 @@ fn rest_of_step(edit rng: Rng, single: Opcode) -> List<Instruction> {
   }
 }
 
-// Each chain of linked steps is a statement, which stores any result that it has.
+// Each chain of linked steps is a statement, which stores any result that it has. A loop has a
+// test at its top.
 fn script_for(edit rng: Rng, words: [Word]) -> Script {
   var instructions = List<Instruction>(), start = 0
+  if words[words.size - 1].opcode == :again {
+    instructions.push(:load(variable(edit rng)))
+    instructions.append(rest_of_step(edit rng, [Opcode.jge, :jgt, :jk, :jeq][rng.below(4)]))
+  }
+
   for index, word in words {
     if not word.needs_link {
       start = instructions.size
-      if word.opcode != :jump { instructions.push(:load(variable(edit rng))) }
+      if word.opcode is not :jump | :again { instructions.push(:load(variable(edit rng))) }
 
       // These only come after a step that gives them their x.
       if word.opcode is :rsub | :set { instructions.extend([:push(0), :shift_left]) }
@@ -70,10 +78,10 @@ fn script_for(edit rng: Rng, words: [Word]) -> Script {
 
   // This shows whether the last step jumped. The dup keeps it out of the pattern's site.
   instructions.extend([:push(7), :dup, :drop, :store(Variable(0))])
-  Script { places: [instructions.size], instructions }
+  Script { places: [instructions.size, 0], instructions }
 }
 
-const lone_opcodes: List<Opcode> = [:skip, :drop, :push, :swap, :halt, :jump]
+const lone_opcodes: List<Opcode> = [:skip, :drop, :push, :swap, :halt, :jump, :again]
 
 test "each opcode is chosen for its pattern, and does what the plain machine does" {
   set_time_limit(120s)

@@ -29,6 +29,7 @@ pub type Opcode =
   | setat  // array[x] = y
   | halt
   | jump
+  | again  // A jump backward, which usually lands on a loop's test.
   // These jump if x == y, x != y and so on, and jk if x is in the step's range.
   | jeq
   | jne
@@ -197,7 +198,28 @@ pub type Opcode =
   | band_then_jump
   | add_rem_then_jump
   | add_div_then_jump
+  // The ends of loops that are tested at the top. Most have a statement before their step.
+  | move_then_again
+  | add_then_again
+  | mul_add_then_again
+  | move_then_add_then_again
+  | add_then_add_then_again
+  | band_then_add_then_again
+  | setat_then_add_then_again
+  | get_add_then_add_then_again
+  | get_set_then_add_then_again
+  | add_rem_then_add_then_again
+  | add_set_then_add_then_again
+  | add_setat_then_add_then_again
+  | mul_add_then_add_then_again
+  | get_add_rem_then_add_then_again
+  | get_add_set_then_add_then_again
+  | get_mul_add_then_add_then_again
+  | get_bxor_band_then_add_then_again
+  | get_mul_add_rem_then_add_then_again
+  | add_then_get_set_then_add_then_again
+  | mul_add_get_mul_add_then_add_then_again
 
 pub fn Opcode.is_jump(self) -> Bool {
-  self is :jump | :jeq | :jne | :jlt | :jle | :jgt | :jge | :jk
+  self is :jump | :again | :jeq | :jne | :jlt | :jle | :jgt | :jge | :jk
 }

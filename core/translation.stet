@@ -60,7 +60,10 @@ fn Translator.translate_next(edit self, listing: Listing, is_landing: [Bool]) {
     :swap => Step { opcode: :swap, x: to, y: to + 1 }
     :get(array) => Step { ..@step(:get, @operand(depth, at - 1), :cell(0)), to, array: u32(array) }
     :set(array) => Step { ..@operation(instruction, depth), array: u32(array) }
-    :jump(_) => Step { opcode: :jump, target: target_of(listing, at) }
+    :jump(_) => {
+      target = target_of(listing, at)
+      Step { opcode: if target <= at { :again } else { :jump }, target }
+    }
     :jump_if(_) | :jump_unless(_) => {
       @branch(listing, at, @operand(depth, at - 1), :not_equal, :constant(0))
     }

@@ -21,7 +21,7 @@ test "a source is put on the stack if a store or a landing comes before its use"
   expect opcodes([:load(x), :push(1), :store(x), :push(2), :add])
     == [:move, :skip, :move, :skip, :add]
   expect opcodes([:load(x), :push(2), :add, :jump(Label(0))], places: [1])
-    == [:move, :skip, :add, :jump]
+    == [:move, :skip, :add, :again]
 }
 
 test "a branch makes the comparison before it" {

@@ -8,6 +8,6 @@ test "the demo counts the primes" {
 
   lines = stdout.out.utf8_lossy().lines().map(line => "{line}")
   expect lines[0] == "The trial found 168 primes below 1,000. It mostly ran:"
-  expect lines.has("Fusing saves 23179 of its 30907 dispatches:")
+  expect lines.has("Fusing saves 24588 of its 30907 dispatches:")
   expect lines.last() == "The fused program found 78498 primes below 1,000,000."
 }
