@@ -45,6 +45,9 @@ fn add_candidates(
   edit found: List<Candidate>,
 ) {
   var matcher = Matcher(), end = start, saved = 0
+
+  // A jump that isn't the last step has to land just after the candidate.
+  var inner_target: Size? = none
   while end < steps.size {
     next_end = end_of_step(end, listing, steps)
     for at in end..next_end {
@@ -53,13 +56,19 @@ fn add_candidates(
       if is_landing[at] { return }
 
       // Each run of an instruction but the first is a dispatch that the fusion doesn't need. That's
-      // exact even if a run failed partway through.
+      // exact even if a run failed or jumped out partway through.
       saved += counts[at]
     }
 
     end = next_end
-    if saved > 0 and matcher.opcode() is some(opcode) {
+    if saved > 0 and (inner_target else end) == end and matcher.opcode() is some(opcode) {
       found.push(Candidate { opcode, start, end, saved })
+    }
+
+    if steps[end - 1].opcode.is_jump() {
+      target = steps[end - 1].target
+      if (inner_target else target) != target { return }
+      inner_target = target
     }
   }
 }

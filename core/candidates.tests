@@ -48,7 +48,7 @@ fn has_opcode(steps: [Step]) -> Bool {
   kept = steps.filter(step => step.opcode != :skip)
   patterns.any(
     words => words.size == kept.size and words.size.all_below(index => {
-      words[index].opcode == kept[index].opcode
+      words[index].opcodes.has(kept[index].opcode)
         and (kept[index].is_linked or not words[index].needs_link)
     })
   )
@@ -61,7 +61,8 @@ fn fewest_dispatches(steps: [Step], landings: [Size], counts: [Size]) -> Int {
     var rest = fewest_from[start + 1]
     for end in start + 2..=counts.size {
       if landings.has(end - 1) { break }
-      if has_opcode(steps[start..end]) { rest = min(rest, fewest_from[end]) }
+      jumps_out = steps[start..end - 1].any(step => step.opcode.is_jump() and step.target != end)
+      if not jumps_out and has_opcode(steps[start..end]) { rest = min(rest, fewest_from[end]) }
     }
 
     fewest_from[start] = counts[start] + rest

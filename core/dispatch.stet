@@ -2,27 +2,28 @@
 
 part of machine
 
-// Runs until a halt or a fault. It calls on_dispatch with the first step of each dispatch.
+// Runs until a halt or a fault. It calls `count` with the first step of each dispatch and a 1, and
+// with the step after each `when` and a 1 or a 0, for whether the run would have got there.
 pub inline fn execute(
   code: Code,
   edit cells: List<Int>,
   edit arrays: List<List<Int>>,
   max_jumps: Size,
-  on_dispatch: fn(Size),
+  count: fn(Size, Size),
 ) -> Stop {
   require cells.size == code.cell_count, arrays.size == code.array_count
 
   // The machine holds the lists while it runs, so that their addresses stay in registers.
   var m = Machine { cells: cells.take(), arrays: arrays.take(), next: 0, jumps_left: max_jumps }
-  stop = dispatch_all(code.steps, edit m, on_dispatch) catch stop { stop }
+  stop = dispatch_all(code.steps, edit m, count) catch stop { stop }
   (cells, arrays) = (take m.cells, take m.arrays)
   stop
 }
 
-inline fn dispatch_all(steps: [Step], edit m: Machine, on_dispatch: fn(Size)) -> Stop fails Stop {
+inline fn dispatch_all(steps: [Step], edit m: Machine, count: fn(Size, Size)) -> Stop fails Stop {
   loop {
     op = Op { steps: steps[m.next..m.next + max_steps] }
-    on_dispatch(m.next)
+    count(m.next, 1)
     match op.step().opcode {
       :skip => op.skip().end(edit m)
       :drop => op.skip().end(edit m)
@@ -47,7 +48,7 @@ inline fn dispatch_all(steps: [Step], edit m: Machine, on_dispatch: fn(Size)) ->
       :setat => op.setat(edit m).end(edit m)
       :halt => return op.stop(m, none)
       :jump => op.jump(edit m)
-      :again => op.again(edit m, steps, on_dispatch)
+      :again => op.again(edit m, steps, count)
       :jeq => op.jeq(edit m)
       :jne => op.jne(edit m)
       :jlt => op.jlt(edit m)
@@ -210,50 +211,39 @@ inline fn dispatch_all(steps: [Step], edit m: Machine, on_dispatch: fn(Size)) ->
       :band_then_jump => op.band(m).then(edit m).jump(edit m)
       :add_rem_then_jump => op.add(m).rem(m).then(edit m).jump(edit m)
       :add_div_then_jump => op.add(m).div(m).then(edit m).jump(edit m)
-      :move_then_again => op.move(m).then(edit m).again(edit m, steps, on_dispatch)
-      :add_then_again => op.add(m).then(edit m).again(edit m, steps, on_dispatch)
-      :mul_add_then_again => op.mul(m).add(m).then(edit m).again(edit m, steps, on_dispatch)
+      :move_then_again => op.move(m).then(edit m).again(edit m, steps, count)
+      :add_then_again => op.add(m).then(edit m).again(edit m, steps, count)
+      :mul_add_then_again => op.mul(m).add(m).then(edit m).again(edit m, steps, count)
       :move_then_add_then_again =>
-        op.move(m).then(edit m).add(m).then(edit m).again(edit m, steps, on_dispatch)
+        op.move(m).then(edit m).add(m).then(edit m).again(edit m, steps, count)
       :add_then_add_then_again =>
-        op.add(m).then(edit m).add(m).then(edit m).again(edit m, steps, on_dispatch)
+        op.add(m).then(edit m).add(m).then(edit m).again(edit m, steps, count)
       :band_then_add_then_again =>
-        op.band(m).then(edit m).add(m).then(edit m).again(edit m, steps, on_dispatch)
+        op.band(m).then(edit m).add(m).then(edit m).again(edit m, steps, count)
       :setat_then_add_then_again =>
-        op.setat(edit m).then(edit m).add(m).then(edit m).again(edit m, steps, on_dispatch)
+        op.setat(edit m).then(edit m).add(m).then(edit m).again(edit m, steps, count)
       :get_add_then_add_then_again =>
-        op.get(m).add(m).then(edit m).add(m).then(edit m).again(edit m, steps, on_dispatch)
+        op.get(m).add(m).then(edit m).add(m).then(edit m).again(edit m, steps, count)
       :get_set_then_add_then_again =>
-        op.get(m).set(edit m).then(edit m).add(m).then(edit m).again(edit m, steps, on_dispatch)
+        op.get(m).set(edit m).then(edit m).add(m).then(edit m).again(edit m, steps, count)
       :add_rem_then_add_then_again =>
-        op.add(m).rem(m).then(edit m).add(m).then(edit m).again(edit m, steps, on_dispatch)
+        op.add(m).rem(m).then(edit m).add(m).then(edit m).again(edit m, steps, count)
       :add_set_then_add_then_again =>
-        op.add(m).set(edit m).then(edit m).add(m).then(edit m).again(edit m, steps, on_dispatch)
+        op.add(m).set(edit m).then(edit m).add(m).then(edit m).again(edit m, steps, count)
       :add_setat_then_add_then_again =>
-        op.add(m).setat(edit m).then(edit m).add(m).then(edit m).again(edit m, steps, on_dispatch)
+        op.add(m).setat(edit m).then(edit m).add(m).then(edit m).again(edit m, steps, count)
       :mul_add_then_add_then_again =>
-        op.mul(m).add(m).then(edit m).add(m).then(edit m).again(edit m, steps, on_dispatch)
+        op.mul(m).add(m).then(edit m).add(m).then(edit m).again(edit m, steps, count)
       :get_add_rem_then_add_then_again =>
-        op.get(m).add(m).rem(m).then(edit m).add(m).then(edit m).again(edit m, steps, on_dispatch)
-      :get_add_set_then_add_then_again => op.get(m)
-        .add(m)
-        .set(edit m)
-        .then(edit m)
-        .add(m)
-        .then(edit m)
-        .again(edit m, steps, on_dispatch)
+        op.get(m).add(m).rem(m).then(edit m).add(m).then(edit m).again(edit m, steps, count)
+      :get_add_set_then_add_then_again =>
+        op.get(m).add(m).set(edit m).then(edit m).add(m).then(edit m).again(edit m, steps, count)
       :get_mul_add_then_add_then_again =>
-        op.get(m).mul(m).add(m).then(edit m).add(m).then(edit m).again(edit m, steps, on_dispatch)
+        op.get(m).mul(m).add(m).then(edit m).add(m).then(edit m).again(edit m, steps, count)
       :get_bxor_band_then_add_then_again =>
-        op.get(m).bxor(m).band(m).then(edit m).add(m).then(edit m).again(edit m, steps, on_dispatch)
-      :get_mul_add_rem_then_add_then_again => op.get(m)
-        .mul(m)
-        .add(m)
-        .rem(m)
-        .then(edit m)
-        .add(m)
-        .then(edit m)
-        .again(edit m, steps, on_dispatch)
+        op.get(m).bxor(m).band(m).then(edit m).add(m).then(edit m).again(edit m, steps, count)
+      :get_mul_add_rem_then_add_then_again =>
+        op.get(m).mul(m).add(m).rem(m).then(edit m).add(m).then(edit m).again(edit m, steps, count)
       :add_then_get_set_then_add_then_again => op.add(m)
         .then(edit m)
         .get(m)
@@ -261,7 +251,7 @@ inline fn dispatch_all(steps: [Step], edit m: Machine, on_dispatch: fn(Size)) ->
         .then(edit m)
         .add(m)
         .then(edit m)
-        .again(edit m, steps, on_dispatch)
+        .again(edit m, steps, count)
       :mul_add_get_mul_add_then_add_then_again => op.mul(m)
         .add(m)
         .get(m)
@@ -270,7 +260,232 @@ inline fn dispatch_all(steps: [Step], edit m: Machine, on_dispatch: fn(Size)) ->
         .then(edit m)
         .add(m)
         .then(edit m)
-        .again(edit m, steps, on_dispatch)
+        .again(edit m, steps, count)
+      :when_then_move => op.when(edit m, count).then(edit m).move(m).end(edit m)
+      :when_then_add => op.when(edit m, count).then(edit m).add(m).end(edit m)
+      :when_then_sub => op.when(edit m, count).then(edit m).sub(m).end(edit m)
+      :when_then_get => op.when(edit m, count).then(edit m).get(m).end(edit m)
+      :when_then_get_add => op.when(edit m, count).then(edit m).get(m).add(m).end(edit m)
+      :when_then_get_mul_add => op.when(edit m, count).then(edit m).get(m).mul(m).add(m).end(edit m)
+      :whenk_then_move => op.whenk(edit m, count).then(edit m).move(m).end(edit m)
+      :whenk_then_add => op.whenk(edit m, count).then(edit m).add(m).end(edit m)
+      :whenk_then_sub => op.whenk(edit m, count).then(edit m).sub(m).end(edit m)
+      :whenk_then_get => op.whenk(edit m, count).then(edit m).get(m).end(edit m)
+      :whenk_then_get_add => op.whenk(edit m, count).then(edit m).get(m).add(m).end(edit m)
+      :whenk_then_get_mul_add =>
+        op.whenk(edit m, count).then(edit m).get(m).mul(m).add(m).end(edit m)
+      :get_when_then_move => op.get(m).when(edit m, count).then(edit m).move(m).end(edit m)
+      :get_when_then_add => op.get(m).when(edit m, count).then(edit m).add(m).end(edit m)
+      :get_when_then_sub => op.get(m).when(edit m, count).then(edit m).sub(m).end(edit m)
+      :get_when_then_get => op.get(m).when(edit m, count).then(edit m).get(m).end(edit m)
+      :get_when_then_get_add => op.get(m).when(edit m, count).then(edit m).get(m).add(m).end(edit m)
+      :get_when_then_get_mul_add =>
+        op.get(m).when(edit m, count).then(edit m).get(m).mul(m).add(m).end(edit m)
+      :get_whenk_then_move => op.get(m).whenk(edit m, count).then(edit m).move(m).end(edit m)
+      :get_whenk_then_add => op.get(m).whenk(edit m, count).then(edit m).add(m).end(edit m)
+      :get_whenk_then_sub => op.get(m).whenk(edit m, count).then(edit m).sub(m).end(edit m)
+      :get_whenk_then_get => op.get(m).whenk(edit m, count).then(edit m).get(m).end(edit m)
+      :get_whenk_then_get_add =>
+        op.get(m).whenk(edit m, count).then(edit m).get(m).add(m).end(edit m)
+      :get_whenk_then_get_mul_add =>
+        op.get(m).whenk(edit m, count).then(edit m).get(m).mul(m).add(m).end(edit m)
+      :get_then_get_when_then_move =>
+        op.get(m).then(edit m).get(m).when(edit m, count).then(edit m).move(m).end(edit m)
+      :get_then_get_when_then_add =>
+        op.get(m).then(edit m).get(m).when(edit m, count).then(edit m).add(m).end(edit m)
+      :get_then_get_when_then_get_mul_add => op.get(m)
+        .then(edit m)
+        .get(m)
+        .when(edit m, count)
+        .then(edit m)
+        .get(m)
+        .mul(m)
+        .add(m)
+        .end(edit m)
+      :get_add_whenk_then_move =>
+        op.get(m).add(m).whenk(edit m, count).then(edit m).move(m).end(edit m)
+      :get_add_whenk_then_add =>
+        op.get(m).add(m).whenk(edit m, count).then(edit m).add(m).end(edit m)
+      :get_add_whenk_then_get_mul_add =>
+        op.get(m).add(m).whenk(edit m, count).then(edit m).get(m).mul(m).add(m).end(edit m)
+      :get_cmpk_band_whenk_then_move =>
+        op.get(m).cmpk(m).band(m).whenk(edit m, count).then(edit m).move(m).end(edit m)
+      :get_cmpk_band_whenk_then_add =>
+        op.get(m).cmpk(m).band(m).whenk(edit m, count).then(edit m).add(m).end(edit m)
+      :get_cmpk_band_whenk_then_get_mul_add =>
+        op.get(m).cmpk(m).band(m).whenk(edit m, count).then(edit m).get(m).mul(m).add(m).end(edit m)
+      :add_get_when_then_move =>
+        op.add(m).get(m).when(edit m, count).then(edit m).move(m).end(edit m)
+      :add_get_when_then_add => op.add(m).get(m).when(edit m, count).then(edit m).add(m).end(edit m)
+      :add_when_then_move => op.add(m).when(edit m, count).then(edit m).move(m).end(edit m)
+      :add_when_then_add => op.add(m).when(edit m, count).then(edit m).add(m).end(edit m)
+      :add_whenk_then_move => op.add(m).whenk(edit m, count).then(edit m).move(m).end(edit m)
+      :add_whenk_then_add => op.add(m).whenk(edit m, count).then(edit m).add(m).end(edit m)
+      :band_whenk_then_move => op.band(m).whenk(edit m, count).then(edit m).move(m).end(edit m)
+      :band_whenk_then_add => op.band(m).whenk(edit m, count).then(edit m).add(m).end(edit m)
+      :rem_whenk_then_move => op.rem(m).whenk(edit m, count).then(edit m).move(m).end(edit m)
+      :rem_whenk_then_add => op.rem(m).whenk(edit m, count).then(edit m).add(m).end(edit m)
+      :add_then_when_then_move =>
+        op.add(m).then(edit m).when(edit m, count).then(edit m).move(m).end(edit m)
+      :add_then_when_then_add =>
+        op.add(m).then(edit m).when(edit m, count).then(edit m).add(m).end(edit m)
+      :add_then_whenk_then_move =>
+        op.add(m).then(edit m).whenk(edit m, count).then(edit m).move(m).end(edit m)
+      :add_then_whenk_then_add =>
+        op.add(m).then(edit m).whenk(edit m, count).then(edit m).add(m).end(edit m)
+      :get_add_when_then_get_add =>
+        op.get(m).add(m).when(edit m, count).then(edit m).get(m).add(m).end(edit m)
+      :get_then_add_get_when_then_move =>
+        op.get(m).then(edit m).add(m).get(m).when(edit m, count).then(edit m).move(m).end(edit m)
+      :get_then_add_get_when_then_add =>
+        op.get(m).then(edit m).add(m).get(m).when(edit m, count).then(edit m).add(m).end(edit m)
+      :get_whenk_then_get_whenk_then_move => op.get(m)
+        .whenk(edit m, count)
+        .then(edit m)
+        .get(m)
+        .whenk(edit m, count)
+        .then(edit m)
+        .move(m)
+        .end(edit m)
+      :get_whenk_then_get_whenk_then_add => op.get(m)
+        .whenk(edit m, count)
+        .then(edit m)
+        .get(m)
+        .whenk(edit m, count)
+        .then(edit m)
+        .add(m)
+        .end(edit m)
+      :get_whenk_then_get_whenk_then_get_add => op.get(m)
+        .whenk(edit m, count)
+        .then(edit m)
+        .get(m)
+        .whenk(edit m, count)
+        .then(edit m)
+        .get(m)
+        .add(m)
+        .end(edit m)
+      :get_whenk_then_get_whenk_then_get_mul_add => op.get(m)
+        .whenk(edit m, count)
+        .then(edit m)
+        .get(m)
+        .whenk(edit m, count)
+        .then(edit m)
+        .get(m)
+        .mul(m)
+        .add(m)
+        .end(edit m)
+      :get_whenk_then_get_then_get_when_then_move => op.get(m)
+        .whenk(edit m, count)
+        .then(edit m)
+        .get(m)
+        .then(edit m)
+        .get(m)
+        .when(edit m, count)
+        .then(edit m)
+        .move(m)
+        .end(edit m)
+      :get_whenk_then_get_then_get_when_then_add => op.get(m)
+        .whenk(edit m, count)
+        .then(edit m)
+        .get(m)
+        .then(edit m)
+        .get(m)
+        .when(edit m, count)
+        .then(edit m)
+        .add(m)
+        .end(edit m)
+      :get_whenk_then_get_then_get_when_then_get_mul_add => op.get(m)
+        .whenk(edit m, count)
+        .then(edit m)
+        .get(m)
+        .then(edit m)
+        .get(m)
+        .when(edit m, count)
+        .then(edit m)
+        .get(m)
+        .mul(m)
+        .add(m)
+        .end(edit m)
+      :whenk_then_whenk_then_move =>
+        op.whenk(edit m, count).then(edit m).whenk(edit m, count).then(edit m).move(m).end(edit m)
+      :whenk_then_whenk_then_add =>
+        op.whenk(edit m, count).then(edit m).whenk(edit m, count).then(edit m).add(m).end(edit m)
+      :whenk_then_whenk_then_get_mul_add => op.whenk(edit m, count)
+        .then(edit m)
+        .whenk(edit m, count)
+        .then(edit m)
+        .get(m)
+        .mul(m)
+        .add(m)
+        .end(edit m)
+      :whenk_then_get_whenk_then_move => op.whenk(edit m, count)
+        .then(edit m)
+        .get(m)
+        .whenk(edit m, count)
+        .then(edit m)
+        .move(m)
+        .end(edit m)
+      :whenk_then_get_whenk_then_add => op.whenk(edit m, count)
+        .then(edit m)
+        .get(m)
+        .whenk(edit m, count)
+        .then(edit m)
+        .add(m)
+        .end(edit m)
+      :get_whenk_then_whenk_then_move => op.get(m)
+        .whenk(edit m, count)
+        .then(edit m)
+        .whenk(edit m, count)
+        .then(edit m)
+        .move(m)
+        .end(edit m)
+      :get_whenk_then_whenk_then_add => op.get(m)
+        .whenk(edit m, count)
+        .then(edit m)
+        .whenk(edit m, count)
+        .then(edit m)
+        .add(m)
+        .end(edit m)
+      :when_then_when_then_move =>
+        op.when(edit m, count).then(edit m).when(edit m, count).then(edit m).move(m).end(edit m)
+      :when_then_when_then_add =>
+        op.when(edit m, count).then(edit m).when(edit m, count).then(edit m).add(m).end(edit m)
+      :when_then_get_when_then_move => op.when(edit m, count)
+        .then(edit m)
+        .get(m)
+        .when(edit m, count)
+        .then(edit m)
+        .move(m)
+        .end(edit m)
+      :when_then_get_when_then_add => op.when(edit m, count)
+        .then(edit m)
+        .get(m)
+        .when(edit m, count)
+        .then(edit m)
+        .add(m)
+        .end(edit m)
+      :get_whenk_then_get_whenk_then_get_whenk_then_move => op.get(m)
+        .whenk(edit m, count)
+        .then(edit m)
+        .get(m)
+        .whenk(edit m, count)
+        .then(edit m)
+        .get(m)
+        .whenk(edit m, count)
+        .then(edit m)
+        .move(m)
+        .end(edit m)
+      :get_whenk_then_get_whenk_then_get_whenk_then_add => op.get(m)
+        .whenk(edit m, count)
+        .then(edit m)
+        .get(m)
+        .whenk(edit m, count)
+        .then(edit m)
+        .get(m)
+        .whenk(edit m, count)
+        .then(edit m)
+        .add(m)
+        .end(edit m)
     }
   }
 }

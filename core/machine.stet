@@ -33,6 +33,8 @@ type Machine {
   jumps_left: Size,
 }
 
+type Bit = Int where 0 <= it <= 1
+
 // A dispatch that has done some of its steps.
 type Op {
   steps: [Step],
@@ -40,6 +42,9 @@ type Op {
   // The last step's result, until it's been saved or taken as the next one's x.
   has_result: Bool = false,
   result: Int = 0,
+  // 1 until a `when` jumps. Then it's 0, and the steps neither fail nor save anything. With a Bool,
+  // the compiler would turn its uses back into branches.
+  live: Bit = 1,
 }
 
 inline fn Op.step(self) -> read Step { @steps[@done] }
@@ -62,14 +67,18 @@ inline fn Op.give(self, result: Int) -> Op {
 inline fn Op.give_checked(self, m: Machine, result: Int?, reason: Reason) -> Op fails Stop {
   from self
 
-  @give(result else fail @stop(m, reason))
+  @give(result else if @live != 0 { fail @stop(m, reason) } else { 0 })
 }
 
 // Saves the last step's result, so that the next step starts afresh.
 inline fn Op.then(self, edit m: Machine) -> Op {
   from self
 
-  if @has_result { m.cells[@steps[@done - 1].to] = @result }
+  if @has_result {
+    edit cell = m.cells[@steps[@done - 1].to]
+    cell = (@result & -@live) | (cell & (@live - 1))
+  }
+
   Op { ..self, has_result: false }
 }
 
@@ -212,7 +221,31 @@ inline fn Op.write(self, edit m: Machine, index: Int, value: Int) -> Op fails St
   @skip()
 }
 
-// A jump is always a dispatch's last step.
+inline fn Op.when(self, edit m: Machine, count: fn(Size, Size)) -> Op fails Stop {
+  from self
+
+  @skip_rest_if(edit m, @compares(m), count)
+}
+
+inline fn Op.whenk(self, edit m: Machine, count: fn(Size, Size)) -> Op fails Stop {
+  from self
+
+  @skip_rest_if(edit m, @step().admits(@x(m)), count)
+}
+
+// Jumps to the end of the dispatch, without a branch that depends on the data.
+inline fn Op.skip_rest_if(self, edit m: Machine, holds: Bool, count: fn(Size, Size)) -> Op
+    fails Stop {
+  from self
+
+  jumps = @live & Int(holds)
+  if m.jumps_left < jumps { fail @stop(m, :too_many_jumps) }
+  m.jumps_left -= jumps
+  count(m.next + @done + 1, @live ^ jumps)
+  Op { ..@skip(), live: @live ^ jumps }
+}
+
+// Any other jump is its dispatch's last step.
 inline fn Op.jump(self, edit m: Machine) fails Stop {
   if m.jumps_left == 0 { fail @stop(m, :too_many_jumps) }
   m.jumps_left -= 1
@@ -221,17 +254,17 @@ inline fn Op.jump(self, edit m: Machine) fails Stop {
 
 // Jumps, and then makes the next dispatch itself if it's one of the tests that loops usually have.
 // Comparing the opcode costs much less than the dispatch loop's jump through a table.
-inline fn Op.again(self, edit m: Machine, steps: [Step], on_dispatch: fn(Size)) fails Stop {
+inline fn Op.again(self, edit m: Machine, steps: [Step], count: fn(Size, Size)) fails Stop {
   @jump(edit m)
   test = Op { steps: steps[m.next..m.next + max_steps] }
   if test.step().opcode == :jge {
-    on_dispatch(m.next)
+    count(m.next, 1)
     test.jge(edit m)
   } else if test.step().opcode == :jk {
-    on_dispatch(m.next)
+    count(m.next, 1)
     test.jk(edit m)
   } else if test.step().opcode == :jgt {
-    on_dispatch(m.next)
+    count(m.next, 1)
     test.jgt(edit m)
   }
 }

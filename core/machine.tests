@@ -54,29 +54,36 @@ fn rest_of_step(edit rng: Rng, single: Opcode) -> List<Instruction> {
 // test at its top.
 fn script_for(edit rng: Rng, words: [Word]) -> Script {
   var instructions = List<Instruction>(), start = 0
-  if words[words.size - 1].opcode == :again {
+  if words[words.size - 1].opcodes == [:again] {
     instructions.push(:load(variable(edit rng)))
     instructions.append(rest_of_step(edit rng, [Opcode.jge, :jgt, :jk, :jeq][rng.below(4)]))
   }
 
   for index, word in words {
+    single = word.opcodes[rng.below(word.opcodes.size)]
     if not word.needs_link {
       start = instructions.size
-      if word.opcode is not :jump | :again { instructions.push(:load(variable(edit rng))) }
+      if single is not :jump | :again { instructions.push(:load(variable(edit rng))) }
 
       // These only come after a step that gives them their x.
-      if word.opcode is :rsub | :set { instructions.extend([:push(0), :shift_left]) }
+      if single is :rsub | :set { instructions.extend([:push(0), :shift_left]) }
     }
 
-    if word.opcode is :rsub | :set { instructions.insert(start, scripts.random_source(edit rng)) }
-    instructions.append(rest_of_step(edit rng, word.opcode))
+    if single is :rsub | :set { instructions.insert(start, scripts.random_source(edit rng)) }
+    instructions.append(rest_of_step(edit rng, single))
     is_linked = words.get(index + 1)?.needs_link else false
     if not is_linked and instructions[instructions.size - 1].pushes == 1 {
       instructions.push(:store(variable(edit rng)))
     }
   }
 
-  // This shows whether the last step jumped. The dup keeps it out of the pattern's site.
+  // Either the jumps skip the rest of the pattern, or this shows whether its last step jumped.
+  has_inner_jump = words[..words.size - 1].any(word => word.opcodes[0].is_jump())
+  if has_inner_jump {
+    return Script { places: [instructions.size, 0], instructions }
+  }
+
+  // The dup keeps it out of the pattern's site.
   instructions.extend([:push(7), :dup, :drop, :store(Variable(0))])
   Script { places: [instructions.size, 0], instructions }
 }

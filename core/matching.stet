@@ -4,20 +4,22 @@ import ./opcode { Opcode }
 import ./step { Step, max_steps }
 
 // Stands for one step in an opcode's pattern.
-pub data Word { opcode: Opcode, needs_link: Bool }
+pub data Word { opcodes: List<Opcode>, needs_link: Bool }
 
 pub fn pattern(opcode: Opcode) -> List<Word> {
   var words = List<Word>(), needs_link = false
   for name in opcode.name.split('_') {
-    if name != "then" {
-      single = Opcode.from_name(name) else panic("each word of a pattern is a single step")
-      words.push(Word { opcode: single, needs_link })
-    }
-
+    if name != "then" { words.push(Word { opcodes: singles_for(name), needs_link }) }
     needs_link = name != "then"
   }
 
   words
+}
+
+table singles_for(name: Str) -> List<Opcode> {
+  "when"  => [:jeq, :jne, :jlt, :jle, :jgt, :jge]
+  "whenk" => [:jk]
+  else    => [Opcode.from_name(name) else panic("each word of a pattern is a single step")]
 }
 
 const set_size = (Opcode.all.size + 63) / 64
@@ -25,7 +27,7 @@ const set_size = (Opcode.all.size + 63) / 64
 type Opcodes = [u64; set_size]
 
 fn Word.fits(self, opcode: Opcode, is_linked: Bool) -> Bool {
-  opcode == @opcode and (is_linked or not @needs_link)
+  @opcodes.has(opcode) and (is_linked or not @needs_link)
 }
 
 const single_count = Opcode.all.count(opcode => pattern(opcode).size == 1)

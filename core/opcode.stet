@@ -3,6 +3,10 @@
 // An opcode's name is its pattern, with a word for each step. A step takes the result of the one
 // before it as its x, straight from a register, unless `then` comes between them. If two patterns
 // fit the same steps, the earlier one is used.
+//
+// Two words aren't steps of their own. `when` stands for any of jeq to jge, and `whenk` for jk, if
+// it jumps to the end of the site. The steps that it would jump over run anyway, but have no
+// effect.
 
 pub type Opcode =
   // Single steps. Each that has a result writes it to the cell `to`.
@@ -219,6 +223,78 @@ pub type Opcode =
   | get_mul_add_rem_then_add_then_again
   | add_then_get_set_then_add_then_again
   | mul_add_get_mul_add_then_add_then_again
+  // Short `if` statements, which have no branch to mispredict.
+  | when_then_move
+  | when_then_add
+  | when_then_sub
+  | when_then_get
+  | when_then_get_add
+  | when_then_get_mul_add
+  | whenk_then_move
+  | whenk_then_add
+  | whenk_then_sub
+  | whenk_then_get
+  | whenk_then_get_add
+  | whenk_then_get_mul_add
+  | get_when_then_move
+  | get_when_then_add
+  | get_when_then_sub
+  | get_when_then_get
+  | get_when_then_get_add
+  | get_when_then_get_mul_add
+  | get_whenk_then_move
+  | get_whenk_then_add
+  | get_whenk_then_sub
+  | get_whenk_then_get
+  | get_whenk_then_get_add
+  | get_whenk_then_get_mul_add
+  | get_then_get_when_then_move
+  | get_then_get_when_then_add
+  | get_then_get_when_then_get_mul_add
+  | get_add_whenk_then_move
+  | get_add_whenk_then_add
+  | get_add_whenk_then_get_mul_add
+  | get_cmpk_band_whenk_then_move
+  | get_cmpk_band_whenk_then_add
+  | get_cmpk_band_whenk_then_get_mul_add
+  | add_get_when_then_move
+  | add_get_when_then_add
+  | add_when_then_move
+  | add_when_then_add
+  | add_whenk_then_move
+  | add_whenk_then_add
+  | band_whenk_then_move
+  | band_whenk_then_add
+  | rem_whenk_then_move
+  | rem_whenk_then_add
+  | add_then_when_then_move
+  | add_then_when_then_add
+  | add_then_whenk_then_move
+  | add_then_whenk_then_add
+  | get_add_when_then_get_add
+  | get_then_add_get_when_then_move
+  | get_then_add_get_when_then_add
+  // The same, with two or three conditions.
+  | get_whenk_then_get_whenk_then_move
+  | get_whenk_then_get_whenk_then_add
+  | get_whenk_then_get_whenk_then_get_add
+  | get_whenk_then_get_whenk_then_get_mul_add
+  | get_whenk_then_get_then_get_when_then_move
+  | get_whenk_then_get_then_get_when_then_add
+  | get_whenk_then_get_then_get_when_then_get_mul_add
+  | whenk_then_whenk_then_move
+  | whenk_then_whenk_then_add
+  | whenk_then_whenk_then_get_mul_add
+  | whenk_then_get_whenk_then_move
+  | whenk_then_get_whenk_then_add
+  | get_whenk_then_whenk_then_move
+  | get_whenk_then_whenk_then_add
+  | when_then_when_then_move
+  | when_then_when_then_add
+  | when_then_get_when_then_move
+  | when_then_get_when_then_add
+  | get_whenk_then_get_whenk_then_get_whenk_then_move
+  | get_whenk_then_get_whenk_then_get_whenk_then_add
 
 pub fn Opcode.is_jump(self) -> Bool {
   self is :jump | :again | :jeq | :jne | :jlt | :jle | :jgt | :jge | :jk

@@ -45,15 +45,15 @@ pub fn Program.new_memory(self) -> Memory {
 // keeps what was written before the fault. To stop a script that may never end, pass max_jumps.
 pub fn Program.run(self, edit memory: Memory, max_jumps: Size = no_jump_limit) -> List<Int>
     fails Fault {
-  @run_watched(edit memory, max_jumps, _ => {})
+  @run_watched(edit memory, max_jumps, (_, _) => {})
 }
 
-// Runs the program, and calls on_dispatch with the first step of each dispatch.
+// Runs the program, and calls `count` as machine.execute does.
 internal inline fn Program.run_watched(
   self,
   edit memory: Memory,
   max_jumps: Size,
-  on_dispatch: fn(Size),
+  count: fn(Size, Size),
 ) -> List<Int> fails Fault {
   require memory.variables.size == @frame.variable_count, "the memory is for another program"
   require memory.arrays.size == @frame.array_count, "the memory is for another program"
@@ -62,7 +62,7 @@ internal inline fn Program.run_watched(
   // but its result.
   @frame.set_up(edit memory.variables, memory.arrays)
   if @frame.array_count == 0 { memory.arrays.push([]) }
-  stop = machine.execute(@code, edit memory.variables, edit memory.arrays, max_jumps, on_dispatch)
+  stop = machine.execute(@code, edit memory.variables, edit memory.arrays, max_jumps, count)
 
   height = if stop.reason is none { @code.steps[stop.step].constant } else { 0 }
   stack = @frame.stack(memory.variables, height)

@@ -30,7 +30,7 @@ pub fn Trial.new(program: Program) -> Trial {
 pub fn Trial.run(edit self, edit memory: Memory, max_jumps: Size = no_jump_limit) -> List<Int>
     fails Fault {
   edit counts = @counts[..]
-  @program.run_watched(edit memory, max_jumps, at => { counts[at] += 1 })
+  @program.run_watched(edit memory, max_jumps, (at, runs) => { counts[at] += runs })
 }
 
 // The dispatches that all the runs so far have taken.

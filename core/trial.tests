@@ -2,13 +2,20 @@ import random
 import ../tests/model { Outcome, State }
 import ../tests/scripts
 import ./builder { Builder }
+import ./matching { pattern }
 
 // Runs a program as Program.run does, and counts the machine's real dispatches.
 fn watch(program: Program, state: State, max_jumps: Size) -> (Outcome, Int) {
-  var dispatches = 0
+  var counts = List.filled(program.code.steps.size, 0)
   outcome = scripts.outcome_of(program, state, (edit memory) => {
-    program.run_watched(edit memory, max_jumps, _ => { dispatches += 1 })
+    program.run_watched(edit memory, max_jumps, (step, runs) => { counts[step] += runs })
   })
+
+  var dispatches = 0, step = 0
+  while step < counts.size {
+    dispatches += counts[step]
+    step += pattern(program.code.steps[step].opcode).size
+  }
 
   (outcome, dispatches)
 }
@@ -105,4 +112,26 @@ test "a loop's step and test are one dispatch, which has stored the step if its 
   memory.variable(i) = 0
   expect fused.program.run(edit memory, max_jumps: 4) fails Fault { at: 7, reason: :too_many_jumps }
   expect memory.variable(i) == 5
+}
+
+test "a short if is one dispatch, and the steps that it jumps over can't fail" {
+  var builder = Builder()
+  (i, total, items, end) =
+    (builder.variable(), builder.variable(), builder.array(), builder.label())
+  builder.emit([:load(i), :size(items), :less, :jump_unless(end)])
+  builder.emit([:load(total), :load(i), :get(items), :add, :store(total)])
+  builder.place(end)
+  program = builder.finish()
+
+  var trial = Trial(program), memory = program.new_memory()
+  memory.array(items) = [Int.max_value()]
+  _ = trial.run(edit memory)
+  fused = trial.fuse()
+  expect fused.sites == [Site { fusion: :add_item, start: 0, end: 9, saved: 8 }]
+  expect fused.program.run(edit memory) fails Fault { at: 7, reason: :overflow }
+
+  memory.variable(i) = 1
+  expect fused.program.run(edit memory, max_jumps: 1) == []
+  expect fused.program.run(edit memory, max_jumps: 0) fails Fault { at: 3, reason: :too_many_jumps }
+  expect memory.variable(total) == Int.max_value()
 }
