@@ -2,9 +2,30 @@
 
 part of machine
 
-// Runs until a halt or a fault. It calls `count` with the first step of each dispatch and a 1, and
-// with the step after each `when` and a 1 or a 0, for whether the run would have got there.
-pub inline fn execute(
+// Runs until a halt or a fault.
+pub fn run(
+  code: Code,
+  edit cells: List<Int>,
+  edit arrays: List<List<Int>>,
+  max_jumps: Size,
+) -> Stop {
+  execute(code, edit cells, edit arrays, max_jumps, (_, _) => {})
+}
+
+// Also counts the first step of each dispatch, and each step after a `when` that didn't jump.
+pub fn run_counting(
+  code: Code,
+  edit cells: List<Int>,
+  edit arrays: List<List<Int>>,
+  max_jumps: Size,
+  edit counts: [Int],
+) -> Stop {
+  require counts.size == code.steps.size
+
+  execute(code, edit cells, edit arrays, max_jumps, (step, runs) => { counts[step] += runs })
+}
+
+inline fn execute(
   code: Code,
   edit cells: List<Int>,
   edit arrays: List<List<Int>>,

@@ -102,7 +102,9 @@ test "each opcode is chosen for its pattern, and does what the plain machine doe
       if not program.code.steps.any(step => step.opcode == opcode) { continue }
       for state in states {
         max_jumps = rng.below(4)
-        expect scripts.run(program, state, max_jumps) == model.run(script, state, max_jumps).0
+        (expected, counts) = model.run(script, state, max_jumps)
+        expect scripts.run(program, state, max_jumps) == expected
+        expect scripts.try_out(script, [state], max_jumps).counts.map(count => Int(count)) == counts
       }
 
       uses += 1

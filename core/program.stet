@@ -5,7 +5,7 @@ import ./frame { Frame }
 import ./instruction { Array, Variable }
 import ./listing { Listing }
 import ./lowering { lower }
-import ./machine { Fault }
+import ./machine { Fault, Stop }
 import ./step { Code }
 import ./translation { translate }
 
@@ -45,15 +45,27 @@ pub fn Program.new_memory(self) -> Memory {
 // keeps what was written before the fault. To stop a script that may never end, pass max_jumps.
 pub fn Program.run(self, edit memory: Memory, max_jumps: Size = no_jump_limit) -> List<Int>
     fails Fault {
-  @run_watched(edit memory, max_jumps, (_, _) => {})
+  @run_with(edit memory, (edit cells, edit arrays) => {
+    machine.run(@code, edit cells, edit arrays, max_jumps)
+  })
 }
 
-// Runs the program, and calls `count` as machine.execute does.
-internal inline fn Program.run_watched(
+// Runs the program, and adds to the counts as machine.run_counting does.
+internal fn Program.run_counting(
   self,
   edit memory: Memory,
   max_jumps: Size,
-  count: fn(Size, Size),
+  edit counts: [Int],
+) -> List<Int> fails Fault {
+  @run_with(edit memory, (edit cells, edit arrays) => {
+    machine.run_counting(@code, edit cells, edit arrays, max_jumps, edit counts)
+  })
+}
+
+inline fn Program.run_with(
+  self,
+  edit memory: Memory,
+  execute: fn(edit List<Int>, edit List<List<Int>>) -> Stop,
 ) -> List<Int> fails Fault {
   require memory.variables.size == @frame.variable_count, "the memory is for another program"
   require memory.arrays.size == @frame.array_count, "the memory is for another program"
@@ -62,7 +74,7 @@ internal inline fn Program.run_watched(
   // but its result.
   @frame.set_up(edit memory.variables, memory.arrays)
   if @frame.array_count == 0 { memory.arrays.push([]) }
-  stop = machine.execute(@code, edit memory.variables, edit memory.arrays, max_jumps, count)
+  stop = execute(edit memory.variables, edit memory.arrays)
 
   height = if stop.reason is none { @code.steps[stop.step].constant } else { 0 }
   stack = @frame.stack(memory.variables, height)

@@ -5,10 +5,12 @@ import ./catalog { Site, fusion_of }
 import ./choice { choose, is_plan, total }
 import ./machine { Fault }
 import ./program { Memory, Program, no_jump_limit, of_listing }
+import ./tally { Tally }
 import ./translation { translate }
 
 pub type Trial {
   program: Program,
+  tally: Tally,
   // How often each instruction has run. One that failed counts as having run.
   pub readonly counts: List<Size>,
 }
@@ -20,21 +22,31 @@ pub data Sequence { words: Text, runs: Int }
 // they would have taken `saved` fewer.
 pub data Fused { program: Program, sites: List<Site>, dispatches: Int, saved: Int }
 
-// A trial always runs the original instructions, so a fused program can be tried on new work.
+// A trial always counts the original instructions, so a fused program can be tried on new work.
 pub fn Trial.new(program: Program) -> Trial {
-  counts = List<Size>.filled(program.listing.instructions.size, 0)
-  Trial { program: of_listing(program.listing), counts }
+  listing = program.listing
+
+  // For speed, it runs them fused, as if each were as common as any other.
+  var counts = List<Size>.filled(listing.instructions.size, 1)
+  fused = of_listing(listing, choose(find_candidates(listing, translate(listing).steps, counts)))
+  counts.fill(0)
+  Trial { tally: Tally(listing, fused.code), program: fused, counts }
 }
 
 // Does what Program.run does, and adds the run to the counts, even if it fails.
 pub fn Trial.run(edit self, edit memory: Memory, max_jumps: Size = no_jump_limit) -> List<Int>
     fails Fault {
-  edit counts = @counts[..]
-  @program.run_watched(edit memory, max_jumps, (at, runs) => { counts[at] += runs })
+  stack = @program.run_counting(edit memory, max_jumps, edit @tally.step_counts) catch fault {
+    @tally.update(edit @counts, failed_at: fault.at)
+    fail fault
+  }
+
+  @tally.update(edit @counts, failed_at: none)
+  stack
 }
 
 // The dispatches that all the runs so far have taken.
-pub fn Trial.dispatches(self) -> Int { @counts.sum(count => Int(count)) }
+pub fn Trial.dispatches(self) -> Int { @tally.total }
 
 // Returns every sequence of this many instructions that has run, with the most frequent first.
 // It adds up the places that have the same words, and leaves out any that a jump can land inside.

@@ -8,7 +8,7 @@ import ./matching { pattern }
 fn watch(program: Program, state: State, max_jumps: Size) -> (Outcome, Int) {
   var counts = List.filled(program.code.steps.size, 0)
   outcome = scripts.outcome_of(program, state, (edit memory) => {
-    program.run_watched(edit memory, max_jumps, (step, runs) => { counts[step] += runs })
+    program.run_counting(edit memory, max_jumps, edit counts)
   })
 
   var dispatches = 0, step = 0

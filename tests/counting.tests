@@ -47,3 +47,19 @@ test "a trial runs and counts what a plain stack machine does" (seed: u32) {
   outcome = scripts.outcome_of(program, state, (edit memory) => trial.run(edit memory, 30))
   expect (outcome, trial.counts.map(count => Int(count))) == model.run(script, state, 30)
 }
+
+// How a trial brings its counts up to date depends on how long its runs are, and if any has failed.
+test "a trial's counts are right after each of many runs" (seed: u32) {
+  var rng = random.new(seed)
+  for _ in 0..10 {
+    script = scripts.random_script(edit rng, rng.below(24))
+    program = scripts.build(script)
+    var trial = Trial.new(program), expected = List.filled(trial.counts.size, 0)
+    for state in scripts.random_states(edit rng, 8) {
+      _ = scripts.outcome_of(program, state, (edit memory) => trial.run(edit memory, 30))
+      for at, count in model.run(script, state, 30).1 { expected[at] += count }
+      expect trial.counts.map(count => Int(count)) == expected
+      expect trial.dispatches() == expected.sum()
+    }
+  }
+}
