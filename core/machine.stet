@@ -3,6 +3,7 @@
 
 part dispatch
 
+import ./division { quotient }
 import ./step { Code, Step, max_steps }
 
 pub table Reason     | message: Str {
@@ -23,20 +24,16 @@ pub Fault is Shown {
 // The step at which a run ended, and why, unless it halted.
 pub data Stop { step: Size, reason: Reason? }
 
-// The compiler keeps a record in registers only up to 64 bytes, so another field would slow the
-// loop.
-type Machine {
-  cells: List<Int>,
-  arrays: List<List<Int>>,
-  // The first step of the next dispatch, or of the one that's under way.
-  next: Size,
-  jumps_left: Size,
-}
+// Where a run has got to, between two dispatches.
+type Cursor { next: Size, jumps_left: Size }
 
 type Bit = Int where 0 <= it <= 1
 
-// A dispatch that has done some of its steps.
+// A dispatch that has done some of its steps. The compiler only keeps a record in registers up to
+// 64 bytes, which this just fills.
 type Op {
+  first: Size,
+  jumps_left: Size,
   steps: [Step],
   done: Size = 0,
   // The last step's result, until it's been saved or taken as the next one's x.
@@ -47,35 +44,35 @@ type Op {
   live: Bit = 1,
 }
 
+inline fn Cursor.begin(self, steps: [Step]) -> Op {
+  Op { first: @next, jumps_left: @jumps_left, steps: steps[@next..@next + max_steps] }
+}
+
 inline fn Op.step(self) -> read Step { @steps[@done] }
 
-inline fn Op.x(self, m: Machine) -> Int {
-  if @has_result { @result } else { m.cells[@step().x] }
+inline fn Op.x(self, cells: [Int]) -> Int {
+  if @has_result { @result } else { cells[@step().x] }
 }
 
-inline fn Op.y(self, m: Machine) -> Int { m.cells[@step().y] }
+inline fn Op.y(self, cells: [Int]) -> Int { cells[@step().y] }
 
-inline fn Op.stop(self, m: Machine, reason: Reason?) -> Stop {
-  Stop { step: m.next + @done, reason }
-}
+inline fn Op.stop(self, reason: Reason?) -> Stop { Stop { step: @first + @done, reason } }
 
 // Finishes a step that has a result.
 inline fn Op.give(self, result: Int) -> Op {
   Op { ..self, done: @done + 1, has_result: true, result }
 }
 
-inline fn Op.give_checked(self, m: Machine, result: Int?, reason: Reason) -> Op fails Stop {
-  from self
-
-  @give(result else if @live != 0 { fail @stop(m, reason) } else { 0 })
+inline fn Op.give_checked(self, result: Int?, reason: Reason) -> Op fails Stop {
+  @give(result else if @live != 0 { fail @stop(reason) } else { 0 })
 }
 
 // Saves the last step's result, so that the next step starts afresh.
-inline fn Op.then(self, edit m: Machine) -> Op {
+inline fn Op.then(self, edit cells: [Int]) -> Op {
   from self
 
   if @has_result {
-    edit cell = m.cells[@steps[@done - 1].to]
+    edit cell = cells[@steps[@done - 1].to]
     cell = (@result & -@live) | (cell & (@live - 1))
   }
 
@@ -83,200 +80,214 @@ inline fn Op.then(self, edit m: Machine) -> Op {
 }
 
 // Ends a dispatch that has no jump.
-inline fn Op.end(self, edit m: Machine) { m.next += @then(edit m).done }
+inline fn Op.end(self, edit cells: [Int]) -> Cursor { @then(edit cells).go_on() }
+
+inline fn Op.go_on(self) -> Cursor { Cursor { next: @first + @done, jumps_left: @jumps_left } }
 
 inline fn Op.skip(self) -> Op { Op { ..self, done: @done + 1, has_result: false } }
 
 inline fn Op.push(self) -> Op { @give(@step().constant) }
 
-inline fn Op.move(self, m: Machine) -> Op {
+inline fn Op.move(self, cells: [Int]) -> Op {
   from self
 
-  @give(@x(m))
+  @give(@x(cells))
 }
 
-inline fn Op.swap(self, edit m: Machine) -> Op {
+inline fn Op.swap(self, edit cells: [Int]) -> Op {
   from self
 
-  (m.cells[@step().x], m.cells[@step().y]) = (@y(m), @x(m))
+  (cells[@step().x], cells[@step().y]) = (@y(cells), @x(cells))
   @skip()
 }
 
-inline fn Op.add(self, m: Machine) -> Op fails Stop {
+inline fn Op.add(self, cells: [Int]) -> Op fails Stop {
   from self
 
-  @give_checked(m, @x(m).checked_add(@y(m)), :overflow)
+  @give_checked(@x(cells).checked_add(@y(cells)), :overflow)
 }
 
-inline fn Op.sub(self, m: Machine) -> Op fails Stop {
+inline fn Op.sub(self, cells: [Int]) -> Op fails Stop {
   from self
 
-  @give_checked(m, @x(m).checked_sub(@y(m)), :overflow)
+  @give_checked(@x(cells).checked_sub(@y(cells)), :overflow)
 }
 
-inline fn Op.rsub(self, m: Machine) -> Op fails Stop {
+inline fn Op.rsub(self, cells: [Int]) -> Op fails Stop {
   from self
 
-  @give_checked(m, @y(m).checked_sub(@x(m)), :overflow)
+  @give_checked(@y(cells).checked_sub(@x(cells)), :overflow)
 }
 
-inline fn Op.mul(self, m: Machine) -> Op fails Stop {
+inline fn Op.mul(self, cells: [Int]) -> Op fails Stop {
   from self
 
-  @give_checked(m, @x(m).checked_mul(@y(m)), :overflow)
+  @give_checked(@x(cells).checked_mul(@y(cells)), :overflow)
 }
 
-inline fn Op.div(self, m: Machine) -> Op fails Stop {
+inline fn Op.div(self, cells: [Int]) -> Op fails Stop {
   from self
 
-  if @y(m) == 0 { fail @stop(m, :division_by_zero) }
-  @give_checked(m, @x(m).checked_div(@y(m)), :overflow)
+  if @y(cells) == 0 { fail @stop(:division_by_zero) }
+  @give_checked(@x(cells).checked_div(@y(cells)), :overflow)
 }
 
-inline fn Op.rem(self, m: Machine) -> Op {
+inline fn Op.rem(self, cells: [Int]) -> Op {
   from self
 
-  if @y(m) == 0 { fail @stop(m, :division_by_zero) }
+  if @y(cells) == 0 { fail @stop(:division_by_zero) }
 
   // The smallest Int's quotient by -1 overflows, but its remainder is still 0.
-  @give(if @y(m) == -1 { 0 } else { @x(m) % @y(m) })
+  @give(if @y(cells) == -1 { 0 } else { @x(cells) % @y(cells) })
 }
 
-inline fn Op.band(self, m: Machine) -> Op {
+inline fn Op.divk(self, cells: [Int]) -> Op {
   from self
 
-  @give(@x(m) & @y(m))
+  @give(quotient(@x(cells), @step().constant, @step().shift))
 }
 
-inline fn Op.bor(self, m: Machine) -> Op {
+inline fn Op.remk(self, cells: [Int]) -> Op {
   from self
 
-  @give(@x(m) | @y(m))
+  @give(@x(cells) - @divk(cells).result * @y(cells))
 }
 
-inline fn Op.bxor(self, m: Machine) -> Op {
+inline fn Op.band(self, cells: [Int]) -> Op {
   from self
 
-  @give(@x(m) ^ @y(m))
+  @give(@x(cells) & @y(cells))
 }
 
-inline fn Op.shl(self, m: Machine) -> Op {
+inline fn Op.bor(self, cells: [Int]) -> Op {
   from self
 
-  @give(@x(m) <<% @shift_count(m))
+  @give(@x(cells) | @y(cells))
 }
 
-inline fn Op.shr(self, m: Machine) -> Op {
+inline fn Op.bxor(self, cells: [Int]) -> Op {
   from self
 
-  @give(@x(m) >> @shift_count(m))
+  @give(@x(cells) ^ @y(cells))
 }
 
-inline fn Op.cmp(self, m: Machine) -> Op {
+inline fn Op.shl(self, cells: [Int]) -> Op {
   from self
 
-  @give(Int(@compares(m)))
+  @give(@x(cells) <<% @shift_count(cells))
 }
 
-inline fn Op.cmpk(self, m: Machine) -> Op {
+inline fn Op.shr(self, cells: [Int]) -> Op {
   from self
 
-  @give(Int(@step().admits(@x(m))))
+  @give(@x(cells) >> @shift_count(cells))
 }
 
-inline fn Op.get(self, m: Machine) -> Op fails Stop {
+inline fn Op.cmp(self, cells: [Int]) -> Op {
   from self
 
-  @give_checked(m, m.arrays[@step().array].get(@x(m)), :index_out_of_range)
+  @give(Int(@compares(cells)))
 }
 
-inline fn Op.shift_count(self, m: Machine) -> Int fails Stop {
-  count = @y(m)
-  if not 0 <= count < 64 { fail @stop(m, :shift_out_of_range) }
+inline fn Op.cmpk(self, cells: [Int]) -> Op {
+  from self
+
+  @give(Int(@step().admits(@x(cells))))
+}
+
+inline fn Op.get(self, cells: [Int], arrays: [List<Int>]) -> Op fails Stop {
+  from self
+
+  @give_checked(arrays[@step().array].get(@x(cells)), :index_out_of_range)
+}
+
+inline fn Op.shift_count(self, cells: [Int]) -> Int fails Stop {
+  count = @y(cells)
+  if not 0 <= count < 64 { fail @stop(:shift_out_of_range) }
   count
 }
 
 // Makes any of the six comparisons, without a branch.
-inline fn Op.compares(self, m: Machine) -> Bool {
-  @step().admits(Int(@x(m) > @y(m)) - Int(@x(m) < @y(m)))
+inline fn Op.compares(self, cells: [Int]) -> Bool {
+  @step().admits(Int(@x(cells) > @y(cells)) - Int(@x(cells) < @y(cells)))
 }
 
-inline fn Op.set(self, edit m: Machine) -> Op fails Stop {
+inline fn Op.set(self, cells: [Int], edit arrays: [List<Int>]) -> Op fails Stop {
   from self
 
-  @write(edit m, @y(m), @x(m))
+  @write(edit arrays, @y(cells), @x(cells))
 }
 
-inline fn Op.setat(self, edit m: Machine) -> Op fails Stop {
+inline fn Op.setat(self, cells: [Int], edit arrays: [List<Int>]) -> Op fails Stop {
   from self
 
-  @write(edit m, @x(m), @y(m))
+  @write(edit arrays, @x(cells), @y(cells))
 }
 
-inline fn Op.write(self, edit m: Machine, index: Int, value: Int) -> Op fails Stop {
+inline fn Op.write(self, edit arrays: [List<Int>], index: Int, value: Int) -> Op fails Stop {
   from self
 
-  edit item = m.arrays[@step().array].get(index) else fail @stop(m, :index_out_of_range)
+  edit item = arrays[@step().array].get(index) else fail @stop(:index_out_of_range)
   item = value
   @skip()
 }
 
-inline fn Op.when(self, edit m: Machine, count: fn(Size, Size)) -> Op fails Stop {
+inline fn Op.when(self, cells: [Int], count: fn(Size, Size)) -> Op fails Stop {
   from self
 
-  @skip_rest_if(edit m, @compares(m), count)
+  @skip_rest_if(@compares(cells), count)
 }
 
-inline fn Op.whenk(self, edit m: Machine, count: fn(Size, Size)) -> Op fails Stop {
+inline fn Op.whenk(self, cells: [Int], count: fn(Size, Size)) -> Op fails Stop {
   from self
 
-  @skip_rest_if(edit m, @step().admits(@x(m)), count)
+  @skip_rest_if(@step().admits(@x(cells)), count)
 }
 
 // Jumps to the end of the dispatch, without a branch that depends on the data.
-inline fn Op.skip_rest_if(self, edit m: Machine, holds: Bool, count: fn(Size, Size)) -> Op
-    fails Stop {
+inline fn Op.skip_rest_if(self, holds: Bool, count: fn(Size, Size)) -> Op fails Stop {
   from self
 
   jumps = @live & Int(holds)
-  if m.jumps_left < jumps { fail @stop(m, :too_many_jumps) }
-  m.jumps_left -= jumps
-  count(m.next + @done + 1, @live ^ jumps)
-  Op { ..@skip(), live: @live ^ jumps }
+  if @jumps_left < jumps { fail @stop(:too_many_jumps) }
+  count(@first + @done + 1, @live ^ jumps)
+  Op { ..@skip(), jumps_left: @jumps_left - jumps, live: @live ^ jumps }
 }
 
 // Any other jump is its dispatch's last step.
-inline fn Op.jump(self, edit m: Machine) fails Stop {
-  if m.jumps_left == 0 { fail @stop(m, :too_many_jumps) }
-  m.jumps_left -= 1
-  m.next = @step().target
+inline fn Op.jump(self) -> Cursor fails Stop {
+  if @jumps_left == 0 { fail @stop(:too_many_jumps) }
+  Cursor { next: @step().target, jumps_left: @jumps_left - 1 }
 }
 
 // Jumps, and then makes the next dispatch itself if it's one of the tests that loops usually have.
 // Comparing the opcode costs much less than the dispatch loop's jump through a table.
-inline fn Op.again(self, edit m: Machine, steps: [Step], count: fn(Size, Size)) fails Stop {
-  @jump(edit m)
-  test = Op { steps: steps[m.next..m.next + max_steps] }
-  if test.step().opcode == :jge {
-    count(m.next, 1)
-    test.jge(edit m)
-  } else if test.step().opcode == :jk {
-    count(m.next, 1)
-    test.jk(edit m)
-  } else if test.step().opcode == :jgt {
-    count(m.next, 1)
-    test.jgt(edit m)
+inline fn Op.again(self, cells: [Int], steps: [Step], count: fn(Size, Size)) -> Cursor fails Stop {
+  top = @jump()
+  test = top.begin(steps)
+  opcode = test.step().opcode
+  if opcode == :jge {
+    count(top.next, 1)
+    test.jge(cells)
+  } else if opcode == :jk {
+    count(top.next, 1)
+    test.jk(cells)
+  } else if opcode == :jgt {
+    count(top.next, 1)
+    test.jgt(cells)
+  } else {
+    top
   }
 }
 
-inline fn Op.jump_if(self, edit m: Machine, is_taken: Bool) fails Stop {
-  if is_taken { @jump(edit m) } else { @skip().end(edit m) }
+inline fn Op.jump_if(self, is_taken: Bool) -> Cursor fails Stop {
+  if is_taken { @jump() } else { @skip().go_on() }
 }
 
-inline fn Op.jeq(self, edit m: Machine) fails Stop { @jump_if(edit m, @x(m) == @y(m)) }
-inline fn Op.jne(self, edit m: Machine) fails Stop { @jump_if(edit m, @x(m) != @y(m)) }
-inline fn Op.jlt(self, edit m: Machine) fails Stop { @jump_if(edit m, @x(m) < @y(m)) }
-inline fn Op.jle(self, edit m: Machine) fails Stop { @jump_if(edit m, @x(m) <= @y(m)) }
-inline fn Op.jgt(self, edit m: Machine) fails Stop { @jump_if(edit m, @x(m) > @y(m)) }
-inline fn Op.jge(self, edit m: Machine) fails Stop { @jump_if(edit m, @x(m) >= @y(m)) }
-inline fn Op.jk(self, edit m: Machine) fails Stop { @jump_if(edit m, @step().admits(@x(m))) }
+inline fn Op.jeq(self, cells: [Int]) -> Cursor fails Stop { @jump_if(@x(cells) == @y(cells)) }
+inline fn Op.jne(self, cells: [Int]) -> Cursor fails Stop { @jump_if(@x(cells) != @y(cells)) }
+inline fn Op.jlt(self, cells: [Int]) -> Cursor fails Stop { @jump_if(@x(cells) < @y(cells)) }
+inline fn Op.jle(self, cells: [Int]) -> Cursor fails Stop { @jump_if(@x(cells) <= @y(cells)) }
+inline fn Op.jgt(self, cells: [Int]) -> Cursor fails Stop { @jump_if(@x(cells) > @y(cells)) }
+inline fn Op.jge(self, cells: [Int]) -> Cursor fails Stop { @jump_if(@x(cells) >= @y(cells)) }
+inline fn Op.jk(self, cells: [Int]) -> Cursor fails Stop { @jump_if(@step().admits(@x(cells))) }

@@ -27,6 +27,8 @@ fn rest_of_step(edit rng: Rng, single: Opcode) -> List<Instruction> {
     :mul => [source, :multiply]
     :div => [source, :divide]
     :rem => [source, :remainder]
+    :divk => [constant, :divide]
+    :remk => [constant, :remainder]
     :band => [source, :bit_and]
     :bor => [source, :bit_or]
     :bxor => [source, :bit_xor]

@@ -21,6 +21,8 @@ pub type Opcode =
   | mul
   | div
   | rem
+  | divk  // These two divide by a constant that's 2 or more.
+  | remk
   | band
   | bor
   | bxor
@@ -47,8 +49,9 @@ pub type Opcode =
   | get_sub
   | get_rsub
   | get_mul
-  | get_div
+  | get_divk
   | get_rem
+  | get_remk
   | get_band
   | get_bor
   | get_bxor
@@ -61,7 +64,9 @@ pub type Opcode =
   | add_sub
   | add_mul
   | add_div
+  | add_divk
   | add_rem
+  | add_remk
   | add_band
   | add_shr
   | add_get
@@ -69,8 +74,8 @@ pub type Opcode =
   | add_setat
   | sub_add
   | sub_mul
-  | sub_div
-  | sub_rem
+  | sub_divk
+  | sub_remk
   | sub_band
   | sub_get
   | sub_set
@@ -78,20 +83,22 @@ pub type Opcode =
   | mul_sub
   | mul_rsub
   | mul_div
+  | mul_divk
   | mul_rem
+  | mul_remk
   | mul_band
   | mul_shr
   | mul_set
-  | div_add
-  | rem_add
-  | rem_get
-  | rem_set
+  | divk_add
+  | remk_add
+  | remk_get
+  | remk_set
   | band_get
   | band_set
   | bor_band
   | bxor_add
   | bxor_mul
-  | bxor_rem
+  | bxor_remk
   | bxor_band
   | bxor_set
   | shl_add
@@ -101,22 +108,23 @@ pub type Opcode =
   | shr_bxor
   // Longer expressions.
   | get_add_add
-  | get_add_div
-  | get_add_rem
+  | get_add_divk
+  | get_add_remk
   | get_add_band
   | get_add_set
   | get_mul_add
-  | get_mul_add_rem
+  | get_mul_add_remk
   | get_bxor_band
   | get_cmpk_band
   | get_cmpk_bor
-  | add_add_rem
-  | add_rem_set
+  | add_add_remk
+  | add_remk_set
   | add_get_add
   | add_get_mul
   | add_get_set
-  | sub_div_add
+  | sub_divk_add
   | mul_add_rem
+  | mul_add_remk
   | mul_add_band
   | mul_add_get
   | mul_add_set
@@ -142,7 +150,7 @@ pub type Opcode =
   | get_then_get_cmpk
   | get_cmpk_then_get_cmpk_band
   | mul_then_get_add
-  | mul_then_get_add_rem
+  | mul_then_get_add_remk
   | mul_add_then_get_set
   | shl_then_shr_bxor
   | shl_then_shr_bor
@@ -172,6 +180,7 @@ pub type Opcode =
   | add_jk
   | sub_jk
   | rem_jk
+  | remk_jk
   | band_jk
   | get_add_jk
   // Jumps on two items.
@@ -198,10 +207,10 @@ pub type Opcode =
   | add_then_jk
   | move_then_jump
   | setat_then_jump
-  | rem_then_jump
+  | remk_then_jump
   | band_then_jump
-  | add_rem_then_jump
-  | add_div_then_jump
+  | add_remk_then_jump
+  | add_divk_then_jump
   // The ends of loops that are tested at the top. Most have a statement before their step.
   | move_then_again
   | add_then_again
@@ -212,15 +221,15 @@ pub type Opcode =
   | setat_then_add_then_again
   | get_add_then_add_then_again
   | get_set_then_add_then_again
-  | add_rem_then_add_then_again
+  | add_remk_then_add_then_again
   | add_set_then_add_then_again
   | add_setat_then_add_then_again
   | mul_add_then_add_then_again
-  | get_add_rem_then_add_then_again
+  | get_add_remk_then_add_then_again
   | get_add_set_then_add_then_again
   | get_mul_add_then_add_then_again
   | get_bxor_band_then_add_then_again
-  | get_mul_add_rem_then_add_then_again
+  | get_mul_add_remk_then_add_then_again
   | add_then_get_set_then_add_then_again
   | mul_add_get_mul_add_then_add_then_again
   // Short `if` statements, which have no branch to mispredict.
@@ -265,8 +274,8 @@ pub type Opcode =
   | add_whenk_then_add
   | band_whenk_then_move
   | band_whenk_then_add
-  | rem_whenk_then_move
-  | rem_whenk_then_add
+  | remk_whenk_then_move
+  | remk_whenk_then_add
   | add_then_when_then_move
   | add_then_when_then_add
   | add_then_whenk_then_move

@@ -65,7 +65,7 @@ internal fn Program.run_counting(
 inline fn Program.run_with(
   self,
   edit memory: Memory,
-  execute: fn(edit List<Int>, edit List<List<Int>>) -> Stop,
+  execute: fn(edit [Int], edit [List<Int>]) -> Stop,
 ) -> List<Int> fails Fault {
   require memory.variables.size == @frame.variable_count, "the memory is for another program"
   require memory.arrays.size == @frame.array_count, "the memory is for another program"

@@ -4,6 +4,7 @@
 // Variables, constants and places on the stack are all cells of one frame, and each step names the
 // cells that it reads and writes.
 
+import ./division { Shift }
 import ./opcode { Opcode }
 
 pub type Cell = u32
@@ -14,13 +15,15 @@ pub data Step {
   opcode: Opcode,
   // Whether x is the result of the step before, and no other step reads that.
   is_linked: Bool = false,
+  shift: Shift = 0,
   to: Cell = 0,
   x: Cell = 0,
   y: Cell = 0,
   array: u32 = 0,
   // The step that a jump lands on.
   target: u32 = 0,
-  // A test's range starts at `constant`, and has `span` more numbers. It may wrap around.
+  // A test's range starts at `constant`, and has `span` more numbers. It may wrap around. A
+  // division by a constant has its reciprocal in `constant` and `shift`.
   constant: Int = 0,
   span: u64 = 0,
 }

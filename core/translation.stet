@@ -4,6 +4,7 @@
 // stores it, and jumps on the comparison before it. Those instructions are left as skips.
 
 import ./comparison { Comparison, comparison_of }
+import ./division { reciprocal_of }
 import ./frame { Frame, variable_cell }
 import ./instruction { Instruction }
 import ./listing { Listing }
@@ -158,6 +159,15 @@ fn Translator.operation(edit self, instruction: Instruction, depth: Size) -> Ste
   // With only one way to step by a constant, fewer patterns are needed.
   if opcode == :sub and right is :constant(value) and value != Int.min_value() {
     return @step(:add, left, :constant(-value))
+  }
+
+  if opcode is :div | :rem and right is :constant(divisor) and divisor >= 2 {
+    (constant, shift) = reciprocal_of(divisor)
+    return Step {
+      ..@step(if opcode == :div { :divk } else { :remk }, left, right),
+      constant,
+      shift,
+    }
   }
 
   @step(opcode, left, right)
