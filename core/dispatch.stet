@@ -44,6 +44,8 @@ inline fn execute(
       :push => op.push().end(edit cells)
       :move => op.move(cells).end(edit cells)
       :swap => op.swap(edit cells).go_on()
+      :inc => op.inc(edit cells).go_on()
+      :acc => op.acc(edit cells).go_on()
       :add => op.add(cells).end(edit cells)
       :sub => op.sub(cells).end(edit cells)
       :rsub => op.rsub(cells).end(edit cells)
@@ -264,210 +266,177 @@ inline fn execute(
       :add_remk_then_jump => op.add(cells).remk(cells).then(edit cells).jump()
       :add_divk_then_jump => op.add(cells).divk(cells).then(edit cells).jump()
       :move_then_again => op.move(cells).then(edit cells).again(cells, steps, count)
+      :inc_then_again => op.inc(edit cells).again(cells, steps, count)
       :add_then_again => op.add(cells).then(edit cells).again(cells, steps, count)
       :mul_add_then_again => op.mul(cells).add(cells).then(edit cells).again(cells, steps, count)
-      :move_then_add_then_again =>
-        op.move(cells).then(edit cells).add(cells).then(edit cells).again(cells, steps, count)
-      :add_then_add_then_again =>
-        op.add(cells).then(edit cells).add(cells).then(edit cells).again(cells, steps, count)
-      :band_then_add_then_again =>
-        op.band(cells).then(edit cells).add(cells).then(edit cells).again(cells, steps, count)
-      :setat_then_add_then_again =>
-        op.setat(cells, edit arrays).add(cells).then(edit cells).again(cells, steps, count)
-      :get_add_then_add_then_again => op.get(cells, arrays)
-        .add(cells)
-        .then(edit cells)
-        .add(cells)
-        .then(edit cells)
-        .again(cells, steps, count)
-      :get_set_then_add_then_again => op.get(cells, arrays)
-        .set(cells, edit arrays)
-        .add(cells)
-        .then(edit cells)
-        .again(cells, steps, count)
-      :add_remk_then_add_then_again => op.add(cells)
-        .remk(cells)
-        .then(edit cells)
-        .add(cells)
-        .then(edit cells)
-        .again(cells, steps, count)
-      :add_set_then_add_then_again =>
-        op.add(cells).set(cells, edit arrays).add(cells).then(edit cells).again(cells, steps, count)
-      :add_setat_then_add_then_again => op.add(cells)
-        .setat(cells, edit arrays)
-        .add(cells)
-        .then(edit cells)
-        .again(cells, steps, count)
-      :mul_add_then_add_then_again => op.mul(cells)
-        .add(cells)
-        .then(edit cells)
-        .add(cells)
-        .then(edit cells)
-        .again(cells, steps, count)
-      :get_add_remk_then_add_then_again => op.get(cells, arrays)
+      :move_then_inc_then_again =>
+        op.move(cells).then(edit cells).inc(edit cells).again(cells, steps, count)
+      :add_then_inc_then_again =>
+        op.add(cells).then(edit cells).inc(edit cells).again(cells, steps, count)
+      :band_then_inc_then_again =>
+        op.band(cells).then(edit cells).inc(edit cells).again(cells, steps, count)
+      :setat_then_inc_then_again =>
+        op.setat(cells, edit arrays).inc(edit cells).again(cells, steps, count)
+      :get_add_then_inc_then_again =>
+        op.get(cells, arrays).add(cells).then(edit cells).inc(edit cells).again(cells, steps, count)
+      :get_set_then_inc_then_again =>
+        op.get(cells, arrays).set(cells, edit arrays).inc(edit cells).again(cells, steps, count)
+      :add_remk_then_inc_then_again =>
+        op.add(cells).remk(cells).then(edit cells).inc(edit cells).again(cells, steps, count)
+      :add_set_then_inc_then_again =>
+        op.add(cells).set(cells, edit arrays).inc(edit cells).again(cells, steps, count)
+      :add_setat_then_inc_then_again =>
+        op.add(cells).setat(cells, edit arrays).inc(edit cells).again(cells, steps, count)
+      :get_add_remk_then_inc_then_again => op.get(cells, arrays)
         .add(cells)
         .remk(cells)
         .then(edit cells)
-        .add(cells)
-        .then(edit cells)
+        .inc(edit cells)
         .again(cells, steps, count)
-      :get_add_set_then_add_then_again => op.get(cells, arrays)
+      :get_add_set_then_inc_then_again => op.get(cells, arrays)
         .add(cells)
         .set(cells, edit arrays)
-        .add(cells)
-        .then(edit cells)
+        .inc(edit cells)
         .again(cells, steps, count)
-      :get_mul_add_then_add_then_again => op.get(cells, arrays)
+      :get_mul_add_then_inc_then_again => op.get(cells, arrays)
         .mul(cells)
         .add(cells)
         .then(edit cells)
-        .add(cells)
-        .then(edit cells)
+        .inc(edit cells)
         .again(cells, steps, count)
-      :get_bxor_band_then_add_then_again => op.get(cells, arrays)
+      :get_bxor_band_then_inc_then_again => op.get(cells, arrays)
         .bxor(cells)
         .band(cells)
         .then(edit cells)
-        .add(cells)
-        .then(edit cells)
+        .inc(edit cells)
         .again(cells, steps, count)
-      :get_mul_add_remk_then_add_then_again => op.get(cells, arrays)
-        .mul(cells)
-        .add(cells)
-        .remk(cells)
-        .then(edit cells)
-        .add(cells)
-        .then(edit cells)
-        .again(cells, steps, count)
-      :add_then_get_set_then_add_then_again => op.add(cells)
+      :add_then_get_set_then_inc_then_again => op.add(cells)
         .then(edit cells)
         .get(cells, arrays)
         .set(cells, edit arrays)
-        .add(cells)
-        .then(edit cells)
+        .inc(edit cells)
         .again(cells, steps, count)
-      :mul_add_get_mul_add_then_add_then_again => op.mul(cells)
+      :mul_add_get_mul_add_then_inc_then_again => op.mul(cells)
         .add(cells)
         .get(cells, arrays)
         .mul(cells)
         .add(cells)
         .then(edit cells)
-        .add(cells)
-        .then(edit cells)
+        .inc(edit cells)
         .again(cells, steps, count)
+      :setat_then_add_then_again =>
+        op.setat(cells, edit arrays).add(cells).then(edit cells).again(cells, steps, count)
       :when_then_move => op.when(cells, count).move(cells).end(edit cells)
+      :when_then_inc => op.when(cells, count).inc(edit cells).go_on()
       :when_then_add => op.when(cells, count).add(cells).end(edit cells)
       :when_then_sub => op.when(cells, count).sub(cells).end(edit cells)
       :when_then_get => op.when(cells, count).get(cells, arrays).end(edit cells)
       :when_then_get_add => op.when(cells, count).get(cells, arrays).add(cells).end(edit cells)
-      :when_then_get_mul_add =>
-        op.when(cells, count).get(cells, arrays).mul(cells).add(cells).end(edit cells)
+      :when_then_get_mul_acc =>
+        op.when(cells, count).get(cells, arrays).mul(cells).acc(edit cells).go_on()
       :whenk_then_move => op.whenk(cells, count).move(cells).end(edit cells)
+      :whenk_then_inc => op.whenk(cells, count).inc(edit cells).go_on()
       :whenk_then_add => op.whenk(cells, count).add(cells).end(edit cells)
       :whenk_then_sub => op.whenk(cells, count).sub(cells).end(edit cells)
       :whenk_then_get => op.whenk(cells, count).get(cells, arrays).end(edit cells)
       :whenk_then_get_add => op.whenk(cells, count).get(cells, arrays).add(cells).end(edit cells)
-      :whenk_then_get_mul_add =>
-        op.whenk(cells, count).get(cells, arrays).mul(cells).add(cells).end(edit cells)
+      :whenk_then_get_mul_acc =>
+        op.whenk(cells, count).get(cells, arrays).mul(cells).acc(edit cells).go_on()
       :get_when_then_move => op.get(cells, arrays).when(cells, count).move(cells).end(edit cells)
+      :get_when_then_inc => op.get(cells, arrays).when(cells, count).inc(edit cells).go_on()
       :get_when_then_add => op.get(cells, arrays).when(cells, count).add(cells).end(edit cells)
       :get_when_then_sub => op.get(cells, arrays).when(cells, count).sub(cells).end(edit cells)
       :get_when_then_get =>
         op.get(cells, arrays).when(cells, count).get(cells, arrays).end(edit cells)
       :get_when_then_get_add =>
         op.get(cells, arrays).when(cells, count).get(cells, arrays).add(cells).end(edit cells)
-      :get_when_then_get_mul_add => op.get(cells, arrays)
+      :get_when_then_get_mul_acc => op.get(cells, arrays)
         .when(cells, count)
         .get(cells, arrays)
         .mul(cells)
-        .add(cells)
-        .end(edit cells)
+        .acc(edit cells)
+        .go_on()
       :get_whenk_then_move => op.get(cells, arrays).whenk(cells, count).move(cells).end(edit cells)
+      :get_whenk_then_inc => op.get(cells, arrays).whenk(cells, count).inc(edit cells).go_on()
       :get_whenk_then_add => op.get(cells, arrays).whenk(cells, count).add(cells).end(edit cells)
       :get_whenk_then_sub => op.get(cells, arrays).whenk(cells, count).sub(cells).end(edit cells)
       :get_whenk_then_get =>
         op.get(cells, arrays).whenk(cells, count).get(cells, arrays).end(edit cells)
       :get_whenk_then_get_add =>
         op.get(cells, arrays).whenk(cells, count).get(cells, arrays).add(cells).end(edit cells)
-      :get_whenk_then_get_mul_add => op.get(cells, arrays)
+      :get_whenk_then_get_mul_acc => op.get(cells, arrays)
         .whenk(cells, count)
         .get(cells, arrays)
         .mul(cells)
-        .add(cells)
-        .end(edit cells)
+        .acc(edit cells)
+        .go_on()
       :get_then_get_when_then_move => op.get(cells, arrays)
         .then(edit cells)
         .get(cells, arrays)
         .when(cells, count)
         .move(cells)
         .end(edit cells)
-      :get_then_get_when_then_add => op.get(cells, arrays)
+      :get_then_get_when_then_inc => op.get(cells, arrays)
         .then(edit cells)
         .get(cells, arrays)
         .when(cells, count)
-        .add(cells)
-        .end(edit cells)
-      :get_then_get_when_then_get_mul_add => op.get(cells, arrays)
+        .inc(edit cells)
+        .go_on()
+      :get_then_get_when_then_get_mul_acc => op.get(cells, arrays)
         .then(edit cells)
         .get(cells, arrays)
         .when(cells, count)
         .get(cells, arrays)
         .mul(cells)
-        .add(cells)
-        .end(edit cells)
+        .acc(edit cells)
+        .go_on()
       :get_add_whenk_then_move =>
         op.get(cells, arrays).add(cells).whenk(cells, count).move(cells).end(edit cells)
-      :get_add_whenk_then_add =>
-        op.get(cells, arrays).add(cells).whenk(cells, count).add(cells).end(edit cells)
-      :get_add_whenk_then_get_mul_add => op.get(cells, arrays)
+      :get_add_whenk_then_inc =>
+        op.get(cells, arrays).add(cells).whenk(cells, count).inc(edit cells).go_on()
+      :get_add_whenk_then_get_mul_acc => op.get(cells, arrays)
         .add(cells)
         .whenk(cells, count)
         .get(cells, arrays)
         .mul(cells)
-        .add(cells)
-        .end(edit cells)
+        .acc(edit cells)
+        .go_on()
       :get_cmpk_band_whenk_then_move => op.get(cells, arrays)
         .cmpk(cells)
         .band(cells)
         .whenk(cells, count)
         .move(cells)
         .end(edit cells)
-      :get_cmpk_band_whenk_then_add =>
-        op.get(cells, arrays).cmpk(cells).band(cells).whenk(cells, count).add(cells).end(edit cells)
-      :get_cmpk_band_whenk_then_get_mul_add => op.get(cells, arrays)
+      :get_cmpk_band_whenk_then_inc =>
+        op.get(cells, arrays).cmpk(cells).band(cells).whenk(cells, count).inc(edit cells).go_on()
+      :get_cmpk_band_whenk_then_get_mul_acc => op.get(cells, arrays)
         .cmpk(cells)
         .band(cells)
         .whenk(cells, count)
         .get(cells, arrays)
         .mul(cells)
-        .add(cells)
-        .end(edit cells)
+        .acc(edit cells)
+        .go_on()
       :add_get_when_then_move =>
         op.add(cells).get(cells, arrays).when(cells, count).move(cells).end(edit cells)
-      :add_get_when_then_add =>
-        op.add(cells).get(cells, arrays).when(cells, count).add(cells).end(edit cells)
+      :add_get_when_then_inc =>
+        op.add(cells).get(cells, arrays).when(cells, count).inc(edit cells).go_on()
       :add_when_then_move => op.add(cells).when(cells, count).move(cells).end(edit cells)
-      :add_when_then_add => op.add(cells).when(cells, count).add(cells).end(edit cells)
+      :add_when_then_inc => op.add(cells).when(cells, count).inc(edit cells).go_on()
       :add_whenk_then_move => op.add(cells).whenk(cells, count).move(cells).end(edit cells)
-      :add_whenk_then_add => op.add(cells).whenk(cells, count).add(cells).end(edit cells)
+      :add_whenk_then_inc => op.add(cells).whenk(cells, count).inc(edit cells).go_on()
       :band_whenk_then_move => op.band(cells).whenk(cells, count).move(cells).end(edit cells)
-      :band_whenk_then_add => op.band(cells).whenk(cells, count).add(cells).end(edit cells)
+      :band_whenk_then_inc => op.band(cells).whenk(cells, count).inc(edit cells).go_on()
       :remk_whenk_then_move => op.remk(cells).whenk(cells, count).move(cells).end(edit cells)
-      :remk_whenk_then_add => op.remk(cells).whenk(cells, count).add(cells).end(edit cells)
+      :remk_whenk_then_inc => op.remk(cells).whenk(cells, count).inc(edit cells).go_on()
       :add_then_when_then_move =>
         op.add(cells).then(edit cells).when(cells, count).move(cells).end(edit cells)
-      :add_then_when_then_add =>
-        op.add(cells).then(edit cells).when(cells, count).add(cells).end(edit cells)
+      :add_then_when_then_inc =>
+        op.add(cells).then(edit cells).when(cells, count).inc(edit cells).go_on()
       :add_then_whenk_then_move =>
         op.add(cells).then(edit cells).whenk(cells, count).move(cells).end(edit cells)
-      :add_then_whenk_then_add =>
-        op.add(cells).then(edit cells).whenk(cells, count).add(cells).end(edit cells)
-      :get_add_when_then_get_add => op.get(cells, arrays)
-        .add(cells)
-        .when(cells, count)
-        .get(cells, arrays)
-        .add(cells)
-        .end(edit cells)
+      :add_then_whenk_then_inc =>
+        op.add(cells).then(edit cells).whenk(cells, count).inc(edit cells).go_on()
       :get_then_add_get_when_then_move => op.get(cells, arrays)
         .then(edit cells)
         .add(cells)
@@ -475,11 +444,17 @@ inline fn execute(
         .when(cells, count)
         .move(cells)
         .end(edit cells)
-      :get_then_add_get_when_then_add => op.get(cells, arrays)
+      :get_then_add_get_when_then_inc => op.get(cells, arrays)
         .then(edit cells)
         .add(cells)
         .get(cells, arrays)
         .when(cells, count)
+        .inc(edit cells)
+        .go_on()
+      :get_add_when_then_get_add => op.get(cells, arrays)
+        .add(cells)
+        .when(cells, count)
+        .get(cells, arrays)
         .add(cells)
         .end(edit cells)
       :get_whenk_then_get_whenk_then_move => op.get(cells, arrays)
@@ -488,27 +463,33 @@ inline fn execute(
         .whenk(cells, count)
         .move(cells)
         .end(edit cells)
+      :get_whenk_then_get_whenk_then_inc => op.get(cells, arrays)
+        .whenk(cells, count)
+        .get(cells, arrays)
+        .whenk(cells, count)
+        .inc(edit cells)
+        .go_on()
       :get_whenk_then_get_whenk_then_add => op.get(cells, arrays)
         .whenk(cells, count)
         .get(cells, arrays)
         .whenk(cells, count)
         .add(cells)
         .end(edit cells)
-      :get_whenk_then_get_whenk_then_get_add => op.get(cells, arrays)
+      :get_whenk_then_get_whenk_then_get_acc => op.get(cells, arrays)
         .whenk(cells, count)
         .get(cells, arrays)
         .whenk(cells, count)
         .get(cells, arrays)
-        .add(cells)
-        .end(edit cells)
-      :get_whenk_then_get_whenk_then_get_mul_add => op.get(cells, arrays)
+        .acc(edit cells)
+        .go_on()
+      :get_whenk_then_get_whenk_then_get_mul_acc => op.get(cells, arrays)
         .whenk(cells, count)
         .get(cells, arrays)
         .whenk(cells, count)
         .get(cells, arrays)
         .mul(cells)
-        .add(cells)
-        .end(edit cells)
+        .acc(edit cells)
+        .go_on()
       :get_whenk_then_get_then_get_when_then_move => op.get(cells, arrays)
         .whenk(cells, count)
         .get(cells, arrays)
@@ -517,15 +498,15 @@ inline fn execute(
         .when(cells, count)
         .move(cells)
         .end(edit cells)
-      :get_whenk_then_get_then_get_when_then_add => op.get(cells, arrays)
+      :get_whenk_then_get_then_get_when_then_inc => op.get(cells, arrays)
         .whenk(cells, count)
         .get(cells, arrays)
         .then(edit cells)
         .get(cells, arrays)
         .when(cells, count)
-        .add(cells)
-        .end(edit cells)
-      :get_whenk_then_get_then_get_when_then_get_mul_add => op.get(cells, arrays)
+        .inc(edit cells)
+        .go_on()
+      :get_whenk_then_get_then_get_when_then_get_mul_acc => op.get(cells, arrays)
         .whenk(cells, count)
         .get(cells, arrays)
         .then(edit cells)
@@ -533,51 +514,34 @@ inline fn execute(
         .when(cells, count)
         .get(cells, arrays)
         .mul(cells)
-        .add(cells)
-        .end(edit cells)
+        .acc(edit cells)
+        .go_on()
       :whenk_then_whenk_then_move =>
         op.whenk(cells, count).whenk(cells, count).move(cells).end(edit cells)
-      :whenk_then_whenk_then_add =>
-        op.whenk(cells, count).whenk(cells, count).add(cells).end(edit cells)
-      :whenk_then_whenk_then_get_mul_add => op
+      :whenk_then_whenk_then_inc =>
+        op.whenk(cells, count).whenk(cells, count).inc(edit cells).go_on()
+      :whenk_then_whenk_then_get_mul_acc => op
         .whenk(cells, count)
         .whenk(cells, count)
         .get(cells, arrays)
         .mul(cells)
-        .add(cells)
-        .end(edit cells)
-      :whenk_then_get_whenk_then_move =>
-        op.whenk(cells, count).get(cells, arrays).whenk(cells, count).move(cells).end(edit cells)
-      :whenk_then_get_whenk_then_add =>
-        op.whenk(cells, count).get(cells, arrays).whenk(cells, count).add(cells).end(edit cells)
-      :get_whenk_then_whenk_then_move =>
-        op.get(cells, arrays).whenk(cells, count).whenk(cells, count).move(cells).end(edit cells)
-      :get_whenk_then_whenk_then_add =>
-        op.get(cells, arrays).whenk(cells, count).whenk(cells, count).add(cells).end(edit cells)
-      :when_then_when_then_move =>
-        op.when(cells, count).when(cells, count).move(cells).end(edit cells)
-      :when_then_when_then_add =>
-        op.when(cells, count).when(cells, count).add(cells).end(edit cells)
-      :when_then_get_when_then_move =>
-        op.when(cells, count).get(cells, arrays).when(cells, count).move(cells).end(edit cells)
-      :when_then_get_when_then_add =>
-        op.when(cells, count).get(cells, arrays).when(cells, count).add(cells).end(edit cells)
-      :get_whenk_then_get_whenk_then_get_whenk_then_move => op.get(cells, arrays)
+        .acc(edit cells)
+        .go_on()
+      :whenk_then_get_whenk_then_inc =>
+        op.whenk(cells, count).get(cells, arrays).whenk(cells, count).inc(edit cells).go_on()
+      :get_whenk_then_whenk_then_inc =>
+        op.get(cells, arrays).whenk(cells, count).whenk(cells, count).inc(edit cells).go_on()
+      :when_then_when_then_inc => op.when(cells, count).when(cells, count).inc(edit cells).go_on()
+      :when_then_get_when_then_inc =>
+        op.when(cells, count).get(cells, arrays).when(cells, count).inc(edit cells).go_on()
+      :get_whenk_then_get_whenk_then_get_whenk_then_inc => op.get(cells, arrays)
         .whenk(cells, count)
         .get(cells, arrays)
         .whenk(cells, count)
         .get(cells, arrays)
         .whenk(cells, count)
-        .move(cells)
-        .end(edit cells)
-      :get_whenk_then_get_whenk_then_get_whenk_then_add => op.get(cells, arrays)
-        .whenk(cells, count)
-        .get(cells, arrays)
-        .whenk(cells, count)
-        .get(cells, arrays)
-        .whenk(cells, count)
-        .add(cells)
-        .end(edit cells)
+        .inc(edit cells)
+        .go_on()
     }
   }
 }

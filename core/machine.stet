@@ -107,6 +107,27 @@ inline fn Op.add(self, cells: [Int]) -> Op fails Stop {
   @give_checked(@x(cells).checked_add(@y(cells)), :overflow)
 }
 
+inline fn Op.inc(self, edit cells: [Int]) -> Op fails Stop {
+  from self
+
+  @add_to(edit cells[@step().x], @step().constant)
+}
+
+inline fn Op.acc(self, edit cells: [Int]) -> Op fails Stop {
+  from self
+
+  amount = @x(cells)
+  @add_to(edit cells[@step().y], amount)
+}
+
+// After a `when`, masking the amount is quicker than masking the sum.
+inline fn Op.add_to(self, edit cell: Int, amount: Int) -> Op fails Stop {
+  from self
+
+  cell = cell.checked_add(amount & -@live) else fail @stop(:overflow)
+  @skip()
+}
+
 inline fn Op.sub(self, cells: [Int]) -> Op fails Stop {
   from self
 

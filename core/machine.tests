@@ -21,7 +21,8 @@ fn rest_of_step(edit rng: Rng, single: Opcode) -> List<Instruction> {
   array = Array(rng.below(2))
   match single {
     :move => []
-    :add => [source, :add]
+    :add | :acc => [source, :add]
+    :inc => [constant, :add]
     :sub => [loaded, :subtract]
     :rsub => [:subtract]
     :mul => [source, :multiply]
@@ -62,7 +63,7 @@ fn script_for(edit rng: Rng, words: [Word]) -> Script {
   }
 
   for index, word in words {
-    single = word.opcodes[rng.below(word.opcodes.size)]
+    single = word.opcodes[if word.opcodes[0] == :add { 0 } else { rng.below(word.opcodes.size) }]
     if not word.needs_link {
       start = instructions.size
       if single is not :jump | :again { instructions.push(:load(variable(edit rng))) }
@@ -73,6 +74,12 @@ fn script_for(edit rng: Rng, words: [Word]) -> Script {
 
     if single is :rsub | :set { instructions.insert(start, scripts.random_source(edit rng)) }
     instructions.append(rest_of_step(edit rng, single))
+    if single is :inc | :acc {
+      changed = Instruction.load(variable(edit rng))
+      instructions[instructions.size - if single == :inc { 3 } else { 2 }] = changed
+      if changed is :load(target) { instructions.push(:store(target)) }
+    }
+
     is_linked = words.get(index + 1)?.needs_link else false
     if not is_linked and instructions[instructions.size - 1].pushes == 1 {
       instructions.push(:store(variable(edit rng)))

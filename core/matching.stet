@@ -17,6 +17,7 @@ pub fn pattern(opcode: Opcode) -> List<Word> {
 }
 
 table singles_for(name: Str) -> List<Opcode> {
+  "add"   => [:add, :inc, :acc]
   "when"  => [:jeq, :jne, :jlt, :jle, :jgt, :jge]
   "whenk" => [:jk]
   else    => [Opcode.from_name(name) else panic("each word of a pattern is a single step")]

@@ -15,6 +15,9 @@ pub type Opcode =
   | push  // The step's constant.
   | move  // x
   | swap
+  // These two are adds that change a variable, and the word `add` fits them too.
+  | inc  // x += the step's constant
+  | acc  // y += x
   | add
   | sub
   | rsub  // y - x
@@ -213,97 +216,97 @@ pub type Opcode =
   | add_divk_then_jump
   // The ends of loops that are tested at the top. Most have a statement before their step.
   | move_then_again
+  | inc_then_again
   | add_then_again
   | mul_add_then_again
-  | move_then_add_then_again
-  | add_then_add_then_again
-  | band_then_add_then_again
+  | move_then_inc_then_again
+  | add_then_inc_then_again
+  | band_then_inc_then_again
+  | setat_then_inc_then_again
+  | get_add_then_inc_then_again
+  | get_set_then_inc_then_again
+  | add_remk_then_inc_then_again
+  | add_set_then_inc_then_again
+  | add_setat_then_inc_then_again
+  | get_add_remk_then_inc_then_again
+  | get_add_set_then_inc_then_again
+  | get_mul_add_then_inc_then_again
+  | get_bxor_band_then_inc_then_again
+  | add_then_get_set_then_inc_then_again
+  | mul_add_get_mul_add_then_inc_then_again
   | setat_then_add_then_again
-  | get_add_then_add_then_again
-  | get_set_then_add_then_again
-  | add_remk_then_add_then_again
-  | add_set_then_add_then_again
-  | add_setat_then_add_then_again
-  | mul_add_then_add_then_again
-  | get_add_remk_then_add_then_again
-  | get_add_set_then_add_then_again
-  | get_mul_add_then_add_then_again
-  | get_bxor_band_then_add_then_again
-  | get_mul_add_remk_then_add_then_again
-  | add_then_get_set_then_add_then_again
-  | mul_add_get_mul_add_then_add_then_again
   // Short `if` statements, which have no branch to mispredict.
   | when_then_move
+  | when_then_inc
   | when_then_add
   | when_then_sub
   | when_then_get
   | when_then_get_add
-  | when_then_get_mul_add
+  | when_then_get_mul_acc
   | whenk_then_move
+  | whenk_then_inc
   | whenk_then_add
   | whenk_then_sub
   | whenk_then_get
   | whenk_then_get_add
-  | whenk_then_get_mul_add
+  | whenk_then_get_mul_acc
   | get_when_then_move
+  | get_when_then_inc
   | get_when_then_add
   | get_when_then_sub
   | get_when_then_get
   | get_when_then_get_add
-  | get_when_then_get_mul_add
+  | get_when_then_get_mul_acc
   | get_whenk_then_move
+  | get_whenk_then_inc
   | get_whenk_then_add
   | get_whenk_then_sub
   | get_whenk_then_get
   | get_whenk_then_get_add
-  | get_whenk_then_get_mul_add
+  | get_whenk_then_get_mul_acc
   | get_then_get_when_then_move
-  | get_then_get_when_then_add
-  | get_then_get_when_then_get_mul_add
+  | get_then_get_when_then_inc
+  | get_then_get_when_then_get_mul_acc
   | get_add_whenk_then_move
-  | get_add_whenk_then_add
-  | get_add_whenk_then_get_mul_add
+  | get_add_whenk_then_inc
+  | get_add_whenk_then_get_mul_acc
   | get_cmpk_band_whenk_then_move
-  | get_cmpk_band_whenk_then_add
-  | get_cmpk_band_whenk_then_get_mul_add
+  | get_cmpk_band_whenk_then_inc
+  | get_cmpk_band_whenk_then_get_mul_acc
   | add_get_when_then_move
-  | add_get_when_then_add
+  | add_get_when_then_inc
   | add_when_then_move
-  | add_when_then_add
+  | add_when_then_inc
   | add_whenk_then_move
-  | add_whenk_then_add
+  | add_whenk_then_inc
   | band_whenk_then_move
-  | band_whenk_then_add
+  | band_whenk_then_inc
   | remk_whenk_then_move
-  | remk_whenk_then_add
+  | remk_whenk_then_inc
   | add_then_when_then_move
-  | add_then_when_then_add
+  | add_then_when_then_inc
   | add_then_whenk_then_move
-  | add_then_whenk_then_add
-  | get_add_when_then_get_add
+  | add_then_whenk_then_inc
   | get_then_add_get_when_then_move
-  | get_then_add_get_when_then_add
+  | get_then_add_get_when_then_inc
+  | get_add_when_then_get_add
   // The same, with two or three conditions.
   | get_whenk_then_get_whenk_then_move
+  | get_whenk_then_get_whenk_then_inc
   | get_whenk_then_get_whenk_then_add
-  | get_whenk_then_get_whenk_then_get_add
-  | get_whenk_then_get_whenk_then_get_mul_add
+  | get_whenk_then_get_whenk_then_get_acc
+  | get_whenk_then_get_whenk_then_get_mul_acc
   | get_whenk_then_get_then_get_when_then_move
-  | get_whenk_then_get_then_get_when_then_add
-  | get_whenk_then_get_then_get_when_then_get_mul_add
+  | get_whenk_then_get_then_get_when_then_inc
+  | get_whenk_then_get_then_get_when_then_get_mul_acc
   | whenk_then_whenk_then_move
-  | whenk_then_whenk_then_add
-  | whenk_then_whenk_then_get_mul_add
-  | whenk_then_get_whenk_then_move
-  | whenk_then_get_whenk_then_add
-  | get_whenk_then_whenk_then_move
-  | get_whenk_then_whenk_then_add
-  | when_then_when_then_move
-  | when_then_when_then_add
-  | when_then_get_when_then_move
-  | when_then_get_when_then_add
-  | get_whenk_then_get_whenk_then_get_whenk_then_move
-  | get_whenk_then_get_whenk_then_get_whenk_then_add
+  | whenk_then_whenk_then_inc
+  | whenk_then_whenk_then_get_mul_acc
+  | whenk_then_get_whenk_then_inc
+  | get_whenk_then_whenk_then_inc
+  | when_then_when_then_inc
+  | when_then_get_when_then_inc
+  | get_whenk_then_get_whenk_then_get_whenk_then_inc
 
 pub fn Opcode.is_jump(self) -> Bool {
   self is :jump | :again | :jeq | :jne | :jlt | :jle | :jgt | :jge | :jk

@@ -47,4 +47,5 @@ pub data Code {
       and step.x < cell_count
       and step.y < cell_count
       and step.array < array_count
+      and step.target + max_steps <= steps.size
   )

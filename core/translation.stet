@@ -130,7 +130,16 @@ fn Translator.step(edit self, opcode: Opcode, x: Operand, y: Operand) -> Step {
 
 fn Translator.store(edit self, value: Operand, to: Cell) -> Step {
   if value is not :link(_) { return Step { opcode: :move, to, x: @cell(value) } }
-  @steps[@steps.size - 1].to = to
+  edit step = @steps[@steps.size - 1]
+  step.to = to
+  if step.opcode == :add {
+    if step.x == to and step.constant != 0 {
+      step.opcode = :inc
+    } else if step.x == to or step.y == to {
+      step = Step { ..step, opcode: :acc, x: if step.x == to { step.y } else { step.x }, y: to }
+    }
+  }
+
   Step { opcode: :skip }
 }
 
@@ -157,8 +166,9 @@ fn Translator.operation(edit self, instruction: Instruction, depth: Size) -> Ste
   if right is :link(_) and exchanged is some(other) { return @step(other, right, left) }
 
   // With only one way to step by a constant, fewer patterns are needed.
-  if opcode == :sub and right is :constant(value) and value != Int.min_value() {
-    return @step(:add, left, :constant(-value))
+  if opcode is :add | :sub and right is :constant(value) and value != Int.min_value() {
+    constant = if opcode == :add { value } else { -value }
+    return Step { ..@step(:add, left, :constant(constant)), constant }
   }
 
   if opcode is :div | :rem and right is :constant(divisor) and divisor >= 2 {

@@ -8,7 +8,7 @@ fn opcodes(instructions: List<Instruction>, places: List<Size?> = []) -> List<Op
 }
 
 test "one step reads its sources and stores its result" {
-  expect opcodes([:load(x), :push(1), :add, :store(x)]) == [:skip, :skip, :add, :skip]
+  expect opcodes([:load(x), :push(1), :add, :store(x)]) == [:skip, :skip, :inc, :skip]
   expect opcodes([:push(1), :store(x)]) == [:skip, :move]
 }
 
