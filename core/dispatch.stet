@@ -21,7 +21,7 @@ pub fn run_counting(
   require counts.size == code.steps.size
 
   execute(code.steps, edit cells, edit arrays, max_jumps, (step, runs) => {
-    counts[step] += runs
+    counts[step] = counts[step].checked_add(runs) else panic("no trial runs for centuries")
   }) catch stop {
     stop
   }

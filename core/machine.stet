@@ -1,6 +1,10 @@
 // What each step does. An opcode's steps are a chain of these methods (dispatch.stet), which are
 // all inlined, so that an Op's fields end up as constants and registers.
 
+// This has the prover try every guard at length. Otherwise it gives up partway through the loop,
+// and leaves guards that cost a tenth of its time.
+must only panic explicitly
+
 part dispatch
 
 import ./division { quotient }
@@ -22,7 +26,15 @@ pub Fault is Shown {
 }
 
 // The step at which a run ended, and why, unless it halted.
-pub data Stop { step: Size, reason: Reason? }
+// Its index is in two parts, so that the loop needn't keep their sum at hand for each fault.
+pub type Stop {
+  first: Size,
+  done: Size,
+  pub readonly reason: Reason?,
+  pub readonly jumps_left: Size,
+}
+
+pub fn Stop.step(self) -> Int { @first + @done }
 
 // Where a run has got to, between two dispatches.
 type Cursor { next: Size, jumps_left: Size }
@@ -45,6 +57,7 @@ type Op {
 }
 
 inline fn Cursor.begin(self, steps: [Step]) -> Op {
+  if @next > steps.size - max_steps { panic("a program ends with a halt, and then spare steps") }
   Op { first: @next, jumps_left: @jumps_left, steps: steps[@next..@next + max_steps] }
 }
 
@@ -56,7 +69,9 @@ inline fn Op.x(self, cells: [Int]) -> Int {
 
 inline fn Op.y(self, cells: [Int]) -> Int { cells[@step().y] }
 
-inline fn Op.stop(self, reason: Reason?) -> Stop { Stop { step: @first + @done, reason } }
+inline fn Op.stop(self, reason: Reason?) -> Stop {
+  Stop { first: @first, done: @done, reason, jumps_left: @jumps_left }
+}
 
 // Finishes a step that has a result.
 inline fn Op.give(self, result: Int) -> Op {
@@ -171,7 +186,8 @@ inline fn Op.divk(self, cells: [Int]) -> Op {
 inline fn Op.remk(self, cells: [Int]) -> Op {
   from self
 
-  @give(@x(cells) - @divk(cells).result * @y(cells))
+  multiple = @divk(cells).result.checked_mul(@y(cells)) else panic("it's no larger than x")
+  @give(@x(cells).checked_sub(multiple) else panic("it has x's sign"))
 }
 
 inline fn Op.band(self, cells: [Int]) -> Op {

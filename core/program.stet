@@ -50,19 +50,8 @@ pub fn Program.run(self, edit memory: Memory, max_jumps: Size = no_jump_limit) -
   })
 }
 
-// Runs the program, and adds to the counts as machine.run_counting does.
-internal fn Program.run_counting(
-  self,
-  edit memory: Memory,
-  max_jumps: Size,
-  edit counts: [Int],
-) -> List<Int> fails Fault {
-  @run_with(edit memory, (edit cells, edit arrays) => {
-    machine.run_counting(@code, edit cells, edit arrays, max_jumps, edit counts)
-  })
-}
-
-inline fn Program.run_with(
+// Sets up the cells for a way of executing the code, and says what came of it.
+internal inline fn Program.run_with(
   self,
   edit memory: Memory,
   execute: fn(edit [Int], edit [List<Int>]) -> Stop,
@@ -76,10 +65,10 @@ inline fn Program.run_with(
   if @frame.array_count == 0 { memory.arrays.push([]) }
   stop = execute(edit memory.variables, edit memory.arrays)
 
-  height = if stop.reason is none { @code.steps[stop.step].constant } else { 0 }
+  height = if stop.reason is none { @code.steps[stop.step()].constant } else { 0 }
   stack = @frame.stack(memory.variables, height)
   memory.variables.truncate(@frame.variable_count)
   if @frame.array_count == 0 { memory.arrays.clear() }
-  if stop.reason is some(reason) { fail Fault { at: @code.positions[stop.step], reason } }
+  if stop.reason is some(reason) { fail Fault { at: @code.positions[stop.step()], reason } }
   stack
 }

@@ -14,15 +14,18 @@ type Block {
   target: u32 = 0,
 }
 
+// Each block is cut into pieces of up to piece_size instructions, whose counts fill one vector.
+type Piece { start: u32, first_step: u32 }
+
+const piece_size = 8
+
 pub type Tally {
   blocks: List<Block>,
+  pieces: List<Piece>,
   // The machine's counts, by step, over all the runs.
   pub step_counts: List<Int>,
-  // The sum of the instructions' counts.
-  pub readonly total: Int = 0,
-  // How much the last run added to that.
-  last_run: Int = 0,
-  has_failed: Bool = false,
+  // How many instructions faults have kept from running, in blocks that had been entered.
+  cut_off: Int = 0,
 }
 
 pub fn Tally.new(listing: Listing, code: Code) -> Tally {
@@ -45,16 +48,26 @@ pub fn Tally.new(listing: Listing, code: Code) -> Tally {
     block.target = block_at[listing.target(block.end - 1) else 0]
   }
 
-  Tally { blocks, step_counts: List.filled(code.steps.size, 0) }
+  var pieces = List<Piece>()
+  for block in blocks {
+    for at in block.start..block.end by piece_size {
+      pieces.push(Piece { start: at, first_step: block.first_step })
+    }
+  }
+
+  Tally { blocks, pieces, step_counts: List.filled(code.steps.size, 0) }
+}
+
+// Returns the sum of the instructions' counts.
+pub fn Tally.total(self, counts: [Size]) -> Int {
+  @blocks.sum(block => counts[block.start] * (block.end - block.start)) - @cut_off
 }
 
 // Brings the instructions' counts up to date after a run, which may have failed at a position.
-pub fn Tally.update(edit self, edit counts: [Size], failed_at: Size?) {
-  before = @total
-
-  // Rewriting them all is quickest, if runs reach much of the program.
-  if @last_run >= counts.size / 4 and not @has_failed {
-    @total = rewrite(@blocks, @step_counts, edit counts)
+pub fn Tally.update(edit self, edit counts: [Size], jumps_taken: Int, failed_at: Size?) {
+  // Rewriting them all is quickest, unless the run saw little of the program.
+  if jumps_taken >= @blocks.size / 16 and @cut_off == 0 {
+    rewrite(@pieces, @step_counts, edit counts)
   } else {
     @add_last_run(edit counts)
   }
@@ -62,44 +75,29 @@ pub fn Tally.update(edit self, edit counts: [Size], failed_at: Size?) {
   if failed_at is some(at) {
     block = @blocks[@blocks.partition_point(block => block.end <= at)]
     for edit count in counts[at + 1..block.end] { count -= 1 }
-    @total -= block.end - (at + 1)
-    @has_failed = true
+    @cut_off += block.end - (at + 1)
   }
-
-  @last_run = @total - before
 }
 
-// Writes whole vectors, and lets each block overwrite what spills into it. Returns the sum.
-simd fn rewrite(blocks: [Block], step_counts: [Int], edit counts: [Size]) -> Int {
-  var total = 0
-  for block in blocks {
-    count: Size = step_counts[block.first_step]
-    total += count * (Int(block.end) - block.start)
-
-    var at = Int(block.start)
-    loop {
-      if at + 8 <= counts.size {
-        for k in 0..8 { counts[at + k] = count }
-      } else {
-        counts[at..].fill(count)
-      }
-
-      at += 8
-      if at >= block.end { break }
+// Each piece overwrites what the one before it spilled.
+simd fn rewrite(pieces: [Piece], step_counts: [Int], edit counts: [Size]) {
+  for piece in pieces {
+    count = Size(step_counts[piece.first_step])
+    if piece.start <= counts.size - piece_size {
+      for k in 0..piece_size { counts[piece.start + k] = count }
+    } else {
+      counts[piece.start..].fill(count)
     }
   }
-
-  total
 }
 
 // Follows the run from the start, through the blocks whose counts are behind the machine's.
-fn Tally.add_last_run(edit self, edit counts: [Size]) {
+fn Tally.add_last_run(self, edit counts: [Size]) {
   var targets = List<u32>(), index = 0
   loop {
     if @blocks.get(index) is some(block) and @step_counts[block.first_step] > counts[block.start] {
       entries = @step_counts[block.first_step] - counts[block.start]
       for edit count in counts[block.start..block.end] { count += entries }
-      @total += entries * (block.end - block.start)
       if block.target != 0 { targets.push(block.target) }
       index += 1
     } else {

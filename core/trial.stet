@@ -36,17 +36,19 @@ pub fn Trial.new(program: Program) -> Trial {
 // Does what Program.run does, and adds the run to the counts, even if it fails.
 pub fn Trial.run(edit self, edit memory: Memory, max_jumps: Size = no_jump_limit) -> List<Int>
     fails Fault {
-  stack = @program.run_counting(edit memory, max_jumps, edit @tally.step_counts) catch fault {
-    @tally.update(edit @counts, failed_at: fault.at)
-    fail fault
-  }
-
-  @tally.update(edit @counts, failed_at: none)
-  stack
+  code = @program.code
+  edit tally = @tally
+  edit counts = @counts
+  @program.run_with(edit memory, (edit cells, edit arrays) => {
+    stop = machine.run_counting(code, edit cells, edit arrays, max_jumps, edit tally.step_counts)
+    failed_at: Size? = if stop.reason is none { none } else { code.positions[stop.step()] }
+    tally.update(edit counts, max_jumps - stop.jumps_left, failed_at)
+    stop
+  })
 }
 
 // The dispatches that all the runs so far have taken.
-pub fn Trial.dispatches(self) -> Int { @tally.total }
+pub fn Trial.dispatches(self) -> Int { @tally.total(@counts) }
 
 // Returns every sequence of this many instructions that has run, with the most frequent first.
 // It adds up the places that have the same words, and leaves out any that a jump can land inside.

@@ -8,7 +8,9 @@ import ./matching { pattern }
 fn watch(program: Program, state: State, max_jumps: Size) -> (Outcome, Int) {
   var counts = List.filled(program.code.steps.size, 0)
   outcome = scripts.outcome_of(program, state, (edit memory) => {
-    program.run_counting(edit memory, max_jumps, edit counts)
+    program.run_with(edit memory, (edit cells, edit arrays) => {
+      machine.run_counting(program.code, edit cells, edit arrays, max_jumps, edit counts)
+    })
   })
 
   var dispatches = 0, step = 0
