@@ -5,6 +5,7 @@ pub module
 
 import ./core/builder
 import ./core/catalog
+import ./core/executable
 import ./core/instruction
 import ./core/listing
 import ./core/machine
@@ -22,7 +23,7 @@ pub type Mistake = listing.Mistake
 
 // Running it.
 pub type Program = program.Program
-pub type Memory = program.Memory
+pub type Memory = executable.Memory
 pub type Fault = machine.Fault
 pub type Reason = machine.Reason
 

@@ -77,7 +77,7 @@ test "no way to cut a script into opcodes leaves fewer dispatches" (seed: u32) {
     script = scripts.random_script(edit rng, rng.below(16))
     trial = scripts.try_out(script, scripts.random_states(edit rng, 5), 30)
     fused = trial.fuse()
-    steps = translate(fused.program.listing).steps
+    steps = translate(fused.program.original().0.value).steps
 
     // Each of a random script's labels has a jump, so its places are just where jumps can land.
     expect fused.dispatches - fused.saved == fewest_dispatches(steps, script.places, trial.counts)

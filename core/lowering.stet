@@ -1,14 +1,31 @@
 // Turns the instructions' steps into the code that the machine dispatches.
 
 import ./candidates { Candidate }
+import ./executable { Executable }
+import ./frame { Frame }
+import ./listing { Listing }
 import ./step { Code, Step, max_steps }
-import ./translation { Translation }
+import ./translation { Translation, translate }
 
-// Makes one dispatch of each site, and one of each other instruction. The sites are in order, and
-// don't overlap.
-pub fn lower(translation: Translation, array_count: Size, sites: [Candidate]) -> Code {
-  singles = translation.steps
+// Makes a dispatch of each instruction.
+pub fn unfused(listing: Listing) -> Executable {
+  Translation { steps, frame } = translate(listing)
+  positions = List.filled_by(steps.size, at => u32(at))
+  padded(frame, steps, positions)
+}
+
+// Makes one dispatch of each site, and keeps that of each other instruction. The sites are in
+// order, and don't overlap.
+pub fn fused(original: Executable, sites: [Candidate]) -> Executable {
+  singles = original.singles()
+  var step_count = singles.size
+  for site in sites {
+    step_count -= singles[site.start..site.end].count(step => step.opcode == :skip)
+  }
+
   var steps = List<Step>(), positions = List<u32>(), step_at = List<u32?>.filled(singles.size, none)
+  steps.reserve_exact(step_count + max_steps)
+  positions.reserve_exact(step_count)
   var at = 0, next_site = 0
   while at < singles.size {
     first = steps.size
@@ -34,6 +51,13 @@ pub fn lower(translation: Translation, array_count: Size, sites: [Candidate]) ->
     step.target = step_at[step.target] else panic("no site swallows a jump's target")
   }
 
+  padded(original.frame, steps, positions)
+}
+
+fn padded(take frame: Frame, take steps: List<Step>, take positions: List<u32>) -> Executable {
   steps.grow_by(max_steps, Step { opcode: :halt })
-  Code { steps, positions, cell_count: translation.frame.cell_count(), array_count }
+
+  // There's always an array, for a step's unused field to name.
+  array_count = max(frame.array_count, 1)
+  Executable { code: Code { steps, positions, cell_count: frame.cell_count(), array_count }, frame }
 }

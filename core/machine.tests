@@ -108,7 +108,7 @@ test "each opcode is chosen for its pattern, and does what the plain machine doe
       script = script_for(edit rng, pattern(opcode))
       states = List.filled_by(12, index => scripts.random_state(edit rng, F64(index % 3) * 0.2))
       program = scripts.try_out(script, states, 3).fuse().program
-      if not program.code.steps.any(step => step.opcode == opcode) { continue }
+      if not program.executable.code.steps.any(step => step.opcode == opcode) { continue }
       for state in states {
         max_jumps = rng.below(4)
         (expected, counts) = model.run(script, state, max_jumps)

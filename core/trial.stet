@@ -3,13 +3,18 @@
 import ./candidates { Candidate, find_candidates, is_sound }
 import ./catalog { Site, fusion_of }
 import ./choice { choose, is_plan, total }
+import ./executable { Executable, Memory }
+import ./listing { Listing }
+import ./lowering
 import ./machine { Fault }
-import ./program { Memory, Program, no_jump_limit, of_listing }
+import ./program { Program, no_jump_limit, of_fused }
 import ./tally { Tally }
-import ./translation { translate }
 
 pub type Trial {
-  program: Program,
+  listing: Frozen<Listing>,
+  original: Frozen<Executable>,
+  // For speed, a trial runs the instructions fused, as if each were as common as any other.
+  runner: Executable,
   tally: Tally,
   // How often each instruction has run. One that failed counts as having run.
   pub readonly counts: List<Size>,
@@ -24,22 +29,21 @@ pub data Fused { program: Program, sites: List<Site>, dispatches: Int, saved: In
 
 // A trial always counts the original instructions, so a fused program can be tried on new work.
 pub fn Trial.new(program: Program) -> Trial {
-  listing = program.listing
-
-  // For speed, it runs them fused, as if each were as common as any other.
+  (listing, original) = program.original()
   var counts = List<Size>.filled(listing.instructions.size, 1)
-  fused = of_listing(listing, choose(find_candidates(listing, translate(listing).steps, counts)))
+  sites = choose(find_candidates(listing.value, original.singles(), counts))
+  runner = lowering.fused(original.value, sites)
   counts.fill(0)
-  Trial { tally: Tally(listing, fused.code), program: fused, counts }
+  Trial { tally: Tally(listing.value, runner.code), listing, original, runner, counts }
 }
 
 // Does what Program.run does, and adds the run to the counts, even if it fails.
 pub fn Trial.run(edit self, edit memory: Memory, max_jumps: Size = no_jump_limit) -> List<Int>
     fails Fault {
-  code = @program.code
+  code = @runner.code
   edit tally = @tally
   edit counts = @counts
-  @program.run_with(edit memory, (edit cells, edit arrays) => {
+  @runner.run_with(edit memory, (edit cells, edit arrays) => {
     stop = machine.run_counting(code, edit cells, edit arrays, max_jumps, edit tally.step_counts)
     failed_at: Size? = if stop.reason is none { none } else { code.positions[stop.step()] }
     tally.update(edit counts, max_jumps - stop.jumps_left, failed_at)
@@ -55,8 +59,8 @@ pub fn Trial.dispatches(self) -> Int { @tally.total(@counts) }
 pub fn Trial.hottest_sequences(self, size: Size) -> List<Sequence> {
   require size >= 1
 
-  instructions = @program.listing.instructions
-  is_landing = @program.listing.landings()
+  instructions = @listing.instructions
+  is_landing = @listing.landings()
   var totals = Map<Text, Int>()
   for end in size..=instructions.size {
     start = end - size
@@ -73,10 +77,10 @@ pub fn Trial.hottest_sequences(self, size: Size) -> List<Sequence> {
 
 // Fuses the sites that save the most dispatches on the counts so far.
 pub fn Trial.fuse(self) -> Fused {
-  spec candidates = find_candidates(@program.listing, translate(@program.listing).steps, @counts)
+  spec candidates = find_candidates(@listing.value, @original.singles(), @counts)
 
   tested claim every site in result.sites {
-    is_sound(site.start, site.end, site.saved, @program.listing, @counts)
+    is_sound(site.start, site.end, site.saved, @listing.value, @counts)
   }
 
   tested claim every i in 0..result.sites.size {
@@ -88,12 +92,11 @@ pub fn Trial.fuse(self) -> Fused {
     if is_plan(rival, candidates) { total(rival) <= result.saved }
   }
 
-  listing = @program.listing
-  chosen = choose(find_candidates(listing, translate(listing).steps, @counts))
+  chosen = choose(find_candidates(@listing.value, @original.singles(), @counts))
   Fused {
-    program: of_listing(listing, chosen),
+    program: of_fused(@listing.value, lowering.fused(@original.value, chosen)),
     sites: chosen.map(site => Site {
-      fusion: fusion_of(listing.instructions[site.start..site.end]),
+      fusion: fusion_of(@listing.instructions[site.start..site.end]),
       start: site.start,
       end: site.end,
       saved: site.saved,

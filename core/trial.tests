@@ -6,17 +6,17 @@ import ./matching { pattern }
 
 // Runs a program as Program.run does, and counts the machine's real dispatches.
 fn watch(program: Program, state: State, max_jumps: Size) -> (Outcome, Int) {
-  var counts = List.filled(program.code.steps.size, 0)
+  var counts = List.filled(program.executable.code.steps.size, 0)
   outcome = scripts.outcome_of(program, state, (edit memory) => {
-    program.run_with(edit memory, (edit cells, edit arrays) => {
-      machine.run_counting(program.code, edit cells, edit arrays, max_jumps, edit counts)
+    program.executable.run_with(edit memory, (edit cells, edit arrays) => {
+      machine.run_counting(program.executable.code, edit cells, edit arrays, max_jumps, edit counts)
     })
   })
 
   var dispatches = 0, step = 0
   while step < counts.size {
     dispatches += counts[step]
-    step += pattern(program.code.steps[step].opcode).size
+    step += pattern(program.executable.code.steps[step].opcode).size
   }
 
   (outcome, dispatches)

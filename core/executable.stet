@@ -1,0 +1,52 @@
+// Code that's ready to run, and the memory that it runs on.
+
+import ./frame { Frame }
+import ./instruction { Array, Variable }
+import ./machine { Fault, Stop }
+import ./step { Code, Step }
+
+pub data Executable { frame: Frame, code: Code }
+
+// If the code isn't fused, these are the instructions' steps, one for each.
+pub fn Executable.singles(self) -> [Step] { @code.steps[..@code.positions.size] }
+
+// A program's variables and arrays. They keep their values from one run to the next.
+pub type Memory { variables: List<Int>, arrays: List<List<Int>> }
+
+pub Memory is Equal
+
+// Returns the variable itself, which the host can read or assign to.
+pub fn Memory.variable(self, variable: Variable) -> edit Int { @variables[Int(variable)] }
+
+// Returns the array itself, which the host can read, change or assign to.
+pub fn Memory.array(self, array: Array) -> edit List<Int> { @arrays[Int(array)] }
+
+pub fn Executable.new_memory(self) -> Memory {
+  var variables = List<Int>()
+  variables.reserve_exact(@frame.cell_count())
+  variables.grow_by(@frame.variable_count, 0)
+  Memory { variables, arrays: List.filled(@frame.array_count, List<Int>()) }
+}
+
+// Sets up the cells for a way of executing the code, and says what came of it.
+pub inline fn Executable.run_with(
+  self,
+  edit memory: Memory,
+  execute: fn(edit [Int], edit [List<Int>]) -> Stop,
+) -> List<Int> fails Fault {
+  require memory.variables.size == @frame.variable_count, "the memory is for another program"
+  require memory.arrays.size == @frame.array_count, "the memory is for another program"
+
+  // The run works in the memory's own lists. They keep the room, so a later run allocates nothing
+  // but its result.
+  @frame.set_up(edit memory.variables, memory.arrays)
+  if @frame.array_count == 0 { memory.arrays.push([]) }
+  stop = execute(edit memory.variables, edit memory.arrays)
+
+  height = if stop.reason is none { @code.steps[stop.step()].constant } else { 0 }
+  stack = @frame.stack(memory.variables, height)
+  memory.variables.truncate(@frame.variable_count)
+  if @frame.array_count == 0 { memory.arrays.clear() }
+  if stop.reason is some(reason) { fail Fault { at: @code.positions[stop.step()], reason } }
+  stack
+}
