@@ -34,7 +34,7 @@ inline fn execute(
   max_jumps: Size,
   count: fn(Size, Size),
 ) -> Stop fails Stop {
-  var cursor = Cursor { next: 0, jumps_left: max_jumps }
+  var cursor = Cursor { next: 0, jumps_left: max_jumps }, last = LastLoop {}
   loop {
     op = cursor.begin(steps)
     count(cursor.next, 1)
@@ -66,7 +66,7 @@ inline fn execute(
       :setat => op.setat(cells, edit arrays).go_on()
       :halt => return op.stop(none)
       :jump => op.jump()
-      :again => op.again(cells, steps, count)
+      :again => op.again(cells, steps, edit last, count)
       :jeq => op.jeq(cells)
       :jne => op.jne(cells)
       :jlt => op.jlt(cells)
@@ -265,57 +265,68 @@ inline fn execute(
       :band_then_jump => op.band(cells).then(edit cells).jump()
       :add_remk_then_jump => op.add(cells).remk(cells).then(edit cells).jump()
       :add_divk_then_jump => op.add(cells).divk(cells).then(edit cells).jump()
-      :move_then_again => op.move(cells).then(edit cells).again(cells, steps, count)
-      :inc_then_again => op.inc(edit cells).again(cells, steps, count)
-      :add_then_again => op.add(cells).then(edit cells).again(cells, steps, count)
-      :mul_add_then_again => op.mul(cells).add(cells).then(edit cells).again(cells, steps, count)
+      :move_then_again => op.move(cells).then(edit cells).again(cells, steps, edit last, count)
+      :inc_then_again => op.inc(edit cells).again(cells, steps, edit last, count)
+      :add_then_again => op.add(cells).then(edit cells).again(cells, steps, edit last, count)
+      :mul_add_then_again =>
+        op.mul(cells).add(cells).then(edit cells).again(cells, steps, edit last, count)
       :move_then_inc_then_again =>
-        op.move(cells).then(edit cells).inc(edit cells).again(cells, steps, count)
+        op.move(cells).then(edit cells).inc(edit cells).again(cells, steps, edit last, count)
       :add_then_inc_then_again =>
-        op.add(cells).then(edit cells).inc(edit cells).again(cells, steps, count)
+        op.add(cells).then(edit cells).inc(edit cells).again(cells, steps, edit last, count)
       :band_then_inc_then_again =>
-        op.band(cells).then(edit cells).inc(edit cells).again(cells, steps, count)
+        op.band(cells).then(edit cells).inc(edit cells).again(cells, steps, edit last, count)
       :setat_then_inc_then_again =>
-        op.setat(cells, edit arrays).inc(edit cells).again(cells, steps, count)
-      :get_add_then_inc_then_again =>
-        op.get(cells, arrays).add(cells).then(edit cells).inc(edit cells).again(cells, steps, count)
-      :get_set_then_inc_then_again =>
-        op.get(cells, arrays).set(cells, edit arrays).inc(edit cells).again(cells, steps, count)
-      :add_remk_then_inc_then_again =>
-        op.add(cells).remk(cells).then(edit cells).inc(edit cells).again(cells, steps, count)
+        op.setat(cells, edit arrays).inc(edit cells).again(cells, steps, edit last, count)
+      :get_add_then_inc_then_again => op.get(cells, arrays)
+        .add(cells)
+        .then(edit cells)
+        .inc(edit cells)
+        .again(cells, steps, edit last, count)
+      :get_set_then_inc_then_again => op.get(cells, arrays)
+        .set(cells, edit arrays)
+        .inc(edit cells)
+        .again(cells, steps, edit last, count)
+      :add_remk_then_inc_then_again => op.add(cells)
+        .remk(cells)
+        .then(edit cells)
+        .inc(edit cells)
+        .again(cells, steps, edit last, count)
       :add_set_then_inc_then_again =>
-        op.add(cells).set(cells, edit arrays).inc(edit cells).again(cells, steps, count)
-      :add_setat_then_inc_then_again =>
-        op.add(cells).setat(cells, edit arrays).inc(edit cells).again(cells, steps, count)
+        op.add(cells).set(cells, edit arrays).inc(edit cells).again(cells, steps, edit last, count)
+      :add_setat_then_inc_then_again => op.add(cells)
+        .setat(cells, edit arrays)
+        .inc(edit cells)
+        .again(cells, steps, edit last, count)
       :get_add_remk_then_inc_then_again => op.get(cells, arrays)
         .add(cells)
         .remk(cells)
         .then(edit cells)
         .inc(edit cells)
-        .again(cells, steps, count)
+        .again(cells, steps, edit last, count)
       :get_add_set_then_inc_then_again => op.get(cells, arrays)
         .add(cells)
         .set(cells, edit arrays)
         .inc(edit cells)
-        .again(cells, steps, count)
+        .again(cells, steps, edit last, count)
       :get_mul_add_then_inc_then_again => op.get(cells, arrays)
         .mul(cells)
         .add(cells)
         .then(edit cells)
         .inc(edit cells)
-        .again(cells, steps, count)
+        .again(cells, steps, edit last, count)
       :get_bxor_band_then_inc_then_again => op.get(cells, arrays)
         .bxor(cells)
         .band(cells)
         .then(edit cells)
         .inc(edit cells)
-        .again(cells, steps, count)
+        .again(cells, steps, edit last, count)
       :add_then_get_set_then_inc_then_again => op.add(cells)
         .then(edit cells)
         .get(cells, arrays)
         .set(cells, edit arrays)
         .inc(edit cells)
-        .again(cells, steps, count)
+        .again(cells, steps, edit last, count)
       :mul_add_get_mul_add_then_inc_then_again => op.mul(cells)
         .add(cells)
         .get(cells, arrays)
@@ -323,9 +334,11 @@ inline fn execute(
         .add(cells)
         .then(edit cells)
         .inc(edit cells)
-        .again(cells, steps, count)
-      :setat_then_add_then_again =>
-        op.setat(cells, edit arrays).add(cells).then(edit cells).again(cells, steps, count)
+        .again(cells, steps, edit last, count)
+      :setat_then_add_then_again => op.setat(cells, edit arrays)
+        .add(cells)
+        .then(edit cells)
+        .again(cells, steps, edit last, count)
       :when_then_move => op.when(cells, count).move(cells).end(edit cells)
       :when_then_inc => op.when(cells, count).inc(edit cells).go_on()
       :when_then_add => op.when(cells, count).add(cells).end(edit cells)

@@ -39,6 +39,9 @@ pub fn Stop.step(self) -> Int { @first + @done }
 // Where a run has got to, between two dispatches.
 type Cursor { next: Size, jumps_left: Size }
 
+// The last dispatch that jumped backward, and where it landed.
+type LastLoop { end: Int = -1, top: Size = 0 }
+
 type Bit = Int where 0 <= it <= 1
 
 // A dispatch that has done some of its steps. The compiler only keeps a record in registers up to
@@ -299,8 +302,14 @@ inline fn Op.jump(self) -> Cursor fails Stop {
 
 // Jumps, and then makes the next dispatch itself if it's one of the tests that loops usually have.
 // Comparing the opcode costs much less than the dispatch loop's jump through a table.
-inline fn Op.again(self, cells: [Int], steps: [Step], count: fn(Size, Size)) -> Cursor fails Stop {
-  top = @jump()
+inline fn Op.again(
+  self,
+  cells: [Int],
+  steps: [Step],
+  edit last: LastLoop,
+  count: fn(Size, Size),
+) -> Cursor fails Stop {
+  top = @jump_back(edit last)
   test = top.begin(steps)
   opcode = test.step().opcode
   if opcode == :jge {
@@ -315,6 +324,21 @@ inline fn Op.again(self, cells: [Int], steps: [Step], count: fn(Size, Size)) -> 
   } else {
     top
   }
+}
+
+// Finding the target takes a load that each pass of a short loop would have to wait for, so this
+// keeps the last one in a register.
+inline fn Op.jump_back(self, edit last: LastLoop) -> Cursor fails Stop {
+  if @first == last.end {
+    // If this test were shared with `jump`, the compiler could merge the two paths, and wait
+    // anyway.
+    if @jumps_left < 1 { fail @stop(:too_many_jumps) }
+    return Cursor { next: last.top, jumps_left: @jumps_left - 1 }
+  }
+
+  top = @jump()
+  last = LastLoop { end: @first, top: top.next }
+  top
 }
 
 inline fn Op.jump_if(self, is_taken: Bool) -> Cursor fails Stop {
