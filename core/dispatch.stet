@@ -196,6 +196,13 @@ inline fn execute(
         .cmpk(cells)
         .band(cells)
         .end(edit cells)
+      :get_cmpk_then_get_cmpk_bor => op.get(cells, arrays)
+        .cmpk(cells)
+        .then(edit cells)
+        .get(cells, arrays)
+        .cmpk(cells)
+        .bor(cells)
+        .end(edit cells)
       :mul_then_get_add =>
         op.mul(cells).then(edit cells).get(cells, arrays).add(cells).end(edit cells)
       :mul_then_get_add_remk =>
@@ -383,6 +390,40 @@ inline fn execute(
         .mul(cells)
         .acc(edit cells)
         .go_on()
+      :whenk_then_bor => op.whenk(cells, count).bor(cells).end(edit cells)
+      :whenk_then_mul_acc => op.whenk(cells, count).mul(cells).acc(edit cells).go_on()
+      :whenk_then_mul_divk => op.whenk(cells, count).mul(cells).divk(cells).end(edit cells)
+      :whenk_then_get_rsub => op.whenk(cells, count).get(cells, arrays).rsub(cells).end(edit cells)
+      :whenk_then_get_mul_rsub =>
+        op.whenk(cells, count).get(cells, arrays).mul(cells).rsub(cells).end(edit cells)
+      :whenk_then_get_divk_acc =>
+        op.whenk(cells, count).get(cells, arrays).divk(cells).acc(edit cells).go_on()
+      :whenk_then_inc_then_inc => op.whenk(cells, count).inc(edit cells).inc(edit cells).go_on()
+      :whenk_then_inc_then_move =>
+        op.whenk(cells, count).inc(edit cells).move(cells).end(edit cells)
+      :get_whenk_then_bor => op.get(cells, arrays).whenk(cells, count).bor(cells).end(edit cells)
+      :get_whenk_then_mul_acc =>
+        op.get(cells, arrays).whenk(cells, count).mul(cells).acc(edit cells).go_on()
+      :get_whenk_then_mul_divk =>
+        op.get(cells, arrays).whenk(cells, count).mul(cells).divk(cells).end(edit cells)
+      :get_whenk_then_get_rsub =>
+        op.get(cells, arrays).whenk(cells, count).get(cells, arrays).rsub(cells).end(edit cells)
+      :get_whenk_then_get_mul_rsub => op.get(cells, arrays)
+        .whenk(cells, count)
+        .get(cells, arrays)
+        .mul(cells)
+        .rsub(cells)
+        .end(edit cells)
+      :get_whenk_then_get_divk_acc => op.get(cells, arrays)
+        .whenk(cells, count)
+        .get(cells, arrays)
+        .divk(cells)
+        .acc(edit cells)
+        .go_on()
+      :get_whenk_then_inc_then_inc =>
+        op.get(cells, arrays).whenk(cells, count).inc(edit cells).inc(edit cells).go_on()
+      :get_whenk_then_inc_then_move =>
+        op.get(cells, arrays).whenk(cells, count).inc(edit cells).move(cells).end(edit cells)
       :get_then_get_when_then_move => op.get(cells, arrays)
         .then(edit cells)
         .get(cells, arrays)
@@ -430,6 +471,8 @@ inline fn execute(
         .mul(cells)
         .acc(edit cells)
         .go_on()
+      :get_cmpk_bor_whenk_then_inc =>
+        op.get(cells, arrays).cmpk(cells).bor(cells).whenk(cells, count).inc(edit cells).go_on()
       :add_get_when_then_move =>
         op.add(cells).get(cells, arrays).when(cells, count).move(cells).end(edit cells)
       :add_get_when_then_inc =>
@@ -488,6 +531,12 @@ inline fn execute(
         .whenk(cells, count)
         .add(cells)
         .end(edit cells)
+      :get_whenk_then_get_whenk_then_bor => op.get(cells, arrays)
+        .whenk(cells, count)
+        .get(cells, arrays)
+        .whenk(cells, count)
+        .bor(cells)
+        .end(edit cells)
       :get_whenk_then_get_whenk_then_get_acc => op.get(cells, arrays)
         .whenk(cells, count)
         .get(cells, arrays)
@@ -495,6 +544,13 @@ inline fn execute(
         .get(cells, arrays)
         .acc(edit cells)
         .go_on()
+      :get_whenk_then_get_whenk_then_get_rsub => op.get(cells, arrays)
+        .whenk(cells, count)
+        .get(cells, arrays)
+        .whenk(cells, count)
+        .get(cells, arrays)
+        .rsub(cells)
+        .end(edit cells)
       :get_whenk_then_get_whenk_then_get_mul_acc => op.get(cells, arrays)
         .whenk(cells, count)
         .get(cells, arrays)
@@ -502,6 +558,29 @@ inline fn execute(
         .get(cells, arrays)
         .mul(cells)
         .acc(edit cells)
+        .go_on()
+      :get_whenk_then_get_whenk_then_get_mul_rsub => op.get(cells, arrays)
+        .whenk(cells, count)
+        .get(cells, arrays)
+        .whenk(cells, count)
+        .get(cells, arrays)
+        .mul(cells)
+        .rsub(cells)
+        .end(edit cells)
+      :get_whenk_then_get_whenk_then_get_divk_acc => op.get(cells, arrays)
+        .whenk(cells, count)
+        .get(cells, arrays)
+        .whenk(cells, count)
+        .get(cells, arrays)
+        .divk(cells)
+        .acc(edit cells)
+        .go_on()
+      :get_whenk_then_get_whenk_then_inc_then_inc => op.get(cells, arrays)
+        .whenk(cells, count)
+        .get(cells, arrays)
+        .whenk(cells, count)
+        .inc(edit cells)
+        .inc(edit cells)
         .go_on()
       :get_whenk_then_get_then_get_when_then_move => op.get(cells, arrays)
         .whenk(cells, count)
@@ -539,6 +618,14 @@ inline fn execute(
         .get(cells, arrays)
         .mul(cells)
         .acc(edit cells)
+        .go_on()
+      :get_then_get_when_then_get_whenk_then_inc => op.get(cells, arrays)
+        .then(edit cells)
+        .get(cells, arrays)
+        .when(cells, count)
+        .get(cells, arrays)
+        .whenk(cells, count)
+        .inc(edit cells)
         .go_on()
       :whenk_then_get_whenk_then_inc =>
         op.whenk(cells, count).get(cells, arrays).whenk(cells, count).inc(edit cells).go_on()

@@ -125,3 +125,16 @@ test "each opcode is chosen for its pattern, and does what the plain machine doe
 
   expect seldom_chosen == []
 }
+
+test "after a when, a pattern has only steps that can be kept from failing and from writing" {
+  maskable: List<Opcode> = [:move, :inc, :acc, :add, :sub, :rsub, :mul, :divk, :bor, :get]
+  for opcode in Opcode.all {
+    words = pattern(opcode)
+    first_jump = words.find_where(word => word.opcodes[0].is_jump()) else continue
+    for word in words[first_jump + 1..] {
+      expect word.opcodes.all(single => maskable.has(single) or single.is_jump())
+    }
+
+    expect first_jump == words.size - 1 or not words[words.size - 1].opcodes[0].is_jump()
+  }
+}

@@ -152,6 +152,7 @@ pub type Opcode =
   | get_then_add_get
   | get_then_get_cmpk
   | get_cmpk_then_get_cmpk_band
+  | get_cmpk_then_get_cmpk_bor
   | mul_then_get_add
   | mul_then_get_add_remk
   | mul_add_then_get_set
@@ -264,6 +265,22 @@ pub type Opcode =
   | get_whenk_then_get
   | get_whenk_then_get_add
   | get_whenk_then_get_mul_acc
+  | whenk_then_bor
+  | whenk_then_mul_acc
+  | whenk_then_mul_divk
+  | whenk_then_get_rsub
+  | whenk_then_get_mul_rsub
+  | whenk_then_get_divk_acc
+  | whenk_then_inc_then_inc
+  | whenk_then_inc_then_move
+  | get_whenk_then_bor
+  | get_whenk_then_mul_acc
+  | get_whenk_then_mul_divk
+  | get_whenk_then_get_rsub
+  | get_whenk_then_get_mul_rsub
+  | get_whenk_then_get_divk_acc
+  | get_whenk_then_inc_then_inc
+  | get_whenk_then_inc_then_move
   | get_then_get_when_then_move
   | get_then_get_when_then_inc
   | get_then_get_when_then_get_mul_acc
@@ -273,6 +290,7 @@ pub type Opcode =
   | get_cmpk_band_whenk_then_move
   | get_cmpk_band_whenk_then_inc
   | get_cmpk_band_whenk_then_get_mul_acc
+  | get_cmpk_bor_whenk_then_inc
   | add_get_when_then_move
   | add_get_when_then_inc
   | add_when_then_move
@@ -294,14 +312,20 @@ pub type Opcode =
   | get_whenk_then_get_whenk_then_move
   | get_whenk_then_get_whenk_then_inc
   | get_whenk_then_get_whenk_then_add
+  | get_whenk_then_get_whenk_then_bor
   | get_whenk_then_get_whenk_then_get_acc
+  | get_whenk_then_get_whenk_then_get_rsub
   | get_whenk_then_get_whenk_then_get_mul_acc
+  | get_whenk_then_get_whenk_then_get_mul_rsub
+  | get_whenk_then_get_whenk_then_get_divk_acc
+  | get_whenk_then_get_whenk_then_inc_then_inc
   | get_whenk_then_get_then_get_when_then_move
   | get_whenk_then_get_then_get_when_then_inc
   | get_whenk_then_get_then_get_when_then_get_mul_acc
   | whenk_then_whenk_then_move
   | whenk_then_whenk_then_inc
   | whenk_then_whenk_then_get_mul_acc
+  | get_then_get_when_then_get_whenk_then_inc
   | whenk_then_get_whenk_then_inc
   | get_whenk_then_whenk_then_inc
   | when_then_when_then_inc

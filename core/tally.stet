@@ -26,6 +26,8 @@ pub type Tally {
   pub step_counts: List<Int>,
   // How many instructions faults have kept from running, in blocks that had been entered.
   cut_off: Int = 0,
+  // Blocks that add_last_run has yet to look at. It's kept for its room.
+  targets: List<u32> = [],
 }
 
 pub fn Tally.new(listing: Listing, code: Code) -> Tally {
@@ -92,16 +94,16 @@ simd fn rewrite(pieces: [Piece], step_counts: [Int], edit counts: [Size]) {
 }
 
 // Follows the run from the start, through the blocks whose counts are behind the machine's.
-fn Tally.add_last_run(self, edit counts: [Size]) {
-  var targets = List<u32>(), index = 0
+fn Tally.add_last_run(edit self, edit counts: [Size]) {
+  var index = 0
   loop {
     if @blocks.get(index) is some(block) and @step_counts[block.first_step] > counts[block.start] {
       entries = @step_counts[block.first_step] - counts[block.start]
       for edit count in counts[block.start..block.end] { count += entries }
-      if block.target != 0 { targets.push(block.target) }
+      if block.target != 0 { @targets.push(block.target) }
       index += 1
     } else {
-      index = targets.pop() else return
+      index = @targets.pop() else return
     }
   }
 }
