@@ -15,22 +15,31 @@ pub data Candidate { opcode: Opcode, start: Size, end: Size, saved: Int } where 
 // them, since a skip could save nothing more in another site.
 pub fn find_candidates(listing: Listing, steps: [Step], counts: [Size]) -> List<Candidate> {
   require counts.size == listing.instructions.size, steps.size == counts.size
-  tested claim every found in result {
+  claim every found in result {
     is_sound(found.start, found.end, found.saved, listing, counts)
   }
 
-  tested claim every i in 0..result.size {
+  claim every i in 0..result.size {
     every j in 0..i { result[j].start <= result[i].start }
   }
 
   is_landing = listing.landings()
   var found = List<Candidate>(), start = 0
   while start < steps.size {
+    invariant every one in found { one.start < start and is_clear(one, is_landing, counts) }
+    invariant every i in 0..found.size {
+      every j in 0..i { found[j].start <= found[i].start }
+    }
+
     if counts[start] > 0 {
       add_candidates(start, listing, steps, is_landing, counts, edit found)
     }
 
     start = end_of_step(start, listing, steps)
+  }
+
+  prove every from in 0..listing.instructions.size {
+    if listing.target(from) is some(to) and to < is_landing.size { is_landing[to] }
   }
 
   found
@@ -44,13 +53,25 @@ fn add_candidates(
   counts: [Size],
   edit found: List<Candidate>,
 ) {
+  require counts.size == steps.size, is_landing.size == steps.size
+  spec before = old found
+
+  claim found.size >= before.size and every i in 0..before.size { found[i] == before[i] }
+  claim every i in before.size..found.size {
+    found[i].start == start and is_clear(found[i], is_landing, counts)
+  }
+
   var matcher = Matcher(), end = start, saved = 0
 
   // A jump that isn't the last step has to land just after the candidate.
   var inner_target: Size? = none
   while end < steps.size {
+    invariant (end == start and saved == 0) or is_clear_to(end, start, saved, is_landing, counts)
+
     next_end = end_of_step(end, listing, steps)
     for at in end..next_end {
+      invariant (at == start and saved == 0) or is_clear_to(at, start, saved, is_landing, counts)
+
       if steps[at].opcode != :skip and not matcher.advance(steps[at]) { return }
       if at == start { continue }
       if is_landing[at] { return }
@@ -75,6 +96,8 @@ fn add_candidates(
 
 // Returns the position after the next step that isn't a skip, and after its store if it has one.
 fn end_of_step(from: Size, listing: Listing, steps: [Step]) -> Size {
+  claim from < result <= steps.size
+
   var end = from + 1
   while steps[end - 1].opcode == :skip { end += 1 }
 
@@ -90,4 +113,15 @@ pub spec fn is_sound(start: Size, end: Size, saved: Int, listing: Listing, count
     and every from in 0..listing.instructions.size {
       if listing.target(from) is some(to) { to <= start or to >= end }
     }
+}
+
+spec fn is_clear(candidate: Candidate, is_landing: [Bool], counts: [Size]) -> Bool {
+  is_clear_to(candidate.end, candidate.start, candidate.saved, is_landing, counts)
+}
+
+spec fn is_clear_to(end: Int, start: Size, saved: Int, is_landing: [Bool], counts: [Size]) -> Bool {
+  start < end <= counts.size
+    and end <= is_landing.size
+    and saved == counts[start + 1..end].sum(count => Int(count))
+    and every at in start + 1..end { not is_landing[at] }
 }

@@ -79,16 +79,20 @@ pub fn Trial.hottest_sequences(self, size: Size) -> List<Sequence> {
 pub fn Trial.fuse(self) -> Fused {
   spec candidates = find_candidates(@listing.value, @original.singles(), @counts)
 
-  tested claim every site in result.sites {
+  claim every site in result.sites {
     is_sound(site.start, site.end, site.saved, @listing.value, @counts)
   }
 
-  tested claim every i in 0..result.sites.size {
+  claim every i in 0..result.sites.size {
     every j in 0..i { result.sites[j].end <= result.sites[i].start }
   }
 
-  tested claim result.saved == result.sites.sum(site => site.saved)
-  tested claim every rival: List<Candidate> {
+  claim every site in result.sites {
+    any found in candidates { found.start == site.start and found.end == site.end }
+  }
+
+  claim result.saved == result.sites.sum(site => site.saved)
+  claim every rival: List<Candidate> {
     if is_plan(rival, candidates) { total(rival) <= result.saved }
   }
 

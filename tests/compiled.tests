@@ -62,3 +62,16 @@ test "scoring and mixed scripts do what a plain stack machine does" (seed: u32) 
     expect_as_model(compiled, state, edit rng)
   }
 }
+
+test "a trial's counts stay right when short runs and long ones take turns" (seed: u32) {
+  var rng = random.new(seed)
+  compiled = compile("if f[0] < 50 \{ return 0 \} " + sources.scoring(edit rng, 30))
+  (script, program) = (flattened(compiled), compiled.build())
+  var trial = fusevm.Trial.new(program), expected = List.filled(trial.counts.size, 0)
+  for _ in 0..12 {
+    state = state_for(compiled, field_count, field_limit, edit rng)
+    _ = scripts.outcome_of(program, state, (edit memory) => trial.run(edit memory))
+    for at, count in model.run(script, state, 1000).1 { expected[at] += count }
+    expect trial.counts.map(count => Int(count)) == expected
+  }
+}
