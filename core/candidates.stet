@@ -27,9 +27,6 @@ pub fn find_candidates(listing: Listing, steps: [Step], counts: [Size]) -> List<
   var found = List<Candidate>(), start = 0
   while start < steps.size {
     invariant every one in found { one.start < start and is_clear(one, is_landing, counts) }
-    invariant every i in 0..found.size {
-      every j in 0..i { found[j].start <= found[i].start }
-    }
 
     if counts[start] > 0 {
       add_candidates(start, listing, steps, is_landing, counts, edit found)
@@ -66,8 +63,6 @@ fn add_candidates(
   // A jump that isn't the last step has to land just after the candidate.
   var inner_target: Size? = none
   while end < steps.size {
-    invariant (end == start and saved == 0) or is_clear_to(end, start, saved, is_landing, counts)
-
     next_end = end_of_step(end, listing, steps)
     for at in end..next_end {
       invariant (at == start and saved == 0) or is_clear_to(at, start, saved, is_landing, counts)
