@@ -3,9 +3,11 @@
 //
 // The statements are `v = e`, `xs[e] = e`, `return e`, `while c { … }`, `if c { … }` and
 // `if c { … } else { … }`. A condition is one expression, or several joined by `and`. Operators
-// need spaces around them. The scripts are all our own, so a mistake in one panics.
+// need spaces around them.
 
 import fusevm { Array, Builder, Instruction, Label, Program, Variable }
+
+pub data BadScript { problem: Text }
 
 pub type Call = emit(List<Instruction>) | place(Label)
 
@@ -134,7 +136,7 @@ fn Compiler.guarded_block(edit self, skip: Label) {
 fn Compiler.expression(edit self, above: Int = 0) {
   // allow(may-not-terminate): each call takes a word, and our scripts are shallow.
   @operand()
-  while operator(@words[@at]) is some((binding, instruction)) and binding > above {
+  while operator(@peek()) is some((binding, instruction)) and binding > above {
     @at += 1
     @expression(binding)
     @pending.push(instruction)
@@ -183,17 +185,24 @@ fn Compiler.label(edit self) -> Label {
   Label(@script.label_count - 1)
 }
 
+fn Compiler.peek(self) -> Text {
+  @words.get(@at) else fail BadScript { problem: "it ends too soon" }
+}
+
 fn Compiler.next_word(edit self) -> Text {
+  word = @peek()
   @at += 1
-  @words[@at - 1]
+  word
 }
 
 fn Compiler.accept(edit self, word: Str) -> Bool {
-  is_next = @words[@at] == word
+  is_next = @peek() == word
   if is_next { @at += 1 }
   is_next
 }
 
 fn Compiler.require_word(edit self, word: Str) {
-  if not @accept(word) { panic("the script needs {word} before {@words[@at]}") }
+  if not @accept(word) {
+    fail BadScript { problem: "it needs {word} before {@peek()}" }
+  }
 }

@@ -3,7 +3,7 @@ fn result_of(source: Str) -> List<Int> {
   program = script.build()
   var memory = program.new_memory()
   if script.arrays.get("xs") is some(xs) { memory.array(xs) = [3, 1, 2] }
-  program.run(edit memory)
+  program.run(edit memory, max_jumps: 100)
 }
 
 test result_of {
@@ -14,3 +14,6 @@ test result_of {
   `if 1 < 2 and 3 < 2 { v = 1 } else { v = 2 } return v`   => [2]
   `if 1 < 2 and 2 < 3 { v = 1 } else { v = 2 } return v`   => [1]
 }
+
+expect compile("return(((((((((1") fails BadScript { .. }
+expect compile("x = (") fails BadScript { .. }
