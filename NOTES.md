@@ -13,7 +13,7 @@
 6. A bad script never crashes my program. It's refused when it's built, or its run fails.
 
 ## Other rules that a user would notice
-- Code that the trial never ran isn't fused.
+- A site only starts at code that the trial ran. It goes on into code that never ran only if that saves a dispatch, as the body of a short `if` can.
 - A label is a place that a jump can land on if any jump names it, even one that never runs. A label that no jump names doesn't stop a fusion.
 - If two sets of fusions save the same, the one with the earlier site is chosen.
 - A trial's run that fails still counts, up to and including the instruction that failed.
@@ -23,4 +23,4 @@
 - Code that no path reaches may misuse the stack, but not name an unknown variable, array or label.
 - Names and memory belong to one builder and its programs. A stranger's name is refused if it's out of range, and isn't noticed otherwise. Memory with the wrong number of variables or arrays, or a name that it doesn't have, is the host's bug and panics.
 - Positions and operands are 32 bits, so building a program with 2^32 instructions or names panics.
-- Each run starts by copying the program's variables and distinct constants, so a very short run of a very large program mostly pays for that.
+- Each run starts by copying the program's distinct constants into the memory, which keeps the room for them. So a very short run of a very large program mostly pays for that.

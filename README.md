@@ -24,7 +24,7 @@ fn main() {
   memory.array(items) = [1, 2, 3]
   _ = trial.run(edit memory)
   fused = trial.fuse()
-  Console.print("saved {fused.saved} of {fused.dispatches}")  // saved 30 of 42
+  Console.print("saved {fused.saved} of {fused.dispatches}")  // saved 33 of 42
 
   // Run it on real work. max_jumps stops a script that would loop forever.
   memory = program.new_memory()
@@ -69,9 +69,16 @@ Values are signed 64-bit integers. The top of the stack is on the right.
 `finish` refuses a script that could pop an empty stack, or reach one instruction with two different stack heights.
 
 ## The catalog
-Each fusion has a core, and can take in the sources just before it, and a store of its result just after it. `Fusion.all` lists the patterns, which are in core/catalog.stet.
+The catalog has about 300 fused instructions, which are listed in core/opcode.stet. They cover:
+- Any one operation, with the sources that it reads and the store of its result.
+- Common expressions and pairs of statements, such as `s + xs[i * n + k]` or `h = (h * 31 + xs[i]) % m`.
+- Jumps on those, such as `xs[j] > xs[j + 1]`.
+- The end of a loop: its last statement, its step and the jump back.
+- A short `if` with no `else`, such as `if f[3] > 50 and f[7] < 20 { score = score + 5 }`. It runs without a branch, so it's as quick on data that goes either way.
 
-| Fusion | The most that it does in one dispatch |
+A site is reported under one of these names, by the last of their cores that it has. `Fusion.all` lists the cores, which are in core/catalog.stet.
+
+| Fusion | Its simplest forms |
 |-|-|
 | `assign` | `v = a` |
 | `calculate` | `v = a - b`, or any other operator |
@@ -83,15 +90,23 @@ Each fusion has a core, and can take in the sources just before it, and a store 
 | `step_jump`, `step_branch` | `v = a + b`, and then jumps, always or on `c < d` |
 
 ## Speed
-`stet build bench/main.stet -o tmp/bench && tmp/bench` gave these on one x86-64 core:
+bench/host.stet is a host that compiles scripts, gives each a trial of two or three million dispatches, fuses it and runs it. `stet build bench/host.stet -o tmp/host && tmp/host` gave these on one x86-64 core:
+
+| Load | Time | Peak memory |
+|-|-:|-:|
+| Ten loop scripts, each for some hundreds of millions of instructions | 1.05 s | 5 MB |
+| A script of 20 rules, on five million records | 0.47 s | 1 MB |
+| 1,000 scripts of 1,000 instructions, each run 100 times and then kept | 1.47 s, of which the trials take 1.30 s | 24 MB |
+
+bench/main.stet compares programs before and after fusing:
 
 | Workload | Dispatches | Fused | Time | Fused |
 |-|-:|-:|-:|-:|
-| Collatz steps up to 300,000 | 634 million | 215 million | 0.86 s | 0.33 s |
-| Insertion sort of 12,000 | 724 million | 217 million | 0.83 s | 0.27 s |
-| Square of a 300 × 300 matrix | 596 million | 162 million | 0.68 s | 0.27 s |
+| Collatz steps up to 300,000 | 634 million | 167 million | 0.75 s | 0.27 s |
+| Insertion sort of 12,000 | 724 million | 109 million | 0.73 s | 0.20 s |
+| Square of a 300 × 300 matrix | 596 million | 81 million | 0.61 s | 0.19 s |
 
-A trial run takes about 1.5 times as long as an unfused one. A script of a million instructions takes 60 ms to build and 140 ms to fuse.
+A trial runs fused too, so it's usually quicker than an unfused run. A script of a million instructions takes about 50 ms to build and 50 ms to fuse. Reuse one `Memory` for many runs, and a run allocates nothing but the stack that it returns.
 
 ## What's proved, and what's tested
 These are proved of the sites that `fuse` reports:
@@ -99,9 +114,9 @@ These are proved of the sites that `fuse` reports:
 - No other nonoverlapping set of the candidates that were found saves more. That every candidate is found is only tested, against a separate search.
 - `saved` is the sum of the trial's counts for each site's instructions, apart from its first.
 
-These are only tested, against a plain stack machine (tests/model.tests), on random scripts and on every sequence in the catalog:
+These are only tested, against a plain stack machine (tests/model.tests), on random scripts, on the benchmark's, and on scripts made for each fused instruction:
 - A program, fused or not, leaves the right stack, variables and arrays, or fails at the right original instruction for the right reason.
-- A trial's counts are right, and `saved` is the number of dispatches that really go away.
+- A trial's counts are right, and `saved` is the number of dispatches that really go away. A loop's test counts as a dispatch, though the jump back usually reaches it by a shortcut.
 - A bad script is refused or fails, and doesn't panic.
 
-As each program is made, it's also checked that every jump lands on the start of a dispatch, and that every operand is inside the program's memory.
+As each program is made, it's also checked that every jump lands on the start of a dispatch, and that every operand is inside the program's memory. Given that, it's proved that the dispatch loop reads no cell or array that isn't there.
