@@ -71,10 +71,10 @@ Values are signed 64-bit integers. The top of the stack is on the right.
 ## The catalog
 The catalog has about 300 fused instructions, which are listed in core/opcode.stet. They cover:
 - Any one operation, with the sources that it reads and the store of its result.
-- Common expressions and pairs of statements, such as `s + xs[i * n + k]` or `h = (h * 31 + xs[i]) % m`.
+- Common expressions and pairs of statements, such as `xs[i * n + k]` or `h = (h * 31 + xs[i]) % m`.
 - Jumps on those, such as `xs[j] > xs[j + 1]`.
 - The end of a loop: its last statement, its step and the jump back.
-- A short `if` with no `else`, such as `if f[3] > 50 and f[7] < 20 { score = score + 5 }`. It runs without a branch, so it's as quick on data that goes either way.
+- The common kinds of short `if` with no `else`, such as `if f[3] > 50 and f[7] < 20 { score = score + 5 }`. These run without a branch, so they're as quick on data that goes either way.
 
 A site is reported under one of these names, by the last of their cores that it has. `Fusion.all` lists the cores, which are in core/catalog.stet.
 
