@@ -1,30 +1,64 @@
 // Builds, tries, fuses and runs programs of a million instructions.
 
-import fusevm { Builder, Program, Trial }
+import fusevm { Builder, Fault, Memory, Program, Trial, Variable }
 import ../bench/workloads
 
 data Wrong { what: Text }
 
+// A program, and what its run should come to. That's worked out here, and not by the machine.
+data Case { program: Program, stack: List<Int>, variables: List<Int>, dispatches: Int }
+
 fn main() {
-  check("many labels and constants", workloads.long_program(100_000).program)
-  check("a deep stack", deep_stack(500_000))
+  check("many labels and constants", many_labels(100_000))
+  check("a deep stack", deep_stack(250_000))
 }
 
-fn deep_stack(depth: Size) -> Program {
-  var code = Builder.new()
-  for n in 0..=depth { code.emit([:push(n % 2)]) }
-  for _ in 0..depth / 2 { code.emit([:multiply, :add]) }
-  code.finish()
-}
-
-fn check(name: Str, program: Program) {
-  var trial = Trial.new(program), expected = program.new_memory(), actual = program.new_memory()
-  stack = trial.run(edit expected)
-  fused = trial.fuse()
-  if fused.program.run(edit actual) != stack or actual != expected {
-    fail Wrong { what: "{name}: the results differ" }
+fn many_labels(rounds: Size) -> Case {
+  var total = 0, resets = 0
+  for round in 0..rounds {
+    total += round
+    if total >= 1 << 20 { (total, resets) = (0, resets + 1) }
   }
 
+  program = workloads.long_program(rounds).program
+  Case { program, stack: [], variables: [total], dispatches: 8 * rounds + 2 * resets + 1 }
+}
+
+// Works out 0 - (1 - (4 - (9 - …))), so that each value on the stack counts in the answer.
+fn deep_stack(terms: Size) -> Case {
+  var code = Builder.new(), answer = 1
+  for n in 0..terms { code.emit([:push(n * n % 1000), :push(-1)]) }
+  code.emit([:push(answer)])
+  for n in reverse 0..terms {
+    code.emit([:multiply, :add])
+    answer = n * n % 1000 - answer
+  }
+
+  Case { program: code.finish(), stack: [answer], variables: [], dispatches: 4 * terms + 2 }
+}
+
+fn check(name: Str, case: Case) {
+  check_run("{name}, unfused", case, (edit memory) => case.program.run(edit memory))
+  fused = try_and_fuse(name, case, case.program)
+  _ = try_and_fuse("{name}, a second time", case, fused)
+}
+
+fn try_and_fuse(name: Str, case: Case, program: Program) -> Program {
+  var trial = Trial.new(program)
+  check_run("{name}, on trial", case, (edit memory) => trial.run(edit memory))
+  fused = trial.fuse()
+  check_run("{name}, fused", case, (edit memory) => fused.program.run(edit memory))
+
+  if fused.dispatches != case.dispatches { fail Wrong { what: "{name}: {fused.dispatches} ran" } }
   if fused.saved < 250_000 { fail Wrong { what: "{name}: only {fused.saved} were saved" } }
   if trial.hottest_sequences(4).is_empty() { fail Wrong { what: "{name}: no sequence ran" } }
+  fused.program
+}
+
+fn check_run(name: Str, case: Case, run: fn(edit Memory) -> List<Int> fails Fault) {
+  var expected = case.program.new_memory(), memory = case.program.new_memory()
+  for index, value in case.variables { expected.variable(Variable(index)) = value }
+  if run(edit memory) != case.stack or memory != expected {
+    fail Wrong { what: "{name}: the results are wrong" }
+  }
 }
