@@ -1,7 +1,9 @@
 // The six comparisons, and the steps that make them.
 
 import ./instruction { Instruction }
+import ./meaning { exact }
 import ./opcode { Opcode }
+import ./step { is_in_range }
 
 // Each has its own opcode, so that a jump needs no second dispatch to choose it.
 pub table Comparison | jump: Opcode {
@@ -13,6 +15,17 @@ pub table Comparison | jump: Opcode {
   greater_or_equal   | :jge
 }
 
+pub spec fn Comparison.holds(self, left: Int, right: Int) -> Bool {
+  match self {
+    :equal => left == right
+    :not_equal => left != right
+    :less => left < right
+    :less_or_equal => left <= right
+    :greater => left > right
+    :greater_or_equal => left >= right
+  }
+}
+
 pub table comparison_of(instruction: Instruction) -> Comparison? {
   :equal            => :equal
   :not_equal        => :not_equal
@@ -21,6 +34,12 @@ pub table comparison_of(instruction: Instruction) -> Comparison? {
   :greater          => :greater
   :greater_or_equal => :greater_or_equal
   else              => none
+}
+
+pub proof fn comparison_is_as_written(instruction: Instruction, left: Int, right: Int) {
+  claim if comparison_of(instruction) is some(comparison) {
+    exact(left, instruction, right) == :value(Int(comparison.holds(left, right)))
+  }
 }
 
 pub table Comparison.negated(self) -> Comparison {
@@ -42,9 +61,18 @@ pub table Comparison.mirrored(self) -> Comparison {
   :greater_or_equal => :less_or_equal
 }
 
+pub proof fn negated_and_mirrored(comparison: Comparison, left: Int, right: Int) {
+  claim comparison.negated().holds(left, right) == not comparison.holds(left, right)
+  claim comparison.mirrored().holds(right, left) == comparison.holds(left, right)
+}
+
 // Returns the first of the numbers that compare so with this one, and how many more there are. The
 // range for not_equal wraps around. It's none if there are no such numbers.
 pub fn Comparison.range(self, right: Int) -> (Int, u64)? {
+  claim every left: Int {
+    @holds(left, right) == (result is some((first, span)) and is_in_range(left, first, span))
+  }
+
   (smallest, largest) = (Int.min_value(), Int.max_value())
   (first, last) = match self {
     :equal => (right, right)

@@ -39,6 +39,9 @@ pub fn Frame.size_cell(self, array: Array) -> Cell { Cell(@variable_count + Int(
 // Returns the cell of the value that has this many below it on the stack.
 pub fn Frame.stack_cell(self, depth: Size) -> Cell { Cell(@variable_count + @array_count + depth) }
 
+// What a cell after the variables holds when a run starts, unless it's an array's size.
+pub spec fn Frame.start_value(self, cell: Int) -> Int? { @rest.get(cell - @variable_count) }
+
 pub fn Frame.add_constant(edit self, value: Int) { @rest.push(value) }
 
 // Makes the variables into a whole frame, by adding the other cells after them.

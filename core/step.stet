@@ -28,7 +28,16 @@ pub data Step {
   span: u64 = 0,
 }
 
-pub inline fn Step.admits(self, value: Int) -> Bool { u64.wrap(value -% @constant) <= @span }
+pub inline fn Step.admits(self, value: Int) -> Bool {
+  claim result == is_in_range(value, @constant, @span)
+
+  u64.wrap(value -% @constant) <= @span
+}
+
+// A range that passes the largest Int goes on from the smallest.
+pub spec fn is_in_range(value: Int, first: Int, span: u64) -> Bool {
+  first <= value <= first + span or value + (1 << 64) <= first + span
+}
 
 // No opcode has more steps than this.
 pub const max_steps = 10

@@ -8,6 +8,7 @@ import ./division { reciprocal_of }
 import ./frame { Frame, variable_cell }
 import ./instruction { Instruction }
 import ./listing { Listing }
+import ./meaning { answer, exact, passes, value_in }
 import ./opcode { Opcode }
 import ./step { Cell, Step, max_steps }
 
@@ -36,9 +37,22 @@ type Translator {
   // have parted or met, its variable may have changed, or it may have been moved.
   fence: Size = 0,
 }
+  claim every value, cell in @constants { @frame.start_value(cell) == value }
 
 // A value that a step pops. A link is the result of the step just before.
 type Operand = constant(Int) | cell(Cell) | link(Cell)
+
+spec fn Operand.value(self, cells: [Int]) -> Int {
+  match self {
+    :constant(value) => value
+    :cell(cell) | :link(cell) => value_in(cells, cell)
+  }
+}
+
+// The cells have the constants that the steps so far read.
+spec fn Translator.is_set_up(self, cells: [Int]) -> Bool {
+  every value, cell in @constants { value_in(cells, cell) == value }
+}
 
 fn Translator.translate_next(edit self, listing: Listing, is_landing: [Bool]) {
   at = @steps.size
@@ -60,7 +74,10 @@ fn Translator.translate_next(edit self, listing: Listing, is_landing: [Bool]) {
     :drop => Step { opcode: :drop }
     :swap => Step { opcode: :swap, x: to, y: to + 1 }
     :get(array) => Step { ..@step(:get, @operand(depth, at - 1), :cell(0)), to, array: u32(array) }
-    :set(array) => Step { ..@operation(instruction, depth), array: u32(array) }
+    :set(array) => {
+      (index, item) = @operands(depth)
+      Step { ..@operation(index, instruction, item), array: u32(array) }
+    }
     :jump(_) => {
       target = target_of(listing, at)
       Step { opcode: if target <= at { :again } else { :jump }, target }
@@ -78,7 +95,8 @@ fn Translator.translate_next(edit self, listing: Listing, is_landing: [Bool]) {
         Step { ..@test(left, comparison, right, is_jump: false), to }
       }
     } else {
-      Step { ..@operation(instruction, depth), to }
+      (left, right) = @operands(depth)
+      Step { ..@operation(left, instruction, right), to }
     }
   }
 
@@ -114,6 +132,12 @@ fn Translator.operands(edit self, depth: Size) -> (Operand, Operand) {
 }
 
 fn Translator.cell(edit self, operand: Operand) -> Cell {
+  claim every cells: List<Int> {
+    if @is_set_up(cells) {
+      (old self).is_set_up(cells) and value_in(cells, result) == operand.value(cells)
+    }
+  }
+
   match operand {
     :constant(value) => {
       cell = @constants.get_or_insert(value, Cell(@frame.cell_count()))
@@ -160,9 +184,25 @@ table opcodes_of(instruction: Instruction) -> (Opcode, Opcode?) {
 }
 
 // Only x can be a link, so this exchanges the operands if the right one is.
-fn Translator.operation(edit self, instruction: Instruction, depth: Size) -> Step {
+fn Translator.operation(
+  edit self,
+  left: Operand,
+  instruction: Instruction,
+  right: Operand,
+) -> Step {
+  claim every cells: List<Int> {
+    (x, y) = (value_in(cells, result.x), value_in(cells, result.y))
+    (a, b) = (left.value(cells), right.value(cells))
+    if @is_set_up(cells) {
+      if instruction is :set(_) {
+        (result.opcode, x, y) == (:setat, a, b) or (result.opcode, x, y) == (:set, b, a)
+      } else {
+        answer(result.opcode, result, x, y) == exact(a, instruction, b)
+      }
+    }
+  }
+
   (opcode, exchanged) = opcodes_of(instruction)
-  (left, right) = @operands(depth)
   if right is :link(_) and exchanged is some(other) { return @step(other, right, left) }
 
   // With only one way to step by a constant, fewer patterns are needed.
@@ -191,6 +231,14 @@ fn Translator.branch(
   comparison: Comparison,
   right: Operand,
 ) -> Step {
+  claim result.opcode.is_jump() and listing.target(at) == Size(result.target)
+  claim every cells: List<Int> {
+    holds = comparison.holds(left.value(cells), right.value(cells))
+    if @is_set_up(cells) {
+      tests(result, cells, if listing.instructions[at] is :jump_if(_) { holds } else { not holds })
+    }
+  }
+
   taken = if listing.instructions[at] is :jump_if(_) { comparison } else { comparison.negated() }
   Step { ..@test(left, taken, right, is_jump: true), target: target_of(listing, at) }
 }
@@ -203,6 +251,13 @@ fn Translator.test(
   right: Operand,
   is_jump: Bool,
 ) -> Step {
+  claim if is_jump { result.opcode.is_jump() } else { result.opcode is :cmp | :cmpk }
+  claim every cells: List<Int> {
+    if @is_set_up(cells) {
+      tests(result, cells, written.holds(left.value(cells), right.value(cells)))
+    }
+  }
+
   is_exchanged = right is :link(_) or left is :constant(_)
   (x, comparison, y) = if is_exchanged {
     (right, written.mirrored(), left)
@@ -216,4 +271,12 @@ fn Translator.test(
 
   (constant, span) = comparison.range(0) else panic("there are numbers on both sides of 0")
   Step { ..@step(if is_jump { comparison.jump } else { :cmp }, x, y), constant, span }
+}
+
+// The step's test comes out so. A short `if` makes any jump but jk as cmp would, so that has to
+// too.
+spec fn tests(step: Step, cells: [Int], outcome: Bool) -> Bool {
+  (x, y) = (value_in(cells, step.x), value_in(cells, step.y))
+  passes(step.opcode, step, x, y) == outcome
+    and (step.opcode is :jk | :cmpk or passes(:cmp, step, x, y) == outcome)
 }

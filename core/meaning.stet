@@ -1,0 +1,83 @@
+// What an instruction should work out, and what each single step does, in exact arithmetic. Only
+// claims use these. The translation's tie instructions to steps, and the machine's tie steps to
+// code.
+
+import ./division { is_reciprocal }
+import ./instruction { Instruction }
+import ./machine { Reason }
+import ./opcode { Opcode }
+import ./step { Step, is_in_range }
+
+pub spec type Answer = value(Int) | fault(Reason) | meaningless
+
+// An operator's answer, as the README gives it.
+pub spec fn exact(a: Int, operator: Instruction, b: Int) -> Answer {
+  if operator is :divide | :remainder and b == 0 { return :fault(:division_by_zero) }
+  if operator is :shift_left | :shift_right and not 0 <= b <= 63 {
+    return :fault(:shift_out_of_range)
+  }
+
+  match operator {
+    :add => if_it_fits(a + b)
+    :subtract => if_it_fits(a - b)
+    :multiply => if_it_fits(a * b)
+    :divide => if_it_fits(a / b)
+    :remainder => :value(a % b)
+    :bit_and => :value(a & b)
+    :bit_or => :value(a | b)
+    :bit_xor => :value(a ^ b)
+    :shift_left => :value(Int.wrap(a << b))
+    :shift_right => :value(a >> b)
+    :equal => :value(Int(a == b))
+    :not_equal => :value(Int(a != b))
+    :less => :value(Int(a < b))
+    :less_or_equal => :value(Int(a <= b))
+    :greater => :value(Int(a > b))
+    :greater_or_equal => :value(Int(a >= b))
+    else => :meaningless
+  }
+}
+
+spec fn if_it_fits(value: Int) -> Answer {
+  if -(1 << 63) <= value < 1 << 63 { :value(value) } else { :fault(:overflow) }
+}
+
+// The answer of a step that does this single opcode. A fused step's own opcode may be another.
+pub spec fn answer(single: Opcode, step: Step, x: Int, y: Int) -> Answer {
+  if single is :divk | :remk and not is_reciprocal(step.constant, step.shift, y) {
+    return :meaningless
+  }
+
+  match single {
+    :add => exact(x, :add, y)
+    :sub => exact(x, :subtract, y)
+    :rsub => exact(y, :subtract, x)
+    :mul => exact(x, :multiply, y)
+    :div | :divk => exact(x, :divide, y)
+    :rem | :remk => exact(x, :remainder, y)
+    :band => exact(x, :bit_and, y)
+    :bor => exact(x, :bit_or, y)
+    :bxor => exact(x, :bit_xor, y)
+    :shl => exact(x, :shift_left, y)
+    :shr => exact(x, :shift_right, y)
+    :cmp | :cmpk => :value(Int(passes(single, step, x, y)))
+    else => :meaningless
+  }
+}
+
+// Whether a step's test passes, so that it gives 1 or jumps.
+pub spec fn passes(single: Opcode, step: Step, x: Int, y: Int) -> Bool {
+  match single {
+    :cmp => is_in_range(if x < y { -1 } else { Int(x > y) }, step.constant, step.span)
+    :cmpk | :jk => is_in_range(x, step.constant, step.span)
+    :jeq => x == y
+    :jne => x != y
+    :jlt => x < y
+    :jle => x <= y
+    :jgt => x > y
+    :jge => x >= y
+    else => false
+  }
+}
+
+pub spec fn value_in(cells: [Int], cell: Int) -> Int { cells.get(cell) else 0 }
