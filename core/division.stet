@@ -13,6 +13,7 @@ pub spec fn is_reciprocal(reciprocal: Int, shift: Shift, divisor: Int) -> Bool {
 // Returns the low 64 bits of 2^(64 + shift) / divisor, rounded up, and the shift.
 pub fn reciprocal_of(divisor: Int) -> (Int, Shift) {
   require divisor >= 2
+  claim never panics
   claim is_reciprocal(result.0, result.1, divisor)
 
   shift = (divisor - 1).bit_width() - 1
@@ -34,6 +35,7 @@ pub inline fn quotient(dividend: Int, reciprocal: Int, shift: Shift) -> Int {
 
 pub proof fn quotient_is_exact(dividend: Int, reciprocal: Int, shift: Shift, divisor: Int) {
   require is_reciprocal(reciprocal, shift, divisor)
+  claim quotient(dividend, reciprocal, shift) returns _
   claim quotient(dividend, reciprocal, shift) == dividend / divisor
 
   power = 1 << shift

@@ -1,13 +1,16 @@
 // What each step does. An opcode's steps are a chain of these methods (dispatch.stet), which are
-// all inlined, so that an Op's fields end up as constants and registers.
+// all inlined, so that an Op's fields end up as constants and registers. The words of their claims
+// are defined in effects.stet.
 
 // This has the prover try every guard at length. Otherwise it gives up partway through the loop,
 // and leaves guards that cost a tenth of its time.
 must only panic explicitly
 
-part dispatch
+part dispatch, effects
 
-import ./division { quotient }
+import ./division { is_reciprocal, quotient, quotient_is_exact }
+import ./meaning { Answer, answer, exact, passes, value_in }
+import ./opcode { Opcode }
 import ./step { Code, Step, max_steps }
 
 pub table Reason     | message: Str {
@@ -88,6 +91,13 @@ inline fn Op.give_checked(self, result: Int?, reason: Reason) -> Op fails Stop {
 // Saves the last step's result, so that the next step starts afresh.
 inline fn Op.then(self, edit cells: [Int]) -> Op {
   from self
+  claim identical(result, Op { ..self, has_result: false })
+  claim cells
+    == if @has_result and @live == 1 {
+      (old cells).with_item_at(@steps[@done - 1].to, @result)
+    } else {
+      old cells
+    }
 
   if @has_result {
     edit cell = cells[@steps[@done - 1].to]
@@ -108,6 +118,7 @@ inline fn Op.push(self) -> Op { @give(@step().constant) }
 
 inline fn Op.move(self, cells: [Int]) -> Op {
   from self
+  claim @gives(:value(@x_in(cells)), result)
 
   @give(@x(cells))
 }
@@ -121,18 +132,32 @@ inline fn Op.swap(self, edit cells: [Int]) -> Op {
 
 inline fn Op.add(self, cells: [Int]) -> Op fails Stop {
   from self
+  claim if succeeds { @gives(@answer(:add, cells), result) }
+  claim if fails stop { @live == 1 and @stops(@answer(:add, cells), stop) }
 
   @give_checked(@x(cells).checked_add(@y(cells)), :overflow)
 }
 
 inline fn Op.inc(self, edit cells: [Int]) -> Op fails Stop {
   from self
+  spec sum = exact(value_in(old cells, @own().x), :add, @own().constant)
+  claim if succeeds {
+    @is_followed_by(result) and @saves(sum, @own().x, old cells, cells)
+  }
+
+  claim if fails stop { @live == 1 and @stops(sum, stop) and cells == old cells }
 
   @add_to(edit cells[@step().x], @step().constant)
 }
 
 inline fn Op.acc(self, edit cells: [Int]) -> Op fails Stop {
   from self
+  spec sum = @answer(:add, old cells)
+  claim if succeeds {
+    @is_followed_by(result) and @saves(sum, @own().y, old cells, cells)
+  }
+
+  claim if fails stop { @live == 1 and @stops(sum, stop) and cells == old cells }
 
   amount = @x(cells)
   @add_to(edit cells[@step().y], amount)
@@ -148,24 +173,32 @@ inline fn Op.add_to(self, edit cell: Int, amount: Int) -> Op fails Stop {
 
 inline fn Op.sub(self, cells: [Int]) -> Op fails Stop {
   from self
+  claim if succeeds { @gives(@answer(:sub, cells), result) }
+  claim if fails stop { @live == 1 and @stops(@answer(:sub, cells), stop) }
 
   @give_checked(@x(cells).checked_sub(@y(cells)), :overflow)
 }
 
 inline fn Op.rsub(self, cells: [Int]) -> Op fails Stop {
   from self
+  claim if succeeds { @gives(@answer(:rsub, cells), result) }
+  claim if fails stop { @live == 1 and @stops(@answer(:rsub, cells), stop) }
 
   @give_checked(@y(cells).checked_sub(@x(cells)), :overflow)
 }
 
 inline fn Op.mul(self, cells: [Int]) -> Op fails Stop {
   from self
+  claim if succeeds { @gives(@answer(:mul, cells), result) }
+  claim if fails stop { @live == 1 and @stops(@answer(:mul, cells), stop) }
 
   @give_checked(@x(cells).checked_mul(@y(cells)), :overflow)
 }
 
 inline fn Op.div(self, cells: [Int]) -> Op fails Stop {
   from self
+  claim if succeeds { @gives(@answer(:div, cells), result) }
+  claim if fails stop { @stops(@answer(:div, cells), stop) }
 
   if @y(cells) == 0 { fail @stop(:division_by_zero) }
   @give_checked(@x(cells).checked_div(@y(cells)), :overflow)
@@ -173,6 +206,8 @@ inline fn Op.div(self, cells: [Int]) -> Op fails Stop {
 
 inline fn Op.rem(self, cells: [Int]) -> Op {
   from self
+  claim if succeeds { @gives(@answer(:rem, cells), result) }
+  claim if fails stop { @stops(@answer(:rem, cells), stop) }
 
   if @y(cells) == 0 { fail @stop(:division_by_zero) }
 
@@ -182,12 +217,18 @@ inline fn Op.rem(self, cells: [Int]) -> Op {
 
 inline fn Op.divk(self, cells: [Int]) -> Op {
   from self
+  claim if @has_reciprocal(cells) { @gives(@answer(:divk, cells), result) }
+
+  proof if @has_reciprocal(cells) {
+    quotient_is_exact(@x_in(cells), @own().constant, @own().shift, @y_in(cells))
+  }
 
   @give(quotient(@x(cells), @step().constant, @step().shift))
 }
 
 inline fn Op.remk(self, cells: [Int]) -> Op {
   from self
+  claim if @has_reciprocal(cells) { @gives(@answer(:remk, cells), result) }
 
   multiple = @divk(cells).result.checked_mul(@y(cells)) else panic("it's no larger than x")
   @give(@x(cells).checked_sub(multiple) else panic("it has x's sign"))
@@ -195,48 +236,59 @@ inline fn Op.remk(self, cells: [Int]) -> Op {
 
 inline fn Op.band(self, cells: [Int]) -> Op {
   from self
+  claim @gives(@answer(:band, cells), result)
 
   @give(@x(cells) & @y(cells))
 }
 
 inline fn Op.bor(self, cells: [Int]) -> Op {
   from self
+  claim @gives(@answer(:bor, cells), result)
 
   @give(@x(cells) | @y(cells))
 }
 
 inline fn Op.bxor(self, cells: [Int]) -> Op {
   from self
+  claim @gives(@answer(:bxor, cells), result)
 
   @give(@x(cells) ^ @y(cells))
 }
 
 inline fn Op.shl(self, cells: [Int]) -> Op {
   from self
+  claim if succeeds { @gives(@answer(:shl, cells), result) }
+  claim if fails stop { @stops(@answer(:shl, cells), stop) }
 
   @give(@x(cells) <<% @shift_count(cells))
 }
 
 inline fn Op.shr(self, cells: [Int]) -> Op {
   from self
+  claim if succeeds { @gives(@answer(:shr, cells), result) }
+  claim if fails stop { @stops(@answer(:shr, cells), stop) }
 
   @give(@x(cells) >> @shift_count(cells))
 }
 
 inline fn Op.cmp(self, cells: [Int]) -> Op {
   from self
+  claim @gives(@answer(:cmp, cells), result)
 
   @give(Int(@compares(cells)))
 }
 
 inline fn Op.cmpk(self, cells: [Int]) -> Op {
   from self
+  claim @gives(@answer(:cmpk, cells), result)
 
   @give(Int(@step().admits(@x(cells))))
 }
 
 inline fn Op.get(self, cells: [Int], arrays: [List<Int>]) -> Op fails Stop {
   from self
+  claim if succeeds { @gives(@item(arrays, @x_in(cells)), result) }
+  claim if fails stop { @live == 1 and @stops(@item(arrays, @x_in(cells)), stop) }
 
   @give_checked(arrays[@step().array].get(@x(cells)), :index_out_of_range)
 }
@@ -254,12 +306,26 @@ inline fn Op.compares(self, cells: [Int]) -> Bool {
 
 inline fn Op.set(self, cells: [Int], edit arrays: [List<Int>]) -> Op fails Stop {
   from self
+  claim if succeeds {
+    @is_followed_by(result) and @writes(@y_in(cells), @x_in(cells), old arrays, arrays)
+  }
+
+  claim if fails stop {
+    @stops(@item(arrays, @y_in(cells)), stop) and arrays == old arrays
+  }
 
   @write(edit arrays, @y(cells), @x(cells))
 }
 
 inline fn Op.setat(self, cells: [Int], edit arrays: [List<Int>]) -> Op fails Stop {
   from self
+  claim if succeeds {
+    @is_followed_by(result) and @writes(@x_in(cells), @y_in(cells), old arrays, arrays)
+  }
+
+  claim if fails stop {
+    @stops(@item(arrays, @x_in(cells)), stop) and arrays == old arrays
+  }
 
   @write(edit arrays, @x(cells), @y(cells))
 }
@@ -274,12 +340,18 @@ inline fn Op.write(self, edit arrays: [List<Int>], index: Int, value: Int) -> Op
 
 inline fn Op.when(self, cells: [Int], count: fn(Size, Size)) -> Op fails Stop {
   from self
+  spec jumps = @live == 1 and @passes(:cmp, cells)
+  claim if succeeds { @masks(jumps, result) }
+  claim if fails stop { jumps and @is_out_of_jumps(stop) }
 
   @skip_rest_if(@compares(cells), count)
 }
 
 inline fn Op.whenk(self, cells: [Int], count: fn(Size, Size)) -> Op fails Stop {
   from self
+  spec jumps = @live == 1 and @passes(:jk, cells)
+  claim if succeeds { @masks(jumps, result) }
+  claim if fails stop { jumps and @is_out_of_jumps(stop) }
 
   @skip_rest_if(@step().admits(@x(cells)), count)
 }
@@ -296,6 +368,9 @@ inline fn Op.skip_rest_if(self, holds: Bool, count: fn(Size, Size)) -> Op fails 
 
 // Any other jump is its dispatch's last step.
 inline fn Op.jump(self) -> Cursor fails Stop {
+  claim if succeeds { @branches(true, result) }
+  claim if fails stop { @is_out_of_jumps(stop) }
+
   if @jumps_left == 0 { fail @stop(:too_many_jumps) }
   Cursor { next: @step().target, jumps_left: @jumps_left - 1 }
 }
@@ -345,10 +420,51 @@ inline fn Op.jump_if(self, is_taken: Bool) -> Cursor fails Stop {
   if is_taken { @jump() } else { @skip().go_on() }
 }
 
-inline fn Op.jeq(self, cells: [Int]) -> Cursor fails Stop { @jump_if(@x(cells) == @y(cells)) }
-inline fn Op.jne(self, cells: [Int]) -> Cursor fails Stop { @jump_if(@x(cells) != @y(cells)) }
-inline fn Op.jlt(self, cells: [Int]) -> Cursor fails Stop { @jump_if(@x(cells) < @y(cells)) }
-inline fn Op.jle(self, cells: [Int]) -> Cursor fails Stop { @jump_if(@x(cells) <= @y(cells)) }
-inline fn Op.jgt(self, cells: [Int]) -> Cursor fails Stop { @jump_if(@x(cells) > @y(cells)) }
-inline fn Op.jge(self, cells: [Int]) -> Cursor fails Stop { @jump_if(@x(cells) >= @y(cells)) }
-inline fn Op.jk(self, cells: [Int]) -> Cursor fails Stop { @jump_if(@step().admits(@x(cells))) }
+inline fn Op.jeq(self, cells: [Int]) -> Cursor fails Stop {
+  claim if succeeds { @branches(@passes(:jeq, cells), result) }
+  claim if fails stop { @passes(:jeq, cells) and @is_out_of_jumps(stop) }
+
+  @jump_if(@x(cells) == @y(cells))
+}
+
+inline fn Op.jne(self, cells: [Int]) -> Cursor fails Stop {
+  claim if succeeds { @branches(@passes(:jne, cells), result) }
+  claim if fails stop { @passes(:jne, cells) and @is_out_of_jumps(stop) }
+
+  @jump_if(@x(cells) != @y(cells))
+}
+
+inline fn Op.jlt(self, cells: [Int]) -> Cursor fails Stop {
+  claim if succeeds { @branches(@passes(:jlt, cells), result) }
+  claim if fails stop { @passes(:jlt, cells) and @is_out_of_jumps(stop) }
+
+  @jump_if(@x(cells) < @y(cells))
+}
+
+inline fn Op.jle(self, cells: [Int]) -> Cursor fails Stop {
+  claim if succeeds { @branches(@passes(:jle, cells), result) }
+  claim if fails stop { @passes(:jle, cells) and @is_out_of_jumps(stop) }
+
+  @jump_if(@x(cells) <= @y(cells))
+}
+
+inline fn Op.jgt(self, cells: [Int]) -> Cursor fails Stop {
+  claim if succeeds { @branches(@passes(:jgt, cells), result) }
+  claim if fails stop { @passes(:jgt, cells) and @is_out_of_jumps(stop) }
+
+  @jump_if(@x(cells) > @y(cells))
+}
+
+inline fn Op.jge(self, cells: [Int]) -> Cursor fails Stop {
+  claim if succeeds { @branches(@passes(:jge, cells), result) }
+  claim if fails stop { @passes(:jge, cells) and @is_out_of_jumps(stop) }
+
+  @jump_if(@x(cells) >= @y(cells))
+}
+
+inline fn Op.jk(self, cells: [Int]) -> Cursor fails Stop {
+  claim if succeeds { @branches(@passes(:jk, cells), result) }
+  claim if fails stop { @passes(:jk, cells) and @is_out_of_jumps(stop) }
+
+  @jump_if(@step().admits(@x(cells)))
+}
