@@ -32,6 +32,16 @@ pub fn Builder.label(edit self) -> Label {
 
 // Puts the label before the next instruction.
 pub fn Builder.place(edit self, label: Label) fails BuildError {
+  spec is_unplaced = Int(label) < (old @places).size and (old @places)[Int(label)] is none
+
+  claim succeeds == is_unplaced and @instructions == old @instructions
+  claim @places
+    == if is_unplaced {
+      (old @places).with_item_at(Int(label), some(@instructions.size))
+    } else {
+      old @places
+    }
+
   at = @position()
   edit place = @places.get(Int(label)) else fail BuildError { at, mistake: :unknown_label }
   if place is not none { fail BuildError { at, mistake: :label_placed_twice } }
@@ -44,5 +54,11 @@ pub fn Builder.emit(edit self, instructions: [Instruction]) { @instructions.exte
 pub fn Builder.position(self) -> Size { @instructions.size }
 
 pub fn Builder.finish(take self) -> Program fails BuildError {
+  claim if succeeds {
+    result.origin is :unfused(listing)
+      and listing.instructions == old @instructions + [:halt]
+      and listing.places == old @places
+  }
+
   program.of_listing(Listing(take @instructions, take @places, @variable_count, @array_count))
 }

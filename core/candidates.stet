@@ -36,7 +36,7 @@ pub fn find_candidates(listing: Listing, steps: [Step], counts: [Size]) -> List<
   }
 
   prove every from in 0..listing.instructions.size {
-    if listing.target(from) is some(to) and to < is_landing.size { is_landing[to] }
+    if listing.landing_of(from) is some(to) and to < is_landing.size { is_landing[to] }
   }
 
   found
@@ -106,7 +106,7 @@ pub spec fn is_sound(start: Size, end: Size, saved: Int, listing: Listing, count
   start < end <= counts.size
     and saved == counts[start + 1..end].sum(count => Int(count))
     and every from in 0..listing.instructions.size {
-      if listing.target(from) is some(to) { to <= start or to >= end }
+      if listing.landing_of(from) is some(to) { to <= start or to >= end }
     }
 }
 

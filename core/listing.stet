@@ -27,7 +27,7 @@ pub type Listing {
   // The number of values on the stack before each instruction, or none if no path reaches it.
   pub readonly heights: List<Size?>,
   // The position of each label.
-  places: List<Size?>,
+  pub readonly places: List<Size?>,
 }
 
 // Adds a final halt, so that a program can run off its end or jump there.
@@ -37,6 +37,20 @@ pub fn Listing.new(
   variable_count: Size,
   array_count: Size,
 ) -> Listing fails BuildError {
+  claim if succeeds {
+    result.instructions == old instructions + [:halt] and result.places == old places
+  }
+
+  claim if succeeds {
+    result.variable_count == variable_count and result.array_count == array_count
+  }
+
+  claim if succeeds {
+    every instruction in result.instructions { result.knows_names(instruction) }
+  }
+
+  claim if succeeds { result.has_heights(result.heights) }
+
   instructions.push(:halt)
   var listing = Listing { instructions, variable_count, array_count, heights: [], places }
   for at, instruction in listing.instructions {
@@ -47,14 +61,31 @@ pub fn Listing.new(
   listing
 }
 
+// If the instruction at this position is a jump, this is where its label was placed.
+pub spec fn Listing.landing_of(self, at: Int) -> Size? {
+  instruction = @instructions.get(at) else return none
+  match instruction {
+    :jump(label) | :jump_if(label) | :jump_unless(label) => if Int(label) < @places.size {
+      @places[Int(label)]
+    } else {
+      none
+    }
+    else => none
+  }
+}
+
 // Returns the position that the instruction at this one may jump to.
-pub fn Listing.target(self, at: Size) -> Size? { @places[Int(try @instructions[at].label())] }
+pub fn Listing.target(self, at: Size) -> Size? {
+  claim result == @landing_of(at)
+
+  @places[Int(try @instructions[at].label())]
+}
 
 // Says for each instruction whether a jump can land on it.
 pub fn Listing.landings(self) -> List<Bool> {
   claim result.size == @instructions.size
   claim every to in 0..result.size {
-    result[to] == any from in 0..@instructions.size { @target(from) == to }
+    result[to] == any from in 0..@instructions.size { @landing_of(from) == to }
   }
 
   var is_landing = List.filled(@instructions.size, false)
@@ -66,6 +97,8 @@ pub fn Listing.landings(self) -> List<Bool> {
 }
 
 fn Listing.naming_mistake(self, instruction: Instruction) -> Mistake? {
+  claim (result is none) == @knows_names(instruction)
+
   if instruction is :load(variable) | :store(variable) and Int(variable) >= @variable_count {
     return :unknown_variable
   }
@@ -81,9 +114,14 @@ fn Listing.naming_mistake(self, instruction: Instruction) -> Mistake? {
 
 // Follows every path from the start, and visits each instruction once.
 fn Listing.find_heights(self) -> List<Size?> fails BuildError {
+  claim if succeeds { @has_heights(result) }
+
   var heights = List<Size?>.filled(@instructions.size, none)
   var arrivals: List<(Size, Size)> = [(0, 0)]
   while arrivals.pop() is some((at, height)) {
+    invariant heights.size == @instructions.size and is_expected(0, 0, heights, arrivals)
+    invariant every from in 0..heights.size { @hands_on(from, heights, arrivals) }
+
     if heights[at] is some(known) {
       if known != height { fail BuildError { at, mistake: :uneven_stack } }
       continue
@@ -98,4 +136,38 @@ fn Listing.find_heights(self) -> List<Size?> fails BuildError {
   }
 
   heights
+}
+
+spec fn Listing.knows_names(self, instruction: Instruction) -> Bool {
+  match instruction {
+    :load(variable) | :store(variable) => Int(variable) < @variable_count
+    :get(array) | :set(array) | :size(array) => Int(array) < @array_count
+    :jump(label) | :jump_if(label) | :jump_unless(label) =>
+      Int(label) < @places.size and @places[Int(label)] is not none
+    else => true
+  }
+}
+
+// The stack starts empty, and on every path it has these heights, and enough for each instruction.
+pub spec fn Listing.has_heights(self, heights: [Size?]) -> Bool {
+  heights.size == @instructions.size
+    and is_expected(0, 0, heights, [])
+    and every at in 0..heights.size { @hands_on(at, heights, []) }
+}
+
+spec fn Listing.hands_on(self, at: Int, heights: [Size?], arrivals: [(Size, Size)]) -> Bool {
+  require 0 <= at < heights.size, heights.size == @instructions.size
+
+  height = heights[at] else return true
+  instruction = @instructions[at]
+  after = height - instruction.pops + instruction.pushes
+  height >= instruction.pops
+    and (instruction is :jump(_) | :halt or is_expected(at + 1, after, heights, arrivals))
+    and if @landing_of(at) is some(to) { is_expected(to, after, heights, arrivals) }
+}
+
+// The position has this height, or is waiting to be visited with it.
+spec fn is_expected(at: Int, height: Int, heights: [Size?], arrivals: [(Size, Size)]) -> Bool {
+  (0 <= at < heights.size and heights[at] is some(known) and known == height)
+    or any arrival in arrivals { arrival.0 == at and arrival.1 == height }
 }

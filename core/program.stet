@@ -11,9 +11,9 @@ pub const no_jump_limit: Size = 1 << 56
 
 // An unfused program is usually given a trial, which shares its parts. A fused one is usually kept
 // for longer, and only needs its instructions if it's tried again.
-type Origin = unfused(Frozen<Listing>) | fused(Packed)
+internal type Origin = unfused(Frozen<Listing>) | fused(Packed)
 
-pub type Program { internal executable: Frozen<Executable>, origin: Origin }
+pub type Program { internal executable: Frozen<Executable>, internal origin: Origin }
 
 pub fn of_listing(take listing: Listing) -> Program {
   Program { executable: Frozen.of(unfused(listing)), origin: :unfused(Frozen.of(listing)) }

@@ -231,7 +231,7 @@ fn Translator.branch(
   comparison: Comparison,
   right: Operand,
 ) -> Step {
-  claim result.opcode.is_jump() and listing.target(at) == Size(result.target)
+  claim result.opcode.is_jump() and listing.landing_of(at) == Size(result.target)
   claim every cells: List<Int> {
     holds = comparison.holds(left.value(cells), right.value(cells))
     if @is_set_up(cells) {
