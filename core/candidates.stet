@@ -16,7 +16,7 @@ pub data Candidate { opcode: Opcode, start: Size, end: Size, saved: Int } where 
 pub fn find_candidates(listing: Listing, steps: [Step], counts: [Size]) -> List<Candidate> {
   require counts.size == listing.instructions.size, steps.size == counts.size
   claim every found in result {
-    is_sound(found.start, found.end, found.saved, listing, counts)
+    is_sound(found.start, found.end, found.saved, listing, counts) and has_step(found, steps)
   }
 
   claim every i in 0..result.size {
@@ -26,7 +26,9 @@ pub fn find_candidates(listing: Listing, steps: [Step], counts: [Size]) -> List<
   is_landing = listing.landings()
   var found = List<Candidate>(), start = 0
   while start < steps.size {
-    invariant every one in found { one.start < start and is_clear(one, is_landing, counts) }
+    invariant every one in found {
+      one.start < start and is_clear(one, is_landing, counts) and has_step(one, steps)
+    }
 
     if counts[start] > 0 {
       add_candidates(start, listing, steps, is_landing, counts, edit found)
@@ -55,7 +57,7 @@ fn add_candidates(
 
   claim found.size >= before.size and every i in 0..before.size { found[i] == before[i] }
   claim every i in before.size..found.size {
-    found[i].start == start and is_clear(found[i], is_landing, counts)
+    found[i].start == start and is_clear(found[i], is_landing, counts) and has_step(found[i], steps)
   }
 
   var matcher = Matcher(), end = start, saved = 0
@@ -92,6 +94,7 @@ fn add_candidates(
 // Returns the position after the next step that isn't a skip, and after its store if it has one.
 fn end_of_step(from: Size, listing: Listing, steps: [Step]) -> Size {
   claim from < result <= steps.size
+  claim any at in from..result { steps[at].opcode != :skip }
 
   var end = from + 1
   while steps[end - 1].opcode == :skip { end += 1 }
@@ -119,4 +122,9 @@ spec fn is_clear_to(end: Int, start: Size, saved: Int, is_landing: [Bool], count
     and end <= is_landing.size
     and saved == counts[start + 1..end].sum(count => Int(count))
     and every at in start + 1..end { not is_landing[at] }
+}
+
+pub spec fn has_step(candidate: Candidate, steps: [Step]) -> Bool {
+  candidate.end <= steps.size
+    and any at in candidate.start..candidate.end { steps[at].opcode != :skip }
 }

@@ -8,7 +8,16 @@ import ./step { Code, Step }
 pub data Executable { frame: Frame, code: Code }
 
 // If the code isn't fused, these are the instructions' steps, one for each.
-pub fn Executable.singles(self) -> [Step] { @code.steps[..@code.positions.size] }
+pub fn Executable.singles(self) -> [Step] {
+  claim result == @own_steps()
+
+  @code.steps[..@code.positions.size]
+}
+
+// The steps, without the spare ones.
+pub spec fn Executable.own_steps(self) -> [Step] {
+  @code.steps[..min(@code.positions.size, @code.steps.size)]
+}
 
 // A program's variables and arrays. They keep their values from one run to the next.
 pub type Memory { variables: List<Int>, arrays: List<List<Int>> }

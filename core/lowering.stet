@@ -5,18 +5,24 @@ import ./executable { Executable }
 import ./frame { Frame }
 import ./listing { Listing }
 import ./step { Code, Step, max_steps }
-import ./translation { Translation, translate }
+import ./translation { Translation, jumps_as_listed, translate }
 
 // Makes a dispatch of each instruction.
 pub fn unfused(listing: Listing) -> Executable {
+  claim jumps_as_listed(result.own_steps(), listing)
+  claim every at, position in result.code.positions { position == at }
+
   Translation { steps, frame } = translate(listing)
   positions = List.filled_by(steps.size, at => u32(at))
   padded(frame, steps, positions)
 }
 
-// Makes one dispatch of each site, and keeps that of each other instruction. The sites are in
-// order, and don't overlap.
+// Makes one dispatch of each site, and keeps that of each other instruction.
 pub fn fused(original: Executable, sites: [Candidate]) -> Executable {
+  proved require are_sites_of(original.own_steps(), sites)
+  claim is_fusion(result.code, original.own_steps(), sites)
+  claim identical(result.frame, original.frame)
+
   singles = original.singles()
   var step_count = singles.size
   for site in sites {
@@ -28,10 +34,29 @@ pub fn fused(original: Executable, sites: [Candidate]) -> Executable {
   positions.reserve_exact(step_count)
   var at = 0, next_site = 0
   while at < singles.size {
+    invariant 0 <= at <= singles.size and 0 <= next_site <= sites.size
+    invariant every i, site in sites {
+      if i < next_site { site.end <= at } else { at <= site.start }
+    }
+
+    invariant steps.size == step_of(at, singles, sites) and positions.size == steps.size
+    invariant step_at.size == singles.size
+    invariant every p, step in step_at { step is none or step == step_of(p, singles, sites) }
+    invariant every p in 0..at { is_copied(p, steps, positions, singles, sites) }
+    invariant every site in sites[..next_site] {
+      steps.get(step_of(site.start, singles, sites))?.opcode == site.opcode
+    }
+
     first = steps.size
     step_at[at] = u32(first)
     if sites.get(next_site) is some(site) and site.start == at {
       for position in at..site.end {
+        invariant steps.size == step_of(position, singles, sites) and positions.size == steps.size
+        invariant every p in 0..position { is_copied(p, steps, positions, singles, sites) }
+        invariant every done in sites[..next_site] {
+          steps.get(step_of(done.start, singles, sites))?.opcode == done.opcode
+        }
+
         if singles[position].opcode == :skip { continue }
         steps.push(singles[position])
         positions.push(u32(position))
@@ -47,17 +72,117 @@ pub fn fused(original: Executable, sites: [Candidate]) -> Executable {
     }
   }
 
-  for edit step in steps {
+  spec copied = steps
+  for k, edit step in steps {
+    invariant steps.size == copied.size and every j in k..steps.size { steps[j] == copied[j] }
+    invariant every j in 0..k {
+      steps[j] == Step { ..copied[j], target: steps[j].target }
+        and steps[j].target == step_of(copied[j].target, singles, sites)
+    }
+
     step.target = step_at[step.target] else panic("no site swallows a jump's target")
+  }
+
+  prove every p, single in singles {
+    k = step_of(p, singles, sites)
+    if is_kept(p, singles, sites) {
+      is_copied(p, copied, positions, singles, sites)
+        and has_step(k, p, steps, positions, singles, sites)
+        and steps[k].target == step_of(single.target, singles, sites)
+    }
   }
 
   padded(original.frame, steps, positions)
 }
 
 fn padded(take frame: Frame, take steps: List<Step>, take positions: List<u32>) -> Executable {
+  claim result.code.steps.size == (old steps).size + max_steps
+  claim every k, step in old steps { result.code.steps[k] == step }
+  claim result.code.positions == old positions and identical(result.frame, old frame)
+
   steps.grow_by(max_steps, Step { opcode: :halt })
 
   // There's always an array, for a step's unused field to name.
   array_count = max(frame.array_count, 1)
   Executable { code: Code { steps, positions, cell_count: frame.cell_count(), array_count }, frame }
+}
+
+// The sites are in order and don't overlap, and each has a step that isn't a skip.
+pub spec fn are_sites_of(singles: [Step], sites: [Candidate]) -> Bool {
+  every i, site in sites {
+    site.end <= singles.size
+      and (any at in site.start..site.end { singles[at].opcode != :skip })
+      and every j in 0..i { sites[j].end <= site.start }
+  }
+}
+
+// The code has the singles in order, but for the skips in sites. Each still names its own position.
+// Nothing in them has changed but each site's first opcode, and the number of each jump's target.
+pub spec fn is_fusion(code: Code, singles: [Step], sites: [Candidate]) -> Bool {
+  code.positions.size == step_of(singles.size, singles, sites)
+    and (every site in sites {
+      code.steps.get(step_of(site.start, singles, sites))?.opcode == site.opcode
+    })
+    and every at, single in singles {
+      k = step_of(at, singles, sites)
+      if is_kept(at, singles, sites) {
+        has_step(k, at, code.steps, code.positions, singles, sites)
+          and code.steps[k].target == step_of(single.target, singles, sites)
+      }
+    }
+}
+
+// The first step of the fused code that's for this position or a later one.
+pub spec fn step_of(at: Int, singles: [Step], sites: [Candidate]) -> Int {
+  claim 0 <= result <= max(at, 0)
+
+  if at <= 0 {
+    0
+  } else {
+    step_of(at - 1, singles, sites) + Int(is_kept(at - 1, singles, sites))
+  }
+}
+
+spec fn is_kept(at: Int, singles: [Step], sites: [Candidate]) -> Bool {
+  0 <= at < singles.size
+    and (singles[at].opcode != :skip or every site in sites { not site.start <= at < site.end })
+}
+
+spec fn has_step(
+  k: Int,
+  at: Int,
+  steps: [Step],
+  positions: [u32],
+  singles: [Step],
+  sites: [Candidate],
+) -> Bool {
+  0 <= k < steps.size
+    and k < positions.size
+    and 0 <= at < singles.size
+    and positions[k] == at
+    and steps[k] == Step { ..singles[at], opcode: steps[k].opcode, target: steps[k].target }
+    and (steps[k].opcode == singles[at].opcode
+      or any site in sites { step_of(site.start, singles, sites) == k })
+}
+
+// The step is in place, though its target is still a position.
+spec fn is_copied(
+  at: Int,
+  steps: [Step],
+  positions: [u32],
+  singles: [Step],
+  sites: [Candidate],
+) -> Bool {
+  k = step_of(at, singles, sites)
+  if is_kept(at, singles, sites) {
+    has_step(k, at, steps, positions, singles, sites) and steps[k].target == singles[at].target
+  }
+}
+
+proof fn steps_are_in_order(before: Int, at: Int, singles: [Step], sites: [Candidate]) {
+  about step_of(before, singles, sites), step_of(at, singles, sites)
+  claim if 0 <= before < at {
+    step_of(before, singles, sites) + Int(is_kept(before, singles, sites))
+      <= step_of(at, singles, sites)
+  }
 }

@@ -5,6 +5,7 @@ import ./listing { Listing }
 import ./lowering { unfused }
 import ./machine { Fault }
 import ./packing { Packed }
+import ./translation { jumps_as_listed }
 
 // At a nanosecond for each jump, a run would take over two years to reach this.
 pub const no_jump_limit: Size = 1 << 56
@@ -13,7 +14,11 @@ pub const no_jump_limit: Size = 1 << 56
 // for longer, and only needs its instructions if it's tried again.
 internal type Origin = unfused(Frozen<Listing>) | fused(Packed)
 
-pub type Program { internal executable: Frozen<Executable>, internal origin: Origin }
+pub type Program {
+  internal readonly executable: Frozen<Executable>,
+  internal readonly origin: Origin,
+}
+  claim if @origin is :unfused(listing) { jumps_as_listed(@executable.own_steps(), listing.value) }
 
 pub fn of_listing(take listing: Listing) -> Program {
   Program { executable: Frozen.of(unfused(listing)), origin: :unfused(Frozen.of(listing)) }
@@ -25,6 +30,8 @@ pub fn of_fused(listing: Listing, take executable: Executable) -> Program {
 
 // Returns the instructions, and the code that has a dispatch for each of them.
 internal fn Program.original(self) -> (Frozen<Listing>, Frozen<Executable>) {
+  claim jumps_as_listed(result.1.own_steps(), result.0.value)
+
   match @origin {
     :unfused(listing) => (listing, @executable)
     :fused(packed) => {

@@ -16,15 +16,35 @@ import ./step { Cell, Step, max_steps }
 pub data Translation { steps: List<Step>, frame: Frame }
 
 pub fn translate(listing: Listing) -> Translation {
+  claim jumps_as_listed(result.steps, listing)
+
   frame = Frame(listing)
   var translator = Translator { makers: List.filled(frame.stack_size, 0), frame }
   translator.steps.reserve_exact(listing.instructions.size + max_steps)
   is_landing = listing.landings()
   while translator.steps.size < listing.instructions.size {
+    invariant translator.steps.size <= listing.instructions.size
+    invariant every at, step in translator.steps { jumps_as(step, listing, at) }
+
     translator.translate_next(listing, is_landing)
   }
 
   Translation { steps: take translator.steps, frame: take translator.frame }
+}
+
+// There's a single step for each instruction. One that can be reached is a jump just if its
+// instruction is, and goes to where that one's label was placed.
+pub spec fn jumps_as_listed(steps: [Step], listing: Listing) -> Bool {
+  steps.size == listing.instructions.size
+    and every at, step in steps { jumps_as(step, listing, at) }
+}
+
+spec fn jumps_as(step: Step, listing: Listing, at: Int) -> Bool {
+  if step.opcode.is_jump() {
+    listing.landing_of(at) == Size(step.target)
+  } else {
+    step.target == 0 and (listing.landing_of(at) is none or listing.heights.get(at) == some(none))
+  }
 }
 
 type Translator {
@@ -55,6 +75,11 @@ spec fn Translator.is_set_up(self, cells: [Int]) -> Bool {
 }
 
 fn Translator.translate_next(edit self, listing: Listing, is_landing: [Bool]) {
+  proved require @steps.size < listing.instructions.size
+  proved require every at, step in @steps { jumps_as(step, listing, at) }
+  claim every at, step in @steps { jumps_as(step, listing, at) }
+  claim @steps.size <= listing.instructions.size
+
   at = @steps.size
   if is_landing[at] { @fence = at }
 

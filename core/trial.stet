@@ -5,10 +5,11 @@ import ./catalog { Site, fusion_of }
 import ./choice { choose, is_plan, total }
 import ./executable { Executable, Memory }
 import ./listing { Listing }
-import ./lowering
+import ./lowering { is_fusion, step_of }
 import ./machine { Fault }
 import ./program { Program, no_jump_limit, of_fused }
 import ./tally { Tally }
+import ./translation { jumps_as_listed }
 
 pub type Trial {
   listing: Frozen<Listing>,
@@ -19,6 +20,7 @@ pub type Trial {
   // How often each instruction has run. One that failed counts as having run.
   pub readonly counts: List<Size>,
 }
+  claim jumps_as_listed(@original.own_steps(), @listing.value)
 
 // Instructions that ran one after another, by their words, as in "load push add".
 pub data Sequence { words: Text, runs: Int }
@@ -78,6 +80,22 @@ pub fn Trial.hottest_sequences(self, size: Size) -> List<Sequence> {
 // Fuses the sites that save the most dispatches on the counts so far.
 pub fn Trial.fuse(self) -> Fused {
   spec candidates = find_candidates(@listing.value, @original.singles(), @counts)
+  spec plan = choose(candidates)
+  spec singles = @original.own_steps()
+
+  // The program has just the sites that are reported, and is otherwise the original.
+  claim is_fusion(result.program.executable.code, singles, plan)
+  claim identical(result.program.executable.frame, @original.frame)
+  claim result.sites.size == plan.size
+    and every i, site in result.sites { site.start == plan[i].start and site.end == plan[i].end }
+
+  // In it, each jump that can be reached still goes to where the host placed its label.
+  claim every at, height in @listing.heights {
+    if height is not none and @listing.landing_of(at) is some(to) {
+      jump = result.program.executable.code.steps.get(step_of(at, singles, plan))
+      jump is some(step) and step.target == step_of(to, singles, plan)
+    }
+  }
 
   claim every site in result.sites {
     is_sound(site.start, site.end, site.saved, @listing.value, @counts)
