@@ -1,7 +1,7 @@
 // The search for the places where an opcode fits.
 
 import ./listing { Listing }
-import ./matching { Matcher }
+import ./matching { Matcher, allows, has_size }
 import ./opcode { Opcode }
 import ./step { Step }
 
@@ -15,8 +15,9 @@ pub data Candidate { opcode: Opcode, start: Size, end: Size, saved: Int } where 
 // them, since a skip could save nothing more in another site.
 pub fn find_candidates(listing: Listing, steps: [Step], counts: [Size]) -> List<Candidate> {
   require counts.size == listing.instructions.size, steps.size == counts.size
-  claim every found in result {
-    is_sound(found.start, found.end, found.saved, listing, counts) and has_step(found, steps)
+  claim every found in result { is_fusable(found, listing, steps, counts) }
+  claim every site: Candidate {
+    if is_fusable(site, listing, steps, counts) and site.saved > 0 { is_offered(site, result) }
   }
 
   claim every i in 0..result.size {
@@ -24,10 +25,26 @@ pub fn find_candidates(listing: Listing, steps: [Step], counts: [Size]) -> List<
   }
 
   is_landing = listing.landings()
+  prove every site: Candidate {
+    is_fusable(site, listing, steps, counts)
+      == (is_match(site, listing, steps, is_landing, counts)
+        and is_cut(site.start, listing, steps)
+        and counts[site.start] > 0)
+  } by {
+    landings_are_clear(site, listing, is_landing)
+  }
+
   var found = List<Candidate>(), start = 0
   while start < steps.size {
+    invariant 0 <= start and is_cut(start, listing, steps)
     invariant every one in found {
-      one.start < start and is_clear(one, is_landing, counts) and has_step(one, steps)
+      one.start < start and is_fusable(one, listing, steps, counts)
+    }
+
+    invariant every site: Candidate {
+      if is_fusable(site, listing, steps, counts) and site.saved > 0 and site.start < start {
+        is_offered(site, found)
+      }
     }
 
     if counts[start] > 0 {
@@ -35,10 +52,6 @@ pub fn find_candidates(listing: Listing, steps: [Step], counts: [Size]) -> List<
     }
 
     start = end_of_step(start, listing, steps)
-  }
-
-  prove every from in 0..listing.instructions.size {
-    if listing.landing_of(from) is some(to) and to < is_landing.size { is_landing[to] }
   }
 
   found
@@ -53,11 +66,20 @@ fn add_candidates(
   edit found: List<Candidate>,
 ) {
   require counts.size == steps.size, is_landing.size == steps.size
+  proved require is_cut(start, listing, steps)
   spec before = old found
 
   claim found.size >= before.size and every i in 0..before.size { found[i] == before[i] }
   claim every i in before.size..found.size {
-    found[i].start == start and is_clear(found[i], is_landing, counts) and has_step(found[i], steps)
+    found[i].start == start and is_match(found[i], listing, steps, is_landing, counts)
+  }
+
+  claim every site: Candidate {
+    if site.start == start
+        and site.saved > 0
+        and is_match(site, listing, steps, is_landing, counts) {
+      is_offered(site, found)
+    }
   }
 
   var matcher = Matcher(), end = start, saved = 0
@@ -65,13 +87,46 @@ fn add_candidates(
   // A jump that isn't the last step has to land just after the candidate.
   var inner_target: Size? = none
   while end < steps.size {
+    invariant start <= end <= steps.size and is_cut(end, listing, steps)
+    invariant if end == start {
+      saved == 0
+    } else {
+      is_clear_to(end, start, saved, is_landing, counts)
+    }
+
+    invariant has_seen(matcher, steps, start, end) and has_targets(inner_target, steps, start, end)
+    invariant found.size >= before.size and every i in 0..before.size { found[i] == before[i] }
+    invariant every i in before.size..found.size {
+      found[i].start == start and is_match(found[i], listing, steps, is_landing, counts)
+    }
+
+    invariant every site: Candidate {
+      if site.start == start
+          and site.saved > 0
+          and site.end <= end
+          and is_match(site, listing, steps, is_landing, counts) {
+        is_offered(site, found)
+      }
+    }
+
     next_end = end_of_step(end, listing, steps)
     for at in end..next_end {
-      invariant (at == start and saved == 0) or is_clear_to(at, start, saved, is_landing, counts)
+      invariant if at == start {
+        saved == 0
+      } else {
+        is_clear_to(at, start, saved, is_landing, counts)
+      }
+
+      invariant has_seen(matcher, steps, start, at) and has_targets(inner_target, steps, start, at)
 
       if steps[at].opcode != :skip and not matcher.advance(steps[at]) { return }
       if at == start { continue }
       if is_landing[at] { return }
+      if steps[at - 1].opcode.is_jump() {
+        target = steps[at - 1].target
+        if (inner_target else target) != target { return }
+        inner_target = target
+      }
 
       // Each run of an instruction but the first is a dispatch that the fusion doesn't need. That's
       // exact even if a run failed or jumped out partway through.
@@ -82,19 +137,14 @@ fn add_candidates(
     if saved > 0 and (inner_target else end) == end and matcher.opcode() is some(opcode) {
       found.push(Candidate { opcode, start, end, saved })
     }
-
-    if steps[end - 1].opcode.is_jump() {
-      target = steps[end - 1].target
-      if (inner_target else target) != target { return }
-      inner_target = target
-    }
   }
 }
 
 // Returns the position after the next step that isn't a skip, and after its store if it has one.
 fn end_of_step(from: Size, listing: Listing, steps: [Step]) -> Size {
-  claim from < result <= steps.size
-  claim any at in from..result { steps[at].opcode != :skip }
+  proved require is_cut(from, listing, steps)
+  claim from < result <= steps.size and is_cut(result, listing, steps)
+  claim every at in from + 1..result { not is_cut(at, listing, steps) }
 
   var end = from + 1
   while steps[end - 1].opcode == :skip { end += 1 }
@@ -102,6 +152,15 @@ fn end_of_step(from: Size, listing: Listing, steps: [Step]) -> Size {
   has_store =
     end < steps.size and steps[end].opcode == :skip and listing.instructions[end] is :store(_)
   end + Int(has_store)
+}
+
+// The site starts at code that ran and is made of whole steps, and its opcode can do them.
+pub spec fn is_fusable(site: Candidate, listing: Listing, steps: [Step], counts: [Size]) -> Bool {
+  is_sound(site.start, site.end, site.saved, listing, counts)
+    and counts[site.start] > 0
+    and is_cut(site.start, listing, steps)
+    and is_cut(site.end, listing, steps)
+    and fits(site, steps)
 }
 
 // No jump lands inside start..end, and it saves each run of its instructions but the first.
@@ -113,8 +172,65 @@ pub spec fn is_sound(start: Size, end: Size, saved: Int, listing: Listing, count
     }
 }
 
-spec fn is_clear(candidate: Candidate, is_landing: [Bool], counts: [Size]) -> Bool {
-  is_clear_to(candidate.end, candidate.start, candidate.saved, is_landing, counts)
+// The steps that aren't skips are the opcode's pattern, and a jump before the last goes to the end.
+pub spec fn fits(site: Candidate, steps: [Step]) -> Bool {
+  site.end <= steps.size
+    and begins_with(site.opcode, steps, site.start, site.end)
+    and has_size(site.opcode, depth_at(site.end, steps, site.start))
+    and every at in site.start..site.end - 1 {
+      if steps[at].opcode.is_jump() { steps[at].target == site.end }
+    }
+}
+
+// A candidate was found for just these instructions, though it may have another opcode.
+pub spec fn is_offered(site: Candidate, offered: [Candidate]) -> Bool {
+  any one in offered {
+    one.start == site.start and one.end == site.end and one.saved == site.saved
+  }
+}
+
+// The position doesn't part a step from the skips before it, or from its store.
+spec fn is_cut(at: Int, listing: Listing, steps: [Step]) -> Bool {
+  at == 0
+    or is_stored(at - 1, listing, steps)
+    or (0 < at <= steps.size
+      and steps[at - 1].opcode != :skip
+      and not is_stored(at, listing, steps))
+}
+
+spec fn is_stored(at: Int, listing: Listing, steps: [Step]) -> Bool {
+  0 < at < min(steps.size, listing.instructions.size)
+    and steps[at - 1].opcode != :skip
+    and steps[at].opcode == :skip
+    and listing.instructions[at] is :store(_)
+}
+
+spec fn begins_with(opcode: Opcode, steps: [Step], start: Int, end: Int) -> Bool {
+  require 0 <= start <= end <= steps.size
+
+  every at in start..end {
+    steps[at].opcode == :skip or allows(opcode, depth_at(at, steps, start), steps[at])
+  }
+}
+
+spec fn depth_at(at: Int, steps: [Step], start: Int) -> Int {
+  require 0 <= start <= at <= steps.size
+
+  steps[start..at].count(step => step.opcode != :skip)
+}
+
+// The rest is for the search's proof.
+
+spec fn is_match(
+  site: Candidate,
+  listing: Listing,
+  steps: [Step],
+  is_landing: [Bool],
+  counts: [Size],
+) -> Bool {
+  is_clear_to(site.end, site.start, site.saved, is_landing, counts)
+    and is_cut(site.end, listing, steps)
+    and fits(site, steps)
 }
 
 spec fn is_clear_to(end: Int, start: Size, saved: Int, is_landing: [Bool], counts: [Size]) -> Bool {
@@ -124,7 +240,36 @@ spec fn is_clear_to(end: Int, start: Size, saved: Int, is_landing: [Bool], count
     and every at in start + 1..end { not is_landing[at] }
 }
 
-pub spec fn has_step(candidate: Candidate, steps: [Step]) -> Bool {
-  candidate.end <= steps.size
-    and any at in candidate.start..candidate.end { steps[at].opcode != :skip }
+spec fn has_seen(matcher: Matcher, steps: [Step], start: Int, end: Int) -> Bool {
+  0 <= start <= end <= steps.size
+    and matcher.depth == depth_at(end, steps, start)
+    and every opcode: Opcode {
+      matcher.is_alive(opcode) == begins_with(opcode, steps, start, end)
+    }
+}
+
+// Each jump before the last step has this target, and it's none if there's no such jump.
+spec fn has_targets(target: Size?, steps: [Step], start: Int, end: Int) -> Bool {
+  0 <= start <= end <= steps.size
+    and (every at in start..end - 1 {
+      if steps[at].opcode.is_jump() { target == Size(steps[at].target) }
+    })
+    and (target is none or any at in start..end - 1 { steps[at].opcode.is_jump() })
+}
+
+proof fn landings_are_clear(site: Candidate, listing: Listing, is_landing: [Bool]) {
+  require every to in 0..is_landing.size {
+    is_landing[to] == any from in 0..listing.instructions.size { listing.landing_of(from) == to }
+  }
+
+  claim if site.end <= is_landing.size {
+    (every at in site.start + 1..site.end { not is_landing[at] })
+      == every from in 0..listing.instructions.size {
+        if listing.landing_of(from) is some(to) { to <= site.start or to >= site.end }
+      }
+  }
+
+  prove every from in 0..listing.instructions.size {
+    if listing.landing_of(from) is some(to) and to < is_landing.size { is_landing[to] }
+  }
 }

@@ -1,13 +1,13 @@
 // Chooses among sites that overlap. This is weighted interval scheduling.
 
-import ./candidates { Candidate }
+import ./candidates { Candidate, is_offered }
 
 // Returns the sites that save the most without overlapping, in order.
 pub fn choose(sites: [Candidate]) -> List<Candidate> {
   proved require is_by_start(sites)
   claim is_plan(result, sites)
   claim every rival: List<Candidate> {
-    if is_plan(rival, sites) { total(rival) <= total(result) }
+    if is_rival(rival, sites) { total(rival) <= total(result) }
   }
 
   best = best_savings(sites)
@@ -27,7 +27,7 @@ pub fn choose(sites: [Candidate]) -> List<Candidate> {
   }
 
   prove every rival: List<Candidate> {
-    if is_plan(rival, sites) { total(rival) <= best[0] }
+    if is_rival(rival, sites) { total(rival) <= best[0] }
   } by {
     none_saves_more(rival, sites, 0)
   }
@@ -68,9 +68,19 @@ pub spec fn is_by_start(sites: [Candidate]) -> Bool {
   }
 }
 
-// A plan has only sites that were offered, and each is over before any later one starts.
+// A plan has only sites that were offered.
 pub spec fn is_plan(plan: [Candidate], offered: [Candidate]) -> Bool {
-  (every site in plan { offered.has(site) }) and every i in 0..plan.size {
+  are_apart(plan) and every site in plan { offered.has(site) }
+}
+
+// A rival may also do those sites by other opcodes, and have any others that save nothing.
+pub spec fn is_rival(plan: [Candidate], offered: [Candidate]) -> Bool {
+  are_apart(plan) and every site in plan { site.saved <= 0 or is_offered(site, offered) }
+}
+
+// Each site is over before any later one starts.
+pub spec fn are_apart(plan: [Candidate]) -> Bool {
+  every i in 0..plan.size {
     every j in 0..i { plan[j].end <= plan[i].start }
   }
 }
@@ -105,11 +115,13 @@ spec fn most(sites: [Candidate], from: Int) -> Int {
 // A plan that's drawn from sites[from..] either begins with the first of them or does without it.
 proof fn none_saves_more(plan: [Candidate], sites: [Candidate], from: Int) {
   require is_by_start(sites), 0 <= from <= sites.size
-  decreases sites.size - from
-  claim if is_plan(plan, sites[from..]) { total(plan) <= most(sites, from) }
+  decreases sites.size - from + plan.size
+  claim if is_rival(plan, sites[from..]) { total(plan) <= most(sites, from) }
 
-  if plan.size > 0 and from < sites.size and is_plan(plan, sites[from..]) {
-    if plan[0] == sites[from] {
+  if plan.size > 0 and is_rival(plan, sites[from..]) {
+    if plan[0].saved <= 0 {
+      none_saves_more(plan[1..], sites, from)
+    } else if is_offered(plan[0], [sites[from]]) {
       next = after(sites, sites[from].end, from + 1)
       none_saves_more(plan[1..], sites, next)
     } else {

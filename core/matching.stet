@@ -68,12 +68,23 @@ fn make_tables() -> Tables {
 }
 
 // The opcodes whose patterns begin with the steps that it's been given.
-pub type Matcher { depth: Size = 0, alive: Opcodes = [u64.max_value(); set_size] }
+pub type Matcher { pub readonly depth: Size = 0, alive: Opcodes = [u64.max_value(); set_size] }
 
-pub fn Matcher.new() -> Matcher { Matcher {} }
+pub fn Matcher.new() -> Matcher {
+  claim result.depth == 0 and every opcode: Opcode { result.is_alive(opcode) }
+
+  Matcher {}
+}
 
 // Returns false if no pattern goes on with this step.
 pub inline fn Matcher.advance(edit self, step: Step) -> Bool {
+  claim @depth == old @depth + 1
+  claim every opcode: Opcode {
+    @is_alive(opcode) == ((old self).is_alive(opcode) and allows(opcode, old @depth, step))
+  }
+
+  claim result or every opcode: Opcode { not @is_alive(opcode) }
+
   fitting = tables.fitting[index_of(@depth, step.opcode, step.is_linked)]
   var any_alive = u64(0)
   for k in 0..set_size {
@@ -87,6 +98,12 @@ pub inline fn Matcher.advance(edit self, step: Step) -> Bool {
 
 // Returns the opcode that does just the steps so far.
 pub inline fn Matcher.opcode(self) -> Opcode? {
+  claim if result is some(found) {
+    @can_end(found)
+  } else {
+    every opcode: Opcode { not @can_end(opcode) }
+  }
+
   ending = tables.ending[@depth - 1]
   for k in 0..set_size {
     bits = @alive[k] & ending[k]
@@ -94,4 +111,29 @@ pub inline fn Matcher.opcode(self) -> Opcode? {
   }
 
   none
+}
+
+pub spec fn Matcher.is_alive(self, opcode: Opcode) -> Bool { has(@alive, opcode) }
+
+pub spec fn Matcher.can_end(self, opcode: Opcode) -> Bool {
+  @is_alive(opcode) and has_size(opcode, @depth)
+}
+
+// The opcode's pattern has a word at this depth, and the step fits it.
+pub spec fn allows(opcode: Opcode, depth: Int, step: Step) -> Bool {
+  opaque
+
+  index = (depth * single_count + Int(step.opcode)) * 2 + Int(step.is_linked)
+  0 <= index < tables.fitting.size and has(tables.fitting[index], opcode)
+}
+
+// The opcode's pattern has just this many words.
+pub spec fn has_size(opcode: Opcode, size: Int) -> Bool {
+  opaque
+
+  1 <= size <= tables.ending.size and has(tables.ending[size - 1], opcode)
+}
+
+spec fn has(opcodes: Opcodes, opcode: Opcode) -> Bool {
+  has_bit(opcodes[Int(opcode) / 64], Int(opcode) % 64)
 }

@@ -1,8 +1,8 @@
 // Counts what a program runs on a trial workload, and fuses it to suit.
 
-import ./candidates { Candidate, find_candidates, is_sound }
+import ./candidates { Candidate, find_candidates, is_fusable, is_sound }
 import ./catalog { Site, fusion_of }
-import ./choice { choose, is_plan, total }
+import ./choice { are_apart, choose, total }
 import ./executable { Executable, Memory }
 import ./listing { Listing }
 import ./lowering { is_fusion, step_of }
@@ -79,8 +79,7 @@ pub fn Trial.hottest_sequences(self, size: Size) -> List<Sequence> {
 
 // Fuses the sites that save the most dispatches on the counts so far.
 pub fn Trial.fuse(self) -> Fused {
-  spec candidates = find_candidates(@listing.value, @original.singles(), @counts)
-  spec plan = choose(candidates)
+  spec plan = choose(find_candidates(@listing.value, @original.singles(), @counts))
   spec singles = @original.own_steps()
 
   // The program has just the sites that are reported, and is otherwise the original.
@@ -105,13 +104,15 @@ pub fn Trial.fuse(self) -> Fused {
     every j in 0..i { result.sites[j].end <= result.sites[i].start }
   }
 
-  claim every site in result.sites {
-    any found in candidates { found.start == site.start and found.end == site.end }
-  }
-
+  claim every site in plan { is_fusable(site, @listing.value, singles, @counts) }
   claim result.saved == result.sites.sum(site => site.saved)
+
+  // No other way to fuse the steps saves more, whether or not the search came upon its sites.
   claim every rival: List<Candidate> {
-    if is_plan(rival, candidates) { total(rival) <= result.saved }
+    if are_apart(rival)
+        and every site in rival { is_fusable(site, @listing.value, singles, @counts) } {
+      total(rival) <= result.saved
+    }
   }
 
   chosen = choose(find_candidates(@listing.value, @original.singles(), @counts))
