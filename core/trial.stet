@@ -21,6 +21,7 @@ pub type Trial {
   pub readonly counts: List<Size>,
 }
   claim jumps_as_listed(@original.own_steps(), @listing.value)
+  claim @tally.agrees_with(@counts)
 
 // Instructions that ran one after another, by their words, as in "load push add".
 pub data Sequence { words: Text, runs: Int }
@@ -43,18 +44,27 @@ pub fn Trial.new(program: Program) -> Trial {
 pub fn Trial.run(edit self, edit memory: Memory, max_jumps: Size = no_jump_limit) -> List<Int>
     fails Fault {
   code = @runner.code
-  edit tally = @tally
-  edit counts = @counts
-  @runner.run_with(edit memory, (edit cells, edit arrays) => {
-    stop = machine.run_counting(code, edit cells, edit arrays, max_jumps, edit tally.step_counts)
-    failed_at: Size? = if stop.reason is none { none } else { code.positions[stop.step()] }
-    tally.update(edit counts, max_jumps - stop.jumps_left, failed_at)
+  edit step_counts = @tally.step_counts
+  var jumps_taken = 0
+  stack = @runner.run_with(edit memory, (edit cells, edit arrays) => {
+    stop = machine.run_counting(code, edit cells, edit arrays, max_jumps, edit step_counts)
+    jumps_taken = max_jumps - stop.jumps_left
     stop
-  })
+  }) catch fault {
+    @tally.update(edit @counts, jumps_taken, fault.at)
+    fail fault
+  }
+
+  @tally.update(edit @counts, jumps_taken, none)
+  stack
 }
 
 // The dispatches that all the runs so far have taken.
-pub fn Trial.dispatches(self) -> Int { @tally.total(@counts) }
+pub fn Trial.dispatches(self) -> Int {
+  claim result == @counts.sum(count => Int(count))
+
+  @tally.total(@counts)
+}
 
 // Returns every sequence of this many instructions that has run, with the most frequent first.
 // It adds up the places that have the same words, and leaves out any that a jump can land inside.
@@ -105,6 +115,7 @@ pub fn Trial.fuse(self) -> Fused {
   }
 
   claim every site in plan { is_fusable(site, @listing.value, singles, @counts) }
+  claim result.dispatches == @counts.sum(count => Int(count))
   claim result.saved == result.sites.sum(site => site.saved)
 
   // No other way to fuse the steps saves more, whether or not the search came upon its sites.
