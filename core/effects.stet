@@ -61,6 +61,12 @@ spec fn Op.saves(self, wanted: Answer, cell: Int, before: [Int], after: [Int]) -
   wanted is :value(value) and 0 <= cell < before.size and after == before.with_item_at(cell, value)
 }
 
+// Any result is in its step's cell, unless that step was jumped over. No other cell has changed.
+spec fn Op.saves_result(self, before: [Int], after: [Int]) -> Bool {
+  if not @has_result { return after == before }
+  @steps.get(@done - 1) is some(step) and @saves(:value(@result), step.to, before, after)
+}
+
 spec fn Op.writes(self, index: Int, value: Int, before: [List<Int>], after: [List<Int>]) -> Bool {
   array = @own().array
   array < before.size

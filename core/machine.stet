@@ -92,12 +92,7 @@ inline fn Op.give_checked(self, result: Int?, reason: Reason) -> Op fails Stop {
 inline fn Op.then(self, edit cells: [Int]) -> Op {
   from self
   claim identical(result, Op { ..self, has_result: false })
-  claim cells
-    == if @has_result and @live == 1 {
-      (old cells).with_item_at(@steps[@done - 1].to, @result)
-    } else {
-      old cells
-    }
+  claim @saves_result(old cells, cells)
 
   if @has_result {
     edit cell = cells[@steps[@done - 1].to]
@@ -108,13 +103,22 @@ inline fn Op.then(self, edit cells: [Int]) -> Op {
 }
 
 // Ends a dispatch that has no jump.
-inline fn Op.end(self, edit cells: [Int]) -> Cursor { @then(edit cells).go_on() }
+inline fn Op.end(self, edit cells: [Int]) -> Cursor {
+  claim @saves_result(old cells, cells)
+  claim result.next == @first + @done and result.jumps_left == @jumps_left
+
+  @then(edit cells).go_on()
+}
 
 inline fn Op.go_on(self) -> Cursor { Cursor { next: @first + @done, jumps_left: @jumps_left } }
 
 inline fn Op.skip(self) -> Op { Op { ..self, done: @done + 1, has_result: false } }
 
-inline fn Op.push(self) -> Op { @give(@step().constant) }
+inline fn Op.push(self) -> Op {
+  claim @gives(:value(@own().constant), result)
+
+  @give(@step().constant)
+}
 
 inline fn Op.move(self, cells: [Int]) -> Op {
   from self
@@ -125,6 +129,9 @@ inline fn Op.move(self, cells: [Int]) -> Op {
 
 inline fn Op.swap(self, edit cells: [Int]) -> Op {
   from self
+  spec half_done = (old cells).with_item_at(@own().x, @y_in(old cells))
+
+  claim @is_followed_by(result) and cells == half_done.with_item_at(@own().y, @x_in(old cells))
 
   (cells[@step().x], cells[@step().y]) = (@y(cells), @x(cells))
   @skip()
@@ -404,6 +411,12 @@ inline fn Op.again(
 // Finding the target takes a load that each pass of a short loop would have to wait for, so this
 // keeps the last one in a register.
 inline fn Op.jump_back(self, edit last: LastLoop) -> Cursor fails Stop {
+  claim if succeeds and ((old last).end != @first or (old last).top == @own().target) {
+    @branches(true, result) and last.end == @first and last.top == @own().target
+  }
+
+  claim if fails stop { @is_out_of_jumps(stop) }
+
   if @first == last.end {
     // If this test were shared with `jump`, the compiler could merge the two paths, and wait
     // anyway.

@@ -178,6 +178,20 @@ fn Translator.step(edit self, opcode: Opcode, x: Operand, y: Operand) -> Step {
 }
 
 fn Translator.store(edit self, value: Operand, to: Cell) -> Step {
+  // A link's step writes the variable itself. If it's made an inc or an acc, it adds the same
+  // cells.
+  claim if value is :link(_) and (old @steps).last() is some(was) and @steps.last() is some(now) {
+    result.opcode == :skip
+      and now.to == to
+      and if was.opcode == :add and now.opcode == :inc {
+        now.x == to and now.constant != 0 and now == Step { ..was, opcode: :inc, to }
+      } else if was.opcode == :add and now.opcode == :acc {
+        now.y == to and ((now.x, now.y) == (was.x, was.y) or (now.x, now.y) == (was.y, was.x))
+      } else {
+        now == Step { ..was, to }
+      }
+  }
+
   if value is not :link(_) { return Step { opcode: :move, to, x: @cell(value) } }
   edit step = @steps[@steps.size - 1]
   step.to = to
@@ -223,6 +237,7 @@ fn Translator.operation(
         (result.opcode, x, y) == (:setat, a, b) or (result.opcode, x, y) == (:set, b, a)
       } else {
         answer(result.opcode, result, x, y) == exact(a, instruction, b)
+          and (result.opcode != :add or result.constant == 0 or result.constant == y)
       }
     }
   }
