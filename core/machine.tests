@@ -6,6 +6,7 @@ import ../tests/scripts
 import ./instruction { Array, Instruction, Label, Variable }
 import ./matching { Word, pattern }
 import ./opcode { Opcode }
+import ./watching { expect_real_savings }
 
 const end = Label(0)
 const top = Label(1)
@@ -107,8 +108,10 @@ test "each opcode is chosen for its pattern, and does what the plain machine doe
     for _ in 0..100 {
       script = script_for(edit rng, pattern(opcode))
       states = List.filled_by(12, index => scripts.random_state(edit rng, F64(index % 3) * 0.2))
-      program = scripts.try_out(script, states, 3).fuse().program
+      fused = scripts.try_out(script, states, 3).fuse()
+      program = fused.program
       if not program.executable.code.steps.any(step => step.opcode == opcode) { continue }
+      expect_real_savings(fused, script, states, 3)
       for state in states {
         max_jumps = rng.below(4)
         (expected, counts) = model.run(script, state, max_jumps)

@@ -1,26 +1,8 @@
 import random
-import ../tests/model { Outcome, State }
+import ../tests/model
 import ../tests/scripts
 import ./builder { Builder }
-import ./matching { pattern }
-
-// Runs a program as Program.run does, and counts the machine's real dispatches.
-fn watch(program: Program, state: State, max_jumps: Size) -> (Outcome, Int) {
-  var counts = List.filled(program.executable.code.steps.size, 0)
-  outcome = scripts.outcome_of(program, state, (edit memory) => {
-    program.executable.run_with(edit memory, (edit cells, edit arrays) => {
-      machine.run_counting(program.executable.code, edit cells, edit arrays, max_jumps, edit counts)
-    })
-  })
-
-  var dispatches = 0, step = 0
-  while step < counts.size {
-    dispatches += counts[step]
-    step += pattern(program.executable.code.steps[step].opcode).size
-  }
-
-  (outcome, dispatches)
-}
+import ./watching { expect_real_savings }
 
 test "a fused program does what the original does, on work that the trial never saw" (seed: u32) {
   var rng = random.new(seed)
@@ -40,17 +22,7 @@ test "the savings are the dispatches that really go away" (seed: u32) {
     script = scripts.random_script(edit rng, rng.below(16))
     states = scripts.random_states(edit rng, 3)
     fused = scripts.try_out(script, states, 30).fuse()
-
-    var before = 0, after = 0
-    for state in states {
-      (expected, counts) = model.run(script, state, 30)
-      (outcome, dispatches) = watch(fused.program, state, 30)
-      expect outcome == expected
-      before += counts.sum()
-      after += dispatches
-    }
-
-    expect (fused.dispatches, fused.saved) == (before, before - after)
+    expect_real_savings(fused, script, states, 30)
   }
 }
 

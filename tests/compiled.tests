@@ -4,6 +4,7 @@ import fusevm { Instruction }
 import random { Rng }
 import ../bench/compiler { compile }
 import ../bench/sources { Loop, field_count, field_limit }
+import ../core/watching { expect_real_savings }
 import ./model { Script, State }
 import ./scripts
 
@@ -31,7 +32,9 @@ fn expect_as_model(compiled: compiler.Script, state: State, edit rng: Rng) {
     var trial = fusevm.Trial.new(program)
     tried = scripts.outcome_of(program, state, (edit memory) => trial.run(edit memory, max_jumps))
     expect tried == expected and trial.counts.map(count => Int(count)) == counts
-    expect scripts.run(trial.fuse().program, state, max_jumps) == expected
+    fused = trial.fuse()
+    expect scripts.run(fused.program, state, max_jumps) == expected
+    expect_real_savings(fused, script, [state], max_jumps)
   }
 }
 
