@@ -17,7 +17,12 @@ fn flattened(compiled: compiler.Script) -> Script {
     }
   }
 
-  Script { instructions, places }
+  Script {
+    instructions,
+    places,
+    variable_count: compiled.variables.size,
+    array_count: compiled.arrays.size,
+  }
 }
 
 // Tries a script on a state, and runs its fused program on the same one. Both are stopped early

@@ -3,7 +3,12 @@
 import fusevm { Fault, Instruction, Reason }
 
 // A program, with the position of each of its labels. It doesn't have the final halt.
-pub data Script { instructions: List<Instruction>, places: List<Size> }
+pub data Script {
+  instructions: List<Instruction>,
+  places: List<Size>,
+  variable_count: Size = 3,
+  array_count: Size = 2,
+}
 
 pub data State { variables: List<Int>, arrays: List<List<Int>> }
 pub type Ending = halted(List<Int>) | failed(Fault)

@@ -114,14 +114,23 @@ const rarely = 0.1
 
 pub fn number(edit rng: Rng, extreme: F64) -> Int {
   if not rng.chance(extreme) { return rng.below(4) }
-  pick(edit rng, [-1, -2, 63, 64, 1 << 32, 1 << 62, Int.max_value(), Int.min_value()])
+  wide_number(edit rng)
+}
+
+// One of the extremes, or a number of any size and sign, which is often beside a power of two.
+pub fn wide_number(edit rng: Rng) -> Int {
+  match rng.below(4) {
+    0 => Int.wrap(rng.next()) >> rng.below(64)
+    1 => (pick(edit rng, [1, -1]) <<% rng.below(64)) +% rng.between(-1, 1)
+    else => pick(edit rng, [-1, -2, 63, 64, 1 << 32, 1 << 62, Int.max_value(), Int.min_value()])
+  }
 }
 
 fn numbers(edit rng: Rng, count: Size, extreme: F64) -> List<Int> {
   List.filled_by(count, _ => number(edit rng, extreme))
 }
 
-fn pick<T: Copy>(edit rng: Rng, choices: [T]) -> T { choices[rng.below(choices.size)] }
+pub fn pick<T: Copy>(edit rng: Rng, choices: [T]) -> T { choices[rng.below(choices.size)] }
 
 pub fn random_state(edit rng: Rng, extreme: F64 = rarely) -> State {
   State {
@@ -136,8 +145,8 @@ pub fn random_states(edit rng: Rng, count: Size) -> List<State> {
 
 pub fn build(script: Script) -> Program {
   var builder = Builder.new()
-  for _ in 0..variable_count { _ = builder.variable() }
-  for _ in 0..array_count { _ = builder.array() }
+  for _ in 0..script.variable_count { _ = builder.variable() }
+  for _ in 0..script.array_count { _ = builder.array() }
   labels = script.places.map(_ => builder.label())
   for at in 0..=script.instructions.size {
     for index, place in script.places {
