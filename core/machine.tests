@@ -1,6 +1,7 @@
 // Builds scripts from each opcode's pattern, and runs them beside the plain machine.
 
 import random { Rng }
+import ../tests/choosing { expect_best_sites }
 import ../tests/model { Script }
 import ../tests/scripts
 import ./instruction { Array, Instruction, Label, Variable }
@@ -108,10 +109,12 @@ test "each opcode is chosen for its pattern, and does what the plain machine doe
     for _ in 0..100 {
       script = script_for(edit rng, pattern(opcode))
       states = List.filled_by(12, index => scripts.random_state(edit rng, F64(index % 3) * 0.2))
-      fused = scripts.try_out(script, states, 3).fuse()
+      trial = scripts.try_out(script, states, 3)
+      fused = trial.fuse()
       program = fused.program
       if not program.executable.code.steps.any(step => step.opcode == opcode) { continue }
       expect_real_savings(fused, script, states, 3)
+      expect_best_sites(script, trial)
       for state in states {
         max_jumps = rng.below(4)
         (expected, counts) = model.run(script, state, max_jumps)

@@ -1,9 +1,11 @@
-// Checks the chosen sites against a search that knows nothing of how the package finds them.
+// Checks the chosen sites against searches that know nothing of how the package finds them.
 
-import fusevm { Fusion, Instruction }
+import fusevm { Fusion, Instruction, Trial }
 import random
 import ./model { Script }
+import ./programs { random_sample }
 import ./scripts
+import ./wording { Wording }
 
 // Every sequence that a Fusion does in its simplest form, in the letters of scripts.tests.
 const fusable = [
@@ -76,6 +78,38 @@ test "the chosen sites hide no landing, and save at least what the simplest form
     for site in fused.sites {
       expect script.places.all(place => place <= site.start or place >= site.end)
     }
+  }
+}
+
+// Tries every start and every end, with the whole catalog.
+pub fn expect_best_sites(script: Script, trial: Trial) {
+  (wording, counts) = (Wording(script), trial.counts)
+  var fewest_from = List.filled(counts.size + 1, 0)
+  for start in reverse 0..counts.size {
+    var rest = fewest_from[start + 1]
+    for end in start + 2..=counts.size {
+      if wording.is_landing(end - 1) { break }
+      if wording.can_fuse(start, end) { rest = min(rest, fewest_from[end]) }
+    }
+
+    fewest_from[start] = counts[start] + rest
+  }
+
+  fused = trial.fuse()
+  expect fused.dispatches - fused.saved == fewest_from[0]
+  for site in fused.sites {
+    expect wording.can_fuse(site.start, site.end) and counts[site.start] > 0 and site.saved > 0
+  }
+}
+
+test "the chosen sites save exactly the most that the catalog can" (seed: u32) {
+  var rng = random.new(seed)
+  for _ in 0..5 {
+    script = scripts.random_script(edit rng, rng.below(16))
+    expect_best_sites(script, scripts.try_out(script, scripts.random_states(edit rng, 5), 30))
+
+    sample = random_sample(edit rng, 1 + rng.below(5), 5)
+    expect_best_sites(sample.script, scripts.try_out(sample.script, sample.states, 30))
   }
 }
 
