@@ -6,7 +6,7 @@ import ../core/opcode { Opcode }
 import ./model { Script }
 
 // What an instruction is called in an opcode's name, and whether it takes the result before it.
-data Word { name: Text, is_linked: Bool = false }
+pub data Word { name: Text, is_linked: Bool = false }
 
 pub type Wording { instructions: List<Instruction>, targets: List<Size?>, words: List<Word?> = [] }
 
@@ -35,7 +35,7 @@ pub fn Wording.can_fuse(self, start: Size, end: Size) -> Bool {
   )
 }
 
-const catalog = Opcode.all.map(opcode => parts_of(opcode.name))
+pub const catalog = Opcode.all.map(opcode => parts_of(opcode.name))
 
 fn parts_of(name: Str) -> List<Word> {
   var parts = List<Word>()
@@ -48,7 +48,7 @@ fn parts_of(name: Str) -> List<Word> {
   parts
 }
 
-fn fits(word: Word, part: Word) -> Bool {
+pub fn fits(word: Word, part: Word) -> Bool {
   (word.is_linked or not part.is_linked) and match part.name {
     "add" => word.name is "add" | "inc" | "acc"
     "when" => word.name is "jeq" | "jne" | "jlt" | "jle" | "jgt" | "jge"
