@@ -63,3 +63,22 @@ test "a trial's counts are right after each of many runs" (seed: u32) {
     }
   }
 }
+
+// A sequence that no jump lands inside has run as often as the rarest of its instructions.
+test "the hottest sequences are those that a plain stack machine ran" (seed: u32) {
+  var rng = random.new(seed), expected = Map<Text, Int>()
+  script = scripts.random_script(edit rng, rng.below(24))
+  (state, size) = (scripts.random_state(edit rng), 1 + rng.below(5))
+  (_, counts) = model.run(script, state, 30)
+  words = script.instructions.map(instruction => instruction.word) + ["halt"]
+  for end in size..=words.size {
+    runs = counts[end - size..end].min() else 0
+    if runs > 0 and not script.places.any(place => end - size < place < end) {
+      expected.get_or_insert(words[end - size..end].join(" "), 0) += runs
+    }
+  }
+
+  found = scripts.try_out(script, [state], 30).hottest_sequences(size)
+  expect Map.of(found, sequence => (sequence.words, sequence.runs)) == expected
+  expect found.size == expected.size and found.map(sequence => -sequence.runs).is_sorted()
+}
