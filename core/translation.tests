@@ -28,3 +28,8 @@ test "a branch makes the comparison before it" {
   expect opcodes([:load(x), :load(x), :less, :jump_unless(Label(0))], places: [0])
     == [:skip, :skip, :skip, :jge]
 }
+
+test "any constant divisor from 2 up is made a reciprocal" {
+  (divisor, opcode) = each((-2, Opcode.div), (1, :div), (2, :divk), (Int.max_value(), Opcode.divk))
+  expect opcodes([:load(x), :push(divisor), :divide]) == [:skip, :skip, opcode]
+}

@@ -109,3 +109,14 @@ test "a short if is one dispatch, and the steps that it jumps over can't fail" {
   expect fused.program.run(edit memory, max_jumps: 0) fails Fault { at: 3, reason: :too_many_jumps }
   expect memory.variable(total) == Int.max_value()
 }
+
+test "a trial runs fused from its first run, and still counts each instruction" {
+  var builder = Builder()
+  x = builder.variable()
+  builder.emit([:load(x), :push(3), :multiply, :push(1), :add, :store(x)])
+  program = builder.finish()
+
+  var trial = Trial(program), memory = program.new_memory()
+  _ = trial.run(edit memory)
+  expect trial.runner.code.steps[0].opcode == :mul_add and trial.counts == [1, 1, 1, 1, 1, 1, 1]
+}
