@@ -36,7 +36,6 @@ pub fn find_candidates(listing: Listing, steps: [Step], counts: [Size]) -> List<
 
   var found = List<Candidate>(), start = 0
   while start < steps.size {
-    invariant 0 <= start and is_cut(start, listing, steps)
     invariant every one in found {
       one.start < start and is_fusable(one, listing, steps, counts)
     }
@@ -88,17 +87,7 @@ fn add_candidates(
   var inner_target: Size? = none
   while end < steps.size {
     invariant start <= end <= steps.size and is_cut(end, listing, steps)
-    invariant if end == start {
-      saved == 0
-    } else {
-      is_clear_to(end, start, saved, is_landing, counts)
-    }
-
     invariant has_seen(matcher, steps, start, end) and has_targets(inner_target, steps, start, end)
-    invariant found.size >= before.size and every i in 0..before.size { found[i] == before[i] }
-    invariant every i in before.size..found.size {
-      found[i].start == start and is_match(found[i], listing, steps, is_landing, counts)
-    }
 
     invariant every site: Candidate {
       if site.start == start

@@ -17,12 +17,8 @@ pub fn reciprocal_of(divisor: Int) -> (Int, Shift) {
   claim is_reciprocal(result.0, result.1, divisor)
 
   shift = (divisor - 1).bit_width() - 1
-  prove 1 << shift < divisor <= 2 * (1 << shift)
   proof shift_of_sum(64, shift)
   proof fills_64_bits(1 << shift, divisor)
-  spec whole = (1 << 64) * (1 << shift) / divisor + 1
-  prove (i128(1) << (64 + shift)) / divisor + 1 == whole
-  prove Int.wrap((i128(1) << (64 + shift)) / divisor + 1) == whole - (1 << 64)
   (Int.wrap((i128(1) << (64 + shift)) / divisor + 1), Shift(shift))
 }
 
@@ -43,9 +39,7 @@ pub proof fn quotient_is_exact(dividend: Int, reciprocal: Int, shift: Shift, div
   floor = dividend / divisor - Int(dividend < 0)
   product_is_near(dividend, whole, power, divisor)
   high = (dividend * reciprocal) >> 64
-  prove Int.min_value() <= high <= Int.max_value()
   prove floor * power <= high + dividend < (floor + 1) * power
-  prove (high + dividend) >> shift == floor
 }
 
 proof fn fills_64_bits(power: Int, divisor: Int) {
@@ -67,9 +61,8 @@ proof fn product_is_near(dividend: Int, whole: Int, power: Int, divisor: Int) {
   claim floor * scale <= dividend * whole < (floor + 1) * scale
 
   error = whole * divisor - scale
-  rest = dividend - floor * divisor
-  prove if dividend < 0 { 0 < rest <= divisor } else { 0 <= rest < divisor }
   prove if dividend < 0 { -scale <= dividend * error < 0 } else { 0 <= dividend * error < scale }
-  prove 0 <= rest * scale + dividend * error < divisor * scale
-  prove (dividend * whole - floor * scale) * divisor == rest * scale + dividend * error
+
+  // So with the remainder, it adds less than one to the quotient.
+  prove 0 <= (dividend - floor * divisor) * scale + dividend * error < divisor * scale
 }

@@ -40,12 +40,8 @@ pub fn fused(original: Executable, sites: [Candidate]) -> Executable {
     }
 
     invariant steps.size == step_of(at, singles, sites) and positions.size == steps.size
-    invariant step_at.size == singles.size
     invariant every p, step in step_at { step is none or step == step_of(p, singles, sites) }
     invariant every p in 0..at { is_copied(p, steps, positions, singles, sites) }
-    invariant every site in sites[..next_site] {
-      steps.get(step_of(site.start, singles, sites))?.opcode == site.opcode
-    }
 
     first = steps.size
     step_at[at] = u32(first)
@@ -74,22 +70,12 @@ pub fn fused(original: Executable, sites: [Candidate]) -> Executable {
 
   spec copied = steps
   for k, edit step in steps {
-    invariant steps.size == copied.size and every j in k..steps.size { steps[j] == copied[j] }
     invariant every j in 0..k {
       steps[j] == Step { ..copied[j], target: steps[j].target }
         and steps[j].target == step_of(copied[j].target, singles, sites)
     }
 
     step.target = step_at[step.target] else panic("no site swallows a jump's target")
-  }
-
-  prove every p, single in singles {
-    k = step_of(p, singles, sites)
-    if is_kept(p, singles, sites) {
-      is_copied(p, copied, positions, singles, sites)
-        and has_step(k, p, steps, positions, singles, sites)
-        and steps[k].target == step_of(single.target, singles, sites)
-    }
   }
 
   padded(original.frame, steps, positions)

@@ -1,6 +1,6 @@
 // What an instruction should work out, and what each single step does, in exact arithmetic. Only
-// claims use these. The translation's tie instructions to steps, and the machine's tie steps to
-// code.
+// claims use these: those in translation.stet say which step an instruction gets, and those in
+// machine.stet say what that step's code does.
 
 import ./division { is_reciprocal }
 import ./instruction { Instruction }

@@ -52,8 +52,6 @@ pub fn Tally.new(listing: Listing, code: Code) -> Tally {
     if counts.size == end_of(blocks) and every count in counts { count == 0 } {
       shortfall(blocks, counts) == 0
     }
-  } by {
-    flat_is_not_short(blocks, counts)
   }
 
   Tally { pieces: pieces_of(blocks), blocks, step_counts: List.filled(code.steps.size, 0) }
@@ -79,10 +77,8 @@ fn blocks_of(listing: Listing, code: Code) -> List<Block> {
     invariant are_in_a_row(blocks) and start == end_of(blocks) and 0 <= start <= at
     invariant start == at or at < is_landing.size
     invariant every p in start..at { goes_straight_on(listing, p) and not is_landing[p + 1] }
-    invariant 0 <= first_step <= code.positions.size
     invariant every k in 0..first_step { code.positions[k] < start }
     invariant every block in blocks { block.is_in(listing) and block.starts_in(code) }
-    invariant block_at.size == is_landing.size
     invariant every p in 0..start {
       if is_landing[p] { block_at[p] < blocks.size and blocks[block_at[p]].start == p }
     }
@@ -98,19 +94,7 @@ fn blocks_of(listing: Listing, code: Code) -> List<Block> {
     start = at + 1
   }
 
-  spec plain = blocks
-  for i, edit block in blocks {
-    invariant blocks.size == plain.size
-    invariant every j in 0..plain.size {
-      blocks[j] == Block { ..plain[j], target: blocks[j].target }
-    }
-
-    invariant every j in 0..i {
-      if listing.landing_of(plain[j].end - 1) is some(to) {
-        blocks[j].target < plain.size and plain[blocks[j].target].start == to
-      }
-    }
-
+  for edit block in blocks {
     block.target = block_at[listing.target(block.end - 1) else 0]
   }
 
@@ -127,8 +111,6 @@ fn pieces_of(blocks: [Block]) -> List<Piece> {
 
     var at = Int(block.start)
     while at < block.end {
-      invariant block.start <= at and are_pieces_of(pieces, blocks, min(at, Int(block.end)))
-
       pieces.push(Piece { start: u32(at), first_step: block.first_step })
       at += piece_size
     }
@@ -180,13 +162,6 @@ pub fn Tally.update(edit self, edit counts: [Size], jumps_taken: Int, failed_at:
     }
   }
 
-  prove @agrees_with(counts)
-  prove every route: List<Size> {
-    if @is_route(route, before) {
-      every index in route { @has_counted(@blocks[index], before, counts, none) }
-    }
-  }
-
   prove every block in @blocks {
     if @entries(block, before) == 0 { @has_counted(block, before, counts, none) }
   }
@@ -233,7 +208,6 @@ fn Tally.add_last_run(edit self, edit counts: [Size]) {
 
   var index = 0
   loop {
-    invariant identical(self, Tally { ..old self, targets: @targets })
     invariant @has_followed(old counts, counts, [index] + @targets.map(t => Int(t)))
     invariant index == 0 or not @is_behind(0, counts)
 

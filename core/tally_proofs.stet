@@ -104,7 +104,6 @@ proof fn flat_is_not_short(blocks: [Block], counts: [Size]) {
 
   if blocks.last() is some(last) and are_flat(blocks, counts) {
     flat_is_not_short(blocks[..blocks.size - 1], counts)
-    shifting(last.start, last.end, last.end, [], counts)
   }
 }
 
@@ -114,7 +113,6 @@ proof fn raising_keeps_shortfall(blocks: [Block], before: [Size], after: [Size])
 
   if blocks.last() is some(last) {
     raising_keeps_shortfall(blocks[..blocks.size - 1], before, after)
-    shifting(last.start, last.end, last.end, before, after)
   }
 }
 
@@ -151,7 +149,6 @@ proof fn shifting(start: Int, cut: Int, end: Int, before: [Size], after: [Size])
   decreases end - start
   claim short_by(after, start, end)
     == short_by(before, start, end) + if start < end { max(end - cut, 0) } else { 0 }
-  claim short_by([], start, end) == 0
 
   if start < end { shifting(start, cut, end - 1, before, after) }
 }

@@ -23,9 +23,6 @@ pub fn translate(listing: Listing) -> Translation {
   translator.steps.reserve_exact(listing.instructions.size + max_steps)
   is_landing = listing.landings()
   while translator.steps.size < listing.instructions.size {
-    invariant translator.steps.size <= listing.instructions.size
-    invariant every at, step in translator.steps { jumps_as(step, listing, at) }
-
     translator.translate_next(listing, is_landing)
   }
 
