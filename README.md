@@ -109,14 +109,32 @@ bench/main.stet compares programs before and after fusing:
 A trial runs fused too, so it's usually quicker than an unfused run. A script of a million instructions takes about 50 ms to build and 50 ms to fuse. Reuse one `Memory` for many runs, and a run allocates nothing but the stack that it returns.
 
 ## What's proved, and what's tested
-These are proved of the sites that `fuse` reports:
-- No jump lands inside one, and no two overlap. Looking up where a jump goes is only tested.
-- No other nonoverlapping set of the candidates that were found saves more. That every candidate is found is only tested, against a separate search.
-- `saved` is the sum of the trial's counts for each site's instructions, apart from its first.
+The machine turns each instruction into a *step*, and a fused instruction does several steps in one dispatch. The steps are proved one at a time. That a whole run gives the right results, and fails at the right instruction, is only tested.
 
-These are only tested, against a plain stack machine (tests/model.tests), on random scripts, on the benchmark's, and on scripts made for each fused instruction:
-- A program, fused or not, leaves the right stack, variables and arrays, or fails at the right original instruction for the right reason.
-- A trial's counts are right, and `saved` is the number of dispatches that really go away. A loop's test counts as a dispatch, though the jump back usually reaches it by a shortcut.
+### Proved
+These hold of calls that return. They don't rule out a panic.
+
+| About | What's proved | Where the proof stops |
+|-|-|-|
+| Building | A finished script has the instructions and labels that you gave it, names nothing unknown, and has enough on the stack, and the same height, on every path | The table of what each instruction pops and pushes is only tested. So is that a good script is accepted |
+| Operators | Given its operands, each operator and comparison gets a step with the answer or the fault in the table above. That covers division by a reciprocal and comparison as a range, for all 64-bit numbers | Finding the operands on the stack, and keeping the constants in their cells during a run, are only tested |
+| Steps | Each step's code gives that exact answer, reads or writes the right item, or takes the right jump. If it fails, it stops at that very step for the right reason | Chaining the steps is only tested, as is the shortcut from a loop's end to its test |
+| A short `if` | It uses up a jump just when a real one would. After that, the kinds of step that can be in its body neither fail nor write | That its body has no other kind is tested, for every fused instruction |
+| The fused program | It has just the sites that `fuse` reports, each with a fused instruction that fits it, and otherwise the original's steps in order. Each step keeps its original position for faults, and each jump that can be reached still goes to its label | That nothing else needed a result which a fused instruction keeps in a register is only tested |
+| Sites | No jump lands inside one, and no two overlap | |
+| The choice | No other nonoverlapping sites save more on the trial's counts, out of all that the catalog fits | A rival site has to start at code that ran, and keep each step with its sources and its store. That no other could do better is only tested. So are the tables of what fits, though every bit of them is |
+| Counts | A trial counts by blocks, which no jump enters or leaves partway. Each instruction of a block that the run reached gains the block's entries, less one if a fault cut it off. `dispatches` is the sum of the counts, and `saved` is that sum for each site's instructions apart from its first | That the machine counts each entry to a block is only tested. So is that a fused program really takes `saved` fewer dispatches |
+
+### Only tested
+These are compared with a plain stack machine (tests/model.tests):
+- A program, fused or not, leaves the right stack, variables and arrays, or fails at the right original instruction for the right reason. So does one that's tried and fused a second time.
+- A trial's counts and `hottest_sequences` are right, and `saved` is the number of dispatches that really go away. A loop's test counts as a dispatch, though the jump back usually reaches it by a shortcut.
 - A bad script is refused or fails, and doesn't panic.
 
-As each program is made, it's also checked that every jump lands on the start of a dispatch, and that every operand is inside the program's memory. Given that, it's proved that the dispatch loop reads no cell or array that isn't there.
+The scripts are random phrases that jump anywhere, random nested `if` statements and loops with up to 300 variables and arrays, the benchmark's, and some made for each fused instruction. Also:
+- `saved` is exactly what a separate search finds, which tries every start and end, and shares only the fused instructions' names with the package (tests/wording.tests).
+- Every arm of the dispatch loop calls just the steps in its name (core/spelling.tests).
+- Programs of a million instructions give answers that were worked out without the machine (test/large.stet).
+
+### Checked at run time
+As each program is made, it's checked that every jump lands on the start of a dispatch, and that every operand is inside the program's memory. Given that, it's proved that the dispatch loop reads no cell or array that isn't there.
