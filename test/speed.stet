@@ -8,18 +8,50 @@ data TooSlow { what: Text }
 const i = Variable(0)
 const far = Variable(1)
 const total = Variable(2)
+const zero = Variable(3)
 const large = Array(0)
+const pass = Array(1)  // Its one item is a copy of i.
 const skip = Label(0)
 
 // It takes 256 MB, so that most of it is in no cache.
 const large_size = 1 << 25
 
+// These jump on every pass of the loop but the first.
+const first_conditions: List<List<Instruction>> = [
+  [:load(i), :jump_if(skip)],
+  [:load(i), :load(zero), :greater, :jump_if(skip)],
+  [:push(0), :get(pass), :jump_if(skip)],
+  [:push(0), :get(pass), :load(zero), :greater, :jump_if(skip)],
+]
+
+// These never jump, since each of the large array's items is 1.
+const later_conditions: List<List<Instruction>> = [
+  [],
+  [:load(far), :get(large), :jump_unless(skip)],
+  [:load(far), :get(large), :load(zero), :less, :jump_if(skip)],
+  [:push(0), :get(pass), :load(far), :get(large), :greater, :jump_if(skip)],
+]
+
+// Each is the right side of `total = …`.
+const expressions: List<List<Instruction>> = [
+  [:load(total), :push(1), :add],
+  [:load(far), :get(large)],
+  [:load(total), :load(far), :get(large), :add],
+  [:load(total), :load(far), :get(large), :subtract],
+  [:load(total), :load(far), :get(large), :push(3), :multiply, :add],
+  [:load(total), :load(far), :get(large), :push(3), :multiply, :subtract],
+  [:load(total), :load(far), :get(large), :push(3), :divide, :add],
+]
+
 fn main() {
   var items = List.filled(large_size, 1)
-  check_short_if(
-    [:load(i), :jump_if(skip), :load(total), :load(far), :get(large), :add, :store(total)],
-    edit items,
-  )
+  for first in first_conditions {
+    for later in later_conditions {
+      for expression in expressions {
+        check_short_if(first + later + expression + [Instruction.store(total)], edit items)
+      }
+    }
+  }
 }
 
 // Puts the statement in a loop that counts i up from 0, and moves `far` all over the large array.
@@ -29,17 +61,21 @@ fn check_short_if(statement: [Instruction], edit items: List<Int>) {
   code.emit([:push(0), :store(i)])
   code.place(top)
   code.emit([:load(far), :push(20_737_779), :add, :push(large_size - 1), :bit_and, :store(far)])
+  code.emit([:push(0), :load(i), :set(pass)])
   code.emit(statement)
   code.place(skip)
-  code.emit([:load(i), :push(1), :add, :store(i), :load(i), :push(50_000), :less, :jump_if(top)])
+  code.emit([:load(i), :push(1), :add, :store(i), :load(i), :push(20_000), :less, :jump_if(top)])
   program = code.finish()
 
   var trial = Trial.new(program), memory = program.new_memory()
+  memory.array(pass) = [0]
   swap(edit memory.array(large), edit items)
   _ = trial.run(edit memory)
   fused = trial.fuse().program
-  before = best_time(() => program.run(edit memory))
-  after = best_time(() => fused.run(edit memory))
+  [before, after] = best_times(turn => {
+    _ = if turn == 0 { program.run(edit memory) } else { fused.run(edit memory) }
+  })
+
   swap(edit memory.array(large), edit items)
 
   if after > before {
@@ -50,16 +86,21 @@ fn check_short_if(statement: [Instruction], edit items: List<Int>) {
 // It has handed out the names above.
 fn builder_with_names() -> Builder {
   var code = Builder.new()
-  _ = (code.variable(), code.variable(), code.variable(), code.array(), code.label())
+  for _ in 0..4 { _ = code.variable() }
+  for _ in 0..2 { _ = code.array() }
+  _ = code.label()
   code
 }
 
-fn best_time(run: fn() -> List<Int> fails Fault) -> Duration {
-  var best = 1h
-  for _ in 0..9 {
-    start = Clock.monotonic()
-    _ = run()
-    best = min(best, Clock.monotonic() - start)
+// The two sides take turns, so that a slow spell falls on both.
+fn best_times(work: fn(Int) fails Fault) -> [Duration; 2] {
+  var best = [1h, 1h]
+  for _ in 0..12 {
+    for turn, edit time in best {
+      start = Clock.monotonic()
+      work(turn)
+      time = min(time, Clock.monotonic() - start)
+    }
   }
 
   best
