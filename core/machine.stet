@@ -297,7 +297,9 @@ inline fn Op.get(self, cells: [Int], arrays: [List<Int>]) -> Op fails Stop {
   claim if succeeds { @gives(@item(arrays, @x_in(cells)), result) }
   claim if fails stop { @live == 1 and @stops(@item(arrays, @x_in(cells)), stop) }
 
-  @give_checked(arrays[@step().array].get(@x(cells)), :index_out_of_range)
+  // If it's jumped over, it reads item 0, which stays in the cache. The run would otherwise wait on
+  // memory for an item that it doesn't need.
+  @give_checked(arrays[@step().array].get(@x(cells) & -@live), :index_out_of_range)
 }
 
 inline fn Op.shift_count(self, cells: [Int]) -> Int fails Stop {
