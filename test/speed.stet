@@ -1,7 +1,7 @@
 // Checks that a run doesn't pay for code that it jumps over. Each check compares two times on the
 // same machine, and takes the best of several tries, so that a busy one doesn't fail it.
 
-import fusevm { Array, Builder, Fault, Instruction, Label, Trial, Variable }
+import fusevm { Array, Builder, Fault, Instruction, Label, Program, Trial, Variable }
 
 data TooSlow { what: Text }
 
@@ -44,6 +44,11 @@ const expressions: List<List<Instruction>> = [
 ]
 
 fn main() {
+  check_short_ifs()
+  check_short_trial()
+}
+
+fn check_short_ifs() {
   var items = List.filled(large_size, 1)
   for first in first_conditions {
     for later in later_conditions {
@@ -81,6 +86,27 @@ fn check_short_if(statement: [Instruction], edit items: List<Int>) {
   if after > before {
     fail TooSlow { what: "{after} fused, and {before} unfused: {statement}" }
   }
+}
+
+// The same short runs are tried with and without a million instructions that they never reach.
+fn check_short_trial() {
+  programs = [with_idle_code(0), with_idle_code(250_000)]
+  var trials = programs.map(program => Trial.new(program)), memory = programs[0].new_memory()
+  [alone, with_idle] = best_times(turn => {
+    for _ in 0..500 { _ = trials[turn].run(edit memory) }
+  })
+
+  if with_idle > alone * 50 {
+    fail TooSlow { what: "trial runs took {with_idle} with idle code, and {alone} without" }
+  }
+}
+
+fn with_idle_code(statement_count: Size) -> Program {
+  var code = builder_with_names()
+  code.emit([:load(zero), :jump_unless(skip)])
+  for _ in 0..statement_count { code.emit([:load(total), :push(1), :add, :store(total)]) }
+  code.place(skip)
+  code.finish()
 }
 
 // It has handed out the names above.
