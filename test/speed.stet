@@ -45,7 +45,7 @@ const expressions: List<List<Instruction>> = [
 
 fn main() {
   check_short_ifs()
-  check_short_trial()
+  check_short_trials()
 }
 
 fn check_short_ifs() {
@@ -88,23 +88,39 @@ fn check_short_if(statement: [Instruction], edit items: List<Int>) {
   }
 }
 
-// The same short runs are tried with and without a million instructions that they never reach.
-fn check_short_trial() {
-  programs = [with_idle_code(0), with_idle_code(250_000)]
-  var trials = programs.map(program => Trial.new(program)), memory = programs[0].new_memory()
-  [alone, with_idle] = best_times(turn => {
-    for _ in 0..500 { _ = trials[turn].run(edit memory) }
-  })
+// The same runs are tried with and without a million instructions that they never reach.
+fn check_short_trials() {
+  for block_size in [1, 30, 1000, 30_000, 250_000] {
+    programs = [with_idle_code(0, 0), with_idle_code(250_000 / block_size, block_size)]
+    var trials = programs.map(program => Trial.new(program)), memory = programs[0].new_memory()
+    for passes in [1, 30, 1000] {
+      [alone, with_idle] = best_times(turn => {
+        for _ in 0..500 {
+          memory.variable(i) = passes
+          _ = trials[turn].run(edit memory)
+        }
+      })
 
-  if with_idle > alone * 50 {
-    fail TooSlow { what: "trial runs took {with_idle} with idle code, and {alone} without" }
+      if with_idle > alone * 20 {
+        fail TooSlow {
+          what: "{passes} passes: {alone} alone, and {with_idle} by idle blocks of {block_size}",
+        }
+      }
+    }
   }
 }
 
-fn with_idle_code(statement_count: Size) -> Program {
+// Counts i down to 0, and then jumps over some blocks, which each have this many statements.
+fn with_idle_code(block_count: Size, block_size: Size) -> Program {
   var code = builder_with_names()
-  code.emit([:load(zero), :jump_unless(skip)])
-  for _ in 0..statement_count { code.emit([:load(total), :push(1), :add, :store(total)]) }
+  top = code.label()
+  code.place(top)
+  code.emit([:load(i), :push(1), :subtract, :store(i), :load(i), :jump_if(top)])
+  for _ in 0..block_count {
+    code.emit([:load(zero), :jump_unless(skip)])
+    for _ in 0..block_size { code.emit([:load(total), :push(1), :add, :store(total)]) }
+  }
+
   code.place(skip)
   code.finish()
 }
