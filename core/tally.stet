@@ -146,8 +146,8 @@ pub fn Tally.update(edit self, edit counts: [Size], jumps_taken: Int, failed_at:
 
   spec before = counts
 
-  // Rewriting them all is quickest, unless the run saw little of the program.
-  if jumps_taken >= @blocks.size / 16 and @cut_off == 0 {
+  // Rewriting them all is quickest, unless the run was short beside the number of pieces.
+  if jumps_taken >= @pieces.size / 16 and @cut_off == 0 {
     rewrite(@pieces, @step_counts, edit counts, proof_only(@blocks))
     proof flat_is_not_short(@blocks, counts)
   } else {
