@@ -11,21 +11,36 @@ pub type Builder {
   array_count: Size = 0,
 }
 
-pub fn Builder.new() -> Builder { Builder {} }
+pub fn Builder.new() -> Builder {
+  claim result.instructions == [] and result.places == []
+  claim result.variable_count == 0 and result.array_count == 0
+
+  Builder {}
+}
 
 pub fn Builder.variable(edit self) -> Variable {
+  // No name is handed out twice, and each is one that the program will know.
+  claim old @variable_count <= Int(result) < @variable_count
+  claim identical(self, Builder { ..old self, variable_count: @variable_count })
+
   @variable_count += 1
   Variable(@variable_count - 1)
 }
 
 // The host gives an array its items before a run. A program can change them, but not their number.
 pub fn Builder.array(edit self) -> Array {
+  claim old @array_count <= Int(result) < @array_count
+  claim identical(self, Builder { ..old self, array_count: @array_count })
+
   @array_count += 1
   Array(@array_count - 1)
 }
 
 // Returns a new label, which jumps can name before or after it's placed.
 pub fn Builder.label(edit self) -> Label {
+  claim Int(result) == (old @places).size and @places == old @places + [none]
+  claim identical(self, Builder { ..old self, places: @places })
+
   @places.push(none)
   Label(@places.size - 1)
 }
@@ -34,7 +49,7 @@ pub fn Builder.label(edit self) -> Label {
 pub fn Builder.place(edit self, label: Label) fails BuildError {
   spec is_unplaced = Int(label) < (old @places).size and (old @places)[Int(label)] is none
 
-  claim succeeds == is_unplaced and @instructions == old @instructions
+  claim succeeds == is_unplaced and identical(self, Builder { ..old self, places: @places })
   claim @places
     == if is_unplaced {
       (old @places).with_item_at(Int(label), some(@instructions.size))
@@ -48,7 +63,12 @@ pub fn Builder.place(edit self, label: Label) fails BuildError {
   place = at
 }
 
-pub fn Builder.emit(edit self, instructions: [Instruction]) { @instructions.extend(instructions) }
+pub fn Builder.emit(edit self, instructions: [Instruction]) {
+  claim @instructions == old @instructions + instructions
+  claim identical(self, Builder { ..old self, instructions: @instructions })
+
+  @instructions.extend(instructions)
+}
 
 // The position that the next instruction will have, by which errors name it.
 pub fn Builder.position(self) -> Size { @instructions.size }
@@ -58,6 +78,8 @@ pub fn Builder.finish(take self) -> Program fails BuildError {
     result.origin is :unfused(listing)
       and listing.instructions == old @instructions + [:halt]
       and listing.places == old @places
+      and listing.variable_count == old @variable_count
+      and listing.array_count == old @array_count
   }
 
   program.of_listing(Listing(take @instructions, take @places, @variable_count, @array_count))
