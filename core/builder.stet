@@ -75,12 +75,16 @@ pub fn Builder.position(self) -> Size { @instructions.size }
 
 pub fn Builder.finish(take self) -> Program fails BuildError {
   claim if succeeds {
-    result.origin is :unfused(listing)
-      and listing.instructions == old @instructions + [:halt]
-      and listing.places == old @places
-      and listing.variable_count == old @variable_count
-      and listing.array_count == old @array_count
+    result.origin is :unfused(listing) and (old self).has_built(listing.value) and listing.is_good()
+  }
+
+  claim every good: Listing {
+    if (old self).has_built(good) and good.is_good() { succeeds }
   }
 
   program.of_listing(Listing(take @instructions, take @places, @variable_count, @array_count))
+}
+
+spec fn Builder.has_built(self, listing: Listing) -> Bool {
+  listing.is_made_of(@instructions, @places, @variable_count, @array_count)
 }

@@ -38,18 +38,17 @@ pub fn Listing.new(
   array_count: Size,
 ) -> Listing fails BuildError {
   claim if succeeds {
-    result.instructions == old instructions + [:halt] and result.places == old places
+    result.is_made_of(old instructions, old places, variable_count, array_count)
+      and result.is_good()
   }
 
-  claim if succeeds {
-    result.variable_count == variable_count and result.array_count == array_count
+  // A script is only refused if there's no good listing of it.
+  claim every good: Listing {
+    if good.is_made_of(old instructions, old places, variable_count, array_count)
+        and good.is_good() {
+      succeeds
+    }
   }
-
-  claim if succeeds {
-    every instruction in result.instructions { result.knows_names(instruction) }
-  }
-
-  claim if succeeds { result.has_heights(result.heights) }
 
   instructions.push(:halt)
   var listing = Listing { instructions, variable_count, array_count, heights: [], places }
@@ -115,12 +114,21 @@ fn Listing.naming_mistake(self, instruction: Instruction) -> Mistake? {
 // Follows every path from the start, and visits each instruction once.
 fn Listing.find_heights(self) -> List<Size?> fails BuildError {
   claim if succeeds { @has_heights(result) }
+  claim every right: List<Size?> {
+    if @has_heights(right) { succeeds }
+  }
 
   var heights = List<Size?>.filled(@instructions.size, none)
   var arrivals: List<(Size, Size)> = [(0, 0)]
   while arrivals.pop() is some((at, height)) {
     invariant heights.size == @instructions.size and is_expected(0, 0, heights, arrivals)
     invariant every from in 0..heights.size { @hands_on(from, heights, arrivals) }
+    invariant every right: List<Size?> {
+      if @has_heights(right) {
+        (every p, known in heights { known is none or known == right[p] })
+          and every arrival in arrivals { is_expected(arrival.0, arrival.1, right, []) }
+      }
+    }
 
     if heights[at] is some(known) {
       if known != height { fail BuildError { at, mistake: :uneven_stack } }
@@ -136,6 +144,23 @@ fn Listing.find_heights(self) -> List<Size?> fails BuildError {
   }
 
   heights
+}
+
+pub spec fn Listing.is_made_of(
+  self,
+  instructions: [Instruction],
+  places: [Size?],
+  variable_count: Size,
+  array_count: Size,
+) -> Bool {
+  @instructions == instructions + [:halt]
+    and @places == places
+    and @variable_count == variable_count
+    and @array_count == array_count
+}
+
+pub spec fn Listing.is_good(self) -> Bool {
+  @has_heights(@heights) and every instruction in @instructions { @knows_names(instruction) }
 }
 
 spec fn Listing.knows_names(self, instruction: Instruction) -> Bool {
