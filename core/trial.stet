@@ -32,6 +32,11 @@ pub data Fused { program: Program, sites: List<Site>, dispatches: Int, saved: In
 
 // A trial always counts the original instructions, so a fused program can be tried on new work.
 pub fn Trial.new(program: Program) -> Trial {
+  claim every count in result.counts { count == 0 }
+  claim if program.origin is :unfused(built) {
+    identical(result.listing, built) and identical(result.original, program.executable)
+  }
+
   (listing, original) = program.original()
   var counts = List<Size>.filled(listing.instructions.size, 1)
   sites = choose(find_candidates(listing.value, original.singles(), counts))
@@ -43,6 +48,8 @@ pub fn Trial.new(program: Program) -> Trial {
 // Does what Program.run does, and adds the run to the counts, even if it fails.
 pub fn Trial.run(edit self, edit memory: Memory, max_jumps: Size = no_jump_limit) -> List<Int>
     fails Fault {
+  claim identical(self, Trial { ..old self, tally: @tally, counts: @counts })
+
   code = @runner.code
   edit step_counts = @tally.step_counts
   var jumps_taken = 0
