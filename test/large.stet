@@ -1,4 +1,4 @@
-// Builds, tries, fuses and runs programs of a million instructions.
+// Builds, tries, fuses and runs programs of a million instructions, and one that loops for long.
 
 import fusevm { Builder, Fault, Memory, Program, Trial, Variable }
 import ../bench/workloads
@@ -11,6 +11,8 @@ data Case { program: Program, stack: List<Int>, variables: List<Int>, dispatches
 fn main() {
   check("many labels and constants", many_labels(100_000))
   check("a deep stack", deep_stack(250_000))
+  check("many names", many_names(250_000))
+  check("a long loop", long_loop(30_000_000))
 }
 
 fn many_labels(rounds: Size) -> Case {
@@ -35,6 +37,27 @@ fn deep_stack(terms: Size) -> Case {
   }
 
   Case { program: code.finish(), stack: [answer], variables: [], dispatches: 4 * terms + 2 }
+}
+
+// Gives each variable its own number, by way of an empty array's size.
+fn many_names(count: Size) -> Case {
+  var code = Builder.new()
+  for n in 0..count {
+    (variable, array) = (code.variable(), code.array())
+    code.emit([:size(array), :push(n), :add, :store(variable)])
+  }
+
+  variables = List<Int>.filled_by(count, n => n)
+  Case { program: code.finish(), stack: [], variables, dispatches: 4 * count + 1 }
+}
+
+// No run here is given a max_jumps, so none may be stopped.
+fn long_loop(passes: Size) -> Case {
+  var code = Builder.new()
+  (i, top) = (code.variable(), code.label())
+  code.place(top)
+  code.emit([:load(i), :push(1), :add, :store(i), :load(i), :push(passes), :less, :jump_if(top)])
+  Case { program: code.finish(), stack: [], variables: [passes], dispatches: 8 * passes + 1 }
 }
 
 fn check(name: Str, case: Case) {
