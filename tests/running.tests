@@ -1,4 +1,4 @@
-import fusevm { Reason }
+import fusevm { Reason, Trial }
 import random
 import ./model
 import ./scripts
@@ -10,6 +10,21 @@ test "the machine does what a plain stack machine does" (seed: u32) {
     (state, max_jumps) = (scripts.random_state(edit rng), rng.below(30))
     (expected, _) = model.run(script, state, max_jumps)
     expect scripts.run(scripts.build(script), state, max_jumps) == expected
+  }
+}
+
+test "one memory serves many runs, fused or not, while the host resizes its arrays" (seed: u32) {
+  var rng = random.new(seed)
+  script = scripts.random_script(edit rng, rng.below(16))
+  var program = scripts.build(script)
+  var trial = Trial.new(program), memory = program.new_memory()
+  for state in scripts.random_states(edit rng, 8) {
+    (expected, _) = model.run(script, state, 30)
+    expect scripts.outcome_in(edit memory, state, (edit used) => program.run(edit used, 30))
+      == expected
+    expect scripts.outcome_in(edit memory, state, (edit used) => trial.run(edit used, 30))
+      == expected
+    program = trial.fuse().program
   }
 }
 

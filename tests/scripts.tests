@@ -181,6 +181,15 @@ pub fn outcome_of(
   run_on: fn(edit Memory) -> List<Int> fails fusevm.Fault,
 ) -> Outcome {
   var memory = program.new_memory()
+  outcome_in(edit memory, state, run_on)
+}
+
+// The same, in memory that may have been used before.
+pub fn outcome_in(
+  edit memory: Memory,
+  state: State,
+  run_on: fn(edit Memory) -> List<Int> fails fusevm.Fault,
+) -> Outcome {
   for index, value in state.variables { memory.variable(Variable(index)) = value }
   for index, items in state.arrays { memory.array(Array(index)) = items }
 
