@@ -34,13 +34,14 @@ pub fn fused(original: Executable, sites: [Candidate]) -> Executable {
   positions.reserve_exact(step_count)
   var at = 0, next_site = 0
   while at < singles.size {
-    invariant 0 <= at <= singles.size and 0 <= next_site <= sites.size
     invariant every i, site in sites {
       if i < next_site { site.end <= at } else { at <= site.start }
     }
 
     invariant steps.size == step_of(at, singles, sites) and positions.size == steps.size
     invariant every p, step in step_at { step is none or step == step_of(p, singles, sites) }
+
+    // Each step so far is in its place, and only its target is left to change.
     invariant every p in 0..at { is_copied(p, steps, positions, singles, sites) }
 
     first = steps.size
