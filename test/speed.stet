@@ -1,4 +1,4 @@
-// Checks that a run doesn't pay for code that it jumps over. Each check compares two times on the
+// Checks that a run pays little for code that it jumps over. Each check compares two times on the
 // same machine, and takes the best of several tries, so that a busy one doesn't fail it.
 
 import fusevm { Array, Builder, Fault, Instruction, Label, Program, Trial, Variable }
@@ -9,12 +9,14 @@ const i = Variable(0)
 const far = Variable(1)
 const total = Variable(2)
 const zero = Variable(3)
+const stride = Variable(4)
 const large = Array(0)
 const pass = Array(1)  // Its one item is a copy of i.
 const skip = Label(0)
 
 // It takes 256 MB, so that most of it is in no cache.
 const large_size = 1 << 25
+const long_stride = 20_737_779
 
 // These jump on every pass of the loop but the first.
 const first_conditions: List<List<Instruction>> = [
@@ -49,43 +51,62 @@ fn main() {
 }
 
 fn check_short_ifs() {
-  var items = List.filled(large_size, 1)
+  var memory = in_a_loop([]).new_memory(), before = 0s, after = 0s
+  memory.array(large) = List.filled(large_size, 1)
+  memory.array(pass) = [0]
+  for statement in short_ifs() {
+    program = in_a_loop(statement)
+    var trial = Trial.new(program)
+    _ = trial.run(edit memory)
+    fused = trial.fuse().program
+
+    [standing, moving] = best_times(turn => {
+      memory.variable(stride) = [0, long_stride][turn]
+      _ = fused.run(edit memory)
+    })
+
+    if moving > standing * 3 {
+      fail TooSlow { what: "{moving} with far items, and {standing} without: {statement}" }
+    }
+
+    memory.variable(stride) = long_stride
+    times = best_times(turn => {
+      _ = if turn == 0 { program.run(edit memory) } else { fused.run(edit memory) }
+    })
+
+    before += times[0]
+    after += times[1]
+  }
+
+  // This is asked of the sum, since a long body's arithmetic can use up what fusing it saves.
+  if after > before { fail TooSlow { what: "{after} fused, and {before} unfused" } }
+}
+
+fn short_ifs() -> List<List<Instruction>> {
+  var statements = List<List<Instruction>>()
   for first in first_conditions {
     for later in later_conditions {
       for expression in expressions {
-        check_short_if(first + later + expression + [Instruction.store(total)], edit items)
+        statements.push(first + later + expression + [Instruction.store(total)])
       }
     }
   }
+
+  statements
 }
 
-// Puts the statement in a loop that counts i up from 0, and moves `far` all over the large array.
-fn check_short_if(statement: [Instruction], edit items: List<Int>) {
+// The loop counts i up from 0, and moves `far` around the large array by the stride.
+fn in_a_loop(statement: [Instruction]) -> Program {
   var code = builder_with_names()
   top = code.label()
   code.emit([:push(0), :store(i)])
   code.place(top)
-  code.emit([:load(far), :push(20_737_779), :add, :push(large_size - 1), :bit_and, :store(far)])
+  code.emit([:load(far), :load(stride), :add, :push(large_size - 1), :bit_and, :store(far)])
   code.emit([:push(0), :load(i), :set(pass)])
   code.emit(statement)
   code.place(skip)
   code.emit([:load(i), :push(1), :add, :store(i), :load(i), :push(20_000), :less, :jump_if(top)])
-  program = code.finish()
-
-  var trial = Trial.new(program), memory = program.new_memory()
-  memory.array(pass) = [0]
-  swap(edit memory.array(large), edit items)
-  _ = trial.run(edit memory)
-  fused = trial.fuse().program
-  [before, after] = best_times(turn => {
-    _ = if turn == 0 { program.run(edit memory) } else { fused.run(edit memory) }
-  })
-
-  swap(edit memory.array(large), edit items)
-
-  if after > before {
-    fail TooSlow { what: "{after} fused, and {before} unfused: {statement}" }
-  }
+  code.finish()
 }
 
 // The same runs are tried with and without a million instructions that they never reach.
@@ -128,7 +149,7 @@ fn with_idle_code(block_count: Size, block_size: Size) -> Program {
 // It has handed out the names above.
 fn builder_with_names() -> Builder {
   var code = Builder.new()
-  for _ in 0..4 { _ = code.variable() }
+  for _ in 0..5 { _ = code.variable() }
   for _ in 0..2 { _ = code.array() }
   _ = code.label()
   code
