@@ -46,7 +46,8 @@ demo/main.stet is a longer example, which counts primes: `stet build demo/main.s
 | `program.new_memory()` | Variables that are 0 and arrays that are empty. Read or assign `memory.variable(v)` and `memory.array(a)` |
 | `program.run(edit memory, max_jumps)` | Returns what's left on the stack. Fails with `Fault { at, reason }`. There's no limit unless you give one |
 | `Trial.new(program)`, `trial.run(…)` | Runs in the same way, and adds to `trial.counts`, which has a count for each instruction |
-| `trial.hottest_sequences(size)` | The sequences of that size that ran, most frequent first |
+| `trial.dispatches()` | The sum of the counts. It takes longer for a larger program, so ask after a batch of short runs, and not after each |
+| `trial.hottest_sequences(size)` | The sequences of that size that ran and that no jump lands inside, most frequent first. The size must be 1 or more |
 | `trial.fuse()` | Returns the fused `program`, its `sites`, and the dispatches `saved` out of the trial's `dispatches` |
 
 ## Instructions
@@ -74,9 +75,9 @@ The catalog has about 300 fused instructions, which are listed in core/opcode.st
 - Common expressions and pairs of statements, such as `xs[i * n + k]` or `h = (h * 31 + xs[i]) % m`.
 - Jumps on those, such as `xs[j] > xs[j + 1]`.
 - The end of a loop: its last statement, its step and the jump back.
-- The common kinds of short `if` with no `else`, such as `if f[3] > 50 and f[7] < 20 { score = score + 5 }`. These run without a branch, so they're as quick on data that goes either way.
+- The common kinds of short `if` with no `else`, such as `if f[3] > 50 and f[7] < 20 { score = score + 5 }`. These run without a branch, so they're as quick on data that goes either way. But one whose body seldom runs can be slower than it was unfused.
 
-A site is reported under one of these names, by the last of their cores that it has. `Fusion.all` lists the cores, which are in core/catalog.stet.
+A site is reported under one of these names, by the last of their cores that it has. It's only an `assign` if it has no other's core, and then it may just move values on the stack. `Fusion.all` lists the cores, which are in core/catalog.stet.
 
 | Fusion | Its simplest forms |
 |-|-|
@@ -94,9 +95,9 @@ bench/host.stet is a host that compiles scripts, gives each a trial of two or th
 
 | Load | Time | Peak memory |
 |-|-:|-:|
-| Ten loop scripts, each for some hundreds of millions of instructions | 1.05 s | 5 MB |
-| A script of 20 rules, on five million records | 0.47 s | 1 MB |
-| 1,000 scripts of 1,000 instructions, each run 100 times and then kept | 1.47 s, of which the trials take 1.30 s | 24 MB |
+| Ten loop scripts, each for some hundreds of millions of instructions | 1.26 s | 5 MB |
+| A script of 20 rules, on five million records | 0.57 s | 1 MB |
+| 1,000 scripts of 1,000 instructions, each run 100 times and then kept | 1.63 s, of which the trials take 1.43 s | 24 MB |
 
 bench/main.stet compares programs before and after fusing:
 
@@ -116,14 +117,14 @@ These hold of calls that return. They don't rule out a panic.
 
 | About | What's proved | Where the proof stops |
 |-|-|-|
-| Building | A finished script has the instructions and labels that you gave it, names nothing unknown, and has enough on the stack, and the same height, on every path | The table of what each instruction pops and pushes is only tested. So is that a good script is accepted |
-| Operators | Given its operands, each operator and comparison gets a step with the answer or the fault in the table above. That covers division by a reciprocal and comparison as a range, for all 64-bit numbers | Finding the operands on the stack, and keeping the constants in their cells during a run, are only tested |
-| Steps | Each step's code gives that exact answer, reads or writes the right item, or takes the right jump. If it fails, it stops at that very step for the right reason | Chaining the steps is only tested, as is the shortcut from a loop's end to its test |
+| Building | No name is handed out twice. A finished script has the instructions, names and labels that you gave it. It's accepted just if it names nothing unknown or unplaced, and has enough on the stack, and the same height, on every path | The table of what each instruction pops and pushes is only tested. So are the position and the mistake in a `BuildError` |
+| Operators | Given its operands, each operator and comparison gets a step with the answer or the fault in the table above. That covers division by a reciprocal and comparison as a range, for all 64-bit numbers | Finding the operands on the stack, passing them and the instruction to the proved code, and keeping the constants in their cells during a run, are only tested |
+| Steps | Each step's code gives that exact answer, reads or writes the right item, or takes the right jump. If it fails, it stops at that very step for the right reason | Chaining the steps is only tested. So are `halt`, turning a stopped step into a `Fault`, and a `jump` backward, which remembers its target and has a shortcut to the loop's test |
 | A short `if` | It uses up a jump just when a real one would. After that, the kinds of step that can be in its body neither fail nor write | That its body has no other kind is tested, for every fused instruction |
-| The fused program | It has just the sites that `fuse` reports, each with a fused instruction that fits it, and otherwise the original's steps in order. Each step keeps its original position for faults, and each jump that can be reached still goes to its label | That nothing else needed a result which a fused instruction keeps in a register is only tested |
+| The fused program | It has just the sites that `fuse` reports, each with a fused instruction that fits it, and otherwise the original's steps in order. Each step keeps its original position for faults, and each jump that can be reached still goes to its label | That nothing else needed a result which a fused instruction keeps in a register is only tested. So is getting the original back, for a trial of a fused program |
 | Sites | No jump lands inside one, and no two overlap | |
 | The choice | No other nonoverlapping sites save more on the trial's counts, out of all that the catalog fits | A rival site has to start at code that ran, and keep each step with its sources and its store. That no other could do better is only tested. So are the tables of what fits, though every bit of them is |
-| Counts | A trial counts by blocks, which no jump enters or leaves partway. Each instruction of a block that the run reached gains the block's entries, less one if a fault cut it off. `dispatches` is the sum of the counts, and `saved` is that sum for each site's instructions apart from its first | That the machine counts each entry to a block is only tested. So is that a fused program really takes `saved` fewer dispatches |
+| Counts | A trial counts by blocks, which no jump enters or leaves partway. Each instruction of a block that the run reached gains the block's entries, less one if a fault cut it off. `dispatches` is the sum of the counts, and `saved` is that sum for each site's instructions apart from its first | That the machine counts each entry to a block, and that each run and its fault reach the proved code, is only tested. So is that a fused program really takes `saved` fewer dispatches |
 
 ### Only tested
 These are compared with a plain stack machine (tests/model.tests):
@@ -135,6 +136,7 @@ The scripts are random phrases that jump anywhere, random nested `if` statements
 - `saved` is exactly what a separate search finds, which tries every start and end, and shares only the fused instructions' names with the package (tests/wording.tests).
 - Every arm of the dispatch loop calls just the steps in its name (core/spelling.tests).
 - Programs of a million instructions give answers that were worked out without the machine (test/large.stet).
+- A short `if` doesn't wait for an item that it jumps over, and a trial's short run doesn't slow down beside a million instructions that it never reaches (test/speed.stet).
 
 ### Checked at run time
 As each program is made, it's checked that every jump lands on the start of a dispatch, and that every operand is inside the program's memory. Given that, it's proved that the dispatch loop reads no cell or array that isn't there.
