@@ -25,6 +25,13 @@ pub fn Loop.source(self) -> Text {
   bytes.utf8_lossy()
 }
 
+// Adds up the prices of the items in `codes`. Each of the codes 1 to 20 has a rule for 10% off.
+pub fn discount() -> Text {
+  var source = "i = 0 while i < size codes \{ s = 1000000\n"
+  for code in 1..=20 { source.add("if codes[i] == {code} \{ s = s * 90 / 100 \}\n") }
+  source + "total = total + s i = i + 1 \} return total"
+}
+
 // A record is an array named f, of numbers below field_limit.
 pub const field_count = 20
 pub const field_limit = 100

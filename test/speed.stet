@@ -1,9 +1,12 @@
 // Checks that a run pays little for code that it jumps over. Each check compares two times on the
-// same machine, and takes the best of several tries, so that a busy one doesn't fail it.
+// same machine, and has many tries, so that a busy one doesn't fail it.
 
 import fusevm { Array, Builder, Fault, Instruction, Label, Program, Trial, Variable }
+import ../bench/compiler { compile }
+import ../bench/sources
 
 data TooSlow { what: Text }
+data WrongAnswer { stack: List<Int> }
 
 const i = Variable(0)
 const far = Variable(1)
@@ -46,8 +49,30 @@ const expressions: List<List<Instruction>> = [
 ]
 
 fn main() {
+  check_discounts()
   check_short_ifs()
   check_short_trials()
+}
+
+fn check_discounts() {
+  script = compile(sources.discount())
+  (program, codes, sum) = (script.build(), script.array("codes"), script.variable("total"))
+  var trial = Trial.new(program), memory = program.new_memory()
+  memory.array(codes) = List.filled_by(1000, n => n)
+  _ = trial.run(edit memory)
+  programs = [program, trial.fuse().program]
+
+  memory.array(codes) = List.filled_by(1_000_000, n => n % 1000)
+  var stack = List<Int>()
+  [before, after] = best_times(turn => {
+    memory.variable(sum) = 0
+    stack = programs[turn].run(edit memory)
+  })
+
+  if stack != [998_000_000_000] { fail WrongAnswer { stack } }
+  if after >= before {
+    fail TooSlow { what: "discounts: {after} fused, and {before} unfused" }
+  }
 }
 
 fn check_short_ifs() {
