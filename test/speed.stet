@@ -1,8 +1,10 @@
 // Checks that a run pays little for code that it jumps over. Each check compares two times on the
 // same machine, and has many tries, so that a busy one doesn't fail it.
 
-import fusevm { Array, Builder, Fault, Instruction, Label, Program, Trial, Variable }
-import ../bench/compiler { compile }
+import fusevm { Array, Builder, Fault, Instruction, Label, Memory, Program, Trial, Variable }
+import random
+import ../bench/compiler { Script, compile }
+import ../bench/short_ifs { Form, forms }
 import ../bench/sources
 
 data TooSlow { what: Text }
@@ -50,7 +52,12 @@ const expressions: List<List<Instruction>> = [
 
 fn main() {
   check_discounts()
-  check_short_ifs()
+  for form in forms() {
+    check_quicker_fused(form)
+    check_random_outcomes(form)
+  }
+
+  check_far_items()
   check_short_trials()
 }
 
@@ -75,15 +82,81 @@ fn check_discounts() {
   }
 }
 
-fn check_short_ifs() {
-  var memory = in_a_loop([]).new_memory(), before = 0s, after = 0s
+// The outcomes come in long runs, which is when the unfused program is at its quickest.
+fn check_quicker_fused(form: Form) {
+  // With this many copies, the rest of the loop takes little of the time.
+  script = form.script(40)
+  program = script.build()
+  for shares in workloads(form.condition_count) {
+    var memory = memory_for(script, program, depths_of(shares))
+    programs = [copy program, fused_for(program, edit memory)]
+    if not takes_under(1.0, turn => { _ = programs[turn].run(edit memory) }) {
+      fail TooSlow { what: "{form.opcode.name} is no quicker fused, on {shares}" }
+    }
+  }
+}
+
+// Each says how many of 400 passes get past none of the conditions, one of them, and so on up to
+// all. The body is entered always, never, or seldom.
+fn workloads(condition_count: Size) -> Set<List<Size>> {
+  var found = Set<List<Size>>()
+  for entries in [400, 0, 4, 20] {
+    // Some of the other passes are stopped by a later condition, and the rest by the first.
+    for later in 0..condition_count {
+      for percent in [100, 75, 25, 10] {
+        var shares = List<Size>.filled(condition_count + 1, 0)
+        shares[later] = (400 - entries) * percent / 100
+        shares[0] += 400 - entries - shares[later]
+        shares[condition_count] = entries
+        found.add(shares)
+      }
+    }
+  }
+
+  found
+}
+
+// An `if` that goes either way takes no longer when its outcomes are shuffled, as a branch would.
+fn check_random_outcomes(form: Form) {
+  script = form.script(1)
+  program = script.build()
+  in_order = depths_of(List<Size>.filled(form.condition_count + 1, 20_000))
+  var shuffled = copy in_order, rng = random.new(1)
+  rng.shuffle(edit shuffled)
+
+  var memories = [memory_for(script, program, in_order), memory_for(script, program, shuffled)]
+  fused = fused_for(program, edit memories[1])
+  if not takes_under(1.2, turn => { _ = fused.run(edit memories[turn]) }) {
+    fail TooSlow { what: "{form.opcode.name} is slower on random outcomes" }
+  }
+}
+
+fn depths_of(shares: [Size]) -> List<Int> {
+  var depths = List<Int>()
+  for depth, share in shares { depths.grow_by(share, depth) }
+  depths
+}
+
+fn memory_for(script: Script, program: Program, take depths: List<Int>) -> Memory {
+  var memory = program.new_memory()
+  memory.array(script.array("bits")) = [0, 0]
+  memory.array(script.array("depths")) = depths
+  memory
+}
+
+fn fused_for(program: Program, edit memory: Memory) -> Program {
+  var trial = Trial.new(program)
+  _ = trial.run(edit memory)
+  trial.fuse().program
+}
+
+fn check_far_items() {
+  var memory = in_a_loop([]).new_memory()
   memory.array(large) = List.filled(large_size, 1)
   memory.array(pass) = [0]
-  for statement in short_ifs() {
+  for statement in far_statements() {
     program = in_a_loop(statement)
-    var trial = Trial.new(program)
-    _ = trial.run(edit memory)
-    fused = trial.fuse().program
+    fused = fused_for(program, edit memory)
 
     [standing, moving] = best_times(turn => {
       memory.variable(stride) = [0, long_stride][turn]
@@ -95,19 +168,14 @@ fn check_short_ifs() {
     }
 
     memory.variable(stride) = long_stride
-    times = best_times(turn => {
-      _ = if turn == 0 { program.run(edit memory) } else { fused.run(edit memory) }
-    })
-
-    before += times[0]
-    after += times[1]
+    programs = [program, fused]
+    if not takes_under(1.0, turn => { _ = programs[turn].run(edit memory) }) {
+      fail TooSlow { what: "no quicker fused: {statement}" }
+    }
   }
-
-  // This is asked of the sum, since a long body's arithmetic can use up what fusing it saves.
-  if after > before { fail TooSlow { what: "{after} fused, and {before} unfused" } }
 }
 
-fn short_ifs() -> List<List<Instruction>> {
+fn far_statements() -> List<List<Instruction>> {
   var statements = List<List<Instruction>>()
   for first in first_conditions {
     for later in later_conditions {
@@ -192,4 +260,28 @@ fn best_times(work: fn(Int) fails Fault) -> [Duration; 2] {
   }
 
   best
+}
+
+// Whether side 1 takes less than this multiple of side 0's time, in most of a match's rounds.
+// A round is short, so that a busy machine only upsets a few, which can't win a match for slow
+// code. If it upsets enough to lose one for quick code, there's another match a little later.
+fn takes_under(multiple: F64, work: fn(Int) fails Fault) -> Bool {
+  for _ in 0..40 {
+    var wins = 0
+    for _ in 0..21 {
+      var seconds = [0.0, 0.0]
+      for turn, edit time in seconds {
+        start = Clock.monotonic()
+        work(turn)
+        time = (Clock.monotonic() - start).float_seconds()
+      }
+
+      wins += Int(seconds[1] < seconds[0] * multiple)
+    }
+
+    if wins > 10 { return true }
+    _ = Timer.sleep(50ms)
+  }
+
+  false
 }

@@ -1,0 +1,24 @@
+import fusevm { Trial }
+import ../core/watching { watch }
+import ../tests/model { State }
+import ../tests/scripts
+
+test "each form's statement becomes one dispatch of its opcode, and is entered as its depths say" {
+  copies = each(1, 3)
+  for form in forms() {
+    script = form.script(copies)
+    var state = State { variables: List.filled(script.variables.size, 0), arrays: [[], []] }
+    state.arrays[Int(script.array("bits"))] = [0, 0]
+    state.arrays[Int(script.array("depths"))] = [0, form.condition_count - 1, form.condition_count]
+
+    program = script.build()
+    var trial = Trial.new(program)
+    _ = scripts.outcome_of(program, state, (edit memory) => trial.run(edit memory))
+    fused = trial.fuse()
+    (_, dispatches) = watch(fused.program, state, 100)
+    expect dispatches.count(dispatch => dispatch == (form.opcode, 3)) == copies
+
+    // The last site is the end of the loop.
+    expect trial.counts[fused.sites[fused.sites.size - 2].end - 1] == 1
+  }
+}
