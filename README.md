@@ -75,7 +75,7 @@ The catalog has about 300 fused instructions, which are listed in core/opcode.st
 - Common expressions and pairs of statements, such as `xs[i * n + k]` or `h = (h * 31 + xs[i]) % m`.
 - Jumps on those, such as `xs[j] > xs[j + 1]`.
 - The end of a loop: its last statement, its step and the jump back.
-- The common kinds of short `if` with no `else`, such as `if f[3] > 50 and f[7] < 20 { score = score + 5 }`. These run without a branch, so they're as quick on data that goes either way. But one whose body seldom runs can be slower than it was unfused.
+- The common kinds of short `if` with no `else`, such as `if f[3] > 50 and f[7] < 20 { score = score + 5 }`.
 
 A site is reported under one of these names, by the last of their cores that it has. It's only an `assign` if it has no other's core, and then it may just move values on the stack. `Fusion.all` lists the cores, which are in core/catalog.stet.
 
@@ -89,6 +89,15 @@ A site is reported under one of these names, by the last of their cores that it 
 | `test_branch`, `compare_branch` | Jumps on `a`, or on `a < b` or any other comparison |
 | `test_item_branch`, `left_item_branch`, `right_item_branch` | Jumps on `xs[a]`, `xs[a] < b` or `a < xs[b]` |
 | `step_jump`, `step_branch` | `v = a + b`, and then jumps, always or on `c < d` |
+
+### When a short `if` branches
+A fused short `if` normally has no branch. It works out its body anyway and keeps the result only if the conditions hold, so it's as quick on data that goes either way. That's wasted work for a rule that seldom applies, so `fuse` goes by one rule on the trial's counts:
+
+**If the body ran at most 1 time in 20, each condition is a real branch, except a toss-up: one that the `if` got past between a third and two thirds of the time.**
+
+Either way it's one dispatch, with the same results, faults, `sites` and `saved`. The shares are of the fused instruction's own runs, so they leave out any condition before its site.
+
+The rule's limit is that counts don't show the order of the outcomes, or later work. An `if` that was entered more often than 1 time in 20 has no branch, even if the processor could have predicted one. With a long body, it can then take up to about twice its unfused time: on sorted or regular data that enters it only a little more often than that, or on later work that seldom enters it. And one that has branches pays for mispredicting them, as it did unfused, if later work goes either way. If your work changes, give the program a new trial.
 
 ## Speed
 bench/host.stet is a host that compiles scripts, gives each a trial of two or three million dispatches, fuses it and runs it. `stet build bench/host.stet -o tmp/host && tmp/host` gave these on one x86-64 core:
@@ -120,8 +129,8 @@ These hold of calls that return. They don't rule out a panic.
 | Building | No name is handed out twice. A finished script has the instructions, names and labels that you gave it. It's accepted just if it names nothing unknown or unplaced, and has enough on the stack, and the same height, on every path | The table of what each instruction pops and pushes is only tested. So are the position and the mistake in a `BuildError` |
 | Operators | Given its operands, each operator and comparison gets a step with the answer or the fault in the table above. That covers division by a reciprocal and comparison as a range, for all 64-bit numbers | Finding the operands on the stack, passing them and the instruction to the proved code, and keeping the constants in their cells during a run, are only tested |
 | Steps | Each step's code gives that exact answer, reads or writes the right item, or takes the right jump. If it fails, it stops at that very step for the right reason | Chaining the steps is only tested. So are `halt`, turning a stopped step into a `Fault`, and a `jump` backward, which remembers its target and has a shortcut to the loop's test |
-| A short `if` | It uses up a jump just when a real one would. After that, the kinds of step that can be in its body neither fail nor write | That its body has no other kind is tested, for every fused instruction |
-| The fused program | It has just the sites that `fuse` reports, each with a fused instruction that fits it, and otherwise the original's steps in order. Each step keeps its original position for faults, and each jump that can be reached still goes to its label | That nothing else needed a result which a fused instruction keeps in a register is only tested. So is getting the original back, for a trial of a fused program |
+| A short `if` | With or without a branch, it uses up a jump just when the original would. After that, the kinds of step that can be in its body neither fail nor write | That its body has no other kind is tested, for every fused instruction. The rule for when it branches is only tested |
+| The fused program | It has just the sites that `fuse` reports, each with a fused instruction that fits it, and otherwise the original's steps in order, though a jump may be marked as a branch. Each step keeps its original position for faults, and each jump that can be reached still goes to its label | That nothing else needed a result which a fused instruction keeps in a register is only tested. So is getting the original back, for a trial of a fused program |
 | Sites | No jump lands inside one, and no two overlap | |
 | The choice | No other nonoverlapping sites save more on the trial's counts, out of all that the catalog fits | A rival site has to start at code that ran, and keep each step with its sources and its store. That no other could do better is only tested. So are the tables of what fits, though every bit of them is |
 | Counts | A trial counts by blocks, which no jump enters or leaves partway. Each instruction of a block that the run reached gains the block's entries, less one if a fault cut it off. `dispatches` is the sum of the counts, and `saved` is that sum for each site's instructions apart from its first | That the machine counts each entry to a block, and that each run and its fault reach the proved code, is only tested. So is that a fused program really takes `saved` fewer dispatches |
@@ -132,10 +141,11 @@ These are compared with a plain stack machine (tests/model.tests):
 - A trial's counts and `hottest_sequences` are right, and `saved` is the number of dispatches that really go away. A loop's test counts as a dispatch, though the jump back usually reaches it by a shortcut.
 - A bad script is refused or fails, and doesn't panic.
 
-The scripts are random phrases that jump anywhere, random nested `if` statements and loops with up to 300 variables and arrays, the benchmark's, and some made for each fused instruction. Also:
+The scripts are random phrases that jump anywhere, random nested `if` statements and loops with up to 300 variables and arrays, the benchmark's, and some made for each fused instruction, with each mix of branches that a short `if` can have. Also:
 - `saved` is exactly what a separate search finds, which tries every start and end, and shares only the fused instructions' names with the package (tests/wording.tests).
 - Every arm of the dispatch loop calls just the steps in its name (core/spelling.tests).
 - Programs of a million instructions give answers that were worked out without the machine (test/large.stet).
+- Each short `if` in the catalog, on its own, is quicker fused than unfused when it's entered always, never or at most 1 time in 20, whichever condition stops it. One that goes either way takes about as long on shuffled outcomes as on sorted ones (test/speed.stet).
 - A short `if` doesn't wait for an item that it jumps over, and a trial's short run doesn't slow down beside a million instructions that it never reaches (test/speed.stet).
 
 ### Checked at run time

@@ -17,8 +17,9 @@ pub fn unfused(listing: Listing) -> Executable {
   padded(frame, steps, positions)
 }
 
-// Makes one dispatch of each site, and keeps that of each other instruction.
-pub fn fused(original: Executable, sites: [Candidate]) -> Executable {
+// Makes one dispatch of each site, and keeps that of each other instruction. The instructions'
+// counts only decide which jumps inside the sites are branches.
+pub fn fused(original: Executable, sites: [Candidate], counts: [Size]) -> Executable {
   proved require are_sites_of(original.own_steps(), sites)
   claim is_fusion(result.code, original.own_steps(), sites)
   claim identical(result.frame, original.frame)
@@ -54,8 +55,12 @@ pub fn fused(original: Executable, sites: [Candidate]) -> Executable {
           steps.get(step_of(done.start, singles, sites))?.opcode == done.opcode
         }
 
-        if singles[position].opcode == :skip { continue }
-        steps.push(singles[position])
+        single = singles[position]
+        if single.opcode == :skip { continue }
+        is_branch = single.opcode.is_jump()
+          and position + 1 < site.end
+          and needs_branch(counts[at], counts[position + 1], counts[site.end - 1])
+        steps.push(if is_branch { single.as_branch() } else { single })
         positions.push(u32(position))
       }
 
@@ -82,6 +87,14 @@ pub fn fused(original: Executable, sites: [Candidate]) -> Executable {
   padded(original.frame, steps, positions)
 }
 
+// A short `if` ran so many times, of which some got past one of its conditions, and some through
+// its body. If that was seldom, masking the body would mostly be wasted work. But a branch on a
+// toss-up is mispredicted too often, so that's left for a later condition's branch to act on.
+fn needs_branch(runs: Size, passes: Size, entries: Size) -> Bool {
+  is_toss_up = runs <= 3 * passes <= 2 * runs
+  20 * entries <= runs and not is_toss_up
+}
+
 fn padded(take frame: Frame, take steps: List<Step>, take positions: List<u32>) -> Executable {
   claim result.code.steps.size == (old steps).size + max_steps
   claim every k, step in old steps { result.code.steps[k] == step }
@@ -104,7 +117,8 @@ pub spec fn are_sites_of(singles: [Step], sites: [Candidate]) -> Bool {
 }
 
 // The code has the singles in order, but for the skips in sites. Each still names its own position.
-// Nothing in them has changed but each site's first opcode, and the number of each jump's target.
+// Nothing in them has changed but each site's first opcode, the number of each jump's target, and
+// whether a jump is a branch.
 pub spec fn is_fusion(code: Code, singles: [Step], sites: [Candidate]) -> Bool {
   code.positions.size == step_of(singles.size, singles, sites)
     and (every site in sites {
@@ -147,9 +161,16 @@ spec fn has_step(
     and k < positions.size
     and 0 <= at < singles.size
     and positions[k] == at
-    and steps[k] == Step { ..singles[at], opcode: steps[k].opcode, target: steps[k].target }
+    and is_like(
+      Step { ..steps[k], opcode: singles[at].opcode, target: singles[at].target },
+      singles[at],
+    )
     and (steps[k].opcode == singles[at].opcode
       or any site in sites { step_of(site.start, singles, sites) == k })
+}
+
+spec fn is_like(step: Step, single: Step) -> Bool {
+  step == single or (single.opcode.is_jump() and step == single.as_branch())
 }
 
 // The step is in place, though its target is still a position.

@@ -56,11 +56,16 @@ type Op {
   done: Size = 0,
   // The last step's result, until it's been saved or taken as the next one's x.
   has_result: Bool = false,
+  // A `when` has jumped by a real branch, so the steps that are left do nothing at all. The
+  // compiler turns their tests of this into one jump to the dispatch's end, whose place is a
+  // constant.
+  has_left: Bool = false,
   result: Int = 0,
   // 1 until a `when` jumps. Then it's 0, and the steps neither fail nor save anything. With a Bool,
   // the compiler would turn its uses back into branches.
   live: Bit = 1,
 }
+  claim not @has_left or @live == 0
 
 inline fn Cursor.begin(self, steps: [Step]) -> Op {
   if @next > steps.size - max_steps { panic("a program ends with a halt, and then spare steps") }
@@ -95,8 +100,8 @@ inline fn Op.then(self, edit cells: [Int]) -> Op {
   claim @saves_result(old cells, cells)
 
   if @has_result {
-    edit cell = cells[@steps[@done - 1].to]
-    cell = (@result & -@live) | (cell & (@live - 1))
+    to = @steps[@done - 1].to
+    if not @has_left { cells[to] = (@result & -@live) | (cells[to] & (@live - 1)) }
   }
 
   Op { ..self, has_result: false }
@@ -124,6 +129,7 @@ inline fn Op.move(self, cells: [Int]) -> Op {
   from self
   claim @gives(:value(@x_in(cells)), result)
 
+  if @has_left { return @give(0) }
   @give(@x(cells))
 }
 
@@ -142,6 +148,7 @@ inline fn Op.add(self, cells: [Int]) -> Op fails Stop {
   claim if succeeds { @gives(@answer(:add, cells), result) }
   claim if fails stop { @live == 1 and @stops(@answer(:add, cells), stop) }
 
+  if @has_left { return @give(0) }
   @give_checked(@x(cells).checked_add(@y(cells)), :overflow)
 }
 
@@ -154,6 +161,7 @@ inline fn Op.inc(self, edit cells: [Int]) -> Op fails Stop {
 
   claim if fails stop { @live == 1 and @stops(sum, stop) and cells == old cells }
 
+  if @has_left { return @skip() }
   @add_to(edit cells[@step().x], @step().constant)
 }
 
@@ -166,6 +174,7 @@ inline fn Op.acc(self, edit cells: [Int]) -> Op fails Stop {
 
   claim if fails stop { @live == 1 and @stops(sum, stop) and cells == old cells }
 
+  if @has_left { return @skip() }
   amount = @x(cells)
   @add_to(edit cells[@step().y], amount)
 }
@@ -183,6 +192,7 @@ inline fn Op.sub(self, cells: [Int]) -> Op fails Stop {
   claim if succeeds { @gives(@answer(:sub, cells), result) }
   claim if fails stop { @live == 1 and @stops(@answer(:sub, cells), stop) }
 
+  if @has_left { return @give(0) }
   @give_checked(@x(cells).checked_sub(@y(cells)), :overflow)
 }
 
@@ -191,6 +201,7 @@ inline fn Op.rsub(self, cells: [Int]) -> Op fails Stop {
   claim if succeeds { @gives(@answer(:rsub, cells), result) }
   claim if fails stop { @live == 1 and @stops(@answer(:rsub, cells), stop) }
 
+  if @has_left { return @give(0) }
   @give_checked(@y(cells).checked_sub(@x(cells)), :overflow)
 }
 
@@ -199,6 +210,7 @@ inline fn Op.mul(self, cells: [Int]) -> Op fails Stop {
   claim if succeeds { @gives(@answer(:mul, cells), result) }
   claim if fails stop { @live == 1 and @stops(@answer(:mul, cells), stop) }
 
+  if @has_left { return @give(0) }
   @give_checked(@x(cells).checked_mul(@y(cells)), :overflow)
 }
 
@@ -230,6 +242,7 @@ inline fn Op.divk(self, cells: [Int]) -> Op {
     quotient_is_exact(@x_in(cells), @own().constant, @own().shift, @y_in(cells))
   }
 
+  if @has_left { return @give(0) }
   @give(quotient(@x(cells), @step().constant, @step().shift))
 }
 
@@ -252,6 +265,7 @@ inline fn Op.bor(self, cells: [Int]) -> Op {
   from self
   claim @gives(@answer(:bor, cells), result)
 
+  if @has_left { return @give(0) }
   @give(@x(cells) | @y(cells))
 }
 
@@ -297,9 +311,16 @@ inline fn Op.get(self, cells: [Int], arrays: [List<Int>]) -> Op fails Stop {
   claim if succeeds { @gives(@item(arrays, @x_in(cells)), result) }
   claim if fails stop { @live == 1 and @stops(@item(arrays, @x_in(cells)), stop) }
 
-  // If it's jumped over, it reads item 0, which stays in the cache. The run would otherwise wait on
+  if @has_left { return @give(0) }
+
+  // If it's masked, it reads item 0, which stays in the cache. The run would otherwise wait on
   // memory for an item that it doesn't need.
-  @give_checked(arrays[@step().array].get(@x(cells) & -@live), :index_out_of_range)
+  index = @x(cells) & -@live
+  item = arrays[@step().array].get(index)
+
+  // This just tests `live`. Without the index, the compiler would make the `when`'s test again, and
+  // run out of registers by keeping its operands.
+  @give(item else if (index | @live) != 0 { fail @stop(:index_out_of_range) } else { 0 })
 }
 
 inline fn Op.shift_count(self, cells: [Int]) -> Int fails Stop {
@@ -353,6 +374,7 @@ inline fn Op.when(self, cells: [Int], count: fn(Size, Size)) -> Op fails Stop {
   claim if succeeds { @masks(jumps, result) }
   claim if fails stop { jumps and @is_out_of_jumps(stop) }
 
+  if @has_left { return @skip() }
   @skip_rest_if(@compares(cells), count)
 }
 
@@ -362,17 +384,36 @@ inline fn Op.whenk(self, cells: [Int], count: fn(Size, Size)) -> Op fails Stop {
   claim if succeeds { @masks(jumps, result) }
   claim if fails stop { jumps and @is_out_of_jumps(stop) }
 
+  if @has_left { return @skip() }
   @skip_rest_if(@step().admits(@x(cells)), count)
 }
 
-// Jumps to the end of the dispatch, without a branch that depends on the data.
+// Jumps to the end of the dispatch. Unless its step is a branch, it does that by masking the steps
+// that are left, which costs their time but leaves the processor nothing to mispredict.
 inline fn Op.skip_rest_if(self, holds: Bool, count: fn(Size, Size)) -> Op fails Stop {
   from self
 
-  jumps = @live & Int(holds)
-  if @jumps_left < jumps { fail @stop(:too_many_jumps) }
-  count(@first + @done + 1, @live ^ jumps)
-  Op { ..@skip(), jumps_left: @jumps_left - jumps, live: @live ^ jumps }
+  live = @live & Int(not holds)
+  if @step().is_branch() {
+    if live == 0 {
+      if @jumps_left < @live { fail @out_of_jumps() }
+      return Op { ..@skip(), jumps_left: @jumps_left - @live, live: 0, has_left: true }
+    }
+
+    // With `live` as a constant, a later read needn't wait for this test's operands.
+    count(@first + @done + 1, 1)
+    return Op { ..@skip(), live: 1 }
+  }
+
+  jumps_left = @jumps_left - @live + live
+  if jumps_left < 0 { fail @out_of_jumps() }
+  count(@first + @done + 1, live)
+  Op { ..@skip(), jumps_left, live }
+}
+
+// With a constant for jumps_left, the caller needn't keep the old number while it tests the new.
+inline fn Op.out_of_jumps(self) -> Stop {
+  Stop { first: @first, done: @done, reason: :too_many_jumps, jumps_left: 0 }
 }
 
 // Any other jump is its dispatch's last step.

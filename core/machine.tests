@@ -2,7 +2,7 @@
 
 import random { Rng }
 import ../tests/choosing { expect_best_sites }
-import ../tests/model { Script }
+import ../tests/model { Script, State }
 import ../tests/scripts
 import ./instruction { Array, Instruction, Label, Variable }
 import ./matching { Word, pattern }
@@ -130,6 +130,56 @@ test "each opcode is chosen for its pattern, and does what the plain machine doe
   }
 
   expect seldom_chosen == []
+}
+
+// Makes work in which each condition stops a random share of the runs, which may be nearly all.
+fn lopsided_work(edit rng: Rng, script: Script, states: [State]) -> List<State> {
+  var work = List<State>()
+  for _, alike in states.group_by(state => model.run(script, state, 3).1.sum()) {
+    work.grow_by(scripts.pick(edit rng, [1, 1, 25, 25]), alike[0])
+  }
+
+  work
+}
+
+test "a short if does what the plain machine does, whichever of its conditions are branches" {
+  set_time_limit(120s)
+  var rng = random.new(1), untried = List<Opcode>()
+  for opcode in Opcode.all.filter(opcode => opcode.name.contains("when")) {
+    words = pattern(opcode)
+    conditions = List.filled_by(words.size, at => at).filter(at => words[at].opcodes[0].is_jump())
+
+    // A branch on the last condition can come after any mix of branches and masks.
+    mix_count = 1 << (conditions.size - 1)
+    var mixes = Set<List<Bool>>(), uses = 0
+    for _ in 0..2000 {
+      script = script_for(edit rng, words)
+      states = List.filled_by(12, index => scripts.random_state(edit rng, F64(index % 3) * 0.2))
+      work = lopsided_work(edit rng, script, states)
+      trial = scripts.try_out(script, work, 3)
+      fused = trial.fuse()
+      steps = fused.program.executable.code.steps
+      if steps[0].opcode != opcode { continue }
+      mix = conditions.map(at => steps[at].is_branch())
+      if not mix[mix.size - 1] { continue }
+      expect_real_savings(fused, script, work, 3)
+      expect_best_sites(script, trial)
+      for state in states {
+        for max_jumps in [0, 1] {
+          expect scripts.run(fused.program, state, max_jumps)
+            == model.run(script, state, max_jumps).0
+        }
+      }
+
+      mixes.add(mix)
+      uses += 1
+      if uses >= 5 and mixes.size == mix_count { break }
+    }
+
+    if uses < 5 or mixes.size < mix_count { untried.push(opcode) }
+  }
+
+  expect untried == []
 }
 
 test "after a when, a pattern has only steps that can be kept from failing and from writing" {

@@ -6,7 +6,7 @@
 //
 // Two words aren't steps of their own. `when` stands for any of jeq to jge, and `whenk` for jk, if
 // it jumps to the end of the site. The steps that it would jump over run anyway, but have no
-// effect.
+// effect, unless a trial showed that they're seldom needed (needs_branch in lowering.stet).
 
 pub type Opcode =
   // Single steps. Each that has a result writes it to the cell `to`.
@@ -236,7 +236,7 @@ pub type Opcode =
   | add_then_get_set_then_inc_then_again
   | mul_add_get_mul_add_then_inc_then_again
   | setat_then_add_then_again
-  // Short `if` statements, which have no branch to mispredict.
+  // Short `if` statements, which need no branch that could be mispredicted.
   | when_then_move
   | when_then_inc
   | when_then_add

@@ -15,6 +15,7 @@ pub data Step {
   opcode: Opcode,
   // Whether x is the result of the step before, and no other step reads that.
   is_linked: Bool = false,
+  // A jump has no shift, so is_branch uses this byte. Another would make each step 8 bytes larger.
   shift: Shift = 0,
   to: Cell = 0,
   x: Cell = 0,
@@ -27,6 +28,11 @@ pub data Step {
   constant: Int = 0,
   span: u64 = 0,
 }
+
+// Whether a jump inside a site really branches, and doesn't just mask the steps that it jumps over.
+pub inline fn Step.is_branch(self) -> Bool { @shift != 0 }
+
+pub fn Step.as_branch(self) -> Step { Step { ..self, shift: 1 } }
 
 pub inline fn Step.admits(self, value: Int) -> Bool {
   claim result == is_in_range(value, @constant, @span)

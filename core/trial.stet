@@ -40,7 +40,7 @@ pub fn Trial.new(program: Program) -> Trial {
   (listing, original) = program.original()
   var counts = List<Size>.filled(listing.instructions.size, 1)
   sites = choose(find_candidates(listing.value, original.singles(), counts))
-  runner = lowering.fused(original.value, sites)
+  runner = lowering.fused(original.value, sites, counts)
   counts.fill(0)
   Trial { tally: Tally(listing.value, runner.code), listing, original, runner, counts }
 }
@@ -135,7 +135,7 @@ pub fn Trial.fuse(self) -> Fused {
 
   chosen = choose(find_candidates(@listing.value, @original.singles(), @counts))
   Fused {
-    program: of_fused(@listing.value, lowering.fused(@original.value, chosen)),
+    program: of_fused(@listing.value, lowering.fused(@original.value, chosen, @counts)),
     sites: chosen.map(site => Site {
       fusion: fusion_of(@listing.instructions[site.start..site.end]),
       start: site.start,

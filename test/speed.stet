@@ -156,19 +156,23 @@ fn check_far_items() {
   memory.array(pass) = [0]
   for statement in far_statements() {
     program = in_a_loop(statement)
-    fused = fused_for(program, edit memory)
 
-    [standing, moving] = best_times(turn => {
-      memory.variable(stride) = [0, long_stride][turn]
-      _ = fused.run(edit memory)
-    })
+    // A trial that's stopped after its first pass has only seen the body entered, so it's masked.
+    var first_pass = Trial.new(program)
+    _ = first_pass.run(edit memory, max_jumps: 0) catch _ { [] }
+    for fused in [fused_for(program, edit memory), first_pass.fuse().program] {
+      [standing, moving] = best_times(turn => {
+        memory.variable(stride) = [0, long_stride][turn]
+        _ = fused.run(edit memory)
+      })
 
-    if moving > standing * 3 {
-      fail TooSlow { what: "{moving} with far items, and {standing} without: {statement}" }
+      if moving > standing * 3 {
+        fail TooSlow { what: "{moving} with far items, and {standing} without: {statement}" }
+      }
     }
 
     memory.variable(stride) = long_stride
-    programs = [program, fused]
+    programs = [copy program, fused_for(program, edit memory)]
     if not takes_under(1.0, turn => { _ = programs[turn].run(edit memory) }) {
       fail TooSlow { what: "no quicker fused: {statement}" }
     }
