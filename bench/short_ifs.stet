@@ -6,16 +6,19 @@ import ./compiler { Script, compile }
 // A short `if`, whose condition number k holds just if the variable ck is 1.
 pub data Form { opcode: Opcode, statement: Text, condition_count: Size }
 
-pub fn forms() -> List<Form> {
-  Opcode.all.filter(opcode => opcode.name.contains("when")).map(form_of)
+// Each has this many extra conditions before its opcode's, which its site mostly has to leave out.
+pub fn forms(extra_conditions: Size = 0) -> List<Form> {
+  opcodes = Opcode.all.filter(opcode => opcode.name.contains("when"))
+  opcodes.map(opcode => form_of(opcode, extra_conditions))
 }
 
 // Each chain of steps in the name is a condition or an assignment. The body works on the variable
 // that it stores, so that each copy of it has to wait for the one before.
-fn form_of(opcode: Opcode) -> Form {
-  condition_count = opcode.name.count("when")
+fn form_of(opcode: Opcode, extra_conditions: Size) -> Form {
+  name = "whenk_then_".repeat(extra_conditions) + opcode.name
+  condition_count = name.count("when")
   var statement = "", conditions = 0
-  for chain in opcode.name.split_text("_then_") {
+  for chain in name.split_text("_then_") {
     is_body = conditions == condition_count
     var value: Text = if is_body { "s" } else { "c{conditions}" }
     for word in chain.split('_') { value = expression(word, value) }

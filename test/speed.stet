@@ -57,6 +57,7 @@ fn main() {
     check_random_outcomes(form)
   }
 
+  for form in forms(extra_conditions: 1) { check_quicker_fused(form) }
   check_far_items()
   check_short_trials()
 }
