@@ -145,8 +145,8 @@ The scripts are random phrases that jump anywhere, random nested `if` statements
 - `saved` is exactly what a separate search finds, which tries every start and end, and shares only the fused instructions' names with the package (tests/wording.tests).
 - Every arm of the dispatch loop calls just the steps in its name (core/spelling.tests).
 - Programs of a million instructions give answers that were worked out without the machine (test/large.stet).
-- Each short `if` in the catalog, on its own, is quicker fused than unfused when it's entered always, never or at most 1 time in 20, whichever condition stops it. One that goes either way takes about as long on shuffled outcomes as on sorted ones (test/speed.stet).
-- A short `if` doesn't wait for an item that it jumps over, and a trial's short run doesn't slow down beside a million instructions that it never reaches (test/speed.stet).
+- Each short `if` in the catalog, on its own, is quicker fused than unfused when it's entered always, never or at most 1 time in 20, whichever condition stops it. One that goes either way takes about as long on shuffled outcomes as on sorted ones (bench/speed.stet).
+- A short `if` doesn't wait for an item that it jumps over, and a trial's short run doesn't slow down beside a million instructions that it never reaches (bench/speed.stet).
 
 ### Checked at run time
 As each program is made, it's checked that every jump lands on the start of a dispatch, and that every operand is inside the program's memory. Given that, it's proved that the dispatch loop reads no cell or array that isn't there.

@@ -1,11 +1,11 @@
 // Checks that a run pays little for code that it jumps over. Each check compares two times on the
-// same machine, and has many tries, so that a busy one doesn't fail it.
+// same machine, and has many tries, so that a busy one doesn't fail it. test/speed.sh runs it.
 
 import fusevm { Array, Builder, Fault, Instruction, Label, Memory, Program, Trial, Variable }
 import random
-import ../bench/compiler { Script, compile }
-import ../bench/short_ifs { Form, forms }
-import ../bench/sources
+import ./compiler { Script, compile }
+import ./short_ifs { Form, forms }
+import ./sources
 
 data TooSlow { what: Text }
 data WrongAnswer { stack: List<Int> }
