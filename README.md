@@ -95,9 +95,9 @@ A fused short `if` normally has no branch. It works out its body anyway and keep
 
 **If the body ran at most 1 time in 20, each condition is a real branch, except a toss-up: one that the `if` got past between a third and two thirds of the time.**
 
-Either way it's one dispatch, with the same results, faults, `sites` and `saved`. The shares are of the fused instruction's own runs, so they leave out any condition before its site.
+Either way it's one dispatch, with the same results, faults, `sites` and `saved`. The 1 in 20 is of the runs of the `if`'s first condition, even if that comes before the site. Nested `if` statements that end at the same place count as one. A toss-up's share is of the site's own runs.
 
-The rule's limit is that counts don't show the order of the outcomes, or later work. An `if` that was entered more often than 1 time in 20 has no branch, even if the processor could have predicted one. With a long body, it can then take up to about twice its unfused time: on sorted or regular data that enters it only a little more often than that, or on later work that seldom enters it. And one that has branches pays for mispredicting them, as it did unfused, if later work goes either way. If your work changes, give the program a new trial.
+The rule's limit is that counts don't show the order of the outcomes, or later work. An `if` that was entered more often than 1 time in 20 has no branch, even if the processor could have predicted one. With a long body, it can then take up to about twice its unfused time: on sorted or regular data that enters it only a little more often than that, or on later work that seldom enters it. And one that has branches pays for mispredicting them, as it did unfused: a little if its few entries come at random, and a lot if later work goes either way. If your work changes, give the program a new trial.
 
 ## Speed
 bench/host.stet is a host that compiles scripts, gives each a trial of two or three million dispatches, fuses it and runs it. `stet build bench/host.stet -o tmp/host && tmp/host` gave these on one x86-64 core:
@@ -145,7 +145,7 @@ The scripts are random phrases that jump anywhere, random nested `if` statements
 - `saved` is exactly what a separate search finds, which tries every start and end, and shares only the fused instructions' names with the package (tests/wording.tests).
 - Every arm of the dispatch loop calls just the steps in its name (core/spelling.tests).
 - Programs of a million instructions give answers that were worked out without the machine (test/large.stet).
-- Each short `if` in the catalog, on its own, is quicker fused than unfused when it's entered always, never or at most 1 time in 20, whichever condition stops it. One that goes either way takes about as long on shuffled outcomes as on sorted ones (bench/speed.stet).
+- Each short `if` in the catalog, on its own, is quicker fused than unfused when it's entered always, never or at most 1 time in 20, whichever condition stops it, and with one more condition in front. One that goes either way takes about as long on shuffled outcomes as on sorted ones (bench/speed.stet).
 - A short `if` doesn't wait for an item that it jumps over, and a trial's short run doesn't slow down beside a million instructions that it never reaches (bench/speed.stet).
 
 ### Checked at run time

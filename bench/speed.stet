@@ -104,7 +104,7 @@ fn workloads(condition_count: Size) -> Set<List<Size>> {
   for entries in [400, 0, 4, 20] {
     // Some of the other passes are stopped by a later condition, and the rest by the first.
     for later in 0..condition_count {
-      for percent in [100, 75, 25, 10] {
+      for percent in [100, 75, 50, 25, 10] {
         var shares = List<Size>.filled(condition_count + 1, 0)
         shares[later] = (400 - entries) * percent / 100
         shares[0] += 400 - entries - shares[later]

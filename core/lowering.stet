@@ -25,6 +25,7 @@ pub fn fused(original: Executable, sites: [Candidate], counts: [Size]) -> Execut
   claim identical(result.frame, original.frame)
 
   singles = original.singles()
+  runs_of_if = runs_by_end(singles, counts)
   var step_count = singles.size
   for site in sites {
     step_count -= singles[site.start..site.end].count(step => step.opcode == :skip)
@@ -59,7 +60,8 @@ pub fn fused(original: Executable, sites: [Candidate], counts: [Size]) -> Execut
         if single.opcode == :skip { continue }
         is_branch = single.opcode.is_jump()
           and position + 1 < site.end
-          and needs_branch(counts[at], counts[position + 1], counts[site.end - 1])
+          and is_seldom(counts[site.end - 1], runs_of_if[site.end])
+          and not is_toss_up(counts[position + 1], counts[at])
         steps.push(if is_branch { single.as_branch() } else { single })
         positions.push(u32(position))
       }
@@ -87,12 +89,23 @@ pub fn fused(original: Executable, sites: [Candidate], counts: [Size]) -> Execut
   padded(original.frame, steps, positions)
 }
 
-// A short `if` ran so many times, of which some got past one of its conditions, and some through
-// its body. If that was seldom, masking the body would mostly be wasted work. But a branch on a
-// toss-up is mispredicted too often, so that's left for a later condition's branch to act on.
-fn needs_branch(runs: Size, passes: Size, entries: Size) -> Bool {
-  is_toss_up = runs <= 3 * passes <= 2 * runs
-  20 * entries <= runs and not is_toss_up
+// Masking a body that's entered so seldom would mostly be wasted work.
+fn is_seldom(entries: Size, runs: Size) -> Bool { 20 * entries <= runs }
+
+// A branch on such a condition is mispredicted too often, so it's left for a later one to act on.
+fn is_toss_up(passes: Size, runs: Size) -> Bool { runs <= 3 * passes <= 2 * runs }
+
+// For each position, how often the busiest jump forward to it ran. At the end of an `if`, that's
+// its first condition, which may come before its site.
+fn runs_by_end(singles: [Step], counts: [Size]) -> List<Size> {
+  var runs = List<Size>.filled(singles.size, 0)
+  for at, single in singles {
+    if single.opcode.is_jump() and single.target > at {
+      runs[single.target] = max(runs[single.target], counts[at])
+    }
+  }
+
+  runs
 }
 
 fn padded(take frame: Frame, take steps: List<Step>, take positions: List<u32>) -> Executable {

@@ -6,7 +6,7 @@
 //
 // Two words aren't steps of their own. `when` stands for any of jeq to jge, and `whenk` for jk, if
 // it jumps to the end of the site. The steps that it would jump over run anyway, but have no
-// effect, unless a trial showed that they're seldom needed (needs_branch in lowering.stet).
+// effect, unless a trial showed that they're seldom needed (lowering.stet).
 
 pub type Opcode =
   // Single steps. Each that has a result writes it to the cell `to`.
