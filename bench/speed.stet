@@ -121,13 +121,24 @@ fn workloads(condition_count: Size) -> Set<List<Size>> {
 fn check_random_outcomes(form: Form) {
   script = form.script(1)
   program = script.build()
-  in_order = depths_of(List<Size>.filled(form.condition_count + 1, 20_000))
-  var shuffled = copy in_order, rng = random.new(1)
-  rng.shuffle(edit shuffled)
 
-  var memories = [memory_for(script, program, in_order), memory_for(script, program, shuffled)]
-  fused = fused_for(program, edit memories[1])
-  if not takes_under(1.2, turn => { _ = fused.run(edit memories[turn]) }) {
+  // That's too many passes for the processor to learn, and few enough for a short round.
+  outcome_count = form.condition_count + 1
+  in_order = depths_of(List<Size>.filled(outcome_count, 40_000 / outcome_count))
+  var orders = [copy in_order, in_order], rng = random.new(1)
+  rng.shuffle(edit orders[1])
+
+  // Both sides use one memory, since where a memory happens to lie can double a run's time.
+  var memory = memory_for(script, program, orders[1])
+  fused = fused_for(program, edit memory)
+  depths = script.array("depths")
+  is_steady = takes_under(1.2, turn => {
+    swap(edit memory.array(depths), edit orders[turn])
+    _ = fused.run(edit memory)
+    swap(edit memory.array(depths), edit orders[turn])
+  })
+
+  if not is_steady {
     fail TooSlow { what: "{form.opcode.name} is slower on random outcomes" }
   }
 }
