@@ -1,11 +1,7 @@
 # Notes
 
 ## Open questions
-- Should a very short run of a very large program be quick? Each run sets up all of the program's distinct constants, its array sizes and room for its deepest stack, which takes 0.4 ms for half a million. The alternative is a `Memory` that remembers which program it was set up for.
-- Should a name or a `Memory` from another builder always be refused? Today one that's in range is taken as this builder's own, and gives a wrong answer with no error. Refusing it needs a builder's identity in each name.
-- Is a label "a place that a jump can land on" if only unreachable code jumps to it? It's taken to be, so dead code can cost a fusion.
-- SPEC.md says that programs are "built by calls". That is read as the host's calls on a builder, so there is no text format, and the machine has no subroutines.
-- SPEC.md doesn't say what's in the catalog, so it's taken as free to grow. Tuning did grow it, and so `fuse` reports longer `sites` and a larger `saved` for the same trial than it once did. Both are still exact. `Fusion` kept its 15 cases, so that a host's `match` still compiles.
+None.
 
 ## Rules that must always hold
 1. A fused program gives the same results as the original: the same stack, variables and arrays. That's on any input, however often an `if` was entered in the trial, and so is rule 2.
@@ -25,6 +21,6 @@
 - `max_jumps` counts jumps that are taken, and not dispatches, so that fusing can't change where a run stops. The fault names the first jump that's over the limit.
 - After a fault, memory keeps what was written before it, and the stack is lost.
 - Code that no path reaches may misuse the stack, but not name an unknown variable, array or label.
-- Names and memory belong to one builder and its programs. A stranger's name is refused if it's out of range, and isn't noticed otherwise. Memory with the wrong number of variables or arrays, or a name that it doesn't have, is the host's bug and panics.
-- Positions and operands are 32 bits, so building panics at 2^32 instructions or labels, or once the variables, arrays, deepest stack and distinct constants add up to more than that.
 - A memory keeps room for its program's constants and stack between runs.
+- "Built by calls" means the host's calls on a builder. There's no text format, and the machine has no subroutines.
+- The catalog is free to grow, and `sites` and `saved` for the same trial with it, so long as both stay exact.

@@ -50,6 +50,14 @@ demo/main.stet is a longer example, which counts primes: `stet build demo/main.s
 | `trial.hottest_sequences(size)` | The sequences of that size that ran and that no jump lands inside, most frequent first. The size must be 1 or more |
 | `trial.fuse()` | Returns the fused `program`, its `sites`, and the dispatches `saved` out of the trial's `dispatches` |
 
+### Keep each builder's names and memory to itself
+**Names and a `Memory` belong to one builder and its programs, fused or not, and mixing them up may give a wrong answer with no error.** A name is just a number. Another builder's is refused if it's out of range, and is otherwise taken for one of this builder's own. Another builder's memory is accepted if it has as many variables and arrays. If two scripts made `a` and `b` in opposite orders, one's memory turns the other's `a - b` from 93 into -93.
+
+These mistakes of the host's panic:
+- Running a program or a trial on memory of the wrong shape, which is one with another number of variables or arrays.
+- Asking a memory for a name that it doesn't have.
+- Building past the 32-bit limits: 2^32 instructions or labels, or variables, arrays, deepest stack and distinct constants that add up to more than that.
+
 ## Instructions
 Values are signed 64-bit integers. The top of the stack is on the right.
 
@@ -97,7 +105,7 @@ A fused short `if` normally has no branch. It works out its body anyway and keep
 
 Either way it's one dispatch, with the same results, faults, `sites` and `saved`. The 1 in 20 is of the runs of the `if`'s first condition, even if that comes before the site. Nested `if` statements that end at the same place count as one. A toss-up's share is of the site's own runs.
 
-The rule's limit is that counts don't show the order of the outcomes, or later work. An `if` that was entered more often than 1 time in 20 has no branch, even if the processor could have predicted one. With a long body, it can then take up to about twice its unfused time: on sorted or regular data that enters it only a little more often than that, or on later work that seldom enters it. And one that has branches pays for mispredicting them, as it did unfused: a little if its few entries come at random, and a lot if later work goes either way. If your work changes, give the program a new trial.
+The rule's limit is that counts don't show the order of the outcomes, or later work. An `if` that was entered more often than 1 time in 20 has no branch, even if the processor could have predicted one. With a long body, it can then take up to about twice its unfused time: on sorted or regular data that enters it only a little more often than that, or on later work that seldom enters it. The loss shrinks as it's entered more often. And one that has branches pays for mispredicting them, as it did unfused: a little if its few entries come at random, and a lot if later work goes either way. If your work changes, give the program a new trial.
 
 ## Speed
 bench/host.stet is a host that compiles scripts, gives each a trial of two or three million dispatches, fuses it and runs it. `stet build bench/host.stet -o tmp/host && tmp/host` gave these on one x86-64 core:
@@ -117,6 +125,8 @@ bench/main.stet compares programs before and after fusing:
 | Square of a 300 × 300 matrix | 596 million | 81 million | 0.61 s | 0.19 s |
 
 A trial runs fused too, so it's usually quicker than an unfused run. A script of a million instructions takes about 50 ms to build and 50 ms to fuse. Reuse one `Memory` for many runs, and a run allocates nothing but the stack that it returns.
+
+Every run takes time to set up its program's distinct constants, its array sizes and room for its deepest stack, however little of the program it reaches. That's about 0.4 ms for half a million of them.
 
 ## What's proved, and what's tested
 The machine turns each instruction into a *step*, and a fused instruction does several steps in one dispatch. The steps are proved one at a time. That a whole run gives the right results, and fails at the right instruction, is only tested.
@@ -145,7 +155,7 @@ The scripts are random phrases that jump anywhere, random nested `if` statements
 - `saved` is exactly what a separate search finds, which tries every start and end, and shares only the fused instructions' names with the package (tests/wording.tests).
 - Every arm of the dispatch loop calls just the steps in its name (core/spelling.tests).
 - Programs of a million instructions give answers that were worked out without the machine (test/large.stet).
-- Each short `if` in the catalog, on its own, is quicker fused than unfused when it's entered always, never or at most 1 time in 20, whichever condition stops it, and with one more condition in front. One that goes either way takes about as long on shuffled outcomes as on sorted ones (bench/speed.stet).
+- Each short `if` in the catalog, on its own, is quicker fused than unfused when it's entered always, never or at most 1 time in 20, whichever condition stops it, and with one more condition in front. One that goes either way takes about as long on shuffled outcomes as on sorted ones (bench/speed.stet). That's in an optimized build, as `stet build` or a release makes. In a development build, a fused `if` can be the slower one.
 - A short `if` doesn't wait for an item that it jumps over, and a trial's short run doesn't slow down beside a million instructions that it never reaches (bench/speed.stet).
 
 ### Checked at run time
