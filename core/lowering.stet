@@ -182,8 +182,9 @@ spec fn has_step(
       or any site in sites { step_of(site.start, singles, sites) == k })
 }
 
+// A jump's mark as a branch is in its shift, which changes nothing that the jump does.
 spec fn is_like(step: Step, single: Step) -> Bool {
-  step == single or (single.opcode.is_jump() and step == single.as_branch())
+  step == single or (single.opcode.is_jump() and step == Step { ..single, shift: step.shift })
 }
 
 // The step is in place, though its target is still a position.
