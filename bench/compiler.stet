@@ -20,10 +20,14 @@ pub data Script {
 }
 
 pub fn Script.variable(self, name: Str) -> Variable {
+  require @variables.has(name)
+
   @variables.get(name) else panic("the script has no variable {name}")
 }
 
 pub fn Script.array(self, name: Str) -> Array {
+  require @arrays.has(name)
+
   @arrays.get(name) else panic("the script has no array {name}")
 }
 
