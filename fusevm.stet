@@ -18,6 +18,7 @@ pub type Instruction = instruction.Instruction
 pub type Variable = instruction.Variable
 pub type Array = instruction.Array
 pub type Label = instruction.Label
+pub type Local = instruction.Local
 pub type BuildError = listing.BuildError
 pub type Mistake = listing.Mistake
 

@@ -1,6 +1,6 @@
 // Builds a program, a call at a time.
 
-import ./instruction { Array, Instruction, Label, Variable }
+import ./instruction { Array, Instruction, Label, Local, Variable }
 import ./listing { BuildError, Listing }
 import ./program { Program }
 
@@ -9,11 +9,12 @@ pub type Builder {
   places: List<Size?> = [],
   variable_count: Size = 0,
   array_count: Size = 0,
+  local_count: Size = 0,
 }
 
 pub fn Builder.new() -> Builder {
   claim result.instructions == [] and result.places == []
-  claim result.variable_count == 0 and result.array_count == 0
+  claim result.variable_count == 0 and result.array_count == 0 and result.local_count == 0
 
   Builder {}
 }
@@ -34,6 +35,15 @@ pub fn Builder.array(edit self) -> Array {
 
   @array_count += 1
   Array(@array_count - 1)
+}
+
+// A local isn't in memory, and starts at 0 on each run.
+pub fn Builder.local(edit self) -> Local {
+  claim old @local_count <= Int(result) < @local_count
+  claim identical(self, Builder { ..old self, local_count: @local_count })
+
+  @local_count += 1
+  Local(@local_count - 1)
 }
 
 // Returns a new label, which jumps can name before or after it's placed.
@@ -82,9 +92,11 @@ pub fn Builder.finish(take self) -> Program fails BuildError {
     if (old self).has_built(good) and good.is_good() { succeeds }
   }
 
-  program.of_listing(Listing(take @instructions, take @places, @variable_count, @array_count))
+  program.of_listing(
+    Listing(take @instructions, take @places, @variable_count, @array_count, @local_count)
+  )
 }
 
 spec fn Builder.has_built(self, listing: Listing) -> Bool {
-  listing.is_made_of(@instructions, @places, @variable_count, @array_count)
+  listing.is_made_of(@instructions, @places, @variable_count, @array_count, @local_count)
 }

@@ -72,6 +72,10 @@ test "names that this builder never gave out are refused, even where no path lea
 
   expect builder_of([:jump(label)]).finish() fails BuildError { at: 0, mistake: :unknown_label }
 
+  local = other.local()
+  expect builder_of([:halt, each(:load_local(local), :store_local(local))])
+    .finish() fails BuildError { at: 1, mistake: :unknown_local }
+
   var builder = Builder()
   expect builder.place(label) fails BuildError { at: 0, mistake: :unknown_label }
 }

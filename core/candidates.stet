@@ -138,8 +138,9 @@ fn end_of_step(from: Size, listing: Listing, steps: [Step]) -> Size {
   var end = from + 1
   while steps[end - 1].opcode == :skip { end += 1 }
 
-  has_store =
-    end < steps.size and steps[end].opcode == :skip and listing.instructions[end] is :store(_)
+  has_store = end < steps.size
+    and steps[end].opcode == :skip
+    and listing.instructions[end] is :store(_) | :store_local(_)
   end + Int(has_store)
 }
 
@@ -191,7 +192,7 @@ spec fn is_stored(at: Int, listing: Listing, steps: [Step]) -> Bool {
   0 < at < min(steps.size, listing.instructions.size)
     and steps[at - 1].opcode != :skip
     and steps[at].opcode == :skip
-    and listing.instructions[at] is :store(_)
+    and listing.instructions[at] is :store(_) | :store_local(_)
 }
 
 spec fn begins_with(opcode: Opcode, steps: [Step], start: Int, end: Int) -> Bool {

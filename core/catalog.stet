@@ -31,8 +31,8 @@ pub data Site { fusion: Fusion, start: Size, end: Size, saved: Int } where start
 
 pub fn Part.matches(self, instruction: Instruction) -> Bool {
   match self {
-    :source => instruction is :push(_) | :load(_) | :size(_)
-    :store => instruction is :store(_)
+    :source => instruction is :push(_) | :load(_) | :load_local(_) | :size(_)
+    :store => instruction is :store(_) | :store_local(_)
     :operator => instruction.pops == 2 and instruction.pushes == 1
     :add => instruction is :add
     :multiply => instruction is :multiply

@@ -1,13 +1,14 @@
-// Lays out the cells that a program runs on: the variables, the arrays' sizes, the stack and the
-// constants.
+// Lays out the cells that a program runs on: the variables, the arrays' sizes, the locals, the
+// stack and the constants.
 
-import ./instruction { Array, Variable }
+import ./instruction { Array, Local, Variable }
 import ./listing { Listing }
 import ./step { Cell }
 
 pub type Frame {
   pub readonly variable_count: Size,
   pub readonly array_count: Size,
+  pub readonly local_count: Size,
   pub readonly stack_size: Size,
   // What the cells after the variables hold when a run starts, apart from the sizes.
   rest: List<Int>,
@@ -20,10 +21,11 @@ pub fn Frame.new(listing: Listing) -> Frame {
     if height is some(reached) { stack_size = max(stack_size, reached) }
   }
 
-  rest = List.filled(listing.array_count + stack_size, 0)
+  rest = List.filled(listing.array_count + listing.local_count + stack_size, 0)
   Frame {
     variable_count: listing.variable_count,
     array_count: listing.array_count,
+    local_count: listing.local_count,
     stack_size,
     rest,
   }
@@ -36,8 +38,14 @@ pub fn variable_cell(variable: Variable) -> Cell { Cell(variable) }
 // A run can't change an array's size, so it reads that from a cell, as it would a constant.
 pub fn Frame.size_cell(self, array: Array) -> Cell { Cell(@variable_count + Int(array)) }
 
+pub fn Frame.local_cell(self, local: Local) -> Cell {
+  Cell(@variable_count + @array_count + Int(local))
+}
+
 // Returns the cell of the value that has this many below it on the stack.
-pub fn Frame.stack_cell(self, depth: Size) -> Cell { Cell(@variable_count + @array_count + depth) }
+pub fn Frame.stack_cell(self, depth: Size) -> Cell {
+  Cell(@variable_count + @array_count + @local_count + depth)
+}
 
 // What a cell after the variables holds when a run starts, unless it's an array's size.
 pub spec fn Frame.start_value(self, cell: Int) -> Int? { @rest.get(cell - @variable_count) }

@@ -4,6 +4,7 @@
 pub type Variable = distinct u32
 pub type Array = distinct u32
 pub type Label = distinct u32
+pub type Local = distinct u32
 
 // Values are signed 64-bit integers. An operator's right operand is the one on top of the stack.
 pub table Instruction | pops: Size | pushes: Size | word: Str = name {
@@ -36,6 +37,8 @@ pub table Instruction | pops: Size | pushes: Size | word: Str = name {
   jump_if(Label)      | 1          | 0
   jump_unless(Label)  | 1          | 0
   halt                | 0          | 0
+  load_local(Local)   | 0          | 1
+  store_local(Local)  | 1          | 0
 }
 
 // Returns the label that this instruction may jump to.

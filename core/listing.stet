@@ -6,6 +6,7 @@ pub table Mistake    | message: Str {
   unknown_variable   | "the variable is from another builder"
   unknown_array      | "the array is from another builder"
   unknown_label      | "the label is from another builder"
+  unknown_local      | "the local is from another builder"
   label_not_placed   | "the label was never placed"
   label_placed_twice | "the label was already placed"
   stack_underflow    | "the stack has too few values"
@@ -24,6 +25,7 @@ pub type Listing {
   pub readonly instructions: List<Instruction>,
   pub readonly variable_count: Size,
   pub readonly array_count: Size,
+  pub readonly local_count: Size,
   // The number of values on the stack before each instruction, or none if no path reaches it.
   pub readonly heights: List<Size?>,
   // The position of each label.
@@ -36,22 +38,31 @@ pub fn Listing.new(
   take places: List<Size?>,
   variable_count: Size,
   array_count: Size,
+  local_count: Size = 0,
 ) -> Listing fails BuildError {
   claim if succeeds {
-    result.is_made_of(old instructions, old places, variable_count, array_count)
+    result.is_made_of(old instructions, old places, variable_count, array_count, local_count)
       and result.is_good()
   }
 
   // A script is only refused if there's no good listing of it.
   claim every good: Listing {
-    if good.is_made_of(old instructions, old places, variable_count, array_count)
+    if good.is_made_of(old instructions, old places, variable_count, array_count, local_count)
         and good.is_good() {
       succeeds
     }
   }
 
   instructions.push(:halt)
-  var listing = Listing { instructions, variable_count, array_count, heights: [], places }
+  var listing = Listing {
+    instructions,
+    variable_count,
+    array_count,
+    local_count,
+    heights: [],
+    places,
+  }
+
   for at, instruction in listing.instructions {
     if listing.naming_mistake(instruction) is some(mistake) { fail BuildError { at, mistake } }
   }
@@ -106,6 +117,10 @@ fn Listing.naming_mistake(self, instruction: Instruction) -> Mistake? {
     return :unknown_array
   }
 
+  if instruction is :load_local(local) | :store_local(local) and Int(local) >= @local_count {
+    return :unknown_local
+  }
+
   label = try instruction.label()
   place = @places.get(Int(label)) else return :unknown_label
   if place is none { :label_not_placed } else { none }
@@ -152,11 +167,13 @@ pub spec fn Listing.is_made_of(
   places: [Size?],
   variable_count: Size,
   array_count: Size,
+  local_count: Size,
 ) -> Bool {
   @instructions == instructions + [:halt]
     and @places == places
     and @variable_count == variable_count
     and @array_count == array_count
+    and @local_count == local_count
 }
 
 pub spec fn Listing.is_good(self) -> Bool {
@@ -167,6 +184,7 @@ spec fn Listing.knows_names(self, instruction: Instruction) -> Bool {
   match instruction {
     :load(variable) | :store(variable) => Int(variable) < @variable_count
     :get(array) | :set(array) | :size(array) => Int(array) < @array_count
+    :load_local(local) | :store_local(local) => Int(local) < @local_count
     :jump(label) | :jump_if(label) | :jump_unless(label) =>
       Int(label) < @places.size and @places[Int(label)] is not none
     else => true

@@ -1,12 +1,12 @@
 // Keeps a listing in about two bytes for each instruction.
 
 import leb128
-import ./instruction { Array, Instruction, Label, Variable }
+import ./instruction { Array, Instruction, Label, Local, Variable }
 import ./listing { Listing }
 
 // Each instruction is a byte for its kind, and then its operand if it has one. A jump's is the
 // position that it lands on.
-pub type Packed { bytes: List<u8>, variable_count: Size, array_count: Size }
+pub type Packed { bytes: List<u8>, variable_count: Size, array_count: Size, local_count: Size }
 
 pub fn Packed.new(listing: Listing) -> Packed {
   var bytes = List<u8>()
@@ -19,6 +19,7 @@ pub fn Packed.new(listing: Listing) -> Packed {
       :push(value) => value
       :load(variable) | :store(variable) => Int(variable)
       :get(array) | :set(array) | :size(array) => Int(array)
+      :load_local(local) | :store_local(local) => Int(local)
       else => listing.target(at)
     }
 
@@ -26,7 +27,12 @@ pub fn Packed.new(listing: Listing) -> Packed {
   }
 
   bytes.shrink_to_fit()
-  Packed { bytes, variable_count: listing.variable_count, array_count: listing.array_count }
+  Packed {
+    bytes,
+    variable_count: listing.variable_count,
+    array_count: listing.array_count,
+    local_count: listing.local_count,
+  }
 }
 
 table kind_of(instruction: Instruction) -> u8 {
@@ -59,6 +65,8 @@ table kind_of(instruction: Instruction) -> u8 {
   :jump_if(_)       => 26
   :jump_unless(_)   => 27
   :halt             => 28
+  :load_local(_)    => 29
+  :store_local(_)   => 30
 }
 
 // One instruction of each kind, in that order.
@@ -92,6 +100,8 @@ const kinds: [Instruction] = [
   :jump_if(Label(0)),
   :jump_unless(Label(0)),
   :halt,
+  :load_local(Local(0)),
+  :store_local(Local(0)),
 ]
 
 // The listing has a label for each position, which is placed there.
@@ -110,12 +120,14 @@ pub fn Packed.unpack(self) -> Listing {
       :jump(_) => :jump(Label(@operand(edit at)))
       :jump_if(_) => :jump_if(Label(@operand(edit at)))
       :jump_unless(_) => :jump_unless(Label(@operand(edit at)))
+      :load_local(_) => :load_local(Local(@operand(edit at)))
+      :store_local(_) => :store_local(Local(@operand(edit at)))
       else => kind
     })
   }
 
   places = List<Size?>.filled_by(instructions.size + 1, position => Size(position))
-  Listing(instructions, places, @variable_count, @array_count) catch _ {
+  Listing(instructions, places, @variable_count, @array_count, @local_count) catch _ {
     panic("the listing passed its checks before it was packed")
   }
 }

@@ -92,6 +92,8 @@ fn Translator.translate_next(edit self, listing: Listing, is_landing: [Bool]) {
     :load(variable) => Step { opcode: :move, to, x: variable_cell(variable) }
     :size(array) => Step { opcode: :move, to, x: @frame.size_cell(array) }
     :store(variable) => @store(@operand(depth, at - 1), variable_cell(variable))
+    :load_local(local) => Step { opcode: :move, to, x: @frame.local_cell(local) }
+    :store_local(local) => @store(@operand(depth, at - 1), @frame.local_cell(local))
     :dup => Step { opcode: :move, to: to + 1, x: to }
     :drop => Step { opcode: :drop }
     :swap => Step { opcode: :swap, x: to, y: to + 1 }
@@ -124,7 +126,9 @@ fn Translator.translate_next(edit self, listing: Listing, is_landing: [Bool]) {
 
   @steps.push(step)
   if instruction.pushes == 1 { @makers[depth] = at }
-  if instruction is :store(_) | :dup | :swap or step.opcode.is_jump() { @fence = @steps.size }
+  if instruction is :store(_) | :store_local(_) | :dup | :swap or step.opcode.is_jump() {
+    @fence = @steps.size
+  }
 }
 
 fn target_of(listing: Listing, at: Size) -> u32 {

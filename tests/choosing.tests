@@ -29,8 +29,8 @@ const fusable = [
 
 fn letters_for(instruction: Instruction) -> Str {
   match instruction {
-    :push(_) | :load(_) | :size(_) => "v"
-    :store(_) => "s"
+    :push(_) | :load(_) | :load_local(_) | :size(_) => "v"
+    :store(_) | :store_local(_) => "s"
     :add => "a+"
     :multiply => "a*"
     :subtract | :divide | :remainder => "a"

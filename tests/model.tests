@@ -8,6 +8,7 @@ pub data Script {
   places: List<Size>,
   variable_count: Size = 3,
   array_count: Size = 2,
+  local_count: Size = 0,
 }
 
 pub data State { variables: List<Int>, arrays: List<List<Int>> }
@@ -41,7 +42,7 @@ pub fn run(script: Script, take state: State, max_jumps: Size) -> (Outcome, List
   }
 }
 
-type Machine { state: State, stack: List<Int> = [] }
+type Machine { state: State, stack: List<Int> = [], locals: Map<Int, Int> = Map() }
 
 // Returns the label to jump to, if there is one.
 fn Machine.step(edit self, instruction: Instruction) -> Int? {
@@ -49,6 +50,8 @@ fn Machine.step(edit self, instruction: Instruction) -> Int? {
     :push(value) => @stack.push(value)
     :load(variable) => @stack.push(@state.variables[Int(variable)])
     :store(variable) => @state.variables[Int(variable)] = @pop()
+    :load_local(local) => @stack.push(@locals.get(Int(local)) else 0)
+    :store_local(local) => @locals[Int(local)] = @pop()
     :dup => {
       top = @pop()
       @stack.extend([top, top])

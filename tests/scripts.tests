@@ -147,6 +147,7 @@ pub fn build(script: Script) -> Program {
   var builder = Builder.new()
   for _ in 0..script.variable_count { _ = builder.variable() }
   for _ in 0..script.array_count { _ = builder.array() }
+  for _ in 0..script.local_count { _ = builder.local() }
   labels = script.places.map(_ => builder.label())
   for at in 0..=script.instructions.size {
     for index, place in script.places {
