@@ -19,6 +19,7 @@ pub type Variable = instruction.Variable
 pub type Array = instruction.Array
 pub type Label = instruction.Label
 pub type Local = instruction.Local
+pub type Routine = instruction.Routine
 pub type BuildError = listing.BuildError
 pub type Mistake = listing.Mistake
 

@@ -1,7 +1,8 @@
 // Builds a program, a call at a time.
 
-import ./instruction { Array, Instruction, Label, Local, Variable }
+import ./instruction { Array, Instruction, Label, Local, Routine, Variable }
 import ./listing { BuildError, Listing }
+import ./outline { Outline, Signature }
 import ./program { Program }
 
 pub type Builder {
@@ -9,12 +10,12 @@ pub type Builder {
   places: List<Size?> = [],
   variable_count: Size = 0,
   array_count: Size = 0,
-  local_count: Size = 0,
+  outline: Outline = Outline.new(),
 }
 
 pub fn Builder.new() -> Builder {
   claim result.instructions == [] and result.places == []
-  claim result.variable_count == 0 and result.array_count == 0 and result.local_count == 0
+  claim result.variable_count == 0 and result.array_count == 0
 
   Builder {}
 }
@@ -37,13 +38,33 @@ pub fn Builder.array(edit self) -> Array {
   Array(@array_count - 1)
 }
 
-// A local isn't in memory, and starts at 0 on each run.
+// A local belongs to the current part, and isn't in memory. Each call has its own, which starts
+// at 0.
 pub fn Builder.local(edit self) -> Local {
-  claim old @local_count <= Int(result) < @local_count
-  claim identical(self, Builder { ..old self, local_count: @local_count })
+  claim (old @outline).local_count() <= Int(result) < @outline.local_count()
+  claim identical(self, Builder { ..old self, outline: @outline })
 
-  @local_count += 1
-  Local(@local_count - 1)
+  @outline.add_local()
+}
+
+// Returns a new routine with that many arguments and results, which calls can name before it's
+// begun.
+pub fn Builder.routine(edit self, takes: Size, gives: Size) -> Routine {
+  claim identical(self, Builder { ..old self, outline: @outline })
+
+  @outline.declare(Signature { takes, gives })
+}
+
+// Closes the current part, with a halt or a leave, and starts this routine's.
+pub fn Builder.begin(edit self, routine: Routine) fails BuildError {
+  claim if fails { identical(self, old self) }
+
+  at = @position()
+  progress = @outline.routines.get(Int(routine))
+    else fail BuildError { at, mistake: :unknown_routine }
+  if progress is :begun(_) { fail BuildError { at, mistake: :routine_begun_twice } }
+  @instructions.push(@outline.closer())
+  @outline.begin(routine, @position())
 }
 
 // Returns a new label, which jumps can name before or after it's placed.
@@ -83,6 +104,7 @@ pub fn Builder.emit(edit self, instructions: [Instruction]) {
 // The position that the next instruction will have, by which errors name it.
 pub fn Builder.position(self) -> Size { @instructions.size }
 
+// Closes the last part, and checks them all.
 pub fn Builder.finish(take self) -> Program fails BuildError {
   claim if succeeds {
     result.origin is :unfused(listing) and (old self).has_built(listing.value) and listing.is_good()
@@ -93,10 +115,10 @@ pub fn Builder.finish(take self) -> Program fails BuildError {
   }
 
   program.of_listing(
-    Listing(take @instructions, take @places, @variable_count, @array_count, @local_count)
+    Listing(take @instructions, take @places, @variable_count, @array_count, take @outline)
   )
 }
 
 spec fn Builder.has_built(self, listing: Listing) -> Bool {
-  listing.is_made_of(@instructions, @places, @variable_count, @array_count, @local_count)
+  listing.is_made_of(@instructions, @places, @variable_count, @array_count, @outline)
 }

@@ -82,3 +82,86 @@ test "names that this builder never gave out are refused, even where no path lea
 
 expect "{BuildError { at: 3, mistake: :stack_underflow }}"
   == "instruction 3: the stack has too few values"
+
+// The routine takes 1 and gives 1.
+fn with_routine(take builder: Builder, body: [Instruction]) -> Builder {
+  routine = builder.routine(1, 1)
+  builder.begin(routine)
+  builder.emit(body)
+  builder
+}
+
+test "each part is closed by one instruction, and positions run on" {
+  builder = with_routine(with_routine(builder_of([:push(1)]), [:push(2), :add]), [])
+  expect builder.position() == 5
+  (listing, _) = builder.finish().original()
+  expect listing.instructions == [:push(1), :halt, :push(2), :add, :leave, :leave]
+}
+
+test "a routine can't reach beneath its arguments, even if nothing calls it" {
+  expect with_routine(builder_of([:push(1), :push(2)]), [:add]).finish() fails BuildError {
+    at: 3,
+    mistake: :stack_underflow,
+  }
+}
+
+test "a routine has to leave just its results, unless it halts" {
+  body: List<Instruction> = [each(:dup, :drop)]
+  expect with_routine(Builder(), body).finish() fails BuildError { at: 2, mistake: :wrong_results }
+  expect with_routine(Builder(), body + [Instruction.halt]).finish() succeeds
+}
+
+test "a leave has wrong results if either of two paths does" {
+  var builder = Builder()
+  end = builder.label()
+  builder = with_routine(builder, each([:dup, :jump_if(end), :dup], [:jump_if(end), :push(1)]))
+  at = builder.position()
+  builder.place(end)
+  expect builder.finish() fails BuildError { at, mistake: :wrong_results }
+}
+
+test "a jump stays in its part, whose last label is on its closing instruction" {
+  var builder = Builder()
+  done = builder.label()
+  builder.place(done)
+  expect with_routine(builder, [:jump(done)]).finish() fails BuildError {
+    at: 1,
+    mistake: :wrong_part,
+  }
+
+  builder = Builder()
+  first = builder.label()
+  builder.emit([:halt, :jump(first)])
+  builder = with_routine(builder, [])
+  builder.place(first)
+  expect builder.finish() fails BuildError { at: 1, mistake: :wrong_part }
+}
+
+test "a local stays in its part, even where no path leads" {
+  var builder = Builder()
+  t = builder.local()
+  expect with_routine(builder, [:leave, each(:load_local(t), :store_local(t))])
+    .finish() fails BuildError { at: 2, mistake: :wrong_part }
+
+  builder = with_routine(builder_of([:load_local(Local(0))]), [])
+  expect builder.local() == Local(0)
+  expect builder.finish() fails BuildError { at: 0, mistake: :wrong_part }
+}
+
+test "the main script can't leave" {
+  var builder = builder_of([:leave])
+  _ = builder.routine(1, 1)
+  expect builder.finish() fails BuildError { at: 0, mistake: :wrong_part }
+  expect with_routine(builder_of([:halt, :leave]), []).finish() fails BuildError {
+    at: 1,
+    mistake: :wrong_part,
+  }
+}
+
+test "a begin that fails changes nothing" {
+  var builder = with_routine(Builder(), [:push(1), :add])
+  expect builder.begin(Routine(0)) fails BuildError { at: 3, mistake: :routine_begun_twice }
+  expect builder.begin(Routine(1)) fails BuildError { at: 3, mistake: :unknown_routine }
+  expect builder.position() == 3
+  expect builder.finish() succeeds
+}

@@ -52,8 +52,10 @@ pub inline fn Executable.run_with(
   if @frame.array_count == 0 { memory.arrays.push([]) }
   stop = execute(edit memory.variables, edit memory.arrays)
 
-  height = if stop.reason is none { @code.steps[stop.step()].constant } else { 0 }
-  stack = @frame.stack(memory.variables, height)
+  // A halt's step has its stack's first cell and its height.
+  last = @code.steps[stop.step()]
+  height = if stop.reason is none { last.constant } else { 0 }
+  stack = copy memory.variables[last.x..last.x + height]
   memory.variables.truncate(@frame.variable_count)
   if @frame.array_count == 0 { memory.arrays.clear() }
   if stop.reason is some(reason) { fail Fault { at: @code.positions[stop.step()], reason } }

@@ -5,6 +5,7 @@ pub type Variable = distinct u32
 pub type Array = distinct u32
 pub type Label = distinct u32
 pub type Local = distinct u32
+pub type Routine = distinct u32
 
 // Values are signed 64-bit integers. An operator's right operand is the one on top of the stack.
 pub table Instruction | pops: Size | pushes: Size | word: Str = name {
@@ -39,6 +40,7 @@ pub table Instruction | pops: Size | pushes: Size | word: Str = name {
   halt                | 0          | 0
   load_local(Local)   | 0          | 1
   store_local(Local)  | 1          | 0
+  leave               | 0          | 0
 }
 
 // Returns the label that this instruction may jump to.
@@ -47,4 +49,4 @@ pub fn Instruction.label(self) -> Label? {
 }
 
 // Whether the instruction after this one can run next.
-pub fn Instruction.falls_through(self) -> Bool { self is not :jump(_) | :halt }
+pub fn Instruction.falls_through(self) -> Bool { self is not :jump(_) | :halt | :leave }

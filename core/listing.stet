@@ -1,16 +1,21 @@
 // Checks a program's instructions before they can run.
 
 import ./instruction { Instruction, Label }
+import ./outline { Outline }
 
-pub table Mistake    | message: Str {
-  unknown_variable   | "the variable is from another builder"
-  unknown_array      | "the array is from another builder"
-  unknown_label      | "the label is from another builder"
-  unknown_local      | "the local is from another builder"
-  label_not_placed   | "the label was never placed"
-  label_placed_twice | "the label was already placed"
-  stack_underflow    | "the stack has too few values"
-  uneven_stack       | "two paths arrive with different numbers of values on the stack"
+pub table Mistake     | message: Str {
+  unknown_variable    | "the variable is from another builder"
+  unknown_array       | "the array is from another builder"
+  unknown_label       | "the label is from another builder"
+  unknown_local       | "the local is from another builder"
+  unknown_routine     | "the routine is from another builder"
+  label_not_placed    | "the label was never placed"
+  label_placed_twice  | "the label was already placed"
+  routine_begun_twice | "the routine was already begun"
+  wrong_part          | "the label, the local or the leave belongs in another part"
+  stack_underflow     | "the stack has too few values"
+  uneven_stack        | "two paths arrive with different numbers of values on the stack"
+  wrong_results       | "the routine leaves the wrong number of values"
 }
 
 // `at` is the position of the instruction, counting from 0.
@@ -20,51 +25,44 @@ pub BuildError is Shown {
   fn text(self) -> Text { "instruction {@at}: {@mistake.message}" }
 }
 
-// Instructions that have passed every check. The last of them is a halt.
+// Instructions that have passed every check. Each part ends with a halt or a leave.
 pub type Listing {
   pub readonly instructions: List<Instruction>,
   pub readonly variable_count: Size,
   pub readonly array_count: Size,
-  pub readonly local_count: Size,
-  // The number of values on the stack before each instruction, or none if no path reaches it.
+  pub readonly outline: Outline,
+  // The number of values on its part's stack before each instruction, or none if no path reaches
+  // it.
   pub readonly heights: List<Size?>,
   // The position of each label.
   pub readonly places: List<Size?>,
 }
 
-// Adds a final halt, so that a program can run off its end or jump there.
+// Closes the last part, so that it can run off its end or jump there.
 pub fn Listing.new(
   take instructions: List<Instruction>,
   take places: List<Size?>,
   variable_count: Size,
   array_count: Size,
-  local_count: Size = 0,
+  take outline: Outline = Outline.new(),
 ) -> Listing fails BuildError {
   claim if succeeds {
-    result.is_made_of(old instructions, old places, variable_count, array_count, local_count)
+    result.is_made_of(old instructions, old places, variable_count, array_count, old outline)
       and result.is_good()
   }
 
   // A script is only refused if there's no good listing of it.
   claim every good: Listing {
-    if good.is_made_of(old instructions, old places, variable_count, array_count, local_count)
+    if good.is_made_of(old instructions, old places, variable_count, array_count, old outline)
         and good.is_good() {
       succeeds
     }
   }
 
-  instructions.push(:halt)
-  var listing = Listing {
-    instructions,
-    variable_count,
-    array_count,
-    local_count,
-    heights: [],
-    places,
-  }
-
+  instructions.push(outline.closer())
+  var listing = Listing { instructions, variable_count, array_count, outline, heights: [], places }
   for at, instruction in listing.instructions {
-    if listing.naming_mistake(instruction) is some(mistake) { fail BuildError { at, mistake } }
+    if listing.naming_mistake(at, instruction) is some(mistake) { fail BuildError { at, mistake } }
   }
 
   listing.heights = listing.find_heights()
@@ -91,14 +89,20 @@ pub fn Listing.target(self, at: Size) -> Size? {
   @places[Int(try @instructions[at].label())]
 }
 
+// A routine's first instruction counts as a place that a jump can land on.
+pub spec fn Listing.is_entry(self, at: Int) -> Bool {
+  any index, part in @outline.parts { index > 0 and part.start == at }
+}
+
 // Says for each instruction whether a jump can land on it.
 pub fn Listing.landings(self) -> List<Bool> {
   claim result.size == @instructions.size
   claim every to in 0..result.size {
-    result[to] == any from in 0..@instructions.size { @landing_of(from) == to }
+    result[to] == (@is_entry(to) or any from in 0..@instructions.size { @landing_of(from) == to })
   }
 
   var is_landing = List.filled(@instructions.size, false)
+  for part in @outline.parts[1..] { is_landing[part.start] = true }
   for from in 0..@instructions.size {
     if @target(from) is some(to) { is_landing[to] = true }
   }
@@ -106,8 +110,8 @@ pub fn Listing.landings(self) -> List<Bool> {
   is_landing
 }
 
-fn Listing.naming_mistake(self, instruction: Instruction) -> Mistake? {
-  claim (result is none) == @knows_names(instruction)
+fn Listing.naming_mistake(self, at: Size, instruction: Instruction) -> Mistake? {
+  claim (result is none) == @knows_names(at, instruction)
 
   if instruction is :load(variable) | :store(variable) and Int(variable) >= @variable_count {
     return :unknown_variable
@@ -117,16 +121,19 @@ fn Listing.naming_mistake(self, instruction: Instruction) -> Mistake? {
     return :unknown_array
   }
 
-  if instruction is :load_local(local) | :store_local(local) and Int(local) >= @local_count {
-    return :unknown_local
+  if instruction is :load_local(local) | :store_local(local) {
+    if Int(local) >= @outline.local_count() { return :unknown_local }
+    if not @outline.part_at(at).has(local) { return :wrong_part }
   }
 
+  if instruction is :leave and @outline.index_at(at) == 0 { return :wrong_part }
   label = try instruction.label()
   place = @places.get(Int(label)) else return :unknown_label
-  if place is none { :label_not_placed } else { none }
+  to = place else return :label_not_placed
+  if @outline.index_at(to) != @outline.index_at(at) { :wrong_part } else { none }
 }
 
-// Follows every path from the start, and visits each instruction once.
+// Follows every path from the start of each part, and visits each instruction once.
 fn Listing.find_heights(self) -> List<Size?> fails BuildError {
   claim if succeeds { @has_heights(result) }
   claim every right: List<Size?> {
@@ -134,9 +141,10 @@ fn Listing.find_heights(self) -> List<Size?> fails BuildError {
   }
 
   var heights = List<Size?>.filled(@instructions.size, none)
-  var arrivals: List<(Size, Size)> = [(0, 0)]
+  var arrivals = List<(Size, Size)>()
+  for part in reverse @outline.parts { arrivals.push((part.start, part.signature.takes)) }
   while arrivals.pop() is some((at, height)) {
-    invariant heights.size == @instructions.size and is_expected(0, 0, heights, arrivals)
+    invariant heights.size == @instructions.size and @has_starts(heights, arrivals)
     invariant every from in 0..heights.size { @hands_on(from, heights, arrivals) }
     invariant every right: List<Size?> {
       if @has_heights(right) {
@@ -145,13 +153,17 @@ fn Listing.find_heights(self) -> List<Size?> fails BuildError {
       }
     }
 
+    instruction = @instructions[at]
+    if instruction is :leave and height != @outline.part_at(at).signature.gives {
+      fail BuildError { at, mistake: :wrong_results }
+    }
+
     if heights[at] is some(known) {
       if known != height { fail BuildError { at, mistake: :uneven_stack } }
       continue
     }
 
     heights[at] = height
-    instruction = @instructions[at]
     if height < instruction.pops { fail BuildError { at, mistake: :stack_underflow } }
     after = height - instruction.pops + instruction.pushes
     if @target(at) is some(target) { arrivals.push((target, after)) }
@@ -167,35 +179,45 @@ pub spec fn Listing.is_made_of(
   places: [Size?],
   variable_count: Size,
   array_count: Size,
-  local_count: Size,
+  outline: Outline,
 ) -> Bool {
-  @instructions == instructions + [:halt]
+  @instructions == instructions + [if outline.parts.size == 1 { :halt } else { :leave }]
     and @places == places
     and @variable_count == variable_count
     and @array_count == array_count
-    and @local_count == local_count
+    and identical(@outline, outline)
 }
 
 pub spec fn Listing.is_good(self) -> Bool {
-  @has_heights(@heights) and every instruction in @instructions { @knows_names(instruction) }
+  @has_heights(@heights)
+    and every at, instruction in @instructions { @knows_names(at, instruction) }
 }
 
-spec fn Listing.knows_names(self, instruction: Instruction) -> Bool {
+spec fn Listing.knows_names(self, at: Size, instruction: Instruction) -> Bool {
   match instruction {
     :load(variable) | :store(variable) => Int(variable) < @variable_count
     :get(array) | :set(array) | :size(array) => Int(array) < @array_count
-    :load_local(local) | :store_local(local) => Int(local) < @local_count
-    :jump(label) | :jump_if(label) | :jump_unless(label) =>
-      Int(label) < @places.size and @places[Int(label)] is not none
+    :load_local(local) | :store_local(local) => @outline.part_at(at).has(local)
+    :leave => @outline.index_at(at) > 0
+    :jump(label) | :jump_if(label) | :jump_unless(label) => Int(label) < @places.size
+      and @places[Int(label)] is some(to)
+      and @outline.index_at(to) == @outline.index_at(at)
     else => true
   }
 }
 
-// The stack starts empty, and on every path it has these heights, and enough for each instruction.
+// Each part's stack starts with its arguments. On every path it has these heights, enough for each
+// instruction, and just its results at a leave.
 pub spec fn Listing.has_heights(self, heights: [Size?]) -> Bool {
   heights.size == @instructions.size
-    and is_expected(0, 0, heights, [])
+    and @has_starts(heights, [])
     and every at in 0..heights.size { @hands_on(at, heights, []) }
+}
+
+spec fn Listing.has_starts(self, heights: [Size?], arrivals: [(Size, Size)]) -> Bool {
+  every part in @outline.parts {
+    is_expected(part.start, part.signature.takes, heights, arrivals)
+  }
 }
 
 spec fn Listing.hands_on(self, at: Int, heights: [Size?], arrivals: [(Size, Size)]) -> Bool {
@@ -205,7 +227,8 @@ spec fn Listing.hands_on(self, at: Int, heights: [Size?], arrivals: [(Size, Size
   instruction = @instructions[at]
   after = height - instruction.pops + instruction.pushes
   height >= instruction.pops
-    and (instruction is :jump(_) | :halt or is_expected(at + 1, after, heights, arrivals))
+    and (instruction is not :leave or height == @outline.part_at(at).signature.gives)
+    and (instruction is :jump(_) | :halt | :leave or is_expected(at + 1, after, heights, arrivals))
     and if @landing_of(at) is some(to) { is_expected(to, after, heights, arrivals) }
 }
 

@@ -3,16 +3,17 @@
 import leb128
 import ./instruction { Array, Instruction, Label, Local, Variable }
 import ./listing { Listing }
+import ./outline { Outline }
 
 // Each instruction is a byte for its kind, and then its operand if it has one. A jump's is the
 // position that it lands on.
-pub type Packed { bytes: List<u8>, variable_count: Size, array_count: Size, local_count: Size }
+pub type Packed { bytes: List<u8>, variable_count: Size, array_count: Size, outline: Outline }
 
 pub fn Packed.new(listing: Listing) -> Packed {
   var bytes = List<u8>()
   bytes.reserve(2 * listing.instructions.size)
 
-  // The last instruction is the halt that a listing adds.
+  // The last instruction is the halt or the leave that a listing adds.
   for at, instruction in listing.instructions[..listing.instructions.size - 1] {
     bytes.push(kind_of(instruction))
     operand: Int? = match instruction {
@@ -31,7 +32,7 @@ pub fn Packed.new(listing: Listing) -> Packed {
     bytes,
     variable_count: listing.variable_count,
     array_count: listing.array_count,
-    local_count: listing.local_count,
+    outline: listing.outline,
   }
 }
 
@@ -67,6 +68,7 @@ table kind_of(instruction: Instruction) -> u8 {
   :halt             => 28
   :load_local(_)    => 29
   :store_local(_)   => 30
+  :leave            => 31
 }
 
 // One instruction of each kind, in that order.
@@ -102,6 +104,7 @@ const kinds: [Instruction] = [
   :halt,
   :load_local(Local(0)),
   :store_local(Local(0)),
+  :leave,
 ]
 
 // The listing has a label for each position, which is placed there.
@@ -127,7 +130,7 @@ pub fn Packed.unpack(self) -> Listing {
   }
 
   places = List<Size?>.filled_by(instructions.size + 1, position => Size(position))
-  Listing(instructions, places, @variable_count, @array_count, @local_count) catch _ {
+  Listing(instructions, places, @variable_count, @array_count, @outline) catch _ {
     panic("the listing passed its checks before it was packed")
   }
 }

@@ -82,7 +82,9 @@ fn blocks_of(listing: Listing, code: Code) -> List<Block> {
       if is_landing[p] { block_at[p] < blocks.size and blocks[block_at[p]].start == p }
     }
 
-    if instruction.label() is none and instruction is not :halt and not is_landing[at + 1] {
+    if instruction.label() is none
+        and instruction is not :halt | :leave
+        and not is_landing[at + 1] {
       continue
     }
 
@@ -235,7 +237,7 @@ fn Tally.take_back_after(edit self, failed_at: Size, edit counts: [Size]) {
   @cut_off += end - (failed_at + 1)
 }
 
-// No jump lands inside the block, and none but its last instruction may jump or halt.
+// No jump lands inside the block, and none but its last instruction may jump, halt or leave.
 spec fn Block.is_in(self, listing: Listing) -> Bool {
   (every at in Int(@start)..@end - 1 { goes_straight_on(listing, at) })
     and every from in 0..listing.instructions.size {
@@ -245,7 +247,7 @@ spec fn Block.is_in(self, listing: Listing) -> Bool {
 
 spec fn goes_straight_on(listing: Listing, at: Int) -> Bool {
   listing.instructions.get(at) is some(instruction)
-    and instruction is not :jump(_) | :jump_if(_) | :jump_unless(_) | :halt
+    and instruction is not :jump(_) | :jump_if(_) | :jump_unless(_) | :halt | :leave
 }
 
 // Its first step is the code's first that isn't for an earlier instruction.

@@ -5,7 +5,7 @@
 
 import ./comparison { Comparison, comparison_of }
 import ./division { reciprocal_of }
-import ./frame { Frame, variable_cell }
+import ./frame { Frame, Window, lay_out, variable_cell }
 import ./instruction { Instruction }
 import ./listing { Listing }
 import ./meaning { answer, exact, passes, value_in }
@@ -18,8 +18,14 @@ pub data Translation { steps: List<Step>, frame: Frame }
 pub fn translate(listing: Listing) -> Translation {
   claim jumps_as_listed(result.steps, listing)
 
-  frame = Frame(listing)
-  var translator = Translator { makers: List.filled(frame.stack_size, 0), frame }
+  (frame, windows) = lay_out(listing)
+  var translator = Translator {
+    makers: List.filled(frame.stack_size, 0),
+    frame,
+    window: windows[0],
+    windows,
+  }
+
   translator.steps.reserve_exact(listing.instructions.size + max_steps)
   is_landing = listing.landings()
   while translator.steps.size < listing.instructions.size {
@@ -46,6 +52,9 @@ spec fn jumps_as(step: Step, listing: Listing, at: Int) -> Bool {
 
 type Translator {
   frame: Frame,
+  windows: List<Window>,
+  // That of the part which is being translated.
+  window: Window,
   constants: Map<Int, Cell> = Map(),
   steps: List<Step> = [],
   // For each value on the stack, the position of the instruction that pushed it.
@@ -78,7 +87,10 @@ fn Translator.translate_next(edit self, listing: Listing, is_landing: [Bool]) {
   claim @steps.size <= listing.instructions.size
 
   at = @steps.size
-  if is_landing[at] { @fence = at }
+  if is_landing[at] {
+    @fence = at
+    @window = @windows[listing.outline.index_at(at)]
+  }
 
   // Code that no path reaches has no height, and never runs.
   height = listing.heights[at] else return @steps.push(Step { opcode: :drop })
@@ -86,14 +98,14 @@ fn Translator.translate_next(edit self, listing: Listing, is_landing: [Bool]) {
 
   // The result replaces the operands, so it goes where the first of them was.
   depth = height - instruction.pops
-  to = @frame.stack_cell(depth)
+  to = @window.stack_cell(depth)
   step = match instruction {
     :push(constant) => Step { opcode: :push, to, constant }
     :load(variable) => Step { opcode: :move, to, x: variable_cell(variable) }
     :size(array) => Step { opcode: :move, to, x: @frame.size_cell(array) }
     :store(variable) => @store(@operand(depth, at - 1), variable_cell(variable))
-    :load_local(local) => Step { opcode: :move, to, x: @frame.local_cell(local) }
-    :store_local(local) => @store(@operand(depth, at - 1), @frame.local_cell(local))
+    :load_local(local) => Step { opcode: :move, to, x: @window.local_cell(local) }
+    :store_local(local) => @store(@operand(depth, at - 1), @window.local_cell(local))
     :dup => Step { opcode: :move, to: to + 1, x: to }
     :drop => Step { opcode: :drop }
     :swap => Step { opcode: :swap, x: to, y: to + 1 }
@@ -109,7 +121,8 @@ fn Translator.translate_next(edit self, listing: Listing, is_landing: [Bool]) {
     :jump_if(_) | :jump_unless(_) => {
       @branch(listing, at, @operand(depth, at - 1), :not_equal, :constant(0))
     }
-    :halt => Step { opcode: :halt, constant: height }
+    // Nothing can call a routine yet, so no leave is reached.
+    :halt | :leave => Step { opcode: :halt, x: @window.stack_cell(0), constant: height }
     else => if comparison_of(instruction) is some(comparison) {
       (left, right) = @operands(depth)
       if listing.instructions[at + 1] is :jump_if(_) | :jump_unless(_) and not is_landing[at + 1] {
@@ -137,7 +150,7 @@ fn target_of(listing: Listing, at: Size) -> u32 {
 
 // Pops the value that has this many below it. It's a link if the step at link_at worked it out.
 fn Translator.operand(edit self, depth: Size, link_at: Int) -> Operand {
-  (maker, cell) = (@makers[depth], @frame.stack_cell(depth))
+  (maker, cell) = (@makers[depth], @window.stack_cell(depth))
   if maker < @fence { return :cell(cell) }
 
   edit step = @steps[maker]

@@ -1,0 +1,56 @@
+// How a script is divided into parts: the main script, and then each routine that was begun.
+
+import ./instruction { Instruction, Local, Routine }
+
+// How many values a part starts with, and how many it has to leave.
+pub data Signature { takes: Size, gives: Size }
+
+// A local belongs to the part that it's made in, so a part's locals are numbered in a row.
+pub data Part { start: Size, signature: Signature, first_local: Size, local_count: Size = 0 }
+
+pub fn Part.has(self, local: Local) -> Bool { 0 <= Int(local) - @first_local < @local_count }
+
+// A routine that has been begun has the index of its part.
+pub type Progress = declared(Signature) | begun(Size)
+
+const main_script = Part { start: 0, signature: Signature { takes: 0, gives: 0 }, first_local: 0 }
+
+pub type Outline {
+  pub readonly parts: List<Part> = [main_script],
+  pub readonly routines: List<Progress> = [],
+}
+
+pub fn Outline.new() -> Outline { Outline {} }
+
+// The part that's being built.
+pub fn Outline.last(self) -> Part { @parts[@parts.size - 1] }
+
+pub fn Outline.local_count(self) -> Size { @last().first_local + @last().local_count }
+
+// The instruction that closes the last part.
+pub fn Outline.closer(self) -> Instruction {
+  if @parts.size == 1 { :halt } else { :leave }
+}
+
+pub fn Outline.add_local(edit self) -> Local {
+  @parts[@parts.size - 1].local_count += 1
+  Local(@local_count() - 1)
+}
+
+pub fn Outline.declare(edit self, signature: Signature) -> Routine {
+  @routines.push(:declared(signature))
+  Routine(@routines.size - 1)
+}
+
+pub fn Outline.begin(edit self, routine: Routine, start: Size) {
+  :declared(signature) = @routines[Int(routine)] else panic("a routine is only begun once")
+  @routines[Int(routine)] = :begun(@parts.size)
+  @parts.push(Part { start, signature, first_local: @local_count() })
+}
+
+// Returns the index of the part that has this position.
+pub fn Outline.index_at(self, at: Size) -> Size {
+  @parts.partition_point(part => part.start <= at) - 1
+}
+
+pub fn Outline.part_at(self, at: Size) -> Part { @parts[@index_at(at)] }
