@@ -9,6 +9,7 @@ fn main() {
   compare("collatz", workloads.collatz(300_000))
   compare("insertion sort", workloads.insertion_sort(12_000))
   compare("matrix square", workloads.square_matrix(300))
+  compare("fibonacci", workloads.fibonacci(35))
 
   start = Clock.monotonic()
   long = workloads.long_program(100_000)

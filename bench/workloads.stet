@@ -83,6 +83,26 @@ pub fn square_matrix(side: Size) -> Workload {
   Workload { program, memory }
 }
 
+// Works out the Fibonacci number of its one variable, by plain recursion.
+pub fn fibonacci(of: Int) -> Workload {
+  var code = Builder.new()
+  (x, fib, more) = (code.variable(), code.routine(1, 1), code.label())
+  code.emit([:load(x), :call(fib)])
+
+  code.begin(fib)
+  n = code.local()
+  code.emit([:store_local(n), :load_local(n), :push(2), :less, :jump_unless(more)])
+  code.emit([:load_local(n), :leave])
+  code.place(more)
+  code.emit([:load_local(n), :push(1), :subtract, :call(fib)])
+  code.emit([:load_local(n), :push(2), :subtract, :call(fib), :add])
+
+  program = code.finish()
+  var memory = program.new_memory()
+  memory.variable(x) = of
+  Workload { program, memory }
+}
+
 // A long program with no loop, for timing the work that's done before a run. Each round is ten
 // instructions, with its own constant and its own label.
 pub fn long_program(rounds: Size) -> Workload {

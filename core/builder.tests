@@ -158,6 +158,28 @@ test "the main script can't leave" {
   }
 }
 
+test "a call needs its arguments, and a path goes on past it with the results" {
+  f = Routine(0)
+  expect with_routine(builder_of([:call(f)]), []).finish() fails BuildError {
+    at: 0,
+    mistake: :stack_underflow,
+  }
+
+  expect with_routine(builder_of([:push(1), :push(2), :call(f)]), [:add])
+    .finish() fails BuildError { at: 4, mistake: :stack_underflow }
+  expect with_routine(builder_of([:push(1), :call(f), :add]), [:halt]).finish() fails BuildError {
+    at: 2,
+    mistake: :stack_underflow,
+  }
+}
+
+test "a call names a routine that was begun, even where no path leads" {
+  var builder = builder_of([each(:push(1), :halt), :call(Routine(0))])
+  expect builder.finish() fails BuildError { at: 1, mistake: :unknown_routine }
+  _ = builder.routine(1, 1)
+  expect builder.finish() fails BuildError { at: 1, mistake: :routine_not_begun }
+}
+
 test "a begin that fails changes nothing" {
   var builder = with_routine(Builder(), [:push(1), :add])
   expect builder.begin(Routine(0)) fails BuildError { at: 3, mistake: :routine_begun_twice }

@@ -3,10 +3,18 @@
 part of machine
 
 // Runs until a halt or a fault.
-pub fn run(code: Code, edit cells: [Int], edit arrays: [List<Int>], max_jumps: Size) -> Stop {
+pub fn run(
+  code: Code,
+  edit cells: [Int],
+  edit arrays: [List<Int>],
+  edit calls: CallStack,
+  max_jumps: Size,
+) -> Stop {
   require cells.size == code.cell_count, arrays.size == code.array_count
 
-  execute(code.steps, edit cells, edit arrays, max_jumps, (_, _) => {}) catch stop { stop }
+  execute(code.steps, edit cells, edit arrays, edit calls, max_jumps, (_, _) => {}) catch stop {
+    stop
+  }
 }
 
 // Also counts the first step of each dispatch, and each step after a `when` that didn't jump.
@@ -14,13 +22,14 @@ pub fn run_counting(
   code: Code,
   edit cells: [Int],
   edit arrays: [List<Int>],
+  edit calls: CallStack,
   max_jumps: Size,
   edit counts: [Int],
 ) -> Stop {
   require cells.size == code.cell_count, arrays.size == code.array_count
   require counts.size == code.steps.size
 
-  execute(code.steps, edit cells, edit arrays, max_jumps, (step, runs) => {
+  execute(code.steps, edit cells, edit arrays, edit calls, max_jumps, (step, runs) => {
     counts[step] = counts[step].checked_add(runs) else panic("no trial runs for centuries")
   }) catch stop {
     stop
@@ -31,6 +40,7 @@ inline fn execute(
   steps: [Step],
   edit cells: [Int],
   edit arrays: [List<Int>],
+  edit calls: CallStack,
   max_jumps: Size,
   count: fn(Size, Size),
 ) -> Stop fails Stop {
@@ -74,6 +84,8 @@ inline fn execute(
       :jgt => op.jgt(cells)
       :jge => op.jge(cells)
       :jk => op.jk(cells)
+      :call => op.call(edit cells, steps, edit calls)
+      :leave => op.leave(edit cells, steps, edit calls)
       :get_add => op.get(cells, arrays).add(cells).end(edit cells)
       :get_sub => op.get(cells, arrays).sub(cells).end(edit cells)
       :get_rsub => op.get(cells, arrays).rsub(cells).end(edit cells)

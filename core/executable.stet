@@ -1,5 +1,6 @@
 // Code that's ready to run, and the memory that it runs on.
 
+import ./calls { CallStack }
 import ./frame { Frame }
 import ./instruction { Array, Variable }
 import ./machine { Fault, Stop }
@@ -19,8 +20,13 @@ pub spec fn Executable.own_steps(self) -> [Step] {
   @code.steps[..min(@code.positions.size, @code.steps.size)]
 }
 
-// A program's variables and arrays. They keep their values from one run to the next.
-pub type Memory { variables: List<Int>, arrays: List<List<Int>> }
+// A program's variables and arrays. They keep their values from one run to the next. Between runs,
+// `calls` is empty.
+pub type Memory {
+  variables: List<Int>,
+  arrays: List<List<Int>>,
+  calls: CallStack = CallStack.new(),
+}
 
 pub Memory is Equal
 
@@ -41,7 +47,7 @@ pub fn Executable.new_memory(self) -> Memory {
 pub inline fn Executable.run_with(
   self,
   edit memory: Memory,
-  execute: fn(edit [Int], edit [List<Int>]) -> Stop,
+  execute: fn(edit [Int], edit [List<Int>], edit CallStack) -> Stop,
 ) -> List<Int> fails Fault {
   require memory.variables.size == @frame.variable_count, "the memory is for another program"
   require memory.arrays.size == @frame.array_count, "the memory is for another program"
@@ -50,7 +56,7 @@ pub inline fn Executable.run_with(
   // but its result.
   @frame.set_up(edit memory.variables, memory.arrays)
   if @frame.array_count == 0 { memory.arrays.push([]) }
-  stop = execute(edit memory.variables, edit memory.arrays)
+  stop = execute(edit memory.variables, edit memory.arrays, edit memory.calls)
 
   // A halt's step has its stack's first cell and its height.
   last = @code.steps[stop.step()]
@@ -58,6 +64,12 @@ pub inline fn Executable.run_with(
   stack = copy memory.variables[last.x..last.x + height]
   memory.variables.truncate(@frame.variable_count)
   if @frame.array_count == 0 { memory.arrays.clear() }
-  if stop.reason is some(reason) { fail Fault { at: @code.positions[stop.step()], reason } }
+  if stop.reason is some(reason) {
+    calls = memory.calls.open.map(call => Size(@code.positions[call.step]))
+    memory.calls.clear()
+    fail Fault { at: @code.positions[stop.step()], reason, calls }
+  }
+
+  memory.calls.clear()
   stack
 }

@@ -6,15 +6,17 @@ import ./listing { Listing }
 import ./outline { Part }
 import ./step { Cell }
 
-// A part's own cells, which are its locals and then its stack.
+// A part's own cells, which are its locals, a mark for calls.stet, and then its stack.
 pub data Window { start: Cell, part: Part }
+
+pub fn Window.mark(self) -> Cell { Cell(@start + @part.local_count) }
 
 pub fn Window.local_cell(self, local: Local) -> Cell {
   Cell(@start + Int(local) - @part.first_local)
 }
 
 // Returns the cell of the value that has this many below it on the stack.
-pub fn Window.stack_cell(self, depth: Size) -> Cell { Cell(@start + @part.local_count + depth) }
+pub fn Window.stack_cell(self, depth: Size) -> Cell { Cell(@mark() + 1 + depth) }
 
 pub type Frame {
   pub readonly variable_count: Size,
@@ -32,8 +34,7 @@ pub fn lay_out(listing: Listing) -> (Frame, List<Window>) {
   var stack_size = 0
   var next = Cell(listing.variable_count + listing.array_count)
   for index, part in parts {
-    // There's always a cell, for a step's unused fields to name.
-    var deepest = 1
+    var deepest = 0
     end = parts.get(index + 1)?.start else listing.heights.size
     for height in listing.heights[part.start..end] {
       if height is some(reached) { deepest = max(deepest, reached) }
@@ -41,7 +42,9 @@ pub fn lay_out(listing: Listing) -> (Frame, List<Window>) {
 
     window = Window { start: next, part }
     windows.push(window)
-    next = window.stack_cell(deepest)
+
+    // A call with no arguments names the cell above its stack.
+    next = window.stack_cell(deepest + 1)
     stack_size = max(stack_size, deepest)
   }
 

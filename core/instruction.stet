@@ -40,6 +40,8 @@ pub table Instruction | pops: Size | pushes: Size | word: Str = name {
   halt                | 0          | 0
   load_local(Local)   | 0          | 1
   store_local(Local)  | 1          | 0
+  // A call also pops its routine's arguments and pushes its results (Listing.effect).
+  call(Routine)       | 0          | 0
   leave               | 0          | 0
 }
 

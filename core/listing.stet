@@ -11,6 +11,7 @@ pub table Mistake     | message: Str {
   unknown_routine     | "the routine is from another builder"
   label_not_placed    | "the label was never placed"
   label_placed_twice  | "the label was already placed"
+  routine_not_begun   | "the routine was never begun"
   routine_begun_twice | "the routine was already begun"
   wrong_part          | "the label, the local or the leave belongs in another part"
   stack_underflow     | "the stack has too few values"
@@ -69,7 +70,8 @@ pub fn Listing.new(
   listing
 }
 
-// If the instruction at this position is a jump, this is where its label was placed.
+// If the instruction at this position is a jump, this is where its label was placed. If it's a
+// call, it's where its routine starts.
 pub spec fn Listing.landing_of(self, at: Int) -> Size? {
   instruction = @instructions.get(at) else return none
   match instruction {
@@ -78,20 +80,33 @@ pub spec fn Listing.landing_of(self, at: Int) -> Size? {
     } else {
       none
     }
+    :call(routine) => @outline.part_of(routine)?.start
     else => none
   }
 }
 
-// Returns the position that the instruction at this one may jump to.
+// Returns the position that the instruction at this one may jump to, or calls.
 pub fn Listing.target(self, at: Size) -> Size? {
   claim result == @landing_of(at)
 
+  if @instructions[at] is :call(routine) { return @outline.part_of(routine)?.start }
   @places[Int(try @instructions[at].label())]
 }
 
-// A routine's first instruction counts as a place that a jump can land on.
+// Returns how many values the instruction pops, and how many it pushes.
+pub fn Listing.effect(self, instruction: Instruction) -> (Size, Size) {
+  if instruction is :call(routine) and @outline.part_of(routine) is some(part) {
+    return (part.signature.takes, part.signature.gives)
+  }
+
+  (instruction.pops, instruction.pushes)
+}
+
+// A routine's first instruction counts as a place that a jump can land on, even if nothing calls
+// it. So does the one after a call.
 pub spec fn Listing.is_entry(self, at: Int) -> Bool {
-  any index, part in @outline.parts { index > 0 and part.start == at }
+  @instructions.get(at - 1) is some(:call(_))
+    or any index, part in @outline.parts { index > 0 and part.start == at }
 }
 
 // Says for each instruction whether a jump can land on it.
@@ -105,6 +120,7 @@ pub fn Listing.landings(self) -> List<Bool> {
   for part in @outline.parts[1..] { is_landing[part.start] = true }
   for from in 0..@instructions.size {
     if @target(from) is some(to) { is_landing[to] = true }
+    if @instructions[from] is :call(_) { is_landing[from + 1] = true }
   }
 
   is_landing
@@ -124,6 +140,11 @@ fn Listing.naming_mistake(self, at: Size, instruction: Instruction) -> Mistake? 
   if instruction is :load_local(local) | :store_local(local) {
     if Int(local) >= @outline.local_count() { return :unknown_local }
     if not @outline.part_at(at).has(local) { return :wrong_part }
+  }
+
+  if instruction is :call(routine) {
+    if Int(routine) >= @outline.routines.size { return :unknown_routine }
+    if @outline.part_of(routine) is none { return :routine_not_begun }
   }
 
   if instruction is :leave and @outline.index_at(at) == 0 { return :wrong_part }
@@ -164,9 +185,13 @@ fn Listing.find_heights(self) -> List<Size?> fails BuildError {
     }
 
     heights[at] = height
-    if height < instruction.pops { fail BuildError { at, mistake: :stack_underflow } }
-    after = height - instruction.pops + instruction.pushes
-    if @target(at) is some(target) { arrivals.push((target, after)) }
+    (pops, pushes) = @effect(instruction)
+    if height < pops { fail BuildError { at, mistake: :stack_underflow } }
+    after = height - pops + pushes
+    if instruction is not :call(_) and @target(at) is some(target) {
+      arrivals.push((target, after))
+    }
+
     if instruction.falls_through() { arrivals.push((at + 1, after)) }
   }
 
@@ -198,6 +223,7 @@ spec fn Listing.knows_names(self, at: Size, instruction: Instruction) -> Bool {
     :load(variable) | :store(variable) => Int(variable) < @variable_count
     :get(array) | :set(array) | :size(array) => Int(array) < @array_count
     :load_local(local) | :store_local(local) => @outline.part_at(at).has(local)
+    :call(routine) => @outline.part_of(routine) is not none
     :leave => @outline.index_at(at) > 0
     :jump(label) | :jump_if(label) | :jump_unless(label) => Int(label) < @places.size
       and @places[Int(label)] is some(to)
@@ -225,11 +251,14 @@ spec fn Listing.hands_on(self, at: Int, heights: [Size?], arrivals: [(Size, Size
 
   height = heights[at] else return true
   instruction = @instructions[at]
-  after = height - instruction.pops + instruction.pushes
-  height >= instruction.pops
+  (pops, pushes) = @effect(instruction)
+  after = height - pops + pushes
+  height >= pops
     and (instruction is not :leave or height == @outline.part_at(at).signature.gives)
     and (instruction is :jump(_) | :halt | :leave or is_expected(at + 1, after, heights, arrivals))
-    and if @landing_of(at) is some(to) { is_expected(to, after, heights, arrivals) }
+    and if instruction is not :call(_) and @landing_of(at) is some(to) {
+      is_expected(to, after, heights, arrivals)
+    }
 }
 
 // The position has this height, or is waiting to be visited with it.

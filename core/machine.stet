@@ -8,6 +8,7 @@ must only panic explicitly
 
 part dispatch, effects
 
+import ./calls { CallStack }
 import ./division { is_reciprocal, quotient, quotient_is_exact }
 import ./meaning { Answer, answer, exact, passes, value_in }
 import ./opcode { Opcode }
@@ -21,8 +22,9 @@ pub table Reason     | message: Str {
   too_many_jumps     | "the run has used up its max_jumps"
 }
 
-// `at` is the position of the original instruction that failed, counting from 0.
-pub data Fault { at: Size, reason: Reason }
+// `at` is the position of the original instruction that failed, counting from 0. `calls` has those
+// of the calls that were open, outermost first.
+pub data Fault { at: Size, reason: Reason, calls: List<Size> = [] }
 
 pub Fault is Shown {
   fn text(self) -> Text { "instruction {@at}: {@reason.message}" }
@@ -523,4 +525,16 @@ inline fn Op.jk(self, cells: [Int]) -> Cursor fails Stop {
   claim if fails stop { @passes(:jk, cells) and @is_out_of_jumps(stop) }
 
   @jump_if(@step().admits(@x(cells)))
+}
+
+inline fn Op.call(self, edit cells: [Int], steps: [Step], edit calls: CallStack) -> Cursor
+    fails Stop {
+  start = @jump()
+  calls.enter(steps, @first, edit cells)
+  start
+}
+
+inline fn Op.leave(self, edit cells: [Int], steps: [Step], edit calls: CallStack) -> Cursor {
+  call = calls.leave(steps, @step().constant, edit cells)
+  Cursor { next: Int(call) + 1, jumps_left: @jumps_left }
 }

@@ -99,7 +99,7 @@ fn script_for(edit rng: Rng, words: [Word]) -> Script {
   Script { places: [instructions.size, 0], instructions }
 }
 
-const lone_opcodes: List<Opcode> = [:skip, :drop, :push, :swap, :halt, :jump, :again]
+const lone_opcodes: List<Opcode> = [:skip, :drop, :push, :swap, :halt, :jump, :again, :call, :leave]
 
 test "each opcode is chosen for its pattern, and does what the plain machine does" {
   set_time_limit(120s)

@@ -47,6 +47,9 @@ pub type Opcode =
   | jgt
   | jge
   | jk
+  // These are in no longer pattern.
+  | call
+  | leave
   // Two steps of an expression.
   | get_add
   | get_sub

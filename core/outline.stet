@@ -48,6 +48,11 @@ pub fn Outline.begin(edit self, routine: Routine, start: Size) {
   @parts.push(Part { start, signature, first_local: @local_count() })
 }
 
+// Returns the routine's part, if it has been begun.
+pub fn Outline.part_of(self, routine: Routine) -> Part? {
+  if @routines.get(Int(routine)) is some(:begun(index)) { @parts.get(index) } else { none }
+}
+
 // Returns the index of the part that has this position.
 pub fn Outline.index_at(self, at: Size) -> Size {
   @parts.partition_point(part => part.start <= at) - 1

@@ -1,7 +1,7 @@
 // Keeps a listing in about two bytes for each instruction.
 
 import leb128
-import ./instruction { Array, Instruction, Label, Local, Variable }
+import ./instruction { Array, Instruction, Label, Local, Routine, Variable }
 import ./listing { Listing }
 import ./outline { Outline }
 
@@ -21,6 +21,7 @@ pub fn Packed.new(listing: Listing) -> Packed {
       :load(variable) | :store(variable) => Int(variable)
       :get(array) | :set(array) | :size(array) => Int(array)
       :load_local(local) | :store_local(local) => Int(local)
+      :call(routine) => Int(routine)
       else => listing.target(at)
     }
 
@@ -69,6 +70,7 @@ table kind_of(instruction: Instruction) -> u8 {
   :load_local(_)    => 29
   :store_local(_)   => 30
   :leave            => 31
+  :call(_)          => 32
 }
 
 // One instruction of each kind, in that order.
@@ -105,6 +107,7 @@ const kinds: [Instruction] = [
   :load_local(Local(0)),
   :store_local(Local(0)),
   :leave,
+  :call(Routine(0)),
 ]
 
 // The listing has a label for each position, which is placed there.
@@ -125,6 +128,7 @@ pub fn Packed.unpack(self) -> Listing {
       :jump_unless(_) => :jump_unless(Label(@operand(edit at)))
       :load_local(_) => :load_local(Local(@operand(edit at)))
       :store_local(_) => :store_local(Local(@operand(edit at)))
+      :call(_) => :call(Routine(@operand(edit at)))
       else => kind
     })
   }

@@ -48,7 +48,7 @@ pub fn Program.new_memory(self) -> Memory { @executable.new_memory() }
 // keeps what was written before the fault. To stop a script that may never end, pass max_jumps.
 pub fn Program.run(self, edit memory: Memory, max_jumps: Size = no_jump_limit) -> List<Int>
     fails Fault {
-  @executable.run_with(edit memory, (edit cells, edit arrays) => {
-    machine.run(@executable.code, edit cells, edit arrays, max_jumps)
+  @executable.run_with(edit memory, (edit cells, edit arrays, edit calls) => {
+    machine.run(@executable.code, edit cells, edit arrays, edit calls, max_jumps)
   })
 }

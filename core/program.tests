@@ -51,13 +51,24 @@ test compare {
 }
 
 test "arithmetic that has no answer fails at its instruction" {
-  expect apply(largest, :add, 1) fails Fault { at: 2, reason: :overflow }
-  expect apply(smallest, :subtract, 1) fails Fault { at: 2, reason: :overflow }
-  expect apply(smallest, each(:multiply, :divide), -1) fails Fault { at: 2, reason: :overflow }
-  expect apply(1, each(:divide, :remainder), 0) fails Fault { at: 2, reason: :division_by_zero }
+  expect apply(largest, :add, 1) fails Fault { at: 2, reason: :overflow, calls: [] }
+  expect apply(smallest, :subtract, 1) fails Fault { at: 2, reason: :overflow, calls: [] }
+  expect apply(smallest, each(:multiply, :divide), -1) fails Fault {
+    at: 2,
+    reason: :overflow,
+    calls: [],
+  }
+
+  expect apply(1, each(:divide, :remainder), 0) fails Fault {
+    at: 2,
+    reason: :division_by_zero,
+    calls: [],
+  }
+
   expect apply(1, each(:shift_left, :shift_right), each(-1, 64)) fails Fault {
     at: 2,
     reason: :shift_out_of_range,
+    calls: [],
   }
 }
 
@@ -77,7 +88,11 @@ test "a loop doubles an array, and needs a jump for each item and one to leave" 
   expect memory.array(items) == [2, 4, 6] and memory.variable(i) == 3
 
   memory.variable(i) = 0
-  expect program.run(edit memory, max_jumps: 3) fails Fault { at: 3, reason: :too_many_jumps }
+  expect program.run(edit memory, max_jumps: 3) fails Fault {
+    at: 3,
+    reason: :too_many_jumps,
+    calls: [],
+  }
 }
 
 test "a bad index fails, and memory keeps what was written before it" {
@@ -89,7 +104,7 @@ test "a bad index fails, and memory keeps what was written before it" {
 
   var memory = program.new_memory()
   memory.array(items) = [1, 2]
-  expect program.run(edit memory) fails Fault { at: 4, reason: :index_out_of_range }
+  expect program.run(edit memory) fails Fault { at: 4, reason: :index_out_of_range, calls: [] }
   expect memory.variable(mark) == 5 and memory.array(items) == [1, 2]
 }
 

@@ -21,6 +21,7 @@ fn arms() -> List<(Text, List<Text>)> {
 
 fn calls_for(opcode: Opcode) -> List<Text> {
   if opcode == :halt { return ["stop"] }
+  if opcode is :call | :leave { return [opcode.name] }
   if opcode == :drop { return calls_for(:skip) }
 
   var calls = List<Text>(), has_result = false

@@ -21,7 +21,7 @@ pub data Step {
   x: Cell = 0,
   y: Cell = 0,
   array: u32 = 0,
-  // The step that a jump lands on.
+  // The step that a jump or a call lands on. The rest of a call's fields are in calls.stet.
   target: u32 = 0,
   // A test's range starts at `constant`, and has `span` more numbers. It may wrap around. A
   // division by a constant has its reciprocal in `constant` and `shift`.

@@ -12,7 +12,7 @@ type Block {
   start: u32,
   end: u32,
   first_step: u32,
-  // The block that its last instruction may jump to.
+  // The block that its last instruction may jump to, or calls.
   target: u32 = 0,
 }
 
@@ -237,7 +237,7 @@ fn Tally.take_back_after(edit self, failed_at: Size, edit counts: [Size]) {
   @cut_off += end - (failed_at + 1)
 }
 
-// No jump lands inside the block, and none but its last instruction may jump, halt or leave.
+// No jump lands inside the block, and none but its last instruction may jump, halt, call or leave.
 spec fn Block.is_in(self, listing: Listing) -> Bool {
   (every at in Int(@start)..@end - 1 { goes_straight_on(listing, at) })
     and every from in 0..listing.instructions.size {
@@ -247,7 +247,7 @@ spec fn Block.is_in(self, listing: Listing) -> Bool {
 
 spec fn goes_straight_on(listing: Listing, at: Int) -> Bool {
   listing.instructions.get(at) is some(instruction)
-    and instruction is not :jump(_) | :jump_if(_) | :jump_unless(_) | :halt | :leave
+    and instruction is not :jump(_) | :jump_if(_) | :jump_unless(_) | :halt | :call(_) | :leave
 }
 
 // Its first step is the code's first that isn't for an earlier instruction.

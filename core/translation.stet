@@ -3,6 +3,7 @@
 // A step reads a source from the source's own cell, writes its result straight to the variable that
 // stores it, and jumps on the comparison before it. Those instructions are left as skips.
 
+import ./calls { Call }
 import ./comparison { Comparison, comparison_of }
 import ./division { reciprocal_of }
 import ./frame { Frame, Window, lay_out, variable_cell }
@@ -35,15 +36,15 @@ pub fn translate(listing: Listing) -> Translation {
   Translation { steps: take translator.steps, frame: take translator.frame }
 }
 
-// There's a single step for each instruction. One that can be reached is a jump just if its
-// instruction is, and goes to where that one's label was placed.
+// There's a single step for each instruction. One that can be reached is a jump or a call just if
+// its instruction is, and goes to where that one's label was placed, or its routine starts.
 pub spec fn jumps_as_listed(steps: [Step], listing: Listing) -> Bool {
   steps.size == listing.instructions.size
     and every at, step in steps { jumps_as(step, listing, at) }
 }
 
 spec fn jumps_as(step: Step, listing: Listing, at: Int) -> Bool {
-  if step.opcode.is_jump() {
+  if step.opcode.is_jump() or step.opcode == :call {
     listing.landing_of(at) == Size(step.target)
   } else {
     step.target == 0 and (listing.landing_of(at) is none or listing.heights.get(at) == some(none))
@@ -97,7 +98,7 @@ fn Translator.translate_next(edit self, listing: Listing, is_landing: [Bool]) {
   instruction = listing.instructions[at]
 
   // The result replaces the operands, so it goes where the first of them was.
-  depth = height - instruction.pops
+  depth = height - listing.effect(instruction).0
   to = @window.stack_cell(depth)
   step = match instruction {
     :push(constant) => Step { opcode: :push, to, constant }
@@ -121,8 +122,9 @@ fn Translator.translate_next(edit self, listing: Listing, is_landing: [Bool]) {
     :jump_if(_) | :jump_unless(_) => {
       @branch(listing, at, @operand(depth, at - 1), :not_equal, :constant(0))
     }
-    // Nothing can call a routine yet, so no leave is reached.
-    :halt | :leave => Step { opcode: :halt, x: @window.stack_cell(0), constant: height }
+    :halt => Step { opcode: :halt, x: @window.stack_cell(0), constant: height }
+    :call(_) => @call(listing, at, to)
+    :leave => Step { opcode: :leave, constant: height }
     else => if comparison_of(instruction) is some(comparison) {
       (left, right) = @operands(depth)
       if listing.instructions[at + 1] is :jump_if(_) | :jump_unless(_) and not is_landing[at + 1] {
@@ -145,7 +147,22 @@ fn Translator.translate_next(edit self, listing: Listing, is_landing: [Bool]) {
 }
 
 fn target_of(listing: Listing, at: Size) -> u32 {
-  u32(listing.target(at) else panic("each jump's label has been placed"))
+  u32(listing.target(at) else panic("each label has been placed, and each routine begun"))
+}
+
+// The arguments are all on the stack. So are the waiting values, since a landing comes next.
+fn Translator.call(self, listing: Listing, at: Size, arguments: Cell) -> Step {
+  target = target_of(listing, at)
+  callee = @windows[listing.outline.index_at(target)]
+  call = Call {
+    caller: @window.mark(),
+    callee: callee.mark(),
+    arguments,
+    takes: callee.part.signature.takes,
+    local_count: callee.part.local_count,
+  }
+
+  call.step(target)
 }
 
 // Pops the value that has this many below it. It's a link if the step at link_at worked it out.

@@ -53,8 +53,9 @@ pub fn Trial.run(edit self, edit memory: Memory, max_jumps: Size = no_jump_limit
   code = @runner.code
   edit step_counts = @tally.step_counts
   var jumps_taken = 0
-  stack = @runner.run_with(edit memory, (edit cells, edit arrays) => {
-    stop = machine.run_counting(code, edit cells, edit arrays, max_jumps, edit step_counts)
+  stack = @runner.run_with(edit memory, (edit cells, edit arrays, edit calls) => {
+    stop =
+      machine.run_counting(code, edit cells, edit arrays, edit calls, max_jumps, edit step_counts)
     jumps_taken = max_jumps - stop.jumps_left
     stop
   }) catch fault {

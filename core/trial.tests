@@ -64,10 +64,10 @@ test "a fault in either half of a fused instruction names its own original" {
   memory.variable(a) = Int.max_value()
   memory.variable(b) = 2
   memory.variable(c) = 1
-  expect fused.program.run(edit memory) fails Fault { at: 2, reason: :overflow }
+  expect fused.program.run(edit memory) fails Fault { at: 2, reason: :overflow, calls: [] }
 
   memory.variable(b) = 1
-  expect fused.program.run(edit memory) fails Fault { at: 4, reason: :overflow }
+  expect fused.program.run(edit memory) fails Fault { at: 4, reason: :overflow, calls: [] }
   expect memory.variable(a) == Int.max_value()
 }
 
@@ -84,7 +84,12 @@ test "a loop's step and test are one dispatch, which has stored the step if its 
   expect fused.sites == [Site { fusion: :step_branch, start: 0, end: 8, saved: 70 }]
 
   memory.variable(i) = 0
-  expect fused.program.run(edit memory, max_jumps: 4) fails Fault { at: 7, reason: :too_many_jumps }
+  expect fused.program.run(edit memory, max_jumps: 4) fails Fault {
+    at: 7,
+    reason: :too_many_jumps,
+    calls: [],
+  }
+
   expect memory.variable(i) == 5
 }
 
@@ -102,11 +107,16 @@ test "a short if is one dispatch, and the steps that it jumps over can't fail" {
   _ = trial.run(edit memory)
   fused = trial.fuse()
   expect fused.sites == [Site { fusion: :add_item, start: 0, end: 9, saved: 8 }]
-  expect fused.program.run(edit memory) fails Fault { at: 7, reason: :overflow }
+  expect fused.program.run(edit memory) fails Fault { at: 7, reason: :overflow, calls: [] }
 
   memory.variable(i) = 1
   expect fused.program.run(edit memory, max_jumps: 1) == []
-  expect fused.program.run(edit memory, max_jumps: 0) fails Fault { at: 3, reason: :too_many_jumps }
+  expect fused.program.run(edit memory, max_jumps: 0) fails Fault {
+    at: 3,
+    reason: :too_many_jumps,
+    calls: [],
+  }
+
   expect memory.variable(total) == Int.max_value()
 }
 

@@ -16,8 +16,8 @@ pub fn watch(program: Program, state: State, max_jumps: Size) -> (Outcome, List<
   code = program.executable.code
   var counts = List.filled(code.steps.size, 0)
   outcome = scripts.outcome_of(program, state, (edit memory) => {
-    program.executable.run_with(edit memory, (edit cells, edit arrays) => {
-      machine.run_counting(code, edit cells, edit arrays, max_jumps, edit counts)
+    program.executable.run_with(edit memory, (edit cells, edit arrays, edit calls) => {
+      machine.run_counting(code, edit cells, edit arrays, edit calls, max_jumps, edit counts)
     })
   })
 

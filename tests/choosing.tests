@@ -40,7 +40,7 @@ fn letters_for(instruction: Instruction) -> Str {
     :set(_) => "p"
     :jump_if(_) | :jump_unless(_) => "b"
     :jump(_) => "j"
-    :dup | :drop | :swap | :halt | :leave => ""
+    :dup | :drop | :swap | :halt | :call(_) | :leave => ""
   }
 }
 

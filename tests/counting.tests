@@ -18,7 +18,12 @@ test "a trial adds up its runs, including one that fails" {
   expect trial.run(edit memory) == [0]
   expect trial.counts == [1, 1, 1, 3, 3, 3, 3, 1, 0, 0]
 
-  expect trial.run(edit memory, max_jumps: 0) fails Fault { at: 6, reason: :too_many_jumps }
+  expect trial.run(edit memory, max_jumps: 0) fails Fault {
+    at: 6,
+    reason: :too_many_jumps,
+    calls: [],
+  }
+
   expect trial.counts == [2, 2, 2, 4, 4, 4, 4, 1, 0, 0]
   expect trial.dispatches() == 23
 }

@@ -62,7 +62,7 @@ test "a rare rule overflows only if it applies" {
   expect fused.program.run(edit memory) == [4_611_686_018_427_387_904]
 
   memory = memory_for(fused, 1, 1 << 62)
-  expect fused.program.run(edit memory) fails Fault { at: 6, reason: :overflow }
+  expect fused.program.run(edit memory) fails Fault { at: 6, reason: :overflow, calls: [] }
   expect memory.variable(s) == 1 << 62
 }
 
@@ -72,6 +72,11 @@ test "a rare rule uses up a jump only if it doesn't apply" {
   expect fused.program.run(edit memory, max_jumps: 0) == [300]
 
   memory = memory_for(fused, 0, 700)
-  expect fused.program.run(edit memory, max_jumps: 0) fails Fault { at: 3, reason: :too_many_jumps }
+  expect fused.program.run(edit memory, max_jumps: 0) fails Fault {
+    at: 3,
+    reason: :too_many_jumps,
+    calls: [],
+  }
+
   expect memory.variable(s) == 700
 }

@@ -1,0 +1,116 @@
+// Small scripts with routines, whose answers were worked out by hand.
+
+import fusevm { Builder, Fault, Memory, Program, Trial, Variable }
+import ../bench/workloads
+
+const x = Variable(0)
+
+fn memory_with(program: Program, value: Int) -> Memory {
+  var memory = program.new_memory()
+  memory.variable(x) = value
+  memory
+}
+
+// Returns a trial of one run, which may have failed.
+fn tried(program: Program, value: Int) -> Trial {
+  var trial = Trial.new(program), memory = memory_with(program, value)
+  _ = trial.run(edit memory) catch _ { [] }
+  trial
+}
+
+// The test runs on the program itself, and then on its fusion for this value.
+fn each_form(program: Program, value: Int) -> Program {
+  if each(false, true) { tried(program, value).fuse().program } else { program }
+}
+
+fn fibonacci() -> Program { each_form(workloads.fibonacci(0).program, 20) }
+
+test "a routine can call itself, and a call and a leave are a dispatch each" {
+  program = fibonacci()
+  var memory = memory_with(program, 20)
+  expect program.run(edit memory) == [6765]
+  expect tried(program, 20).dispatches() == 240_800
+}
+
+test "a call uses up a jump, and isn't open if it fails" {
+  program = fibonacci()
+  var memory = memory_with(program, 3)
+  expect program.run(edit memory, max_jumps: 7) == [2]
+  expect program.run(edit memory, max_jumps: 6) fails Fault {
+    at: 17,
+    reason: :too_many_jumps,
+    calls: [1],
+  }
+
+  expect memory == memory_with(program, 3)
+}
+
+test "a waiting value is read before the call, and each call's locals start at 0" {
+  var code = Builder.new()
+  (_, bump) = (code.variable(), code.routine(0, 1))
+  code.emit([:load(x), :call(bump), :call(bump), :load(x)])
+  code.begin(bump)
+  t = code.local()
+  code.emit([:load(x), :push(1), :add, :store(x)])
+  code.emit([:load_local(t), :load(x), :add, :store_local(t), :load_local(t)])
+
+  program = each_form(code.finish(), 5)
+  var memory = memory_with(program, 5)
+  expect program.run(edit memory) == [5, 6, 7, 7] and memory.variable(x) == 7
+}
+
+test "a fault names the open calls, and nothing after them is counted" {
+  var code = Builder.new()
+  (_, inner, outer) = (code.variable(), code.routine(2, 1), code.routine(2, 1))
+  code.emit([:push(7), :push(100), :load(x), :call(outer), :add])
+  code.begin(outer)
+  code.emit([:call(inner), :push(1), :add])
+  code.begin(inner)
+  code.emit([:divide])
+
+  program = each_form(code.finish(), 8)
+  var memory = memory_with(program, 8)
+  expect program.run(edit memory) == [20]
+  memory.variable(x) = 0
+  expect program.run(edit memory) fails Fault { at: 10, reason: :division_by_zero, calls: [3, 6] }
+  expect tried(program, 0).counts == [1, 1, 1, 1, 0, 0, 1, 0, 0, 0, 1, 0]
+}
+
+test "a halt in a routine returns that call's stack alone" {
+  var code = Builder.new()
+  (_, stop) = (code.variable(), code.routine(1, 1))
+  code.emit([:push(7), :push(3), :call(stop), :add])
+  code.begin(stop)
+  code.emit([:push(-1), :halt])
+
+  program = each_form(code.finish(), 0)
+  var memory = program.new_memory()
+  expect program.run(edit memory) == [3, -1] and memory == program.new_memory()
+  expect tried(program, 0).counts == [1, 1, 1, 0, 0, 1, 1, 0]
+}
+
+test "a loop in a routine fuses on its locals" {
+  var code = Builder.new()
+  (items, sum, top, done) = (code.array(), code.routine(0, 1), code.label(), code.label())
+  code.emit([:call(sum)])
+  code.begin(sum)
+  i = code.local()
+  code.emit([:push(0)])
+  code.place(top)
+  code.emit([:load_local(i), :size(items), :less, :jump_unless(done)])
+  code.emit([:load_local(i), :get(items), :add])
+  code.emit([:load_local(i), :push(1), :add, :store_local(i), :jump(top)])
+  code.place(done)
+  program = code.finish()
+
+  var trial = Trial.new(program), memory = program.new_memory()
+  memory.array(items) = [1, 2, 3]
+  expect trial.run(edit memory) == [6]
+  fused = trial.fuse()
+  expect fused.dispatches == 44 and fused.saved >= 33
+
+  memory.array(items) = [10, 20, 30, 40]
+  for either in [program, fused.program] {
+    for _ in 0..2 { expect either.run(edit memory) == [100] }
+  }
+}
