@@ -45,23 +45,39 @@ inline fn Call.waiting(self) -> Int { Int(@arguments) - @caller - 1 }
 // The callee's first local, or else its mark.
 inline fn Call.locals(self) -> Int { @callee - @local_count }
 
+// What it takes of max_stack while it's open.
+inline fn Call.holds(self) -> Int { 1 + @local_count + @waiting() }
+
 // `step` is the call's own.
 pub data OpenCall { step: u32, saved_count: u32 }
 
-pub type CallStack { pub readonly open: List<OpenCall> = [], saved: List<Int> = [] }
+pub type CallStack {
+  pub readonly open: List<OpenCall> = [],
+  // Besides a mark for each open call, it only has values that `room` was charged for.
+  saved: List<Int> = [],
+  // What's left of max_stack.
+  room: Int = 0,
+}
 
 pub CallStack is Equal
 
 pub fn CallStack.new() -> CallStack { CallStack {} }
 
-// It keeps its room for the next run.
+pub fn CallStack.allow(edit self, max_stack: Size) { @room = max_stack }
+
+// The lists keep their capacity for the next run.
 pub fn CallStack.clear(edit self) {
   @open.clear()
   @saved.clear()
+  @room = 0
 }
 
-pub fn CallStack.enter(edit self, steps: [Step], step: Size, edit cells: [Int]) {
+// Returns false if there's no room for the call.
+pub fn CallStack.enter(edit self, steps: [Step], step: Size, edit cells: [Int]) -> Bool {
   call = Call.of(steps[step])
+  if call.holds() > @room { return false }
+  @room -= call.holds()
+
   cells[call.caller] = call.waiting()
   saved_count = call.local_count + 1 + cells[call.callee]
   @saved.extend(cells[call.locals()..call.locals() + saved_count])
@@ -69,12 +85,14 @@ pub fn CallStack.enter(edit self, steps: [Step], step: Size, edit cells: [Int]) 
 
   cells[call.locals()..call.callee].fill(0)
   cells.copy_items(call.arguments, call.callee + 1, call.takes)
+  true
 }
 
 // Returns the step of the call that it has closed.
 pub fn CallStack.leave(edit self, steps: [Step], gives: Int, edit cells: [Int]) -> u32 {
   open = @open.pop() else panic("only a routine has a leave, and only a call reaches it")
   call = Call.of(steps[open.step])
+  @room += call.holds()
   cells.copy_items(call.callee + 1, call.arguments, gives)
 
   kept = @saved.size - open.saved_count

@@ -47,6 +47,7 @@ pub fn Executable.new_memory(self) -> Memory {
 pub inline fn Executable.run_with(
   self,
   edit memory: Memory,
+  max_stack: Size,
   execute: fn(edit [Int], edit [List<Int>], edit CallStack) -> Stop,
 ) -> List<Int> fails Fault {
   require memory.variables.size == @frame.variable_count, "the memory is for another program"
@@ -56,6 +57,7 @@ pub inline fn Executable.run_with(
   // but its result.
   @frame.set_up(edit memory.variables, memory.arrays)
   if @frame.array_count == 0 { memory.arrays.push([]) }
+  memory.calls.allow(max_stack)
   stop = execute(edit memory.variables, edit memory.arrays, edit memory.calls)
 
   // A halt's step has its stack's first cell and its height.

@@ -20,6 +20,7 @@ pub table Reason     | message: Str {
   shift_out_of_range | "a shift has to be from 0 to 63"
   index_out_of_range | "the index is outside the array"
   too_many_jumps     | "the run has used up its max_jumps"
+  out_of_stack       | "the call would take the run over its max_stack"
 }
 
 // `at` is the position of the original instruction that failed, counting from 0. `calls` has those
@@ -530,7 +531,7 @@ inline fn Op.jk(self, cells: [Int]) -> Cursor fails Stop {
 inline fn Op.call(self, edit cells: [Int], steps: [Step], edit calls: CallStack) -> Cursor
     fails Stop {
   start = @jump()
-  calls.enter(steps, @first, edit cells)
+  if not calls.enter(steps, @first, edit cells) { fail @stop(:out_of_stack) }
   start
 }
 

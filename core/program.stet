@@ -10,6 +10,8 @@ import ./translation { jumps_as_listed }
 // At a nanosecond for each jump, a run would take over two years to reach this.
 pub const no_jump_limit: Size = 1 << 56
 
+pub const default_max_stack: Size = 1_000_000
+
 // An unfused program is usually given a trial, which shares its parts. A fused one is usually kept
 // for longer, and only needs its instructions if it's tried again.
 internal type Origin = unfused(Frozen<Listing>) | fused(Packed)
@@ -46,9 +48,14 @@ pub fn Program.new_memory(self) -> Memory { @executable.new_memory() }
 
 // Runs the program, and returns what it left on the stack, with the top last. If it fails, memory
 // keeps what was written before the fault. To stop a script that may never end, pass max_jumps.
-pub fn Program.run(self, edit memory: Memory, max_jumps: Size = no_jump_limit) -> List<Int>
-    fails Fault {
-  @executable.run_with(edit memory, (edit cells, edit arrays, edit calls) => {
+// Of max_stack, each open call holds 1, its routine's locals and its caller's waiting values.
+pub fn Program.run(
+  self,
+  edit memory: Memory,
+  max_jumps: Size = no_jump_limit,
+  max_stack: Size = default_max_stack,
+) -> List<Int> fails Fault {
+  @executable.run_with(edit memory, max_stack, (edit cells, edit arrays, edit calls) => {
     machine.run(@executable.code, edit cells, edit arrays, edit calls, max_jumps)
   })
 }

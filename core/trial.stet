@@ -7,7 +7,7 @@ import ./executable { Executable, Memory }
 import ./listing { Listing }
 import ./lowering { is_fusion, step_of }
 import ./machine { Fault }
-import ./program { Program, no_jump_limit, of_fused }
+import ./program { Program, default_max_stack, no_jump_limit, of_fused }
 import ./tally { Tally }
 import ./translation { jumps_as_listed }
 
@@ -46,14 +46,18 @@ pub fn Trial.new(program: Program) -> Trial {
 }
 
 // Does what Program.run does, and adds the run to the counts, even if it fails.
-pub fn Trial.run(edit self, edit memory: Memory, max_jumps: Size = no_jump_limit) -> List<Int>
-    fails Fault {
+pub fn Trial.run(
+  edit self,
+  edit memory: Memory,
+  max_jumps: Size = no_jump_limit,
+  max_stack: Size = default_max_stack,
+) -> List<Int> fails Fault {
   claim identical(self, Trial { ..old self, tally: @tally, counts: @counts })
 
   code = @runner.code
   edit step_counts = @tally.step_counts
   var jumps_taken = 0
-  stack = @runner.run_with(edit memory, (edit cells, edit arrays, edit calls) => {
+  stack = @runner.run_with(edit memory, max_stack, (edit cells, edit arrays, edit calls) => {
     stop =
       machine.run_counting(code, edit cells, edit arrays, edit calls, max_jumps, edit step_counts)
     jumps_taken = max_jumps - stop.jumps_left

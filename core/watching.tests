@@ -5,7 +5,7 @@ import ../tests/scripts
 import ./machine
 import ./matching { pattern }
 import ./opcode { Opcode }
-import ./program { Program }
+import ./program { Program, default_max_stack }
 import ./trial { Fused }
 
 const step_counts = Opcode.all.map(opcode => pattern(opcode).size)
@@ -16,9 +16,13 @@ pub fn watch(program: Program, state: State, max_jumps: Size) -> (Outcome, List<
   code = program.executable.code
   var counts = List.filled(code.steps.size, 0)
   outcome = scripts.outcome_of(program, state, (edit memory) => {
-    program.executable.run_with(edit memory, (edit cells, edit arrays, edit calls) => {
-      machine.run_counting(code, edit cells, edit arrays, edit calls, max_jumps, edit counts)
-    })
+    program.executable.run_with(
+      edit memory,
+      default_max_stack,
+      (edit cells, edit arrays, edit calls) => {
+        machine.run_counting(code, edit cells, edit arrays, edit calls, max_jumps, edit counts)
+      },
+    )
   })
 
   var dispatches = List<(Opcode, Int)>(), step = 0

@@ -35,7 +35,7 @@ test "a routine can call itself, and a call and a leave are a dispatch each" {
 test "a call uses up a jump, and isn't open if it fails" {
   program = fibonacci()
   var memory = memory_with(program, 3)
-  expect program.run(edit memory, max_jumps: 7) == [2]
+  expect program.run(edit memory, max_jumps: 7, max_stack: 7) == [2]
   expect program.run(edit memory, max_jumps: 6) fails Fault {
     at: 17,
     reason: :too_many_jumps,
@@ -43,6 +43,49 @@ test "a call uses up a jump, and isn't open if it fails" {
   }
 
   expect memory == memory_with(program, 3)
+}
+
+test "an open call holds 1, its locals and its caller's waiting values" {
+  program = fibonacci()
+  var trial = Trial.new(program), memory = memory_with(program, 3)
+  expect program.run(edit memory, max_stack: 6) fails Fault {
+    at: 17,
+    reason: :out_of_stack,
+    calls: [1, 13],
+  }
+
+  expect trial.run(edit memory, max_stack: 6) fails Fault {
+    at: 17,
+    reason: :out_of_stack,
+    calls: [1, 13],
+  }
+
+  expect memory == memory_with(program, 3)
+}
+
+test "a call that's over both limits has too many jumps" {
+  program = fibonacci()
+  var memory = memory_with(program, 3)
+  expect program.run(edit memory, max_jumps: 0, max_stack: 0) fails Fault {
+    at: 1,
+    reason: :too_many_jumps,
+    calls: [],
+  }
+}
+
+test "the default max_stack stops a recursion that's too deep" {
+  program = fibonacci()
+  var trial = Trial.new(program), memory = memory_with(program, 1_000_000_000)
+  is_trial = each(false, true)
+  _ = (if is_trial { trial.run(edit memory) } else { program.run(edit memory) }) catch fault {
+    expect (fault.at, fault.reason) == (13, :out_of_stack)
+    expect fault.calls.size == 500_000
+      and fault.calls[0] == 1
+      and fault.calls[1..].all(at => at == 13)
+    return
+  }
+
+  panic("the run has to fail")
 }
 
 test "a waiting value is read before the call, and each call's locals start at 0" {

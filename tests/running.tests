@@ -38,7 +38,8 @@ test "random scripts end in every way, and often by halting" {
     }
   }
 
-  expect reasons.size == Reason.all.size and halts > 400
+  // These scripts have no calls.
+  expect reasons == Set.of(Reason.all.filter(reason => reason != :out_of_stack)) and halts > 400
 }
 
 // Scrambles a random script, so that its stack may run dry, grow in a loop or differ by path.

@@ -58,6 +58,7 @@ test "structured scripts end in every way, and often run short ifs and loops tha
     loop_ends += Int(ran.any(opcode => opcode.name.ends_with("_again")))
   }
 
-  expect reasons.size == Reason.all.size and halts > 300
+  // These scripts have no calls.
+  expect reasons == Set.of(Reason.all.filter(reason => reason != :out_of_stack)) and halts > 300
   expect short_ifs > 120 and loop_ends > 180 and used.size > 150
 }
