@@ -1,14 +1,32 @@
 // A plain stack machine, which says what a program should do. It calls none of the package's code.
 
-import fusevm { Fault, Instruction, Reason }
+import fusevm { Fault, Instruction, Reason, Routine }
 
-// A program, with the position of each of its labels. It doesn't have the final halt.
+// A program, with the position of each of its labels. It has the instruction that closes each
+// part, but for the last.
 pub data Script {
   instructions: List<Instruction>,
   places: List<Size>,
   variable_count: Size = 3,
   array_count: Size = 2,
+  // The main script's. Those of each part are numbered on from them.
   local_count: Size = 0,
+  parts: List<Part> = [],
+}
+
+pub data Part { routine: Routine, start: Size, takes: Size, gives: Size, local_count: Size }
+
+pub fn Script.closed(self) -> List<Instruction> {
+  @instructions + [if @parts.is_empty() { Instruction.halt } else { :leave }]
+}
+
+pub fn Script.part_of(self, routine: Routine) -> Part {
+  @parts.first_where(part => part.routine == routine) else panic("each routine has a part")
+}
+
+// Whether it's a routine's first instruction, or comes after a call.
+pub fn Script.is_entry(self, at: Size) -> Bool {
+  @parts.any(part => part.start == at) or @instructions.get(at - 1) is some(:call(_))
 }
 
 pub data State { variables: List<Int>, arrays: List<List<Int>> }
@@ -17,9 +35,14 @@ pub type Ending = halted(List<Int>) | failed(Fault)
 // Everything that a host can see of a run.
 pub data Outcome { ending: Ending, state: State }
 
-// Also returns how often each instruction ran, including the final halt.
-pub fn run(script: Script, take state: State, max_jumps: Size) -> (Outcome, List<Int>) {
-  instructions = script.instructions + [Instruction.halt]
+// Also returns how often each instruction ran, including the one that closes the last part.
+pub fn run(
+  script: Script,
+  take state: State,
+  max_jumps: Size,
+  max_stack: Size = 1_000_000,
+) -> (Outcome, List<Int>) {
+  instructions = script.closed()
   var machine = Machine { state }, counts = List.filled(instructions.size, 0)
   var at = 0, jumps = 0
   loop {
@@ -29,7 +52,13 @@ pub fn run(script: Script, take state: State, max_jumps: Size) -> (Outcome, List
     }
 
     at = {
-      if machine.step(instructions[at]) is some(label) {
+      if instructions[at] is :call(routine) {
+        jumps += 1
+        if jumps > max_jumps { fail Reason.too_many_jumps }
+        machine.call(at, script.part_of(routine), max_stack)
+      } else if instructions[at] == :leave {
+        machine.leave()
+      } else if machine.step(instructions[at]) is some(label) {
         jumps += 1
         if jumps > max_jumps { fail Reason.too_many_jumps }
         script.places[label]
@@ -37,12 +66,42 @@ pub fn run(script: Script, take state: State, max_jumps: Size) -> (Outcome, List
         at + 1
       }
     } catch reason {
-      return (Outcome { ending: :failed(Fault { at, reason }), state: machine.state }, counts)
+      calls = machine.callers.map(caller => caller.at)
+      return (
+        Outcome { ending: :failed(Fault { at, reason, calls }), state: machine.state },
+        counts,
+      )
     }
   }
 }
 
-type Machine { state: State, stack: List<Int> = [], locals: Map<Int, Int> = Map() }
+// Each call has a new stack and new locals, and its caller's are put aside.
+type Machine {
+  state: State,
+  stack: List<Int> = [],
+  locals: Map<Int, Int> = Map(),
+  callers: List<Caller> = [],
+}
+
+type Caller { at: Size, stack: List<Int>, locals: Map<Int, Int>, holds: Int }
+
+// This and `leave` return the position to go on from.
+fn Machine.call(edit self, at: Size, part: Part, max_stack: Size) -> Int {
+  waiting = @stack.size - part.takes
+  holds = 1 + part.local_count + waiting
+  if @callers.sum(caller => caller.holds) + holds > max_stack { fail Reason.out_of_stack }
+  @callers.push(Caller { at, stack: @stack[..waiting], locals: @locals, holds })
+  @stack.remove_range(0, waiting)
+  @locals = Map()
+  part.start
+}
+
+fn Machine.leave(edit self) -> Int {
+  caller = @callers.pop() else panic("no call is open")
+  @stack = caller.stack + @stack
+  @locals = caller.locals
+  caller.at + 1
+}
 
 // Returns the label to jump to, if there is one.
 fn Machine.step(edit self, instruction: Instruction) -> Int? {

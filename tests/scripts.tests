@@ -1,6 +1,6 @@
 // Makes random scripts, and runs them on the real machine.
 
-import fusevm { Array, Builder, Instruction, Label, Memory, Program, Trial, Variable }
+import fusevm { Array, Builder, Instruction, Label, Memory, Program, Routine, Trial, Variable }
 import random { Rng }
 import ./model { Ending, Outcome, Script, State }
 
@@ -148,13 +148,23 @@ pub fn build(script: Script) -> Program {
   for _ in 0..script.variable_count { _ = builder.variable() }
   for _ in 0..script.array_count { _ = builder.array() }
   for _ in 0..script.local_count { _ = builder.local() }
+  for index in 0..script.parts.size {
+    part = script.part_of(Routine(index))
+    _ = builder.routine(part.takes, part.gives)
+  }
+
   labels = script.places.map(_ => builder.label())
   for at in 0..=script.instructions.size {
     for index, place in script.places {
       if place == at { builder.place(labels[index]) }
     }
 
-    if at < script.instructions.size { builder.emit([script.instructions[at]]) }
+    if script.parts.first_where(part => part.start == at + 1) is some(next) {
+      builder.begin(next.routine)
+      for _ in 0..next.local_count { _ = builder.local() }
+    } else if at < script.instructions.size {
+      builder.emit([script.instructions[at]])
+    }
   }
 
   builder.finish()

@@ -1,28 +1,44 @@
 // Says which stretches of a script one opcode can do. Of the package it only reads the opcodes'
 // names, and it works from each instruction's neighbors, where the package keeps a stack.
 
-import fusevm { Instruction }
+import fusevm { Instruction, Variable }
 import ../core/opcode { Opcode }
 import ./model { Script }
 
 // What an instruction is called in an opcode's name, and whether it takes the result before it.
 pub data Word { name: Text, is_linked: Bool = false }
 
-pub type Wording { instructions: List<Instruction>, targets: List<Size?>, words: List<Word?> = [] }
+pub type Wording {
+  instructions: List<Instruction>,
+  targets: List<Size?>,
+  entries: List<Bool>,
+  words: List<Word?> = [],
+}
 
 pub fn Wording.new(script: Script) -> Wording {
-  instructions = script.instructions + [Instruction.halt]
+  instructions =
+    script.closed().map(instruction => on_variables(instruction, script.variable_count))
   targets: List<Size?> = instructions.map(instruction => match instruction {
     :jump(label) | :jump_if(label) | :jump_unless(label) => some(script.places[Int(label)])
     else => none
   })
 
-  var wording = Wording { instructions, targets }
+  entries = List.filled_by(instructions.size, at => script.is_entry(at))
+  var wording = Wording { instructions, targets, entries }
   wording.words = List.filled_by(instructions.size, at => wording.word(at))
   wording
 }
 
-pub fn Wording.is_landing(self, at: Size) -> Bool { @targets.has(some(at)) }
+// A local fuses as one more variable would.
+fn on_variables(instruction: Instruction, variable_count: Size) -> Instruction {
+  match instruction {
+    :load_local(local) => :load(Variable(variable_count + Int(local)))
+    :store_local(local) => :store(Variable(variable_count + Int(local)))
+    else => instruction
+  }
+}
+
+pub fn Wording.is_landing(self, at: Size) -> Bool { @entries[at] or @targets.has(some(at)) }
 
 pub fn Wording.can_fuse(self, start: Size, end: Size) -> Bool {
   for at in start + 1..end {
@@ -71,7 +87,7 @@ fn Wording.word(self, at: Size) -> Word? {
       if @is_joined_branch(at) { return @test(at - 1, instruction) }
       return Word { name: "jk", is_linked: @is_result(at, 0) }
     }
-    :push(_) | :drop | :swap | :halt => instruction.word
+    :push(_) | :drop | :swap | :halt | :call(_) | :leave => instruction.word
     else => return if is_comparison(instruction) { @test(at, none) } else { @operation(at) }
   }
 
@@ -186,7 +202,7 @@ fn Wording.maker(self, at: Size, depth: Size) -> Size? {
   for before in reverse 0..at {
     instruction = @instructions[before]
     if @is_landing(before + 1) or @targets[before] is not none { return none }
-    if instruction is :store(_) | :dup | :swap | :halt { return none }
+    if instruction is :store(_) | :dup | :swap | :halt | :leave { return none }
     if above < instruction.pushes { return before }
     above += instruction.pops - instruction.pushes
   }
