@@ -1,21 +1,23 @@
 // The calls that are open during a run.
 //
 // Every call of a routine runs in that routine's one window (frame.stet), so a local is a cell like
-// any other, and costs a step no more than a variable does. A call saves the locals and waiting
-// values that it finds in the window, which are an earlier call's if the routine has recursed, and
-// puts them back when it leaves. It never has to copy its caller's, unless that's the same routine.
+// any other, and costs a step no more than a variable does. Only if the routine is already open
+// does a call save the earlier one's locals and waiting values, and put them back when it leaves.
+//
+// A window's mark is the cell between its locals and its stack. While the part's innermost call is
+// waiting for another, the mark is 1 more than the number of its waiting values. If the part has no
+// open call, it's 0.
 
 import ./step { Cell, Step }
 
-// A call instruction. It names each window by its mark, which is the cell between the locals and
-// the stack. That says how many values the part's innermost open call has waiting.
+// A call instruction, which names each window by its mark.
 pub data Call {
   caller: Cell,
   callee: Cell,
   // Where the first argument is, and the first result will be.
   arguments: Cell,
   takes: Int,
-  local_count: Int,
+  local_count: u32,
 }
 
 pub fn Call.step(self, target: u32) -> Step {
@@ -36,20 +38,22 @@ pub inline fn Call.of(step: Step) -> Call {
     callee: step.to,
     arguments: step.x,
     takes: step.constant,
-    local_count: Int(step.span),
+    local_count: u32(step.span),
   }
 }
 
 inline fn Call.waiting(self) -> Int { Int(@arguments) - @caller - 1 }
 
 // The callee's first local, or else its mark.
-inline fn Call.locals(self) -> Int { @callee - @local_count }
+inline fn Call.locals(self) -> Int { Int(@callee) - @local_count }
+
+inline fn Call.stack(self) -> Int { Int(@callee) + 1 }
 
 // What it takes of max_stack while it's open.
-inline fn Call.holds(self) -> Int { 1 + @local_count + @waiting() }
+inline fn Call.holds(self) -> Int { 1 + @waiting() + @local_count }
 
-// `step` is the call's own.
-pub data OpenCall { step: u32, saved_count: u32 }
+// `step` is the call's own, and `marked` is what it found in its routine's mark.
+pub data OpenCall { step: u32, marked: u32 }
 
 pub type CallStack {
   pub readonly open: List<OpenCall> = [],
@@ -73,30 +77,42 @@ pub fn CallStack.clear(edit self) {
 }
 
 // Returns false if there's no room for the call.
-pub fn CallStack.enter(edit self, steps: [Step], step: Size, edit cells: [Int]) -> Bool {
-  call = Call.of(steps[step])
+pub inline fn CallStack.enter(edit self, call: Call, step: Size, edit cells: [Int]) -> Bool {
   if call.holds() > @room { return false }
   @room -= call.holds()
 
-  cells[call.caller] = call.waiting()
-  saved_count = call.local_count + 1 + cells[call.callee]
-  @saved.extend(cells[call.locals()..call.locals() + saved_count])
-  @open.push(OpenCall { step: u32(step), saved_count: u32(saved_count) })
+  // The caller's mark comes first, since it may be the callee's too.
+  cells[call.caller] = 1 + call.waiting()
+  marked = u32(cells[call.callee])
+  @open.push(OpenCall { step: u32(step), marked })
+  if marked != 0 {
+    @saved.extend(cells[call.locals()..Int(call.callee) + marked])
+  }
 
   cells[call.locals()..call.callee].fill(0)
-  cells.copy_items(call.arguments, call.callee + 1, call.takes)
+  move_values(edit cells, call.arguments, call.stack(), call.takes)
   true
 }
 
 // Returns the step of the call that it has closed.
-pub fn CallStack.leave(edit self, steps: [Step], gives: Int, edit cells: [Int]) -> u32 {
+pub inline fn CallStack.leave(edit self, steps: [Step], gives: Int, edit cells: [Int]) -> u32 {
   open = @open.pop() else panic("only a routine has a leave, and only a call reaches it")
   call = Call.of(steps[open.step])
   @room += call.holds()
-  cells.copy_items(call.callee + 1, call.arguments, gives)
+  move_values(edit cells, call.stack(), call.arguments, gives)
 
-  kept = @saved.size - open.saved_count
-  cells[call.locals()..call.locals() + open.saved_count].copy_from(@saved[kept..])
-  @saved.truncate(kept)
+  if open.marked == 0 {
+    cells[call.callee] = 0
+  } else {
+    for cell in reverse call.locals()..Int(call.callee) + open.marked {
+      cells[cell] = @saved.pop() else panic("the call saved these cells")
+    }
+  }
+
   open.step
+}
+
+// It's usually one value, which takes less time to move than copy_items does to start.
+inline fn move_values(edit cells: [Int], from: Int, to: Int, count: Int) {
+  if count == 1 { cells[to] = cells[from] } else if count != 0 { cells.copy_items(from, to, count) }
 }

@@ -8,7 +8,7 @@ must only panic explicitly
 
 part dispatch, effects
 
-import ./calls { CallStack }
+import ./calls { Call, CallStack }
 import ./division { is_reciprocal, quotient, quotient_is_exact }
 import ./meaning { Answer, answer, exact, passes, value_in }
 import ./opcode { Opcode }
@@ -531,7 +531,7 @@ inline fn Op.jk(self, cells: [Int]) -> Cursor fails Stop {
 inline fn Op.call(self, edit cells: [Int], steps: [Step], edit calls: CallStack) -> Cursor
     fails Stop {
   start = @jump()
-  if not calls.enter(steps, @first, edit cells) { fail @stop(:out_of_stack) }
+  if not calls.enter(Call.of(@step()), @first, edit cells) { fail @stop(:out_of_stack) }
   start
 }
 

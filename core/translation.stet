@@ -159,7 +159,7 @@ fn Translator.call(self, listing: Listing, at: Size, arguments: Cell) -> Step {
     callee: callee.mark(),
     arguments,
     takes: callee.part.signature.takes,
-    local_count: callee.part.local_count,
+    local_count: u32(callee.part.local_count),
   }
 
   call.step(target)
