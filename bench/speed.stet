@@ -1,8 +1,10 @@
-// Checks that a run pays little for code that it jumps over. Each check compares two times on the
-// same machine, and has many tries, so that a busy one doesn't fail it. test/speed.sh runs it.
+// Checks that a run pays little for code that it jumps over, or for being in routines. Each check
+// compares two times on the same machine, and has many tries, so that a busy one doesn't fail it.
+// test/speed.sh runs it.
 
 import fusevm { Array, Builder, Fault, Instruction, Label, Memory, Program, Trial, Variable }
 import random
+import ./calling
 import ./compiler { Script, compile }
 import ./short_ifs { Form, forms }
 import ./sources
@@ -60,6 +62,7 @@ fn main() {
   for form in forms(extra_conditions: 1) { check_quicker_fused(form) }
   check_far_items()
   check_short_trials()
+  check_routines()
 }
 
 fn check_discounts() {
@@ -262,6 +265,27 @@ fn builder_with_names() -> Builder {
   for _ in 0..2 { _ = code.array() }
   _ = code.label()
   code
+}
+
+fn check_routines() {
+  (on_variables, on_locals) = (calling.hash_loop(false), calling.hash_loop(true))
+  check_pair("a loop on locals", on_locals, 1.5, on_variables)
+  check_pair("40 callers", calling.forty_callers(), 1.0, calling.forty_jumpers())
+  for is_recursive in [false, true] {
+    alone = calling.many_calls(is_recursive, 0)
+    check_pair("calls in a large program", calling.many_calls(is_recursive, 20_000), 2.0, alone)
+  }
+}
+
+// Once they're fused, the program takes less than this multiple of the other's time.
+fn check_pair(what: Str, program: Program, multiple: F64, other: Program) {
+  var memories = [other.new_memory(), program.new_memory()]
+  programs = [fused_for(other, edit memories[0]), fused_for(program, edit memories[1])]
+  var stacks = [List<Int>(), List<Int>()]
+  is_quick =
+    takes_under(multiple, turn => { stacks[turn] = programs[turn].run(edit memories[turn]) })
+  if stacks[0].last() != stacks[1].last() { fail WrongAnswer { stack: stacks[1] } }
+  if not is_quick { fail TooSlow { what } }
 }
 
 // The two sides take turns, so that a slow spell falls on both.

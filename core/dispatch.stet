@@ -84,7 +84,7 @@ inline fn execute(
       :jgt => op.jgt(cells)
       :jge => op.jge(cells)
       :jk => op.jk(cells)
-      :call => op.call(edit cells, steps, edit calls)
+      :call => op.call(edit cells, edit calls)
       :leave => op.leave(edit cells, steps, edit calls)
       :get_add => op.get(cells, arrays).add(cells).end(edit cells)
       :get_sub => op.get(cells, arrays).sub(cells).end(edit cells)

@@ -528,8 +528,7 @@ inline fn Op.jk(self, cells: [Int]) -> Cursor fails Stop {
   @jump_if(@step().admits(@x(cells)))
 }
 
-inline fn Op.call(self, edit cells: [Int], steps: [Step], edit calls: CallStack) -> Cursor
-    fails Stop {
+inline fn Op.call(self, edit cells: [Int], edit calls: CallStack) -> Cursor fails Stop {
   start = @jump()
   if not calls.enter(Call.of(@step()), @first, edit cells) { fail @stop(:out_of_stack) }
   start

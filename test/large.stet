@@ -1,4 +1,5 @@
-// Builds, tries, fuses and runs programs of a million instructions, and one that loops for long.
+// Builds, tries, fuses and runs programs of a million instructions, one that loops for long, and
+// one that recurses as deep as it may.
 
 import fusevm { Builder, Fault, Memory, Program, Trial, Variable }
 import ../bench/workloads
@@ -13,6 +14,9 @@ fn main() {
   check("a deep stack", deep_stack(250_000))
   check("many names", many_names(250_000))
   check("a long loop", long_loop(30_000_000))
+  check("many routines", many_routines(125_000))
+  check("many arguments", many_arguments(330_000))
+  check("a deep recursion", deep_recursion(499_999, 100_000))
 }
 
 fn many_labels(rounds: Size) -> Case {
@@ -58,6 +62,61 @@ fn long_loop(passes: Size) -> Case {
   code.place(top)
   code.emit([:load(i), :push(1), :add, :store(i), :load(i), :push(passes), :less, :jump_if(top)])
   Case { program: code.finish(), stack: [], variables: [passes], dispatches: 8 * passes + 1 }
+}
+
+// Each routine passes its argument on to the next, plus 1, and adds that to the result.
+fn many_routines(count: Size) -> Case {
+  var code = Builder.new()
+  routines = List.filled_by(count + 1, _ => code.routine(1, 1))
+  code.emit([:push(0), :call(routines[0])])
+  for index in 0..count {
+    code.begin(routines[index])
+    n = code.local()
+    code.emit([:push(1), :add, :store_local(n)])
+    code.emit([:load_local(n), :call(routines[index + 1]), :load_local(n), :add])
+  }
+
+  code.begin(routines[count])
+  answer = count + count * (count + 1) / 2
+  Case { program: code.finish(), stack: [answer], variables: [], dispatches: 8 * count + 4 }
+}
+
+// The routine gives its arguments back, by way of a local for each, in the opposite order.
+fn many_arguments(count: Size) -> Case {
+  var code = Builder.new()
+  turn = code.routine(count, count)
+  for n in 0..count { code.emit([:push(n)]) }
+  code.emit([:call(turn)])
+  code.begin(turn)
+  locals = List.filled_by(count, _ => code.local())
+  for local in locals { code.emit([:push(1), :add, :store_local(local)]) }
+  for local in locals { code.emit([:load_local(local)]) }
+
+  stack = List<Int>.filled_by(count, n => count - n)
+  Case { program: code.finish(), stack, variables: [], dispatches: 5 * count + 3 }
+}
+
+// Adds up the numbers from `depth` down. The last call needs a tall stack, which would fill any
+// memory if each call had room for one.
+fn deep_recursion(depth: Size, height: Size) -> Case {
+  var code = Builder.new()
+  (sum, last) = (code.routine(1, 1), code.label())
+  code.emit([:push(depth), :call(sum)])
+  code.begin(sum)
+  n = code.local()
+  code.emit([:store_local(n), :load_local(n), :jump_unless(last)])
+  code.emit([:load_local(n), :push(1), :subtract, :call(sum), :load_local(n), :add, :leave])
+  code.place(last)
+  for _ in 0..=height { code.emit([:push(1)]) }
+  for _ in 0..height { code.emit([:add]) }
+
+  answer = depth * (depth + 1) / 2 + height + 1
+  Case {
+    program: code.finish(),
+    stack: [answer],
+    variables: [],
+    dispatches: 10 * depth + 2 * height + 8,
+  }
 }
 
 fn check(name: Str, case: Case) {
