@@ -2,7 +2,7 @@
 
 import ./instruction { Array, Instruction, Label, Local, Routine, Variable }
 import ./listing { BuildError, Listing }
-import ./outline { Outline, Signature }
+import ./outline { Outline, Part, Signature }
 import ./program { Program }
 
 pub type Builder {
@@ -16,6 +16,7 @@ pub type Builder {
 pub fn Builder.new() -> Builder {
   claim result.instructions == [] and result.places == []
   claim result.variable_count == 0 and result.array_count == 0
+  claim result.outline.parts.size == 1 and result.outline.routines == []
 
   Builder {}
 }
@@ -41,7 +42,16 @@ pub fn Builder.array(edit self) -> Array {
 // A local belongs to the current part, and isn't in memory. Each call has its own, which starts
 // at 0.
 pub fn Builder.local(edit self) -> Local {
-  claim (old @outline).local_count() <= Int(result) < @outline.local_count()
+  spec before = old @outline
+
+  claim @outline.last().has(result) and every part in before.parts { not part.has(result) }
+  claim @outline.parts == before.parts.with_item_at(before.parts.size - 1, Part {
+    ..before.last(),
+    local_count: @outline.last().local_count,
+  })
+
+  claim @outline.last().local_count == before.last().local_count + 1
+    and @outline.routines == before.routines
   claim identical(self, Builder { ..old self, outline: @outline })
 
   @outline.add_local()
@@ -50,6 +60,8 @@ pub fn Builder.local(edit self) -> Local {
 // Returns a new routine with that many arguments and results, which calls can name before it's
 // begun.
 pub fn Builder.routine(edit self, takes: Size, gives: Size) -> Routine {
+  claim Int(result) == (old @outline).routines.size and @outline.parts == (old @outline).parts
+  claim @outline.routines == (old @outline).routines + [:declared(Signature { takes, gives })]
   claim identical(self, Builder { ..old self, outline: @outline })
 
   @outline.declare(Signature { takes, gives })
@@ -57,7 +69,19 @@ pub fn Builder.routine(edit self, takes: Size, gives: Size) -> Routine {
 
 // Closes the current part, with a halt or a leave, and starts this routine's.
 pub fn Builder.begin(edit self, routine: Routine) fails BuildError {
-  claim if fails { identical(self, old self) }
+  spec before = old @outline
+
+  claim if before.routines.get(Int(routine)) is some(:declared(signature)) {
+    succeeds
+      and @instructions == old @instructions + [if before.parts.size == 1 { :halt } else { :leave }]
+      and @outline.parts
+        == before.parts
+          + [Part { start: @position(), signature, first_local: before.local_count() }]
+      and @outline.routines == before.routines.with_item_at(Int(routine), :begun(before.parts.size))
+      and identical(self, Builder { ..old self, instructions: @instructions, outline: @outline })
+  } else {
+    fails and identical(self, old self)
+  }
 
   at = @position()
   progress = @outline.routines.get(Int(routine))

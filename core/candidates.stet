@@ -153,10 +153,12 @@ pub spec fn is_fusable(site: Candidate, listing: Listing, steps: [Step], counts:
     and fits(site, steps)
 }
 
-// No jump lands inside start..end, and it saves each run of its instructions but the first.
+// No jump, call or leave lands inside start..end, and it saves each run of its instructions but the
+// first.
 pub spec fn is_sound(start: Size, end: Size, saved: Int, listing: Listing, counts: [Size]) -> Bool {
   start < end <= counts.size
     and saved == counts[start + 1..end].sum(count => Int(count))
+    and (every at in start + 1..end { not listing.is_entry(at) })
     and every from in 0..listing.instructions.size {
       if listing.landing_of(from) is some(to) { to <= start or to >= end }
     }
@@ -249,14 +251,17 @@ spec fn has_targets(target: Size?, steps: [Step], start: Int, end: Int) -> Bool 
 
 proof fn landings_are_clear(site: Candidate, listing: Listing, is_landing: [Bool]) {
   require every to in 0..is_landing.size {
-    is_landing[to] == any from in 0..listing.instructions.size { listing.landing_of(from) == to }
+    is_landing[to]
+      == (listing.is_entry(to)
+        or any from in 0..listing.instructions.size { listing.landing_of(from) == to })
   }
 
   claim if site.end <= is_landing.size {
     (every at in site.start + 1..site.end { not is_landing[at] })
-      == every from in 0..listing.instructions.size {
-        if listing.landing_of(from) is some(to) { to <= site.start or to >= site.end }
-      }
+      == ((every at in site.start + 1..site.end { not listing.is_entry(at) })
+        and every from in 0..listing.instructions.size {
+          if listing.landing_of(from) is some(to) { to <= site.start or to >= site.end }
+        })
   }
 
   prove every from in 0..listing.instructions.size {

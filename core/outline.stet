@@ -19,6 +19,14 @@ pub type Outline {
   pub readonly parts: List<Part> = [main_script],
   pub readonly routines: List<Progress> = [],
 }
+  // The parts are in order, and no two share a local.
+  claim @parts.size > 0 and @parts[0].start == 0 and @parts[0].signature.takes == 0
+  claim every i, part in @parts {
+    every j in 0..i {
+      @parts[j].start < part.start
+        and @parts[j].first_local + @parts[j].local_count <= part.first_local
+    }
+  }
 
 pub fn Outline.new() -> Outline { Outline {} }
 
@@ -43,6 +51,8 @@ pub fn Outline.declare(edit self, signature: Signature) -> Routine {
 }
 
 pub fn Outline.begin(edit self, routine: Routine, start: Size) {
+  require start > @last().start
+
   :declared(signature) = @routines[Int(routine)] else panic("a routine is only begun once")
   @routines[Int(routine)] = :begun(@parts.size)
   @parts.push(Part { start, signature, first_local: @local_count() })
@@ -55,6 +65,8 @@ pub fn Outline.part_of(self, routine: Routine) -> Part? {
 
 // Returns the index of the part that has this position.
 pub fn Outline.index_at(self, at: Size) -> Size {
+  claim result < @parts.size and every i, part in @parts { (part.start <= at) == (i <= result) }
+
   @parts.partition_point(part => part.start <= at) - 1
 }
 
