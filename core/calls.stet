@@ -8,6 +8,8 @@
 // waiting for another, the mark is 1 more than the number of its waiting values. If the part has no
 // open call, it's 0.
 
+part calls_proofs
+
 import ./step { Cell, Step }
 
 // A call instruction, which names each window by its mark.
@@ -78,6 +80,23 @@ pub fn CallStack.clear(edit self) {
 
 // Returns false if there's no room for the call.
 pub inline fn CallStack.enter(edit self, call: Call, step: Size, edit cells: [Int]) -> Bool {
+  spec holds = 1 + call.local_count + (call.arguments - (call.caller + 1))
+
+  claim result == (holds <= old @room)
+  claim if result {
+    @room == old @room - holds
+      and @open.map(open => Int(open.step)) == (old @open).map(open => Int(open.step)) + [step]
+  } else {
+    self == old self and cells == old cells
+  }
+
+  // The routine starts with locals that are 0, and the arguments in order.
+  claim if result and call.is_apart(call.arguments + call.takes, call.callee + 1 + call.takes) {
+    (every k in 1..=call.local_count { cells[call.callee - k] == 0 }) and every k in 0..call.takes {
+      cells[call.callee + 1 + k] == (old cells)[call.arguments + k]
+    }
+  }
+
   if call.holds() > @room { return false }
   @room -= call.holds()
 

@@ -529,6 +529,11 @@ inline fn Op.jk(self, cells: [Int]) -> Cursor fails Stop {
 }
 
 inline fn Op.call(self, edit cells: [Int], edit calls: CallStack) -> Cursor fails Stop {
+  claim if succeeds { @branches(true, result) }
+  claim if fails stop {
+    @is_out_of_jumps(stop) or (@jumps_left > 0 and @stops(:fault(:out_of_stack), stop))
+  }
+
   start = @jump()
   if not calls.enter(Call.of(@step()), @first, edit cells) { fail @stop(:out_of_stack) }
   start
