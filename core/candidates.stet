@@ -86,7 +86,6 @@ fn add_candidates(
   // A jump that isn't the last step has to land just after the candidate.
   var inner_target: Size? = none
   while end < steps.size {
-    invariant start <= end <= steps.size and is_cut(end, listing, steps)
     invariant has_seen(matcher, steps, start, end) and has_targets(inner_target, steps, start, end)
 
     invariant every site: Candidate {

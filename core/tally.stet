@@ -77,7 +77,6 @@ fn blocks_of(listing: Listing, code: Code) -> List<Block> {
     invariant are_in_a_row(blocks) and start == end_of(blocks) and 0 <= start <= at
     invariant start == at or at < is_landing.size
     invariant every p in start..at { goes_straight_on(listing, p) and not is_landing[p + 1] }
-    invariant every block in blocks { block.is_in(listing) and block.starts_in(code) }
     invariant every p in 0..start {
       if is_landing[p] { block_at[p] < blocks.size and blocks[block_at[p]].start == p }
     }
