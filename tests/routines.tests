@@ -102,6 +102,46 @@ test "a waiting value is read before the call, and each call's locals start at 0
   expect program.run(edit memory) == [5, 6, 7, 7] and memory.variable(x) == 7
 }
 
+// Given n, each routine keeps n and -n in its locals, and has more values from n up waiting while
+// it calls with n - 1. Then it writes them all to the array, from the top down.
+test "a call keeps its caller's locals and waiting values, however deep it recurses" {
+  (routine_count, waiting, depth) = (each(1, 2, 3), each(0, 1, 9), 500)
+  var code = Builder.new()
+  (_, log) = (code.variable(), code.array())
+  routines = List.filled_by(routine_count, _ => code.routine(1, 0))
+  code.emit([:push(depth), :call(routines[0])])
+  for index, routine in routines {
+    code.begin(routine)
+    (n, negated, done) = (code.local(), code.local(), code.label())
+    code.emit([:dup, :store_local(n), :push(-1), :multiply, :store_local(negated)])
+    code.emit([:load_local(n), :jump_unless(done)])
+    for k in 0..waiting { code.emit([:load_local(n), :push(k), :add]) }
+    code.emit([:load_local(n), :push(1), :subtract, :call(routines[(index + 1) % routine_count])])
+    code.emit([:load_local(n), :load_local(negated)])
+    for _ in 0..waiting + 2 {
+      code.emit([:load(x), :swap, :set(log), :load(x), :push(1), :add, :store(x)])
+    }
+
+    code.place(done)
+  }
+
+  var expected = List<Int>()
+  for n in 1..=depth {
+    expected.extend([-n, n])
+    for k in reverse 0..waiting { expected.push(n + k) }
+  }
+
+  program = code.finish()
+  var trial = Trial.new(program), blank = program.new_memory()
+  blank.array(log) = List.filled(expected.size, 0)
+  var tried_on = copy blank
+  expect trial.run(edit tried_on) == [] and tried_on.array(log) == expected
+  for either in [program, trial.fuse().program] {
+    var memory = copy blank
+    expect either.run(edit memory) == [] and memory.array(log) == expected
+  }
+}
+
 test "a fault names the open calls, and nothing after them is counted" {
   var code = Builder.new()
   (_, inner, outer) = (code.variable(), code.routine(2, 1), code.routine(2, 1))
