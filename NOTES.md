@@ -1,7 +1,7 @@
 # Notes
 
 ## Open questions
-None.
+- **Should a routine's `takes` and `gives` have a limit?** The ticket gives none, so there's none. But a program has room for each part's deepest stack, and with routines a short script can ask for a huge one, as by `routine(100_000_000, 0)`, which needs 800 MB. `max_stack` doesn't limit that, and past 2^32 values `finish` panics. For now that counts as the host's mistake, like the other 32-bit limits, and not as a breach of rule 6. A limit would let `finish` refuse it.
 
 ## Rules that must always hold
 1. A fused program gives the same results as the original: the same stack, variables and arrays. That's on any input, however often an `if` was entered in the trial, and so is rule 2.
@@ -13,7 +13,7 @@ None.
 7. On work like its trial's, a short `if` that's seldom entered is quicker fused than unfused, whatever its conditions and body, and that costs none of the savings. One that goes either way at random doesn't pay for it. README.md says what counts as seldom.
 8. A call never changes its caller's locals or waiting values, however deep it recurses.
 9. Locals fuse as variables do: a loop that's moved into a routine, on locals, saves as many dispatches, and runs about as fast.
-10. A call's time doesn't grow with the rest of the program.
+10. A call's time doesn't grow with the rest of the program. README.md says what it does grow with.
 
 ## Other rules that a user would notice
 - A site only starts at code that the trial ran. It goes on into code that never ran only if that saves a dispatch, as the body of a short `if` can, or to take in the store of an operation that always failed.

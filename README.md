@@ -40,11 +40,13 @@ demo/main.stet is a longer example, which counts primes: `stet build demo/main.s
 | Call | What it does |
 |-|-|
 | `builder.variable()`, `array()`, `label()` | Makes a name to use in this builder's instructions |
+| `builder.routine(takes, gives)`, `local()` | Makes a routine with that many arguments and results, or a local of the current part |
+| `builder.begin(routine)` | Closes the current part, and starts that routine's. Fails with a `BuildError`, and then changes nothing |
 | `builder.emit(instructions)`, `place(label)` | Adds instructions, or puts a label before the next one |
 | `builder.position()` | The next instruction's position, by which errors and sites name it |
-| `builder.finish()` | Adds a final `halt`, and returns a `Program`. Fails with `BuildError { at, mistake }` |
+| `builder.finish()` | Closes the last part, and returns a `Program`. Fails with `BuildError { at, mistake }` |
 | `program.new_memory()` | Variables that are 0 and arrays that are empty. Read or assign `memory.variable(v)` and `memory.array(a)` |
-| `program.run(edit memory, max_jumps)` | Returns what's left on the stack. Fails with `Fault { at, reason }`. There's no limit unless you give one |
+| `program.run(edit memory, max_jumps, max_stack)` | Returns what's left on the stack. Fails with `Fault { at, reason, calls }`. Jumps have no limit unless you give one, and `max_stack` is 1,000,000 |
 | `Trial.new(program)`, `trial.run(…)` | Runs in the same way, and adds to `trial.counts`, which has a count for each instruction |
 | `trial.dispatches()` | The sum of the counts. It takes longer for a larger program, so ask after a batch of short runs, and not after each |
 | `trial.hottest_sequences(size)` | The sequences of that size that ran and that no jump lands inside, most frequent first. The size must be 1 or more |
@@ -56,15 +58,15 @@ demo/main.stet is a longer example, which counts primes: `stet build demo/main.s
 These mistakes of the host's panic:
 - Running a program or a trial on memory of the wrong shape, which is one with another number of variables or arrays.
 - Asking a memory for a name that it doesn't have.
-- Building past the 32-bit limits: 2^32 instructions or labels, or variables, arrays, deepest stack and distinct constants that add up to more than that.
+- Building past the 32-bit limits: 2^32 instructions, labels or routines, or variables, arrays, locals, each part's deepest stack and distinct constants that add up to more than that. A routine's `takes` and `gives` count toward those stacks, and need 8 bytes each even if it never runs, so limit them if they come from outside.
 
 ## Instructions
 Values are signed 64-bit integers. The top of the stack is on the right.
 
 | Instruction | Stack | Notes |
 |-|-|-|
-| `push(n)`, `load(variable)`, `size(array)` | → value | The catalog calls these *sources* |
-| `store(variable)`, `drop` | value → | |
+| `push(n)`, `load(variable)`, `load_local(local)`, `size(array)` | → value | The catalog calls these *sources* |
+| `store(variable)`, `store_local(local)`, `drop` | value → | |
 | `dup`, `swap` | a → a a, a b → b a | |
 | `add`, `subtract`, `multiply` | a b → result | They fail on overflow |
 | `divide`, `remainder` | a b → result | Division rounds toward 0. They fail if b is 0, or `divide` overflows |
@@ -74,8 +76,43 @@ Values are signed 64-bit integers. The top of the stack is on the right.
 | `get(array)`, `set(array)` | index → item, index item → | They fail if the index is outside the array. The host sets its size |
 | `jump(label)`, `halt` | | |
 | `jump_if(label)`, `jump_unless(label)` | value → | Any value but 0 is true |
+| `call(routine)` | arguments → results | It uses up one of `max_jumps` |
+| `leave` | | Goes back to the caller, with the whole stack as the results |
 
 `finish` refuses a script that could pop an empty stack, or reach one instruction with two different stack heights.
+
+## Routines
+A script is in *parts*: the main script first, and then the routines, in any order. `begin` and `finish` close a part by adding a `halt` to the main script, or a `leave` to a routine. Positions run on through all the parts. A call can name a routine before it's begun, and routines may call themselves and each other.
+
+```stet
+var code = Builder.new()
+(x, fib, more) = (code.variable(), code.routine(1, 1), code.label())
+code.emit([:load(x), :call(fib)])
+
+code.begin(fib)
+n = code.local()
+code.emit([:store_local(n), :load_local(n), :push(2), :less, :jump_unless(more)])
+code.emit([:load_local(n), :leave])
+code.place(more)
+code.emit([:load_local(n), :push(1), :subtract, :call(fib)])
+code.emit([:load_local(n), :push(2), :subtract, :call(fib), :add])
+program = code.finish()
+```
+
+- A call starts with a new stack, which has just its arguments, and its own locals, which are 0. The main script's are 0 on each run. Locals aren't in memory, and all the parts share the variables and arrays.
+- `halt` in a routine ends the whole run, which returns that call's stack alone.
+- Each open call holds 1 of `max_stack`, plus its routine's number of locals, plus the values that its caller has waiting beneath the arguments. A call that would go over it fails with `out_of_stack`, or with `too_many_jumps` if it's over both limits.
+- A fault's `calls` has the positions of the calls that were open, outermost first. A call that failed isn't among them.
+- `call` and `leave` are one dispatch each, and are never fused. A routine's first instruction, and the one after each call, are places that a jump can land on. Locals fuse as variables do.
+
+`finish` checks every routine, even if nothing calls it. Its paths start with `takes` values, and always go on past a call. These mistakes are about parts, and all but the first apply even where no path leads:
+
+| Mistake | What's wrong |
+|-|-|
+| `wrong_results` | A path reaches `leave` with other than `gives` values |
+| `wrong_part` | A jump to another part's label, a use of another part's local, or `leave` in the main script |
+| `routine_not_begun`, `routine_begun_twice` | A call to a routine that was never begun, or a second `begin` |
+| `unknown_routine`, `unknown_local` | The name is another builder's |
 
 ## The catalog
 The catalog has about 300 fused instructions, which are listed in core/opcode.stet. They cover:
@@ -124,9 +161,11 @@ bench/main.stet compares programs before and after fusing:
 | Insertion sort of 12,000 | 724 million | 109 million | 0.73 s | 0.20 s |
 | Square of a 300 × 300 matrix | 596 million | 81 million | 0.61 s | 0.19 s |
 
-A trial runs fused too, so it's usually quicker than an unfused run. A script of a million instructions takes about 50 ms to build and 50 ms to fuse. Reuse one `Memory` for many runs, and a run allocates nothing but the stack that it returns.
+A trial runs fused too, so it's usually quicker than an unfused run. A script of a million instructions takes about 50 ms to build and 50 ms to fuse. Reuse one `Memory` for many runs, and a run allocates nothing but the stack or the fault that it returns, unless its calls go deeper than any before.
 
-Every run takes time to set up its program's distinct constants, its array sizes and room for its deepest stack, however little of the program it reaches. That's about 0.4 ms for half a million of them.
+A call and its `leave` take about 9 ns. A short helper with 40 callers takes 6 ns as copies, 14 ns as a routine, and 31 ns by testing a number to find the way back. A call takes longer with more arguments, results or locals of its own. If its routine is already open, it also saves that earlier call's waiting values. Nothing else in the program adds to its time. A recursion that uses up the default `max_stack` needs about 25 MB.
+
+Every run takes time to set up its program's distinct constants, its array sizes and room for each part's locals and deepest stack, however little of the program it reaches. That's about 0.4 ms for half a million of them.
 
 ## What's proved, and what's tested
 The machine turns each instruction into a *step*, and a fused instruction does several steps in one dispatch. The steps are proved one at a time. That a whole run gives the right results, and fails at the right instruction, is only tested.
@@ -136,27 +175,29 @@ These hold of calls that return. They don't rule out a panic.
 
 | About | What's proved | Where the proof stops |
 |-|-|-|
-| Building | No name is handed out twice. A finished script has the instructions, names and labels that you gave it. It's accepted just if it names nothing unknown or unplaced, and has enough on the stack, and the same height, on every path | The table of what each instruction pops and pushes is only tested. So are the position and the mistake in a `BuildError` |
+| Building | No name is handed out twice. A finished script has the instructions, names, labels and parts that you gave it, and a `begin` that fails changes nothing. It's accepted just if it names nothing unknown, unplaced, never begun or another part's, has no `leave` in the main script, and on every path has enough on the stack, the same height, and the right number of results | What each instruction and call pops and pushes is only tested. So are the position and the mistake in a `BuildError` |
 | Operators | Given its operands, each operator and comparison gets a step with the answer or the fault in the table above. That covers division by a reciprocal and comparison as a range, for all 64-bit numbers | Finding the operands on the stack, passing them and the instruction to the proved code, and keeping the constants in their cells during a run, are only tested |
 | Steps | Each step's code gives that exact answer, reads or writes the right item, or takes the right jump. If it fails, it stops at that very step for the right reason | Chaining the steps is only tested. So are `halt`, turning a stopped step into a `Fault`, and a `jump` backward, which remembers its target and has a shortcut to the loop's test |
+| A call | It uses up a jump, and is let in just if what's left of `max_stack` has room for it. It starts with its arguments in order and locals that are 0. Whatever it then writes to its own locals and stack, leaving hands over the results in order, gives back the room, and leaves its caller's locals and waiting values as they were, even if it called itself | That's for one call, with any number already open. That it holds through the calls which that one makes is only tested. So are giving each part its own cells, passing the right ones and the limit to the proved code, going on after the call, and a fault's `calls` |
 | A short `if` | With or without a branch, it uses up a jump just when the original would. After that, the kinds of step that can be in its body neither fail nor write | That its body has no other kind is tested, for every fused instruction. The rule for when it branches is only tested |
-| The fused program | It has just the sites that `fuse` reports, each with a fused instruction that fits it, and otherwise the original's steps in order, though a jump may be marked as a branch. Each step keeps its original position for faults, and each jump that can be reached still goes to its label | That nothing else needed a result which a fused instruction keeps in a register is only tested. So is getting the original back, for a trial of a fused program |
-| Sites | No jump lands inside one, and no two overlap | |
+| The fused program | It has just the sites that `fuse` reports, each with a fused instruction that fits it, and otherwise the original's steps in order, though a jump may be marked as a branch. Each step keeps its original position for faults, and each jump or call that can be reached still goes to its label or routine | That nothing else needed a result which a fused instruction keeps in a register is only tested. So is getting the original back, for a trial of a fused program |
+| Sites | No jump lands inside one, no routine starts there, no call returns there, and no two overlap | |
 | The choice | No other nonoverlapping sites save more on the trial's counts, out of all that the catalog fits | A rival site has to start at code that ran, and keep each step with its sources and its store. That no other could do better is only tested. So are the tables of what fits, though every bit of them is |
-| Counts | A trial counts by blocks, which no jump enters or leaves partway. Each instruction of a block that the run reached gains the block's entries, less one if a fault cut it off. `dispatches` is the sum of the counts, and `saved` is that sum for each site's instructions apart from its first | That the machine counts each entry to a block, and that each run and its fault reach the proved code, is only tested. So is that a fused program really takes `saved` fewer dispatches |
+| Counts | A trial counts by blocks, which no jump or call enters or leaves partway. Each instruction of a block that the run reached gains the block's entries, less one if a fault cut it off. `dispatches` is the sum of the counts, and `saved` is that sum for each site's instructions apart from its first | That the machine counts each entry to a block, and that each run and its fault reach the proved code, is only tested. So is that a fused program really takes `saved` fewer dispatches |
 
 ### Only tested
 These are compared with a plain stack machine (tests/model.tests):
-- A program, fused or not, leaves the right stack, variables and arrays, or fails at the right original instruction for the right reason. So does one that's tried and fused a second time.
+- A program, fused or not, leaves the right stack, variables and arrays, or fails at the right original instruction for the right reason, with the right `calls`. So does one that's tried and fused a second time.
 - A trial's counts and `hottest_sequences` are right, and `saved` is the number of dispatches that really go away. A loop's test counts as a dispatch, though the jump back usually reaches it by a shortcut.
 - A bad script is refused or fails, and doesn't panic.
 
-The scripts are random phrases that jump anywhere, random nested `if` statements and loops with up to 300 variables and arrays, the benchmark's, and some made for each fused instruction, with each mix of branches that a short `if` can have. Also:
+The scripts are random phrases that jump anywhere, random nested `if` statements and loops with up to 300 variables and arrays, both of those as routines that call each other, the benchmark's, and some made for each fused instruction, with each mix of branches that a short `if` can have. Also:
 - `saved` is exactly what a separate search finds, which tries every start and end, and shares only the fused instructions' names with the package (tests/wording.tests).
 - Every arm of the dispatch loop calls just the steps in its name (core/spelling.tests).
-- Programs of a million instructions give answers that were worked out without the machine (test/large.stet).
+- Programs of a million instructions, 125,000 routines or 500,000 open calls give answers that were worked out without the machine (test/large.stet).
 - Each short `if` in the catalog, on its own, is quicker fused than unfused when it's entered always, never or at most 1 time in 20, whichever condition stops it, and with one more condition in front. One that goes either way takes about as long on shuffled outcomes as on sorted ones (bench/speed.stet). That's in an optimized build, as `stet build` or a release makes. In a development build, a fused `if` can be the slower one.
+- A loop on locals has the sites that it has on variables (tests/locals.tests), and is about as quick in a routine. A call is about as quick beside 20,000 more variables, constants and routines, and as many locals and waiting values of its caller's (bench/speed.stet).
 - A short `if` doesn't wait for an item that it jumps over, and a trial's short run doesn't slow down beside a million instructions that it never reaches (bench/speed.stet).
 
 ### Checked at run time
-As each program is made, it's checked that every jump lands on the start of a dispatch, and that every operand is inside the program's memory. Given that, it's proved that the dispatch loop reads no cell or array that isn't there.
+As each program is made, it's checked that every jump lands on the start of a dispatch, and that every operand is inside the program's memory. Given that, it's proved that the dispatch loop reads no cell or array that isn't there. `call` and `leave` check the cells that they copy each time.
