@@ -181,7 +181,7 @@ These hold of calls that return. They don't rule out a panic.
 | A call | It uses up a jump, and is let in just if what's left of `max_stack` has room for it. It starts with its arguments in order and locals that are 0. Whatever it then writes to its own locals and stack, leaving hands over the results in order, gives back the room, and leaves its caller's locals and waiting values as they were, even if it called itself | That's for one call, with any number already open. That it holds through the calls which that one makes is only tested. So are giving each part its own cells, passing the right ones and the limit to the proved code, going on after the call, and a fault's `calls` |
 | A short `if` | With or without a branch, it uses up a jump just when the original would. After that, the kinds of step that can be in its body neither fail nor write | That its body has no other kind is tested, for every fused instruction. The rule for when it branches is only tested |
 | The fused program | It has just the sites that `fuse` reports, each with a fused instruction that fits it, and otherwise the original's steps in order, though a jump may be marked as a branch. Each step keeps its original position for faults, and each jump or call that can be reached still goes to its label or routine | That nothing else needed a result which a fused instruction keeps in a register is only tested. So is getting the original back, for a trial of a fused program |
-| Sites | No jump lands inside one, no routine starts there, no call returns there, and no two overlap | |
+| Sites | No jump lands inside one, no routine starts or returns inside one, and no two overlap | |
 | The choice | No other nonoverlapping sites save more on the trial's counts, out of all that the catalog fits | A rival site has to start at code that ran, and keep each step with its sources and its store. That no other could do better is only tested. So are the tables of what fits, though every bit of them is |
 | Counts | A trial counts by blocks, which no jump or call enters or leaves partway. Each instruction of a block that the run reached gains the block's entries, less one if a fault cut it off. `dispatches` is the sum of the counts, and `saved` is that sum for each site's instructions apart from its first | That the machine counts each entry to a block, and that each run and its fault reach the proved code, is only tested. So is that a fused program really takes `saved` fewer dispatches |
 
@@ -196,7 +196,7 @@ The scripts are random phrases that jump anywhere, random nested `if` statements
 - Every arm of the dispatch loop calls just the steps in its name (core/spelling.tests).
 - Programs of a million instructions, 125,000 routines or 500,000 open calls give answers that were worked out without the machine (test/large.stet).
 - Each short `if` in the catalog, on its own, is quicker fused than unfused when it's entered always, never or at most 1 time in 20, whichever condition stops it, and with one more condition in front. One that goes either way takes about as long on shuffled outcomes as on sorted ones (bench/speed.stet). That's in an optimized build, as `stet build` or a release makes. In a development build, a fused `if` can be the slower one.
-- A loop on locals has the sites that it has on variables (tests/locals.tests), and is about as quick in a routine. A call is about as quick beside 20,000 more variables, constants and routines, and as many locals and waiting values of its caller's (bench/speed.stet).
+- A loop on locals has the sites that it has on variables (tests/locals.tests), and takes under 1.5 times as long in a routine. A run of calls takes under twice as long beside 20,000 more variables, constants and routines, and as many locals and waiting values of its caller's (bench/speed.stet).
 - A short `if` doesn't wait for an item that it jumps over, and a trial's short run doesn't slow down beside a million instructions that it never reaches (bench/speed.stet).
 
 ### Checked at run time
