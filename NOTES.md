@@ -1,11 +1,11 @@
 # Notes
 
 ## Open questions
-- **Should a routine's `takes` and `gives` have a limit?** The ticket gives none, so there's none. But a program has room for each part's deepest stack, and with routines a short script can ask for a huge one, as by `routine(100_000_000, 0)`, which needs 800 MB. `max_stack` doesn't limit that, and past 2^32 values `finish` panics. For now that counts as the host's mistake, like the other 32-bit limits, and not as a breach of rule 6. A limit would let `finish` refuse it.
+None.
 
 ## Rules that must always hold
 1. A fused program gives the same results as the original: the same stack, variables and arrays. That's on any input, however often an `if` was entered in the trial, and so is rule 2.
-2. A fused program fails at the same original instruction, for the same reason and with the same `calls`, and leaves memory as the original would.
+2. A fused program fails at the same original instruction, for the same reason and with the same `calls` and `operands`, and leaves memory as the original would.
 3. No fusion swallows a place that a jump can land on. A routine's first instruction is one, and so is the one after each call.
 4. Chosen fusions never overlap, and no other set would have saved more dispatches on the trial's counts.
 5. The savings that I'm told are the dispatches that really go away when I run the trial's work again. They and the counts are exact even where a run ends inside a routine.
@@ -14,6 +14,8 @@
 8. A call never changes its caller's locals or waiting values, however deep it recurses.
 9. Locals fuse as variables do: a loop that's moved into a routine, on locals, saves as many dispatches, and runs about as fast.
 10. A call's time doesn't grow with the rest of the program. README.md says what it does grow with.
+11. Every fault's `operands` are the values that its instruction was given, in order. Runs that don't fail keep their answers and savings, and are about as fast for it.
+12. No `takes` or `gives`, however large, crashes my program. A script whose parts' depths add up to more than 10,000,000 is refused.
 
 ## Other rules that a user would notice
 - A site only starts at code that the trial ran. It goes on into code that never ran only if that saves a dispatch, as the body of a short `if` can, or to take in the store of an operation that always failed.
@@ -22,12 +24,14 @@
 - A trial's run that fails still counts, up to and including the instruction that failed.
 - A trial of a fused program starts again from the original instructions.
 - `max_jumps` counts calls and jumps that are taken, and not dispatches, so that fusing can't change where a run stops. The fault names the first one that's over the limit.
-- After a fault, memory keeps what was written before it, and the stack is lost.
+- After a fault, memory keeps what was written before it, and the stack is lost, apart from the fault's `operands`.
+- A jump on a comparison is given the comparison's 1 or 0, so that's its operand, and not the two numbers that were compared.
 - Code that no path reaches may misuse the stack, but not name anything that's unknown, unplaced, never begun or another part's.
 - A label belongs to the part that it's placed in. One that's placed just before `begin` is on the old part's closing instruction.
 - A routine that no call names doesn't have to be begun.
+- Code that no path reaches adds nothing to a part's depth. So any `gives` is accepted if no path reaches a call of that routine or its `leave`, and any `takes` if it's never begun.
 - A routine's locals count toward `max_stack` even if it never uses them. The main script's don't count.
-- If a script has several mistakes, one of naming comes before one of the stack, and then an earlier part's before a later one's. Two paths that reach a `leave` with different heights are `wrong_results`.
+- If a script has several mistakes, one of naming comes before one of the stack, and then an earlier part's before a later one's. But either `stack_too_deep` or another mistake may be named. Two paths that reach a `leave` with different heights are `wrong_results`.
 - A memory keeps room for its program's constants, its stacks and its deepest calls so far between runs.
 - "Built by calls" means the host's calls on a builder. There's no text format.
 - The catalog is free to grow, and `sites` and `saved` for the same trial with it, so long as both stay exact.
