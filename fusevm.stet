@@ -11,6 +11,9 @@ import ./core/listing
 import ./core/machine
 import ./core/program
 import ./core/trial
+import ./core/outline
+
+pub type Count = outline.Count
 
 // Building a program.
 pub type Builder = builder.Builder

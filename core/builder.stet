@@ -2,7 +2,7 @@
 
 import ./instruction { Array, Instruction, Label, Local, Routine, Variable }
 import ./listing { BuildError, Listing }
-import ./outline { Outline, Part, Signature }
+import ./outline { Count, Outline, Part, Signature }
 import ./program { Program }
 
 pub type Builder {
@@ -59,7 +59,7 @@ pub fn Builder.local(edit self) -> Local {
 
 // Returns a new routine with that many arguments and results, which calls can name before it's
 // begun.
-pub fn Builder.routine(edit self, takes: Size, gives: Size) -> Routine {
+pub fn Builder.routine(edit self, takes: Count, gives: Count) -> Routine {
   claim Int(result) == (old @outline).routines.size and @outline.parts == (old @outline).parts
   claim @outline.routines == (old @outline).routines + [:declared(Signature { takes, gives })]
   claim identical(self, Builder { ..old self, outline: @outline })

@@ -29,17 +29,11 @@ pub type Frame {
 
 // Also returns each part's window.
 pub fn lay_out(listing: Listing) -> (Frame, List<Window>) {
-  parts = listing.outline.parts
   var windows = List<Window>()
   var stack_size = 0
   var next = Cell(listing.variable_count + listing.array_count)
-  for index, part in parts {
-    var deepest = 0
-    end = parts.get(index + 1)?.start else listing.heights.size
-    for height in listing.heights[part.start..end] {
-      if height is some(reached) { deepest = max(deepest, reached) }
-    }
-
+  for index, part in listing.outline.parts {
+    deepest = listing.depth_of(index, listing.heights)
     window = Window { start: next, part }
     windows.push(window)
 

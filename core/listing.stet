@@ -1,7 +1,10 @@
 // Checks a program's instructions before they can run.
 
 import ./instruction { Instruction, Label }
-import ./outline { Outline }
+import ./outline { Count, Outline }
+
+// The most that the parts' depths may add up to, since a program has room for them all.
+const max_total_depth = 10_000_000
 
 pub table Mistake     | message: Str {
   unknown_variable    | "the variable is from another builder"
@@ -17,6 +20,7 @@ pub table Mistake     | message: Str {
   stack_underflow     | "the stack has too few values"
   uneven_stack        | "two paths arrive with different numbers of values on the stack"
   wrong_results       | "the routine leaves the wrong number of values"
+  stack_too_deep      | "the parts' stacks add up to more than 10,000,000 values"
 }
 
 // `at` is the position of the instruction, counting from 0.
@@ -67,6 +71,7 @@ pub fn Listing.new(
   }
 
   listing.heights = listing.find_heights()
+  listing.check_depths(listing.heights)
   listing
 }
 
@@ -94,7 +99,7 @@ pub fn Listing.target(self, at: Size) -> Size? {
 }
 
 // Returns how many values the instruction pops, and how many it pushes.
-pub fn Listing.effect(self, instruction: Instruction) -> (Size, Size) {
+pub fn Listing.effect(self, instruction: Instruction) -> (Count, Count) {
   if instruction is :call(routine) and @outline.part_of(routine) is some(part) {
     return (part.signature.takes, part.signature.gives)
   }
@@ -162,7 +167,9 @@ fn Listing.find_heights(self) -> List<Size?> fails BuildError {
   }
 
   var heights = List<Size?>.filled(@instructions.size, none)
-  var arrivals = List<(Size, Size)>()
+
+  // A call's results may take a height past 64 bits, before its arrival is refused.
+  var arrivals = List<(Size, i128)>()
   for part in reverse @outline.parts { arrivals.push((part.start, part.signature.takes)) }
   while arrivals.pop() is some((at, height)) {
     invariant heights.size == @instructions.size and @has_starts(heights, arrivals)
@@ -172,6 +179,12 @@ fn Listing.find_heights(self) -> List<Size?> fails BuildError {
         (every p, known in heights { known is none or known == right[p] })
           and every arrival in arrivals { is_expected(arrival.0, arrival.1, right, []) }
       }
+    }
+
+    if height > max_total_depth {
+      // The earlier parts have all their heights, and may have taken the total over already.
+      @check_depths(heights)
+      fail BuildError { at: @outline.part_at(at).start, mistake: :stack_too_deep }
     }
 
     instruction = @instructions[at]
@@ -184,7 +197,7 @@ fn Listing.find_heights(self) -> List<Size?> fails BuildError {
       continue
     }
 
-    heights[at] = height
+    heights[at] = Size(height)
     (pops, pushes) = @effect(instruction)
     if height < pops { fail BuildError { at, mistake: :stack_underflow } }
     after = height - pops + pushes
@@ -196,6 +209,25 @@ fn Listing.find_heights(self) -> List<Size?> fails BuildError {
   }
 
   heights
+}
+
+fn Listing.check_depths(self, heights: [Size?]) fails BuildError {
+  var total = 0
+  for index, part in @outline.parts {
+    total += @depth_of(index, heights)
+    if total > max_total_depth { fail BuildError { at: part.start, mistake: :stack_too_deep } }
+  }
+}
+
+// Returns the most values that the part at this index has on its stack.
+pub fn Listing.depth_of(self, index: Size, heights: [Size?]) -> Size {
+  var depth = 0
+  end = @outline.parts.get(index + 1)?.start else heights.size
+  for height in heights[@outline.parts[index].start..end] {
+    if height is some(reached) { depth = max(depth, reached) }
+  }
+
+  depth
 }
 
 pub spec fn Listing.is_made_of(
@@ -240,13 +272,13 @@ pub spec fn Listing.has_heights(self, heights: [Size?]) -> Bool {
     and every at in 0..heights.size { @hands_on(at, heights, []) }
 }
 
-spec fn Listing.has_starts(self, heights: [Size?], arrivals: [(Size, Size)]) -> Bool {
+spec fn Listing.has_starts(self, heights: [Size?], arrivals: [(Size, i128)]) -> Bool {
   every part in @outline.parts {
     is_expected(part.start, part.signature.takes, heights, arrivals)
   }
 }
 
-spec fn Listing.hands_on(self, at: Int, heights: [Size?], arrivals: [(Size, Size)]) -> Bool {
+spec fn Listing.hands_on(self, at: Int, heights: [Size?], arrivals: [(Size, i128)]) -> Bool {
   require 0 <= at < heights.size, heights.size == @instructions.size
 
   height = heights[at] else return true
@@ -262,7 +294,7 @@ spec fn Listing.hands_on(self, at: Int, heights: [Size?], arrivals: [(Size, Size
 }
 
 // The position has this height, or is waiting to be visited with it.
-spec fn is_expected(at: Int, height: Int, heights: [Size?], arrivals: [(Size, Size)]) -> Bool {
+spec fn is_expected(at: Int, height: Int, heights: [Size?], arrivals: [(Size, i128)]) -> Bool {
   (0 <= at < heights.size and heights[at] is some(known) and known == height)
     or any arrival in arrivals { arrival.0 == at and arrival.1 == height }
 }

@@ -2,8 +2,11 @@
 
 import ./instruction { Instruction, Local, Routine }
 
+// A script's author chooses it, so it may be too large for a Size.
+pub type Count = Int where it >= 0
+
 // How many values a part starts with, and how many it has to leave.
-pub data Signature { takes: Size, gives: Size }
+pub data Signature { takes: Count, gives: Count }
 
 // A local belongs to the part that it's made in, so a part's locals are numbered in a row.
 pub data Part { start: Size, signature: Signature, first_local: Size, local_count: Size = 0 }
