@@ -31,7 +31,7 @@ pub fn Call.step(self, target: u32) -> Step {
     target,
     constant: @takes,
     span: u64(@local_count),
-  }
+  }.with_given(:arguments)
 }
 
 pub inline fn Call.of(step: Step) -> Call {

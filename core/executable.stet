@@ -62,16 +62,20 @@ pub inline fn Executable.run_with(
 
   // A halt's step has its stack's first cell and its height.
   last = @code.steps[stop.step()]
-  height = if stop.reason is none { last.constant } else { 0 }
-  stack = copy memory.variables[last.x..last.x + height]
+  values = if stop.reason is none {
+    copy memory.variables[last.x..last.x + last.constant]
+  } else {
+    stop.operands(last, memory.variables)
+  }
+
   memory.variables.truncate(@frame.variable_count)
   if @frame.array_count == 0 { memory.arrays.clear() }
   if stop.reason is some(reason) {
     calls = memory.calls.open.map(call => Size(@code.positions[call.step]))
     memory.calls.clear()
-    fail Fault { at: @code.positions[stop.step()], reason, calls }
+    fail Fault { at: @code.positions[stop.step()], reason, calls, operands: values }
   }
 
   memory.calls.clear()
-  stack
+  values
 }

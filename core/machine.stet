@@ -24,8 +24,9 @@ pub table Reason     | message: Str {
 }
 
 // `at` is the position of the original instruction that failed, counting from 0. `calls` has those
-// of the calls that were open, outermost first.
-pub data Fault { at: Size, reason: Reason, calls: List<Size> = [] }
+// of the calls that were open, outermost first. `operands` has the values that the instruction
+// takes from the stack, with the top last.
+pub data Fault { at: Size, reason: Reason, calls: List<Size> = [], operands: List<Int> = [] }
 
 pub Fault is Shown {
   fn text(self) -> Text { "instruction {@at}: {@reason.message}" }
@@ -36,11 +37,31 @@ pub Fault is Shown {
 pub type Stop {
   first: Size,
   done: Size,
+  // The step's x, if that was only in a register.
+  link: Int?,
   pub readonly reason: Reason?,
   pub readonly jumps_left: Size,
 }
 
 pub fn Stop.step(self) -> Int { @first + @done }
+
+// Returns what a failed step's instruction was given. The step has changed none of the cells.
+pub fn Stop.operands(self, step: Step, cells: [Int]) -> List<Int> {
+  (x, y) = (@link else cells[step.x], cells[step.y])
+  match step.given() {
+    :nothing => []
+    :x => [x]
+    :x_y => [x, y]
+    :y_x => [y, x]
+    :x_negated_y => [x, Int(0).checked_sub(y) else panic("y is a negated constant")]
+    :one => [1]
+    :zero => [0]
+    :arguments => {
+      call = Call.of(step)
+      copy cells[call.arguments..call.arguments + call.takes]
+    }
+  }
+}
 
 // Where a run has got to, between two dispatches.
 type Cursor { next: Size, jumps_left: Size }
@@ -84,7 +105,8 @@ inline fn Op.x(self, cells: [Int]) -> Int {
 inline fn Op.y(self, cells: [Int]) -> Int { cells[@step().y] }
 
 inline fn Op.stop(self, reason: Reason?) -> Stop {
-  Stop { first: @first, done: @done, reason, jumps_left: @jumps_left }
+  link: Int? = if @has_result { @result } else { none }
+  Stop { first: @first, done: @done, link, reason, jumps_left: @jumps_left }
 }
 
 // Finishes a step that has a result.
@@ -415,9 +437,7 @@ inline fn Op.skip_rest_if(self, holds: Bool, count: fn(Size, Size)) -> Op fails 
 }
 
 // With a constant for jumps_left, the caller needn't keep the old number while it tests the new.
-inline fn Op.out_of_jumps(self) -> Stop {
-  Stop { first: @first, done: @done, reason: :too_many_jumps, jumps_left: 0 }
-}
+inline fn Op.out_of_jumps(self) -> Stop { Stop { ..@stop(:too_many_jumps), jumps_left: 0 } }
 
 // Any other jump is its dispatch's last step.
 inline fn Op.jump(self) -> Cursor fails Stop {

@@ -51,24 +51,40 @@ test compare {
 }
 
 test "arithmetic that has no answer fails at its instruction" {
-  expect apply(largest, :add, 1) fails Fault { at: 2, reason: :overflow, calls: [] }
-  expect apply(smallest, :subtract, 1) fails Fault { at: 2, reason: :overflow, calls: [] }
+  expect apply(largest, :add, 1) fails Fault {
+    at: 2,
+    reason: :overflow,
+    calls: [],
+    operands: [largest, 1],
+  }
+
+  expect apply(smallest, :subtract, 1) fails Fault {
+    at: 2,
+    reason: :overflow,
+    calls: [],
+    operands: [smallest, 1],
+  }
+
   expect apply(smallest, each(:multiply, :divide), -1) fails Fault {
     at: 2,
     reason: :overflow,
     calls: [],
+    operands: [smallest, -1],
   }
 
   expect apply(1, each(:divide, :remainder), 0) fails Fault {
     at: 2,
     reason: :division_by_zero,
     calls: [],
+    operands: [1, 0],
   }
 
-  expect apply(1, each(:shift_left, :shift_right), each(-1, 64)) fails Fault {
+  count = each(-1, 64)
+  expect apply(1, each(:shift_left, :shift_right), count) fails Fault {
     at: 2,
     reason: :shift_out_of_range,
     calls: [],
+    operands: [1, count],
   }
 }
 
@@ -92,19 +108,27 @@ test "a loop doubles an array, and needs a jump for each item and one to leave" 
     at: 3,
     reason: :too_many_jumps,
     calls: [],
+    operands: [0],
   }
 }
 
 test "a bad index fails, and memory keeps what was written before it" {
   var builder = Builder()
   (mark, items) = (builder.variable(), builder.array())
-  builder.emit([:push(5), :store(mark), :push(each(-1, 2, largest)), :dup])
-  builder.emit([each(:get(items), :set(items))])
+  (index, access) = (each(-1, 2, largest), each(Instruction.get(items), :set(items)))
+  builder.emit([:push(5), :store(mark), :push(index), :dup, access])
   program = builder.finish()
 
   var memory = program.new_memory()
   memory.array(items) = [1, 2]
-  expect program.run(edit memory) fails Fault { at: 4, reason: :index_out_of_range, calls: [] }
+  given = List.filled(access.pops, index)
+  expect program.run(edit memory) fails Fault {
+    at: 4,
+    reason: :index_out_of_range,
+    calls: [],
+    operands: given,
+  }
+
   expect memory.variable(mark) == 5 and memory.array(items) == [1, 2]
 }
 

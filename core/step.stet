@@ -15,7 +15,8 @@ pub data Step {
   opcode: Opcode,
   // Whether x is the result of the step before, and no other step reads that.
   is_linked: Bool = false,
-  // A jump has no shift, so is_branch uses this byte. Another would make each step 8 bytes larger.
+  // Only a division by a constant has a shift, and it can't fail or jump. So any other step uses
+  // this byte for `given` and is_branch. Another would make each step 8 bytes larger.
   shift: Shift = 0,
   to: Cell = 0,
   x: Cell = 0,
@@ -29,10 +30,21 @@ pub data Step {
   span: u64 = 0,
 }
 
-// Whether a jump inside a site really branches, and doesn't just mask the steps that it jumps over.
-pub inline fn Step.is_branch(self) -> Bool { @shift != 0 }
+// The values that a step's instruction was given, in terms of the step's own operands. It's only
+// known of a step that can fail. A jump on a comparison is given one or zero if it's taken.
+pub type Given = nothing | x | x_y | y_x | x_negated_y | one | zero | arguments
 
-pub fn Step.as_branch(self) -> Step { Step { ..self, shift: 1 } }
+// It's added to a jump's shift, above its `given`.
+const branch_mark = 32
+
+pub fn Step.given(self) -> Given { Given.all[@shift % branch_mark] }
+
+pub fn Step.with_given(self, given: Given) -> Step { Step { ..self, shift: Shift(Int(given)) } }
+
+// Whether a jump inside a site really branches, and doesn't just mask the steps that it jumps over.
+pub inline fn Step.is_branch(self) -> Bool { @shift >= branch_mark }
+
+pub fn Step.as_branch(self) -> Step { Step { ..self, shift: @shift | branch_mark } }
 
 pub inline fn Step.admits(self, value: Int) -> Bool {
   claim result == is_in_range(value, @constant, @span)

@@ -11,7 +11,7 @@ import ./instruction { Instruction }
 import ./listing { Listing }
 import ./meaning { answer, exact, passes, value_in }
 import ./opcode { Opcode }
-import ./step { Cell, Step, max_steps }
+import ./step { Cell, Given, Step, max_steps }
 
 // There's a step for each instruction, so a jump's target is still a position.
 pub data Translation { steps: List<Step>, frame: Frame }
@@ -110,7 +110,10 @@ fn Translator.translate_next(edit self, listing: Listing, is_landing: [Bool]) {
     :dup => Step { opcode: :move, to: to + 1, x: to }
     :drop => Step { opcode: :drop }
     :swap => Step { opcode: :swap, x: to, y: to + 1 }
-    :get(array) => Step { ..@step(:get, @operand(depth, at - 1), :cell(0)), to, array: u32(array) }
+    :get(array) => {
+      index = @operand(depth, at - 1)
+      Step { ..@step(:get, index, :cell(0)).with_given(:x), to, array: u32(array) }
+    }
     :set(array) => {
       (index, item) = @operands(depth)
       Step { ..@operation(index, instruction, item), array: u32(array) }
@@ -119,9 +122,7 @@ fn Translator.translate_next(edit self, listing: Listing, is_landing: [Bool]) {
       target = target_of(listing, at)
       Step { opcode: if target <= at { :again } else { :jump }, target }
     }
-    :jump_if(_) | :jump_unless(_) => {
-      @branch(listing, at, @operand(depth, at - 1), :not_equal, :constant(0))
-    }
+    :jump_if(_) | :jump_unless(_) => @branch_on_value(listing, at, @operand(depth, at - 1))
     :halt => Step { opcode: :halt, x: @window.stack_cell(0), constant: height }
     :call(_) => @call(listing, at, to)
     :leave => Step { opcode: :leave, constant: height }
@@ -129,7 +130,8 @@ fn Translator.translate_next(edit self, listing: Listing, is_landing: [Bool]) {
       (left, right) = @operands(depth)
       if listing.instructions[at + 1] is :jump_if(_) | :jump_unless(_) and not is_landing[at + 1] {
         @steps.push(Step { opcode: :skip })
-        @branch(listing, at + 1, left, comparison, right)
+        outcome: Given = if listing.instructions[at + 1] is :jump_if(_) { :one } else { :zero }
+        @branch(listing, at + 1, left, comparison, right).with_given(outcome)
       } else {
         Step { ..@test(left, comparison, right, is_jump: false), to }
       }
@@ -229,12 +231,20 @@ fn Translator.store(edit self, value: Operand, to: Cell) -> Step {
   if step.opcode == :add {
     if step.x == to and step.constant != 0 {
       step.opcode = :inc
-    } else if step.x == to or step.y == to {
-      step = Step { ..step, opcode: :acc, x: if step.x == to { step.y } else { step.x }, y: to }
+    } else if step.x == to {
+      step = Step { ..step.with_given(turned_around(step.given())), opcode: :acc, x: step.y, y: to }
+    } else if step.y == to {
+      step.opcode = :acc
     }
   }
 
   Step { opcode: :skip }
+}
+
+table turned_around(given: Given) -> Given {
+  :x_y => :y_x
+  :y_x => :x_y
+  else => panic("an add of a negated constant is made an inc")
 }
 
 // Returns an instruction's opcode, and the one that does the same with its operands exchanged.
@@ -274,12 +284,15 @@ fn Translator.operation(
   }
 
   (opcode, exchanged) = opcodes_of(instruction)
-  if right is :link(_) and exchanged is some(other) { return @step(other, right, left) }
+  if right is :link(_) and exchanged is some(other) {
+    return @step(other, right, left).with_given(:y_x)
+  }
 
   // With only one way to step by a constant, fewer patterns are needed.
   if opcode is :add | :sub and right is :constant(value) and value != Int.min_value() {
     constant = if opcode == :add { value } else { -value }
-    return Step { ..@step(:add, left, :constant(constant)), constant }
+    given: Given = if constant == value { :x_y } else { :x_negated_y }
+    return Step { ..@step(:add, left, :constant(constant)).with_given(given), constant }
   }
 
   if opcode is :div | :rem and right is :constant(divisor) and divisor >= 2 {
@@ -291,7 +304,14 @@ fn Translator.operation(
     }
   }
 
-  @step(opcode, left, right)
+  @step(opcode, left, right).with_given(:x_y)
+}
+
+// A constant is read from its cell, or else `test` would exchange it with the 0, and x wouldn't be
+// the value.
+fn Translator.branch_on_value(edit self, listing: Listing, at: Size, value: Operand) -> Step {
+  x: Operand = if value is :constant(_) { :cell(@cell(value)) } else { value }
+  @branch(listing, at, x, :not_equal, :constant(0)).with_given(:x)
 }
 
 fn Translator.branch(

@@ -64,10 +64,21 @@ test "a fault in either half of a fused instruction names its own original" {
   memory.variable(a) = Int.max_value()
   memory.variable(b) = 2
   memory.variable(c) = 1
-  expect fused.program.run(edit memory) fails Fault { at: 2, reason: :overflow, calls: [] }
+  expect fused.program.run(edit memory) fails Fault {
+    at: 2,
+    reason: :overflow,
+    calls: [],
+    operands: [9_223_372_036_854_775_807, 2],
+  }
 
   memory.variable(b) = 1
-  expect fused.program.run(edit memory) fails Fault { at: 4, reason: :overflow, calls: [] }
+  expect fused.program.run(edit memory) fails Fault {
+    at: 4,
+    reason: :overflow,
+    calls: [],
+    operands: [9_223_372_036_854_775_807, 1],
+  }
+
   expect memory.variable(a) == Int.max_value()
 }
 
@@ -88,6 +99,7 @@ test "a loop's step and test are one dispatch, which has stored the step if its 
     at: 7,
     reason: :too_many_jumps,
     calls: [],
+    operands: [1],
   }
 
   expect memory.variable(i) == 5
@@ -107,7 +119,12 @@ test "a short if is one dispatch, and the steps that it jumps over can't fail" {
   _ = trial.run(edit memory)
   fused = trial.fuse()
   expect fused.sites == [Site { fusion: :add_item, start: 0, end: 9, saved: 8 }]
-  expect fused.program.run(edit memory) fails Fault { at: 7, reason: :overflow, calls: [] }
+  expect fused.program.run(edit memory) fails Fault {
+    at: 7,
+    reason: :overflow,
+    calls: [],
+    operands: [9_223_372_036_854_775_807, 9_223_372_036_854_775_807],
+  }
 
   memory.variable(i) = 1
   expect fused.program.run(edit memory, max_jumps: 1) == []
@@ -115,6 +132,7 @@ test "a short if is one dispatch, and the steps that it jumps over can't fail" {
     at: 3,
     reason: :too_many_jumps,
     calls: [],
+    operands: [0],
   }
 
   expect memory.variable(total) == Int.max_value()

@@ -22,6 +22,7 @@ test "a trial adds up its runs, including one that fails" {
     at: 6,
     reason: :too_many_jumps,
     calls: [],
+    operands: [2],
   }
 
   expect trial.counts == [2, 2, 2, 4, 4, 4, 4, 1, 0, 0]

@@ -29,6 +29,16 @@ pub fn Script.is_entry(self, at: Size) -> Bool {
   @parts.any(part => part.start == at) or @instructions.get(at - 1) is some(:call(_))
 }
 
+// How many values an instruction takes from the stack. It only matters for one that can fail.
+fn Script.operand_count(self, instruction: Instruction) -> Size {
+  match instruction {
+    :jump(_) => 0
+    :get(_) | :jump_if(_) | :jump_unless(_) => 1
+    :call(routine) => @part_of(routine).takes
+    else => 2
+  }
+}
+
 pub data State { variables: List<Int>, arrays: List<List<Int>> }
 pub type Ending = halted(List<Int>) | failed(Fault)
 
@@ -51,6 +61,8 @@ pub fn run(
       return (Outcome { ending: :halted(machine.stack), state: machine.state }, counts)
     }
 
+    // The instruction's operands are whatever is on top of the stack before it runs.
+    operands = copy machine.stack.last_items(script.operand_count(instructions[at]))
     at = {
       if instructions[at] is :call(routine) {
         jumps += 1
@@ -68,7 +80,7 @@ pub fn run(
     } catch reason {
       calls = machine.callers.map(caller => caller.at)
       return (
-        Outcome { ending: :failed(Fault { at, reason, calls }), state: machine.state },
+        Outcome { ending: :failed(Fault { at, reason, calls, operands }), state: machine.state },
         counts,
       )
     }

@@ -62,7 +62,13 @@ test "a rare rule overflows only if it applies" {
   expect fused.program.run(edit memory) == [4_611_686_018_427_387_904]
 
   memory = memory_for(fused, 1, 1 << 62)
-  expect fused.program.run(edit memory) fails Fault { at: 6, reason: :overflow, calls: [] }
+  expect fused.program.run(edit memory) fails Fault {
+    at: 6,
+    reason: :overflow,
+    calls: [],
+    operands: [4_611_686_018_427_387_904, 3],
+  }
+
   expect memory.variable(s) == 1 << 62
 }
 
@@ -76,6 +82,7 @@ test "a rare rule uses up a jump only if it doesn't apply" {
     at: 3,
     reason: :too_many_jumps,
     calls: [],
+    operands: [0],
   }
 
   expect memory.variable(s) == 700

@@ -40,6 +40,7 @@ test "a call uses up a jump, and isn't open if it fails" {
     at: 17,
     reason: :too_many_jumps,
     calls: [1],
+    operands: [1],
   }
 
   expect memory == memory_with(program, 3)
@@ -52,12 +53,14 @@ test "an open call holds 1, its locals and its caller's waiting values" {
     at: 17,
     reason: :out_of_stack,
     calls: [1, 13],
+    operands: [0],
   }
 
   expect trial.run(edit memory, max_stack: 6) fails Fault {
     at: 17,
     reason: :out_of_stack,
     calls: [1, 13],
+    operands: [0],
   }
 
   expect memory == memory_with(program, 3)
@@ -70,6 +73,7 @@ test "a call that's over both limits has too many jumps" {
     at: 1,
     reason: :too_many_jumps,
     calls: [],
+    operands: [3],
   }
 }
 
@@ -155,7 +159,13 @@ test "a fault names the open calls, and nothing after them is counted" {
   var memory = memory_with(program, 8)
   expect program.run(edit memory) == [20]
   memory.variable(x) = 0
-  expect program.run(edit memory) fails Fault { at: 10, reason: :division_by_zero, calls: [3, 6] }
+  expect program.run(edit memory) fails Fault {
+    at: 10,
+    reason: :division_by_zero,
+    calls: [3, 6],
+    operands: [100, 0],
+  }
+
   expect tried(program, 0).counts == [1, 1, 1, 1, 0, 0, 1, 0, 0, 0, 1, 0]
 }
 
