@@ -162,8 +162,10 @@ fn Listing.naming_mistake(self, at: Size, instruction: Instruction) -> Mistake? 
 // Follows every path from the start of each part, and visits each instruction once.
 fn Listing.find_heights(self) -> List<Size?> fails BuildError {
   claim if succeeds { @has_heights(result) }
+
+  // Any other heights that are right only add those of code that no path reaches.
   claim every right: List<Size?> {
-    if @has_heights(right) { succeeds }
+    if @has_heights(right) and @is_shallow(right) { succeeds and are_among(result, right) }
   }
 
   var heights = List<Size?>.filled(@instructions.size, none)
@@ -176,12 +178,18 @@ fn Listing.find_heights(self) -> List<Size?> fails BuildError {
     invariant every from in 0..heights.size { @hands_on(from, heights, arrivals) }
     invariant every right: List<Size?> {
       if @has_heights(right) {
-        (every p, known in heights { known is none or known == right[p] })
+        are_among(heights, right)
           and every arrival in arrivals { is_expected(arrival.0, arrival.1, right, []) }
       }
     }
 
     if height > max_total_depth {
+      prove every right: List<Size?> {
+        if @has_heights(right) { not @is_shallow(right) }
+      } by {
+        total_covers_each_height(self, @outline.parts.size, right, at)
+      }
+
       // The earlier parts have all their heights, and may have taken the total over already.
       @check_depths(heights)
       fail BuildError { at: @outline.part_at(at).start, mistake: :stack_too_deep }
@@ -212,8 +220,12 @@ fn Listing.find_heights(self) -> List<Size?> fails BuildError {
 }
 
 fn Listing.check_depths(self, heights: [Size?]) fails BuildError {
+  claim succeeds == @is_shallow(heights)
+
   var total = 0
   for index, part in @outline.parts {
+    invariant total == @total_depth(index, heights) <= max_total_depth
+
     total += @depth_of(index, heights)
     if total > max_total_depth { fail BuildError { at: part.start, mistake: :stack_too_deep } }
   }
@@ -221,9 +233,14 @@ fn Listing.check_depths(self, heights: [Size?]) fails BuildError {
 
 // Returns the most values that the part at this index has on its stack.
 pub fn Listing.depth_of(self, index: Size, heights: [Size?]) -> Size {
+  claim result == @total_depth(index + 1, heights) - @total_depth(index, heights)
+
   var depth = 0
+  start = @outline.parts[index].start
   end = @outline.parts.get(index + 1)?.start else heights.size
-  for height in heights[@outline.parts[index].start..end] {
+  for offset, height in heights[start..end] {
+    invariant depth == greatest(heights, start, start + offset)
+
     if height is some(reached) { depth = max(depth, reached) }
   }
 
@@ -247,7 +264,69 @@ pub spec fn Listing.is_made_of(
 
 pub spec fn Listing.is_good(self) -> Bool {
   @has_heights(@heights)
+    and @is_shallow(@heights)
     and every at, instruction in @instructions { @knows_names(at, instruction) }
+}
+
+// The parts' depths add up to no more than the limit.
+spec fn Listing.is_shallow(self, heights: [Size?]) -> Bool {
+  @total_depth(@outline.parts.size, heights) <= 10_000_000
+}
+
+// The sum of the depths of the first `count` parts.
+spec fn Listing.total_depth(self, count: Int, heights: [Size?]) -> Int {
+  claim result >= 0
+
+  if not 0 < count <= @outline.parts.size { return 0 }
+  end = @outline.parts.get(count)?.start else heights.size
+  @total_depth(count - 1, heights) + greatest(heights, @outline.parts[count - 1].start, end)
+}
+
+// The greatest of the heights in start..end, or 0 if there are none.
+spec fn greatest(heights: [Size?], start: Int, end: Int) -> Int {
+  decreases max(end - start, 0)
+  claim result >= 0
+    and every at in max(start, 0)..min(end, heights.size) { (heights[at] else 0) <= result }
+
+  if end <= start { return 0 }
+  last = if 0 < end <= heights.size { heights[end - 1] else 0 } else { 0 }
+  max(greatest(heights, start, end - 1), last)
+}
+
+// Each of the heights that's known is the same in `all`.
+spec fn are_among(heights: [Size?], all: [Size?]) -> Bool {
+  heights.size == all.size and every at, known in heights { known is none or known == all[at] }
+}
+
+proof fn fewer_heights_are_no_greater(heights: [Size?], all: [Size?], start: Int, end: Int) {
+  require are_among(heights, all)
+  decreases max(end - start, 0)
+  claim greatest(heights, start, end) <= greatest(all, start, end)
+
+  if start < end { fewer_heights_are_no_greater(heights, all, start, end - 1) }
+}
+
+proof fn fewer_heights_are_no_deeper(listing: Listing, count: Int, heights: [Size?], all: [Size?]) {
+  about listing.total_depth(count, heights), listing.total_depth(count, all)
+  claim if are_among(heights, all) {
+    listing.total_depth(count, heights) <= listing.total_depth(count, all)
+  }
+
+  if are_among(heights, all) and 0 < count <= listing.outline.parts.size {
+    end = listing.outline.parts.get(count)?.start else heights.size
+    fewer_heights_are_no_deeper(listing, count - 1, heights, all)
+    fewer_heights_are_no_greater(heights, all, listing.outline.parts[count - 1].start, end)
+  }
+}
+
+proof fn total_covers_each_height(listing: Listing, count: Int, heights: [Size?], at: Size) {
+  claim if 0 < count <= listing.outline.parts.size
+      and at < heights.size
+      and at < (listing.outline.parts.get(count)?.start else heights.size) {
+    (heights[at] else 0) <= listing.total_depth(count, heights)
+  }
+
+  if count > 1 { total_covers_each_height(listing, count - 1, heights, at) }
 }
 
 spec fn Listing.knows_names(self, at: Size, instruction: Instruction) -> Bool {
