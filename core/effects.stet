@@ -47,12 +47,14 @@ spec fn Op.gives(self, wanted: Answer, next: Op) -> Bool {
     and (@live == 0 or wanted == :value(next.result))
 }
 
-// The answer is a fault, and the run has stopped for that reason at this very step.
+// The answer is a fault, and the run has stopped for that reason at this very step. The stop has
+// the step's x, unless that's in its cell.
 spec fn Op.stops(self, wanted: Answer, stop: Stop) -> Bool {
   wanted is :fault(reason)
     and stop.reason == reason
     and stop.first + stop.done == @first + @done
     and stop.jumps_left == @jumps_left
+    and if @has_result { stop.link == @result } else { stop.link is none }
 }
 
 // The answer is in that cell and no other has changed. If the step was jumped over, none has.

@@ -10,7 +10,7 @@ part dispatch, effects
 
 import ./calls { Call, CallStack }
 import ./division { is_reciprocal, quotient, quotient_is_exact }
-import ./meaning { Answer, answer, exact, passes, value_in }
+import ./meaning { Answer, answer, exact, passes, reported, value_in }
 import ./opcode { Opcode }
 import ./step { Code, Step, max_steps }
 
@@ -47,6 +47,15 @@ pub fn Stop.step(self) -> Int { @first + @done }
 
 // Returns what a failed step's instruction was given. The step has changed none of the cells.
 pub fn Stop.operands(self, step: Step, cells: [Int]) -> List<Int> {
+  require step.x < cells.size, step.y < cells.size
+  require if step.given() == :arguments { 0 <= step.constant <= cells.size - step.x }
+  claim result
+    == if step.is_given(:arguments) {
+      cells[step.x..step.x + step.constant]
+    } else {
+      reported(step, @link else value_in(cells, step.x), value_in(cells, step.y))
+    }
+
   (x, y) = (@link else cells[step.x], cells[step.y])
   match step.given() {
     :nothing => []
@@ -553,6 +562,8 @@ inline fn Op.call(self, edit cells: [Int], edit calls: CallStack) -> Cursor fail
   claim if fails stop {
     @is_out_of_jumps(stop) or (@jumps_left > 0 and @stops(:fault(:out_of_stack), stop))
   }
+
+  claim if fails { cells == old cells }
 
   start = @jump()
   if not calls.enter(Call.of(@step()), @first, edit cells) { fail @stop(:out_of_stack) }

@@ -80,4 +80,19 @@ pub spec fn passes(single: Opcode, step: Step, x: Int, y: Int) -> Bool {
   }
 }
 
+// The operands that a fault at this step names, unless it's a call.
+pub spec fn reported(step: Step, x: Int, y: Int) -> [Int] {
+  if step.is_given(:x) { return [x] }
+  if step.is_given(:x_y) { return [x, y] }
+  if step.is_given(:y_x) { return [y, x] }
+  if step.is_given(:x_negated_y) { return [x, Int.wrap(-y)] }
+  if step.is_given(:one) { return [1] }
+  if step.is_given(:zero) { [0] } else { [] }
+}
+
+// The same, for a step whose operands are in these cells.
+pub spec fn reported_from(step: Step, cells: [Int]) -> [Int] {
+  reported(step, value_in(cells, step.x), value_in(cells, step.y))
+}
+
 pub spec fn value_in(cells: [Int], cell: Int) -> Int { cells.get(cell) else 0 }

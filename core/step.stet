@@ -39,12 +39,14 @@ const branch_mark = 32
 
 pub fn Step.given(self) -> Given { Given.all[@shift % branch_mark] }
 
+pub spec fn Step.is_given(self, given: Given) -> Bool { @shift % branch_mark == Int(given) }
+
 pub fn Step.with_given(self, given: Given) -> Step { Step { ..self, shift: Shift(Int(given)) } }
 
 // Whether a jump inside a site really branches, and doesn't just mask the steps that it jumps over.
 pub inline fn Step.is_branch(self) -> Bool { @shift >= branch_mark }
 
-pub fn Step.as_branch(self) -> Step { Step { ..self, shift: @shift | branch_mark } }
+pub fn Step.as_branch(self) -> Step { Step { ..self, shift: @shift % branch_mark + branch_mark } }
 
 pub inline fn Step.admits(self, value: Int) -> Bool {
   claim result == is_in_range(value, @constant, @span)

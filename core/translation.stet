@@ -9,7 +9,7 @@ import ./division { reciprocal_of }
 import ./frame { Frame, Window, lay_out, variable_cell }
 import ./instruction { Instruction }
 import ./listing { Listing }
-import ./meaning { answer, exact, passes, value_in }
+import ./meaning { answer, exact, passes, reported_from, value_in }
 import ./opcode { Opcode }
 import ./step { Cell, Given, Step, max_steps }
 
@@ -225,6 +225,11 @@ fn Translator.store(edit self, value: Operand, to: Cell) -> Step {
       }
   }
 
+  // Either way, its fault names the same operands in the same order.
+  claim if (old @steps).last() is some(was) and @steps.last() is some(now) {
+    every cells: List<Int> { reported_from(now, cells) == reported_from(was, cells) }
+  }
+
   if value is not :link(_) { return Step { opcode: :move, to, x: @cell(value) } }
   edit step = @steps[@steps.size - 1]
   step.to = to
@@ -283,6 +288,13 @@ fn Translator.operation(
     }
   }
 
+  // Its fault names the instruction's operands, in order. A division by a reciprocal has no fault.
+  claim every cells: List<Int> {
+    if @is_set_up(cells) and result.opcode is not :divk | :remk {
+      reported_from(result, cells) == [left.value(cells), right.value(cells)]
+    }
+  }
+
   (opcode, exchanged) = opcodes_of(instruction)
   if right is :link(_) and exchanged is some(other) {
     return @step(other, right, left).with_given(:y_x)
@@ -310,6 +322,14 @@ fn Translator.operation(
 // A constant is read from its cell, or else `test` would exchange it with the 0, and x wouldn't be
 // the value.
 fn Translator.branch_on_value(edit self, listing: Listing, at: Size, value: Operand) -> Step {
+  claim result.opcode.is_jump() and listing.landing_of(at) == Size(result.target)
+  claim every cells: List<Int> {
+    is_taken = (value.value(cells) != 0) == (listing.instructions[at] is :jump_if(_))
+    if @is_set_up(cells) {
+      tests(result, cells, is_taken) and reported_from(result, cells) == [value.value(cells)]
+    }
+  }
+
   x: Operand = if value is :constant(_) { :cell(@cell(value)) } else { value }
   @branch(listing, at, x, :not_equal, :constant(0)).with_given(:x)
 }
