@@ -1,5 +1,5 @@
-// Builds, tries, fuses and runs programs of a million instructions, one that loops for long, and
-// one that recurses as deep as it may.
+// Builds, tries, fuses and runs programs of a million instructions, one that loops for long, one
+// that recurses as deep as it may, and one whose stacks are as deep as they may be.
 
 import fusevm { Builder, Fault, Memory, Program, Trial, Variable }
 import ../bench/workloads
@@ -17,6 +17,7 @@ fn main() {
   check("many routines", many_routines(125_000))
   check("many arguments", many_arguments(330_000))
   check("a deep recursion", deep_recursion(499_999, 100_000))
+  check_deepest_stacks(21)
 }
 
 fn many_labels(rounds: Size) -> Case {
@@ -117,6 +118,50 @@ fn deep_recursion(depth: Size, height: Size) -> Case {
     variables: [],
     dispatches: 10 * depth + 2 * height + 8,
   }
+}
+
+// Each level of routines gives twice as many numbers as the one below, counting up from 0. The main
+// script passes them all to a call that has no jump left.
+fn check_deepest_stacks(levels: Size) {
+  count = 1 << levels
+  var code = Builder.new()
+  (next, last) = (code.variable(), code.routine(count, count))
+  routines = List.filled_by(levels + 1, level => code.routine(0, 1 << level))
+  code.emit([:call(routines[levels]), :call(last)])
+  code.begin(last)
+  for level in 1..=levels {
+    code.begin(routines[level])
+    code.emit([:call(routines[level - 1]), :call(routines[level - 1])])
+  }
+
+  code.begin(routines[0])
+  code.emit([:load(next), :load(next), :push(1), :add, :store(next)])
+
+  // The main script and `last` are `count` deep, the levels 2 * count - 2, and the lowest 3.
+  code.begin(code.routine(10_000_000 - (4 * count + 1), 0))
+  code.emit([:halt])
+
+  program = code.finish()
+  var trial = Trial.new(program)
+  calls = 2 * count - 1
+  expected = Fault { at: 1, reason: :too_many_jumps, operands: List.filled_by(count, n => n) }
+  check_fault(program, expected, (edit memory) => program.run(edit memory, calls, 2 * count))
+  check_fault(program, expected, (edit memory) => trial.run(edit memory, calls, 2 * count))
+  fused = trial.fuse().program
+  check_fault(program, expected, (edit memory) => fused.run(edit memory, calls, 2 * count))
+}
+
+fn check_fault(program: Program, expected: Fault, run: fn(edit Memory) -> List<Int> fails Fault) {
+  var memory = program.new_memory()
+  _ = run(edit memory) catch fault {
+    if fault != expected {
+      fail Wrong { what: "the deepest stacks: the fault is wrong" }
+    }
+
+    return
+  }
+
+  fail Wrong { what: "the deepest stacks: the run didn't fail" }
 }
 
 fn check(name: Str, case: Case) {
