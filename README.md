@@ -40,13 +40,13 @@ demo/main.stet is a longer example, which counts primes: `stet build demo/main.s
 | Call | What it does |
 |-|-|
 | `builder.variable()`, `array()`, `label()` | Makes a name to use in this builder's instructions |
-| `builder.routine(takes, gives)`, `local()` | Makes a routine with that many arguments and results, or a local of the current part |
+| `builder.routine(takes, gives)`, `local()` | Makes a routine with that many arguments and results, which can be any `Int` from 0 up, or a local of the current part |
 | `builder.begin(routine)` | Closes the current part, and starts that routine's. Fails with a `BuildError`, and then changes nothing |
 | `builder.emit(instructions)`, `place(label)` | Adds instructions, or puts a label before the next one |
 | `builder.position()` | The next instruction's position, by which errors and sites name it |
 | `builder.finish()` | Closes the last part, and returns a `Program`. Fails with `BuildError { at, mistake }` |
 | `program.new_memory()` | Variables that are 0 and arrays that are empty. Read or assign `memory.variable(v)` and `memory.array(a)` |
-| `program.run(edit memory, max_jumps, max_stack)` | Returns what's left on the stack. Fails with `Fault { at, reason, calls }`. Jumps have no limit unless you give one, and `max_stack` is 1,000,000 |
+| `program.run(edit memory, max_jumps, max_stack)` | Returns what's left on the stack. Fails with `Fault { at, reason, calls, operands }`. Jumps have no limit unless you give one, and `max_stack` is 1,000,000 |
 | `Trial.new(program)`, `trial.run(…)` | Runs in the same way, and adds to `trial.counts`, which has a count for each instruction |
 | `trial.dispatches()` | The sum of the counts. It takes longer for a larger program, so ask after a batch of short runs, and not after each |
 | `trial.hottest_sequences(size)` | The sequences of that size that ran and that no jump lands inside, most frequent first. The size must be 1 or more |
@@ -58,7 +58,8 @@ demo/main.stet is a longer example, which counts primes: `stet build demo/main.s
 These mistakes of the host's panic:
 - Running a program or a trial on memory of the wrong shape, which is one with another number of variables or arrays.
 - Asking a memory for a name that it doesn't have.
-- Building past the 32-bit limits: 2^32 instructions, labels or routines, or variables, arrays, locals, each part's deepest stack and distinct constants that add up to more than that. A routine's `takes` and `gives` count toward those stacks, and need 8 bytes each even if it never runs, so limit them if they come from outside.
+- Giving a routine a negative `takes` or `gives`.
+- Building past the 32-bit limits: 2^32 instructions, labels or routines, or variables, arrays, locals, each part's deepest stack and distinct constants that add up to more than that.
 
 ## Instructions
 Values are signed 64-bit integers. The top of the stack is on the right.
@@ -80,6 +81,16 @@ Values are signed 64-bit integers. The top of the stack is on the right.
 | `leave` | | Goes back to the caller, with the whole stack as the results |
 
 `finish` refuses a script that could pop an empty stack, or reach one instruction with two different stack heights.
+
+A fault's `operands` are the values that the failed instruction takes from the stack, as they were just before it ran, with the top last. Values beneath them aren't included.
+
+| The instruction | `operands` |
+|-|-|
+| An operator | `[a, b]`, so 100 divided by 0 has `[100, 0]` |
+| `get`, `set` | `[index]`, `[index, item]` |
+| `jump_if`, `jump_unless` | `[value]`. After a comparison, that's its 1 or 0 |
+| `jump` | Empty |
+| `call` | Its arguments |
 
 ## Routines
 A script is in *parts*: the main script first, and then the routines, in any order. `begin` and `finish` close a part by adding a `halt` to the main script, or a `leave` to a routine. Positions run on through all the parts. A call can name a routine before it's begun, and routines may call themselves and each other.
@@ -113,6 +124,8 @@ program = code.finish()
 | `wrong_part` | A jump to another part's label, a use of another part's local, or `leave` in the main script |
 | `routine_not_begun`, `routine_begun_twice` | A call to a routine that was never begun, or a second `begin` |
 | `unknown_routine`, `unknown_local` | The name is another builder's |
+
+A part's *depth* is the most values that any of its paths has on its stack, arguments included. **`finish` refuses a script whose parts' depths add up to more than 10,000,000,** however large a `takes` or `gives` is. The mistake is `stack_too_deep`, at the first instruction of the part that takes the total over. If the script has another mistake too, either may be named.
 
 ## The catalog
 The catalog has about 300 fused instructions, which are listed in core/opcode.stet. They cover:
@@ -165,7 +178,7 @@ A trial runs fused too, so it's usually quicker than an unfused run. A script of
 
 A call and its `leave` take about 9 ns. A short helper with 40 callers takes 6 ns as copies, 14 ns as a routine, and 31 ns by testing a number to find the way back. A call takes longer with more arguments, results or locals of its own. If its routine is already open, it also saves that earlier call's waiting values. Nothing else in the program adds to its time. A recursion that uses up the default `max_stack` needs about 25 MB.
 
-Every run takes time to set up its program's distinct constants, its array sizes and room for each part's locals and deepest stack, however little of the program it reaches. That's about 0.4 ms for half a million of them.
+Every run takes time to set up its program's distinct constants, its array sizes and room for each part's locals and deepest stack, however little of the program it reaches. That's about 0.4 ms for half a million of them. At the limit on depths, it's about 25 ms, and each program and each memory that has run it keeps up to 80 MB.
 
 ## What's proved, and what's tested
 The machine turns each instruction into a *step*, and a fused instruction does several steps in one dispatch. The steps are proved one at a time. That a whole run gives the right results, and fails at the right instruction, is only tested.
@@ -175,9 +188,10 @@ These hold of calls that return. They don't rule out a panic.
 
 | About | What's proved | Where the proof stops |
 |-|-|-|
-| Building | No name is handed out twice. A finished script has the instructions, names, labels and parts that you gave it, and a `begin` that fails changes nothing. It's accepted just if it names nothing unknown, unplaced, never begun or another part's, has no `leave` in the main script, and on every path has enough on the stack, the same height, and the right number of results | What each instruction and call pops and pushes is only tested. So are the position and the mistake in a `BuildError` |
+| Building | No name is handed out twice. A finished script has the instructions, names, labels and parts that you gave it, and a `begin` that fails changes nothing. It's accepted just if it names nothing unknown, unplaced, never begun or another part's, has no `leave` in the main script, has depths that add up to at most 10,000,000, and on every path has enough on the stack, the same height, and the right number of results | What each instruction and call pops and pushes is only tested. So are the position and the mistake in a `BuildError`, and that a huge `takes` or `gives` doesn't panic |
 | Operators | Given its operands, each operator and comparison gets a step with the answer or the fault in the table above. That covers division by a reciprocal and comparison as a range, for all 64-bit numbers | Finding the operands on the stack, passing them and the instruction to the proved code, and keeping the constants in their cells during a run, are only tested |
 | Steps | Each step's code gives that exact answer, reads or writes the right item, or takes the right jump. If it fails, it stops at that very step for the right reason | Chaining the steps is only tested. So are `halt`, turning a stopped step into a `Fault`, and a `jump` backward, which remembers its target and has a shortcut to the loop's test |
+| A fault's `operands` | Given its operands, an operator that can fail, a `set` or a jump on a plain value gets a step that reports just those, in order, even if the step exchanges them or adds a negated constant. A step that fails hands on a value that it had only in a register, and fusing doesn't change what a step reports | The operands of `get`, `jump`, `call` and a jump on a comparison are only tested. So is that the fault is made from the right step, while its cells still have those values |
 | A call | It uses up a jump, and is let in just if what's left of `max_stack` has room for it. It starts with its arguments in order and locals that are 0. Whatever it then writes to its own locals and stack, leaving hands over the results in order, gives back the room, and leaves its caller's locals and waiting values as they were, even if it called itself | That's for one call, with any number already open. That it holds through the calls which that one makes is only tested. So are giving each part its own cells, passing the right ones and the limit to the proved code, going on after the call, and a fault's `calls` |
 | A short `if` | With or without a branch, it uses up a jump just when the original would. After that, the kinds of step that can be in its body neither fail nor write | That its body has no other kind is tested, for every fused instruction. The rule for when it branches is only tested |
 | The fused program | It has just the sites that `fuse` reports, each with a fused instruction that fits it, and otherwise the original's steps in order, though a jump may be marked as a branch. Each step keeps its original position for faults, and each jump or call that can be reached still goes to its label or routine | That nothing else needed a result which a fused instruction keeps in a register is only tested. So is getting the original back, for a trial of a fused program |
@@ -187,14 +201,14 @@ These hold of calls that return. They don't rule out a panic.
 
 ### Only tested
 These are compared with a plain stack machine (tests/model.tests):
-- A program, fused or not, leaves the right stack, variables and arrays, or fails at the right original instruction for the right reason, with the right `calls`. So does one that's tried and fused a second time.
+- A program, fused or not, leaves the right stack, variables and arrays, or fails at the right original instruction for the right reason, with the right `calls` and `operands`. So does one that's tried and fused a second time.
 - A trial's counts and `hottest_sequences` are right, and `saved` is the number of dispatches that really go away. A loop's test counts as a dispatch, though the jump back usually reaches it by a shortcut.
 - A bad script is refused or fails, and doesn't panic.
 
 The scripts are random phrases that jump anywhere, random nested `if` statements and loops with up to 300 variables and arrays, both of those as routines that call each other, the benchmark's, and some made for each fused instruction, with each mix of branches that a short `if` can have. Also:
 - `saved` is exactly what a separate search finds, which tries every start and end, and shares only the fused instructions' names with the package (tests/wording.tests).
 - Every arm of the dispatch loop calls just the steps in its name (core/spelling.tests).
-- Programs of a million instructions, 125,000 routines or 500,000 open calls give answers that were worked out without the machine (test/large.stet).
+- Programs of a million instructions, 125,000 routines, 500,000 open calls or stacks at the limit give answers that were worked out without the machine (test/large.stet).
 - Each short `if` in the catalog, on its own, is quicker fused than unfused when it's entered always, never or at most 1 time in 20, whichever condition stops it, and with one more condition in front. One that goes either way takes about as long on shuffled outcomes as on sorted ones (bench/speed.stet). That's in an optimized build, as `stet build` or a release makes. In a development build, a fused `if` can be the slower one.
 - A loop on locals has the sites that it has on variables (tests/locals.tests), and takes under 1.5 times as long in a routine. A run of calls takes under twice as long beside 20,000 more variables, constants and routines, and as many locals and waiting values of its caller's (bench/speed.stet).
 - A short `if` doesn't wait for an item that it jumps over, and a trial's short run doesn't slow down beside a million instructions that it never reaches (bench/speed.stet).
