@@ -9,11 +9,9 @@ import ./core/executable
 import ./core/instruction
 import ./core/listing
 import ./core/machine
+import ./core/outline
 import ./core/program
 import ./core/trial
-import ./core/outline
-
-pub type Count = outline.Count
 
 // Building a program.
 pub type Builder = builder.Builder
@@ -23,6 +21,7 @@ pub type Array = instruction.Array
 pub type Label = instruction.Label
 pub type Local = instruction.Local
 pub type Routine = instruction.Routine
+pub type Count = outline.Count
 pub type BuildError = listing.BuildError
 pub type Mistake = listing.Mistake
 
