@@ -181,23 +181,28 @@ A call and its `leave` take about 9 ns. A short helper with 40 callers takes 6 n
 Every run takes time to set up its program's distinct constants, its array sizes and room for each part's locals and deepest stack, however little of the program it reaches. That's about 0.4 ms for half a million of them. At the limit on depths, it's about 25 ms, and each program and each memory that has run it keeps up to 80 MB.
 
 ## What's proved, and what's tested
-The machine turns each instruction into a *step*, and a fused instruction does several steps in one dispatch. The steps are proved one at a time. That a whole run gives the right results, and fails at the right instruction, is only tested.
+The machine turns each instruction into a *step*, and a fused instruction does several steps in one dispatch. The steps are proved one at a time. **That a whole run gives the right results or the right fault, and the same ones fused as unfused, is only tested.**
 
 ### Proved
-These hold of calls that return. They don't rule out a panic.
+The proofs don't rule out a panic. Three more things are only tested, and several rows rely on them:
+- That each step is handed the right values, from the stack, a constant or the step before it.
+- The tables that say which steps each fused instruction fits. A test checks every entry.
+- That a trial of a fused program gets the original instructions back.
 
-| About | What's proved | Where the proof stops |
+| About | What's proved | What's only tested |
 |-|-|-|
-| Building | No name is handed out twice. A finished script has the instructions, names, labels and parts that you gave it, and a `begin` that fails changes nothing. It's accepted just if it names nothing unknown, unplaced, never begun or another part's, has no `leave` in the main script, has depths that add up to at most 10,000,000, and on every path has enough on the stack, the same height, and the right number of results | What each instruction and call pops and pushes is only tested. So are the position and the mistake in a `BuildError`, and that a huge `takes` or `gives` doesn't panic |
-| Operators | Given its operands, each operator and comparison gets a step with the answer or the fault in the table above. That covers division by a reciprocal and comparison as a range, for all 64-bit numbers | Finding the operands on the stack, passing them and the instruction to the proved code, and keeping the constants in their cells during a run, are only tested |
-| Steps | Each step's code gives that exact answer, reads or writes the right item, or takes the right jump. If it fails, it stops at that very step for the right reason | Chaining the steps is only tested. So are `halt`, turning a stopped step into a `Fault`, and a `jump` backward, which remembers its target and has a shortcut to the loop's test |
-| A fault's `operands` | Given its operands, an operator that can fail, a `set` or a jump on a plain value gets a step that reports just those, in order, even if the step exchanges them or adds a negated constant. A step that fails hands on a value that it had only in a register, and fusing doesn't change what a step reports | The operands of `get`, `jump`, `call` and a jump on a comparison are only tested. So is that the fault is made from the right step, while its cells still have those values |
-| A call | It uses up a jump, and is let in just if what's left of `max_stack` has room for it. It starts with its arguments in order and locals that are 0. Whatever it then writes to its own locals and stack, leaving hands over the results in order, gives back the room, and leaves its caller's locals and waiting values as they were, even if it called itself | That's for one call, with any number already open. That it holds through the calls which that one makes is only tested. So are giving each part its own cells, passing the right ones and the limit to the proved code, going on after the call, and a fault's `calls` |
-| A short `if` | With or without a branch, it uses up a jump just when the original would. After that, the kinds of step that can be in its body neither fail nor write | That its body has no other kind is tested, for every fused instruction. The rule for when it branches is only tested |
-| The fused program | It has just the sites that `fuse` reports, each with a fused instruction that fits it, and otherwise the original's steps in order, though a jump may be marked as a branch. Each step keeps its original position for faults, and each jump or call that can be reached still goes to its label or routine | That nothing else needed a result which a fused instruction keeps in a register is only tested. So is getting the original back, for a trial of a fused program |
-| Sites | No jump lands inside one, no routine starts or returns inside one, and no two overlap | |
-| The choice | No other nonoverlapping sites save more on the trial's counts, out of all that the catalog fits | A rival site has to start at code that ran, and keep each step with its sources and its store. That no other could do better is only tested. So are the tables of what fits, though every bit of them is |
-| Counts | A trial counts by blocks, which no jump or call enters or leaves partway. Each instruction of a block that the run reached gains the block's entries, less one if a fault cut it off. `dispatches` is the sum of the counts, and `saved` is that sum for each site's instructions apart from its first | That the machine counts each entry to a block, and that each run and its fault reach the proved code, is only tested. So is that a fused program really takes `saved` fewer dispatches |
+| Building | No name is handed out twice. A finished script has the instructions, names, labels and parts that you gave it, and a `begin` that fails changes nothing | |
+| What `finish` accepts | A script is accepted if and only if it meets these rules. It names nothing unknown, unplaced, never begun or another part's. Its main script has no `leave`. Its depths add up to at most 10,000,000. Every path has enough on the stack, the same height as any path that it meets, and the right number of results | How many values each instruction and call pops and pushes. The position and the mistake in a `BuildError`. That a huge `takes` or `gives` doesn't panic |
+| Operators | The step that's made for an operator or a comparison has the answer or the fault that's listed under Instructions, for all 64-bit numbers | That each instruction is given the step that's meant for it. That goes for the others too, such as `swap` and `get` |
+| Steps | A step gives its exact answer, reads or writes the right item, or takes the right jump. If it fails, the run stops at that very step for the right reason | Running the steps in order. `halt`, and a `jump` backward. Making the `Fault` from the step that failed |
+| A fault's `operands` | The step for an operator that can fail, a `set` or a jump on a plain value records which values to report, in the instruction's order. Fusing keeps that record | That those values are still the right ones when the fault is made, fused or not. The operands of `get`, `jump`, `call` and a jump on a comparison |
+| Making a call | It uses up a jump. The check against `max_stack` passes if and only if there's room for the call. The routine starts with its arguments in order, and locals that are 0 | That the check is given your `max_stack` and the call's own numbers, and that the run obeys it. A fault's `calls` |
+| Leaving a call | The caller gets the results in order, and the room goes back to `max_stack`. Whatever the routine wrote to its own locals and stack, the caller's locals and waiting values are as they were, even if the caller is the same routine | The same for a routine that has made calls of its own. That no two parts share room for locals or a stack. That the run goes on after the call |
+| A short `if` | With or without a branch, it uses up a jump exactly when the original would. When a condition doesn't hold, the kinds of step that a body may have neither fail nor write | That no fused instruction's body has another kind of step. The rule for when it branches |
+| The fused program | It's fused at exactly the sites that `fuse` reports, each by an instruction that fits, and has the original's steps in order. Each step keeps its original position for faults. Each jump or call that can be reached still goes to its label or routine | That no later instruction needs a value which a fused one didn't save. The `Fusion` that a site is reported under |
+| Sites | No jump lands inside a site, no routine starts or returns inside one, and no two overlap | |
+| The choice | No other set of nonoverlapping sites saves more on the trial's counts. That's among the sites that the catalog fits, that start at code which ran, and that keep each operation with its sources and its store | That no other kind of site could do better |
+| Counts | A trial counts each entry to a *block*, a stretch of code that no jump or call enters or leaves partway. From those, each instruction's count is right, even if a fault cut its block short. `dispatches` is the sum of the counts. `saved` is the sum for the instructions in sites, apart from each site's first | That each entry and each fault is recorded, and that the counts are updated after every run. That a fused program really takes `saved` fewer dispatches |
 
 ### Only tested
 These are compared with a plain stack machine (tests/model.tests):
@@ -214,4 +219,4 @@ The scripts are random phrases that jump anywhere, random nested `if` statements
 - A short `if` doesn't wait for an item that it jumps over, and a trial's short run doesn't slow down beside a million instructions that it never reaches (bench/speed.stet).
 
 ### Checked at run time
-As each program is made, it's checked that every jump lands on the start of a dispatch, and that every operand is inside the program's memory. Given that, it's proved that the dispatch loop reads no cell or array that isn't there. `call` and `leave` check the cells that they copy each time.
+As each program is made, it's checked that every jump lands on the start of a dispatch, and that every variable, local, constant, array and place on the stack that a step names exists. Given that, it's proved that the dispatch loop never reads one that isn't there. `call` and `leave` are the exception: they're checked each time that they copy values.
