@@ -2,6 +2,7 @@
 
 import random { Rng }
 import ../tests/choosing { expect_best_sites }
+import ../tests/landings { helpful_landings }
 import ../tests/model { Script, State }
 import ../tests/scripts
 import ./instruction { Array, Instruction, Label, Variable }
@@ -130,6 +131,48 @@ test "each opcode is chosen for its pattern, and does what the plain machine doe
   }
 
   expect seldom_chosen == []
+}
+
+// Has other sources or short expressions in place of some of the script's sources. A few go to the
+// start of the script, where they're earlier operands.
+fn with_other_operands(edit rng: Rng, script: Script) -> Script {
+  var instructions = List<Instruction>()
+  for instruction in script.instructions {
+    if instruction is not :push(_) | :load(_) | :size(_) or rng.chance(0.6) {
+      instructions.push(instruction)
+      continue
+    }
+
+    var operand: List<Instruction> = [scripts.random_source(edit rng)]
+    for _ in 0..scripts.pick(edit rng, [0, 1, 1, 2]) {
+      single = scripts.pick(edit rng, [Opcode.get, :get, :add, :add, :cmp])
+      operand.append(rest_of_step(edit rng, single))
+    }
+
+    goes_first = instructions.all(earlier => earlier.label() is none) and rng.chance(0.1)
+    instructions = if goes_first { operand + instructions } else { instructions + operand }
+  }
+
+  Script { places: [instructions.size, 0], instructions }
+}
+
+// A landing changes the steps around it, by hiding where their operands came from. So this tries
+// each pattern with operands that come from elsewhere.
+test "one more landing never makes a script that's like an opcode's pattern save more" {
+  set_time_limit(120s)
+  var rng = random.new(1), open_to_a_landing = List<Opcode>()
+  for opcode in Opcode.all.filter(opcode => not lone_opcodes.has(opcode)) {
+    for _ in 0..100 {
+      script = with_other_operands(edit rng, script_for(edit rng, pattern(opcode)))
+
+      // The run that gets furthest is the likeliest to enter an `if`.
+      states = scripts.random_states(edit rng, 4)
+      state = states.max_by(state => model.run(script, state, 1).1.sum()) else panic("it has four")
+      if helpful_landings(script, [state]) != [] { open_to_a_landing.push_unique(opcode) }
+    }
+  }
+
+  expect open_to_a_landing == []
 }
 
 // Makes work in which each condition stops a random share of the runs, which may be nearly all.

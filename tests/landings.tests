@@ -1,7 +1,9 @@
 // A place that a jump can land on only rules sites out, so one more can't make `fuse` save more.
 
 import fusevm { Array, Fault, Fused, Instruction, Label, Variable }
+import random
 import ./model { Script, State }
+import ./programs { random_sample }
 import ./scripts
 
 // Ends the script with a jump that never runs, and that lands on this position. One that lands on 0
@@ -14,6 +16,23 @@ fn fused_with_landing(script: Script, at: Size, states: [State]) -> Fused {
   }
 
   scripts.try_out(landed, states, 10).fuse()
+}
+
+// Returns the positions at which one more landing makes the script save more.
+pub fn helpful_landings(script: Script, states: [State]) -> List<Size> {
+  saved =
+    List.filled_by(script.instructions.size + 1, at => fused_with_landing(script, at, states).saved)
+
+  List.filled_by(saved.size, at => Size(at)).filter(at => saved[at] > saved[0])
+}
+
+test "one more landing never makes a random script save more" (seed: u32) {
+  var rng = random.new(seed)
+  script = scripts.random_script(edit rng, rng.below(12))
+  expect helpful_landings(script, scripts.random_states(edit rng, 3)) == []
+
+  sample = random_sample(edit rng, 1 + rng.below(3), 3)
+  expect helpful_landings(sample.script, sample.states) == []
 }
 
 fn split_and_whole(script: Script, at: Size, state: State) -> (Fused, Fused) {
