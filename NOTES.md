@@ -7,7 +7,7 @@ None.
 1. A fused program gives the same results as the original: the same stack, variables and arrays. That's on any input, however often an `if` was entered in the trial, and so is rule 2.
 2. A fused program fails at the same original instruction, for the same reason and with the same `calls` and `operands`, and leaves memory as the original would.
 3. No fusion swallows a place that a jump can land on. A routine's first instruction is one, and so is the one after each call.
-4. Chosen fusions never overlap, and no other set would have saved more dispatches on the trial's counts.
+4. Chosen fusions never overlap, and no other set would have saved more dispatches on the trial's counts. One more place that a jump can land on never raises `saved`, on the same instructions and counts, so long as each jump that can be reached goes where it did.
 5. The savings that I'm told are the dispatches that really go away when I run the trial's work again. They and the counts are exact even where a run ends inside a routine.
 6. A bad script never crashes my program. It's refused when it's built, or its run fails. With the default `max_stack`, that goes for any recursion too.
 7. On work like its trial's, a short `if` that's seldom entered is quicker fused than unfused, whatever its conditions and body, and that costs none of the savings. One that goes either way at random doesn't pay for it. README.md says what counts as seldom.

@@ -120,6 +120,13 @@ inline fn execute(
       :sub_band => op.sub(cells).band(cells).end(edit cells)
       :sub_get => op.sub(cells).get(cells, arrays).end(edit cells)
       :sub_set => op.sub(cells).set(cells, edit arrays).go_on()
+      :rsub_add => op.rsub(cells).add(cells).end(edit cells)
+      :rsub_mul => op.rsub(cells).mul(cells).end(edit cells)
+      :rsub_divk => op.rsub(cells).divk(cells).end(edit cells)
+      :rsub_remk => op.rsub(cells).remk(cells).end(edit cells)
+      :rsub_band => op.rsub(cells).band(cells).end(edit cells)
+      :rsub_get => op.rsub(cells).get(cells, arrays).end(edit cells)
+      :rsub_set => op.rsub(cells).set(cells, edit arrays).go_on()
       :mul_add => op.mul(cells).add(cells).end(edit cells)
       :mul_sub => op.mul(cells).sub(cells).end(edit cells)
       :mul_rsub => op.mul(cells).rsub(cells).end(edit cells)
@@ -153,7 +160,9 @@ inline fn execute(
       :get_add_band => op.get(cells, arrays).add(cells).band(cells).end(edit cells)
       :get_add_set => op.get(cells, arrays).add(cells).set(cells, edit arrays).go_on()
       :get_mul_add => op.get(cells, arrays).mul(cells).add(cells).end(edit cells)
+      :get_mul_rsub => op.get(cells, arrays).mul(cells).rsub(cells).end(edit cells)
       :get_mul_add_remk => op.get(cells, arrays).mul(cells).add(cells).remk(cells).end(edit cells)
+      :get_divk_add => op.get(cells, arrays).divk(cells).add(cells).end(edit cells)
       :get_bxor_band => op.get(cells, arrays).bxor(cells).band(cells).end(edit cells)
       :get_cmpk_band => op.get(cells, arrays).cmpk(cells).band(cells).end(edit cells)
       :get_cmpk_bor => op.get(cells, arrays).cmpk(cells).bor(cells).end(edit cells)
@@ -163,6 +172,7 @@ inline fn execute(
       :add_get_mul => op.add(cells).get(cells, arrays).mul(cells).end(edit cells)
       :add_get_set => op.add(cells).get(cells, arrays).set(cells, edit arrays).go_on()
       :sub_divk_add => op.sub(cells).divk(cells).add(cells).end(edit cells)
+      :rsub_divk_add => op.rsub(cells).divk(cells).add(cells).end(edit cells)
       :mul_add_rem => op.mul(cells).add(cells).rem(cells).end(edit cells)
       :mul_add_remk => op.mul(cells).add(cells).remk(cells).end(edit cells)
       :mul_add_band => op.mul(cells).add(cells).band(cells).end(edit cells)
@@ -224,6 +234,7 @@ inline fn execute(
       :shl_then_shr_bxor => op.shl(cells).then(edit cells).shr(cells).bxor(cells).end(edit cells)
       :shl_then_shr_bor => op.shl(cells).then(edit cells).shr(cells).bor(cells).end(edit cells)
       :setat_then_setat => op.setat(cells, edit arrays).setat(cells, edit arrays).go_on()
+      :set_then_setat => op.set(cells, edit arrays).setat(cells, edit arrays).go_on()
       :get_set_then_setat =>
         op.get(cells, arrays).set(cells, edit arrays).setat(cells, edit arrays).go_on()
       :get_jeq => op.get(cells, arrays).jeq(cells)
@@ -248,6 +259,7 @@ inline fn execute(
       :add_jge => op.add(cells).jge(cells)
       :add_jk => op.add(cells).jk(cells)
       :sub_jk => op.sub(cells).jk(cells)
+      :rsub_jk => op.rsub(cells).jk(cells)
       :rem_jk => op.rem(cells).jk(cells)
       :remk_jk => op.remk(cells).jk(cells)
       :band_jk => op.band(cells).jk(cells)
@@ -280,6 +292,7 @@ inline fn execute(
       :add_then_jk => op.add(cells).then(edit cells).jk(cells)
       :move_then_jump => op.move(cells).then(edit cells).jump()
       :setat_then_jump => op.setat(cells, edit arrays).jump()
+      :set_then_jump => op.set(cells, edit arrays).jump()
       :remk_then_jump => op.remk(cells).then(edit cells).jump()
       :band_then_jump => op.band(cells).then(edit cells).jump()
       :add_remk_then_jump => op.add(cells).remk(cells).then(edit cells).jump()
@@ -358,6 +371,8 @@ inline fn execute(
         .add(cells)
         .then(edit cells)
         .again(cells, steps, edit last, count)
+      :set_then_add_then_again =>
+        op.set(cells, edit arrays).add(cells).then(edit cells).again(cells, steps, edit last, count)
       :when_then_move => op.when(cells, count).move(cells).end(edit cells)
       :when_then_inc => op.when(cells, count).inc(edit cells).go_on()
       :when_then_add => op.when(cells, count).add(cells).end(edit cells)

@@ -7,6 +7,11 @@
 // Two words aren't steps of their own. `when` stands for any of jeq to jge, and `whenk` for jk, if
 // it jumps to the end of the site. The steps that it would jump over run anyway, but have no
 // effect, unless a trial showed that they're seldom needed (lowering.stet).
+//
+// A landing hides where the operands after it came from, and so changes their step: rsub to sub,
+// set to setat, or a `when` to cmp and whenk. That mustn't save a dispatch. So a pattern that
+// starts with sub or setat also fits the other way round, and the body of one that starts with
+// whenk is a pattern too. machine.tests tries each opcode for this.
 
 pub type Opcode =
   // Single steps. Each that has a result writes it to the cell `to`.
@@ -85,6 +90,13 @@ pub type Opcode =
   | sub_band
   | sub_get
   | sub_set
+  | rsub_add
+  | rsub_mul
+  | rsub_divk
+  | rsub_remk
+  | rsub_band
+  | rsub_get
+  | rsub_set
   | mul_add
   | mul_sub
   | mul_rsub
@@ -119,7 +131,9 @@ pub type Opcode =
   | get_add_band
   | get_add_set
   | get_mul_add
+  | get_mul_rsub
   | get_mul_add_remk
+  | get_divk_add
   | get_bxor_band
   | get_cmpk_band
   | get_cmpk_bor
@@ -129,6 +143,7 @@ pub type Opcode =
   | add_get_mul
   | add_get_set
   | sub_divk_add
+  | rsub_divk_add
   | mul_add_rem
   | mul_add_remk
   | mul_add_band
@@ -162,6 +177,7 @@ pub type Opcode =
   | shl_then_shr_bxor
   | shl_then_shr_bor
   | setat_then_setat
+  | set_then_setat
   | get_set_then_setat
   // Jumps on an expression.
   | get_jeq
@@ -186,6 +202,7 @@ pub type Opcode =
   | add_jge
   | add_jk
   | sub_jk
+  | rsub_jk
   | rem_jk
   | remk_jk
   | band_jk
@@ -214,6 +231,7 @@ pub type Opcode =
   | add_then_jk
   | move_then_jump
   | setat_then_jump
+  | set_then_jump
   | remk_then_jump
   | band_then_jump
   | add_remk_then_jump
@@ -239,6 +257,7 @@ pub type Opcode =
   | add_then_get_set_then_inc_then_again
   | mul_add_get_mul_add_then_inc_then_again
   | setat_then_add_then_again
+  | set_then_add_then_again
   // Short `if` statements, which need no branch that could be mispredicted.
   | when_then_move
   | when_then_inc
