@@ -107,11 +107,14 @@ inline fn Cursor.begin(self, steps: [Step]) -> Op {
 
 inline fn Op.step(self) -> read Step { @steps[@done] }
 
+// These two don't call `step`, since every arm uses them, and the compiler only inlines the
+// dispatch loop while it has under 50,000 variables. Past that, check warns, and trials are much
+// slower.
 inline fn Op.x(self, cells: [Int]) -> Int {
-  if @has_result { @result } else { cells[@step().x] }
+  if @has_result { @result } else { cells[@steps[@done].x] }
 }
 
-inline fn Op.y(self, cells: [Int]) -> Int { cells[@step().y] }
+inline fn Op.y(self, cells: [Int]) -> Int { cells[@steps[@done].y] }
 
 inline fn Op.stop(self, reason: Reason?) -> Stop {
   link: Int? = if @has_result { @result } else { none }
