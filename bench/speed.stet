@@ -6,6 +6,7 @@ import fusevm { Array, Builder, Fault, Instruction, Label, Memory, Program, Tria
 import random
 import ./calling
 import ./compiler { Script, compile }
+import ./idle
 import ./short_ifs { Form, forms }
 import ./sources
 
@@ -62,6 +63,7 @@ fn main() {
   for form in forms(extra_conditions: 1) { check_quicker_fused(form) }
   check_far_items()
   check_short_trials()
+  check_trials_before_idle_code()
   check_routines()
 }
 
@@ -241,6 +243,27 @@ fn check_short_trials() {
       }
     }
   }
+}
+
+fn check_trials_before_idle_code() {
+  for passes in [100, 8000, 100_000] {
+    check_trials("{passes} passes", [idle.countdown(0), idle.countdown(250_000)], passes)
+  }
+
+  check_trials("a fault", [idle.division(0), idle.division(250_000)], 0)
+}
+
+// The second program's runs take under twice as long as the first's, with this value for x.
+fn check_trials(what: Str, programs: [Program], x: Size) {
+  var trials = programs.map(program => Trial.new(program)), memory = programs[0].new_memory()
+  is_quick = takes_under(2.0, turn => {
+    for _ in 0..=20_000 / (x + 100) {
+      memory.variable(idle.x) = x
+      _ = trials[turn].run(edit memory) catch _ { [] }
+    }
+  })
+
+  if not is_quick { fail TooSlow { what: "a trial beside idle code: {what}" } }
 }
 
 // Counts i down to 0, and then jumps over some blocks, which each have this many statements.
