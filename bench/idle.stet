@@ -1,9 +1,12 @@
 // Scripts that have code which their runs don't reach.
 
-import fusevm { Builder, Instruction, Program, Variable }
+import fusevm { Builder, Instruction, Memory, Program, Variable }
 
 pub const x = Variable(0)
 const y = Variable(1)
+const divisor = Variable(2)
+const is_awake = Variable(3)
+const zero = Variable(4)
 
 const statement: List<Instruction> = [:load(y), :push(1), :add, :store(y)]
 
@@ -24,6 +27,53 @@ pub fn countdown(copies: Size) -> Program {
   code.finish()
 }
 
+pub type Place = jumped_over | after_division | after_halt | in_routine
+
+// A run that wakes goes through the idle code, and then halts.
+pub type Ending = wakes | halts | divides_by_zero | runs_out_of_jumps
+
+// Whether a run that ends so gets to idle code that's in this place.
+pub fn Ending.reaches(self, place: Place) -> Bool {
+  self == :wakes or (self == :halts and place == :after_division)
+}
+
+// Counts x down to 0 and divides. Its idle code is some blocks that each have this many statements.
+pub fn script(place: Place, block_count: Size, block_size: Size) -> Program {
+  var code = builder_with_names()
+  (start, more, routine) = (code.label(), code.label(), code.routine(0, 0))
+  code.emit([:load(is_awake), :jump_unless(start)])
+  if place == :jumped_over { add_blocks(edit code, block_count, block_size) }
+  code.place(start)
+  count_down(edit code)
+  code.emit([:push(100), :load(divisor), :divide, :store(y)])
+  if place == :after_division { add_blocks(edit code, block_count, block_size) }
+  code.emit([:load(is_awake), :jump_if(more), :halt])
+  code.place(more)
+  if place == :after_halt { add_blocks(edit code, block_count, block_size) }
+  code.emit([:call(routine)])
+  code.begin(routine)
+  if place == :in_routine { add_blocks(edit code, block_count, block_size) }
+  code.finish()
+}
+
+// Sets up a run of `script`, and returns its max_jumps.
+pub fn prepare(edit memory: Memory, passes: Size, ending: Ending) -> Size {
+  memory.variable(x) = passes
+  memory.variable(divisor) = Int(ending != :divides_by_zero)
+  memory.variable(is_awake) = Int(ending == :wakes)
+  if ending == :runs_out_of_jumps { passes - 1 } else { passes + 1 }
+}
+
+// Each block ends with a jump that isn't taken.
+fn add_blocks(edit code: Builder, block_count: Size, block_size: Size) {
+  for _ in 0..block_count {
+    next = code.label()
+    for _ in 0..block_size { code.emit(statement) }
+    code.emit([:load(zero), :jump_if(next)])
+    code.place(next)
+  }
+}
+
 fn count_down(edit code: Builder) {
   top = code.label()
   code.place(top)
@@ -33,6 +83,6 @@ fn count_down(edit code: Builder) {
 // It has handed out the names above.
 fn builder_with_names() -> Builder {
   var code = Builder.new()
-  for _ in 0..2 { _ = code.variable() }
+  for _ in 0..5 { _ = code.variable() }
   code
 }

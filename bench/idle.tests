@@ -24,3 +24,27 @@ test "runs that loop and halt at the start of a long script count only what they
   expect trial.counts[..6].all(runs => runs == 8_000_000) and trial.counts[6] == 1000
   expect trial.counts[7..].all(runs => runs == 0)
 }
+
+test "a run ends as it's meant to, and reaches the idle code just if its ending says so" {
+  (place, ending, passes) = (each(Place.all), each(Ending.all), each(1, 5))
+  var reached = List<Int>()
+  for program in [script(place, 0, 0), script(place, 3, 2)] {
+    var trial = Trial.new(program), memory = program.new_memory()
+    max_jumps = prepare(edit memory, passes, ending)
+    match ending {
+      :wakes | :halts => expect trial.run(edit memory, max_jumps) == []
+      :divides_by_zero => expect trial.run(edit memory, max_jumps) fails Fault {
+        reason: :division_by_zero,
+        ..,
+      }
+      :runs_out_of_jumps => expect trial.run(edit memory, max_jumps) fails Fault {
+        reason: :too_many_jumps,
+        ..,
+      }
+    }
+
+    reached.push(trial.dispatches())
+  }
+
+  expect reached[1] - reached[0] == if ending.reaches(place) { 30 } else { 0 }
+}

@@ -6,7 +6,7 @@ import fusevm { Array, Builder, Fault, Instruction, Label, Memory, Program, Tria
 import random
 import ./calling
 import ./compiler { Script, compile }
-import ./idle
+import ./idle { Ending, Place }
 import ./short_ifs { Form, forms }
 import ./sources
 
@@ -62,8 +62,8 @@ fn main() {
 
   for form in forms(extra_conditions: 1) { check_quicker_fused(form) }
   check_far_items()
-  check_short_trials()
-  check_trials_before_idle_code()
+  for place in Place.all { check_idle_code(place) }
+  check_idle_copies()
   check_routines()
 }
 
@@ -223,29 +223,38 @@ fn in_a_loop(statement: [Instruction]) -> Program {
   code.finish()
 }
 
-// The same runs are tried with and without a million instructions that they never reach.
-fn check_short_trials() {
-  for block_size in [1, 30, 1000, 30_000, 250_000] {
-    programs = [with_idle_code(0, 0), with_idle_code(250_000 / block_size, block_size)]
+// The same runs are tried with and without code that they never reach, whatever ran before them.
+fn check_idle_code(place: Place) {
+  for (block_count, block_size) in [(1, 250), (250, 1), (1, 250_000), (8000, 30), (250_000, 1)] {
+    programs = [idle.script(place, 0, 0), idle.script(place, block_count, block_size)]
     var trials = programs.map(program => Trial.new(program)), memory = programs[0].new_memory()
-    for passes in [1, 30, 1000] {
-      [alone, with_idle] = best_times(turn => {
-        for _ in 0..500 {
-          memory.variable(i) = passes
-          _ = trials[turn].run(edit memory)
-        }
-      })
 
-      if with_idle > alone * 20 {
-        fail TooSlow {
-          what: "{passes} passes: {alone} alone, and {with_idle} by idle blocks of {block_size}",
+    // The first runs go through all the code, and the last come after faults.
+    for ending in Ending.all[..] + [Ending.halts] {
+      for passes in [1, 30, 1000, 8000, 100_000] {
+        if ending.reaches(place) {
+          for edit trial in trials { try_idly(edit trial, edit memory, passes, ending) }
+        } else if not takes_under(2.0, turn => {
+          for _ in 0..runs_for(passes) { try_idly(edit trials[turn], edit memory, passes, ending) }
+        }) {
+          fail TooSlow {
+            what: "{passes} passes, {ending}, by {block_count} blocks of {block_size} {place}",
+          }
         }
       }
     }
   }
 }
 
-fn check_trials_before_idle_code() {
+fn try_idly(edit trial: Trial, edit memory: Memory, passes: Size, ending: Ending) {
+  max_jumps = idle.prepare(edit memory, passes, ending)
+  _ = trial.run(edit memory, max_jumps) catch _ { [] }
+}
+
+// That's enough to time, and makes a short round.
+fn runs_for(passes: Size) -> Size { 1 + 20_000 / (passes + 100) }
+
+fn check_idle_copies() {
   for passes in [100, 8000, 100_000] {
     check_trials("{passes} passes", [idle.countdown(0), idle.countdown(250_000)], passes)
   }
@@ -257,28 +266,13 @@ fn check_trials_before_idle_code() {
 fn check_trials(what: Str, programs: [Program], x: Size) {
   var trials = programs.map(program => Trial.new(program)), memory = programs[0].new_memory()
   is_quick = takes_under(2.0, turn => {
-    for _ in 0..=20_000 / (x + 100) {
+    for _ in 0..runs_for(x) {
       memory.variable(idle.x) = x
       _ = trials[turn].run(edit memory) catch _ { [] }
     }
   })
 
   if not is_quick { fail TooSlow { what: "a trial beside idle code: {what}" } }
-}
-
-// Counts i down to 0, and then jumps over some blocks, which each have this many statements.
-fn with_idle_code(block_count: Size, block_size: Size) -> Program {
-  var code = builder_with_names()
-  top = code.label()
-  code.place(top)
-  code.emit([:load(i), :push(1), :subtract, :store(i), :load(i), :jump_if(top)])
-  for _ in 0..block_count {
-    code.emit([:load(zero), :jump_unless(skip)])
-    for _ in 0..block_size { code.emit([:load(total), :push(1), :add, :store(total)]) }
-  }
-
-  code.place(skip)
-  code.finish()
 }
 
 // It has handed out the names above.
