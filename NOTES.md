@@ -16,6 +16,7 @@ None.
 10. A call's time doesn't grow with the rest of the program. README.md says what it does grow with.
 11. Every fault's `operands` are the values that its instruction was given, in order. Runs that don't fail keep their answers and savings, and are about as fast for it.
 12. No `takes` or `gives`, however large, crashes my program. A script whose parts' depths add up to more than 10,000,000 is refused.
+13. A trial's run doesn't pay for code that it never reaches, beyond the setting up that README.md lists for every run. That's however long it is, and whether or not it fails. The counts are exact after every run.
 
 ## Other rules that a user would notice
 - A site only starts at code that the trial ran. It goes on into code that never ran only if that saves a dispatch, as the body of a short `if` can, or to take in the store of an operation that always failed.

@@ -180,6 +180,8 @@ A call and its `leave` take about 9 ns. A short helper with 40 callers takes 6 n
 
 Every run takes time to set up its program's distinct constants, its array sizes and room for each part's locals and deepest stack, however little of the program it reaches. That's about 0.4 ms for half a million of them. At the limit on depths, it's about 25 ms, and each program and each memory that has run it keeps up to 80 MB.
 
+Beyond that, a trial's run pays only for the code that it reaches, however long it is and whether or not it fails. It then brings that code's counts up to date, which takes a few nanoseconds for each jump that it came to, however much code the jump goes over.
+
 ## What's proved, and what's tested
 The machine turns each instruction into a *step*, and a fused instruction does several steps in one dispatch. The steps are proved one at a time. **That a whole run gives the right results or the right fault, and the same ones fused as unfused, is only tested.**
 
@@ -216,7 +218,8 @@ The scripts are random phrases that jump anywhere, random nested `if` statements
 - Programs of a million instructions, 125,000 routines, 500,000 open calls or stacks at the limit give answers that were worked out without the machine (test/large.stet).
 - Each short `if` in the catalog, on its own, is quicker fused than unfused when it's entered always, never or at most 1 time in 20, whichever condition stops it, and with one more condition in front. One that goes either way takes about as long on shuffled outcomes as on sorted ones (bench/speed.stet). That's in an optimized build, as `stet build` or a release makes. In a development build, a fused `if` can be the slower one.
 - A loop on locals has the sites that it has on variables (tests/locals.tests), and takes under 1.5 times as long in a routine. A run of calls takes under twice as long beside 20,000 more variables, constants and routines, and as many locals and waiting values of its caller's (bench/speed.stet).
-- A short `if` doesn't wait for an item that it jumps over, and a trial's short run doesn't slow down beside a million instructions that it never reaches (bench/speed.stet).
+- A short `if` doesn't wait for an item that it jumps over (bench/speed.stet).
+- A trial's run takes under twice as long beside a million instructions that it never reaches, even if an earlier run did. That's for runs of 1 to 100,000 passes, which halt or fail (bench/speed.stet).
 
 ### Checked at run time
 As each program is made, it's checked that every jump lands on the start of a dispatch, and that every variable, local, constant, array and place on the stack that a step names exists. Given that, it's proved that the dispatch loop never reads one that isn't there. `call` and `leave` are the exception: they're checked each time that they copy values.

@@ -40,7 +40,7 @@ pub type Stop {
   // The step's x, if that was only in a register.
   link: Int?,
   pub readonly reason: Reason?,
-  pub readonly jumps_left: Size,
+  jumps_left: Size,
 }
 
 pub fn Stop.step(self) -> Int { @first + @done }

@@ -2,6 +2,10 @@
 //
 // A block is a stretch of instructions that's only entered at its start and only left at its end,
 // so that they all run as often, unless one fails. The machine counts each block's first step.
+//
+// After each run, the tally follows it through the blocks that it entered, so that code which it
+// never reached costs nothing. It would often guess wrong whether a short `if` was entered, so it
+// takes a group of blocks at once if a run can only jump over a little of it.
 
 part tally_proofs
 
@@ -14,24 +18,29 @@ type Block {
   first_step: u32,
   // The block that its last instruction may jump to, or calls.
   target: u32 = 0,
+  // The last block of the group that starts with this one.
+  last: u32 = 0,
 }
 
-// Each block is cut into pieces of up to piece_size instructions, whose counts fill one vector.
-type Piece { start: u32, first_step: u32 }
+// The most that a jump in a group goes over. Writing so few counts is as quick as ending the group.
+const max_skipped_blocks = 3
+const max_skipped_instructions = 24
 
+// This many counts fill one vector.
 const piece_size = 8
 
 pub type Tally {
   blocks: List<Block>,
-  pieces: List<Piece>,
+  // The index of each instruction's block.
+  block_at: List<u32>,
   // The machine's counts, by step, over all the runs.
   pub step_counts: List<Int>,
   // How many instructions faults have kept from running, in blocks that had been entered.
   cut_off: Int = 0,
-  // Blocks that add_last_run has yet to look at. It's kept for its room.
+  // Blocks that add_passes has yet to look at. It's kept for its room.
   targets: List<u32> = [],
 }
-  claim are_in_a_row(@blocks) and are_pieces_of(@pieces, @blocks, end_of(@blocks))
+  claim are_in_a_row(@blocks) and are_groups_closed(@blocks) and is_index_of(@block_at, @blocks)
 
 pub fn Tally.new(listing: Listing, code: Code) -> Tally {
   claim every block in result.blocks { block.is_in(listing) and block.starts_in(code) }
@@ -47,22 +56,25 @@ pub fn Tally.new(listing: Listing, code: Code) -> Tally {
     }
   }
 
-  blocks = blocks_of(listing, code)
+  var (blocks, block_at) = blocks_of(listing, code)
+  find_groups(edit blocks, listing)
   prove every counts: List<Size> {
     if counts.size == end_of(blocks) and every count in counts { count == 0 } {
       shortfall(blocks, counts) == 0
     }
   }
 
-  Tally { pieces: pieces_of(blocks), blocks, step_counts: List.filled(code.steps.size, 0) }
+  Tally { blocks, block_at, step_counts: List.filled(code.steps.size, 0) }
 }
 
-fn blocks_of(listing: Listing, code: Code) -> List<Block> {
-  claim are_in_a_row(result) and end_of(result) == listing.instructions.size
-  claim every block in result { block.is_in(listing) and block.starts_in(code) }
-  claim every block in result {
+// Also returns the index of each instruction's block.
+fn blocks_of(listing: Listing, code: Code) -> (List<Block>, List<u32>) {
+  claim are_in_a_row(result.0) and end_of(result.0) == listing.instructions.size
+  claim is_index_of(result.1, result.0)
+  claim every block in result.0 { block.is_in(listing) and block.starts_in(code) }
+  claim every block in result.0 {
     if listing.landing_of(block.end - 1) is some(to) {
-      block.target < result.size and result[block.target].start == to
+      block.target < result.0.size and result.0[block.target].start == to
     }
   }
 
@@ -78,7 +90,9 @@ fn blocks_of(listing: Listing, code: Code) -> List<Block> {
     invariant start == at or at < is_landing.size
     invariant every p in start..at { goes_straight_on(listing, p) and not is_landing[p + 1] }
     invariant every p in 0..start {
-      if is_landing[p] { block_at[p] < blocks.size and blocks[block_at[p]].start == p }
+      block_at[p] < blocks.size
+        and blocks[block_at[p]].has(p)
+        and if is_landing[p] { blocks[block_at[p]].start == p }
     }
 
     if instruction.label() is none
@@ -89,7 +103,7 @@ fn blocks_of(listing: Listing, code: Code) -> List<Block> {
 
     while code.positions[first_step] < start { first_step += 1 }
 
-    block_at[start] = u32(blocks.size)
+    block_at[start..at + 1].fill(u32(blocks.size))
     blocks.push(Block { start: u32(start), end: u32(at + 1), first_step: u32(first_step) })
     start = at + 1
   }
@@ -98,25 +112,30 @@ fn blocks_of(listing: Listing, code: Code) -> List<Block> {
     block.target = block_at[listing.target(block.end - 1) else 0]
   }
 
-  blocks
+  (blocks, block_at)
 }
 
-fn pieces_of(blocks: [Block]) -> List<Piece> {
-  proved require are_in_a_row(blocks)
-  claim are_pieces_of(result, blocks, end_of(blocks))
+// A run that enters a group and doesn't fail gets to its last block, or jumps to just after that.
+fn find_groups(edit blocks: [Block], listing: Listing) {
+  claim are_groups_closed(blocks)
+  claim every i, block in blocks { block == Block { ..(old blocks)[i], last: block.last } }
 
-  var pieces = List<Piece>()
-  for i, block in blocks {
-    invariant are_pieces_of(pieces, blocks, end_of(blocks[..i]))
+  for index in reverse 0..blocks.size {
+    invariant every i in index..blocks.size { is_group_closed(i, blocks) }
+    invariant every i, block in blocks { block == Block { ..(old blocks)[i], last: block.last } }
 
-    var at = Int(block.start)
-    while at < block.end {
-      pieces.push(Piece { start: u32(at), first_step: block.first_step })
-      at += piece_size
+    block = copy blocks[index]
+    instruction = listing.instructions[block.end - 1]
+    goes_on = if block.target == 0 {
+      instruction.label() is none and instruction.falls_through()
+    } else {
+      instruction is not :call(_)
+        and index < block.target <= min(index + max_skipped_blocks, blocks[index + 1].last) + 1
+        and blocks[block.target].start - block.end <= max_skipped_instructions
     }
-  }
 
-  pieces
+    blocks[index].last = if goes_on { blocks[index + 1].last } else { u32(index) }
+  }
 }
 
 // Returns the sum of the instructions' counts.
@@ -129,76 +148,59 @@ pub fn Tally.total(self, counts: [Size]) -> Int {
 }
 
 // Brings the instructions' counts up to date after a run, which may have failed at a position.
-pub fn Tally.update(edit self, edit counts: [Size], jumps_taken: Int, failed_at: Size?) {
+pub fn Tally.update(edit self, edit counts: [Size], failed_at: Size?) {
   proved require @agrees_with(counts)
   claim @agrees_with(counts) and @blocks == old @blocks and @step_counts == old @step_counts
 
   // A block's new entries are counted, whichever way the run came to it.
   claim every route: List<Size> {
-    if @is_route(route, old counts) {
+    if @is_route(route, old counts, failed_at) {
       every index in route { @has_counted(@blocks[index], old counts, counts, failed_at) }
     }
   }
 
   claim every block in @blocks {
-    if @entries(block, old counts) == 0 { @has_counted(block, old counts, counts, failed_at) }
+    if @passes(block, old counts, failed_at) == 0 {
+      @has_counted(block, old counts, counts, failed_at)
+    }
   }
 
+  if failed_at is some(at) { @add_failed_entry(at, edit counts) }
   spec before = counts
 
-  // Rewriting them all is quickest, unless the run was short beside the number of pieces.
-  if jumps_taken >= @pieces.size / 16 and @cut_off == 0 {
-    rewrite(@pieces, @step_counts, edit counts, proof_only(@blocks))
-    proof flat_is_not_short(@blocks, counts)
-  } else {
-    @add_last_run(edit counts)
-    proof raising_keeps_shortfall(@blocks, before, counts)
-    prove every route: List<Size> {
-      if @is_route(route, before) {
-        every index in route { @has_counted(@blocks[index], before, counts, none) }
-      }
-    } by {
-      routes_are_followed(self, route, before, counts)
+  // A fault may come early in a group, and leaves its block with counts that differ.
+  @add_passes(edit counts, by_groups: failed_at is none and @cut_off == 0)
+  proof raising_keeps_shortfall(@blocks, before, counts)
+  prove every route: List<Size> {
+    if @is_route(route, before, none) {
+      every index in route { @has_counted(@blocks[index], before, counts, none) }
     }
+  } by {
+    routes_are_followed(self, route, before, counts)
   }
-
-  if failed_at is some(at) { @take_back_after(at, edit counts) }
 }
 
-// Each piece overwrites what the one before it spilled.
-simd fn rewrite(
-  pieces: [Piece],
-  step_counts: [Int],
-  edit counts: [Size],
-  blocks: ProofOnly<List<Block>>,
-) {
-  proved require are_in_a_row(blocks) and counts.size == end_of(blocks)
-  proved require are_pieces_of(pieces, blocks, counts.size)
-  claim every block in blocks {
+// The run's last entry to a block only got as far as the failed instruction.
+fn Tally.add_failed_entry(edit self, failed_at: Size, edit counts: [Size]) {
+  proved require @agrees_with(counts)
+  claim @agrees_with(counts) and identical(self, Tally { ..old self, cut_off: @cut_off })
+  claim every block in @blocks {
     every at in Int(block.start)..Int(block.end) {
-      step_counts.get(block.first_step) == Int(counts[at])
+      counts[at] == (old counts)[at] + Int(at <= failed_at < block.end)
     }
   }
 
-  for i, piece in pieces {
-    invariant every block in blocks {
-      every at in Int(block.start)..min(Int(block.end), start_of(pieces, i, counts.size)) {
-        step_counts.get(block.first_step) == Int(counts[at])
-      }
-    }
-
-    count = Size(step_counts[piece.first_step])
-    if piece.start <= counts.size - piece_size {
-      for k in 0..piece_size { counts[piece.start + k] = count }
-    } else {
-      counts[piece.start..].fill(count)
-    }
-  }
+  index = @block_at[failed_at]
+  block = copy @blocks[index]
+  spec before = counts
+  for edit count in counts[block.start..failed_at + 1] { count += 1 }
+  proof fault_adds_shortfall(@blocks, index, failed_at, before, counts)
+  @cut_off += block.end - (failed_at + 1)
 }
 
 // Follows the run from the start, through the blocks whose counts are behind the machine's.
-fn Tally.add_last_run(edit self, edit counts: [Size]) {
-  proved require counts.size == end_of(@blocks)
+simd fn Tally.add_passes(edit self, edit counts: [Size], by_groups: Bool) {
+  proved require counts.size == end_of(@blocks) and if by_groups { are_flat(@blocks, counts) }
   claim identical(self, Tally { ..old self, targets: @targets })
   claim @has_followed(old counts, counts, [])
 
@@ -208,33 +210,63 @@ fn Tally.add_last_run(edit self, edit counts: [Size]) {
     invariant index == 0 or not @is_behind(0, counts)
 
     if @blocks.get(index) is some(block) and @step_counts[block.first_step] > counts[block.start] {
-      entries = @step_counts[block.first_step] - counts[block.start]
-      for edit count in counts[block.start..block.end] { count += entries }
-      if block.target != 0 { @targets.push(block.target) }
-      index += 1
+      last = if by_groups { Int(block.last) } else { index }
+      if by_groups {
+        rewrite(@blocks, index, last, @step_counts, edit counts[..@blocks[last].end])
+      } else {
+        passes = @step_counts[block.first_step] - counts[block.start]
+        for edit count in counts[block.start..block.end] { count += passes }
+      }
+
+      if @blocks[last].target != 0 { @targets.push(@blocks[last].target) }
+      index = last + 1
     } else {
       index = @targets.pop() else return
     }
   }
 }
 
-// The rest of a failed instruction's block didn't run.
-fn Tally.take_back_after(edit self, failed_at: Size, edit counts: [Size]) {
-  proved require @agrees_with(counts)
-  claim @agrees_with(counts) and identical(self, Tally { ..old self, cut_off: @cut_off })
-  claim every block in @blocks {
-    every at in Int(block.start)..Int(block.end) {
-      counts[at] == (old counts)[at] - Int(block.start <= failed_at < at)
+// The counts end with the group. Each block overwrites what the one before it spilled.
+inline fn rewrite(
+  blocks: [Block],
+  first: Size,
+  last: Size,
+  step_counts: [Int],
+  edit counts: [Size],
+) {
+  proved require are_in_a_row(blocks) and first <= last < blocks.size
+  proved require counts.size == blocks[last].end
+  claim every i in first..last + 1 { blocks[i].is_rewritten(step_counts, counts) }
+  claim every at in 0..Int(blocks[first].start) { counts[at] == (old counts)[at] }
+
+  for done, block in blocks[first..last + 1] {
+    invariant every i in first..first + done { blocks[i].is_rewritten(step_counts, counts) }
+    invariant every at in 0..Int(blocks[first].start) { counts[at] == (old counts)[at] }
+
+    spec before = counts
+    count = Size(step_counts[block.first_step])
+    var at = Int(block.start)
+    while at < block.end {
+      invariant at >= block.start and every p in 0..min(at, counts.size) {
+        counts[p] == if p < block.start { before[p] } else { count }
+      }
+
+      if at <= counts.size - piece_size {
+        for k in 0..piece_size { counts[at + k] = count }
+      } else {
+        counts[at..].fill(count)
+      }
+
+      at += piece_size
     }
   }
-
-  index = @blocks.partition_point(block => block.end <= failed_at)
-  end = @blocks[index].end
-  spec before = counts
-  for edit count in counts[failed_at + 1..end] { count -= 1 }
-  proof fault_adds_shortfall(@blocks, index, failed_at, before, counts)
-  @cut_off += end - (failed_at + 1)
 }
+
+spec fn Block.is_rewritten(self, step_counts: [Int], counts: [Size]) -> Bool {
+  every at in Int(@start)..Int(@end) { step_counts.get(@first_step) == count_at(counts, at) }
+}
+
+spec fn Block.has(self, at: Int) -> Bool { @start <= at < @end }
 
 // No jump lands inside the block, and none but its last instruction may jump, halt, call or leave.
 spec fn Block.is_in(self, listing: Listing) -> Bool {
@@ -268,15 +300,23 @@ spec fn Tally.entries(self, block: Block, counts: [Size]) -> Int {
   (@step_counts.get(block.first_step) else 0) - count_at(counts, block.start)
 }
 
-// Blocks that the machine has entered, from the first, each of which leads to the next.
-spec fn Tally.is_route(self, route: [Size], counts: [Size]) -> Bool {
-  (every index in route { @is_behind(index, counts) }) and every i, index in route {
-    if i == 0 {
-      index == 0
-    } else {
-      index == route[i - 1] + 1 or index == @blocks[route[i - 1]].target
+// The entries that got to the block's end, which is all but one that failed.
+spec fn Tally.passes(self, block: Block, counts: [Size], failed_at: Size?) -> Int {
+  @entries(block, counts) - Int(failed_at is some(fault) and block.has(fault))
+}
+
+// Blocks that the machine has passed through, from the first, each of which leads to the next.
+spec fn Tally.is_route(self, route: [Size], counts: [Size], failed_at: Size?) -> Bool {
+  (every index in route {
+    index < @blocks.size and @passes(@blocks[index], counts, failed_at) > 0
+  })
+    and every i, index in route {
+      if i == 0 {
+        index == 0
+      } else {
+        index == route[i - 1] + 1 or index == @blocks[route[i - 1]].target
+      }
     }
-  }
 }
 
 spec fn Tally.is_behind(self, index: Int, counts: [Size]) -> Bool {

@@ -1,4 +1,4 @@
-// Why a tally's blocks, pieces and total agree with its counts.
+// Why a tally's blocks, groups and total agree with its counts.
 
 part of tally
 
@@ -17,19 +17,21 @@ spec fn are_in_a_row(blocks: [Block]) -> Bool {
   }
 }
 
-spec fn start_of(pieces: [Piece], index: Int, end: Int) -> Int {
-  if 0 <= index < pieces.size { pieces[index].start } else { end }
+spec fn is_index_of(block_at: [u32], blocks: [Block]) -> Bool {
+  every at, index in block_at { index < blocks.size and blocks[index].has(at) }
 }
 
-// The pieces cover the instructions up to this end, and each has the step of the block that it's
-// in.
-spec fn are_pieces_of(pieces: [Piece], blocks: [Block], end: Int) -> Bool {
-  start_of(pieces, 0, end) == 0 and every i, piece in pieces {
-    next = start_of(pieces, i + 1, end)
-    piece.start < next <= piece.start + piece_size and every block in blocks {
-      if block.start < next and piece.start < block.end { block.first_step == piece.first_step }
-    }
-  }
+spec fn are_groups_closed(blocks: [Block]) -> Bool {
+  every i in 0..blocks.size { is_group_closed(i, blocks) }
+}
+
+// Only the group's last block jumps out of it, unless that's to the block just after it.
+spec fn is_group_closed(first: Int, blocks: [Block]) -> Bool {
+  require 0 <= first < blocks.size
+
+  last = Int(blocks[first].last)
+  first <= last < blocks.size
+    and every i in first..last { blocks[i].target == 0 or i < blocks[i].target <= last + 1 }
 }
 
 spec fn are_flat(blocks: [Block], counts: [Size]) -> Bool {
@@ -58,19 +60,19 @@ spec fn Tally.has_followed(self, before: [Size], after: [Size], waiting: [Int]) 
   after.size == before.size
     and (not @is_behind(0, after) or waiting.has(0))
     and every i, block in @blocks {
-      if @is_behind(i, before) and not @is_behind(i, after) {
-        @has_counted(block, before, after, none)
-          and (not @is_behind(i + 1, after) or waiting.has(i + 1))
-          and (not @is_behind(block.target, after) or waiting.has(Int(block.target)))
-      } else {
-        every at in Int(block.start)..Int(block.end) { count_at(after, at) == count_at(before, at) }
-      }
+      (@has_counted(block, before, after, none) or every at in Int(block.start)..Int(block.end) {
+        count_at(after, at) == count_at(before, at)
+      })
+        and if @is_behind(i, before) and not @is_behind(i, after) {
+          (not @is_behind(i + 1, after) or waiting.has(i + 1))
+            and (not @is_behind(block.target, after) or waiting.has(Int(block.target)))
+        }
     }
 }
 
 proof fn routes_are_followed(tally: Tally, route: [Size], before: [Size], after: [Size]) {
   require tally.has_followed(before, after, [])
-  claim if tally.is_route(route, before) {
+  claim if tally.is_route(route, before, none) {
     every index in route { not tally.is_behind(index, after) }
   }
 
@@ -99,14 +101,6 @@ proof fn block_adds_up(counts: [Size], start: Int, end: Int) {
   if start < end { block_adds_up(counts, start, end - 1) }
 }
 
-proof fn flat_is_not_short(blocks: [Block], counts: [Size]) {
-  claim if are_flat(blocks, counts) { shortfall(blocks, counts) == 0 }
-
-  if blocks.last() is some(last) and are_flat(blocks, counts) {
-    flat_is_not_short(blocks[..blocks.size - 1], counts)
-  }
-}
-
 proof fn raising_keeps_shortfall(blocks: [Block], before: [Size], after: [Size]) {
   require every block in blocks { is_shifted(block.start, block.end, block.end, before, after) }
   claim shortfall(blocks, after) == shortfall(blocks, before)
@@ -126,7 +120,7 @@ proof fn fault_adds_shortfall(
   require are_in_a_row(blocks), 0 <= index < blocks.size
   require blocks[index].start <= fault < blocks[index].end
   require every at in 0..end_of(blocks) {
-    count_at(after, at) == count_at(before, at) - Int(fault < at < blocks[index].end)
+    count_at(after, at) == count_at(before, at) + Int(blocks[index].start <= at <= fault)
   }
 
   claim shortfall(blocks, after) == shortfall(blocks, before) + blocks[index].end - (fault + 1)

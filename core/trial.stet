@@ -56,18 +56,14 @@ pub fn Trial.run(
 
   code = @runner.code
   edit step_counts = @tally.step_counts
-  var jumps_taken = 0
   stack = @runner.run_with(edit memory, max_stack, (edit cells, edit arrays, edit calls) => {
-    stop =
-      machine.run_counting(code, edit cells, edit arrays, edit calls, max_jumps, edit step_counts)
-    jumps_taken = max_jumps - stop.jumps_left
-    stop
+    machine.run_counting(code, edit cells, edit arrays, edit calls, max_jumps, edit step_counts)
   }) catch fault {
-    @tally.update(edit @counts, jumps_taken, fault.at)
+    @tally.update(edit @counts, fault.at)
     fail fault
   }
 
-  @tally.update(edit @counts, jumps_taken, none)
+  @tally.update(edit @counts, none)
   stack
 }
 
