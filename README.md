@@ -214,6 +214,7 @@ These are compared with a plain stack machine (tests/model.tests):
 
 The scripts are random phrases that jump anywhere, random nested `if` statements and loops with up to 300 variables and arrays, both of those as routines that call each other, the benchmark's, and some made for each fused instruction, with each mix of branches that a short `if` can have. Also:
 - `saved` is exactly what a separate search finds, which tries every start and end, and shares only the fused instructions' names with the package (tests/wording.tests).
+- One more place that a jump can land on never raises `saved`. Each position is tried, in random scripts and in a hundred that are like each fused instruction (tests/landings.tests, core/machine.tests).
 - Every arm of the dispatch loop calls just the steps in its name (core/spelling.tests).
 - Programs of a million instructions, 125,000 routines, 500,000 open calls or stacks at the limit give answers that were worked out without the machine (test/large.stet).
 - Each short `if` in the catalog, on its own, is quicker fused than unfused when it's entered always, never or at most 1 time in 20, whichever condition stops it, and with one more condition in front. One that goes either way takes about as long on shuffled outcomes as on sorted ones (bench/speed.stet). That's in an optimized build, as `stet build` or a release makes. In a development build, a fused `if` can be the slower one.
