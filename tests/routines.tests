@@ -207,3 +207,28 @@ test "a loop in a routine fuses on its locals" {
     for _ in 0..2 { expect either.run(edit memory) == [100] }
   }
 }
+
+test "a call uses up one jump, however many values it passes" {
+  var code = Builder.new()
+  (a, b, c) = (code.routine(0, 100), code.routine(0, 10_000), code.routine(0, 900_000))
+  (same, top) = (code.routine(900_000, 900_000), code.label())
+  code.emit([:call(c)])
+  code.place(top)
+  code.emit([:call(same), :jump(top)])
+  code.begin(a)
+  for _ in 0..100 { code.emit([:push(1)]) }
+  code.begin(b)
+  for _ in 0..100 { code.emit([:call(a)]) }
+  code.begin(c)
+  for _ in 0..90 { code.emit([:call(b)]) }
+  code.begin(same)
+
+  program = code.finish()
+  var memory = program.new_memory()
+  expect program.run(edit memory, max_jumps: 10_000) fails Fault {
+    at: 2,
+    reason: :too_many_jumps,
+    calls: [],
+    operands: [],
+  }
+}
