@@ -24,7 +24,7 @@ None.
 - If two sets of fusions save the same, the one with the earlier site is chosen.
 - A trial's run that fails still counts, up to and including the instruction that failed.
 - A trial of a fused program starts again from the original instructions.
-- `max_jumps` counts calls and jumps that are taken, and not dispatches, so that fusing can't change where a run stops. The fault names the first one that's over the limit.
+- `max_jumps` counts calls and jumps that are taken, and not dispatches, so that fusing can't change where a run stops. The fault names the first one that's over the limit. It doesn't measure time.
 - After a fault, memory keeps what was written before it, and the stack is lost, apart from the fault's `operands`.
 - A jump on a comparison is given the comparison's 1 or 0, so that's its operand, and not the two numbers that were compared.
 - Code that no path reaches may misuse the stack, but not name anything that's unknown, unplaced, never begun or another part's.
@@ -34,5 +34,6 @@ None.
 - A routine's locals count toward `max_stack` even if it never uses them. The main script's don't count.
 - If a script has several mistakes, one of naming comes before one of the stack, and then an earlier part's before a later one's. But either `stack_too_deep` or another mistake may be named. Two paths that reach a `leave` with different heights are `wrong_results`.
 - A memory keeps room for its program's constants, its stacks and its deepest calls so far between runs.
+- A host can't set another limit on depths, or ask for a script's total.
 - "Built by calls" means the host's calls on a builder. There's no text format.
 - The catalog is free to grow, and `sites` and `saved` for the same trial with it, so long as both stay exact.

@@ -19,14 +19,15 @@ fn main() {
   code.place(done)
   program = code.finish()
 
-  // Try it on typical work, as many times as you like, and fuse it.
+  // Try it on typical work, as many times as you like, and fuse it. max_jumps ends a loop that
+  // would go on forever, but it doesn't limit a run's time (see below).
   var trial = Trial.new(program), memory = program.new_memory()
   memory.array(items) = [1, 2, 3]
-  _ = trial.run(edit memory)
+  _ = trial.run(edit memory, max_jumps: 1_000_000)
   fused = trial.fuse()
   Console.print("saved {fused.saved} of {fused.dispatches}")  // saved 33 of 42
 
-  // Run it on real work. max_jumps stops a script that would loop forever.
+  // Run it on real work.
   memory = program.new_memory()
   memory.array(items) = [10, 20, 30, 40]
   stack = fused.program.run(edit memory, max_jumps: 1_000_000)
@@ -35,6 +36,72 @@ fn main() {
 ```
 
 demo/main.stet is a longer example, which counts primes: `stet build demo/main.stet -o tmp/demo && tmp/demo`.
+
+## Limit a script's time
+**`max_jumps` doesn't bound a run's time.** It counts the jumps and calls that are taken, and not the work that they do or that comes between them. A loop's body can be as long as the script, and a call is one jump however many values it copies. The script below has 298 instructions, and its loop passes 900,000 values to a call, so it takes minutes to use up a million jumps.
+
+If your scripts come from others, give both their trials and their runs a limit on processor time:
+
+```stet
+import tasks { Limits, StopReport }
+import vm/fusevm { Builder, Fused, Memory, Program, Trial }
+
+// These two fail with a Fault if the script does, and with a StopReport if its time runs out.
+// Work that may be stopped can't change your values, so each has its own copy of the memory.
+fn try_within(limit: Duration, program: Program, memory: Memory) -> Fused {
+  tasks.isolated(limits: Limits { cpu: :total(limit) }, () => {
+    var trial = Trial.new(program), own = copy memory
+    _ = trial.run(edit own, max_jumps: 1_000_000)
+    trial.fuse()
+  })
+}
+
+fn run_within(limit: Duration, program: Program, memory: Memory) -> (List<Int>, Memory) {
+  tasks.isolated(limits: Limits { cpu: :total(limit) }, () => {
+    var own = copy memory
+    stack = program.run(edit own, max_jumps: 1_000_000)
+    (stack, own)
+  })
+}
+
+fn main() {
+  slow = slow_script()
+  _ = try_within(200ms, slow, slow.new_memory()) catch StopReport(report) {
+    Console.print("the trial was stopped: {report.reason.name}")  // the trial was stopped: cpu
+  }
+
+  _ = run_within(200ms, slow, slow.new_memory()) catch StopReport(report) {
+    Console.print("the run was stopped: {report.reason.name}")  // the run was stopped: cpu
+  }
+
+  // The host goes on.
+  var code = Builder.new()
+  code.emit([:push(6), :push(7), :multiply])
+  quick = code.finish()
+  fused = try_within(200ms, quick, quick.new_memory())
+  (stack, _) = run_within(200ms, fused.program, quick.new_memory())
+  Console.print("{stack}")  // [42]
+}
+
+fn slow_script() -> Program {
+  var code = Builder.new()
+  (a, b, c) = (code.routine(0, 100), code.routine(0, 10_000), code.routine(0, 900_000))
+  (same, top) = (code.routine(900_000, 900_000), code.label())
+  code.emit([:call(c)])
+  code.place(top)
+  code.emit([:call(same), :jump(top)])
+  code.begin(a)
+  for _ in 0..100 { code.emit([:push(1)]) }
+  code.begin(b)
+  for _ in 0..100 { code.emit([:call(a)]) }
+  code.begin(c)
+  for _ in 0..90 { code.emit([:call(b)]) }
+  code.begin(same)
+  code.finish()
+}
+```
+
+A stop may come about 10 ms late, so allow at least 50 ms, and it's logged to standard error. A stopped run leaves your memory as it was, and so does a fault here, since the copy is lost. The limit needs a native build, and JavaScript doesn't enforce it.
 
 ## Calls
 | Call | What it does |
@@ -58,6 +125,7 @@ demo/main.stet is a longer example, which counts primes: `stet build demo/main.s
 These mistakes of the host's panic:
 - Running a program or a trial on memory of the wrong shape, which is one with another number of variables or arrays.
 - Asking a memory for a name that it doesn't have.
+- Giving a run a `max_jumps` or a `max_stack` that isn't from 0 to 2^56.
 - Giving a routine a negative `takes` or `gives`.
 - Building past the 32-bit limits: 2^32 instructions, labels or routines, or variables, arrays, locals, each part's deepest stack and distinct constants that add up to more than that.
 
@@ -216,6 +284,7 @@ The scripts are random phrases that jump anywhere, random nested `if` statements
 - `saved` is exactly what a separate search finds, which tries every start and end, and shares only the fused instructions' names with the package (tests/wording.tests).
 - One more place that a jump can land on never raises `saved`. Each position is tried, in random scripts and in a hundred that are like each fused instruction (tests/landings.tests, core/machine.tests).
 - Every arm of the dispatch loop calls just the steps in its name (core/spelling.tests).
+- The two whole programs on this page print what their comments say, and the first stops an endless script (test/readme.sh).
 - Programs of a million instructions, 125,000 routines, 500,000 open calls or stacks at the limit give answers that were worked out without the machine (test/large.stet).
 - Each short `if` in the catalog, on its own, is quicker fused than unfused when it's entered always, never or at most 1 time in 20, whichever condition stops it, and with one more condition in front. One that goes either way takes about as long on shuffled outcomes as on sorted ones (bench/speed.stet). That's in an optimized build, as `stet build` or a release makes. In a development build, a fused `if` can be the slower one.
 - A loop on locals has the sites that it has on variables (tests/locals.tests), and takes under 1.5 times as long in a routine. A run of calls takes under twice as long beside 20,000 more variables, constants and routines, and as many locals and waiting values of its caller's (bench/speed.stet).

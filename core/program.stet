@@ -48,6 +48,7 @@ pub fn Program.new_memory(self) -> Memory { @executable.new_memory() }
 
 // Runs the program, and returns what it left on the stack, with the top last. If it fails, memory
 // keeps what was written before the fault. To stop a script that may never end, pass max_jumps.
+// That only counts jumps and calls, so to limit the run's time, use tasks.isolated (README.md).
 // Of max_stack, each open call holds 1, its routine's locals and its caller's waiting values.
 pub fn Program.run(
   self,

@@ -26,7 +26,7 @@ fn main() {
 
   var trial = Trial.new(program), memory = program.new_memory()
   memory.array(crossed_out) = List.filled(1000, 0)
-  _ = trial.run(edit memory)
+  _ = trial.run(edit memory, max_jumps: 10_000)
   Console.print("The trial found {memory.variable(primes)} primes below 1,000. It mostly ran:")
   for sequence in trial.hottest_sequences(3).first_items(3) {
     Console.print("  {sequence.words}, {sequence.runs} times")
@@ -40,6 +40,6 @@ fn main() {
 
   memory = program.new_memory()
   memory.array(crossed_out) = List.filled(1_000_000, 0)
-  _ = fused.program.run(edit memory)
+  _ = fused.program.run(edit memory, max_jumps: 10_000_000)
   Console.print("The fused program found {memory.variable(primes)} primes below 1,000,000.")
 }
