@@ -1,6 +1,6 @@
 // Small scripts with routines, whose answers were worked out by hand.
 
-import fusevm { Builder, Fault, Memory, Program, Trial, Variable }
+import fusevm { BuildError, Builder, Fault, Memory, Program, Routine, Trial, Variable }
 import ../bench/workloads
 
 const x = Variable(0)
@@ -231,4 +231,30 @@ test "a call uses up one jump, however many values it passes" {
     calls: [],
     operands: [],
   }
+}
+
+// With a parameter, the numbers are only known at run time, as a script's author's are.
+fn builder_with_routine(takes: Int, gives: Int) -> (Builder, Routine) {
+  var code = Builder.new()
+  routine = code.routine(takes, gives)
+  (code, routine)
+}
+
+test "a routine with a negative count can't be begun, and the script goes on without it" {
+  (takes, gives) = each((-1, 0), (0, Int.min_value()))
+  var (code, f) = builder_with_routine(takes, gives)
+  code.emit([:push(1)])
+  expect code.begin(f) fails BuildError { at: 1, .. }
+
+  program = code.finish()
+  var memory = program.new_memory()
+  expect program.run(edit memory) == [1]
+}
+
+test "a call to a routine with a negative count is a call to one that was never begun" {
+  (takes, gives) = each((-1, 0), (0, Int.min_value()))
+  var (code, f) = builder_with_routine(takes, gives)
+  code.emit([:call(f)])
+  expect code.begin(f) fails BuildError { at: 1, .. }
+  expect code.finish() fails BuildError { at: 0, mistake: :routine_not_begun }
 }
