@@ -101,5 +101,34 @@ test "a huge count is refused where it's another mistake too" {
   expect code.finish() fails BuildError { at: 1, mistake: :wrong_results }
 }
 
+// Returns where a script that may call the routine is refused, and why.
+fn refusal(is_called: Bool, takes: Int, gives: Int) -> (Size, Text)? {
+  _ = script(if is_called { [:call(f)] } else { [] }, [(takes, gives)]) catch error {
+    return (error.at, "{error.mistake.name}")
+  }
+
+  none
+}
+
+test "any takes and gives are either accepted or refused" (
+  is_called: Bool,
+  takes: Int,
+  gives: Int,
+) {
+  expected: (Size, Text)? = if takes < 0 or gives < 0 {
+    (Size(Int(is_called)), "negative_count")
+  } else if is_called and takes > 0 {
+    (0, "stack_underflow")
+  } else if is_called and gives > limit {
+    (0, "stack_too_deep")
+  } else if takes > limit {
+    (1, "stack_too_deep")
+  } else {
+    none
+  }
+
+  expect refusal(is_called, takes, gives) == expected
+}
+
 expect "{BuildError { at: 1, mistake: :stack_too_deep }}"
   == "instruction 1: the parts' stacks add up to more than 10,000,000 values"
