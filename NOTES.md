@@ -15,7 +15,7 @@ None.
 9. Locals fuse as variables do: a loop that's moved into a routine, on locals, saves as many dispatches, and runs about as fast.
 10. A call's time doesn't grow with the rest of the program. README.md says what it does grow with.
 11. Every fault's `operands` are the values that its instruction was given, in order. Runs that don't fail keep their answers and savings, and are about as fast for it.
-12. No `takes` or `gives`, however large, crashes my program. A script whose parts' depths add up to more than 10,000,000 is refused.
+12. No `takes` or `gives`, of any size or sign, crashes my program. `begin` refuses a negative one. A script whose parts' depths add up to more than 10,000,000 is refused.
 13. A trial's run doesn't pay for code that it never reaches, beyond the setting up that README.md lists for every run. That's however long it is, and whether or not it fails. The counts are exact after every run.
 
 ## Other rules that a user would notice
@@ -30,7 +30,7 @@ None.
 - Code that no path reaches may misuse the stack, but not name anything that's unknown, unplaced, never begun or another part's.
 - A label belongs to the part that it's placed in. One that's placed just before `begin` is on the old part's closing instruction.
 - A routine that no call names doesn't have to be begun.
-- Code that no path reaches adds nothing to a part's depth. So any `gives` is accepted if no path reaches a call of that routine or its `leave`, and any `takes` if it's never begun.
+- Code that no path reaches adds nothing to a part's depth. So any `gives` from 0 up is accepted if no path reaches a call of that routine or its `leave`, and any `takes` or `gives` if it's never begun.
 - A routine's locals count toward `max_stack` even if it never uses them. The main script's don't count.
 - If a script has several mistakes, one of naming comes before one of the stack, and then an earlier part's before a later one's. But either `stack_too_deep` or another mistake may be named. Two paths that reach a `leave` with different heights are `wrong_results`.
 - A memory keeps room for its program's constants, its stacks and its deepest calls so far between runs.

@@ -107,7 +107,7 @@ A stop may come about 10 ms late, so allow at least 50 ms, and it's logged to st
 | Call | What it does |
 |-|-|
 | `builder.variable()`, `array()`, `label()` | Makes a name to use in this builder's instructions |
-| `builder.routine(takes, gives)`, `local()` | Makes a routine with that many arguments and results, which can be any `Int` from 0 up, or a local of the current part |
+| `builder.routine(takes, gives)`, `local()` | Makes a routine with that many arguments and results, or a local of the current part. It accepts any `Int`, and `begin` refuses a negative one |
 | `builder.begin(routine)` | Closes the current part, and starts that routine's. Fails with a `BuildError`, and then changes nothing |
 | `builder.emit(instructions)`, `place(label)` | Adds instructions, or puts a label before the next one |
 | `builder.position()` | The next instruction's position, by which errors and sites name it |
@@ -126,7 +126,6 @@ These mistakes of the host's panic:
 - Running a program or a trial on memory of the wrong shape, which is one with another number of variables or arrays.
 - Asking a memory for a name that it doesn't have.
 - Giving a run a `max_jumps` or a `max_stack` that isn't from 0 to 2^56.
-- Giving a routine a negative `takes` or `gives`.
 - Building past the 32-bit limits: 2^32 instructions, labels or routines, or variables, arrays, locals, each part's deepest stack and distinct constants that add up to more than that.
 
 ## Instructions
@@ -191,6 +190,7 @@ program = code.finish()
 | `wrong_results` | A path reaches `leave` with other than `gives` values |
 | `wrong_part` | A jump to another part's label, a use of another part's local, or `leave` in the main script |
 | `routine_not_begun`, `routine_begun_twice` | A call to a routine that was never begun, or a second `begin` |
+| `negative_count` | `begin` of a routine whose `takes` or `gives` is negative. The routine then counts as never begun |
 | `unknown_routine`, `unknown_local` | The name is another builder's |
 
 A part's *depth* is the most values that any of its paths has on its stack, arguments included. **`finish` refuses a script whose parts' depths add up to more than 10,000,000,** however large a `takes` or `gives` is. The mistake is `stack_too_deep`, at the first instruction of the part that takes the total over. If the script has another mistake too, either may be named.
@@ -261,8 +261,8 @@ The proofs don't rule out a panic. Three more things are only tested, and severa
 
 | About | What's proved | What's only tested |
 |-|-|-|
-| Building | No name is handed out twice. A finished script has the instructions, names, labels and parts that you gave it, and a `begin` that fails changes nothing | |
-| What `finish` accepts | A script is accepted if and only if it meets these rules. It names nothing unknown, unplaced, never begun or another part's. Its main script has no `leave`. Its depths add up to at most 10,000,000. Every path has enough on the stack, the same height as any path that it meets, and the right number of results | How many values each instruction and call pops and pushes. The position and the mistake in a `BuildError`. That a huge `takes` or `gives` doesn't panic |
+| Building | No name is handed out twice. A finished script has the instructions, names, labels and parts that you gave it, and a `begin` that fails changes nothing. `begin` refuses a routine with `negative_count` if and only if its `takes` or `gives` is negative | |
+| What `finish` accepts | A script is accepted if and only if it meets these rules. It names nothing unknown, unplaced, never begun or another part's. Its main script has no `leave`. Its depths add up to at most 10,000,000. Every path has enough on the stack, the same height as any path that it meets, and the right number of results | How many values each instruction and call pops and pushes. The position and the mistake in a `BuildError`. That a huge or negative `takes` or `gives` doesn't panic |
 | Operators | The step that's made for an operator or a comparison has the answer or the fault that's listed under Instructions, for all 64-bit numbers | That each instruction is given the step that's meant for it. That goes for the others too, such as `swap` and `get` |
 | Steps | A step gives its exact answer, reads or writes the right item, or takes the right jump. If it fails, the run stops at that very step for the right reason | Running the steps in order. `halt`, and a `jump` backward. Making the `Fault` from the step that failed |
 | A fault's `operands` | The step for an operator that can fail, a `set` or a jump on a plain value records which values to report, in the instruction's order. Fusing keeps that record | That those values are still the right ones when the fault is made, fused or not. The operands of `get`, `jump`, `call` and a jump on a comparison |

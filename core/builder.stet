@@ -2,7 +2,7 @@
 
 import ./instruction { Array, Instruction, Label, Local, Routine, Variable }
 import ./listing { BuildError, Listing }
-import ./outline { Count, Outline, Part, Signature }
+import ./outline { Outline, Part, Signature }
 import ./program { Program }
 
 pub type Builder {
@@ -58,13 +58,16 @@ pub fn Builder.local(edit self) -> Local {
 }
 
 // Returns a new routine with that many arguments and results, which calls can name before it's
-// begun.
-pub fn Builder.routine(edit self, takes: Count, gives: Count) -> Routine {
+// begun. If either number is negative, `begin` refuses it.
+pub fn Builder.routine(edit self, takes: Int, gives: Int) -> Routine {
   claim Int(result) == (old @outline).routines.size and @outline.parts == (old @outline).parts
-  claim @outline.routines == (old @outline).routines + [:declared(Signature { takes, gives })]
+  claim @outline.routines
+    == (old @outline).routines + [
+      if min(takes, gives) >= 0 { :declared(Signature { takes, gives }) } else { :negative_count },
+    ]
   claim identical(self, Builder { ..old self, outline: @outline })
 
-  @outline.declare(Signature { takes, gives })
+  @outline.declare(takes, gives)
 }
 
 // Closes the current part, with a halt or a leave, and starts this routine's.
@@ -83,10 +86,17 @@ pub fn Builder.begin(edit self, routine: Routine) fails BuildError {
     fails and identical(self, old self)
   }
 
+  claim if fails error {
+    error.at == @instructions.size
+      and (error.mistake == :negative_count)
+        == (before.routines.get(Int(routine)) is some(:negative_count))
+  }
+
   at = @position()
   progress = @outline.routines.get(Int(routine))
     else fail BuildError { at, mistake: :unknown_routine }
   if progress is :begun(_) { fail BuildError { at, mistake: :routine_begun_twice } }
+  if progress is :negative_count { fail BuildError { at, mistake: :negative_count } }
   @instructions.push(@outline.closer())
   @outline.begin(routine, @position())
 }

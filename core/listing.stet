@@ -21,6 +21,7 @@ pub table Mistake     | message: Str {
   uneven_stack        | "two paths arrive with different numbers of values on the stack"
   wrong_results       | "the routine leaves the wrong number of values"
   stack_too_deep      | "the parts' stacks add up to more than 10,000,000 values"
+  negative_count      | "the routine takes or gives a negative number of values"
 }
 
 // `at` is the position of the instruction, counting from 0.

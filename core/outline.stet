@@ -13,8 +13,8 @@ pub data Part { start: Size, signature: Signature, first_local: Size, local_coun
 
 pub fn Part.has(self, local: Local) -> Bool { 0 <= Int(local) - @first_local < @local_count }
 
-// A routine that has been begun has the index of its part.
-pub type Progress = declared(Signature) | begun(Size)
+// A routine that has been begun has the index of its part. One with a negative count never can be.
+pub type Progress = declared(Signature) | begun(Size) | negative_count
 
 const main_script = Part { start: 0, signature: Signature { takes: 0, gives: 0 }, first_local: 0 }
 
@@ -48,15 +48,16 @@ pub fn Outline.add_local(edit self) -> Local {
   Local(@local_count() - 1)
 }
 
-pub fn Outline.declare(edit self, signature: Signature) -> Routine {
-  @routines.push(:declared(signature))
+pub fn Outline.declare(edit self, takes: Int, gives: Int) -> Routine {
+  is_negative = takes < 0 or gives < 0
+  @routines.push(if is_negative { :negative_count } else { :declared(Signature { takes, gives }) })
   Routine(@routines.size - 1)
 }
 
 pub fn Outline.begin(edit self, routine: Routine, start: Size) {
   require start > @last().start
 
-  :declared(signature) = @routines[Int(routine)] else panic("a routine is only begun once")
+  :declared(signature) = @routines[Int(routine)] else panic("the builder has checked it")
   @routines[Int(routine)] = :begun(@parts.size)
   @parts.push(Part { start, signature, first_local: @local_count() })
 }

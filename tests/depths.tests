@@ -1,6 +1,6 @@
 // The limit on what the parts' depths add up to.
 
-import fusevm { BuildError, Builder, Instruction, Program, Routine, Trial }
+import fusevm { BuildError, Builder, Instruction, Mistake, Program, Routine, Trial }
 
 const limit = 10_000_000
 const f = Routine(0)
@@ -102,9 +102,9 @@ test "a huge count is refused where it's another mistake too" {
 }
 
 // Returns where a script that may call the routine is refused, and why.
-fn refusal(is_called: Bool, takes: Int, gives: Int) -> (Size, Text)? {
+fn refusal(is_called: Bool, takes: Int, gives: Int) -> (Size, Mistake)? {
   _ = script(if is_called { [:call(f)] } else { [] }, [(takes, gives)]) catch error {
-    return (error.at, "{error.mistake.name}")
+    return (error.at, error.mistake)
   }
 
   none
@@ -115,14 +115,14 @@ test "any takes and gives are either accepted or refused" (
   takes: Int,
   gives: Int,
 ) {
-  expected: (Size, Text)? = if takes < 0 or gives < 0 {
-    (Size(Int(is_called)), "negative_count")
+  expected: (Size, Mistake)? = if takes < 0 or gives < 0 {
+    (Size(Int(is_called)), :negative_count)
   } else if is_called and takes > 0 {
-    (0, "stack_underflow")
+    (0, :stack_underflow)
   } else if is_called and gives > limit {
-    (0, "stack_too_deep")
+    (0, :stack_too_deep)
   } else if takes > limit {
-    (1, "stack_too_deep")
+    (1, :stack_too_deep)
   } else {
     none
   }

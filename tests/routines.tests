@@ -244,7 +244,7 @@ test "a routine with a negative count can't be begun, and the script goes on wit
   (takes, gives) = each((-1, 0), (0, Int.min_value()))
   var (code, f) = builder_with_routine(takes, gives)
   code.emit([:push(1)])
-  expect code.begin(f) fails BuildError { at: 1, .. }
+  expect code.begin(f) fails BuildError { at: 1, mistake: :negative_count }
 
   program = code.finish()
   var memory = program.new_memory()
@@ -255,6 +255,6 @@ test "a call to a routine with a negative count is a call to one that was never 
   (takes, gives) = each((-1, 0), (0, Int.min_value()))
   var (code, f) = builder_with_routine(takes, gives)
   code.emit([:call(f)])
-  expect code.begin(f) fails BuildError { at: 1, .. }
+  expect code.begin(f) fails BuildError { at: 1, mistake: :negative_count }
   expect code.finish() fails BuildError { at: 0, mistake: :routine_not_begun }
 }
