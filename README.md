@@ -196,9 +196,9 @@ program = code.finish()
 A part's *depth* is the most values that any of its paths has on its stack, arguments included. **`finish` refuses a script whose parts' depths add up to more than 10,000,000,** however large a `takes` or `gives` is. The mistake is `stack_too_deep`, at the first instruction of the part that takes the total over. If the script has another mistake too, either may be named.
 
 ## The catalog
-The catalog has about 300 fused instructions, which are listed in core/opcode.stet. They cover:
+The catalog has about 330 fused instructions, which are listed in core/opcode.stet. They cover:
 - Any one operation, with the sources that it reads and the store of its result.
-- Common expressions and pairs of statements, such as `xs[i * n + k]` or `h = (h * 31 + xs[i]) % m`.
+- Common expressions and pairs of statements, such as `xs[i * n + k]` or `h = (h * 31 + xs[i]) % m`, whichever sources they read.
 - Jumps on those, such as `xs[j] > xs[j + 1]`.
 - The end of a loop: its last statement, its step and the jump back.
 - The common kinds of short `if` with no `else`, such as `if f[3] > 50 and f[7] < 20 { score = score + 5 }`.
@@ -283,6 +283,7 @@ These are compared with a plain stack machine (tests/model.tests):
 The scripts are random phrases that jump anywhere, random nested `if` statements and loops with up to 300 variables and arrays, both of those as routines that call each other, the benchmark's, and some made for each fused instruction, with each mix of branches that a short `if` can have. Also:
 - `saved` is exactly what a separate search finds, which tries every start and end, and shares only the fused instructions' names with the package (tests/wording.tests).
 - One more place that a jump can land on never raises `saved`. Each position is tried, in random scripts and in a hundred that are like each fused instruction (tests/landings.tests, core/machine.tests).
+- Each example under The catalog is one site, with variables, sizes or constants as its sources (tests/examples.tests).
 - Every arm of the dispatch loop calls just the steps in its name (core/spelling.tests).
 - The two whole programs on this page print what their comments say, and the first stops an endless script (test/readme.sh).
 - Programs of a million instructions, 125,000 routines, 500,000 open calls or stacks at the limit give answers that were worked out without the machine (test/large.stet).

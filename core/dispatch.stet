@@ -227,6 +227,8 @@ inline fn execute(
         .end(edit cells)
       :mul_then_get_add =>
         op.mul(cells).then(edit cells).get(cells, arrays).add(cells).end(edit cells)
+      :mul_then_get_add_rem =>
+        op.mul(cells).then(edit cells).get(cells, arrays).add(cells).rem(cells).end(edit cells)
       :mul_then_get_add_remk =>
         op.mul(cells).then(edit cells).get(cells, arrays).add(cells).remk(cells).end(edit cells)
       :mul_add_then_get_set =>

@@ -172,6 +172,7 @@ pub type Opcode =
   | get_cmpk_then_get_cmpk_band
   | get_cmpk_then_get_cmpk_bor
   | mul_then_get_add
+  | mul_then_get_add_rem
   | mul_then_get_add_remk
   | mul_add_then_get_set
   | shl_then_shr_bxor
