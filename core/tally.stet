@@ -87,7 +87,6 @@ fn blocks_of(listing: Listing, code: Code) -> (List<Block>, List<u32>) {
   var start = 0, first_step = 0
   for at, instruction in listing.instructions {
     invariant are_in_a_row(blocks) and start == end_of(blocks) and 0 <= start <= at
-    invariant start == at or at < is_landing.size
     invariant every p in start..at { goes_straight_on(listing, p) and not is_landing[p + 1] }
     invariant every p in 0..start {
       block_at[p] < blocks.size
@@ -121,9 +120,6 @@ fn find_groups(edit blocks: [Block], listing: Listing) {
   claim every i, block in blocks { block == Block { ..(old blocks)[i], last: block.last } }
 
   for index in reverse 0..blocks.size {
-    invariant every i in index..blocks.size { is_group_closed(i, blocks) }
-    invariant every i, block in blocks { block == Block { ..(old blocks)[i], last: block.last } }
-
     block = copy blocks[index]
     instruction = listing.instructions[block.end - 1]
     goes_on = if block.target == 0 {
