@@ -1,7 +1,7 @@
 # Notes
 
 ## Open questions
-None.
+- Does "one more place that a jump can land on" cover moving the label of a jump that can be reached, but was never taken? Rule 4 says no. That's another script, and it can save more, since the jump may become a short `if`.
 
 ## Rules that must always hold
 1. A fused program gives the same results as the original: the same stack, variables and arrays. That's on any input, however often an `if` was entered in the trial, and so is rule 2.

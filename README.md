@@ -230,9 +230,9 @@ bench/host.stet is a host that compiles scripts, gives each a trial of two or th
 
 | Load | Time | Peak memory |
 |-|-:|-:|
-| Ten loop scripts, each for some hundreds of millions of instructions | 1.26 s | 5 MB |
-| A script of 20 rules, on five million records | 0.57 s | 1 MB |
-| 1,000 scripts of 1,000 instructions, each run 100 times and then kept | 1.63 s, of which the trials take 1.43 s | 24 MB |
+| Ten loop scripts, each for some hundreds of millions of instructions | 1.24 s | 5 MB |
+| A script of 20 rules, on five million records | 0.60 s | 1 MB |
+| 1,000 scripts of 1,000 instructions, each run 100 times and then kept | 1.91 s, of which the trials take 1.70 s | 24 MB |
 
 bench/main.stet compares programs before and after fusing:
 
