@@ -1,6 +1,6 @@
 # fusevm
 
-A stack machine for integer and array programs, to embed in a Stet program. You build a script by calls and give it a trial run. The package counts what ran, and replaces common sequences with fused instructions that each take one dispatch. You get a faster program with the same behavior, and a count of the dispatches saved.
+A stack machine for integer and array programs, to embed in a Stet program. You build a script by calls, as there's no text format, and give it a trial run. The package counts what ran, and replaces common sequences with fused instructions that each take one dispatch. You get a faster program with the same behavior, and a count of the dispatches saved.
 
 Add it with `stet add PATH/TO/fusevm vm/fusevm`, and then:
 
@@ -114,7 +114,7 @@ A stop may come about 10 ms late, so allow at least 50 ms, and it's logged to st
 | `builder.finish()` | Closes the last part, and returns a `Program`. Fails with `BuildError { at, mistake }` |
 | `program.new_memory()` | Variables that are 0 and arrays that are empty. Read or assign `memory.variable(v)` and `memory.array(a)` |
 | `program.run(edit memory, max_jumps, max_stack)` | Returns what's left on the stack. Fails with `Fault { at, reason, calls, operands }`. Jumps have no limit unless you give one, and `max_stack` is 1,000,000 |
-| `Trial.new(program)`, `trial.run(…)` | Runs in the same way, and adds to `trial.counts`, which has a count for each instruction |
+| `Trial.new(program)`, `trial.run(…)` | Runs in the same way, and adds to `trial.counts`, which has a count for each instruction. A trial of a fused program starts again from the original instructions |
 | `trial.dispatches()` | The sum of the counts. It takes longer for a larger program, so ask after a batch of short runs, and not after each |
 | `trial.hottest_sequences(size)` | The sequences of that size that ran and that no jump lands inside, most frequent first. The size must be 1 or more |
 | `trial.fuse()` | Returns the fused `program`, its `sites`, and the dispatches `saved` out of the trial's `dispatches` |
@@ -193,7 +193,7 @@ program = code.finish()
 | `negative_count` | `begin` of a routine whose `takes` or `gives` is negative. The routine then counts as never begun |
 | `unknown_routine`, `unknown_local` | The name is another builder's |
 
-A part's *depth* is the most values that any of its paths has on its stack, arguments included. **`finish` refuses a script whose parts' depths add up to more than 10,000,000,** however large a `takes` or `gives` is. The mistake is `stack_too_deep`, at the first instruction of the part that takes the total over. If the script has another mistake too, either may be named.
+A part's *depth* is the most values that any of its paths has on its stack, arguments included. **`finish` refuses a script whose parts' depths add up to more than 10,000,000,** however large a `takes` or `gives` is. The mistake is `stack_too_deep`, at the first instruction of the part that takes the total over. If the script has another mistake too, either may be named. You can't set another limit, or ask for a script's total.
 
 ## The catalog
 The catalog has about 330 fused instructions, which are listed in core/opcode.stet. They cover:
@@ -242,9 +242,9 @@ bench/main.stet compares programs before and after fusing:
 | Insertion sort of 12,000 | 724 million | 109 million | 0.73 s | 0.20 s |
 | Square of a 300 × 300 matrix | 596 million | 81 million | 0.61 s | 0.19 s |
 
-A trial runs fused too, so it's usually quicker than an unfused run. A script of a million instructions takes about 50 ms to build and 50 ms to fuse. Reuse one `Memory` for many runs, and a run allocates nothing but the stack or the fault that it returns, unless its calls go deeper than any before.
+A trial runs fused too, so it's usually quicker than an unfused run. A script of a million instructions takes about 50 ms to build and 50 ms to fuse. A `Memory` keeps its room between runs. Reuse one, and a run allocates nothing but the stack or the fault that it returns, unless its calls go deeper than any before.
 
-A call and its `leave` take about 9 ns. A short helper with 40 callers takes 6 ns as copies, 14 ns as a routine, and 31 ns by testing a number to find the way back. A call takes longer with more arguments, results or locals of its own. If its routine is already open, it also saves that earlier call's waiting values. Nothing else in the program adds to its time. A recursion that uses up the default `max_stack` needs about 25 MB.
+A call and its `leave` take about 9 ns. A short helper with 40 callers takes 6 ns as copies, 14 ns as a routine, and 31 ns by testing a number to find the way back. A call takes longer with more arguments, results or locals of its own. If its routine is already open, it also saves that earlier call's waiting values. Nothing else in the program adds to its time. A recursion that uses up the default `max_stack` needs about 25 MB, so a far higher limit won't protect you from an endless one.
 
 Every run takes time to set up its program's distinct constants, its array sizes and room for each part's locals and deepest stack, however little of the program it reaches. That's about 0.4 ms for half a million of them. At the limit on depths, it's about 25 ms, and each program and each memory that has run it keeps up to 80 MB.
 
