@@ -275,13 +275,13 @@ The proofs don't rule out a panic. Three more things are only tested, and severa
 | Counts | A trial counts each entry to a *block*, a stretch of code that no jump or call enters or leaves partway. From those, each instruction's count is right, even if a fault cut its block short. `dispatches` is the sum of the counts. `saved` is the sum for the instructions in sites, apart from each site's first | That each entry and each fault is recorded, and that the counts are updated after every run. That a fused program really takes `saved` fewer dispatches |
 
 ### Only tested
-These are compared with a plain stack machine (tests/model.tests):
+These are compared with a plain stack machine (tests/support/model.tests):
 - A program, fused or not, leaves the right stack, variables and arrays, or fails at the right original instruction for the right reason, with the right `calls` and `operands`. So does one that's tried and fused a second time.
 - A trial's counts and `hottest_sequences` are right, and `saved` is the number of dispatches that really go away. A loop's test counts as a dispatch, though the jump back usually reaches it by a shortcut.
 - A bad script is refused or fails, and doesn't panic.
 
 The scripts are random phrases that jump anywhere, random nested `if` statements and loops with up to 300 variables and arrays, both of those as routines that call each other, the benchmark's, and some made for each fused instruction, with each mix of branches that a short `if` can have. Also:
-- `saved` is exactly what a separate search finds, which tries every start and end, and shares only the fused instructions' names with the package (tests/wording.tests).
+- `saved` is exactly what a separate search finds, which tries every start and end, and shares only the fused instructions' names with the package (tests/support/wording.tests).
 - One more place that a jump can land on never raises `saved`. Each position is tried, in random scripts and in a hundred that are like each fused instruction (tests/landings.tests, core/machine.tests).
 - Each example under The catalog is one site, with variables, sizes or constants as its sources (tests/examples.tests).
 - Every arm of the dispatch loop calls just the steps in its name (core/spelling.tests).

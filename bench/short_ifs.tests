@@ -1,7 +1,7 @@
 import fusevm { Trial }
 import ../core/watching { watch }
-import ../tests/model { State }
-import ../tests/scripts
+import ../tests/support/model { State }
+import ../tests/support/runner
 
 test "each form's statement becomes one dispatch of its opcode, and is entered as its depths say" {
   copies = each(1, 3)
@@ -13,7 +13,7 @@ test "each form's statement becomes one dispatch of its opcode, and is entered a
 
     program = script.build()
     var trial = Trial.new(program)
-    _ = scripts.outcome_of(program, state, (edit memory) => trial.run(edit memory))
+    _ = runner.outcome_of(program, state, (edit memory) => trial.run(edit memory))
     fused = trial.fuse()
     (_, dispatches) = watch(fused.program, state, 100)
     expect dispatches.count(dispatch => dispatch == (form.opcode, 3)) == copies

@@ -1,5 +1,6 @@
 import random
-import ../tests/scripts
+import ../tests/support/random_phrases { random_script, random_states }
+import ../tests/support/runner
 import ./instruction { Instruction, Label, Variable }
 import ./matching { pattern }
 import ./translation { translate }
@@ -74,8 +75,8 @@ fn fewest_dispatches(steps: [Step], landings: [Size], counts: [Size]) -> Int {
 test "no way to cut a script into opcodes leaves fewer dispatches" (seed: u32) {
   var rng = random.new(seed)
   for _ in 0..5 {
-    script = scripts.random_script(edit rng, rng.below(16))
-    trial = scripts.try_out(script, scripts.random_states(edit rng, 5), 30)
+    script = random_script(edit rng, rng.below(16))
+    trial = runner.try_out(script, random_states(edit rng, 5), 30)
     fused = trial.fuse()
     steps = translate(fused.program.original().0.value).steps
 

@@ -3,8 +3,11 @@
 import random { Rng }
 import ../tests/choosing { expect_best_sites }
 import ../tests/landings { helpful_landings }
-import ../tests/model { Script, State }
-import ../tests/scripts
+import ../tests/support/model { Script, State }
+import ../tests/support/random_phrases {
+  number, pick, random_instruction, random_source, random_state, random_states,
+}
+import ../tests/support/runner
 import ./instruction { Array, Instruction, Label, Variable }
 import ./matching { Word, pattern }
 import ./opcode { Opcode }
@@ -17,10 +20,10 @@ fn variable(edit rng: Rng) -> Variable { Variable(rng.below(3)) }
 
 // Returns what follows a step's x, which is its y, if that comes second, and then its instructions.
 fn rest_of_step(edit rng: Rng, single: Opcode) -> List<Instruction> {
-  (source, loaded) = (scripts.random_source(edit rng), Instruction.load(variable(edit rng)))
-  constant = Instruction.push(scripts.number(edit rng, 0.3))
-  comparison = scripts.random_instruction(edit rng, 'c', end)
-  branch = scripts.random_instruction(edit rng, 'b', end)
+  (source, loaded) = (random_source(edit rng), Instruction.load(variable(edit rng)))
+  constant = Instruction.push(number(edit rng, 0.3))
+  comparison = random_instruction(edit rng, 'c', end)
+  branch = random_instruction(edit rng, 'b', end)
   array = Array(rng.below(2))
   match single {
     :move => []
@@ -75,7 +78,7 @@ fn script_for(edit rng: Rng, words: [Word]) -> Script {
       if single is :rsub | :set { instructions.extend([:push(0), :shift_left]) }
     }
 
-    if single is :rsub | :set { instructions.insert(start, scripts.random_source(edit rng)) }
+    if single is :rsub | :set { instructions.insert(start, random_source(edit rng)) }
     instructions.append(rest_of_step(edit rng, single))
     if single is :inc | :acc {
       changed = Instruction.load(variable(edit rng))
@@ -109,8 +112,8 @@ test "each opcode is chosen for its pattern, and does what the plain machine doe
     var uses = 0
     for _ in 0..100 {
       script = script_for(edit rng, pattern(opcode))
-      states = List.filled_by(12, index => scripts.random_state(edit rng, F64(index % 3) * 0.2))
-      trial = scripts.try_out(script, states, 3)
+      states = List.filled_by(12, index => random_state(edit rng, F64(index % 3) * 0.2))
+      trial = runner.try_out(script, states, 3)
       fused = trial.fuse()
       program = fused.program
       if not program.executable.code.steps.any(step => step.opcode == opcode) { continue }
@@ -119,8 +122,8 @@ test "each opcode is chosen for its pattern, and does what the plain machine doe
       for state in states {
         max_jumps = rng.below(4)
         (expected, counts) = model.run(script, state, max_jumps)
-        expect scripts.run(program, state, max_jumps) == expected
-        expect scripts.try_out(script, [state], max_jumps).counts.map(count => Int(count)) == counts
+        expect runner.run(program, state, max_jumps) == expected
+        expect runner.try_out(script, [state], max_jumps).counts.map(count => Int(count)) == counts
       }
 
       uses += 1
@@ -143,9 +146,9 @@ fn with_other_operands(edit rng: Rng, script: Script) -> Script {
       continue
     }
 
-    var operand: List<Instruction> = [scripts.random_source(edit rng)]
-    for _ in 0..scripts.pick(edit rng, [0, 1, 1, 2]) {
-      single = scripts.pick(edit rng, [Opcode.get, :get, :add, :add, :cmp])
+    var operand: List<Instruction> = [random_source(edit rng)]
+    for _ in 0..pick(edit rng, [0, 1, 1, 2]) {
+      single = pick(edit rng, [Opcode.get, :get, :add, :add, :cmp])
       operand.append(rest_of_step(edit rng, single))
     }
 
@@ -166,7 +169,7 @@ test "one more landing never makes a script that's like an opcode's pattern save
       script = with_other_operands(edit rng, script_for(edit rng, pattern(opcode)))
 
       // The run that gets furthest is the likeliest to enter an `if`.
-      states = scripts.random_states(edit rng, 4)
+      states = random_states(edit rng, 4)
       state = states.max_by(state => model.run(script, state, 1).1.sum()) else panic("it has four")
       if helpful_landings(script, [state]) != [] { open_to_a_landing.push_unique(opcode) }
     }
@@ -179,7 +182,7 @@ test "one more landing never makes a script that's like an opcode's pattern save
 fn lopsided_work(edit rng: Rng, script: Script, states: [State]) -> List<State> {
   var work = List<State>()
   for _, alike in states.group_by(state => model.run(script, state, 3).1.sum()) {
-    work.grow_by(scripts.pick(edit rng, [1, 1, 25, 25]), alike[0])
+    work.grow_by(pick(edit rng, [1, 1, 25, 25]), alike[0])
   }
 
   work
@@ -197,9 +200,9 @@ test "a short if does what the plain machine does, whichever of its conditions a
     var mixes = Set<List<Bool>>(), uses = 0
     for _ in 0..2000 {
       script = script_for(edit rng, words)
-      states = List.filled_by(12, index => scripts.random_state(edit rng, F64(index % 3) * 0.2))
+      states = List.filled_by(12, index => random_state(edit rng, F64(index % 3) * 0.2))
       work = lopsided_work(edit rng, script, states)
-      trial = scripts.try_out(script, work, 3)
+      trial = runner.try_out(script, work, 3)
       fused = trial.fuse()
       steps = fused.program.executable.code.steps
       if steps[0].opcode != opcode { continue }
@@ -209,7 +212,7 @@ test "a short if does what the plain machine does, whichever of its conditions a
       expect_best_sites(script, trial)
       for state in states {
         for max_jumps in [0, 1] {
-          expect scripts.run(fused.program, state, max_jumps)
+          expect runner.run(fused.program, state, max_jumps)
             == model.run(script, state, max_jumps).0
         }
       }

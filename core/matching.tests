@@ -1,6 +1,6 @@
 // The search's proofs take the tables as saying what fits, so this checks every bit of them.
 
-import ../tests/wording
+import ../tests/support/wording
 
 fn is_in(opcodes: Opcodes, index: Size) -> Bool { (opcodes[index / 64] >> (index % 64)) & 1 == 1 }
 

@@ -1,17 +1,18 @@
 import random
-import ../tests/model
-import ../tests/scripts
+import ../tests/support/model
+import ../tests/support/random_phrases { random_script, random_states }
+import ../tests/support/runner
 import ./builder { Builder }
 import ./watching { expect_real_savings }
 
 test "a fused program does what the original does, on work that the trial never saw" (seed: u32) {
   var rng = random.new(seed)
   for _ in 0..20 {
-    script = scripts.random_script(edit rng, rng.below(16))
-    fused = scripts.try_out(script, scripts.random_states(edit rng, 3), 30).fuse()
-    for state in scripts.random_states(edit rng, 6) {
+    script = random_script(edit rng, rng.below(16))
+    fused = runner.try_out(script, random_states(edit rng, 3), 30).fuse()
+    for state in random_states(edit rng, 6) {
       max_jumps = rng.below(30)
-      expect scripts.run(fused.program, state, max_jumps) == model.run(script, state, max_jumps).0
+      expect runner.run(fused.program, state, max_jumps) == model.run(script, state, max_jumps).0
     }
   }
 }
@@ -19,16 +20,16 @@ test "a fused program does what the original does, on work that the trial never 
 test "the savings are the dispatches that really go away" (seed: u32) {
   var rng = random.new(seed)
   for _ in 0..10 {
-    script = scripts.random_script(edit rng, rng.below(16))
-    states = scripts.random_states(edit rng, 3)
-    fused = scripts.try_out(script, states, 30).fuse()
+    script = random_script(edit rng, rng.below(16))
+    states = random_states(edit rng, 3)
+    fused = runner.try_out(script, states, 30).fuse()
     expect_real_savings(fused, script, states, 30)
   }
 }
 
 test "a trial with no runs fuses nothing" {
   var rng = random.new(1)
-  fused = scripts.try_out(scripts.random_script(edit rng, 10), [], 0).fuse()
+  fused = runner.try_out(random_script(edit rng, 10), [], 0).fuse()
   expect fused.sites == [] and fused.dispatches == 0 and fused.saved == 0
 }
 

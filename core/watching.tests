@@ -1,7 +1,7 @@
 // Counts the dispatches that a program really takes, without a trial's tally.
 
-import ../tests/model { Outcome, Script, State }
-import ../tests/scripts
+import ../tests/support/model { Outcome, Script, State }
+import ../tests/support/runner
 import ./machine
 import ./matching { pattern }
 import ./opcode { Opcode }
@@ -20,7 +20,7 @@ pub fn watch(
 ) -> (Outcome, List<(Opcode, Int)>) {
   code = program.executable.code
   var counts = List.filled(code.steps.size, 0)
-  outcome = scripts.outcome_of(program, state, (edit memory) => {
+  outcome = runner.outcome_of(program, state, (edit memory) => {
     program.executable.run_with(edit memory, max_stack, (edit cells, edit arrays, edit calls) => {
       machine.run_counting(code, edit cells, edit arrays, edit calls, max_jumps, edit counts)
     })

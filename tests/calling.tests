@@ -1,12 +1,13 @@
-// Runs the scripts of callers.tests in every way, beside the plain machine.
+// Runs the scripts of random_calls.tests in every way, beside the plain machine.
 
 import fusevm { Reason, Trial }
 import random
 import ../core/watching { expect_real_savings }
-import ./callers { calling_sample }
+import ./support/random_calls { calling_sample }
 import ./choosing { expect_best_sites }
-import ./model
-import ./scripts { outcome_in, pick }
+import ./support/model
+import ./support/random_phrases { pick }
+import ./support/runner { outcome_in }
 
 test "a script with calls runs, counts, fuses and fuses again as a plain machine would" (
   seed: u32,
@@ -17,7 +18,7 @@ test "a script with calls runs, counts, fuses and fuses again as a plain machine
     (max_jumps, max_stack) =
       (pick(edit rng, [2, 10, 200, 200]), pick(edit rng, [4, 15, 1000, 1000]))
     script = sample.script
-    var program = scripts.build(script), memory = program.new_memory()
+    var program = runner.build(script), memory = program.new_memory()
 
     // The second trial starts from the first one's fused program, and has other work.
     for states in sample.states.chunks(3) {
@@ -53,13 +54,13 @@ test "a script with calls runs, counts, fuses and fuses again as a plain machine
 test "sites save the most that they can without hiding a routine's start or a return" (seed: u32) {
   var rng = random.new(seed)
   sample = calling_sample(edit rng, 3)
-  expect_best_sites(sample.script, scripts.try_out(sample.script, sample.states, 100))
+  expect_best_sites(sample.script, runner.try_out(sample.script, sample.states, 100))
 }
 
 test "no hot sequence runs on into a routine, or past a call" (seed: u32) {
   var rng = random.new(seed)
   sample = calling_sample(edit rng, 3)
-  for sequence in scripts.try_out(sample.script, sample.states, 100).hottest_sequences(2) {
+  for sequence in runner.try_out(sample.script, sample.states, 100).hottest_sequences(2) {
     expect sequence.words.cut(' ').0 is not "call" | "leave" | "halt"
   }
 }

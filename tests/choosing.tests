@@ -2,12 +2,13 @@
 
 import fusevm { Fusion, Instruction, Trial }
 import random
-import ./model { Script }
-import ./programs { random_sample }
-import ./scripts
-import ./wording { Wording }
+import ./support/model { Script }
+import ./support/random_statements { random_sample }
+import ./support/random_phrases { random_script, random_state, random_states, script_of }
+import ./support/runner
+import ./support/wording { Wording }
 
-// Every sequence that a Fusion does in its simplest form, in the letters of scripts.tests.
+// Every sequence that a Fusion does in its simplest form, in the letters of random_phrases.tests.
 const fusable = [
   "vs",
   "vva", "va", "vvas", "vas", "as",
@@ -71,8 +72,8 @@ test "the chosen sites hide no landing, and save at least what the simplest form
 ) {
   var rng = random.new(seed)
   for _ in 0..5 {
-    script = scripts.random_script(edit rng, rng.below(16))
-    trial = scripts.try_out(script, scripts.random_states(edit rng, 5), 30)
+    script = random_script(edit rng, rng.below(16))
+    trial = runner.try_out(script, random_states(edit rng, 5), 30)
     fused = trial.fuse()
     expect fused.dispatches - fused.saved <= fewest_dispatches(script, trial.counts)
     for site in fused.sites {
@@ -105,11 +106,11 @@ pub fn expect_best_sites(script: Script, trial: Trial) {
 test "the chosen sites save exactly the most that the catalog can" (seed: u32) {
   var rng = random.new(seed)
   for _ in 0..5 {
-    script = scripts.random_script(edit rng, rng.below(16))
-    expect_best_sites(script, scripts.try_out(script, scripts.random_states(edit rng, 5), 30))
+    script = random_script(edit rng, rng.below(16))
+    expect_best_sites(script, runner.try_out(script, random_states(edit rng, 5), 30))
 
     sample = random_sample(edit rng, 1 + rng.below(5), 5)
-    expect_best_sites(sample.script, scripts.try_out(sample.script, sample.states, 30))
+    expect_best_sites(sample.script, runner.try_out(sample.script, sample.states, 30))
   }
 }
 
@@ -117,13 +118,13 @@ test "each sequence fuses to one dispatch, and behaves as before on extreme numb
   phrase = each(fusable)
   var rng = random.new(1), whole = 0
   for _ in 0..200 {
-    script = scripts.script_of(edit rng, [phrase])
-    states = List.filled_by(8, _ => scripts.random_state(edit rng, extreme: 0.4))
-    fused = scripts.try_out(script, states, 3).fuse()
+    script = script_of(edit rng, [phrase])
+    states = List.filled_by(8, _ => random_state(edit rng, extreme: 0.4))
+    fused = runner.try_out(script, states, 3).fuse()
     whole += fused.sites.count(site => site.end - site.start >= phrase.size)
     for state in states {
       max_jumps = rng.below(3)
-      expect scripts.run(fused.program, state, max_jumps) == model.run(script, state, max_jumps).0
+      expect runner.run(fused.program, state, max_jumps) == model.run(script, state, max_jumps).0
     }
   }
 
@@ -134,8 +135,8 @@ test "each sequence fuses to one dispatch, and behaves as before on extreme numb
 test "random scripts use every fusion" {
   var rng = random.new(1), used = Set<Fusion>()
   for _ in 0..500 {
-    script = scripts.random_script(edit rng, rng.below(16))
-    fused = scripts.try_out(script, scripts.random_states(edit rng, 3), 30).fuse()
+    script = random_script(edit rng, rng.below(16))
+    fused = runner.try_out(script, random_states(edit rng, 3), 30).fuse()
     for site in fused.sites { used.add(site.fusion) }
   }
 

@@ -5,8 +5,8 @@ import random { Rng }
 import ../bench/compiler { compile }
 import ../bench/sources { Loop, field_count, field_limit }
 import ../core/watching { expect_real_savings }
-import ./model { Script, State }
-import ./scripts
+import ./support/model { Script, State }
+import ./support/runner
 
 fn flattened(compiled: compiler.Script) -> Script {
   var instructions = List<Instruction>(), places = List<Size>.filled(compiled.label_count, 0)
@@ -35,10 +35,10 @@ fn expect_as_model(compiled: compiler.Script, state: State, edit rng: Rng) {
     expect max_jumps < 40 or expected.ending is :halted(_)
 
     var trial = fusevm.Trial.new(program)
-    tried = scripts.outcome_of(program, state, (edit memory) => trial.run(edit memory, max_jumps))
+    tried = runner.outcome_of(program, state, (edit memory) => trial.run(edit memory, max_jumps))
     expect tried == expected and trial.counts.map(count => Int(count)) == counts
     fused = trial.fuse()
-    expect scripts.run(fused.program, state, max_jumps) == expected
+    expect runner.run(fused.program, state, max_jumps) == expected
     expect_real_savings(fused, script, [state], max_jumps)
   }
 }
@@ -78,7 +78,7 @@ test "a trial's counts stay right when short runs and long ones take turns" (see
   var trial = fusevm.Trial.new(program), expected = List.filled(trial.counts.size, 0)
   for _ in 0..12 {
     state = state_for(compiled, field_count, field_limit, edit rng)
-    _ = scripts.outcome_of(program, state, (edit memory) => trial.run(edit memory))
+    _ = runner.outcome_of(program, state, (edit memory) => trial.run(edit memory))
     for at, count in model.run(script, state, 1000).1 { expected[at] += count }
     expect trial.counts.map(count => Int(count)) == expected
   }

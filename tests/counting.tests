@@ -1,7 +1,8 @@
 import fusevm { Builder, Fault, Program, Sequence, Trial }
 import random
-import ./model
-import ./scripts
+import ./support/model
+import ./support/random_phrases { random_script, random_state, random_states }
+import ./support/runner
 
 fn count_down_from_3() -> Program {
   var builder = Builder.new()
@@ -47,10 +48,10 @@ test "the hottest sequences come first, and none spans the top of the loop" {
 
 test "a trial runs and counts what a plain stack machine does" (seed: u32) {
   var rng = random.new(seed)
-  script = scripts.random_script(edit rng, rng.below(16))
-  (program, state) = (scripts.build(script), scripts.random_state(edit rng))
+  script = random_script(edit rng, rng.below(16))
+  (program, state) = (runner.build(script), random_state(edit rng))
   var trial = Trial.new(program)
-  outcome = scripts.outcome_of(program, state, (edit memory) => trial.run(edit memory, 30))
+  outcome = runner.outcome_of(program, state, (edit memory) => trial.run(edit memory, 30))
   expect (outcome, trial.counts.map(count => Int(count))) == model.run(script, state, 30)
 }
 
@@ -58,11 +59,11 @@ test "a trial runs and counts what a plain stack machine does" (seed: u32) {
 test "a trial's counts are right after each of many runs" (seed: u32) {
   var rng = random.new(seed)
   for _ in 0..10 {
-    script = scripts.random_script(edit rng, rng.below(24))
-    program = scripts.build(script)
+    script = random_script(edit rng, rng.below(24))
+    program = runner.build(script)
     var trial = Trial.new(program), expected = List.filled(trial.counts.size, 0)
-    for state in scripts.random_states(edit rng, 8) {
-      _ = scripts.outcome_of(program, state, (edit memory) => trial.run(edit memory, 30))
+    for state in random_states(edit rng, 8) {
+      _ = runner.outcome_of(program, state, (edit memory) => trial.run(edit memory, 30))
       for at, count in model.run(script, state, 30).1 { expected[at] += count }
       expect trial.counts.map(count => Int(count)) == expected
       expect trial.dispatches() == expected.sum()
@@ -73,8 +74,8 @@ test "a trial's counts are right after each of many runs" (seed: u32) {
 // A sequence that no jump lands inside has run as often as the rarest of its instructions.
 test "the hottest sequences are those that a plain stack machine ran" (seed: u32) {
   var rng = random.new(seed), expected = Map<Text, Int>()
-  script = scripts.random_script(edit rng, rng.below(24))
-  (state, size) = (scripts.random_state(edit rng), 1 + rng.below(5))
+  script = random_script(edit rng, rng.below(24))
+  (state, size) = (random_state(edit rng), 1 + rng.below(5))
   (_, counts) = model.run(script, state, 30)
   words = script.instructions.map(instruction => instruction.word) + ["halt"]
   for end in size..=words.size {
@@ -84,7 +85,7 @@ test "the hottest sequences are those that a plain stack machine ran" (seed: u32
     }
   }
 
-  found = scripts.try_out(script, [state], 30).hottest_sequences(size)
+  found = runner.try_out(script, [state], 30).hottest_sequences(size)
   expect Map.of(found, sequence => (sequence.words, sequence.runs)) == expected
   expect found.size == expected.size and found.map(sequence => -sequence.runs).is_sorted()
 }

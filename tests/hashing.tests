@@ -1,8 +1,8 @@
 // README.md's `h = (h * 31 + xs[i]) % m`.
 
 import fusevm { Array, Fault, Fused, Instruction, Variable }
-import ./model { Script, State }
-import ./scripts
+import ./support/model { Script, State }
+import ./support/runner
 
 const h = Variable(0)
 const i = Variable(1)
@@ -16,7 +16,7 @@ fn state_of(h_value: Int, m_value: Int) -> State {
 fn fused_with(modulus: Instruction) -> Fused {
   var instructions: List<Instruction> = [:load(h), :push(31), :multiply, :load(i), :get(xs), :add]
   instructions.extend([modulus, :remainder, :store(h)])
-  scripts.try_out(Script { instructions, places: [] }, [state_of(5, 100)], 0).fuse()
+  runner.try_out(Script { instructions, places: [] }, [state_of(5, 100)], 0).fuse()
 }
 
 test "the hash is one site if m is a variable or a size" {
@@ -27,10 +27,10 @@ test "the hash is one site if m is a variable or a size" {
 
 test "the fused hash keeps its sign, and fails at its remainder if m is 0" {
   program = fused_with(:load(m)).program
-  expect scripts.run(program, state_of(5, 100), 0).state == state_of(65, 100)
-  expect scripts.run(program, state_of(-5, 100), 0).state == state_of(-45, 100)
+  expect runner.run(program, state_of(5, 100), 0).state == state_of(65, 100)
+  expect runner.run(program, state_of(-5, 100), 0).state == state_of(-45, 100)
 
-  outcome = scripts.run(program, state_of(5, 0), 0)
+  outcome = runner.run(program, state_of(5, 0), 0)
   expect outcome.ending == :failed(Fault { at: 7, reason: :division_by_zero, operands: [165, 0] })
   expect outcome.state == state_of(5, 0)
 }

@@ -2,9 +2,10 @@
 
 import fusevm { Array, Fault, Fused, Instruction, Label, Variable }
 import random
-import ./model { Script, State }
-import ./programs { random_sample }
-import ./scripts
+import ./support/model { Script, State }
+import ./support/random_statements { random_sample }
+import ./support/random_phrases { random_script, random_states }
+import ./support/runner
 
 // Ends the script with a jump that never runs, and that lands on this position. One that lands on 0
 // rules nothing out.
@@ -15,7 +16,7 @@ fn fused_with_landing(script: Script, at: Size, states: [State]) -> Fused {
     places: script.places + [at],
   }
 
-  scripts.try_out(landed, states, 10).fuse()
+  runner.try_out(landed, states, 10).fuse()
 }
 
 // Returns the positions at which one more landing makes the script save more.
@@ -28,8 +29,8 @@ pub fn helpful_landings(script: Script, states: [State]) -> List<Size> {
 
 test "one more landing never makes a random script save more" (seed: u32) {
   var rng = random.new(seed)
-  script = scripts.random_script(edit rng, rng.below(12))
-  expect helpful_landings(script, scripts.random_states(edit rng, 3)) == []
+  script = random_script(edit rng, rng.below(12))
+  expect helpful_landings(script, random_states(edit rng, 3)) == []
 
   sample = random_sample(edit rng, 1 + rng.below(3), 3)
   expect helpful_landings(sample.script, sample.states) == []
@@ -65,8 +66,8 @@ test "a difference of two items saves as much without a landing on its subtract"
   expect whole.dispatches == 9 and whole.saved >= split.saved
 
   for program in [split.program, whole.program] {
-    expect scripts.run(program, state, 0).state.variables[Int(v)] == 14
-    expect scripts.run(program, state_of([Int.min_value(), 3]), 0).ending
+    expect runner.run(program, state, 0).state.variables[Int(v)] == 14
+    expect runner.run(program, state_of([Int.min_value(), 3]), 0).ending
       == :failed(Fault { at: 4, reason: :overflow, operands: [Int.min_value(), 3] })
   }
 }
@@ -79,10 +80,10 @@ test "a loop over differences takes four dispatches a pass" {
   script = script_of(instructions, [0, instructions.size])
   state = state_of(List.filled(1000, 10), List.filled(1000, 3))
 
-  fused = scripts.try_out(script, [state], 1001).fuse()
+  fused = runner.try_out(script, [state], 1001).fuse()
   expect fused.dispatches == 19_005 and fused.saved >= 15_003
-  for program in [scripts.build(script), fused.program] {
-    expect scripts.run(program, state, 1001).state.variables[Int(v)] == 14_000
+  for program in [runner.build(script), fused.program] {
+    expect runner.run(program, state, 1001).state.variables[Int(v)] == 14_000
   }
 }
 
@@ -95,7 +96,7 @@ test "two sets save as much without a landing on the first" {
   expect whole.dispatches == 11 and whole.saved >= split.saved
 
   for program in [split.program, whole.program] {
-    expect scripts.run(program, state, 0).state.arrays[Int(ys)] == [5, 7]
+    expect runner.run(program, state, 0).state.arrays[Int(ys)] == [5, 7]
   }
 }
 

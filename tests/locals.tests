@@ -1,8 +1,8 @@
 import fusevm { Builder, Local, Trial }
 import random
-import ./model { Script, State }
-import ./programs { random_sample }
-import ./scripts
+import ./support/model { Script, State }
+import ./support/random_statements { random_sample }
+import ./support/runner
 
 test "a local starts at 0 on each run, and isn't in memory" {
   var code = Builder.new()
@@ -32,15 +32,15 @@ test "locals run and fuse as variables do" (seed: u32) {
     sample = random_sample(edit rng, 1 + rng.below(8), 3)
     states = sample.states.map(state => State { ..state, variables: state.variables.map(_ => 0) })
     script = on_locals(sample.script)
-    fused = scripts.try_out(script, states, 100).fuse()
-    expect fused.sites == scripts.try_out(sample.script, states, 100).fuse().sites
+    fused = runner.try_out(script, states, 100).fuse()
+    expect fused.sites == runner.try_out(sample.script, states, 100).fuse().sites
 
     var again = Trial.new(fused.program)
     for state in states {
       (expected, _) = model.run(script, state, 100)
-      expect scripts.run(scripts.build(script), state, 100) == expected
-      expect scripts.run(fused.program, state, 100) == expected
-      expect scripts.outcome_of(fused.program, state, (edit memory) => again.run(edit memory, 100))
+      expect runner.run(runner.build(script), state, 100) == expected
+      expect runner.run(fused.program, state, 100) == expected
+      expect runner.outcome_of(fused.program, state, (edit memory) => again.run(edit memory, 100))
         == expected
     }
   }

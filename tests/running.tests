@@ -1,28 +1,29 @@
 import fusevm { Reason, Trial }
 import random
-import ./model
-import ./scripts
+import ./support/model
+import ./support/random_phrases { random_script, random_state, random_states }
+import ./support/runner
 
 test "the machine does what a plain stack machine does" (seed: u32) {
   var rng = random.new(seed)
   for _ in 0..20 {
-    script = scripts.random_script(edit rng, rng.below(16))
-    (state, max_jumps) = (scripts.random_state(edit rng), rng.below(30))
+    script = random_script(edit rng, rng.below(16))
+    (state, max_jumps) = (random_state(edit rng), rng.below(30))
     (expected, _) = model.run(script, state, max_jumps)
-    expect scripts.run(scripts.build(script), state, max_jumps) == expected
+    expect runner.run(runner.build(script), state, max_jumps) == expected
   }
 }
 
 test "one memory serves many runs, fused or not, while the host resizes its arrays" (seed: u32) {
   var rng = random.new(seed)
-  script = scripts.random_script(edit rng, rng.below(16))
-  var program = scripts.build(script)
+  script = random_script(edit rng, rng.below(16))
+  var program = runner.build(script)
   var trial = Trial.new(program), memory = program.new_memory()
-  for state in scripts.random_states(edit rng, 8) {
+  for state in random_states(edit rng, 8) {
     (expected, _) = model.run(script, state, 30)
-    expect scripts.outcome_in(edit memory, state, (edit used) => program.run(edit used, 30))
+    expect runner.outcome_in(edit memory, state, (edit used) => program.run(edit used, 30))
       == expected
-    expect scripts.outcome_in(edit memory, state, (edit used) => trial.run(edit used, 30))
+    expect runner.outcome_in(edit memory, state, (edit used) => trial.run(edit used, 30))
       == expected
     program = trial.fuse().program
   }
@@ -31,8 +32,8 @@ test "one memory serves many runs, fused or not, while the host resizes its arra
 test "random scripts end in every way, and often by halting" {
   var rng = random.new(1), reasons = Set<Reason>(), halts = 0
   for _ in 0..1000 {
-    script = scripts.random_script(edit rng, rng.below(16))
-    match model.run(script, scripts.random_state(edit rng), 30).0.ending {
+    script = random_script(edit rng, rng.below(16))
+    match model.run(script, random_state(edit rng), 30).0.ending {
       :halted(_) => halts += 1
       :failed(fault) => reasons.add(fault.reason)
     }
@@ -48,19 +49,19 @@ test "a broken script is refused, or else runs and fuses as a plain stack machin
 ) {
   var rng = random.new(seed)
   for _ in 0..20 {
-    var script = scripts.random_script(edit rng, 1 + rng.below(6))
+    var script = random_script(edit rng, 1 + rng.below(6))
     size = script.instructions.size
     script.instructions.swap(rng.below(size), rng.below(size))
     for edit place in script.places { place = rng.below(size + 1) }
-    _ = scripts.build(script) catch error {
+    _ = runner.build(script) catch error {
       expect error.mistake is :stack_underflow | :uneven_stack
       continue
     }
 
-    states = scripts.random_states(edit rng, 2)
-    fused = scripts.try_out(script, states, 30).fuse()
+    states = random_states(edit rng, 2)
+    fused = runner.try_out(script, states, 30).fuse()
     for state in states {
-      expect scripts.run(fused.program, state, 30) == model.run(script, state, 30).0
+      expect runner.run(fused.program, state, 30) == model.run(script, state, 30).0
     }
   }
 }

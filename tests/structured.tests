@@ -1,12 +1,13 @@
-// Runs the scripts of programs.tests in every way, beside the plain machine.
+// Runs the scripts of random_statements.tests in every way, beside the plain machine.
 
 import fusevm { Reason, Trial }
 import random
 import ../core/opcode { Opcode }
 import ../core/watching { expect_real_savings, watch }
-import ./model
-import ./programs { random_sample }
-import ./scripts
+import ./support/model
+import ./support/random_statements { random_sample }
+import ./support/random_phrases { pick }
+import ./support/runner
 
 test "a structured script runs, counts, fuses and fuses again as a plain machine would" (
   seed: u32,
@@ -14,8 +15,8 @@ test "a structured script runs, counts, fuses and fuses again as a plain machine
   var rng = random.new(seed)
   for _ in 0..10 {
     sample = random_sample(edit rng, 1 + rng.below(8), 6)
-    (script, max_jumps) = (sample.script, scripts.pick(edit rng, [0, 1, 3, 10, 100, 100]))
-    var program = scripts.build(script)
+    (script, max_jumps) = (sample.script, pick(edit rng, [0, 1, 3, 10, 100, 100]))
+    var program = runner.build(script)
 
     // The second trial starts from the first one's fused program, and has other work.
     for states in sample.states.chunks(3) {
@@ -24,9 +25,9 @@ test "a structured script runs, counts, fuses and fuses again as a plain machine
         (expected, runs) = model.run(script, state, max_jumps)
         for at, count in runs { counts[at] += count }
         tried =
-          scripts.outcome_of(program, state, (edit memory) => trial.run(edit memory, max_jumps))
+          runner.outcome_of(program, state, (edit memory) => trial.run(edit memory, max_jumps))
         expect tried == expected and trial.counts.map(count => Int(count)) == counts
-        expect scripts.run(program, state, max_jumps) == expected
+        expect runner.run(program, state, max_jumps) == expected
       }
 
       fused = trial.fuse()
@@ -34,7 +35,7 @@ test "a structured script runs, counts, fuses and fuses again as a plain machine
       program = fused.program
       for state in sample.states {
         limit = rng.below(60)
-        expect scripts.run(program, state, limit) == model.run(script, state, limit).0
+        expect runner.run(program, state, limit) == model.run(script, state, limit).0
       }
     }
   }
@@ -45,7 +46,7 @@ test "structured scripts end in every way, and often run short ifs and loops tha
   var halts = 0, short_ifs = 0, loop_ends = 0
   for _ in 0..1000 {
     sample = random_sample(edit rng, 1 + rng.below(8), 1)
-    fused = scripts.try_out(sample.script, sample.states, 100).fuse()
+    fused = runner.try_out(sample.script, sample.states, 100).fuse()
     (outcome, dispatches) = watch(fused.program, sample.states[0], 100)
     match outcome.ending {
       :halted(_) => halts += 1

@@ -5,7 +5,7 @@
 import fusevm { Array, Instruction, Label, Variable }
 import random { Rng }
 import ./model { Script, State }
-import ./scripts { pick, wide_number }
+import ./random_phrases { pick, random_instruction, wide_number }
 
 // A script, with some states to run it on.
 pub data Sample { script: Script, states: List<State> }
@@ -124,10 +124,10 @@ fn Writer.conditions(edit self) -> Label {
     if @rng.chance(0.8) { @operand() } else { @expression(1) }
     if @rng.chance(0.9) {
       @operand()
-      @emit([scripts.random_instruction(edit @rng, 'c', skip)])
+      @emit([random_instruction(edit @rng, 'c', skip)])
     }
 
-    @emit([scripts.random_instruction(edit @rng, 'b', skip)])
+    @emit([random_instruction(edit @rng, 'b', skip)])
   }
 
   skip
@@ -161,7 +161,7 @@ fn Writer.expression(edit self, depth: Size) {
   if @rng.chance(0.03) { @emit([:dup]) } else { @expression(@rng.below(depth)) }
   if @rng.chance(0.03) { @emit([:swap]) }
   letter = pick(edit @rng, "+++**aaaac".bytes)
-  @emit([scripts.random_instruction(edit @rng, letter, Label(0))])
+  @emit([random_instruction(edit @rng, letter, Label(0))])
 }
 
 // Most are inside an array.

@@ -1,8 +1,8 @@
-// Makes random scripts, and runs them on the real machine.
+// Makes random scripts out of short phrases, whose jumps land anywhere, and states to run them on.
 
-import fusevm { Array, Builder, Instruction, Label, Memory, Program, Routine, Trial, Variable }
+import fusevm { Array, Instruction, Label, Variable }
 import random { Rng }
-import ./model { Ending, Outcome, Script, State }
+import ./model { Script, State }
 
 // With so few of each, a script's instructions often name the same one.
 const variable_count = 3
@@ -141,71 +141,4 @@ pub fn random_state(edit rng: Rng, extreme: F64 = rarely) -> State {
 
 pub fn random_states(edit rng: Rng, count: Size) -> List<State> {
   List.filled_by(count, _ => random_state(edit rng))
-}
-
-pub fn build(script: Script) -> Program {
-  var builder = Builder.new()
-  for _ in 0..script.variable_count { _ = builder.variable() }
-  for _ in 0..script.array_count { _ = builder.array() }
-  for _ in 0..script.local_count { _ = builder.local() }
-  for index in 0..script.parts.size {
-    part = script.part_of(Routine(index))
-    _ = builder.routine(part.takes, part.gives)
-  }
-
-  labels = script.places.map(_ => builder.label())
-  for at in 0..=script.instructions.size {
-    for index, place in script.places {
-      if place == at { builder.place(labels[index]) }
-    }
-
-    if script.parts.first_where(part => part.start == at + 1) is some(next) {
-      builder.begin(next.routine)
-      for _ in 0..next.local_count { _ = builder.local() }
-    } else if at < script.instructions.size {
-      builder.emit([script.instructions[at]])
-    }
-  }
-
-  builder.finish()
-}
-
-pub fn run(program: Program, state: State, max_jumps: Size) -> Outcome {
-  outcome_of(program, state, (edit memory) => program.run(edit memory, max_jumps))
-}
-
-// Returns a trial that has run the script once on each state.
-pub fn try_out(script: Script, states: [State], max_jumps: Size) -> Trial {
-  program = build(script)
-  var trial = Trial.new(program)
-  for state in states {
-    _ = outcome_of(program, state, (edit memory) => trial.run(edit memory, max_jumps))
-  }
-
-  trial
-}
-
-// Puts the state in a program's memory, and sees what a way of running it does.
-pub fn outcome_of(
-  program: Program,
-  state: State,
-  run_on: fn(edit Memory) -> List<Int> fails fusevm.Fault,
-) -> Outcome {
-  var memory = program.new_memory()
-  outcome_in(edit memory, state, run_on)
-}
-
-// The same, in memory that may have been used before.
-pub fn outcome_in(
-  edit memory: Memory,
-  state: State,
-  run_on: fn(edit Memory) -> List<Int> fails fusevm.Fault,
-) -> Outcome {
-  for index, value in state.variables { memory.variable(Variable(index)) = value }
-  for index, items in state.arrays { memory.array(Array(index)) = items }
-
-  ending = Ending.halted(run_on(edit memory)) catch fault { :failed(fault) }
-  variables = List.filled_by(state.variables.size, index => memory.variable(Variable(index)))
-  arrays = List.filled_by(state.arrays.size, index => memory.array(Array(index)))
-  Outcome { ending, state: State { variables, arrays } }
 }

@@ -2,7 +2,7 @@
 // names, and it works from each instruction's neighbors, where the package keeps a stack.
 
 import fusevm { Instruction, Variable }
-import ../core/opcode { Opcode }
+import ../../core/opcode { Opcode }
 import ./model { Script }
 
 // What an instruction is called in an opcode's name, and whether it takes the result before it.

@@ -1,12 +1,12 @@
-// Makes random scripts whose parts call each other. Each part is a script from scripts.tests or
-// programs.tests, with locals for some of its variables, and calls put in between any two
-// instructions.
+// Makes random scripts whose parts call each other. Each part is a script from random_phrases.tests
+// or random_statements.tests, with locals for some of its variables, and calls put in between any
+// two instructions.
 
 import fusevm { Array, Instruction, Label, Local, Routine, Variable }
 import random { Rng }
 import ./model { Part, Script, State }
-import ./programs { Sample, random_sample }
-import ./scripts { pick }
+import ./random_statements { Sample, random_sample }
+import ./random_phrases { pick, random_script, random_source, random_state }
 
 // Most calls are only made while this is above 0, and count it down, so that recursions return.
 const fuel = Variable(3)
@@ -39,7 +39,7 @@ pub fn calling_sample(edit rng: Rng, state_count: Size) -> Sample {
   }
 
   states = List.filled_by(state_count, _ => {
-    state = scripts.random_state(edit rng, extreme: 0.02)
+    state = random_state(edit rng, extreme: 0.02)
     State { ..state, variables: state.variables + [rng.below(12)] }
   })
 
@@ -59,7 +59,7 @@ fn Writer.part(edit self, local_count: Size, takes: Size, gives: Size?) {
   (@local_end, @local_count, @height) = (@local_end + local_count, local_count, takes)
   @set_height(@rng.below(4))
   body = if @rng.chance(0.5) {
-    scripts.random_script(edit @rng, @rng.below(4))
+    random_script(edit @rng, @rng.below(4))
   } else {
     random_sample(edit @rng, @rng.below(3), 0).script
   }
@@ -102,7 +102,7 @@ fn Writer.call(edit self) {
 
 fn Writer.early_leave(edit self, gives: Size) {
   (skip, height) = (@label(), @height)
-  @emit([@renamed(scripts.random_source(edit @rng), 0), :jump_if(skip)])
+  @emit([@renamed(random_source(edit @rng), 0), :jump_if(skip)])
   @set_height(gives)
   @emit([:leave])
   @height = height
@@ -110,7 +110,7 @@ fn Writer.early_leave(edit self, gives: Size) {
 }
 
 fn Writer.set_height(edit self, height: Int) {
-  while @height < height { @emit([@renamed(scripts.random_source(edit @rng), 0)]) }
+  while @height < height { @emit([@renamed(random_source(edit @rng), 0)]) }
   while @height > height {
     store = @renamed(:store(Variable(@rng.below(3))), 0)
     @emit([if @height >= 2 and @rng.chance(0.6) { :bit_xor } else { store }])
