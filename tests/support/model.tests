@@ -1,6 +1,6 @@
 // A plain stack machine, which says what a program should do. It calls none of the package's code.
 
-import fusevm { Fault, Instruction, Reason, Routine }
+import fusevm { Fault, Instruction, Label, Reason, Routine }
 
 // A program, with the position of each of its labels. It has the instruction that closes each
 // part, but for the last.
@@ -15,6 +15,15 @@ pub data Script {
 }
 
 pub data Part { routine: Routine, start: Size, takes: Size, gives: Size, local_count: Size }
+
+pub fn Script.emit(edit self, instructions: [Instruction]) { @instructions.extend(instructions) }
+
+pub fn Script.label(edit self) -> Label {
+  @places.push(0)
+  Label(@places.size - 1)
+}
+
+pub fn Script.place(edit self, label: Label) { @places[Int(label)] = @instructions.size }
 
 pub fn Script.closed(self) -> List<Instruction> {
   @instructions + [if @parts.is_empty() { Instruction.halt } else { :leave }]

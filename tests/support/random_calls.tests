@@ -33,7 +33,7 @@ pub fn calling_sample(edit rng: Rng, state_count: Size) -> Sample {
   var writer = Writer { rng: random.new(rng.next()), script }
   writer.part(script.local_count, takes: 0, gives: none)
   for index, part in parts {
-    writer.script.instructions.push(if index == 0 { :halt } else { :leave })
+    writer.script.emit([if index == 0 { :halt } else { :leave }])
     writer.script.parts[index].start = writer.script.instructions.size
     writer.part(part.local_count, part.takes, part.gives)
   }
@@ -69,51 +69,49 @@ fn Writer.part(edit self, local_count: Size, takes: Size, gives: Size?) {
   calls_at = List.filled_by(1 + @rng.below(3), _ => @rng.below(body.instructions.size + 1))
   for at in 0..=body.instructions.size {
     for index, place in body.places {
-      if place == at { @place(Label(first_label + index)) }
+      if place == at { @script.place(Label(first_label + index)) }
     }
 
     for _ in 0..calls_at.count(chosen => chosen == at) { @call() }
     if gives is some(count) and @rng.chance(0.03) { @early_leave(count) }
-    if body.instructions.get(at) is some(instruction) {
-      @emit([@renamed(instruction, first_label)])
-    }
+    if body.instructions.get(at) is some(instruction) { @add([@renamed(instruction, first_label)]) }
   }
 
   // The locals go into the results, so that a wrong one is seen.
   height = gives else @height + local_count
-  for index in 0..local_count { @emit([:load_local(@local(index))]) }
+  for index in 0..local_count { @add([:load_local(@local(index))]) }
   @set_height(height)
 }
 
 // The stack is as high after it as before, though the call may have taken some of its values.
 fn Writer.call(edit self) {
   (part, height) = (pick(edit @rng, @script.parts), @height)
-  skip = if @rng.chance(0.85) { some(@label()) } else { none }
+  skip = if @rng.chance(0.85) { some(@script.label()) } else { none }
   if skip is some(label) {
-    @emit([:load(fuel), :jump_unless(label), :load(fuel), :push(1), :subtract, :store(fuel)])
+    @add([:load(fuel), :jump_unless(label), :load(fuel), :push(1), :subtract, :store(fuel)])
   }
 
   @set_height(max(height + @rng.below(part.takes + 2), part.takes))
-  @emit([:call(part.routine)])
+  @add([:call(part.routine)])
   @height += part.gives - part.takes
   @set_height(height)
-  if skip is some(label) { @place(label) }
+  if skip is some(label) { @script.place(label) }
 }
 
 fn Writer.early_leave(edit self, gives: Size) {
-  (skip, height) = (@label(), @height)
-  @emit([@renamed(random_source(edit @rng), 0), :jump_if(skip)])
+  (skip, height) = (@script.label(), @height)
+  @add([@renamed(random_source(edit @rng), 0), :jump_if(skip)])
   @set_height(gives)
-  @emit([:leave])
+  @add([:leave])
   @height = height
-  @place(skip)
+  @script.place(skip)
 }
 
 fn Writer.set_height(edit self, height: Int) {
-  while @height < height { @emit([@renamed(random_source(edit @rng), 0)]) }
+  while @height < height { @add([@renamed(random_source(edit @rng), 0)]) }
   while @height > height {
     store = @renamed(:store(Variable(@rng.below(3))), 0)
-    @emit([if @height >= 2 and @rng.chance(0.6) { :bit_xor } else { store }])
+    @add([if @height >= 2 and @rng.chance(0.6) { :bit_xor } else { store }])
   }
 }
 
@@ -135,14 +133,8 @@ fn Writer.renamed(self, instruction: Instruction, first_label: Size) -> Instruct
 
 fn Writer.local(self, index: Int) -> Local { Local(@local_end - @local_count + index) }
 
-fn Writer.emit(edit self, instructions: [Instruction]) {
-  @script.instructions.extend(instructions)
+// Emits the instructions, and keeps track of the stack's height.
+fn Writer.add(edit self, instructions: [Instruction]) {
+  @script.emit(instructions)
   @height += instructions.sum(instruction => instruction.pushes - instruction.pops)
 }
-
-fn Writer.label(edit self) -> Label {
-  @script.places.push(0)
-  Label(@script.places.size - 1)
-}
-
-fn Writer.place(edit self, label: Label) { @script.places[Int(label)] = @script.instructions.size }

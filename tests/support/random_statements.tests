@@ -53,15 +53,15 @@ fn Writer.statement(edit self, depth: Size) {
     4..=6 => {
       skip = @conditions()
       if @rng.chance(0.85) { @short_body() } else { @block(depth - 1) }
-      @place(skip)
+      @script.place(skip)
     }
     7 => {
-      (otherwise, done) = (@conditions(), @label())
+      (otherwise, done) = (@conditions(), @script.label())
       @block(depth - 1)
-      @emit([:jump(done)])
-      @place(otherwise)
+      @script.emit([:jump(done)])
+      @script.place(otherwise)
       @block(depth - 1)
-      @place(done)
+      @script.place(done)
     }
     else => @counted_loop(depth - 1)
   }
@@ -74,60 +74,60 @@ fn Writer.block(edit self, depth: Size) {
 fn Writer.assignment(edit self) {
   variable = @rng.choice(@variables) else {
     @expression(2)
-    return @emit([:drop])
+    return @script.emit([:drop])
   }
 
   if @rng.chance(0.5) {
-    @emit([:load(variable)])
+    @script.emit([:load(variable)])
     @expression(@rng.below(3))
-    @emit([pick(edit @rng, [Instruction.add, :add, :add, :subtract, :bit_or])])
+    @script.emit([pick(edit @rng, [Instruction.add, :add, :add, :subtract, :bit_or])])
   } else {
     @expression(@rng.below(4))
   }
 
-  @emit([:store(variable)])
+  @script.emit([:store(variable)])
 }
 
 fn Writer.item_assignment(edit self) {
   array = @rng.choice(@arrays) else return @assignment()
   @index()
   @expression(@rng.below(3))
-  @emit([:set(array)])
+  @script.emit([:set(array)])
 }
 
 // A change to a variable that's simple enough to run without a branch. It may fail if it's run.
 fn Writer.short_body(edit self) {
   variable = @rng.choice(@variables) else return @assignment()
   is_change = @rng.chance(0.75)
-  if is_change { @emit([:load(variable)]) }
+  if is_change { @script.emit([:load(variable)]) }
   @operand()
   if @rng.chance(0.2) {
-    @emit([@source(), pick(edit @rng, [Instruction.multiply, :divide])])
+    @script.emit([@source(), pick(edit @rng, [Instruction.multiply, :divide])])
   }
 
   if is_change {
-    @emit([pick(edit @rng, [Instruction.add, :add, :add, :subtract, :bit_or])])
+    @script.emit([pick(edit @rng, [Instruction.add, :add, :add, :subtract, :bit_or])])
   }
 
-  @emit([:store(variable)])
+  @script.emit([:store(variable)])
 }
 
 fn Writer.operand(edit self) {
-  @emit([@source()])
-  if @rng.chance(0.35) and @rng.choice(@arrays) is some(array) { @emit([:get(array)]) }
+  @script.emit([@source()])
+  if @rng.chance(0.35) and @rng.choice(@arrays) is some(array) { @script.emit([:get(array)]) }
 }
 
 // Returns the label that they skip to.
 fn Writer.conditions(edit self) -> Label {
-  skip = @label()
+  skip = @script.label()
   for _ in 0..pick(edit @rng, [1, 1, 1, 2, 2, 3]) {
     if @rng.chance(0.8) { @operand() } else { @expression(1) }
     if @rng.chance(0.9) {
       @operand()
-      @emit([random_instruction(edit @rng, 'c', skip)])
+      @script.emit([random_instruction(edit @rng, 'c', skip)])
     }
 
-    @emit([random_instruction(edit @rng, 'b', skip)])
+    @script.emit([random_instruction(edit @rng, 'b', skip)])
   }
 
   skip
@@ -136,41 +136,41 @@ fn Writer.conditions(edit self) -> Label {
 // The body may change the counter too, so some loops only end when their jumps run out.
 fn Writer.counted_loop(edit self, depth: Size) {
   counter = @rng.choice(@variables) else return @block(depth)
-  (top, done, is_tested_first) = (@label(), @label(), @rng.chance(0.75))
+  (top, done, is_tested_first) = (@script.label(), @script.label(), @rng.chance(0.75))
   limit = if @rng.chance(0.5) { Instruction.push(@rng.below(6)) } else { @source() }
   comparison = pick(edit @rng, [Instruction.less, :less, :less_or_equal, :not_equal])
   test: List<Instruction> = [:load(counter), limit, comparison]
 
-  @emit([:push(0), :store(counter)])
-  @place(top)
-  if is_tested_first { @emit(test + [Instruction.jump_unless(done)]) }
+  @script.emit([:push(0), :store(counter)])
+  @script.place(top)
+  if is_tested_first { @script.emit(test + [Instruction.jump_unless(done)]) }
   @block(depth)
-  @emit([:load(counter), :push(1), :add, :store(counter)])
-  @emit(if is_tested_first { [:jump(top)] } else { test + [Instruction.jump_if(top)] })
-  @place(done)
+  @script.emit([:load(counter), :push(1), :add, :store(counter)])
+  @script.emit(if is_tested_first { [:jump(top)] } else { test + [Instruction.jump_if(top)] })
+  @script.place(done)
 }
 
 fn Writer.expression(edit self, depth: Size) {
-  if depth == 0 { return @emit([@source()]) }
+  if depth == 0 { return @script.emit([@source()]) }
   if @rng.chance(0.4) and @rng.choice(@arrays) is some(array) {
     @index()
-    return @emit([:get(array)])
+    return @script.emit([:get(array)])
   }
 
   @expression(@rng.below(depth))
-  if @rng.chance(0.03) { @emit([:dup]) } else { @expression(@rng.below(depth)) }
-  if @rng.chance(0.03) { @emit([:swap]) }
+  if @rng.chance(0.03) { @script.emit([:dup]) } else { @expression(@rng.below(depth)) }
+  if @rng.chance(0.03) { @script.emit([:swap]) }
   letter = pick(edit @rng, "+++**aaaac".bytes)
-  @emit([random_instruction(edit @rng, letter, Label(0))])
+  @script.emit([random_instruction(edit @rng, letter, Label(0))])
 }
 
 // Most are inside an array.
 fn Writer.index(edit self) {
   match @rng.below(6) {
-    0..=2 => @emit([:push(@rng.below(8))])
-    3 => @emit([@source(), :push(7), :bit_and])
-    4 => @emit([@source()])
-    else => @emit([@source(), :push(1), :add])
+    0..=2 => @script.emit([:push(@rng.below(8))])
+    3 => @script.emit([@source(), :push(7), :bit_and])
+    4 => @script.emit([@source()])
+    else => @script.emit([@source(), :push(1), :add])
   }
 }
 
@@ -202,12 +202,3 @@ fn Writer.number(edit self) -> Int {
 
   wide_number(edit @rng)
 }
-
-fn Writer.emit(edit self, instructions: [Instruction]) { @script.instructions.extend(instructions) }
-
-fn Writer.label(edit self) -> Label {
-  @script.places.push(0)
-  Label(@script.places.size - 1)
-}
-
-fn Writer.place(edit self, label: Label) { @script.places[Int(label)] = @script.instructions.size }
