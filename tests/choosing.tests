@@ -3,6 +3,7 @@
 import fusevm { Fusion, Instruction, Trial }
 import random
 import ./support/model { Script }
+import ./support/random_calls { calling_sample }
 import ./support/random_statements { random_sample }
 import ./support/random_phrases { random_script, random_state, random_states, script_of }
 import ./support/runner
@@ -112,6 +113,12 @@ test "the chosen sites save exactly the most that the catalog can" (seed: u32) {
     sample = random_sample(edit rng, 1 + rng.below(5), 5)
     expect_best_sites(sample.script, runner.try_out(sample.script, sample.states, 30))
   }
+}
+
+test "sites save the most that they can without hiding a routine's start or a return" (seed: u32) {
+  var rng = random.new(seed)
+  sample = calling_sample(edit rng, 3)
+  expect_best_sites(sample.script, runner.try_out(sample.script, sample.states, 100))
 }
 
 test "each sequence fuses to one dispatch, and behaves as before on extreme numbers" {

@@ -1,6 +1,7 @@
 import fusevm { Builder, Fault, Program, Sequence, Trial }
 import random
 import ./support/model
+import ./support/random_calls { calling_sample }
 import ./support/random_phrases { random_script, random_state, random_states }
 import ./support/runner
 
@@ -88,4 +89,12 @@ test "the hottest sequences are those that a plain stack machine ran" (seed: u32
   found = runner.try_out(script, [state], 30).hottest_sequences(size)
   expect Map.of(found, sequence => (sequence.words, sequence.runs)) == expected
   expect found.size == expected.size and found.map(sequence => -sequence.runs).is_sorted()
+}
+
+test "no hot sequence runs on into a routine, or past a call" (seed: u32) {
+  var rng = random.new(seed)
+  sample = calling_sample(edit rng, 3)
+  for sequence in runner.try_out(sample.script, sample.states, 100).hottest_sequences(2) {
+    expect sequence.words.cut(' ').0 is not "call" | "leave" | "halt"
+  }
 }
