@@ -282,8 +282,8 @@ These are compared with a plain stack machine (tests/support/model.tests):
 
 The scripts are random phrases that jump anywhere, random nested `if` statements and loops with up to 300 variables and arrays, both of those as routines that call each other, the benchmark's, and some made for each fused instruction, with each mix of branches that a short `if` can have. Also:
 - `saved` is exactly what a separate search finds, which tries every start and end, and shares only the fused instructions' names with the package (tests/support/wording.tests).
-- One more place that a jump can land on never raises `saved`. Each position is tried, in random scripts and in a hundred that are like each fused instruction (tests/landings.tests, core/machine.tests).
-- Each example under The catalog is one site, with variables, sizes or constants as its sources (tests/examples.tests).
+- One more place that a jump can land on never raises `saved`. Each position is tried, in random scripts and in a hundred that are like each fused instruction (tests/extra_landings.tests, core/machine.tests).
+- Each example under The catalog is one site, with variables, sizes or constants as its sources (tests/catalog_examples.tests).
 - Every arm of the dispatch loop calls just the steps in its name (core/spelling.tests).
 - The two whole programs on this page print what their comments say, and the first stops an endless script (test/readme.sh).
 - Programs of a million instructions, 125,000 routines, 500,000 open calls or stacks at the limit give answers that were worked out without the machine (test/large.stet).

@@ -1,8 +1,8 @@
 // Builds scripts from each opcode's pattern, and runs them beside the plain machine.
 
 import random { Rng }
-import ../tests/choosing { expect_best_sites }
-import ../tests/landings { helpful_landings }
+import ../tests/best_sites { expect_best_sites }
+import ../tests/extra_landings { helpful_landings }
 import ../tests/support/model { Script, State }
 import ../tests/support/random_phrases {
   number, pick, random_instruction, random_source, random_state, random_states,

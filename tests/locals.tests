@@ -1,3 +1,5 @@
+// Locals, which run and fuse as variables do.
+
 import fusevm { Builder, Local, Trial }
 import random
 import ./support/model { Script, State }

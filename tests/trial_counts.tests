@@ -1,3 +1,5 @@
+// What a trial counts: each instruction's runs, their sum, and the hottest sequences.
+
 import fusevm { Builder, Fault, Program, Sequence, Trial }
 import random
 import ./support/model
