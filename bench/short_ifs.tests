@@ -1,4 +1,3 @@
-import fusevm { Trial }
 import ../core/watching { watch }
 import ../tests/support/model { State }
 import ../tests/support/runner
@@ -11,9 +10,7 @@ test "each form's statement becomes one dispatch of its opcode, and is entered a
     state.arrays[Int(script.array("bits"))] = [0, 0]
     state.arrays[Int(script.array("depths"))] = [0, form.condition_count - 1, form.condition_count]
 
-    program = script.build()
-    var trial = Trial.new(program)
-    _ = runner.outcome_of(program, state, (edit memory) => trial.run(edit memory))
+    trial = runner.trial_of(script.build(), [state])
     fused = trial.fuse()
     (_, dispatches) = watch(fused.program, state, 100)
     expect dispatches.count(dispatch => dispatch == (form.opcode, 3)) == copies

@@ -1,3 +1,4 @@
+import ../tests/support/runner
 import ./builder { Builder }
 import ./instruction { Instruction }
 
@@ -7,9 +8,7 @@ const largest = Int.max_value()
 fn result_of(instructions: [Instruction]) -> List<Int> {
   var builder = Builder()
   builder.emit(instructions)
-  program = builder.finish()
-  var memory = program.new_memory()
-  program.run(edit memory)
+  runner.result_of(builder.finish())
 }
 
 fn apply(a: Int, operator: Instruction, b: Int) -> Int {

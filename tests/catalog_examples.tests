@@ -40,15 +40,13 @@ const h = Variable(0)
 const i = Variable(1)
 const m = Variable(2)
 const xs = Array(0)
-
-fn state_of(h_value: Int, m_value: Int) -> State {
-  State { variables: [h_value, 0, m_value], arrays: [[10], []] }
-}
+const arrays: List<List<Int>> = [[10], []]
 
 fn fused_hash(modulus: Instruction) -> Fused {
   var instructions: List<Instruction> = [:load(h), :push(31), :multiply, :load(i), :get(xs), :add]
   instructions.extend([modulus, :remainder, :store(h)])
-  runner.try_out(Script { instructions, places: [] }, [state_of(5, 100)], 0).fuse()
+  state = State { variables: [5, 0, 100], arrays }
+  runner.try_out(Script { instructions, places: [] }, [state], 0).fuse()
 }
 
 test "the hash is one site if m is a variable or a size" {
@@ -57,12 +55,16 @@ test "the hash is one site if m is a variable or a size" {
   expect (fused.saved, fused.dispatches) == (8, 10)
 }
 
-test "the fused hash keeps its sign, and fails at its remainder if m is 0" {
-  program = fused_hash(:load(m)).program
-  expect runner.run(program, state_of(5, 100), 0).state == state_of(65, 100)
-  expect runner.run(program, state_of(-5, 100), 0).state == state_of(-45, 100)
+test "the fused hash keeps its sign" {
+  (before, after) = each((5, 65), (-5, -45))
+  outcome =
+    runner.run(fused_hash(:load(m)).program, State { variables: [before, 0, 100], arrays }, 0)
+  expect outcome.state == State { variables: [after, 0, 100], arrays }
+}
 
-  outcome = runner.run(program, state_of(5, 0), 0)
+test "the fused hash fails at its remainder if m is 0" {
+  state = State { variables: [5, 0, 0], arrays }
+  outcome = runner.run(fused_hash(:load(m)).program, state, 0)
   expect outcome.ending == :failed(Fault { at: 7, reason: :division_by_zero, operands: [165, 0] })
-  expect outcome.state == state_of(5, 0)
+  expect outcome.state == state
 }

@@ -1,6 +1,7 @@
 // The limit on what the parts' depths add up to.
 
 import fusevm { BuildError, Builder, Instruction, Mistake, Program, Routine, Trial }
+import ./support/runner { result_of }
 
 const limit = 10_000_000
 const f = Routine(0)
@@ -15,11 +16,6 @@ fn script(main: [Instruction], routines: [(Int, Int)]) -> Program {
   }
 
   code.finish()
-}
-
-fn result_of(program: Program) -> List<Int> {
-  var memory = program.new_memory()
-  program.run(edit memory)
 }
 
 fn each_huge_count() -> Int {

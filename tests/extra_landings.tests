@@ -52,22 +52,20 @@ fn script_of(instructions: List<Instruction>, places: List<Size> = []) -> Script
 }
 
 // j is 1 and w is 2.
-fn state_of(xs_items: List<Int>, ys_items: List<Int> = []) -> State {
-  State { variables: [0, 1, 2, 0], arrays: [xs_items, ys_items] }
-}
+const variables: List<Int> = [0, 1, 2, 0]
 
 const two_items: List<Instruction> = [:load(i), :get(xs), :load(j), :get(xs)]
 
 test "a difference of two items saves as much without a landing on its subtract" {
   script = script_of(two_items + [Instruction.subtract, :load(w), :multiply, :store(v)])
-  state = state_of([10, 3])
+  state = State { variables, arrays: [[10, 3]] }
   (split, whole) = split_and_whole(script, 4, state)
   expect split.dispatches == 9 and split.saved >= 6
   expect whole.dispatches == 9 and whole.saved >= split.saved
 
   for program in [split.program, whole.program] {
     expect runner.run(program, state, 0).state.variables[Int(v)] == 14
-    expect runner.run(program, state_of([Int.min_value(), 3]), 0).ending
+    expect runner.run(program, State { variables, arrays: [[Int.min_value(), 3]] }, 0).ending
       == :failed(Fault { at: 4, reason: :overflow, operands: [Int.min_value(), 3] })
   }
 }
@@ -78,7 +76,7 @@ test "a loop over differences takes four dispatches a pass" {
   instructions.extend([:load(i), :get(xs), :load(i), :get(ys), :subtract, :load(w), :multiply])
   instructions.extend([:load(v), :add, :store(v), :load(i), :push(1), :add, :store(i), :jump(top)])
   script = script_of(instructions, [0, instructions.size])
-  state = state_of(List.filled(1000, 10), List.filled(1000, 3))
+  state = State { variables, arrays: [List.filled(1000, 10), List.filled(1000, 3)] }
 
   fused = runner.try_out(script, [state], 1001).fuse()
   expect fused.dispatches == 19_005 and fused.saved >= 15_003
@@ -90,7 +88,7 @@ test "a loop over differences takes four dispatches a pass" {
 test "two sets save as much without a landing on the first" {
   script =
     script_of(two_items + [Instruction.load(w), :add, :set(ys), :load(j), :push(7), :set(ys)])
-  state = state_of([0, 3], [0, 0])
+  state = State { variables, arrays: [[0, 3], [0, 0]] }
   (split, whole) = split_and_whole(script, 6, state)
   expect split.dispatches == 11 and split.saved >= 8
   expect whole.dispatches == 11 and whole.saved >= split.saved
@@ -106,7 +104,7 @@ test "an if saves as much without a landing between its comparison and its jump"
   condition: List<Instruction> = [:load(i), :load(j), :less, :jump_unless(Label(0))]
   body = [Instruction.load(v), :load(i), :get(xs)] + change + [Instruction.store(v)]
   script = script_of(condition + body, [11])
-  (split, whole) = split_and_whole(script, 3, state_of([70]))
+  (split, whole) = split_and_whole(script, 3, State { variables, arrays: [[70]] })
   expect split.dispatches == 12 and split.saved >= 9
   expect whole.dispatches == 12 and whole.saved >= split.saved
 }

@@ -1,6 +1,7 @@
 // The values that a fault says its instruction was given. They're all worked out by hand.
 
 import fusevm { Array, Builder, Fault, Instruction, Label, Local, Program, Trial, Variable }
+import ./support/runner { memory_with }
 
 const smallest = Int.min_value()
 const largest = Int.max_value()
@@ -22,10 +23,8 @@ fn builder_of(instructions: [Instruction]) -> Builder {
 
 // Returns the fault of a run, which has to be the same on trial, fused, and fused a second time.
 fn fault_of(program: Program, x_value: Int, y_value: Int = 0, max_stack: Size = 100) -> Fault {
-  var start = program.new_memory(), faults = List<Fault>(), latest = copy program
-  start.variable(x) = x_value
-  start.variable(y) = y_value
-  start.array(items) = [10, 20, 30]
+  start = memory_with(program, [x_value, y_value], [[10, 20, 30]])
+  var faults = List<Fault>(), latest = copy program
   for _ in 0..3 {
     var trial = Trial.new(latest), memory = copy start, tried_on = copy start
     _ = latest.run(edit memory, 3, max_stack) catch fault { faults.push(fault) }

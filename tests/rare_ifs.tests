@@ -1,8 +1,10 @@
 // Scripts whose short `if` statements were seldom entered in their trials.
 
-import fusevm { Builder, Fault, Fused, Memory, Trial, Variable }
+import fusevm { Builder, Fault, Fused, Trial, Variable }
 import ../bench/compiler { compile }
 import ../bench/sources
+import ./support/model { State }
+import ./support/runner { memory_with, trial_of }
 
 test "twenty rare discounts save most of their dispatches, and still apply" {
   script = compile(sources.discount())
@@ -29,39 +31,25 @@ fn rare_rule() -> Fused {
   code.emit([:load(s), :push(3), :multiply, :push(7), :divide, :store(s)])
   code.place(done)
   code.emit([:load(s)])
-  program = code.finish()
 
-  var trial = Trial.new(program), memory = program.new_memory()
-  for run in 0..100 {
-    memory.variable(x) = Int(run == 99)
-    memory.variable(s) = 700
-    _ = trial.run(edit memory)
-  }
-
-  trial.fuse()
-}
-
-fn memory_for(fused: Fused, x_value: Int, s_value: Int) -> Memory {
-  var memory = fused.program.new_memory()
-  memory.variable(x) = x_value
-  memory.variable(s) = s_value
-  memory
+  states = List.filled_by(100, run => State { variables: [Int(run == 99), 700] })
+  trial_of(code.finish(), states).fuse()
 }
 
 test "a rare rule's body is in its site, and rounds toward 0" {
   fused = rare_rule()
   expect fused.dispatches == 606 and fused.saved >= 306
 
-  var memory = memory_for(fused, 1, -10)
+  var memory = memory_with(fused.program, [1, -10])
   expect fused.program.run(edit memory) == [-4]
 }
 
 test "a rare rule overflows only if it applies" {
   fused = rare_rule()
-  var memory = memory_for(fused, 0, 1 << 62)
+  var memory = memory_with(fused.program, [0, 1 << 62])
   expect fused.program.run(edit memory) == [4_611_686_018_427_387_904]
 
-  memory = memory_for(fused, 1, 1 << 62)
+  memory = memory_with(fused.program, [1, 1 << 62])
   expect fused.program.run(edit memory) fails Fault {
     at: 6,
     reason: :overflow,
@@ -74,10 +62,10 @@ test "a rare rule overflows only if it applies" {
 
 test "a rare rule uses up a jump only if it doesn't apply" {
   fused = rare_rule()
-  var memory = memory_for(fused, 1, 700)
+  var memory = memory_with(fused.program, [1, 700])
   expect fused.program.run(edit memory, max_jumps: 0) == [300]
 
-  memory = memory_for(fused, 0, 700)
+  memory = memory_with(fused.program, [0, 700])
   expect fused.program.run(edit memory, max_jumps: 0) fails Fault {
     at: 3,
     reason: :too_many_jumps,

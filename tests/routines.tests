@@ -1,40 +1,33 @@
 // Small scripts with routines, whose answers were worked out by hand.
 
-import fusevm { BuildError, Builder, Fault, Memory, Program, Routine, Trial, Variable }
+import fusevm { BuildError, Builder, Fault, Program, Routine, Trial, Variable }
 import ../bench/workloads
+import ./support/model { State }
+import ./support/runner { memory_with, result_of, trial_of }
 
 const x = Variable(0)
 
-fn memory_with(program: Program, value: Int) -> Memory {
-  var memory = program.new_memory()
-  memory.variable(x) = value
-  memory
-}
-
-// Returns a trial of one run, which may have failed.
-fn tried(program: Program, value: Int) -> Trial {
-  var trial = Trial.new(program), memory = memory_with(program, value)
-  _ = trial.run(edit memory) catch _ { [] }
-  trial
-}
-
 // The test runs on the program itself, and then on its fusion for this value.
 fn each_form(program: Program, value: Int) -> Program {
-  if each(false, true) { tried(program, value).fuse().program } else { program }
+  if each(false, true) {
+    trial_of(program, [State { variables: [value] }]).fuse().program
+  } else {
+    program
+  }
 }
 
 fn fibonacci() -> Program { each_form(workloads.fibonacci(0).program, 20) }
 
 test "a routine can call itself, and a call and a leave are a dispatch each" {
   program = fibonacci()
-  var memory = memory_with(program, 20)
+  var memory = memory_with(program, [20])
   expect program.run(edit memory) == [6765]
-  expect tried(program, 20).dispatches() == 240_800
+  expect trial_of(program, [State { variables: [20] }]).dispatches() == 240_800
 }
 
 test "a call uses up a jump, and isn't open if it fails" {
   program = fibonacci()
-  var memory = memory_with(program, 3)
+  var memory = memory_with(program, [3])
   expect program.run(edit memory, max_jumps: 7, max_stack: 7) == [2]
   expect program.run(edit memory, max_jumps: 6) fails Fault {
     at: 17,
@@ -43,12 +36,12 @@ test "a call uses up a jump, and isn't open if it fails" {
     operands: [1],
   }
 
-  expect memory == memory_with(program, 3)
+  expect memory == memory_with(program, [3])
 }
 
 test "an open call holds 1, its locals and its caller's waiting values" {
   program = fibonacci()
-  var trial = Trial.new(program), memory = memory_with(program, 3)
+  var trial = Trial.new(program), memory = memory_with(program, [3])
   expect program.run(edit memory, max_stack: 6) fails Fault {
     at: 17,
     reason: :out_of_stack,
@@ -63,12 +56,12 @@ test "an open call holds 1, its locals and its caller's waiting values" {
     operands: [0],
   }
 
-  expect memory == memory_with(program, 3)
+  expect memory == memory_with(program, [3])
 }
 
 test "a call that's over both limits has too many jumps" {
   program = fibonacci()
-  var memory = memory_with(program, 3)
+  var memory = memory_with(program, [3])
   expect program.run(edit memory, max_jumps: 0, max_stack: 0) fails Fault {
     at: 1,
     reason: :too_many_jumps,
@@ -79,7 +72,7 @@ test "a call that's over both limits has too many jumps" {
 
 test "the default max_stack stops a recursion that's too deep" {
   program = fibonacci()
-  var trial = Trial.new(program), memory = memory_with(program, 1_000_000_000)
+  var trial = Trial.new(program), memory = memory_with(program, [1_000_000_000])
   is_trial = each(false, true)
   _ = (if is_trial { trial.run(edit memory) } else { program.run(edit memory) }) catch fault {
     expect (fault.at, fault.reason) == (13, :out_of_stack)
@@ -102,7 +95,7 @@ test "a waiting value is read before the call, and each call's locals start at 0
   code.emit([:load_local(t), :load(x), :add, :store_local(t), :load_local(t)])
 
   program = each_form(code.finish(), 5)
-  var memory = memory_with(program, 5)
+  var memory = memory_with(program, [5])
   expect program.run(edit memory) == [5, 6, 7, 7] and memory.variable(x) == 7
 }
 
@@ -156,7 +149,7 @@ test "a fault names the open calls, and nothing after them is counted" {
   code.emit([:divide])
 
   program = each_form(code.finish(), 8)
-  var memory = memory_with(program, 8)
+  var memory = memory_with(program, [8])
   expect program.run(edit memory) == [20]
   memory.variable(x) = 0
   expect program.run(edit memory) fails Fault {
@@ -166,7 +159,8 @@ test "a fault names the open calls, and nothing after them is counted" {
     operands: [100, 0],
   }
 
-  expect tried(program, 0).counts == [1, 1, 1, 1, 0, 0, 1, 0, 0, 0, 1, 0]
+  expect trial_of(program, [State { variables: [0] }]).counts
+    == [1, 1, 1, 1, 0, 0, 1, 0, 0, 0, 1, 0]
 }
 
 test "a halt in a routine returns that call's stack alone" {
@@ -179,7 +173,7 @@ test "a halt in a routine returns that call's stack alone" {
   program = each_form(code.finish(), 0)
   var memory = program.new_memory()
   expect program.run(edit memory) == [3, -1] and memory == program.new_memory()
-  expect tried(program, 0).counts == [1, 1, 1, 0, 0, 1, 1, 0]
+  expect trial_of(program, [State { variables: [0] }]).counts == [1, 1, 1, 0, 0, 1, 1, 0]
 }
 
 test "a loop in a routine fuses on its locals" {
@@ -246,9 +240,7 @@ test "a routine with a negative count can't be begun, and the script goes on wit
   code.emit([:push(1)])
   expect code.begin(f) fails BuildError { at: 1, mistake: :negative_count }
 
-  program = code.finish()
-  var memory = program.new_memory()
-  expect program.run(edit memory) == [1]
+  expect result_of(code.finish()) == [1]
 }
 
 test "a call to a routine with a negative count is a call to one that was never begun" {

@@ -48,7 +48,7 @@ fn Script.operand_count(self, instruction: Instruction) -> Size {
   }
 }
 
-pub data State { variables: List<Int>, arrays: List<List<Int>> }
+pub data State { variables: List<Int>, arrays: List<List<Int>> = [] }
 pub type Ending = halted(List<Int>) | failed(Fault)
 
 // Everything that a host can see of a run.
