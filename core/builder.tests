@@ -187,3 +187,17 @@ test "a begin that fails changes nothing" {
   expect builder.position() == 3
   expect builder.finish() succeeds
 }
+
+test "a mistake of naming comes first, and then the earliest part's mistake of the stack" {
+  var builder = builder_of([:drop])
+  top = builder.label()
+  builder.begin(builder.routine(0, 0))
+
+  var unplaced = copy builder
+  unplaced.emit([:jump(top)])
+  expect unplaced.finish() fails BuildError { at: 2, mistake: :label_not_placed }
+
+  builder.place(top)
+  builder.emit([:drop, :jump(top)])
+  expect builder.finish() fails BuildError { at: 0, mistake: :stack_underflow }
+}

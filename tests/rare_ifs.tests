@@ -1,9 +1,9 @@
 // Scripts whose short `if` statements were seldom entered in their trials.
 
-import fusevm { Builder, Fault, Fused, Trial, Variable }
+import fusevm { Builder, Fault, Fused, Instruction, Label, Trial, Variable }
 import ../bench/compiler { compile }
 import ../bench/sources
-import ./support/model { State }
+import ./support/model { Outcome, Script, State }
 import ./support/runner { memory_with, trial_of }
 
 test "twenty rare discounts save most of their dispatches, and still apply" {
@@ -74,4 +74,25 @@ test "a rare rule uses up a jump only if it doesn't apply" {
   }
 
   expect memory.variable(s) == 700
+}
+
+// A step keeps a division's shift where a jump keeps its operand and its mark as a branch.
+test "a rare rule that divides by a large constant has the right answers and faults" {
+  var instructions: List<Instruction> = [:load(x), :push(0), :greater, :jump_unless(Label(0))]
+  instructions.extend([:load(s), :push(3), :multiply, :push(1_000_000_000_000), :divide, :store(s)])
+  states = List.filled_by(100, run => State { variables: [Int(run == 99), 0] })
+  fused = runner.try_out(Script { instructions, places: [10] }, states, 1).fuse()
+  expect fused.sites.map(site => (site.start, site.end)) == [(0, 10)]
+  expect (fused.saved, fused.dispatches) == (306, 506)
+
+  expect runner.run(fused.program, State { variables: [1, -5_000_000_000_001] }, 1)
+    == Outcome { ending: :halted([]), state: State { variables: [1, -15] } }
+
+  huge = 4_000_000_000_000_000_000
+  (entered, skipped) = (State { variables: [1, huge] }, State { variables: [0, huge] })
+  expect runner.run(fused.program, entered, 1).ending
+    == :failed(Fault { at: 6, reason: :overflow, operands: [huge, 3] })
+  expect runner.run(fused.program, skipped, 1) == Outcome { ending: :halted([]), state: skipped }
+  expect runner.run(fused.program, skipped, 0).ending
+    == :failed(Fault { at: 3, reason: :too_many_jumps, operands: [0] })
 }

@@ -59,6 +59,36 @@ test "an open call holds 1, its locals and its caller's waiting values" {
   expect memory == memory_with(program, [3])
 }
 
+test "a routine's unused locals count toward max_stack, and the main script's don't" {
+  var code = Builder.new()
+  f = code.routine(2, 1)
+  for _ in 0..5 { _ = code.local() }
+  code.emit([:push(7), :push(1), :push(2), :call(f)])
+  code.begin(f)
+  for _ in 0..3 { _ = code.local() }
+  code.emit([:subtract])
+  program = code.finish()
+
+  var trial = Trial.new(program), memory = program.new_memory()
+  expect trial.run(edit memory, max_stack: 5) == [7, -1]
+  expect trial.run(edit memory, max_stack: 4) fails Fault {
+    at: 3,
+    reason: :out_of_stack,
+    calls: [],
+    operands: [1, 2],
+  }
+
+  for either in [program, trial.fuse().program] {
+    expect either.run(edit memory, max_stack: 5) == [7, -1]
+    expect either.run(edit memory, max_stack: 4) fails Fault {
+      at: 3,
+      reason: :out_of_stack,
+      calls: [],
+      operands: [1, 2],
+    }
+  }
+}
+
 test "a call that's over both limits has too many jumps" {
   program = fibonacci()
   var memory = memory_with(program, [3])
@@ -250,3 +280,17 @@ test "a call to a routine with a negative count is a call to one that was never 
   expect code.begin(f) fails BuildError { at: 1, mistake: :negative_count }
   expect code.finish() fails BuildError { at: 0, mistake: :routine_not_begun }
 }
+
+test "a local that's made after a refused begin is the main script's" {
+  var (code, f) = builder_with_routine(-1, 0)
+  for _ in 0..2 {
+    expect code.begin(f) fails BuildError { at: 0, mistake: :negative_count }
+  }
+
+  n = code.local()
+  code.emit([:push(4), :store_local(n), :load_local(n)])
+  expect result_of(code.finish()) == [4]
+}
+
+expect "{BuildError { at: 0, mistake: :negative_count }}"
+  == "instruction 0: the routine takes or gives a negative number of values"

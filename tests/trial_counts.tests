@@ -1,11 +1,11 @@
 // What a trial counts: each instruction's runs, their sum, and the hottest sequences.
 
-import fusevm { Builder, Fault, Program, Sequence, Trial }
+import fusevm { Builder, Fault, Instruction, Label, Program, Sequence, Trial, Variable }
 import random
-import ./support/model
+import ./support/model { Script, State }
 import ./support/random_calls { calling_sample }
 import ./support/random_phrases { random_script, random_state, random_states }
-import ./support/runner
+import ./support/runner { memory_with }
 
 fn count_down_from_3() -> Program {
   var builder = Builder.new()
@@ -47,6 +47,66 @@ test "the hottest sequences come first, and none spans the top of the loop" {
     Sequence { words: "jump_if halt", runs: 1 },
   ]
   expect trial.hottest_sequences(100) == []
+}
+
+test "the hottest sequences of a routine stay inside it" {
+  var code = Builder.new()
+  square = code.routine(1, 1)
+  code.emit([:push(3), :call(square), :call(square)])
+  code.begin(square)
+  n = code.local()
+  code.emit([:store_local(n), :load_local(n), :load_local(n), :multiply])
+  program = code.finish()
+
+  var trial = Trial.new(program), memory = program.new_memory()
+  expect trial.run(edit memory) == [81]
+  expect trial.hottest_sequences(2) == [
+    Sequence { words: "store_local load_local", runs: 2 },
+    Sequence { words: "load_local load_local", runs: 2 },
+    Sequence { words: "load_local multiply", runs: 2 },
+    Sequence { words: "multiply leave", runs: 2 },
+    Sequence { words: "push call", runs: 1 },
+  ]
+  expect trial.hottest_sequences(5).map(sequence => sequence.runs) == [2]
+  expect trial.hottest_sequences(6) == []
+}
+
+const x = Variable(0)
+const y = Variable(1)
+
+test "a trial goes on counting after it's fused, and after faults" {
+  var instructions: List<Instruction> = [:load(x), :jump_unless(Label(0))]
+  instructions.extend([:load(y), :push(1), :add, :store(y)])
+  instructions.extend([:push(100), :load(y), :divide, :store(x)])
+  program = runner.build(Script { instructions, places: [6] })
+  var trial = Trial.new(program), memory = memory_with(program, [1, 0])
+  expect trial.run(edit memory) == []
+  early = trial.fuse()
+  expect (early.saved, early.dispatches) == (8, 11)
+
+  memory = memory_with(program, [0, 0])
+  expect trial.run(edit memory) fails Fault { at: 8, reason: :division_by_zero, .. }
+  memory = memory_with(program, [1, Int.max_value()])
+  expect trial.run(edit memory) fails Fault { at: 4, reason: :overflow, .. }
+  memory = memory_with(program, [0, 5])
+  expect trial.run(edit memory) == [] and memory.variable(x) == 20
+
+  late = trial.fuse()
+  expect trial.counts == [4, 4, 2, 2, 2, 1, 3, 3, 3, 2, 2]
+  expect (late.saved, late.dispatches) == (19, 28)
+  expect late.sites.map(site => (site.start, site.end)) == [(0, 6), (6, 10)]
+}
+
+test "an operation that always failed is fused with its store, and nothing after that" {
+  instructions: List<Instruction> = [:push(100), :load(x), :divide, :store(y), :load(y), :store(x)]
+  program = runner.build(Script { instructions, places: [] })
+  var trial = Trial.new(program), memory = program.new_memory()
+  expect trial.run(edit memory) fails Fault { at: 2, reason: :division_by_zero, .. }
+
+  fused = trial.fuse()
+  expect fused.sites.map(site => (site.start, site.end)) == [(0, 4)]
+  expect (fused.saved, fused.dispatches) == (2, 3)
+  expect runner.run(fused.program, State { variables: [7, 0] }, 0).state.variables == [14, 14]
 }
 
 test "a trial runs and counts what a plain stack machine does" (seed: u32) {
