@@ -287,10 +287,10 @@ The scripts are random phrases that jump anywhere, random nested `if` statements
 - Every arm of the dispatch loop calls just the steps in its name (core/spelling.tests).
 - The two whole programs on this page print what their comments say, and the first stops an endless script (test/readme.sh).
 - Programs of a million instructions, 125,000 routines, 500,000 open calls or stacks at the limit give answers that were worked out without the machine (test/large.stet).
-- Each short `if` in the catalog, on its own, is quicker fused than unfused when it's entered always, never or at most 1 time in 20, whichever condition stops it, and with one more condition in front. One that goes either way takes about as long on shuffled outcomes as on sorted ones (bench/speed.stet). That's in an optimized build, as `stet build` or a release makes. In a development build, a fused `if` can be the slower one.
-- A loop on locals has the sites that it has on variables (tests/locals.tests), and takes under 1.5 times as long in a routine. A run of calls takes under twice as long beside 20,000 more variables, constants and routines, and as many locals and waiting values of its caller's (bench/speed.stet).
-- A short `if` doesn't wait for an item that it jumps over (bench/speed.stet).
-- A trial's run takes under twice as long beside a million instructions that it never reaches, even if an earlier run did. That's for runs of 1 to 100,000 passes, which halt or fail (bench/speed.stet).
+- Each short `if` in the catalog, on its own, is quicker fused than unfused when it's entered always, never or at most 1 time in 20, whichever condition stops it, and with one more condition in front. One that goes either way takes about as long on shuffled outcomes as on sorted ones (tests/speed). That's in an optimized build, as `stet build` or a release makes. In a development build, a fused `if` can be the slower one.
+- A loop on locals has the sites that it has on variables (tests/locals.tests), and takes under 1.5 times as long in a routine. A run of calls takes under twice as long beside 20,000 more variables, constants and routines, and as many locals and waiting values of its caller's (tests/speed).
+- A short `if` doesn't wait for an item that it jumps over (tests/speed).
+- A trial's run takes under twice as long beside a million instructions that it never reaches, even if an earlier run did. That's for runs of 1 to 100,000 passes, which halt or fail (tests/speed).
 
 ### Checked at run time
 As each program is made, it's checked that every jump lands on the start of a dispatch, and that every variable, local, constant, array and place on the stack that a step names exists. Given that, it's proved that the dispatch loop never reads one that isn't there. `call` and `leave` are the exception: they're checked each time that they copy values.

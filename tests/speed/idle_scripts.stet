@@ -1,18 +1,20 @@
 // Scripts that have code which their runs don't reach.
 
 import fusevm { Builder, Instruction, Memory, Program, Variable }
+import ./harness { builder_with_names }
 
 pub const x = Variable(0)
 const y = Variable(1)
 const divisor = Variable(2)
 const is_awake = Variable(3)
 const zero = Variable(4)
+const variable_count = 5
 
 const statement: List<Instruction> = [:load(y), :push(1), :add, :store(y)]
 
 // Divides by x, and then has some copies of a statement.
 pub fn division(copies: Size) -> Program {
-  var code = builder_with_names()
+  var code = builder_with_names(variable_count)
   code.emit([:push(100), :load(x), :divide, :store(y)])
   for _ in 0..copies { code.emit(statement) }
   code.finish()
@@ -20,7 +22,7 @@ pub fn division(copies: Size) -> Program {
 
 // Counts x down to 0, and halts before the copies.
 pub fn countdown(copies: Size) -> Program {
-  var code = builder_with_names()
+  var code = builder_with_names(variable_count)
   count_down(edit code)
   code.emit([:halt])
   for _ in 0..copies { code.emit(statement) }
@@ -39,7 +41,7 @@ pub fn Ending.reaches(self, place: Place) -> Bool {
 
 // Counts x down to 0 and divides. Its idle code is some blocks that each have this many statements.
 pub fn script(place: Place, block_count: Size, block_size: Size) -> Program {
-  var code = builder_with_names()
+  var code = builder_with_names(variable_count)
   (start, more, routine) = (code.label(), code.label(), code.routine(0, 0))
   code.emit([:load(is_awake), :jump_unless(start)])
   if place == :jumped_over { add_blocks(edit code, block_count, block_size) }
@@ -78,11 +80,4 @@ fn count_down(edit code: Builder) {
   top = code.label()
   code.place(top)
   code.emit([:load(x), :push(1), :subtract, :store(x), :load(x), :jump_if(top)])
-}
-
-// It has handed out the names above.
-fn builder_with_names() -> Builder {
-  var code = Builder.new()
-  for _ in 0..5 { _ = code.variable() }
-  code
 }

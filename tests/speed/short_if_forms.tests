@@ -1,6 +1,6 @@
-import ../core/watching { watch }
-import ../tests/support/model { State }
-import ../tests/support/runner
+import ../../core/watching { watch }
+import ../support/model { State }
+import ../support/runner
 
 test "each form's statement becomes one dispatch of its opcode, and is entered as its depths say" {
   copies = each(1, 3)

@@ -1,4 +1,4 @@
-// Scripts with routines, and others that do the same work without, for speed.stet to compare.
+// Scripts with routines, and others that do the same work without, for routines.stet to time.
 
 import fusevm { Builder, Instruction, Program }
 

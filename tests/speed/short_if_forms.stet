@@ -1,7 +1,7 @@
-// Writes a script for each short `if` in the catalog, in the language of compiler.stet.
+// Writes a script for each short `if` in the catalog, in the language of bench/compiler.stet.
 
-import ../core/opcode { Opcode }
-import ./compiler { Script, compile }
+import ../../core/opcode { Opcode }
+import ../../bench/compiler { Script, compile }
 
 // A short `if`, whose condition number k holds just if the variable ck is 1.
 pub data Form { opcode: Opcode, statement: Text, condition_count: Size }
