@@ -1,7 +1,7 @@
 // A short `if` doesn't wait on memory for an item that it jumps over.
 
 import fusevm { Array, Instruction, Label, Program, Trial, Variable }
-import ./harness { TooSlow, best_times, builder_with_names, fused_for, takes_under }
+import ./harness { TooSlow, builder_with_names, fused_for, takes_under }
 
 const i = Variable(0)
 const far = Variable(1)
@@ -54,14 +54,12 @@ pub fn check() {
     var first_pass = Trial.new(program)
     _ = first_pass.run(edit memory, max_jumps: 0) catch _ { [] }
     for fused in [fused_for(program, edit memory), first_pass.fuse().program] {
-      [standing, moving] = best_times(turn => {
+      is_steady = takes_under(3.0, turn => {
         memory.variable(stride) = [0, long_stride][turn]
         _ = fused.run(edit memory)
       })
 
-      if moving > standing * 3 {
-        fail TooSlow { what: "{moving} with far items, and {standing} without: {statement}" }
-      }
+      if not is_steady { fail TooSlow { what: "it waits for far items: {statement}" } }
     }
 
     memory.variable(stride) = long_stride

@@ -20,23 +20,10 @@ pub fn fused_for(program: Program, edit memory: Memory) -> Program {
   trial.fuse().program
 }
 
-// The two sides take turns, so that a slow spell falls on both.
-pub fn best_times(work: fn(Int) fails Fault) -> [Duration; 2] {
-  var best = [1h, 1h]
-  for _ in 0..12 {
-    for turn, edit time in best {
-      start = Clock.monotonic()
-      work(turn)
-      time = min(time, Clock.monotonic() - start)
-    }
-  }
-
-  best
-}
-
 // Whether side 1 takes less than this multiple of side 0's time, in most of a match's rounds.
-// A round is short, so that a busy machine only upsets a few, which can't win a match for slow
-// code. If it upsets enough to lose one for quick code, there's another match a little later.
+// The sides take turns, so that a slow spell falls on both. A round is short, so that a busy
+// machine only upsets a few, which can't win a match for slow code. If it upsets enough to lose one
+// for quick code, there's another match a little later.
 pub fn takes_under(multiple: F64, work: fn(Int) fails Fault) -> Bool {
   for _ in 0..40 {
     var wins = 0
@@ -49,9 +36,9 @@ pub fn takes_under(multiple: F64, work: fn(Int) fails Fault) -> Bool {
       }
 
       wins += Int(seconds[1] < seconds[0] * multiple)
+      if wins > 10 { return true }
     }
 
-    if wins > 10 { return true }
     _ = Timer.sleep(50ms)
   }
 

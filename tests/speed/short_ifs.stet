@@ -4,7 +4,7 @@ import fusevm { Memory, Program, Trial }
 import random
 import ../../bench/compiler { Script, compile }
 import ../../bench/sources
-import ./harness { TooSlow, WrongAnswer, best_times, fused_for, takes_under }
+import ./harness { TooSlow, WrongAnswer, fused_for, takes_under }
 import ./short_if_forms { Form, forms }
 
 pub fn check() {
@@ -27,15 +27,13 @@ fn check_discounts() {
 
   memory.array(codes) = List.filled_by(1_000_000, n => n % 1000)
   var stack = List<Int>()
-  [before, after] = best_times(turn => {
+  is_quicker = takes_under(1.0, turn => {
     memory.variable(sum) = 0
     stack = programs[turn].run(edit memory)
   })
 
   if stack != [998_000_000_000] { fail WrongAnswer { stack } }
-  if after >= before {
-    fail TooSlow { what: "discounts: {after} fused, and {before} unfused" }
-  }
+  if not is_quicker { fail TooSlow { what: "the discounts are no quicker fused" } }
 }
 
 // The outcomes come in long runs, which is when the unfused program is at its quickest.
