@@ -3,7 +3,7 @@
 import fusevm { Builder, Instruction, Memory, Program, Variable }
 import ./harness { builder_with_names }
 
-pub const x = Variable(0)
+const x = Variable(0)
 const y = Variable(1)
 const divisor = Variable(2)
 const is_awake = Variable(3)
@@ -12,10 +12,10 @@ const variable_count = 5
 
 const statement: List<Instruction> = [:load(y), :push(1), :add, :store(y)]
 
-// Divides by x, and then has some copies of a statement.
+// Divides, and then has some copies of a statement.
 pub fn division(copies: Size) -> Program {
   var code = builder_with_names(variable_count)
-  code.emit([:push(100), :load(x), :divide, :store(y)])
+  code.emit([:push(100), :load(divisor), :divide, :store(y)])
   for _ in 0..copies { code.emit(statement) }
   code.finish()
 }
@@ -58,7 +58,7 @@ pub fn script(place: Place, block_count: Size, block_size: Size) -> Program {
   code.finish()
 }
 
-// Sets up a run of `script`, and returns its max_jumps.
+// Sets up a run of any of these scripts, and returns its max_jumps.
 pub fn prepare(edit memory: Memory, passes: Size, ending: Ending) -> Size {
   memory.variable(x) = passes
   memory.variable(divisor) = Int(ending != :divides_by_zero)
