@@ -22,28 +22,6 @@ pub data Call {
   local_count: u32,
 }
 
-pub fn Call.step(self, target: u32) -> Step {
-  Step {
-    opcode: :call,
-    to: @callee,
-    x: @arguments,
-    y: @caller,
-    target,
-    constant: @takes,
-    span: u64(@local_count),
-  }.with_given(:arguments)
-}
-
-pub inline fn Call.of(step: Step) -> Call {
-  Call {
-    caller: step.y,
-    callee: step.to,
-    arguments: step.x,
-    takes: step.constant,
-    local_count: u32(step.span),
-  }
-}
-
 inline fn Call.waiting(self) -> Int { Int(@arguments) - @caller - 1 }
 
 // The callee's first local, or else its mark.
@@ -116,7 +94,7 @@ pub inline fn CallStack.enter(edit self, call: Call, step: Size, edit cells: [In
 // Returns the step of the call that it has closed.
 pub inline fn CallStack.leave(edit self, steps: [Step], gives: Int, edit cells: [Int]) -> u32 {
   open = @open.pop() else panic("only a routine has a leave, and only a call reaches it")
-  call = Call.of(steps[open.step])
+  call = steps[open.step].call()
   @room += call.holds()
   move_values(edit cells, call.stack(), call.arguments, gives)
 

@@ -20,7 +20,7 @@ pub fn call_and_leave(
   work: [Int],
   edit cells: [Int],
 ) -> Bool {
-  spec call = Call.of(steps[step])
+  spec call = steps[step].call()
   spec start = call.callee - call.local_count
   spec end = start + work.size
 
@@ -55,7 +55,7 @@ pub fn call_and_leave(
   claim if result { cells[call.caller] == call.arguments - call.caller }
   claim call.caller == call.callee or cells[call.callee] == (old cells)[call.callee]
 
-  made = Call.of(steps[step])
+  made = steps[step].call()
   if not calls.enter(made, step, edit cells) { return false }
   cells[made.locals()..made.locals() + work.size].copy_from(work)
   _ = calls.leave(steps, gives, edit cells)

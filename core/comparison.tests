@@ -21,7 +21,7 @@ table holds(left: Int, comparison: Comparison, right: Int) -> Bool {
 
 test "a comparison's range has just the numbers that pass it" {
   (left, comparison, right) = (each(numbers), each(Comparison.all), each(numbers))
-  is_in_range = comparison.range(right) is some((constant, span))
-    and Step { opcode: :jk, constant, span }.admits(left)
+  is_in_range = comparison.range(right) is some((first, span))
+    and Step { opcode: :jk }.with_range(first, span).admits(left)
   expect is_in_range == holds(left, comparison, right)
 }

@@ -19,7 +19,7 @@ spec fn Op.passes(self, single: Opcode, cells: [Int]) -> Bool {
 }
 
 spec fn Op.has_reciprocal(self, cells: [Int]) -> Bool {
-  is_reciprocal(@own().constant, @own().shift, @y_in(cells))
+  is_reciprocal(@own().reciprocal(), @own().shift(), @y_in(cells))
 }
 
 spec fn Op.item(self, arrays: [List<Int>], index: Int) -> Answer {

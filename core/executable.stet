@@ -60,10 +60,9 @@ pub inline fn Executable.run_with(
   memory.calls.allow(max_stack)
   stop = execute(edit memory.variables, edit memory.arrays, edit memory.calls)
 
-  // A halt's step has its stack's first cell and its height.
   last = @code.steps[stop.step()]
   values = if stop.reason is none {
-    copy memory.variables[last.x..last.x + last.constant]
+    copy memory.variables[last.stack()..last.stack() + last.height()]
   } else {
     stop.operands(last, memory.variables)
   }

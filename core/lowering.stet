@@ -4,7 +4,7 @@ import ./candidates { Candidate }
 import ./executable { Executable }
 import ./frame { Frame }
 import ./listing { Listing }
-import ./step { Code, Given, Step, max_steps }
+import ./step { Code, Step, max_steps }
 import ./translation { Translation, jumps_as_listed, translate }
 
 // Makes a dispatch of each instruction.
@@ -182,13 +182,9 @@ spec fn has_step(
       or any site in sites { step_of(site.start, singles, sites) == k })
 }
 
-// A jump's mark as a branch is in its shift, which changes nothing that the jump does, or what it
-// was given.
+// Only a jump's mark as a branch may differ, which changes nothing that the jump does.
 spec fn is_like(step: Step, single: Step) -> Bool {
-  step == single
-    or (single.opcode.is_jump()
-      and step == Step { ..single, shift: step.shift }
-      and every given: Given { step.is_given(given) == single.is_given(given) })
+  step == single or (single.opcode.is_jump() and step.is_same_jump(single))
 }
 
 // The step is in place, though its target is still a position.

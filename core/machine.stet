@@ -8,7 +8,7 @@ must only panic explicitly
 
 part dispatch, effects
 
-import ./calls { Call, CallStack }
+import ./calls { CallStack }
 import ./division { is_reciprocal, quotient, quotient_is_exact }
 import ./meaning { Answer, answer, exact, passes, reported, value_in }
 import ./opcode { Opcode }
@@ -48,10 +48,13 @@ pub fn Stop.step(self) -> Int { @first + @done }
 // Returns what a failed step's instruction was given. The step has changed none of the cells.
 pub fn Stop.operands(self, step: Step, cells: [Int]) -> List<Int> {
   require step.x < cells.size, step.y < cells.size
-  require if step.given() == :arguments { 0 <= step.constant <= cells.size - step.x }
+  require if step.given() == :arguments {
+    0 <= step.call().takes <= cells.size - step.call().arguments
+  }
+
   claim result
     == if step.is_given(:arguments) {
-      cells[step.x..step.x + step.constant]
+      cells[step.call().arguments..][..step.call().takes]
     } else {
       reported(step, @link else value_in(cells, step.x), value_in(cells, step.y))
     }
@@ -66,7 +69,7 @@ pub fn Stop.operands(self, step: Step, cells: [Int]) -> List<Int> {
     :one => [1]
     :zero => [0]
     :arguments => {
-      call = Call.of(step)
+      call = step.call()
       copy cells[call.arguments..call.arguments + call.takes]
     }
   }
@@ -157,9 +160,9 @@ inline fn Op.go_on(self) -> Cursor { Cursor { next: @first + @done, jumps_left: 
 inline fn Op.skip(self) -> Op { Op { ..self, done: @done + 1, has_result: false } }
 
 inline fn Op.push(self) -> Op {
-  claim @gives(:value(@own().constant), result)
+  claim @gives(:value(@own().constant()), result)
 
-  @give(@step().constant)
+  @give(@step().constant())
 }
 
 inline fn Op.move(self, cells: [Int]) -> Op {
@@ -191,7 +194,7 @@ inline fn Op.add(self, cells: [Int]) -> Op fails Stop {
 
 inline fn Op.inc(self, edit cells: [Int]) -> Op fails Stop {
   from self
-  spec sum = exact(value_in(old cells, @own().x), :add, @own().constant)
+  spec sum = exact(value_in(old cells, @own().x), :add, @own().constant())
   claim if succeeds {
     @is_followed_by(result) and @saves(sum, @own().x, old cells, cells)
   }
@@ -199,7 +202,7 @@ inline fn Op.inc(self, edit cells: [Int]) -> Op fails Stop {
   claim if fails stop { @live == 1 and @stops(sum, stop) and cells == old cells }
 
   if @has_left { return @skip() }
-  @add_to(edit cells[@step().x], @step().constant)
+  @add_to(edit cells[@step().x], @step().constant())
 }
 
 inline fn Op.acc(self, edit cells: [Int]) -> Op fails Stop {
@@ -276,11 +279,11 @@ inline fn Op.divk(self, cells: [Int]) -> Op {
   claim if @has_reciprocal(cells) { @gives(@answer(:divk, cells), result) }
 
   proof if @has_reciprocal(cells) {
-    quotient_is_exact(@x_in(cells), @own().constant, @own().shift, @y_in(cells))
+    quotient_is_exact(@x_in(cells), @own().reciprocal(), @own().shift(), @y_in(cells))
   }
 
   if @has_left { return @give(0) }
-  @give(quotient(@x(cells), @step().constant, @step().shift))
+  @give(quotient(@x(cells), @step().reciprocal(), @step().shift()))
 }
 
 inline fn Op.remk(self, cells: [Int]) -> Op {
@@ -569,11 +572,11 @@ inline fn Op.call(self, edit cells: [Int], edit calls: CallStack) -> Cursor fail
   claim if fails { cells == old cells }
 
   start = @jump()
-  if not calls.enter(Call.of(@step()), @first, edit cells) { fail @stop(:out_of_stack) }
+  if not calls.enter(@step().call(), @first, edit cells) { fail @stop(:out_of_stack) }
   start
 }
 
 inline fn Op.leave(self, edit cells: [Int], steps: [Step], edit calls: CallStack) -> Cursor {
-  call = calls.leave(steps, @step().constant, edit cells)
+  call = calls.leave(steps, @step().height(), edit cells)
   Cursor { next: Int(call) + 1, jumps_left: @jumps_left }
 }

@@ -6,7 +6,7 @@ import ./division { is_reciprocal }
 import ./instruction { Instruction }
 import ./machine { Reason }
 import ./opcode { Opcode }
-import ./step { Step, is_in_range }
+import ./step { Step }
 
 pub spec type Answer = value(Int) | fault(Reason) | meaningless
 
@@ -44,7 +44,7 @@ spec fn if_it_fits(value: Int) -> Answer {
 
 // The answer of a step that does this single opcode. A fused step's own opcode may be another.
 pub spec fn answer(single: Opcode, step: Step, x: Int, y: Int) -> Answer {
-  if single is :divk | :remk and not is_reciprocal(step.constant, step.shift, y) {
+  if single is :divk | :remk and not is_reciprocal(step.reciprocal(), step.shift(), y) {
     return :meaningless
   }
 
@@ -68,8 +68,8 @@ pub spec fn answer(single: Opcode, step: Step, x: Int, y: Int) -> Answer {
 // Whether a step's test passes, so that it gives 1 or jumps.
 pub spec fn passes(single: Opcode, step: Step, x: Int, y: Int) -> Bool {
   match single {
-    :cmp => is_in_range(if x < y { -1 } else { Int(x > y) }, step.constant, step.span)
-    :cmpk | :jk => is_in_range(x, step.constant, step.span)
+    :cmp => step.has_in_range(if x < y { -1 } else { Int(x > y) })
+    :cmpk | :jk => step.has_in_range(x)
     :jeq => x == y
     :jne => x != y
     :jlt => x < y

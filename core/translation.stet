@@ -11,7 +11,7 @@ import ./instruction { Instruction }
 import ./listing { Listing }
 import ./meaning { answer, exact, passes, reported_from, value_in }
 import ./opcode { Opcode }
-import ./step { Cell, Given, Step, max_steps }
+import ./step { Cell, Given, Step, call_step, halt_step, leave_step, max_steps }
 
 // There's a step for each instruction, so a jump's target is still a position.
 pub data Translation { steps: List<Step>, frame: Frame }
@@ -101,7 +101,7 @@ fn Translator.translate_next(edit self, listing: Listing, is_landing: [Bool]) {
   depth = height - listing.effect(instruction).0
   to = @window.stack_cell(depth)
   step = match instruction {
-    :push(constant) => Step { opcode: :push, to, constant }
+    :push(constant) => Step { opcode: :push, to }.with_constant(constant)
     :load(variable) => Step { opcode: :move, to, x: variable_cell(variable) }
     :size(array) => Step { opcode: :move, to, x: @frame.size_cell(array) }
     :store(variable) => @store(@operand(depth, at - 1), variable_cell(variable))
@@ -123,9 +123,9 @@ fn Translator.translate_next(edit self, listing: Listing, is_landing: [Bool]) {
       Step { opcode: if target <= at { :again } else { :jump }, target }
     }
     :jump_if(_) | :jump_unless(_) => @branch_on_value(listing, at, @operand(depth, at - 1))
-    :halt => Step { opcode: :halt, x: @window.stack_cell(0), constant: height }
+    :halt => halt_step(@window.stack_cell(0), height)
     :call(_) => @call(listing, at, to)
-    :leave => Step { opcode: :leave, constant: height }
+    :leave => leave_step(height)
     else => if comparison_of(instruction) is some(comparison) {
       (left, right) = @operands(depth)
       if listing.instructions[at + 1] is :jump_if(_) | :jump_unless(_) and not is_landing[at + 1] {
@@ -164,7 +164,7 @@ fn Translator.call(self, listing: Listing, at: Size, arguments: Cell) -> Step {
     local_count: u32(callee.part.local_count),
   }
 
-  call.step(target)
+  call_step(call, target)
 }
 
 // Pops the value that has this many below it. It's a link if the step at link_at worked it out.
@@ -174,7 +174,7 @@ fn Translator.operand(edit self, depth: Size, link_at: Int) -> Operand {
 
   edit step = @steps[maker]
   operand: Operand = match step.opcode {
-    :push => :constant(step.constant)
+    :push => :constant(step.constant())
     :move => :cell(step.x)
     else => return if maker == link_at { :link(cell) } else { :cell(cell) }
   }
@@ -217,7 +217,7 @@ fn Translator.store(edit self, value: Operand, to: Cell) -> Step {
     result.opcode == :skip
       and now.to == to
       and if was.opcode == :add and now.opcode == :inc {
-        now.x == to and now.constant != 0 and now == Step { ..was, opcode: :inc, to }
+        now.x == to and now.constant() != 0 and now == Step { ..was, opcode: :inc, to }
       } else if was.opcode == :add and now.opcode == :acc {
         now.y == to and ((now.x, now.y) == (was.x, was.y) or (now.x, now.y) == (was.y, was.x))
       } else {
@@ -234,7 +234,7 @@ fn Translator.store(edit self, value: Operand, to: Cell) -> Step {
   edit step = @steps[@steps.size - 1]
   step.to = to
   if step.opcode == :add {
-    if step.x == to and step.constant != 0 {
+    if step.x == to and step.constant() != 0 {
       step.opcode = :inc
     } else if step.x == to {
       step = Step { ..step.with_given(turned_around(step.given())), opcode: :acc, x: step.y, y: to }
@@ -283,7 +283,7 @@ fn Translator.operation(
         (result.opcode, x, y) == (:setat, a, b) or (result.opcode, x, y) == (:set, b, a)
       } else {
         answer(result.opcode, result, x, y) == exact(a, instruction, b)
-          and (result.opcode != :add or result.constant == 0 or result.constant == y)
+          and (result.opcode != :add or result.constant() == 0 or result.constant() == y)
       }
     }
   }
@@ -304,16 +304,13 @@ fn Translator.operation(
   if opcode is :add | :sub and right is :constant(value) and value != Int.min_value() {
     constant = if opcode == :add { value } else { -value }
     given: Given = if constant == value { :x_y } else { :x_negated_y }
-    return Step { ..@step(:add, left, :constant(constant)).with_given(given), constant }
+    return @step(:add, left, :constant(constant)).with_given(given).with_constant(constant)
   }
 
   if opcode is :div | :rem and right is :constant(divisor) and divisor >= 2 {
-    (constant, shift) = reciprocal_of(divisor)
-    return Step {
-      ..@step(if opcode == :div { :divk } else { :remk }, left, right),
-      constant,
-      shift,
-    }
+    (reciprocal, shift) = reciprocal_of(divisor)
+    step = @step(if opcode == :div { :divk } else { :remk }, left, right)
+    return step.with_reciprocal(reciprocal, shift)
   }
 
   @step(opcode, left, right).with_given(:x_y)
@@ -376,12 +373,12 @@ fn Translator.test(
     (left, written, right)
   }
 
-  if y is :constant(value) and comparison.range(value) is some((constant, span)) {
-    return Step { ..@step(if is_jump { :jk } else { :cmpk }, x, :cell(0)), constant, span }
+  if y is :constant(value) and comparison.range(value) is some((first, span)) {
+    return @step(if is_jump { :jk } else { :cmpk }, x, :cell(0)).with_range(first, span)
   }
 
-  (constant, span) = comparison.range(0) else panic("there are numbers on both sides of 0")
-  Step { ..@step(if is_jump { comparison.jump } else { :cmp }, x, y), constant, span }
+  (first, span) = comparison.range(0) else panic("there are numbers on both sides of 0")
+  @step(if is_jump { comparison.jump } else { :cmp }, x, y).with_range(first, span)
 }
 
 // The step's test comes out so. A short `if` makes any jump but jk as cmp would, so that has to
