@@ -56,7 +56,7 @@ pub fn Tally.new(listing: Listing, code: Code) -> Tally {
     }
   }
 
-  var (blocks, block_at) = blocks_of(listing, code)
+  var Partition { blocks, block_at } = blocks_of(listing, code)
   find_groups(edit blocks, listing)
   prove every counts: List<Size> {
     if counts.size == end_of(blocks) and every count in counts { count == 0 } {
@@ -67,14 +67,16 @@ pub fn Tally.new(listing: Listing, code: Code) -> Tally {
   Tally { blocks, block_at, step_counts: List.filled(code.steps.size, 0) }
 }
 
-// Also returns the index of each instruction's block.
-fn blocks_of(listing: Listing, code: Code) -> (List<Block>, List<u32>) {
-  claim are_in_a_row(result.0) and end_of(result.0) == listing.instructions.size
-  claim is_index_of(result.1, result.0)
-  claim every block in result.0 { block.is_in(listing) and block.starts_in(code) }
-  claim every block in result.0 {
+// A listing's blocks, and the index of each instruction's block.
+type Partition { blocks: List<Block>, block_at: List<u32> }
+
+fn blocks_of(listing: Listing, code: Code) -> Partition {
+  claim are_in_a_row(result.blocks) and end_of(result.blocks) == listing.instructions.size
+  claim is_index_of(result.block_at, result.blocks)
+  claim every block in result.blocks { block.is_in(listing) and block.starts_in(code) }
+  claim every block in result.blocks {
     if listing.landing_of(block.end - 1) is some(to) {
-      block.target < result.0.size and result.0[block.target].start == to
+      block.target < result.blocks.size and result.blocks[block.target].start == to
     }
   }
 
@@ -111,7 +113,7 @@ fn blocks_of(listing: Listing, code: Code) -> (List<Block>, List<u32>) {
     block.target = block_at[listing.target(block.end - 1) else 0]
   }
 
-  (blocks, block_at)
+  Partition { blocks, block_at }
 }
 
 // A run that enters a group and doesn't fail gets to its last block, or jumps to just after that.
@@ -255,80 +257,5 @@ inline fn rewrite(
 
       at += piece_size
     }
-  }
-}
-
-spec fn Block.is_rewritten(self, step_counts: [Int], counts: [Size]) -> Bool {
-  every at in Int(@start)..Int(@end) { step_counts.get(@first_step) == count_at(counts, at) }
-}
-
-spec fn Block.has(self, at: Int) -> Bool { @start <= at < @end }
-
-// No jump lands inside the block, and none but its last instruction may jump, halt, call or leave.
-spec fn Block.is_in(self, listing: Listing) -> Bool {
-  (every at in Int(@start)..@end - 1 { goes_straight_on(listing, at) })
-    and every from in 0..listing.instructions.size {
-      if listing.landing_of(from) is some(to) { to <= @start or to >= @end }
-    }
-}
-
-spec fn goes_straight_on(listing: Listing, at: Int) -> Bool {
-  listing.instructions.get(at) is some(instruction)
-    and instruction is not :jump(_) | :jump_if(_) | :jump_unless(_) | :halt | :call(_) | :leave
-}
-
-// Its first step is the code's first that isn't for an earlier instruction.
-spec fn Block.starts_in(self, code: Code) -> Bool {
-  @first_step < code.positions.size
-    and code.positions[@first_step] >= @start
-    and every k in 0..Int(@first_step) { code.positions[k] < @start }
-}
-
-// These are the counts that the tally has kept, so they only differ within a block by its faults.
-pub spec fn Tally.agrees_with(self, counts: [Size]) -> Bool {
-  counts.size == end_of(@blocks)
-    and @cut_off == shortfall(@blocks, counts)
-    and (@cut_off > 0 or (@cut_off == 0 and are_flat(@blocks, counts)))
-}
-
-// How many times the machine has entered the block since these counts were right.
-spec fn Tally.entries(self, block: Block, counts: [Size]) -> Int {
-  (@step_counts.get(block.first_step) else 0) - count_at(counts, block.start)
-}
-
-// The entries that got to the block's end, which is all but one that failed.
-spec fn Tally.passes(self, block: Block, counts: [Size], failed_at: Size?) -> Int {
-  @entries(block, counts) - Int(failed_at is some(fault) and block.has(fault))
-}
-
-// Blocks that the machine has passed through, from the first, each of which leads to the next.
-spec fn Tally.is_route(self, route: [Size], counts: [Size], failed_at: Size?) -> Bool {
-  (every index in route {
-    index < @blocks.size and @passes(@blocks[index], counts, failed_at) > 0
-  })
-    and every i, index in route {
-      if i == 0 {
-        index == 0
-      } else {
-        index == route[i - 1] + 1 or index == @blocks[route[i - 1]].target
-      }
-    }
-}
-
-spec fn Tally.is_behind(self, index: Int, counts: [Size]) -> Bool {
-  0 <= index < @blocks.size and @entries(@blocks[index], counts) > 0
-}
-
-// Each instruction has gained the block's entries, less one if it comes after a fault there.
-spec fn Tally.has_counted(
-  self,
-  block: Block,
-  before: [Size],
-  after: [Size],
-  failed_at: Size?,
-) -> Bool {
-  every at in Int(block.start)..Int(block.end) {
-    is_cut_off = failed_at is some(fault) and block.start <= fault < at
-    count_at(after, at) == count_at(before, at) + @entries(block, before) - Int(is_cut_off)
   }
 }

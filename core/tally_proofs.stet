@@ -1,8 +1,30 @@
-// Why a tally's blocks, groups and total agree with its counts.
+// All of the tally's spec functions and lemmas: the terms that its claims use, and why they hold.
 
 part of tally
 
-spec fn count_at(counts: [Size], at: Int) -> Int { counts.get(at) else 0 }
+// What blocks and groups are.
+
+spec fn Block.has(self, at: Int) -> Bool { @start <= at < @end }
+
+// No jump lands inside the block, and none but its last instruction may jump, halt, call or leave.
+spec fn Block.is_in(self, listing: Listing) -> Bool {
+  (every at in Int(@start)..@end - 1 { goes_straight_on(listing, at) })
+    and every from in 0..listing.instructions.size {
+      if listing.landing_of(from) is some(to) { to <= @start or to >= @end }
+    }
+}
+
+spec fn goes_straight_on(listing: Listing, at: Int) -> Bool {
+  listing.instructions.get(at) is some(instruction)
+    and instruction is not :jump(_) | :jump_if(_) | :jump_unless(_) | :halt | :call(_) | :leave
+}
+
+// Its first step is the code's first that isn't for an earlier instruction.
+spec fn Block.starts_in(self, code: Code) -> Bool {
+  @first_step < code.positions.size
+    and code.positions[@first_step] >= @start
+    and every k in 0..Int(@first_step) { code.positions[k] < @start }
+}
 
 spec fn end_of(blocks: [Block]) -> Int {
   if blocks.size == 0 { 0 } else { blocks[blocks.size - 1].end }
@@ -34,6 +56,17 @@ spec fn is_group_closed(first: Int, blocks: [Block]) -> Bool {
     and every i in first..last { blocks[i].target == 0 or i < blocks[i].target <= last + 1 }
 }
 
+// What a tally knows of its counts.
+
+// These are the counts that the tally has kept, so they only differ within a block by its faults.
+pub spec fn Tally.agrees_with(self, counts: [Size]) -> Bool {
+  counts.size == end_of(@blocks)
+    and @cut_off == shortfall(@blocks, counts)
+    and (@cut_off > 0 or (@cut_off == 0 and are_flat(@blocks, counts)))
+}
+
+spec fn count_at(counts: [Size], at: Int) -> Int { counts.get(at) else 0 }
+
 spec fn are_flat(blocks: [Block], counts: [Size]) -> Bool {
   every block in blocks {
     every at in Int(block.start)..Int(block.end) {
@@ -54,6 +87,54 @@ spec fn shortfall(blocks: [Block], counts: [Size]) -> Int {
   blocks.sum(block => short_by(counts, block.start, block.end))
 }
 
+// What an update does to them.
+
+// How many times the machine has entered the block since these counts were right.
+spec fn Tally.entries(self, block: Block, counts: [Size]) -> Int {
+  (@step_counts.get(block.first_step) else 0) - count_at(counts, block.start)
+}
+
+// The entries that got to the block's end, which is all but one that failed.
+spec fn Tally.passes(self, block: Block, counts: [Size], failed_at: Size?) -> Int {
+  @entries(block, counts) - Int(failed_at is some(fault) and block.has(fault))
+}
+
+// Blocks that the machine has passed through, from the first, each of which leads to the next.
+spec fn Tally.is_route(self, route: [Size], counts: [Size], failed_at: Size?) -> Bool {
+  (every index in route {
+    index < @blocks.size and @passes(@blocks[index], counts, failed_at) > 0
+  })
+    and every i, index in route {
+      if i == 0 {
+        index == 0
+      } else {
+        index == route[i - 1] + 1 or index == @blocks[route[i - 1]].target
+      }
+    }
+}
+
+spec fn Tally.is_behind(self, index: Int, counts: [Size]) -> Bool {
+  0 <= index < @blocks.size and @entries(@blocks[index], counts) > 0
+}
+
+// Each instruction has gained the block's entries, less one if it comes after a fault there.
+spec fn Tally.has_counted(
+  self,
+  block: Block,
+  before: [Size],
+  after: [Size],
+  failed_at: Size?,
+) -> Bool {
+  every at in Int(block.start)..Int(block.end) {
+    is_cut_off = failed_at is some(fault) and block.start <= fault < at
+    count_at(after, at) == count_at(before, at) + @entries(block, before) - Int(is_cut_off)
+  }
+}
+
+spec fn Block.is_rewritten(self, step_counts: [Int], counts: [Size]) -> Bool {
+  every at in Int(@start)..Int(@end) { step_counts.get(@first_step) == count_at(counts, at) }
+}
+
 // Each block is as it was, or has caught up. The first block and those after one that has caught up
 // aren't behind, unless they're still waiting.
 spec fn Tally.has_followed(self, before: [Size], after: [Size], waiting: [Int]) -> Bool {
@@ -69,6 +150,8 @@ spec fn Tally.has_followed(self, before: [Size], after: [Size], waiting: [Int]) 
         }
     }
 }
+
+// The lemmas.
 
 proof fn routes_are_followed(tally: Tally, route: [Size], before: [Size], after: [Size]) {
   require tally.has_followed(before, after, [])
