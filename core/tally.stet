@@ -16,10 +16,18 @@ type Block {
   start: u32,
   end: u32,
   first_step: u32,
-  // The block that its last instruction may jump to, or calls.
+  // The block that its last instruction may jump to, or calls. If there's no such block, it's 0,
+  // just as for a jump to the first block. An optional would make trials slower. Only
+  // target_to_follow reads it.
   target: u32 = 0,
   // The last block of the group that starts with this one.
   last: u32 = 0,
+}
+
+// Every update starts with the first block, so a jump there needs no following, and can pass for no
+// jump at all.
+inline fn Block.target_to_follow(self) -> u32? {
+  if @target == 0 { none } else { @target }
 }
 
 // The most that a jump in a group goes over. Writing so few counts is as quick as ending the group.
@@ -124,12 +132,13 @@ fn find_groups(edit blocks: [Block], listing: Listing) {
   for index in reverse 0..blocks.size {
     block = copy blocks[index]
     instruction = listing.instructions[block.end - 1]
-    goes_on = if block.target == 0 {
-      instruction.label() is none and instruction.falls_through()
-    } else {
+    goes_on = if block.target_to_follow() is some(target) {
       instruction is not :call(_)
-        and index < block.target <= min(index + max_skipped_blocks, blocks[index + 1].last) + 1
-        and blocks[block.target].start - block.end <= max_skipped_instructions
+        and index < target <= min(index + max_skipped_blocks, blocks[index + 1].last) + 1
+        and blocks[target].start - block.end <= max_skipped_instructions
+    } else {
+      // A jump to the first block goes backward, so it ends the group too.
+      instruction.label() is none and instruction.falls_through()
     }
 
     blocks[index].last = if goes_on { blocks[index + 1].last } else { u32(index) }
@@ -216,7 +225,7 @@ simd fn Tally.add_passes(edit self, edit counts: [Size], by_groups: Bool) {
         for edit count in counts[block.start..block.end] { count += passes }
       }
 
-      if @blocks[last].target != 0 { @targets.push(@blocks[last].target) }
+      if @blocks[last].target_to_follow() is some(target) { @targets.push(target) }
       index = last + 1
     } else {
       index = @targets.pop() else return
