@@ -5,7 +5,8 @@
 //
 // After each run, the tally follows it through the blocks that it entered, so that code which it
 // never reached costs nothing. It would often guess wrong whether a short `if` was entered, so it
-// takes a group of blocks at once if a run can only jump over a little of it.
+// takes a group of blocks at once if a run can only jump over a little of it. But once any run has
+// failed partway through a block, it takes one block at a time for the rest of the trial.
 
 part tally_proofs
 
@@ -45,7 +46,7 @@ pub type Tally {
   pub step_counts: List<Int>,
   // How many instructions faults have kept from running, in blocks that had been entered.
   cut_off: Int = 0,
-  // Blocks that add_passes has yet to look at. It's kept for its room.
+  // Blocks that an update has yet to look at. It's kept for its room.
   targets: List<u32> = [],
 }
   claim are_in_a_row(@blocks) and are_groups_closed(@blocks) and is_index_of(@block_at, @blocks)
@@ -175,8 +176,13 @@ pub fn Tally.update(edit self, edit counts: [Size], failed_at: Size?) {
   if failed_at is some(at) { @add_failed_entry(at, edit counts) }
   spec before = counts
 
-  // A fault may come early in a group, and leaves its block with counts that differ.
-  @add_passes(edit counts, by_groups: failed_at is none and @cut_off == 0)
+  // A run that failed may not have got to the end of its group.
+  if failed_at is none and not @has_cut_a_block() {
+    @add_by_groups(edit counts)
+  } else {
+    @add_by_blocks(edit counts)
+  }
+
   proof raising_keeps_shortfall(@blocks, before, counts)
   prove every route: List<Size> {
     if @is_route(route, before, none) {
@@ -186,6 +192,10 @@ pub fn Tally.update(edit self, edit counts: [Size], failed_at: Size?) {
     routes_are_followed(self, route, before, counts)
   }
 }
+
+// A fault before a block's last instruction leaves that block with counts that differ. They never
+// even out, so from then on the tally can only go by blocks.
+fn Tally.has_cut_a_block(self) -> Bool { @cut_off > 0 }
 
 // The run's last entry to a block only got as far as the failed instruction.
 fn Tally.add_failed_entry(edit self, failed_at: Size, edit counts: [Size]) {
@@ -205,9 +215,10 @@ fn Tally.add_failed_entry(edit self, failed_at: Size, edit counts: [Size]) {
   @cut_off += block.end - (failed_at + 1)
 }
 
-// Follows the run from the start, through the blocks whose counts are behind the machine's.
-simd fn Tally.add_passes(edit self, edit counts: [Size], by_groups: Bool) {
-  proved require counts.size == end_of(@blocks) and if by_groups { are_flat(@blocks, counts) }
+// This and add_by_groups follow the run from the start, through the blocks whose counts are behind
+// the machine's. This adds each block's new passes to its counts, which is right whatever they are.
+simd fn Tally.add_by_blocks(edit self, edit counts: [Size]) {
+  proved require counts.size == end_of(@blocks)
   claim identical(self, Tally { ..old self, targets: @targets })
   claim @has_followed(old counts, counts, [])
 
@@ -217,20 +228,40 @@ simd fn Tally.add_passes(edit self, edit counts: [Size], by_groups: Bool) {
     invariant index == 0 or not @is_behind(0, counts)
 
     if @blocks.get(index) is some(block) and @step_counts[block.first_step] > counts[block.start] {
-      last = if by_groups { Int(block.last) } else { index }
-      if by_groups {
-        rewrite(@blocks, index, last, @step_counts, edit counts[..@blocks[last].end])
-      } else {
-        passes = @step_counts[block.first_step] - counts[block.start]
-        for edit count in counts[block.start..block.end] { count += passes }
-      }
-
-      if @blocks[last].target_to_follow() is some(target) { @targets.push(target) }
-      index = last + 1
+      passes = @step_counts[block.first_step] - counts[block.start]
+      for edit count in counts[block.start..block.end] { count += passes }
+      index = @go_past(index)
     } else {
       index = @targets.pop() else return
     }
   }
+}
+
+// This is quicker, but it writes one count over the whole of each block, so it would undo a fault.
+simd fn Tally.add_by_groups(edit self, edit counts: [Size]) {
+  proved require counts.size == end_of(@blocks) and are_flat(@blocks, counts)
+  claim identical(self, Tally { ..old self, targets: @targets })
+  claim @has_followed(old counts, counts, [])
+
+  var index = 0
+  loop {
+    invariant @has_followed(old counts, counts, [index] + @targets.map(t => Int(t)))
+    invariant index == 0 or not @is_behind(0, counts)
+
+    if @blocks.get(index) is some(block) and @step_counts[block.first_step] > counts[block.start] {
+      last = Int(block.last)
+      rewrite(@blocks, index, last, @step_counts, edit counts[..@blocks[last].end])
+      index = @go_past(last)
+    } else {
+      index = @targets.pop() else return
+    }
+  }
+}
+
+// The run may have gone on to the next block, which this returns, or to a target, which it keeps.
+inline fn Tally.go_past(edit self, index: Size) -> Int {
+  if @blocks[index].target_to_follow() is some(target) { @targets.push(target) }
+  index + 1
 }
 
 // The counts end with the group. Each block overwrites what the one before it spilled.
