@@ -203,7 +203,7 @@ The catalog has about 330 fused instructions, which are listed in core/opcode.st
 - The end of a loop: its last statement, its step and the jump back.
 - The common kinds of short `if` with no `else`, such as `if f[3] > 50 and f[7] < 20 { score = score + 5 }`.
 
-A site is reported under one of these names, by the last of their cores that it has. It's only an `assign` if it has no other's core, and then it may just move values on the stack. `Fusion.all` lists the cores, which are in core/catalog.stet.
+A site is reported under one of these names, by the last of their cores that it has. It's only an `assign` if it has no other's core, and then it may just move values on the stack. `Fusion.all` lists the cores, which are in core/site_names.stet.
 
 | Fusion | Its simplest forms |
 |-|-|

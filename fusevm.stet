@@ -4,13 +4,13 @@
 pub module
 
 import ./core/builder
-import ./core/catalog
 import ./core/executable
 import ./core/instruction
 import ./core/listing
 import ./core/machine
 import ./core/outline
 import ./core/program
+import ./core/site_names
 import ./core/trial
 
 // Building a program.
@@ -21,7 +21,6 @@ pub type Array = instruction.Array
 pub type Label = instruction.Label
 pub type Local = instruction.Local
 pub type Routine = instruction.Routine
-pub type Count = outline.Count
 pub type BuildError = listing.BuildError
 pub type Mistake = listing.Mistake
 
@@ -35,6 +34,11 @@ pub type Reason = machine.Reason
 pub type Trial = trial.Trial
 pub type Sequence = trial.Sequence
 pub type Fused = trial.Fused
-pub type Fusion = catalog.Fusion
-pub type Part = catalog.Part
-pub type Site = catalog.Site
+pub type Fusion = site_names.Fusion
+pub type Site = site_names.Site
+
+// One kind of instruction in a Fusion's `core`. It has nothing to do with the parts of a script.
+pub type Part = site_names.InstructionKind
+
+// An Int from 0 up. No call takes or returns one, but hosts may name it.
+pub type Count = outline.Count

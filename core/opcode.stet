@@ -1,4 +1,4 @@
-// Everything that the machine can do in one dispatch.
+// The catalog, which is everything that the machine can do in one dispatch.
 //
 // An opcode's name is its pattern, with a word for each step. A step takes the result of the one
 // before it as its x, straight from a register, unless `then` comes between them. If two patterns

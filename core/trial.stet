@@ -1,13 +1,13 @@
 // Counts what a program runs on a trial workload, and fuses it to suit.
 
 import ./candidates { Candidate, find_candidates, is_fusable, is_sound }
-import ./catalog { Site, fusion_of }
 import ./choice { are_apart, choose, total }
 import ./executable { Executable, Memory }
 import ./listing { Listing }
 import ./lowering { is_fusion, step_of }
 import ./machine { Fault }
 import ./program { Program, default_max_stack, no_jump_limit, of_fused }
+import ./site_names { Site, fusion_of }
 import ./tally { Tally }
 import ./translation { jumps_as_listed }
 

@@ -1,13 +1,27 @@
-// The names by which a host is told what was fused. What can be fused is listed in opcode.stet.
+// The names by which a host is told what was fused. They have no say in what is fused, which goes
+// by the catalog in opcode.stet.
 
 import ./instruction { Instruction }
 
-// Stands for one instruction in a fusion's pattern.
-pub type Part = source | store | operator | add | multiply | comparison | get | set | jump | branch
+// Stands for one instruction in a fusion's core. Hosts know this type as Part.
+pub type InstructionKind =
+  | source
+  | store
+  | operator
+  | add
+  | multiply
+  | comparison
+  | get
+  | set
+  | jump
+  | branch
 
-// A kind of fused instruction. In its simplest form, it does the instructions of its core, with up
-// to `sources` sources just before them, and if it `may_store`, a store of their result.
-pub table Fusion    | sources: Size | core: [Part]                          | may_store: Bool {
+// A name for sites. A site gets it by having the instructions of its `core`.
+//
+// The other two columns only describe its simplest form to a host, and the package never reads
+// them. That form has up to `sources` sources just before the core, and if it `may_store`, a store
+// of the result.
+pub table Fusion    | sources: Size | core: [InstructionKind]               | may_store: Bool {
   assign            | 1             | [:store]                              | false
   calculate         | 2             | [:operator]                           | true
   get_item          | 1             | [:get]                                | true
@@ -29,7 +43,7 @@ pub table Fusion    | sources: Size | core: [Part]                          | ma
 // saves on a trial's counts. If it has the cores of several fusions, it's named after the last.
 pub data Site { fusion: Fusion, start: Size, end: Size, saved: Int } where start < end
 
-pub fn Part.matches(self, instruction: Instruction) -> Bool {
+pub fn InstructionKind.matches(self, instruction: Instruction) -> Bool {
   match self {
     :source => instruction is :push(_) | :load(_) | :load_local(_) | :size(_)
     :store => instruction is :store(_) | :store_local(_)
