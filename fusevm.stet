@@ -6,8 +6,8 @@ pub module
 import ./core/builder
 import ./core/executable
 import ./core/instruction
-import ./core/listing
 import ./core/machine
+import ./core/mistake
 import ./core/outline
 import ./core/program
 import ./core/site_names
@@ -21,8 +21,8 @@ pub type Array = instruction.Array
 pub type Label = instruction.Label
 pub type Local = instruction.Local
 pub type Routine = instruction.Routine
-pub type BuildError = listing.BuildError
-pub type Mistake = listing.Mistake
+pub type BuildError = mistake.BuildError
+pub type Mistake = mistake.Mistake
 
 // Running it.
 pub type Program = program.Program

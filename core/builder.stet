@@ -1,7 +1,8 @@
 // Builds a program, a call at a time.
 
 import ./instruction { Array, Instruction, Label, Local, Routine, Variable }
-import ./listing { BuildError, Listing }
+import ./listing { Listing }
+import ./mistake { BuildError }
 import ./outline { Outline, Part, Signature }
 import ./program { Program }
 
