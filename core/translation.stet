@@ -126,18 +126,19 @@ fn Translator.translate_next(edit self, listing: Listing, is_landing: [Bool]) {
     :halt => halt_step(@window.stack_cell(0), height)
     :call(_) => @call(listing, at, to)
     :leave => leave_step(height)
-    else => if comparison_of(instruction) is some(comparison) {
+    :add | :subtract | :multiply | :divide | :remainder | :bit_and | :bit_or | :bit_xor
+        | :shift_left | :shift_right => {
       (left, right) = @operands(depth)
-      if listing.instructions[at + 1] is :jump_if(_) | :jump_unless(_) and not is_landing[at + 1] {
-        @steps.push(Step { opcode: :skip })
-        outcome: Given = if listing.instructions[at + 1] is :jump_if(_) { :one } else { :zero }
-        @branch(listing, at + 1, left, comparison, right).with_given(outcome)
+      Step { ..@operation(left, instruction, right), to }
+    }
+    :equal | :not_equal | :less | :less_or_equal | :greater | :greater_or_equal => {
+      comparison = comparison_of(instruction) else panic("each of these six is a comparison")
+      (left, right) = @operands(depth)
+      if joins_next_jump(listing, is_landing, at) {
+        @join_to_jump(listing, left, comparison, right)
       } else {
         Step { ..@test(left, comparison, right, is_jump: false), to }
       }
-    } else {
-      (left, right) = @operands(depth)
-      Step { ..@operation(left, instruction, right), to }
     }
   }
 
@@ -146,6 +147,26 @@ fn Translator.translate_next(edit self, listing: Listing, is_landing: [Bool]) {
   if instruction is :store(_) | :store_local(_) | :dup | :swap or step.opcode.is_jump() {
     @fence = @steps.size
   }
+}
+
+// A comparison is joined to a jump just after it, unless another jump can land between them.
+fn joins_next_jump(listing: Listing, is_landing: [Bool], at: Size) -> Bool {
+  listing.instructions[at + 1] is :jump_if(_) | :jump_unless(_) and not is_landing[at + 1]
+}
+
+// Leaves the comparison as a skip, and returns a step for the jump that makes the comparison
+// itself.
+fn Translator.join_to_jump(
+  edit self,
+  listing: Listing,
+  left: Operand,
+  comparison: Comparison,
+  right: Operand,
+) -> Step {
+  @steps.push(Step { opcode: :skip })
+  at = @steps.size
+  outcome: Given = if listing.instructions[at] is :jump_if(_) { :one } else { :zero }
+  @branch(listing, at, left, comparison, right).with_given(outcome)
 }
 
 fn target_of(listing: Listing, at: Size) -> u32 {
