@@ -29,7 +29,7 @@
 
 ### Trying and fusing
 - A trial's run that fails still counts, up to and including the instruction that failed.
-- A site goes on into code that never ran only if that saves a dispatch, as the body of a short `if` can, or to take in the store of an operation that always failed.
+- A site only starts at code that the trial ran. It goes on into code that never ran only if that saves a dispatch, as the body of a short `if` can, or to take in the store of an operation that always failed.
 - A label is a place that a jump can land on if any jump names it, even one that never runs. A label that no jump names doesn't stop a fusion.
 - If two sets of fusions save the same, the one with the earlier site is chosen.
 - The catalog is free to grow, and `sites` and `saved` for the same trial with it, so long as both stay exact.

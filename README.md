@@ -1,8 +1,16 @@
 # fusevm
 
-A stack machine for integer and array programs, to embed in a Stet program. You build a script by calls, as there's no text format, and give it a trial run. The package counts what ran, and replaces common sequences with fused instructions that each take one dispatch. You get a faster program with the same behavior, and a count of the dispatches saved.
+This package runs small integer and array scripts inside a Stet program, which is called the *host*, and makes them faster.
 
-Add it with `stet add PATH/TO/fusevm vm/fusevm`, and then:
+A script is a list of *instructions*. Each does one small thing to a stack of numbers: `push(2)` puts 2 on top, and `add` replaces the top two with their sum. A simple machine spends most of its time choosing the next instruction, which is called a *dispatch*. This one counts what a script does on typical work, and then *fuses* its common sequences, so that each takes one dispatch. You get a faster program with the same behavior, and a count of the dispatches saved.
+
+## Build, try, fuse and run a script
+Add the package with `stet add PATH/TO/fusevm vm/fusevm`. A script then goes through four stages:
+
+1. **Build** it by calls on a `Builder`, as there's no text format. `finish` checks it and returns a `Program`.
+2. **Try** it on typical work, as many times as you like. A `Trial` counts how often each instruction runs.
+3. **Fuse** it. The trial chooses the *sites*, or stretches of instructions, that save the most dispatches.
+4. **Run** the fused program on a `Memory`, which holds its variables and arrays. The run returns what's left on the stack, or fails with a `Fault` that names the original instruction.
 
 ```stet
 import vm/fusevm { Builder, Trial }
@@ -19,11 +27,12 @@ fn main() {
   code.place(done)
   program = code.finish()
 
-  // Try it on typical work, as many times as you like, and fuse it. max_jumps ends a loop that
-  // would go on forever, but it doesn't limit a run's time (see below).
+  // Try it on typical work. max_jumps ends a loop that would go on forever.
   var trial = Trial.new(program), memory = program.new_memory()
   memory.array(items) = [1, 2, 3]
   _ = trial.run(edit memory, max_jumps: 1_000_000)
+
+  // Fuse it.
   fused = trial.fuse()
   Console.print("saved {fused.saved} of {fused.dispatches}")  // saved 33 of 42
 
@@ -35,7 +44,20 @@ fn main() {
 }
 ```
 
+`max_jumps` doesn't bound a run's time. **If your scripts come from others, [limit their time](#limit-a-scripts-time) too.**
+
 demo/main.stet is a longer example, which counts primes: `stet build demo/main.stet -o tmp/demo && tmp/demo`.
+
+## What's proved, and what's only tested
+**Your results are tested, and only their pieces are proved.** It's proved that each arithmetic operation and comparison gives the exact answer for the numbers that it's handed, and that a fused program has the original's operations in the same order. That a whole run leaves the right stack, variables and arrays, fused or not, is only tested.
+
+**The same goes for your faults.** It's proved that an operation which overflows, divides by zero, shifts too far or misses its array fails for that reason, and that fusing keeps each operation's original position. That the `Fault` you get has the right position, reason, `calls` and `operands` is only tested.
+
+**The choice of sites is proved, and what it really saves is tested.** No two sites overlap, and no jump, call or return lands inside one. No other set of sites saves more on the trial's counts, among those that the catalog fits, that start at code which ran, and that keep each operation with its [sources](#instructions) and its store. `saved` is the sum of the counts of the instructions in sites, apart from each site's first. That the counts match your runs, and that the fused program really takes `saved` fewer dispatches, is only tested.
+
+**Which scripts `finish` accepts is proved,** given how many values each instruction pops and pushes. That a bad script never panics your program is only tested, since the proofs don't rule out a panic. Everything about speed is only tested too.
+
+The tests compare the package with a plain stack machine, on many random scripts. [The last section](#the-proofs-and-tests-in-detail) says where each proof stops.
 
 ## Limit a script's time
 **`max_jumps` doesn't bound a run's time.** It counts the jumps and calls that are taken, and not the work that they do or that comes between them. A loop's body can be as long as the script, and a call is one jump however many values it copies. The script below has 298 instructions, and its loop passes 900,000 values to a call, so it takes minutes to use up a million jumps.
@@ -147,7 +169,7 @@ Values are signed 64-bit integers. The top of the stack is on the right.
 | `call(routine)` | arguments → results | It uses up one of `max_jumps` |
 | `leave` | | Goes back to the caller, with the whole stack as the results |
 
-`finish` refuses a script that could pop an empty stack, or reach one instruction with two different stack heights.
+`finish` refuses a script that uses an unknown name or an unplaced label, could pop an empty stack, or could reach one instruction with two different stack heights.
 
 A fault's `operands` are the values that the failed instruction takes from the stack, as they were just before it ran, with the top last. Values beneath them aren't included.
 
@@ -226,71 +248,50 @@ Either way it's one dispatch, with the same results, faults, `sites` and `saved`
 The rule's limit is that counts don't show the order of the outcomes, or later work. An `if` that was entered more often than 1 time in 20 has no branch, even if the processor could have predicted one. With a long body, it can then take up to about twice its unfused time: on sorted or regular data that enters it only a little more often than that, or on later work that seldom enters it. The loss shrinks as it's entered more often. And one that has branches pays for mispredicting them, as it did unfused: a little if its few entries come at random, and a lot if later work goes either way. If your work changes, give the program a new trial.
 
 ## Speed
-bench/host.stet is a host that compiles scripts, gives each a trial of two or three million dispatches, fuses it and runs it. `stet build bench/host.stet -o tmp/host && tmp/host` gave these on one x86-64 core:
-
-| Load | Time | Peak memory |
-|-|-:|-:|
-| Ten loop scripts, each for some hundreds of millions of instructions | 1.24 s | 5 MB |
-| A script of 20 rules, on five million records | 0.60 s | 1 MB |
-| 1,000 scripts of 1,000 instructions, each run 100 times and then kept | 1.91 s, of which the trials take 1.70 s | 24 MB |
-
-bench/main.stet compares programs before and after fusing:
-
-| Workload | Dispatches | Fused | Time | Fused |
-|-|-:|-:|-:|-:|
-| Collatz steps up to 300,000 | 634 million | 167 million | 0.75 s | 0.27 s |
-| Insertion sort of 12,000 | 724 million | 109 million | 0.73 s | 0.20 s |
-| Square of a 300 × 300 matrix | 596 million | 81 million | 0.61 s | 0.19 s |
+The loops in bench/main.stet run about three times as fast once they're fused: an insertion sort of 12,000 items goes from 0.73 s to 0.20 s. bench/host.stet times a whole host. All the times here are for an optimized build, as `stet build` makes, on one x86-64 core. In a development build, a fused `if` can be the slower one.
 
 A trial runs fused too, so it's usually quicker than an unfused run. A script of a million instructions takes about 50 ms to build and 50 ms to fuse. A `Memory` keeps its room between runs. Reuse one, and a run allocates nothing but the stack or the fault that it returns, unless its calls go deeper than any before.
 
-A call and its `leave` take about 9 ns. A short helper with 40 callers takes 6 ns as copies, 14 ns as a routine, and 31 ns by testing a number to find the way back. A call takes longer with more arguments, results or locals of its own. If its routine is already open, it also saves that earlier call's waiting values. Nothing else in the program adds to its time. A recursion that uses up the default `max_stack` needs about 25 MB, so a far higher limit won't protect you from an endless one.
+A call and its `leave` take about 9 ns. A call takes longer with more arguments, results or locals of its own. If its routine is already open, it also saves that earlier call's waiting values. Nothing else in the program adds to its time. A recursion that uses up the default `max_stack` needs about 25 MB, so a far higher limit won't protect you from an endless one.
 
 Every run takes time to set up its program's distinct constants, its array sizes and room for each part's locals and deepest stack, however little of the program it reaches. That's about 0.4 ms for half a million of them. At the limit on depths, it's about 25 ms, and each program and each memory that has run it keeps up to 80 MB.
 
 Beyond that, a trial's run pays only for the code that it reaches, however long it is and whether or not it fails. It then brings that code's counts up to date, which takes a few nanoseconds for each jump that it came to, however much code the jump goes over.
 
-## What's proved, and what's tested
-The machine turns each instruction into a *step*, and a fused instruction does several steps in one dispatch. The steps are proved one at a time. **That a whole run gives the right results or the right fault, and the same ones fused as unfused, is only tested.**
+## The proofs and tests in detail
+The machine turns each instruction into a *step*, and a fused instruction does several steps in one dispatch. The steps are proved one at a time, and the proofs take three things from the tests: that each step is handed the right values, that the tables of what each fused instruction fits are right, and that a trial of a fused program gets the original instructions back.
 
-### Proved
-The proofs don't rule out a panic. Three more things are only tested, and several rows rely on them:
-- That each step is handed the right values, from the stack, a constant or the step before it.
-- The tables that say which steps each fused instruction fits. A test checks every entry.
-- That a trial of a fused program gets the original instructions back.
+### Building
+It's proved that no name is handed out twice, that a finished script has what you gave it, and that a `begin` which fails changes nothing. `begin` fails with `negative_count` exactly when a `takes` or `gives` is negative. `finish` accepts a script exactly when its names, its stack and its depths meet the rules above.
 
-| About | What's proved | What's only tested |
-|-|-|-|
-| Building | No name is handed out twice. A finished script has the instructions, names, labels and parts that you gave it, and a `begin` that fails changes nothing. `begin` refuses a routine with `negative_count` if and only if its `takes` or `gives` is negative | |
-| What `finish` accepts | A script is accepted if and only if it meets these rules. It names nothing unknown, unplaced, never begun or another part's. Its main script has no `leave`. Its depths add up to at most 10,000,000. Every path has enough on the stack, the same height as any path that it meets, and the right number of results | How many values each instruction and call pops and pushes. The position and the mistake in a `BuildError`. That a huge or negative `takes` or `gives` doesn't panic |
-| Operators | The step that's made for an operator or a comparison has the answer or the fault that's listed under Instructions, for all 64-bit numbers | That each instruction is given the step that's meant for it. That goes for the others too, such as `swap` and `get` |
-| Steps | A step gives its exact answer, reads or writes the right item, or takes the right jump. If it fails, the run stops at that very step for the right reason | Running the steps in order. `halt`, and a `jump` backward. Making the `Fault` from the step that failed |
-| A fault's `operands` | The step for an operator that can fail, a `set` or a jump on a plain value records which values to report, in the instruction's order. Fusing keeps that record | That those values are still the right ones when the fault is made, fused or not. The operands of `get`, `jump`, `call` and a jump on a comparison |
-| Making a call | It uses up a jump. The check against `max_stack` passes if and only if there's room for the call. The routine starts with its arguments in order, and locals that are 0 | That the check is given your `max_stack` and the call's own numbers, and that the run obeys it. A fault's `calls` |
-| Leaving a call | The caller gets the results in order, and the room goes back to `max_stack`. Whatever the routine wrote to its own locals and stack, the caller's locals and waiting values are as they were, even if the caller is the same routine | The same for a routine that has made calls of its own. That no two parts share room for locals or a stack. That the run goes on after the call |
-| A short `if` | With or without a branch, it uses up a jump exactly when the original would. When a condition doesn't hold, the kinds of step that a body may have neither fail nor write | That no fused instruction's body has another kind of step. The rule for when it branches |
-| The fused program | It's fused at exactly the sites that `fuse` reports, each by an instruction that fits, and has the original's steps in order. Each step keeps its original position for faults. Each jump or call that can be reached still goes to its label or routine | That no later instruction needs a value which a fused one didn't save. The `Fusion` that a site is reported under |
-| Sites | No jump lands inside a site, no routine starts or returns inside one, and no two overlap | |
-| The choice | No other set of nonoverlapping sites saves more on the trial's counts. That's among the sites that the catalog fits, that start at code which ran, and that keep each operation with its sources and its store | That no other kind of site could do better |
-| Counts | A trial counts each entry to a *block*, a stretch of code that no jump or call enters or leaves partway. From those, each instruction's count is right, even if a fault cut its block short. `dispatches` is the sum of the counts. `saved` is the sum for the instructions in sites, apart from each site's first | That each entry and each fault is recorded, and that the counts are updated after every run. That a fused program really takes `saved` fewer dispatches |
+The position and the mistake in any other `BuildError` are only tested.
 
-### Only tested
-These are compared with a plain stack machine (tests/support/model.tests):
-- A program, fused or not, leaves the right stack, variables and arrays, or fails at the right original instruction for the right reason, with the right `calls` and `operands`. So does one that's tried and fused a second time.
-- A trial's counts and `hottest_sequences` are right, and `saved` is the number of dispatches that really go away. A loop's test counts as a dispatch, though the jump back usually reaches it by a shortcut.
-- A bad script is refused or fails, and doesn't panic.
+### Steps
+It's proved that the step which is made for an operator or a comparison has the answer or the fault that's listed under Instructions, for all 64-bit numbers. Each step gives its exact answer, reads or writes the right item, or takes the right jump. An operator that can fail, a `set` and a jump on a plain value record which values a fault should report, and fusing keeps that record.
 
-The scripts are random phrases that jump anywhere, random nested `if` statements and loops with up to 300 variables and arrays, both of those as routines that call each other, the benchmark's, and some made for each fused instruction, with each mix of branches that a short `if` can have. Also:
-- `saved` is exactly what a separate search finds, which tries every start and end, and shares only the fused instructions' names with the package (tests/support/wording.tests).
-- One more place that a jump can land on never raises `saved`. Each position is tried, in random scripts and in a hundred that are like each fused instruction (tests/extra_landings.tests, core/machine.tests).
-- Each example under The catalog is one site, with variables, sizes or constants as its sources (tests/catalog_examples.tests).
-- Every arm of the dispatch loop calls just the steps in its name (core/spelling.tests).
-- The two whole programs on this page print what their comments say, and the first stops an endless script (test/readme.sh).
-- Programs of a million instructions, 125,000 routines, 500,000 open calls or stacks at the limit give answers that were worked out without the machine (test/large.stet).
-- Each short `if` in the catalog, on its own, is quicker fused than unfused when it's entered always, never or at most 1 time in 20, whichever condition stops it, and with one more condition in front. One that goes either way takes about as long on shuffled outcomes as on sorted ones (tests/speed). That's in an optimized build, as `stet build` or a release makes. In a development build, a fused `if` can be the slower one.
-- A loop on locals has the sites that it has on variables (tests/locals.tests), and takes under 1.5 times as long in a routine. A run of calls takes under twice as long beside 20,000 more variables, constants and routines, and as many locals and waiting values of its caller's (tests/speed).
-- A short `if` doesn't wait for an item that it jumps over (tests/speed).
-- A trial's run takes under twice as long beside a million instructions that it never reaches, even if an earlier run did. That's for runs of 1 to 100,000 passes, which halt or fail (tests/speed).
+It's only tested that each instruction gets the step that's meant for it, that the steps run in order, and that the recorded values are still right when a fault is made. So are `halt`, a `jump` backward, and the `operands` of `get`, `jump`, `call` and a jump on a comparison.
+
+### Calls
+It's proved that a call uses up a jump, and that its check against `max_stack` passes exactly when there's room. The routine starts with its arguments in order, and locals that are 0. If it makes no calls of its own, its caller gets the results in order and the room back, and keeps its locals and waiting values, even if it's the same routine.
+
+It's only tested that this holds for deeper calls, that no two parts share room, that the check is given the right numbers and obeyed, and that the run goes on after a call.
+
+### Fusing
+It's proved that the program is fused at exactly the sites that `fuse` reports, each by an instruction that fits, and that each jump or call that can be reached still goes to its label or routine. A short `if` uses up a jump exactly when the original would. When its condition doesn't hold, the kinds of step that a body may have neither fail nor write.
+
+It's only tested that no body has another kind of step, and that no later instruction needs a value which a fused one didn't save. So are the rule for when a short `if` branches, and the name that a site is reported under. That no other kind of site could save more, and that one more place for a jump to land never raises `saved`, are only tested too.
+
+### Counts
+A trial records each entry to a *block*, which is a stretch of code that no jump or call enters or leaves partway. It's proved that an update adds those entries to each instruction along the run's route, even where a fault cut a block short, and that `dispatches` is the sum of the counts.
+
+It's only tested that each entry and fault is recorded, that the counts are updated after every run, and that `hottest_sequences` is right. A loop's test counts as a dispatch, though the jump back usually reaches it by a shortcut.
 
 ### Checked at run time
 As each program is made, it's checked that every jump lands on the start of a dispatch, and that every variable, local, constant, array and place on the stack that a step names exists. Given that, it's proved that the dispatch loop never reads one that isn't there. `call` and `leave` are the exception: they're checked each time that they copy values.
+
+### Where the tests are
+`stet prove` checks the proofs, and `stet test --scripts` runs the tests.
+- tests/ has a file for each subject, and core/ has tests beside its modules.
+- tests/support/ has the plain machine, the makers of random scripts, and shared helpers.
+- tests/speed/ has the timed checks.
+- test/ has the scripts that run those, the largest programs, and the two whole programs on this page.
