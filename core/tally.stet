@@ -98,6 +98,8 @@ fn blocks_of(listing: Listing, code: Code) -> Partition {
   var start = 0, first_step = 0
   for at, instruction in listing.instructions {
     invariant are_in_a_row(blocks) and start == end_of(blocks) and 0 <= start <= at
+
+    // The block that's still open has had no jump and no landing.
     invariant every p in start..at { goes_straight_on(listing, p) and not is_landing[p + 1] }
     invariant every p in 0..start {
       block_at[p] < blocks.size
@@ -278,7 +280,10 @@ inline fn rewrite(
   claim every at in 0..Int(blocks[first].start) { counts[at] == (old counts)[at] }
 
   for done, block in blocks[first..last + 1] {
+    // A block only spills forward, so those that are done stay done.
     invariant every i in first..first + done { blocks[i].is_rewritten(step_counts, counts) }
+
+    // Nothing before the group is touched.
     invariant every at in 0..Int(blocks[first].start) { counts[at] == (old counts)[at] }
 
     spec before = counts
