@@ -294,11 +294,12 @@ inline fn rewrite(
         counts[p] == if p < block.start { before[p] } else { count }
       }
 
-      if at <= counts.size - piece_size {
-        for k in 0..piece_size { counts[at + k] = count }
-      } else {
+      if at > counts.size - piece_size {
         counts[at..].fill(count)
+        break
       }
+
+      for k in 0..piece_size { counts[at + k] = count }
 
       at += piece_size
     }
